@@ -1,0 +1,87 @@
+// Reads the header of a binary PGM file (P5), which is how a frame arrives.
+//
+// The header is "P5", the width, the height and the highest value, with white space or comments
+// between them and one byte of white space after them. The pixels follow a row at a time. Each
+// takes one byte if the highest value is under 256, and otherwise two, with the high byte first.
+
+must not panic
+
+// No file can be larger, so this only keeps the arithmetic from overflowing.
+const max_bytes = 1 << 48
+
+pub type Side = Int where 1 <= it <= max_bytes
+pub type Depth = Int where 1 <= it <= 2
+
+// `depth` is the number of bytes in a pixel.
+pub data Shape { width: Side, height: Side, depth: Depth } where width * height * depth <= max_bytes
+
+pub fn Shape.row_bytes(self) -> Side { @width * @depth }
+pub fn Shape.byte_count(self) -> Side { @width * @height * @depth }
+
+// A whole file in three parts. The header and trailer are kept so that it can be rebuilt exactly.
+pub data Frame { shape: Shape, header: [u8], pixels: [u8], trailer: [u8] }
+
+pub table Problem | message: Str {
+  not_pgm         | "it isn't a binary PGM (P5) file"
+  bad_header      | "its PGM header is malformed"
+  cut_short       | "it has fewer pixels than its header says"
+}
+
+pub fn read_frame(file: [u8]) -> Frame fails Problem {
+  // No byte of the file is dropped.
+  claim if succeeds { result.header + result.pixels + result.trailer == file }
+  claim if succeeds { result.pixels.size == result.shape.byte_count() }
+
+  (shape, start) = read_header(file)
+  end = start + shape.byte_count()
+  if end > file.size { fail :cut_short }
+  Frame { shape, header: file[..start], pixels: file[start..end], trailer: file[end..] }
+}
+
+// Returns the shape, and the offset of the first pixel.
+pub fn read_header(file: [u8]) -> (Shape, Size) fails Problem {
+  claim if succeeds { result.1 <= file.size }
+
+  if not file.starts_with("P5") { fail :not_pgm }
+  (width, after_width) = read_number(file, 2)
+  (height, after_height) = read_number(file, after_width)
+  (highest, after_highest) = read_number(file, after_height)
+  if highest > 65_535 { fail :bad_header }
+
+  last = skip_comment(file, after_highest)
+  if last >= file.size or not blank.has(file[last]) { fail :bad_header }
+
+  depth: Depth = if highest < 256 { 1 } else { 2 }
+  if i128(width) * height * depth > max_bytes { fail :cut_short }
+  (Shape { width, height, depth }, last + 1)
+}
+
+const blank = ascii_set(" \t\n\r\u{b}\u{c}")
+const line_end = ascii_set("\n\r")
+const digits = ascii_set("0123456789")
+
+// Reads some white space and then a positive number, and returns it with the offset after it.
+fn read_number(file: [u8], from: Size) -> (Side, Size) fails Problem {
+  require from <= file.size
+  claim if succeeds { result.1 <= file.size }
+
+  var start = from
+  loop {
+    next = file.skip(skip_comment(file, start), blank)
+    if next == start { break }
+    start = next
+  }
+
+  if start == from { fail :bad_header }
+  end = file.skip(start, digits)
+  number = file[start..end].parse_digits(10) else fail :bad_header
+  (Side.of(number) else fail :bad_header, end)
+}
+
+// If a comment starts at `from`, returns the offset of its line's end.
+fn skip_comment(file: [u8], from: Size) -> Size {
+  require from <= file.size
+  claim from <= result <= file.size
+
+  if file.get(from) == '#' { from + file[from..].find_in_or_end(line_end) } else { from }
+}

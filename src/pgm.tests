@@ -1,0 +1,44 @@
+test "a file is split into its header, pixels and trailer" {
+  frame = read_frame("P5 3 1 16383\naabbccextra")
+  expect frame.shape == Shape { width: 3, height: 1, depth: 2 }
+  expect frame.header == "P5 3 1 16383\n".bytes
+  expect frame.pixels == "aabbcc".bytes and frame.trailer == "extra".bytes
+}
+
+test "a pixel takes two bytes once the highest value is 256" {
+  expect read_header("P5 1 1 255\n").0.depth == 1
+  expect read_header("P5 1 1 256\n").0.depth == 2
+  expect read_header("P5 1 1 65535\n").0.depth == 2
+}
+
+test "comments and any white space may be between the numbers" {
+  header = each("P5\n# one\n#two\r 2\t\t1#three\n255\n", "P5#\n002 1 255# last\n")
+  expect read_header(header) == (Shape { width: 2, height: 1, depth: 1 }, header.size)
+}
+
+test "pixels that look like white space or a comment are still pixels" {
+  expect read_frame("P5 3 1 255\n\n# ").pixels == "\n# ".bytes
+}
+
+test "what isn't a whole frame is refused" {
+  expect read_frame(each("", "P", "P2 1 1 255\n7", "P6 1 1 255\nrgb")) fails :not_pgm
+  expect read_frame("P5 2 2 255\nabc") fails :cut_short
+  expect read_frame("P5 99999999999999 99999999999999 255\n") fails :cut_short
+}
+
+test "a malformed header is refused" {
+  header = each(
+    "P5",
+    "P51 1 255\n",
+    "P5 0 1 255\n",
+    "P5 1 -1 255\n",
+    "P5 1 1 0\n",
+    "P5 1 1 65536\n",
+    "P5 1 1 255",
+    "P5 1 1 255x",
+    "P5 1 1 # never ends",
+    "P5 99999999999999999999 1 255\n",
+  )
+
+  expect read_header(header) fails :bad_header
+}
