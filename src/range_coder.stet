@@ -1,0 +1,86 @@
+// A range coder. It knows nothing of pixels: a symbol is just its share of 32,768 slots.
+//
+// The output is one long big-endian fraction. Both sides work on a window of 56 bits of it, and
+// move the window on by a 32-bit digit whenever the range falls under 2^24. Whether that happens
+// can't be predicted, so it's done with arithmetic and not with a branch.
+
+import ./damage { Damage }
+
+pub const slot_bits = 15
+pub const slot_count = 1 << slot_bits
+
+const full_range = 1 << 56
+const min_range = 1 << 24
+
+pub type Slot = Int where 0 <= it < slot_count
+
+// The slots that stand for one symbol. It has at least one, and ends at or before `slot_count`.
+pub data Share { start: u16, size: u16 }
+
+// A digit's 33rd bit is a carry into the digit before it, which `finish` adds. Only the first
+// `count` digits are in use.
+pub type Encoder { low: u64, range: u64, digits: List<u64>, count: Size }
+
+pub fn Encoder.new() -> Encoder { Encoder { low: 0, range: full_range, digits: [], count: 0 } }
+
+// Must be called before that many calls of `put`.
+pub fn Encoder.make_room(edit self, symbols: Size) { @digits.grow_to(@count + symbols, 0) }
+
+// `low + range` is never above 2^57, so only the shift drops any bits.
+pub inline fn Encoder.put(edit self, share: Share) {
+  step = @range >> slot_bits
+  low = @low +% step *% u64(share.start)
+  range = step *% u64(share.size)
+
+  moves = Int(range < min_range)
+  @digits[@count] = low >> 24
+  @count += moves
+  @low = (low <<% (32 * moves)) & (u64.max_value() >> (8 * moves))
+  @range = range <<% (32 * moves)
+}
+
+pub fn Encoder.finish(take self) -> List<u8> {
+  // Two digits hold the window. The third is there because the decoder always reads one ahead.
+  @digits.truncate(@count)
+  @digits.extend([@low >> 24, (@low & (min_range - 1)) << 8, 0])
+
+  var bytes = List.filled(4 * @digits.size, u8(0)), carry = u64(0)
+  for index, digit in reverse @digits {
+    sum = digit + carry
+    bytes.store_be32(4 * index, u32.wrap(sum))
+    carry = sum >> 32
+  }
+
+  bytes
+}
+
+// `offset` is how far the fraction is above the low end of the range.
+pub type Decoder { offset: u64, range: u64, bytes: [u8], position: Size }
+
+pub fn Decoder.new(bytes: [u8]) -> Decoder fails Damage {
+  first = bytes.be64(0) else fail :malformed
+  Decoder { offset: first >> 8, range: full_range, bytes, position: 7 }
+}
+
+// Returns a slot of the next symbol, whose share must then be passed to `advance`.
+pub inline fn Decoder.slot(self) -> Slot fails Damage {
+  slot = @offset / (@range >> slot_bits)
+  if slot >= slot_count { fail :malformed }
+  Int(slot)
+}
+
+// The share holds the slot, so `offset` stays below `range`, and nothing here wraps.
+pub inline fn Decoder.advance(edit self, share: Share) fails Damage {
+  step = @range >> slot_bits
+  offset = @offset -% step *% u64(share.start)
+  range = step *% u64(share.size)
+  digit = @bytes.be32(@position) else fail :malformed
+
+  moves = Int(range < min_range)
+  @position += 4 * moves
+  @offset = (offset <<% (32 * moves)) | (u64(digit) >> (32 - 32 * moves))
+  @range = range <<% (32 * moves)
+}
+
+// Whether it has read just what the encoder wrote.
+pub fn Decoder.is_at_end(self) -> Bool { @bytes.size - @position == 5 }
