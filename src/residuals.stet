@@ -1,0 +1,159 @@
+// Writes and reads the codes of a strip's errors, a row at a time.
+//
+// The tokens take turns between two range coders, so that the processor can work on one while it
+// waits for the other. Each batch starts with the first coder, and ends where the row or the odds'
+// run does. The output is both coders' bytes and then the extra bits, each after its size.
+
+import cursor
+import ./damage { Damage }
+import ./extra_bits
+import ./odds { Context, Odds }
+import ./range_coder { Decoder, Encoder }
+import ./tokens { Token }
+
+// A token's share leaves a slot for each of the 59 others, so it costs over 1/385 of a bit.
+pub const max_codes_per_byte = 8 * 385
+
+pub type Writer {
+  odds: Odds,
+  first: Encoder,
+  second: Encoder,
+  extra: extra_bits.Writer,
+  row_tokens: List<Token>,
+}
+
+pub fn Writer.new() -> Writer {
+  Writer {
+    odds: Odds(:encoder),
+    first: Encoder(),
+    second: Encoder(),
+    extra: extra_bits.Writer(),
+    row_tokens: [],
+  }
+}
+
+pub fn Writer.put_row(edit self, contexts: [Context], codes: [u16]) {
+  require contexts.size == codes.size
+
+  @row_tokens.grow_to(codes.size, 0)
+  find_tokens(codes, edit @row_tokens[..codes.size])
+  @extra.put(codes, @row_tokens[..codes.size])
+
+  var done: Size = 0
+  while done < codes.size {
+    end = min(done + @odds.left_in_run, codes.size)
+    encode(edit @first, edit @second, edit @odds, contexts[done..end], @row_tokens[done..end])
+    @odds.end_batch(end - done)
+    done = end
+  }
+}
+
+simd fn find_tokens(codes: [u16], edit found: [Token]) {
+  require found.size == codes.size
+
+  for i, code in codes { found[i] = tokens.token_of(code) }
+}
+
+simd fn encode(
+  edit first: Encoder,
+  edit second: Encoder,
+  edit model: Odds,
+  contexts: [Context],
+  batch: [Token],
+) {
+  require contexts.size == batch.size
+
+  first.make_room(batch.size.ceil_div(2))
+  second.make_room(batch.size / 2)
+  for i in 0..batch.size - 1 by 2 {
+    first.put(model.note(contexts[i], batch[i]))
+    second.put(model.note(contexts[i + 1], batch[i + 1]))
+  }
+
+  last = batch.size - 1
+  if batch.size % 2 == 1 { first.put(model.note(contexts[last], batch[last])) }
+}
+
+pub fn Writer.finish(take self) -> List<u8> {
+  var bytes = List<u8>()
+  cursor.put_length_prefixed(edit bytes, @first.finish())
+  cursor.put_length_prefixed(edit bytes, @second.finish())
+  cursor.put_length_prefixed(edit bytes, @extra.finish())
+  bytes
+}
+
+pub type Reader {
+  odds: Odds,
+  first: Decoder,
+  second: Decoder,
+  extra: extra_bits.Reader,
+  row_tokens: List<Token>,
+}
+
+pub fn Reader.new(bytes: [u8]) -> Reader fails Damage {
+  var input = cursor.new(bytes)
+  (first, second, extra) = (
+    input.length_prefixed(),
+    input.length_prefixed(),
+    input.length_prefixed(),
+  ) catch _ {
+    fail :malformed
+  }
+
+  if not input.is_at_end() { fail :malformed }
+
+  Reader {
+    odds: Odds(:decoder),
+    first: Decoder(first),
+    second: Decoder(second),
+    extra: extra_bits.Reader(extra),
+    row_tokens: [],
+  }
+}
+
+pub fn Reader.read_row(edit self, contexts: [Context], edit codes: [u16]) fails Damage {
+  require contexts.size == codes.size
+
+  @row_tokens.grow_to(codes.size, 0)
+  var done: Size = 0
+  while done < codes.size {
+    end = min(done + @odds.left_in_run, codes.size)
+    decode(edit @first, edit @second, edit @odds, contexts[done..end], edit @row_tokens[done..end])
+    @odds.end_batch(end - done)
+    done = end
+  }
+
+  @extra.read(@row_tokens[..codes.size], edit codes)
+}
+
+simd fn decode(
+  edit first: Decoder,
+  edit second: Decoder,
+  edit model: Odds,
+  contexts: [Context],
+  edit batch: [Token],
+) fails Damage {
+  require contexts.size == batch.size
+
+  for i in 0..batch.size - 1 by 2 {
+    batch[i] = decode_token(edit first, edit model, contexts[i])
+    batch[i + 1] = decode_token(edit second, edit model, contexts[i + 1])
+  }
+
+  last = batch.size - 1
+  if batch.size % 2 == 1 {
+    batch[last] = decode_token(edit first, edit model, contexts[last])
+  }
+}
+
+inline fn decode_token(edit decoder: Decoder, edit model: Odds, context: Context) -> Token
+    fails Damage {
+  token = model.token_at(context, decoder.slot())
+  decoder.advance(model.note(context, token))
+  token
+}
+
+// Whether it has read just what the writer wrote.
+pub fn Reader.is_at_end(self) -> Bool {
+  @first.is_at_end() and @second.is_at_end() and @extra.is_at_end()
+}
