@@ -1,0 +1,119 @@
+// Holds a strip's ranks as two planes: its greens, and its other colors.
+//
+// Greens lie on a checkerboard, so each row of pixels gives half of them to each plane. Even rows
+// of the second plane have one color and odd rows the other. Which is red doesn't matter.
+
+import ./damage { Damage }
+import ./levels { Levels }
+import ./pgm { Depth, Shape }
+
+// Each row is stored with copies of its end values around it, so that predictors can look past the
+// sides without a test.
+pub const margin = 2
+
+pub type Parity = Int where 0 <= it <= 1
+
+// `width` and `height` are the strip's. `corner` is the column of the plane's first pixel in row 0.
+pub type Plane { values: List<u16>, width: Size, pub readonly height: Size, corner: Parity }
+
+pub fn Plane.new(shape: Shape, corner: Parity) -> Plane {
+  values = List.filled(stride_for(shape.width) * shape.height, u16(0))
+  Plane { values, width: shape.width, height: shape.height, corner }
+}
+
+fn stride_for(width: Size) -> Size { width.ceil_div(2) + 2 * margin }
+
+// The size of a row with its margins. If the width is odd, every other right margin is one longer.
+pub fn Plane.stride(self) -> Size { stride_for(@width) }
+
+pub fn Plane.first_column(self, y: Size) -> Parity { (y + @corner) % 2 }
+pub fn Plane.row_size(self, y: Size) -> Size { (@width + 1 - @first_column(y)) / 2 }
+
+pub fn Plane.padded_row(self, y: Size) -> edit [u16] { @values.chunk(y, @stride()) }
+
+pub fn Plane.row(self, y: Size) -> edit [u16] {
+  start = y * @stride() + margin
+  @values[start..start + @row_size(y)]
+}
+
+// Fills the margins of a padded row that holds `size` values.
+pub inline fn fill_margins<T: Plain>(edit row: [T], size: Size) {
+  if size == 0 { return }
+  (first, last) = (row[margin], row[margin + size - 1])
+  row[..margin].fill(first)
+  row[margin + size..].fill(last)
+}
+
+pub data Mosaic { greens: Plane, colors: Plane }
+
+// `green_corner` is the column of the first green in row 0.
+pub fn Mosaic.new(shape: Shape, green_corner: Parity) -> Mosaic {
+  Mosaic { greens: Plane(shape, green_corner), colors: Plane(shape, 1 - green_corner) }
+}
+
+pub fn Mosaic.load(edit self, pixels: [u8], shape: Shape, levels: Levels) {
+  for y in 0..shape.height {
+    row = pixels.chunk(y, shape.row_bytes())
+    load_row(row, shape.depth, @greens.first_column(y), levels, edit @greens.row(y))
+    load_row(row, shape.depth, @colors.first_column(y), levels, edit @colors.row(y))
+  }
+}
+
+fn load_row(pixels: [u8], depth: Depth, first: Parity, levels: Levels, edit ranks: [u16]) {
+  if depth == 1 {
+    for i in 0..ranks.size { ranks[i] = levels.ranks[pixels[2 * i + first]] }
+  } else {
+    for i in 0..ranks.size { ranks[i] = levels.ranks[pixels.load_be16(4 * i + 2 * first)] }
+  }
+}
+
+// Fails if a rank has no level.
+pub fn Mosaic.store(self, edit pixels: [u8], shape: Shape, levels: Levels) fails Damage {
+  for y in 0..shape.height {
+    edit row = pixels.chunk(y, shape.row_bytes())
+    store_row(edit row, shape.depth, @greens.first_column(y), levels, @greens.row(y))
+    store_row(edit row, shape.depth, @colors.first_column(y), levels, @colors.row(y))
+  }
+}
+
+fn store_row(edit pixels: [u8], depth: Depth, first: Parity, levels: Levels, ranks: [u16])
+    fails Damage {
+  for i, rank in ranks {
+    level = levels.by_rank.get(rank) else fail :malformed
+    if depth == 1 {
+      pixels[2 * i + first] = u8.of(level) else fail :malformed
+    } else {
+      pixels.store_be16(4 * i + 2 * first, level)
+    }
+  }
+}
+
+// Finds the column of the first green in row 0, from a sample of the rows. A green is nearly equal
+// to its diagonal neighbors, while a red seldom is to the blues around it. Each place gets one
+// vote, since in a sum a few sharp edges would outweigh the rest. A wrong answer only makes the
+// strip pack less well.
+pub fn find_green_corner(pixels: [u8], shape: Shape) -> Parity {
+  step = 2 * (shape.width * shape.height).ceil_div(1 << 16)
+  var votes = 0
+  for y in 0..shape.height - 1 by step {
+    upper = pixels.chunk(y, shape.row_bytes())
+    lower = pixels.chunk(y + 1, shape.row_bytes())
+    for x in 0..shape.width - 2 by 2 {
+      votes += (
+        contrast(upper, lower, x, shape.depth) - contrast(lower, upper, x, shape.depth)
+      ).sign()
+    }
+  }
+
+  if votes < 0 { 0 } else { 1 }
+}
+
+// How far columns x and x + 2 of one row are from the pixel between them in the other.
+inline fn contrast(outer: [u8], inner: [u8], x: Size, depth: Depth) -> Int {
+  middle = level_in(inner, x + 1, depth)
+  (level_in(outer, x, depth) - middle).abs() + (level_in(outer, x + 2, depth) - middle).abs()
+}
+
+inline fn level_in(row: [u8], x: Size, depth: Depth) -> Int {
+  if depth == 1 { row[x] } else { row.load_be16(2 * x) }
+}
