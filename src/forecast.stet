@@ -1,0 +1,89 @@
+// What's expected of a row, worked out from the rows that have been coded before it.
+//
+// A value also depends on its neighbor to the west, which a decoder doesn't have until it gets
+// there. So a forecast leaves that one term open: a value is predicted as
+// (base + pull × west) / 256. Everything else is done for a whole row at once, in vectors.
+
+import ./mosaic { margin }
+import ./odds { Context, context_count }
+import ./tokens
+
+pub const full_pull = 256
+
+// A base is within ±2^26, and a pull is at most `full_pull`. The lists may be longer than the row.
+pub data Forecast { bases: List<i32>, pulls: List<u16>, contexts: List<Context> }
+
+pub fn Forecast.new(size: Size) -> Forecast {
+  Forecast {
+    bases: List.filled(size, i32(0)),
+    pulls: List.filled(size, u16(0)),
+    contexts: List.filled(size, u8(0)),
+  }
+}
+
+// Predicts each value as its western neighbor, for a row that has none of its color above it.
+pub fn Forecast.follow_west(edit self) {
+  @bases.fill(0)
+  @pulls.fill(full_pull)
+  @contexts.fill(context_for(first_error))
+}
+
+inline fn predict(base: i32, pull: u16, west: u16, top_rank: u16) -> u16 {
+  u16(((base +% i32(pull) * i32(west)) >> 8).clamp(0, i32(top_rank)))
+}
+
+// `before` stands in for the western neighbor of the first value.
+pub simd fn Forecast.find_codes(self, ranks: [u16], before: u16, top_rank: u16, edit codes: [u16]) {
+  require codes.size == ranks.size, ranks.size <= @bases.size, ranks.size <= @pulls.size
+
+  if ranks.is_empty() { return }
+  codes[0] = tokens.code_of(ranks[0], predict(@bases[0], @pulls[0], before, top_rank))
+  for i in 1..ranks.size {
+    codes[i] = tokens.code_of(ranks[i], predict(@bases[i], @pulls[i], ranks[i - 1], top_rank))
+  }
+}
+
+// Undoes `find_codes`.
+pub simd fn Forecast.find_ranks(self, codes: [u16], before: u16, top_rank: u16, edit ranks: [u16]) {
+  require codes.size == ranks.size, ranks.size <= @bases.size, ranks.size <= @pulls.size
+
+  var west = before
+  for i, code in codes {
+    west = tokens.rank_of(code, predict(@bases[i], @pulls[i], west, top_rank))
+    ranks[i] = west
+  }
+}
+
+// Returns the context for codes of about this size. There are two for each doubling, which are
+// given by the float's exponent and the first bit of its fraction.
+pub inline fn context_for(expected_code: F32) -> Context {
+  u8((i32(expected_code.bits() >> 22) - 250).clamp(0, context_count - 1))
+}
+
+// What's assumed of the codes above a strip's first row.
+const first_error: F32 = 16.0
+
+// A running average of the codes in each column, as a padded row.
+pub type RecentErrors { pub readonly averages: List<F32> }
+
+pub fn RecentErrors.new(stride: Size) -> RecentErrors {
+  RecentErrors { averages: List.filled(stride, first_error) }
+}
+
+// Each code counts for a quarter more than it is, so that no average ever reaches zero.
+pub simd fn RecentErrors.add_row(edit self, codes: [u16]) {
+  edit averages = @averages[margin..margin + codes.size]
+  for i, code in codes {
+    averages[i] = 0.625 * averages[i] + 0.375 * (F32(code) + 0.25)
+  }
+
+  mosaic.fill_margins(edit @averages, codes.size)
+}
+
+// The average of five columns, starting from this index of a padded row.
+pub inline fn error_around(averages: [F32], i: Size) -> F32 {
+  require i + 2 * margin < averages.size
+
+  inner = averages[i + 1] + averages[i + 2] + averages[i + 3]
+  0.25 * inner + 0.125 * (averages[i] + averages[i + 4])
+}
