@@ -90,6 +90,12 @@ pub fn Levels.new(occurs: Census) -> Levels {
   Levels { by_rank, ranks }
 }
 
+pub fn Levels.top_rank(self) -> u16 {
+  require not @by_rank.is_empty()
+
+  u16(@by_rank.size - 1)
+}
+
 // Returns a bit for each level, lowest first, up to the last byte that has one set.
 pub fn Levels.bitmap(self) -> List<u8> {
   var bitmap = List<u8>()

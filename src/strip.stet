@@ -1,0 +1,61 @@
+// Packs one strip of rows, which depends on no other: first all its greens, and then the rest.
+//
+// A packed strip is one byte for the column of its first green, and then its residuals.
+
+import ./damage { Damage }
+import ./forecast { Forecast }
+import ./levels { Levels }
+import ./mosaic { Mosaic, Parity, Plane }
+import ./pgm { Shape }
+import ./residuals
+
+// `shape` is the strip's own. Every level in the strip has to be among `levels`.
+pub fn pack(pixels: [u8], shape: Shape, levels: Levels) -> List<u8> {
+  require pixels.size == shape.byte_count()
+
+  corner = mosaic.find_green_corner(pixels, shape)
+  var planes = Mosaic(shape, corner), writer = residuals.Writer()
+  planes.load(pixels, shape, levels)
+  top_rank = levels.top_rank()
+  walk(edit planes, (expected, before, edit ranks, edit codes) => {
+    expected.find_codes(ranks, before, top_rank, edit codes)
+    writer.put_row(expected.contexts[..codes.size], codes)
+  })
+
+  concat([[u8(corner)], writer.finish()])
+}
+
+pub fn unpack(packed: [u8], shape: Shape, levels: Levels, edit pixels: [u8]) fails Damage {
+  require pixels.size == shape.byte_count()
+
+  first = packed.first() else fail :malformed
+  corner = Parity.of(first) else fail :malformed
+  var planes = Mosaic(shape, corner), reader = residuals.Reader(packed[1..])
+  top_rank = levels.top_rank()
+  walk(edit planes, (expected, before, edit ranks, edit codes) => {
+    reader.read_row(expected.contexts[..codes.size], edit codes)
+    expected.find_ranks(codes, before, top_rank, edit ranks)
+  })
+
+  if not reader.is_at_end() { fail :malformed }
+  planes.store(edit pixels, shape, levels)
+}
+
+// Makes each row's forecast, in the order of the format. Packing and unpacking share this, so they
+// can't disagree. `code_row` gets the forecast, a stand-in for the rank before the row, and the
+// row's ranks and codes. It has to leave both of those filled in.
+fn walk<E>(edit planes: Mosaic, code_row: fn(Forecast, u16, edit [u16], edit [u16]) fails E)
+    fails E {
+  walk_plane(edit planes.greens, code_row)
+  walk_plane(edit planes.colors, code_row)
+}
+
+fn walk_plane<E>(edit plane: Plane, code_row: fn(Forecast, u16, edit [u16], edit [u16]) fails E)
+    fails E {
+  var expected = Forecast(plane.stride()), codes = List.filled(plane.stride(), u16(0))
+  expected.follow_west()
+  for y in 0..plane.height {
+    size = plane.row_size(y)
+    code_row(expected, 0, edit plane.row(y), edit codes[..size])
+  }
+}

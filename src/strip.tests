@@ -1,0 +1,28 @@
+import ./frames { Scene, Sketch }
+
+fn round_trip(pixels: [u8], shape: Shape) -> List<u8> {
+  found = Levels(levels.take_census(pixels, shape.depth))
+  var back = List.filled(pixels.size, u8(0))
+  unpack(pack(pixels, shape, found), shape, found, edit back)
+  back
+}
+
+test "a strip comes back exactly" (sketch: Sketch) {
+  expect round_trip(sketch.pixels(), sketch.shape()) == sketch.pixels()
+}
+
+test "so does each of the smallest shapes" {
+  sketch = Sketch { width: each(1..=5), height: each(1..=5), depth: 2, scene: :noise, seed: 1 }
+  expect round_trip(sketch.pixels(), sketch.shape()) == sketch.pixels()
+}
+
+test "so does a strip that has all 65,536 levels, in no order" {
+  shape = Shape { width: 256, height: 256, depth: 2 }
+  pixels = frames.draw(shape, (x, y) => {
+    n = 256 * y + x
+    n * (n + 1) / 2 % 65_536
+  })
+
+  expect Levels(levels.take_census(pixels, 2)).by_rank.size == 65_536
+  expect round_trip(pixels, shape) == pixels
+}
