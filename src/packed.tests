@@ -1,0 +1,86 @@
+import ./camera
+import ./frames { Sketch, SmallSide }
+
+const small = Sketch { width: 7, height: 6, depth: 2, scene: :highlights, seed: 1 }
+
+// A packed file with two strips and a trailer.
+fn small_packed() -> List<u8> { pack_frame(pgm.read_frame(concat([small.file(), "end"])), 4) }
+
+// Mends the last checksum, as someone who forged a file would.
+fn resealed(take packed: List<u8>) -> List<u8> {
+  end = packed.size - 4
+  packed.store_le32(end, crc.crc32(0, packed[..end]))
+  packed
+}
+
+test "a file comes back byte for byte, however its strips are cut" (
+  sketch: Sketch,
+  trailer: List<u8>,
+  strip_rows: SmallSide,
+) {
+  file = sketch.file() + trailer
+  expect unpack(pack_frame(pgm.read_frame(file), strip_rows)) == file
+}
+
+test "the camera's frame comes back, with its masked border and blown highlights" {
+  file = camera.shoot(120, 80, 1)
+  expect unpack(pack(file)) == file
+}
+
+test "comments are kept, and so are values above the header's highest" {
+  file = concat(["P5 # ISO 800\n2\t1 1000\r", [u8(0xff), 0xff, 0, 0]])
+  expect unpack(pack(file)) == file
+}
+
+test "missing levels cost nothing but their place in the bitmap" {
+  shape = Shape { width: 40, height: 40, depth: 2 }
+  dense = frames.draw(shape, (x, y) => (x * x + 7 * y * y) % 64)
+  sparse = frames.draw(shape, (x, y) => (x * x + 7 * y * y) % 64 * 8)
+  expect pack(frames.file_of(shape, sparse)).size == pack(frames.file_of(shape, dense)).size + 56
+}
+
+test "any changed byte is noticed" {
+  packed = small_packed()
+  for position in 0..packed.size {
+    var damaged = copy packed
+    damaged[position] ^= u8(1) << (position % 8)
+    if position < 3 {
+      expect unpack(damaged) fails Damage.not_packed
+    } else {
+      expect unpack(damaged) fails Damage.bad_checksum
+    }
+  }
+}
+
+test "so is a file that's cut short, or has more after it" {
+  packed = small_packed()
+  for size in 3..packed.size { expect unpack(packed[..size]) fails Damage.bad_checksum }
+  expect unpack(packed + [0]) fails Damage.bad_checksum
+}
+
+test "a later version of the format is refused as such" {
+  var packed = small_packed()
+  packed[3] = 2
+  expect unpack(resealed(packed)) fails Damage.newer_version
+}
+
+test "a forged file is refused, or has the right pixels" (changes: List<(u16, u8)>) {
+  var forged = small_packed()
+  for (position, byte) in changes { forged[position % forged.size] = byte }
+  file = unpack(resealed(forged)) catch _ { return }
+  expect pgm.read_frame(file).pixels == small.pixels()
+}
+
+test "a strip that decodes to other pixels than the original's is refused" {
+  var packed = small_packed()
+  checksum = crc.crc32(0, small.pixels()[..4 * 14])
+  position = packed.find_bytes(checksum.le_bytes()) else panic("the first strip has a checksum")
+  packed[position] ^= 1
+  expect unpack(resealed(packed)) fails Damage.wrong_pixels
+}
+
+test "a tiny file can't ask for a huge frame" {
+  frame = pgm.read_frame("P5 1 1 255\nx")
+  forged = pack_frame(Frame { ..frame, header: "P5 99999999999999 1 255\n" }, 1)
+  expect unpack(forged) fails Damage.malformed
+}
