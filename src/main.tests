@@ -1,7 +1,91 @@
 // These tests run the real main on a simulated machine.
-import server/scenarios { CommandResult, read_file_bytes, run_command }
+import server/scenarios {
+  CommandResult, check_all_or_nothing, check_concurrent, read_file_bytes, run_command, write_file,
+}
+import ./packed
 
-fn with_tool(scene: fn()) { scenarios.run(main, autostart: false, scene) }
+const first_frame: [u8] = "P5 4 2 255\nabcdefgh"
+const second_frame: [u8] = "P5 2 2 4095\n12345678"
+
+// Two cards each have a frame called a.pgm.
+fn with_tool(scene: fn()) {
+  files = [("one/a.pgm", first_frame), ("two/a.pgm", second_frame), ("two/b.pgm", second_frame)]
+  scenarios.run(main, autostart: false, files: files, scene)
+}
+
+test "frames are packed, checked and restored under their own names" with scenarios {
+  with_tool(() => {
+    size = packed.pack(first_frame).size
+    sizes = "19 bytes raw, {size} packed ({(F64(size) / 0.19).to_fixed(1)}%)\n"
+    expect run_command("pack one/a.pgm --to safe") == CommandResult { stdout: "one/a.pgm: {sizes}" }
+    expect run_command("check safe/a.pgm.rpk")
+      == CommandResult { stdout: "safe/a.pgm.rpk: {sizes}" }
+    expect run_command("pack two/b.pgm --to safe").exit_code == 0
+    expect run_command("unpack safe/a.pgm.rpk safe/b.pgm.rpk --to back/up").exit_code == 0
+    expect read_file_bytes("back/up/a.pgm") == first_frame
+    expect read_file_bytes("back/up/b.pgm") == second_frame
+  })
+}
+
+test "a backup that has been renamed still gets a name" with scenarios {
+  with_tool(() => {
+    for name in ["renamed", ".rpk", "..rpk"] {
+      write_file(name, packed.pack(first_frame))
+      expect run_command("unpack {name} --to back").exit_code == 0
+      expect read_file_bytes("back/{name}.pgm") == first_frame
+    }
+  })
+}
+
+test "a bad file is reported, and the others are still packed" with scenarios {
+  with_tool(() => {
+    write_file("note", "hello")
+    result = run_command("pack gone note two/b.pgm --to safe")
+    expect result.exit_code == 1 and result.stdout.lines().size == 1
+    expect result.stderr.lines()
+      == ["rawpack: gone: no such file or folder", "rawpack: note: it isn't a binary PGM (P5) file"]
+    expect read_file_bytes("safe/b.pgm.rpk") == packed.pack(second_frame)
+  })
+}
+
+test "a damaged backup is reported, and nothing is saved" with scenarios {
+  with_tool(() => {
+    write_file("a.pgm.rpk", packed.pack(first_frame)[..40])
+    stderr = "rawpack: a.pgm.rpk: it's damaged or cut short: its checksum is wrong\n"
+    expect run_command("check a.pgm.rpk") == CommandResult { exit_code: 1, stderr }
+    expect run_command("unpack a.pgm.rpk --to back") == CommandResult { exit_code: 1, stderr }
+    expect read_file_bytes("back/a.pgm") is none
+  })
+}
+
+test "a different file of the same name is left alone, and the same one counts as done"
+    with scenarios {
+  with_tool(() => {
+    result = run_command("pack one/a.pgm two/a.pgm --to safe")
+    expect result.exit_code == 1
+    expect result.stderr
+      == "rawpack: two/a.pgm: the folder already has a different a.pgm.rpk, which was left alone\n"
+    expect read_file_bytes("safe/a.pgm.rpk") == packed.pack(first_frame)
+    expect run_command("pack one/a.pgm --to safe").exit_code == 0
+
+    expect run_command("unpack safe/a.pgm.rpk --to two").exit_code == 1
+    expect read_file_bytes("two/a.pgm") == second_frame
+  })
+}
+
+table Concurrent | arguments: Str {
+  first_card     | "pack one/a.pgm --to safe"
+  second_card    | "pack two/a.pgm --to safe"
+}
+
+test "two runs at once act as if one ran after the other" (first: Concurrent, second: Concurrent)
+    with scenarios {
+  with_tool(() => check_concurrent(first.arguments, second.arguments))
+}
+
+test "whatever fails, a backup is whole or absent, and a second run finishes it" with scenarios {
+  with_tool(() => check_all_or_nothing("pack one/a.pgm --to safe", reads: ["check safe/a.pgm.rpk"]))
+}
 
 test "sample saves a frame from the invented camera" with scenarios {
   with_tool(() => {
@@ -12,7 +96,7 @@ test "sample saves a frame from the invented camera" with scenarios {
 
 test "a wrong command line exits with 2" with scenarios {
   with_tool(() => {
-    for arguments in ["", "sample", "sample --to card --width 0"] {
+    for arguments in ["", "check", "pack one/a.pgm", "sample --to card --width 0"] {
       expect run_command(arguments).exit_code == 2
     }
   })

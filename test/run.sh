@@ -4,3 +4,12 @@ set -eu
 
 "$PROGRAM" sample --to card
 test "$(wc -c < card/sample-1.pgm)" -eq 48000019
+
+# The packed file is the same for any number of threads, and any number can unpack it.
+for threads in 1 2 3 8; do
+  STET_CORES=$threads "$PROGRAM" pack card/sample-1.pgm --to "packed-$threads"
+  cmp packed-1/sample-1.pgm.rpk "packed-$threads/sample-1.pgm.rpk"
+  STET_CORES=$threads "$PROGRAM" unpack packed-1/sample-1.pgm.rpk --to restored
+  cmp card/sample-1.pgm restored/sample-1.pgm
+  rm -r restored
+done
