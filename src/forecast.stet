@@ -28,6 +28,24 @@ pub fn Forecast.follow_west(edit self) {
   @contexts.fill(context_for(first_error))
 }
 
+// How much a neighbor counts for, given how much the picture changes in its direction. `error` is
+// the size of the recent codes, which is never zero.
+pub inline fn trust(change: F32, error: F32) -> F32 {
+  distance = change + 2.0 * error
+  1.0 / (distance * distance)
+}
+
+// `share` is the western neighbor's part of the prediction, from 0 to 1.
+pub inline fn pull_for(share: F32) -> u16 {
+  u16((256.0 * share + 0.5).to_int_clamped(0, full_pull))
+}
+
+// The base that blends `from_above` with the western neighbor, adds `offset`, and rounds.
+pub inline fn base_for(from_above: F32, pull: u16, offset: F32) -> i32 {
+  base = from_above * (256.0 - F32(pull)) + 256.0 * offset + 128.0
+  i32(base.to_int_clamped(-(1 << 26), 1 << 26))
+}
+
 inline fn predict(base: i32, pull: u16, west: u16, top_rank: u16) -> u16 {
   u16(((base +% i32(pull) * i32(west)) >> 8).clamp(0, i32(top_rank)))
 }

@@ -3,9 +3,10 @@
 // A packed strip is one byte for the column of its first green, and then its residuals.
 
 import ./damage { Damage }
-import ./forecast { Forecast }
+import ./forecast { Forecast, RecentErrors }
+import ./greens
 import ./levels { Levels }
-import ./mosaic { Mosaic, Parity, Plane }
+import ./mosaic { Mosaic, Parity }
 import ./pgm { Shape }
 import ./residuals
 
@@ -46,16 +47,22 @@ pub fn unpack(packed: [u8], shape: Shape, levels: Levels, edit pixels: [u8]) fai
 // row's ranks and codes. It has to leave both of those filled in.
 fn walk<E>(edit planes: Mosaic, code_row: fn(Forecast, u16, edit [u16], edit [u16]) fails E)
     fails E {
-  walk_plane(edit planes.greens, code_row)
-  walk_plane(edit planes.colors, code_row)
-}
+  stride = planes.greens.stride()
+  var expected = Forecast(stride), codes = List.filled(stride, u16(0))
 
-fn walk_plane<E>(edit plane: Plane, code_row: fn(Forecast, u16, edit [u16], edit [u16]) fails E)
-    fails E {
-  var expected = Forecast(plane.stride()), codes = List.filled(plane.stride(), u16(0))
+  var green_errors = RecentErrors(stride)
+  for y in 0..planes.greens.height {
+    size = planes.greens.row_size(y)
+    greens.forecast_row(planes.greens, y, green_errors, edit expected)
+    before = if y < 1 { 0 } else { planes.greens.padded_row(y - 1)[0] }
+    code_row(expected, before, edit planes.greens.row(y), edit codes[..size])
+    mosaic.fill_margins(edit planes.greens.padded_row(y), size)
+    green_errors.add_row(codes[..size])
+  }
+
   expected.follow_west()
-  for y in 0..plane.height {
-    size = plane.row_size(y)
-    code_row(expected, 0, edit plane.row(y), edit codes[..size])
+  for y in 0..planes.colors.height {
+    size = planes.colors.row_size(y)
+    code_row(expected, 0, edit planes.colors.row(y), edit codes[..size])
   }
 }
