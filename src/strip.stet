@@ -2,6 +2,7 @@
 //
 // A packed strip is one byte for the column of its first green, and then its residuals.
 
+import ./colors
 import ./damage { Damage }
 import ./forecast { Forecast, RecentErrors }
 import ./greens
@@ -60,9 +61,14 @@ fn walk<E>(edit planes: Mosaic, code_row: fn(Forecast, u16, edit [u16], edit [u1
     green_errors.add_row(codes[..size])
   }
 
-  expected.follow_west()
+  var histories = [colors.History(stride), colors.History(stride)]
   for y in 0..planes.colors.height {
     size = planes.colors.row_size(y)
-    code_row(expected, 0, edit planes.colors.row(y), edit codes[..size])
+    edit history = histories[y % 2]
+    history.forecast_row(planes, y, edit expected)
+    before = if y < 2 { 0 } else { planes.colors.padded_row(y - 2)[0] }
+    code_row(expected, before, edit planes.colors.row(y), edit codes[..size])
+    mosaic.fill_margins(edit planes.colors.padded_row(y), size)
+    history.errors.add_row(codes[..size])
   }
 }
