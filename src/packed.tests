@@ -1,5 +1,7 @@
 import ./camera
 import ./frames { Sketch, SmallSide }
+import ./mosaic
+import ./plain
 
 const small = Sketch { width: 7, height: 6, depth: 2, scene: :highlights, seed: 1 }
 
@@ -25,6 +27,41 @@ test "a file comes back byte for byte, however its strips are cut" (
 test "the camera's frame comes back, with its masked border and blown highlights" {
   file = camera.shoot(120, 80, 1)
   expect unpack(pack(file)) == file
+}
+
+// Either diagonal gives a valid strip, so the plain packer is told which was chosen.
+fn pack_plainly(frame: Frame, strip_rows: Side) -> List<u8> {
+  shape = frame.shape
+  values = frame.pixels.chunks(shape.depth).map(bytes => Int(bytes.be16(0) else bytes[0]))
+  corners = frame.pixels.chunks(strip_rows * shape.row_bytes()).map(pixels => {
+    mosaic.find_green_corner(pixels, Shape { ..shape, height: pixels.size / shape.row_bytes() })
+  })
+
+  picture = plain.Picture { width: shape.width, height: shape.height, levels: values }
+  plain.pack(frame.header, picture, shape.depth, strip_rows, corners)
+}
+
+test "the packed file is the plain packer's, byte for byte" (
+  sketch: Sketch,
+  strip_rows: SmallSide,
+) {
+  file = sketch.file()
+  frame = pgm.read_frame(file)
+  expect pack_frame(frame, strip_rows) == pack_plainly(frame, strip_rows)
+}
+
+test "it is for the camera's frames too" {
+  file = camera.shoot(each(90, 91), 60, 2)
+  frame = pgm.read_frame(file)
+  expect pack_frame(frame, 41) == pack_plainly(frame, 41)
+}
+
+test "and for a strip that's long enough to forget its oldest tokens" {
+  set_time_limit(120s)
+  shape = Shape { width: 300, height: 200, depth: 1 }
+  file = frames.file_of(shape, frames.draw(shape, (x, y) => if y < 190 { 9 } else { x * y % 3 }))
+  frame = pgm.read_frame(file)
+  expect pack_frame(frame, 200) == pack_plainly(frame, 200)
 }
 
 test "comments are kept, and so are values above the header's highest" {
@@ -83,4 +120,11 @@ test "a tiny file can't ask for a huge frame" {
   frame = pgm.read_frame("P5 1 1 255\nx")
   forged = pack_frame(Frame { ..frame, header: "P5 99999999999999 1 255\n" }, 1)
   expect unpack(forged) fails Damage.malformed
+}
+
+// Never make this file again. It stands for the backups that people already have.
+const first_release: [u8] = embed "golden/version-1.rpk"
+
+test "a backup from the first release still unpacks" {
+  expect crc.crc32(0, unpack(first_release)) == 0xeebbb4b5
 }
