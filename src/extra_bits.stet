@@ -6,28 +6,68 @@ import ./tokens { Token, extra_size, first_code }
 // Zeros at the end let even the last bits be read with a single load.
 const padding = 4
 
+// One code's extra bits, with their number in the upper half.
+type Field = u32
+
+// The extra bits of four codes, with their number in the top byte. There are at most 52.
+type Group = u64
+
 // The first `bit_count` bits are in use, and the rest of the last one's byte is zeros.
-pub type Writer { bytes: List<u8>, bit_count: Size }
+pub type Writer { bytes: List<u8>, bit_count: Size, fields: List<Field>, groups: List<Group> }
 
-pub fn Writer.new() -> Writer { Writer { bytes: [], bit_count: 0 } }
+pub fn Writer.new() -> Writer { Writer { bytes: [], bit_count: 0, fields: [], groups: [] } }
 
-pub simd fn Writer.put(edit self, codes: [u16], row_tokens: [Token]) {
-  require row_tokens.size == codes.size
+// Each write depends on the last, so vector code first joins the codes' bits in fours.
+pub fn Writer.put(edit self, codes: [u16], row_tokens: [Token]) {
+  count = codes.size.ceil_div(4)
+  @groups.grow_to(count, 0)
+  @fields.grow_to(4 * count, 0)
+  @fields[codes.size..4 * count].fill(0)
+  find_fields(codes, row_tokens, edit @fields[..codes.size])
+  join_fields(@fields[..4 * count], edit @groups[..count])
+  @bytes.grow_to(@bit_count / 8 + 7 * count + 8, 0)
+  @bit_count = write_groups(@groups[..count], edit @bytes, @bit_count)
+}
 
-  @bytes.grow_to(@bit_count / 8 + 2 * codes.size + 8, 0)
-  var position = @bit_count / 8, pending_size = @bit_count % 8
-  var pending = u64(@bytes[position])
+simd fn find_fields(codes: [u16], row_tokens: [Token], edit fields: [Field]) {
+  require row_tokens.size == codes.size, fields.size == codes.size
+
   for i, code in codes {
     size = extra_size(row_tokens[i])
-    pending |= u64(code - first_code(row_tokens[i])) << pending_size
-    pending_size += size
-    @bytes.store_le64(position, pending)
-    position += pending_size / 8
-    pending >>= pending_size & ~7
-    pending_size %= 8
+    fields[i] = (u32(code) & ((u32(1) << size) - 1)) | (u32(size) << 16)
+  }
+}
+
+// No shift here loses a bit. The masks and wrapping operators only keep guards out of the loop.
+simd fn join_fields(fields: [Field], edit groups: [Group]) {
+  require fields.size == 4 * groups.size
+
+  for i in 0..groups.size {
+    var bits = u64(0), size = u64(0)
+    for k in 0..4 {
+      field = u64(fields[4 * i + k])
+      bits |= (field & 0xffff) <<% Int(size & 63)
+      size +%= field >> 16
+    }
+
+    groups[i] = bits | (size <<% 56)
+  }
+}
+
+// Starts at bit `from`, and returns the new number of bits.
+simd fn write_groups(groups: [Group], edit bytes: [u8], from: Size) -> Size {
+  var position = from / 8, pending_size = from % 8
+  var pending = u64(bytes[position])
+  for group in groups {
+    pending |= (group & ((1 << 56) - 1)) <<% pending_size
+    pending_size += Int((group >> 56) & 63)
+    bytes.store_le64(position, pending)
+    position += pending_size >> 3
+    pending >>= pending_size & 56
+    pending_size &= 7
   }
 
-  @bit_count = 8 * position + pending_size
+  8 * position + pending_size
 }
 
 pub fn Writer.finish(take self) -> List<u8> {
@@ -40,16 +80,23 @@ pub type Reader { bytes: [u8], bit_count: Size }
 
 pub fn Reader.new(bytes: [u8]) -> Reader { Reader { bytes, bit_count: 0 } }
 
+type TokenParts { first_code: u16, mask: u16, size: u32 }
+
+const token_parts = List.filled_by(tokens.token_count, token => {
+  size = extra_size(u8(token))
+  TokenParts { first_code: first_code(u8(token)), mask: (u16(1) << size) - 1, size: u32(size) }
+})
+
 // Completes the code of each token.
 pub simd fn Reader.read(edit self, row_tokens: [Token], edit codes: [u16]) fails Damage {
   require row_tokens.size == codes.size
 
   var bit_count = @bit_count
   for i, token in row_tokens {
-    size = extra_size(token)
-    word = @bytes.le32(bit_count / 8) else fail :malformed
-    codes[i] = first_code(token) | u16.wrap((word >> (bit_count % 8)) & ((u32(1) << size) - 1))
-    bit_count += size
+    parts = token_parts[token]
+    word = @bytes.le32(bit_count >> 3) else fail :malformed
+    codes[i] = parts.first_code | (u16.wrap(word >> (bit_count & 7)) & parts.mask)
+    bit_count += parts.size
   }
 
   @bit_count = bit_count

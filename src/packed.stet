@@ -51,6 +51,7 @@ fn pack_frame(frame: Frame, strip_rows: Side) -> List<u8> {
   cursor.put_length_prefixed(edit output, frame.trailer)
   cursor.put_length_prefixed(edit output, found.bitmap())
   leb128.put(edit output, u64(strip_rows))
+  output.reserve(strips.sum(part => part.1.size + 16))
   for (checksum, bytes) in strips {
     output.put_le32(checksum)
     cursor.put_length_prefixed(edit output, bytes)

@@ -64,7 +64,9 @@ pub fn Decoder.new(bytes: [u8]) -> Decoder fails Damage {
 
 // Returns a slot of the next symbol, whose share must then be passed to `advance`.
 pub inline fn Decoder.slot(self) -> Slot fails Damage {
-  slot = @offset / (@range >> slot_bits)
+  // The compiler has a shortcut for dividing 32-bit numbers, and its test would often be
+  // mispredicted. Scaling up both sides keeps the quotient, and makes the shortcut rare.
+  slot = (@offset <<% 8) / ((@range >> slot_bits) << 8)
   if slot >= slot_count { fail :malformed }
   Int(slot)
 }

@@ -74,12 +74,11 @@ simd fn encode(
   if batch.size % 2 == 1 { first.put(model.note(contexts[last], batch[last])) }
 }
 
-pub fn Writer.finish(take self) -> List<u8> {
-  var bytes = List<u8>()
+// Appends all that was written.
+pub fn Writer.finish(take self, edit bytes: List<u8>) {
   cursor.put_length_prefixed(edit bytes, @first.finish())
   cursor.put_length_prefixed(edit bytes, @second.finish())
   cursor.put_length_prefixed(edit bytes, @extra.finish())
-  bytes
 }
 
 pub type Reader {

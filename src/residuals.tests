@@ -3,12 +3,13 @@ import random
 type Row = List<(Context, u16)>
 
 fn write_rows(rows: [Row]) -> List<u8> {
-  var writer = Writer()
+  var writer = Writer(), bytes = List<u8>()
   for row in rows {
     writer.put_row(row.map(cell => cell.0), row.map(cell => cell.1))
   }
 
-  writer.finish()
+  writer.finish(edit bytes)
+  bytes
 }
 
 fn reads_back(bytes: [u8], rows: [Row]) -> Bool {

@@ -24,7 +24,9 @@ pub fn pack(pixels: [u8], shape: Shape, levels: Levels) -> List<u8> {
     writer.put_row(expected.contexts[..codes.size], codes)
   })
 
-  concat([[u8(corner)], writer.finish()])
+  var packed: List<u8> = [u8(corner)]
+  writer.finish(edit packed)
+  packed
 }
 
 pub fn unpack(packed: [u8], shape: Shape, levels: Levels, edit pixels: [u8]) fails Damage {

@@ -28,11 +28,11 @@ pub inline fn token_of(code: u16) -> Token {
   // A token and its extra bits give back the code.
   claim first_code(result) + code % (1 << extra_size(result)) == code by bits
 
-  dropped = (u32(code) | 4).bit_width() - 3
-  u8(4 * dropped + (code >> dropped))
+  dropped = u32((u32(code) | 4).bit_width()) - 3
+  u8(4 * dropped + (u32(code) >> Int(dropped)))
 }
 
-pub inline fn extra_size(token: Token) -> ExtraSize { max(Int(token) / 4, 1) - 1 }
+pub inline fn extra_size(token: Token) -> ExtraSize { Int(max(u32(token) >> 2, 1) - 1) }
 
 // The lowest code that has this token.
 pub inline fn first_code(token: Token) -> u16 {
