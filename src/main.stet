@@ -7,6 +7,9 @@ import ./camera
 import ./damage
 import ./pgm
 
+// No file is replaced or removed, since the only call that writes one needs its name to be free.
+claim never uses files except [io.read, io.make_folders, io.save_new, io.sync, io.sync_parent]
+
 // Packs raw photos without loss. A frame is a binary PGM file that holds a Bayer mosaic.
 data Rawpack { command: Command }
 
