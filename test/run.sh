@@ -13,3 +13,12 @@ for threads in 1 2 3 8; do
   cmp card/sample-1.pgm restored/sample-1.pgm
   rm -r restored
 done
+
+# It packs to 40.3%. Without either predictor, or with the gaps left open, it's well above this.
+test "$(wc -c < packed-1/sample-1.pgm.rpk)" -lt 19500000
+
+# The built program's vector code reads and writes the same bytes as the first release did.
+cp "$(dirname "$0")/../src/golden/version-1.rpk" .
+"$PROGRAM" unpack version-1.rpk --to old
+"$PROGRAM" pack old/version-1 --to old
+cmp version-1.rpk old/version-1.rpk
