@@ -13,3 +13,15 @@
 3. The packed file is the same for any number of threads.
 4. A damaged backup is refused. It's never unpacked into a wrong picture, and never crashes the run.
 5. No photo or backup that's already there is overwritten, and none is left half written.
+
+## Other rules
+- A PGM file's comments, any bytes after its pixels, and values above the highest that its header
+  gives are all kept. A file with too few pixels, or a side of 0, is refused.
+- Only the file's bytes and name are kept, and not its dates, permissions or folder. So if two cards
+  have different frames of one name, the second is refused, and has to go to another folder.
+- A backup whose name isn't NAME.rpk is restored under its whole name, with .pgm added.
+- The folder that `--to` names is made if it's missing.
+- A frame is held in memory whole. A backup can stand for at most 3,080 pixels for each of its
+  bytes, and one that says it has more is refused as damaged.
+- A backup in the format's version 1 has to unpack in every later release.
+- `sample` takes sides of up to 65,535 pixels.
