@@ -17,7 +17,7 @@ done, so an interrupted run can just be started again. `pack` doesn't unpack wha
 `check` before you erase the card. It uses every core, or as many as `STET_CORES` says.
 
 On four cores of a 2.1 GHz Xeon, that 48 MB frame packs in about 0.15 s and 95 MB of memory, and
-unpacks in about 0.2 s. It shrinks to 40% of its size, where xz reaches 54%. Those figures are for
+unpacks in about 0.23 s. It shrinks to 40% of its size, where xz reaches 54%. Those figures are for
 the invented camera: it hasn't been tried on a real one's frames.
 
 ## How it works

@@ -4,7 +4,6 @@
 // there. So a forecast leaves that one term open: a value is predicted as
 // (base + pull × west) / 256. Everything else is done for a whole row at once, in vectors.
 
-import hint
 import ./mosaic { margin }
 import ./odds { Context, context_count }
 import ./tokens
@@ -48,10 +47,8 @@ pub inline fn base_for(from_above: F32, pull: u16, offset: F32) -> i32 {
 }
 
 // No base from `base_for` makes this wrap, and any other wraps alike in packing and unpacking.
-inline fn blend(base: i32, pull: u16, west: u16) -> i32 { (base +% i32(pull) *% i32(west)) >> 8 }
-
 inline fn predict(base: i32, pull: u16, west: u16, top_rank: u16) -> u16 {
-  u16(blend(base, pull, west).clamp(0, i32(top_rank)))
+  u16(((base +% i32(pull) *% i32(west)) >> 8).clamp(0, i32(top_rank)))
 }
 
 // `before` stands in for the western neighbor of the first value.
@@ -71,14 +68,7 @@ pub simd fn Forecast.find_ranks(self, codes: [u16], before: u16, top_rank: u16, 
 
   var west = before
   for i, code in codes {
-    // Each rank waits for the last, so the clamp is kept out of the way until it's needed.
-    var predicted = Int(blend(@bases[i], @pulls[i], west))
-    if not (0 <= predicted <= top_rank) {
-      hint.cold_path()
-      predicted = predicted.clamp(0, top_rank)
-    }
-
-    west = tokens.rank_of(code, u16(predicted))
+    west = tokens.rank_of(code, predict(@bases[i], @pulls[i], west, top_rank))
     ranks[i] = west
   }
 }
