@@ -24,9 +24,9 @@ the invented camera: it hasn't been tried on a real one's frames.
 1. The levels that occur in the frame are numbered in order, which closes the gaps (src/levels.stet).
 2. The frame is cut into strips of about a million pixels, and each is a job for a thread
    (src/packed.stet, which also describes the file).
-3. A strip's greens are predicted along local edges (src/greens.stet), and then its reds and blues
-   from their difference to nearby green (src/colors.stet).
-4. The errors are range-coded, with odds that are learned along the way (src/residuals.stet).
+3. A strip's greens are predicted along local edges (src/version1/greens.stet), and then its reds and blues
+   from their difference to nearby green (src/version1/colors.stet).
+4. The errors are range-coded, with odds that are learned along the way (src/version1/residuals.stet).
 
 The predictors use IEEE floats in a fixed order, so every processor gets the same answers. Their
 arithmetic is part of the format: changing it needs a new version number.
@@ -44,7 +44,7 @@ arithmetic is part of the format: changing it needs a new version number.
 - **The whole round trip is tested, not proved.** That includes the predictors, the range coder and
   the saved list of levels. The tests have generated frames, masked borders, blown highlights, noise
   and frames one pixel wide. The packed bytes are also compared with those of a plain packer
-  (src/plain.tests), and with a backup from the first release.
+  (src/version1/plain.tests), and with a backup from the first release.
 - The packed file is tested to be the same on 1, 2, 3 and 8 threads.
 - Damaged and forged backups are tested to be refused without a crash, unless their pixels are still
   right. Kills, power cuts, failing disks and two runs at once are simulated while packing.

@@ -19,8 +19,8 @@ import parallel
 import ./damage { Damage }
 import ./levels { Levels }
 import ./pgm { Frame, Shape, Side }
-import ./residuals
-import ./strip
+import ./version1/residuals
+import ./version1/strip
 
 const magic = "RPK"
 const version: u8 = 1

@@ -1,7 +1,7 @@
 import ./camera
 import ./frames { Sketch, SmallSide }
-import ./mosaic
-import ./plain
+import ./version1/mosaic
+import ./version1/plain
 
 const small = Sketch { width: 7, height: 6, depth: 2, scene: :highlights, seed: 1 }
 

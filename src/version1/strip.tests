@@ -1,4 +1,4 @@
-import ./frames { Scene, Sketch }
+import ../frames { Scene, Sketch }
 
 fn round_trip(pixels: [u8], shape: Shape) -> List<u8> {
   found = Levels(levels.take_census(pixels, shape.depth))

@@ -1,4 +1,4 @@
-import ./pgm { Shape }
+import ../pgm { Shape }
 
 // Returns the sum of the codes in the last row of greens, when recent errors have been small.
 fn last_row_error(level_at: fn(Int, Int) -> Int) -> Int {

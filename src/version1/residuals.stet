@@ -5,7 +5,7 @@
 // run does. The output is both coders' bytes and then the extra bits, each after its size.
 
 import cursor
-import ./damage { Damage }
+import ../damage { Damage }
 import ./extra_bits
 import ./odds { Context, Odds }
 import ./range_coder { Decoder, Encoder }

@@ -1,6 +1,6 @@
 // Stores the bits that tokens leave out, lowest first and with nothing between them.
 
-import ./damage { Damage }
+import ../damage { Damage }
 import ./tokens { Token, extra_size, first_code }
 
 // Zeros at the end let even the last bits be read with a single load.

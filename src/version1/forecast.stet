@@ -6,7 +6,7 @@
 
 import ./mosaic { margin }
 import ./odds { Context, context_count }
-import ./tokens
+import ../coding
 
 pub const full_pull = 256
 
@@ -56,9 +56,9 @@ pub simd fn Forecast.find_codes(self, ranks: [u16], before: u16, top_rank: u16, 
   require codes.size == ranks.size, ranks.size <= @bases.size, ranks.size <= @pulls.size
 
   if ranks.is_empty() { return }
-  codes[0] = tokens.code_of(ranks[0], predict(@bases[0], @pulls[0], before, top_rank))
+  codes[0] = coding.code_of(ranks[0], predict(@bases[0], @pulls[0], before, top_rank))
   for i in 1..ranks.size {
-    codes[i] = tokens.code_of(ranks[i], predict(@bases[i], @pulls[i], ranks[i - 1], top_rank))
+    codes[i] = coding.code_of(ranks[i], predict(@bases[i], @pulls[i], ranks[i - 1], top_rank))
   }
 }
 
@@ -68,7 +68,7 @@ pub simd fn Forecast.find_ranks(self, codes: [u16], before: u16, top_rank: u16, 
 
   var west = before
   for i, code in codes {
-    west = tokens.rank_of(code, predict(@bases[i], @pulls[i], west, top_rank))
+    west = coding.rank_of(code, predict(@bases[i], @pulls[i], west, top_rank))
     ranks[i] = west
   }
 }

@@ -3,12 +3,12 @@
 // A packed strip is one byte for the column of its first green, and then its residuals.
 
 import ./colors
-import ./damage { Damage }
+import ../damage { Damage }
 import ./forecast { Forecast, RecentErrors }
 import ./greens
-import ./levels { Levels }
+import ../levels { Levels }
 import ./mosaic { Mosaic, Parity }
-import ./pgm { Shape }
+import ../pgm { Shape }
 import ./residuals
 
 // `shape` is the strip's own. Every level in the strip has to be among `levels`.

@@ -1,4 +1,4 @@
-import ./camera
+import ../camera
 
 const three_by_two = Shape { width: 3, height: 2, depth: 1 }
 

@@ -1,5 +1,5 @@
 import random
-import ./pgm { Shape }
+import ../pgm { Shape }
 
 // Returns the largest code in the last row of other colors, when recent errors have been small.
 // The first two columns and the last two are left out, since they lack neighbors.

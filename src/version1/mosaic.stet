@@ -3,9 +3,9 @@
 // Greens lie on a checkerboard, so each row of pixels gives half of them to each plane. Even rows
 // of the second plane have one color and odd rows the other. Which is red doesn't matter.
 
-import ./damage { Damage }
-import ./levels { Levels }
-import ./pgm { Depth, Shape }
+import ../damage { Damage }
+import ../levels { Levels }
+import ../pgm { Depth, Shape }
 
 // Each row is stored with copies of its end values around it, so that predictors can look past the
 // sides without a test.

@@ -4,7 +4,7 @@
 // move the window on by a 32-bit digit whenever the range falls under 2^24. Whether that happens
 // can't be predicted, so it's done with arithmetic and not with a branch.
 
-import ./damage { Damage }
+import ../damage { Damage }
 
 pub const slot_bits = 15
 pub const slot_count = 1 << slot_bits
