@@ -1,0 +1,122 @@
+// Lays out a row of one plane so that 64 of its values can be coded at once.
+//
+// A value depends on its neighbor to the west, so neighbors can't be decoded together. The row is
+// cut into 64 equal bands, one for each *lane* of the vectors, and each *step* holds one value from
+// every band. A value's neighbors are then in its own lane, in the steps before and after it.
+
+pub const lane_count = 64
+
+// A step is two vectors, so that the processor can work on one while it waits for the other.
+pub const vector_size = 32
+pub const vectors_per_step = lane_count / vector_size
+pub type Vector = [u16; vector_size]
+pub type Step = [Vector; vectors_per_step]
+
+// A row is stored with two more steps at each end. They repeat values from the neighboring bands,
+// so that a predictor can look past the end of a band without a test.
+const margin_steps = 2
+const margin = margin_steps * lane_count
+
+pub const max_width = 1 << 16
+
+// The number of pixels across a strip.
+pub type Width = Int where 2 <= it <= max_width
+
+type StepCount = Int where margin_steps <= it <= max_width / lane_count
+
+// A row has `size` values, in bands of `steps`. Whatever is left of the last bands is *padding*.
+pub data Layout { size: Size, steps: StepCount } where 0 < size <= steps * lane_count
+
+// The layout of every other pixel in a row, starting from column 0 or 1.
+pub fn Layout.new(width: Width, first_column: Int) -> Layout {
+  require 0 <= first_column <= 1
+
+  steps = max(width.ceil_div(2 * lane_count), margin_steps)
+  Layout { size: (width + 1 - first_column) / 2, steps }
+}
+
+// The size of a row with its padding, and without its margins.
+pub fn Layout.span(self) -> Size { @steps * lane_count }
+
+// Where a row's value of this index is stored, not counting the margin.
+pub fn Layout.place(self, index: Size) -> Size { index % @steps * lane_count + index / @steps }
+
+// Visits the places of the values in `from..to`, from west to east.
+pub inline fn Layout.each_place(self, from: Size, to: Size, visit: fn(Size)) {
+  var place = @place(from)
+  for _ in from..to {
+    visit(place)
+    place += lane_count
+    if place >= @span() { place -= @span() - 1 }
+  }
+}
+
+pub fn Layout.clear_padding(self, edit steps: [u16]) {
+  @each_place(@size, @span(), place => { steps[place] = 0 })
+}
+
+pub type Row { values: List<u16> } where values.size >= 2 * margin
+
+pub fn Row.new(layout: Layout, value: u16 = 0) -> Row {
+  Row { values: List.filled(layout.span() + 2 * margin, value) }
+}
+
+pub fn Row.steps(self) -> edit [u16] { @values[margin..@values.size - margin] }
+
+// Returns the row from this step on, which may be in the left margin.
+pub fn Row.from(self, step: Int) -> [u16] {
+  require -margin_steps <= step <= margin_steps
+
+  @values[margin + step * lane_count..]
+}
+
+// Repeats the first and last values twice beyond the row's ends. Other padding becomes zero.
+pub fn Row.fill_margins(edit self, layout: Layout) {
+  span = layout.span()
+  edit values = @values[..]
+  (first, last) = (values[margin], values[margin + layout.place(layout.size - 1)])
+  layout.clear_padding(edit values[margin..])
+  layout.each_place(layout.size, min(layout.size + margin_steps, span), place => {
+    values[margin + place] = last
+  })
+
+  // Each margin is the row's other end, moved over by one lane.
+  values.copy_items(span, 1, margin - 1)
+  values.copy_items(margin + 1, margin + span, margin - 1)
+  for step in 0..margin_steps {
+    values[step * lane_count] = first
+    values[margin + span + (step + 1) * lane_count - 1] = last
+  }
+}
+
+pub inline fn blank() -> Vector { [0; vector_size] }
+pub inline fn step_of(value: u16) -> Step { [[value; vector_size]; vectors_per_step] }
+
+pub inline fn load(values: [u16], at: Size) -> Vector {
+  require at + vector_size <= values.size
+
+  var vector = blank()
+  for k in 0..vector_size { vector[k] = values[at + k] }
+  vector
+}
+
+pub inline fn store(edit values: [u16], at: Size, vector: Vector) {
+  require at + vector_size <= values.size
+
+  for k in 0..vector_size { values[at + k] = vector[k] }
+}
+
+pub inline fn first_step(values: [u16]) -> Step { [load(values, 0), load(values, vector_size)] }
+
+// How far `load_three` reads beyond its first vector.
+pub const reach = 2 * lane_count
+
+// Loads a vector, and the next two values in each of its lanes.
+pub inline fn load_three(values: [u16], at: Size) -> (Vector, Vector, Vector) {
+  require at + reach + vector_size <= values.size
+
+  (load(values, at), load(values, at + lane_count), load(values, at + reach))
+}
+
+// Rounds up.
+pub inline fn average(a: u16, b: u16) -> u16 { u16((u32(a) + u32(b) + 1) >> 1) }
