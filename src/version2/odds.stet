@@ -1,0 +1,133 @@
+// Says what to expect of a code, and how much of a range coder's range its token gets.
+//
+// Each value has a *scale*, which follows the size of the codes to its north and west. It rises by
+// 4,096 each time they double. The scale says how many low bits of a code are noise, which are
+// stored as they are, and picks one of four tables of odds for the rest of it, its *token*. The
+// tables are small enough for a vector to look up in registers.
+
+import ./lanes { Layout, Row, Vector, average, reach, vector_size }
+
+const token_count = 16
+const table_count = 4
+const entry_count = table_count * token_count
+
+pub type Token = u16 where it < token_count
+type Table = u16 where it < table_count
+
+// A number of bits in a code or a range.
+pub type BitCount = u16 where it < 16
+
+// The last token stands for all that are too large.
+pub const escape: Token = token_count - 1
+
+// Each token's share of 65,535. The first table is for flat areas, such as blown highlights, and
+// the second for those with next to no noise. The other two take turns as the scale rises.
+const shares: [u16; entry_count] = [
+  65_003, 56, 48, 32, 32, 32, 32, 32, 32, 32, 32, 32, 32, 32, 32, 44,
+  39_764, 14_660, 8980, 1000, 640, 92, 80, 32, 32, 32, 32, 32, 32, 32, 32, 63,
+  21_996, 16_859, 11_687, 6953, 3785, 1911, 968, 476, 253, 139, 87, 58, 42, 32, 32, 257,
+  16_002, 13_603, 11_041, 8252, 5819, 3860, 2507, 1558, 970, 589, 368, 229, 149, 98, 70, 420,
+]
+
+// How far each token moves the scale, in sixteens.
+const nudges: [Int; entry_count] = [
+  -61, 564, 584, 584, 584, 584, 584, 584, 584, 584, 584, 584, 584, 584, 584, 699,
+  -61, 79, 129, 294, 434, 484, 504, 524, 544, 554, 564, 574, 584, 584, 584, 674,
+  -126, 4, 49, 69, 114, 154, 189, 239, 289, 384, 424, 514, 524, 544, 564, 464,
+  -113, -29, 6, 26, 54, 79, 112, 164, 214, 254, 272, 334, 389, 434, 449, 504,
+]
+
+// What's assumed of the codes above a strip's first row.
+const first_scale = 24_000
+
+// A scale is raised by a nudge plus this much, and then lowered by this much. So it stays from 0
+// to 61,439.
+const nudge_bias = 4096
+
+fn array_of<n, T: Plain>(item: fn(Int) -> T) -> [T; n] {
+  var items = [item(0); n]
+  for i in 1..n { items[i] = item(i) }
+  items
+}
+
+fn start_of(entry: Int) -> u16 { u16(shares[entry.round_down(token_count)..entry].sum()) }
+
+const starts = array_of<entry_count, u16>(entry => start_of(entry))
+const ends = array_of<entry_count, u16>(entry => start_of(entry) + shares[entry])
+
+// A biased nudge, whose low four bits are the least that the token's range has to be shifted up.
+type Effect = u16 where it % 16 <= 10
+
+const effects = array_of<entry_count, Effect>(entry => {
+  u16(nudge_bias + 16 * nudges[entry] + shares[entry].leading_zeros())
+})
+
+// The table for each `grade_of` a scale.
+const tables =
+  array_of<32, Table>(grade => u16(if grade < 4 { min(grade, 1) } else { 2 + grade % 2 }))
+
+type FirstEntry = u16 where it <= entry_count - token_count
+
+const first_entries = array_of<32, FirstEntry>(grade => token_count * tables[grade])
+
+inline fn grade_of(scale: u16) -> u16 { scale >> 11 }
+
+// How many of a code's low bits are left out of its token.
+pub inline fn noise_bits(scale: u16) -> BitCount { (scale >> 12).saturating_sub(2) }
+
+// The scales of a plane's row, and those of the row above it.
+pub type Scales { pub row: Row, above: Row, pub readonly layout: Layout, first_above: Int }
+  where -1 <= first_above <= 0
+
+pub fn Scales.new(layout: Layout) -> Scales {
+  Scales { row: Row(layout, first_scale), above: Row(layout), layout, first_above: 0 }
+}
+
+// `first_above` is where in the row above the first value's nearest neighbor is, or the western one
+// of its nearest two.
+pub fn Scales.next_row(edit self, layout: Layout, first_above: Int) {
+  require -1 <= first_above <= 0
+
+  swap(edit @row, edit @above)
+  @layout = layout
+  @first_above = first_above
+}
+
+// The scales above this row, as `from_north` takes them. Their first step also stands in for the
+// western neighbors of the row's first step.
+pub fn Scales.north(self) -> [u16] { @above.from(@first_above) }
+
+// Blends three scales from the row above. It leans east, since the west has a say of its own.
+pub inline fn from_north(north: [u16], at: Size) -> Vector {
+  require at + reach + vector_size <= north.size
+
+  (near, next, far) = lanes.load_three(north, at)
+  var blend = lanes.blank()
+  for k in 0..vector_size { blend[k] = average(average(near[k], next[k]), far[k]) }
+  blend
+}
+
+// A token, and its part of a range. Ranges are from 32,768 to 65,535.
+pub data Symbol { token: Token, start: u16, end: u16, effect: Effect }
+
+inline fn part_of(range: u16, fraction: u16) -> u16 { u16((u32(range) * u32(fraction)) >> 16) }
+
+pub inline fn symbol_for(token: Token, scale: u16, range: u16) -> Symbol {
+  entry = first_entries[grade_of(scale)] + token
+  (start, end) = (part_of(range, starts[entry]), part_of(range, ends[entry]))
+  Symbol { token, start, end, effect: effects[entry] }
+}
+
+// Returns the range that's left, shifted up until its top bit is set, and by how many bits.
+pub inline fn Symbol.next_range(self) -> (u16, BitCount) {
+  // Nothing wraps here: a symbol's part is from half its share to all of it, so it needs the same
+  // shift as the share or one more. The tests try that on every range.
+  least = @effect % 16
+  range = (@end -% @start) <<% Int(least)
+  is_short = range < 0x8000
+  (if is_short { range +% range } else { range }, if is_short { least + 1 } else { least })
+}
+
+pub inline fn Symbol.next_scale(self, scale: u16) -> u16 {
+  scale.saturating_add(@effect).saturating_sub(nudge_bias)
+}
