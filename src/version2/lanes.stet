@@ -4,6 +4,8 @@
 // cut into 64 equal bands, one for each *lane* of the vectors, and each *step* holds one value from
 // every band. A value's neighbors are then in its own lane, in the steps before and after it.
 
+import masks
+
 pub const lane_count = 64
 
 // A step is two vectors, so that the processor can work on one while it waits for the other.
@@ -120,3 +122,19 @@ pub inline fn load_three(values: [u16], at: Size) -> (Vector, Vector, Vector) {
 
 // Rounds up.
 pub inline fn average(a: u16, b: u16) -> u16 { u16((u32(a) + u32(b) + 1) >> 1) }
+
+// Visits the place of each mark that isn't zero, in the order that they're stored. Few should be.
+pub simd fn each_mark<E>(marks: [u16], visit: fn(Size) fails E) fails E {
+  for step in 0..marks.size / lane_count {
+    var found = u64(0)
+    for v in 0..vectors_per_step {
+      vector = load(marks, step * lane_count + v * vector_size)
+      found |= u64(masks.bitmask_x32(k => vector[k] != 0)) << (v * vector_size)
+    }
+
+    while found != 0 {
+      visit(step * lane_count + masks.first_set_bit(found))
+      found = masks.clear_first_set_bit(found)
+    }
+  }
+}

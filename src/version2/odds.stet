@@ -76,7 +76,7 @@ inline fn grade_of(scale: u16) -> u16 { scale >> 11 }
 pub inline fn noise_bits(scale: u16) -> BitCount { (scale >> 12).saturating_sub(2) }
 
 // The scales of a plane's row, and those of the row above it.
-pub type Scales { pub row: Row, above: Row, pub readonly layout: Layout, first_above: Int }
+pub type Scales { row: Row, above: Row, pub readonly layout: Layout, first_above: Int }
   where -1 <= first_above <= 0
 
 pub fn Scales.new(layout: Layout) -> Scales {
@@ -96,6 +96,12 @@ pub fn Scales.next_row(edit self, layout: Layout, first_above: Int) {
 // The scales above this row, as `from_north` takes them. Their first step also stands in for the
 // western neighbors of the row's first step.
 pub fn Scales.north(self) -> [u16] { @above.from(@first_above) }
+
+// `find` gets the scales to the north, and has to fill in this row's.
+pub fn Scales.find_row<E>(edit self, find: fn([u16], edit [u16]) fails E) fails E {
+  find(@above.from(@first_above), edit @row.steps())
+  @row.fill_margins(@layout)
+}
 
 // Blends three scales from the row above. It leans east, since the west has a say of its own.
 pub inline fn from_north(north: [u16], at: Size) -> Vector {

@@ -1,0 +1,214 @@
+// Range-codes rows of codes, with a coder in each of the 64 lanes.
+//
+// A lane's decoder has a 16-bit range, and an offset into it. It finds the token whose part of the
+// range has the offset, keeps that part, and shifts in new bits until the range is large again. A
+// code's noise bits come just before those. Each lane takes its bits from 16-bit words, highest
+// first, and the lanes' words are stored in the order that they're needed.
+//
+// So the encoder makes two passes over each *block* of rows. The first narrows the ranges. The
+// second runs the decoder backward from an offset of zero, which needs no carries. A block is:
+//
+//   varint   the size of its excesses, and then each of them as a varint
+//   words    each lane's first offset, and then all the other words, little-endian
+//
+// A code has an *excess* if its token is the escape, or if it has more noise bits than fit beside
+// the range's in `max_bits`. That's whatever its token and the noise bits that fit leave out.
+
+import cursor
+import leb128
+import masks
+import ./lanes {
+  Step, Vector, average, blank, lane_count, load, reach, store, vector_size, vectors_per_step,
+}
+import ./odds { Scales, escape }
+
+// The most bits that a lane takes for one code.
+pub const max_bits = 15
+
+// A block ends with the first row that brings it to this many codes. What the first pass leaves
+// for the second then fits in a core's own cache, and each lane's last word still costs little.
+pub const usual_block_size = 160 * 1024
+
+pub const vector_bytes = 2 * vector_size
+
+// What the first pass found for each code: where its token's part of the range starts, its noise
+// bits with room below them for the range's, and 4,096 × the range's bits + all of its bits.
+type Notes { starts: List<u16>, noises: List<u16>, sizes: List<u16> }
+
+// The first `count` notes are in use. `spare_bits` has, in its low four bits, how many bits of each
+// lane's last word are unused. `marks` and `words` are scratch space.
+pub type Encoder {
+  block_size: Size,
+  ranges: Step = lanes.step_of(0xffff),
+  spare_bits: Step = lanes.step_of(0),
+  notes: Notes,
+  count: Size = 0,
+  excesses: List<u8> = [],
+  marks: List<u16>,
+  words: List<u8>,
+  output: List<u8>,
+}
+
+// Appends to `output`. Every row has this span.
+pub fn Encoder.new(span: Size, block_size: Size, take output: List<u8>) -> Encoder {
+  require span > 0
+
+  room = block_size.round_up(span)
+  notes = Notes {
+    starts: List.filled(room, 0),
+    noises: List.filled(room, 0),
+    sizes: List.filled(room, 0),
+  }
+
+  words = List.filled(2 * (lane_count + room), u8(0))
+  Encoder { block_size, notes, marks: List.filled(span, 0), words, output }
+}
+
+// Also finds the row's scales. The codes in its padding are made zeros, which cost next to nothing.
+pub fn Encoder.put_row(edit self, edit codes: [u16], edit scales: Scales) {
+  scales.layout.clear_padding(edit codes)
+  scales.find_row((north, edit row) => @narrow(codes, north, edit row))
+  lanes.each_mark(@marks, place => leb128.put(edit @excesses, u64(@marks[place] - 1)))
+  @count += codes.size
+  if @count >= @block_size { @end_block() }
+}
+
+// Returns the output. Zeros at its end let even the last words be read with a whole vector.
+pub fn Encoder.finish(take self) -> List<u8> {
+  if @count > 0 { @end_block() }
+  @output.grow_by(vector_bytes, 0)
+  take @output
+}
+
+// The first pass. Marks each code that has an excess with one more than that, and the rest with 0.
+simd fn Encoder.narrow(edit self, codes: [u16], north: [u16], edit scales: [u16]) {
+  require north.size >= codes.size + reach, scales.size == codes.size, @marks.size == codes.size
+
+  (from, to) = (@count, @count + codes.size)
+  edit starts = @notes.starts[from..to]
+  edit noises = @notes.noises[from..to]
+  edit sizes = @notes.sizes[from..to]
+  edit marks = @marks[..]
+  var ranges = @ranges, spare_bits = @spare_bits, west = lanes.first_step(north)
+  for step in 0..codes.size / lane_count {
+    for v in 0..vectors_per_step {
+      at = step * lane_count + v * vector_size
+      (code, above) = (load(codes, at), odds.from_north(north, at))
+      var start = blank(), noise = blank(), size = blank(), mark = blank()
+      for k in 0..vector_size {
+        scale = average(above[k], west[v][k])
+        noise_bits = odds.noise_bits(scale)
+        token = min(code[k] >> Int(noise_bits), escape)
+        symbol = odds.symbol_for(token, scale, ranges[v][k])
+        (range, range_bits) = symbol.next_range()
+        ranges[v][k] = range
+        west[v][k] = symbol.next_scale(scale)
+
+        // These only take a number apart, so none of them wraps.
+        kept = min(noise_bits, max_bits - range_bits)
+        rest = code[k] -% (token <<% Int(noise_bits))
+        excess = rest >> Int(kept)
+        noise[k] = (rest -% (excess <<% Int(kept))) <<% Int(range_bits)
+        mark[k] = if (token == escape) | (kept != noise_bits) { excess +% 1 } else { 0 }
+
+        start[k] = symbol.start
+        size[k] = (range_bits << 12) | (range_bits + kept)
+        spare_bits[v][k] -%= size[k]
+      }
+
+      store(edit scales, at, west[v])
+      store(edit starts, at, start)
+      store(edit noises, at, noise)
+      store(edit sizes, at, size)
+      store(edit marks, at, mark)
+    }
+  }
+
+  @ranges = ranges
+  @spare_bits = spare_bits
+}
+
+fn Encoder.end_block(edit self) {
+  first = write_words(@notes, @count, @spare_bits, edit @words)
+  cursor.put_length_prefixed(edit @output, @excesses)
+  @output.extend(@words[first..])
+  @excesses.clear()
+  @count = 0
+  @ranges = lanes.step_of(0xffff)
+  @spare_bits = lanes.step_of(0)
+}
+
+// The second pass. Fills `words` from its end, and returns where they start.
+simd fn write_words(notes: Notes, count: Size, spare_bits: Step, edit words: [u8]) -> Size {
+  (starts, noises, sizes) = (notes.starts[..count], notes.noises[..count], notes.sizes[..count])
+
+  // `pending` is the end of a lane's next word, and the low four bits of `filled` are its length.
+  var offsets = lanes.step_of(0), pending = lanes.step_of(0), filled = copy spare_bits
+  var first: Size = words.size
+  for step in reverse 0..count / lane_count {
+    for v in reverse 0..vectors_per_step {
+      at = step * lane_count + v * vector_size
+      (start, noise, size) = (load(starts, at), load(noises, at), load(sizes, at))
+      var word = blank()
+      for k in 0..vector_size {
+        // An offset is always below its range, so it doesn't wrap.
+        range_bits = Int(size[k] >> 12)
+        earlier = offsets[v][k] >> range_bits
+        bits = noise[k] | (offsets[v][k] -% (earlier <<% range_bits))
+        offsets[v][k] = earlier +% start[k]
+
+        // Bits that don't fit in this word begin the one before it.
+        length = filled[v][k] & 15
+        word[k] = pending[v][k] | (bits <<% Int(length))
+        filled[v][k] = length +% size[k]
+        pending[v][k] = if filled[v][k] & 16 != 0 {
+          bits >> Int((0 -% length) & 15)
+        } else {
+          word[k]
+        }
+      }
+
+      full = masks.bitmask_x32(k => filled[v][k] & 16 != 0)
+      first = put_before(edit words, first, word, full)
+    }
+  }
+
+  for v in reverse 0..vectors_per_step {
+    first = put_before(edit words, first, offsets[v], u32.max_value())
+  }
+
+  first
+}
+
+// For each choice among eight words, the shuffle that moves their bytes to the end.
+const shuffles = List.filled_by(256, chosen => {
+  var order = [u8(0); 16], end = 16
+  for lane in reverse 0..8 {
+    if (chosen >> lane) & 1 == 1 {
+      end -= 2
+      order[end] = u8(2 * lane)
+      order[end + 1] = u8(2 * lane + 1)
+    }
+  }
+
+  order
+})
+
+// Puts the chosen lanes' words just before `end`, and returns where they start. It may write over
+// bytes before that.
+inline fn put_before(edit words: [u8], end: Size, vector: Vector, chosen: u32) -> Size {
+  require vector_bytes <= end <= words.size
+
+  var bytes = [u8(0); vector_bytes], first = end
+  for k in 0..vector_size { bytes.store_le16(2 * k, vector[k]) }
+  for group in reverse 0..vector_size / 8 {
+    choice = u8.wrap(chosen >> (8 * group))
+    var eight = [u8(0); 16], moved = [u8(0); 16]
+    for k in 0..16 { eight[k] = bytes[16 * group + k] }
+    for k in 0..16 { moved[k] = eight[Int(shuffles[choice][k] & 15)] }
+    for k in 0..16 { words[first - 16 + k] = moved[k] }
+    first -= 2 * choice.count_ones()
+  }
+
+  first
+}
