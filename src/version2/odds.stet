@@ -124,6 +124,40 @@ pub inline fn symbol_for(token: Token, scale: u16, range: u16) -> Symbol {
   Symbol { token, start, end, effect: effects[entry] }
 }
 
+// Where each of the four choices in the search for a token falls, given the choices before it.
+const halves = array_of<32, u16>(grade => starts[first_entries[grade] + 8])
+const quarters = array_of<8, u16>(path => starts[8 * path + 4])
+const eighths = array_of<16, u16>(path => starts[4 * path + 2])
+const sixteenths = array_of<32, u16>(path => starts[2 * path + 1])
+
+// Returns the symbol whose part of the range has this offset. If none has, it's the last.
+pub inline fn symbol_at(offset: u16, scale: u16, range: u16) -> Symbol {
+  var bounds = Bounds { start: 0, end: range.saturating_sub(1) }
+  half = bounds.halve(tables[grade_of(scale)], offset, part_of(range, halves[grade_of(scale)]))
+  quarter = bounds.halve(half, offset, part_of(range, quarters[half]))
+  eighth = bounds.halve(quarter, offset, part_of(range, eighths[quarter]))
+  entry = bounds.halve(eighth, offset, part_of(range, sixteenths[eighth]))
+  Symbol {
+    token: entry % token_count,
+    start: bounds.start,
+    end: bounds.end,
+    effect: effects[entry],
+  }
+}
+
+type Bounds { start: u16, end: u16 }
+
+// Keeps the side of `middle` that has the offset, and adds a bit to the path to say which.
+inline fn Bounds.halve(edit self, path: u16, offset: u16, middle: u16) -> u16 {
+  require path < 32
+  claim result <= 2 * path + 1
+
+  is_above = offset >= middle
+  @start = if is_above { middle } else { @start }
+  @end = if is_above { @end } else { middle }
+  if is_above { path + path + 1 } else { path + path }
+}
+
 // Returns the range that's left, shifted up until its top bit is set, and by how many bits.
 pub inline fn Symbol.next_range(self) -> (u16, BitCount) {
   // Nothing wraps here: a symbol's part is from half its share to all of it, so it needs the same

@@ -32,3 +32,13 @@ test noise_bits {
 test "a scale stays in bounds" (scale: u16, token: Token) {
   expect symbol_for(token, scale, 65_535).next_scale(scale) <= 61_439
 }
+
+type Range = u16 where it >= 32_768
+
+test "a symbol is found from either end of its part of the range" (scale: u16, range: Range) {
+  for token in 0..token_count {
+    symbol = symbol_for(u16(token), scale, range)
+    expect symbol_at(symbol.start, scale, range) == symbol
+    expect symbol_at(symbol.end - 1, scale, range) == symbol
+  }
+}

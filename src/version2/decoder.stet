@@ -1,0 +1,171 @@
+// Reads the rows of codes that the encoder wrote. encoder.stet describes the blocks.
+
+import cursor
+import leb128
+import masks
+import ../damage { Damage }
+import ./encoder { max_bits, vector_bytes }
+import ./lanes {
+  Step, Vector, average, blank, lane_count, load, reach, store, vector_size, vectors_per_step,
+}
+import ./odds { BitCount, Scales, escape }
+
+// `held` has, from its top, the `held_sizes` bits of each lane's last word that are still unused.
+type Coders {
+  ranges: Step = lanes.step_of(0xffff),
+  offsets: Step = lanes.step_of(0),
+  held: Step = lanes.step_of(0),
+  held_sizes: Step = lanes.step_of(0),
+}
+
+// `count` codes of this block have been read, and `marks` is scratch space.
+pub type Decoder {
+  block_size: Size,
+  bytes: [u8],
+  position: Size = 0,
+  excesses: [u8] = [],
+  excesses_read: Int = 0,
+  coders: Coders = Coders {},
+  count: Size = 0,
+  marks: List<u16>,
+}
+
+// Every row has this span.
+pub fn Decoder.new(span: Size, block_size: Size, bytes: [u8]) -> Decoder {
+  Decoder { block_size, bytes, marks: List.filled(span, 0) }
+}
+
+// Also finds the row's scales.
+pub fn Decoder.read_row(edit self, edit codes: [u16], edit scales: Scales) fails Damage {
+  if @count == 0 {
+    @start_block() catch _ { fail :malformed }
+  }
+
+  scales.find_row((north, edit row) => @decode(edit codes, north, edit row))
+  lanes.each_mark(@marks, place => {
+    number = leb128.read(@excesses, edit @excesses_read) else fail Damage.malformed
+    excess = u16.of(number) else fail Damage.malformed
+    code = codes[place] + (Int(excess) << (@marks[place] - 1))
+    codes[place] = u16.of(code) else fail Damage.malformed
+  })
+
+  @count += codes.size
+  if @count >= @block_size { @end_block() }
+}
+
+// Fails unless it has read just what the encoder wrote.
+pub fn Decoder.finish(take self) fails Damage {
+  if @count > 0 { @end_block() }
+  if @bytes.size - @position != vector_bytes { fail :malformed }
+}
+
+fn Decoder.start_block(edit self) fails cursor.Error {
+  var input = cursor.new(@bytes[@position..])
+  @excesses = input.length_prefixed()
+  @excesses_read = 0
+  @coders = Coders {}
+  for edit vector in @coders.offsets {
+    for edit offset in vector { offset = input.le16() }
+  }
+
+  @position = @bytes.size - input.rest.size
+}
+
+fn Decoder.end_block(edit self) fails Damage {
+  if @coders.offsets != lanes.step_of(0) or @excesses_read != @excesses.size { fail :malformed }
+  @count = 0
+}
+
+// Leaves out the excesses. Marks each code that has one with one more than the number of bits below
+// it, and the rest with 0.
+//
+// What the encoder wrote keeps each offset below its range, and then nothing here wraps. Other
+// bytes give other codes, which the strip's checksum catches.
+simd fn Decoder.decode(edit self, edit codes: [u16], north: [u16], edit scales: [u16])
+    fails Damage {
+  require north.size >= codes.size + reach, scales.size == codes.size, @marks.size == codes.size
+
+  edit marks = @marks[..]
+  var ranges = @coders.ranges, offsets = @coders.offsets
+  var held = @coders.held, held_sizes = @coders.held_sizes
+  var west = lanes.first_step(north), position = @position
+  bytes = @bytes
+  for step in 0..codes.size / lane_count {
+    for v in 0..vectors_per_step {
+      at = step * lane_count + v * vector_size
+      above = odds.from_north(north, at)
+      var code = blank(), mark = blank(), range_sizes = blank(), sizes = blank()
+      for k in 0..vector_size {
+        scale = average(above[k], west[v][k])
+        noise_bits = odds.noise_bits(scale)
+        symbol = odds.symbol_at(offsets[v][k], scale, ranges[v][k])
+        (range, range_bits) = symbol.next_range()
+        ranges[v][k] = range
+        offsets[v][k] -%= symbol.start
+        west[v][k] = symbol.next_scale(scale)
+
+        size = min(range_bits + noise_bits, max_bits)
+        kept = size - range_bits
+        (range_sizes[k], sizes[k]) = (range_bits, size)
+        code[k] = symbol.token <<% Int(noise_bits)
+        mark[k] = if (symbol.token == escape) | (kept != noise_bits) { kept + 1 } else { 0 }
+      }
+
+      if position + vector_bytes > bytes.size { fail :malformed }
+      bits = take_bits(bytes, edit position, sizes, edit held[v], edit held_sizes[v])
+      for k in 0..vector_size {
+        range_bits = Int(range_sizes[k] & 15)
+        noise = bits[k] >> range_bits
+        offsets[v][k] = ((offsets[v][k] -% noise) <<% range_bits) +% bits[k]
+        code[k] |= noise
+      }
+
+      store(edit scales, at, west[v])
+      store(edit codes, at, code)
+      store(edit marks, at, mark)
+    }
+  }
+
+  @coders = Coders { ranges, offsets, held, held_sizes }
+  @position = position
+}
+
+// Returns the next `sizes` bits of each lane. One that holds too few takes the next word.
+inline fn take_bits(
+  bytes: [u8],
+  edit position: Size,
+  sizes: Vector,
+  edit held: Vector,
+  edit held_sizes: Vector,
+) -> Vector {
+  require position + vector_bytes <= bytes.size
+
+  var words = blank(), needs = blank(), bits = blank()
+  for k in 0..vector_size { words[k] = bytes.load_le16(position + 2 * k) }
+  for k in 0..vector_size { needs[k] = u16(sizes[k] > held_sizes[k]) }
+  position += 2 * masks.bitmask_x32(k => sizes[k] > held_sizes[k]).count_ones()
+  totals = running_totals(needs)
+  for k in 0..vector_size {
+    // A lane that needs no word gets another's, and shifts all of it away.
+    word = words[Int((totals[k] -% needs[k]) & 31)]
+    (size, had) = (sizes[k], held_sizes[k])
+    bits[k] = (held[k] | (word >> Int(had & 15))) >> 1 >> Int((15 -% size) & 15)
+    held[k] = if size > had { word <<% Int((size -% had) & 15) } else { held[k] <<% Int(size & 15) }
+    held_sizes[k] = (had -% size) & 15
+  }
+
+  bits
+}
+
+inline fn running_totals(counts: Vector) -> Vector {
+  plus_earlier(plus_earlier(plus_earlier(plus_earlier(plus_earlier(counts, 1), 2), 4), 8), 16)
+}
+
+inline fn plus_earlier(counts: Vector, distance: Size) -> Vector {
+  var sums = blank()
+  for k in 0..vector_size {
+    sums[k] = counts[k] +% if k >= distance { counts[k - distance] } else { 0 }
+  }
+
+  sums
+}
