@@ -66,7 +66,7 @@ pub fn Encoder.new(span: Size, block_size: Size, take output: List<u8>) -> Encod
 
 // Also finds the row's scales. The codes in its padding are made zeros, which cost next to nothing.
 pub fn Encoder.put_row(edit self, edit codes: [u16], edit scales: Scales) {
-  scales.layout.clear_padding(edit codes)
+  scales.layout.fill_padding(edit codes, 0)
   scales.find_row((north, edit row) => @narrow(codes, north, edit row))
   lanes.each_mark(@marks, place => leb128.put(edit @excesses, u64(@marks[place] - 1)))
   @count += codes.size

@@ -24,15 +24,15 @@ pub const max_width = 1 << 16
 // The number of pixels across a strip.
 pub type Width = Int where 2 <= it <= max_width
 
+pub type Parity = Int where 0 <= it <= 1
+
 type StepCount = Int where margin_steps <= it <= max_width / lane_count
 
 // A row has `size` values, in bands of `steps`. Whatever is left of the last bands is *padding*.
 pub data Layout { size: Size, steps: StepCount } where 0 < size <= steps * lane_count
 
 // The layout of every other pixel in a row, starting from column 0 or 1.
-pub fn Layout.new(width: Width, first_column: Int) -> Layout {
-  require 0 <= first_column <= 1
-
+pub fn Layout.new(width: Width, first_column: Parity) -> Layout {
   steps = max(width.ceil_div(2 * lane_count), margin_steps)
   Layout { size: (width + 1 - first_column) / 2, steps }
 }
@@ -53,8 +53,8 @@ pub inline fn Layout.each_place(self, from: Size, to: Size, visit: fn(Size)) {
   }
 }
 
-pub fn Layout.clear_padding(self, edit steps: [u16]) {
-  @each_place(@size, @span(), place => { steps[place] = 0 })
+pub fn Layout.fill_padding(self, edit steps: [u16], value: u16) {
+  @each_place(@size, @span(), place => { steps[place] = value })
 }
 
 pub type Row { values: List<u16> } where values.size >= 2 * margin
@@ -77,7 +77,7 @@ pub fn Row.fill_margins(edit self, layout: Layout) {
   span = layout.span()
   edit values = @values[..]
   (first, last) = (values[margin], values[margin + layout.place(layout.size - 1)])
-  layout.clear_padding(edit values[margin..])
+  layout.fill_padding(edit values[margin..], 0)
   layout.each_place(layout.size, min(layout.size + margin_steps, span), place => {
     values[margin + place] = last
   })
