@@ -134,7 +134,7 @@ inline fn Greens.predict(edit self, span: Size, settle: fn(edit [u16], Size, Vec
         edit weights,
         edit west_weights[v],
         at,
-        predicted => { settle(edit ranks, at, predicted) },
+        predicted => settle(edit ranks, at, predicted),
       )
     }
   }
