@@ -11,12 +11,14 @@ pub data Sketch { width: SmallSide, height: SmallSide, depth: Depth, scene: Scen
 
 pub fn Sketch.shape(self) -> Shape { Shape { width: @width, height: @height, depth: @depth } }
 
-pub fn Sketch.pixels(self) -> List<u8> {
-  var rng = random.new(@seed)
-  white = if @depth == 1 { 255 } else { 65_535 }
-  draw(@shape(), (x, y) => match @scene {
-    :flat => @seed % (white + 1)
-    :ramp => (@seed + 7 * x + 3 * y + rng.below(3)) % (white + 1)
+pub fn Sketch.pixels(self) -> List<u8> { scene_pixels(@shape(), @scene, @seed) }
+
+pub fn scene_pixels(shape: Shape, scene: Scene, seed: u16) -> List<u8> {
+  var rng = random.new(seed)
+  white = if shape.depth == 1 { 255 } else { 65_535 }
+  draw(shape, (x, y) => match scene {
+    :flat => seed % (white + 1)
+    :ramp => (seed + 7 * x + 3 * y + rng.below(3)) % (white + 1)
     :noise => rng.below(white + 1)
     :extremes => white * rng.below(2)
     :highlights => if x < 2 {

@@ -7,7 +7,7 @@
 import parallel
 import ./pgm { Depth }
 
-const level_count = 1 << 16
+pub const level_count = 1 << 16
 
 // For each level, whether it occurs.
 pub type Census = List<Bool> where it.size == level_count

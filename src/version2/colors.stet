@@ -23,7 +23,7 @@ const grain_bits = 7
 // A row of one color and the row of that color above it, and the greens estimated for each.
 pub type Colors {
   pub readonly layout: Layout,
-  first_column: Parity,
+  pub readonly first_column: Parity,
   rows_begun: Size = 0,
   pub row: Row,
   above: Row,

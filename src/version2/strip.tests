@@ -1,0 +1,73 @@
+import ../camera
+import ../frames { Scene, Sketch }
+import ./plain
+
+type Width = Int where 2 <= it <= 600
+type Height = Int where 1 <= it <= 9
+
+data Case { width: Width, height: Height, scene: Scene, seed: u16, corner: Parity, sizes: [u16; 2] }
+
+fn Case.shape(self) -> Shape { Shape { width: @width, height: @height, depth: 2 } }
+fn Case.pixels(self) -> List<u8> { frames.scene_pixels(@shape(), @scene, @seed) }
+
+// Checks that the strip comes back, and that its bytes are the plain packer's. Returns them.
+fn try_strip(pixels: [u8], shape: Shape, corner: Parity, sizes: Sizes) -> List<u8> {
+  found = Levels(levels.take_census(pixels, 2))
+  (checksum, packed) = pack(shape, corner, found, sizes, (at, edit piece) => {
+    piece.copy_from(pixels[at..at + piece.size])
+  })
+
+  var back = List<u8>()
+  expect checksum == crc.crc32(0, pixels)
+  expect checksum == unpack(packed, shape, found, sizes, (at, piece) => {
+    expect at == back.size
+    back.extend(piece)
+  })
+
+  expect back == pixels
+
+  ranks = pixels.chunks(2).map(pair => found.by_rank.partition_point(n => n < pair.load_be16(0)))
+  coded = plain.Strip { width: shape.width, height: shape.height, ranks }.pack(corner, sizes.block)
+  expect packed == if coded.size <= pixels.size { coded } else { concat([[u8(2)], pixels]) }
+  packed
+}
+
+test "a strip comes back exactly, and has the plain packer's bytes" (case: Case) {
+  sizes = Sizes { block: 1 + case.sizes[0] % 4096, piece: case.sizes[1] % 4096 }
+  _ = try_strip(case.pixels(), case.shape(), case.corner, sizes)
+}
+
+test "so do the camera's frames, whatever is left of their last band" {
+  (width, corner) = each((511, 0), (512, 1), (513, 1), (630, 1))
+  frame = pgm.read_frame(camera.shoot(width, 30, 2))
+  packed = try_strip(frame.pixels, frame.shape, corner, Sizes { block: 8000, piece: 5000 })
+  expect packed[0] == corner
+}
+
+test "so does a strip that has all 65,536 levels, and the largest errors" {
+  set_time_limit(120s)
+  shape = Shape { width: 1024, height: 72, depth: 2 }
+  pixels = frames.draw(shape, (x, y) => {
+    if y < 64 { 1024 * y + x } else { (x * x * x + 7919 * x * y) % 65_536 }
+  })
+
+  expect Levels(levels.take_census(pixels, 2)).by_rank.size == 65_536
+  expect try_strip(pixels, shape, 0, Sizes {})[0] == 0
+}
+
+test "noise is stored as it is" {
+  shape = Shape { width: 40, height: 9, depth: 2 }
+  pixels = frames.scene_pixels(shape, :noise, 1)
+  expect try_strip(pixels, shape, 0, Sizes {}) == concat([[stored], pixels])
+}
+
+test "no bytes make unpacking panic" (case: Case, changes: List<(u16, u8)>) {
+  pixels = case.pixels()
+  found = Levels(levels.take_census(pixels, 2))
+  var packed = pack(case.shape(), case.corner, found, read: (at, edit piece) => {
+    piece.copy_from(pixels[at..at + piece.size])
+  }).1
+
+  for (position, byte) in changes { packed[position % packed.size] = byte }
+  _ = unpack(packed, case.shape(), found, put: (_, _) => {}) catch _ { return }
+}
