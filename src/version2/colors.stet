@@ -12,7 +12,7 @@ import ./lanes {
   Layout, Parity, Row, Vector, Width, average, blank, lane_count, load, load_three, reach, store,
   vector_size, vectors_per_step,
 }
-import ./odds { Scales }
+import ./odds { Scales, Seeds }
 
 // Red and blue start out as half as strong as green.
 const first_weight = no_weight + 8192
@@ -34,7 +34,7 @@ pub type Colors {
 }
 
 // It starts above the strip, so `next_row` comes first.
-pub fn Colors.new(width: Width, first_column: Parity) -> Colors {
+pub fn Colors.new(width: Width, first_column: Parity, seeds: Seeds) -> Colors {
   layout = Layout(width, first_column)
   Colors {
     layout,
@@ -44,7 +44,7 @@ pub fn Colors.new(width: Width, first_column: Parity) -> Colors {
     greens: Row(layout),
     greens_above: Row(layout),
     weights: List.filled(layout.span(), first_weight),
-    scales: Scales(layout),
+    scales: Scales(layout, seeds),
   }
 }
 

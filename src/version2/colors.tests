@@ -6,7 +6,9 @@ fn last_codes(
   green_at: fn(Int, Int) -> Int,
   red_at: fn(Int, Int) -> Int,
 ) -> List<u16> {
-  var known = Greens(width, 1), packing = Colors(width, 0), unpacking = Colors(width, 0)
+  var known = Greens(width, 1, [94; 64])
+  var packing = Colors(width, 0, [94; 64])
+  var unpacking = Colors(width, 0, [94; 64])
   layout = packing.layout
   var codes = List.filled(layout.span(), u16(0))
   for y in 0..40 {

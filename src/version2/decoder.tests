@@ -1,7 +1,7 @@
 import ./samples { Sample }
 
 fn decoded(bytes: [u8], sample: Sample) -> List<List<Int>> {
-  var coder = Decoder(sample.span(), sample.block_size(), bytes), scales = Scales(sample.layout(0))
+  var coder = Decoder(sample.span(), sample.block_size(), bytes), scales = sample.first_scales()
   var rows = List<List<Int>>(), codes = List.filled(sample.span(), u16(0))
   for y in 0..sample.row_count {
     layout = sample.layout(y)

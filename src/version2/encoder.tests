@@ -3,7 +3,7 @@ import ./samples { Sample }
 
 fn encoded_plainly(sample: Sample) -> List<u8> {
   var coder = plain_coder.Coder(sample.block_size())
-  var above = ScaleRow { scales: List.filled(sample.span(), 24_000), span: sample.span() }
+  var above = ScaleRow { scales: List.filled(sample.layout(0).size, 94 * 256), span: sample.span() }
   for y, row in sample.rows() { above = coder.put_row(row, above, y % 2 - 1) }
   coder.finish()
 }

@@ -17,7 +17,7 @@ import ./lanes {
   Layout, Parity, Row, Vector, Width, blank, lane_count, load, load_three, reach, vector_size,
   vectors_per_step,
 }
-import ./odds { Scales }
+import ./odds { Scales, Seeds }
 
 // Row `y` of a strip's greens, and the three above it. `corner` is the first one's column in row 0.
 pub type Greens {
@@ -33,7 +33,7 @@ pub type Greens {
 }
 
 // It starts above the strip, so `next_row` comes first.
-pub fn Greens.new(width: Width, corner: Parity) -> Greens {
+pub fn Greens.new(width: Width, corner: Parity, seeds: Seeds) -> Greens {
   layout = Layout(width, corner)
   Greens {
     width,
@@ -44,7 +44,7 @@ pub fn Greens.new(width: Width, corner: Parity) -> Greens {
     two_up: Row(layout),
     three_up: Row(layout),
     weights: List.filled(layout.span(), no_weight),
-    scales: Scales(layout),
+    scales: Scales(layout, seeds),
   }
 }
 

@@ -2,7 +2,9 @@ import random
 
 // Returns the codes of a strip's greens, a row at a time, and checks that they give the ranks back.
 fn codes_of(width: Width, height: Size, rank_at: fn(Int, Int) -> Int) -> List<List<u16>> {
-  var packing = Greens(width, 1), unpacking = Greens(width, 1), rows = List<List<u16>>()
+  var packing = Greens(width, 1, [94; 64])
+  var unpacking = Greens(width, 1, [94; 64])
+  var rows = List<List<u16>>()
   for y in 0..height {
     packing.next_row()
     unpacking.next_row()

@@ -59,9 +59,7 @@ pub fn Layout.fill_padding(self, edit steps: [u16], value: u16) {
 
 pub type Row { values: List<u16> } where values.size >= 2 * margin
 
-pub fn Row.new(layout: Layout, value: u16 = 0) -> Row {
-  Row { values: List.filled(layout.span() + 2 * margin, value) }
-}
+pub fn Row.new(layout: Layout) -> Row { Row { values: List.filled(layout.span() + 2 * margin, 0) } }
 
 pub fn Row.steps(self) -> edit [u16] { @values[margin..@values.size - margin] }
 

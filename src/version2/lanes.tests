@@ -17,7 +17,8 @@ test "every place is visited once, from west to east" (width: SmallWidth) {
 
 test "a value's neighbors are in its own lane, and a row's ends repeat" (width: SmallWidth) {
   layout = Layout(width, each(0, 1))
-  var row = Row(layout, 9999)
+  var row = Row(layout)
+  row.steps().fill(9999)
   for index in 0..layout.size { row.steps()[layout.place(index)] = u16(index + 1) }
   row.fill_margins(layout)
   for index in 0..layout.size {

@@ -5,7 +5,7 @@
 // stored as they are, and picks one of four tables of odds for the rest of it, its *token*. The
 // tables are small enough for a vector to look up in registers.
 
-import ./lanes { Layout, Row, Vector, average, reach, vector_size }
+import ./lanes { Layout, Row, Vector, average, lane_count, reach, vector_size }
 
 const token_count = 16
 const table_count = 4
@@ -36,9 +36,6 @@ const nudges: [Int; entry_count] = [
   -126, 4, 49, 69, 114, 154, 189, 239, 289, 384, 424, 514, 524, 544, 564, 464,
   -113, -29, 6, 26, 54, 79, 112, 164, 214, 254, 272, 334, 389, 434, 449, 504,
 ]
-
-// What's assumed of the codes above a strip's first row.
-const first_scale = 24_000
 
 // A scale is raised by a nudge plus this much, and then lowered by this much. So it stays from 0
 // to 61,439.
@@ -79,8 +76,19 @@ pub inline fn noise_bits(scale: u16) -> BitCount { (scale >> 12).saturating_sub(
 pub type Scales { row: Row, above: Row, pub readonly layout: Layout, first_above: Int }
   where -1 <= first_above <= 0
 
-pub fn Scales.new(layout: Layout) -> Scales {
-  Scales { row: Row(layout, first_scale), above: Row(layout), layout, first_above: 0 }
+// The scale that each lane assumes above a strip's first rows, in units of 256.
+pub type Seeds = [u8; lane_count]
+
+// Returns the seed for `count` codes that have this many bits in all.
+pub fn seed_for(bits: Size, count: Size) -> u8 {
+  if bits == 0 or count == 0 { 0 } else { u8(min(16 * bits / count + 8, 239)) }
+}
+
+pub fn Scales.new(layout: Layout, seeds: Seeds) -> Scales {
+  var row = Row(layout)
+  for place, edit scale in row.steps() { scale = u16(seeds[place % lane_count]) << 8 }
+  row.fill_margins(layout)
+  Scales { row, above: Row(layout), layout, first_above: 0 }
 }
 
 // `first_above` is where in the row above the first value's nearest neighbor is, or the western one

@@ -12,9 +12,12 @@ type Guess { guess: Int, clue: Int }
 
 pub fn Strip.pack(self, corner: Int, block_size: Int) -> List<u8> {
   span = 64 * max(@width.ceil_div(128), 2)
-  scales = ScaleRow { scales: List.filled(span, 24_000), span }
-  var memories =
-    [8192, 8192, 0].map(weight => Memory { scales, weights: List.filled(span, weight) })
+  seeds = List.filled_by(64, lane => @seed(lane * span / 32, (lane + 1) * span / 32))
+  var memories = [(1 - corner, 8192), (corner, 8192), (corner, 0)].map(((first, weight)) => {
+    scales = List.filled_by((@width + 1 - first) / 2, i => 256 * Int(seeds[i / (span / 64)]))
+    Memory { scales: ScaleRow { scales, span }, weights: List.filled(span, weight) }
+  })
+
   var coder = Coder(block_size)
   for y in 0..=@height {
     if y < @height {
@@ -26,7 +29,20 @@ pub fn Strip.pack(self, corner: Int, block_size: Int) -> List<u8> {
     }
   }
 
-  concat([[u8(corner)], coder.finish()])
+  concat([[u8(corner)], seeds, coder.finish()])
+}
+
+fn Strip.seed(self, from: Int, to: Int) -> u8 {
+  var widths = List<Int>()
+  for x in max(from, 2)..min(to, @width) {
+    widths.push(code_of(@at(x, 0) - @at(x - 2, 0)).bit_width())
+  }
+
+  if widths.sum() == 0 { 0 } else { u8(min(16 * widths.sum() / widths.size + 8, 239)) }
+}
+
+fn code_of(miss: Int) -> Int {
+  if signed(miss) < 0 { -2 * signed(miss) - 1 } else { 2 * signed(miss) }
 }
 
 fn Strip.put_row(self, edit coder: Coder, edit memory: Memory, y: Int, first: Int, is_green: Bool) {
@@ -51,8 +67,7 @@ fn Strip.put_row(self, edit coder: Coder, edit memory: Memory, y: Int, first: In
       memory.weights[i] = (weight + nudge).clamp(-32_768, 32_767)
     }
 
-    miss = signed(rank - predicted)
-    codes.push(if miss < 0 { -2 * miss - 1 } else { 2 * miss })
+    codes.push(code_of(rank - predicted))
   }
 
   memory.weights[codes.size..].fill(0)

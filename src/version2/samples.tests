@@ -23,6 +23,8 @@ pub fn Sample.layout(self, y: Size) -> Layout { Layout(@width, y % 2) }
 pub fn Sample.span(self) -> Size { @layout(0).span() }
 pub fn Sample.block_size(self) -> Size { @rows_per_block * @span() }
 
+pub fn Sample.first_scales(self) -> Scales { Scales(@layout(0), [94; 64]) }
+
 pub fn Sample.rows(self) -> List<List<Int>> {
   var rng = random.new(@seed)
   List.filled_by(@row_count, y => {
@@ -34,7 +36,7 @@ pub fn Sample.rows(self) -> List<List<Int>> {
 }
 
 pub fn Sample.encoded(self) -> List<u8> {
-  var coder = Encoder(@span(), @block_size(), []), scales = Scales(@layout(0))
+  var coder = Encoder(@span(), @block_size(), []), scales = @first_scales()
   for y, row in @rows() {
     var codes = List.filled(@span(), u16(777))
     for i, code in row { codes[@layout(y).place(i)] = u16(code) }

@@ -1,10 +1,11 @@
 // Packs one strip of rows, which depends on no other. The greens go first: each row of reds or
 // blues follows the row of greens below it. So only a few rows are ever held.
 //
-// A packed strip is one byte for the column of its first green, and then the encoder's blocks. If
-// that would be no smaller than its pixels, it's a 2 and then the pixels as they were.
+// A packed strip is a byte for the column of its first green, a byte for each lane's seed, and then
+// the encoder's blocks. If that would be larger than its pixels, it's a 2 and then those pixels.
 
 import crc
+import ../coding
 import ../damage { Damage }
 import ../levels { Levels, level_count }
 import ../pgm { Shape }
@@ -13,6 +14,7 @@ import ./decoder { Decoder }
 import ./encoder { Encoder, usual_block_size }
 import ./greens { Greens }
 import ./lanes { Layout, Parity, Row, lane_count }
+import ./odds { Seeds }
 
 const stored: u8 = 2
 
@@ -36,13 +38,15 @@ pub fn pack<E>(
 ) -> (u32, List<u8>) fails E {
   require fits(shape)
 
-  var output: List<u8> = [u8(corner)], checksum = u32(0)
+  var piece = Piece(shape, sizes.piece)
+  read(0, edit piece.pixels(0))
+  seeds = find_seeds(piece.row(0), shape, levels)
+  var output = concat([[u8(corner)], seeds]), checksum = u32(0)
   output.reserve(shape.byte_count())
-  var planes = Planes(shape, corner), piece = Piece(shape, sizes.piece)
-  var coder = Encoder(planes.codes.size, sizes.block, output)
+  var planes = Planes(shape, corner, seeds), coder = Encoder(planes.codes.size, sizes.block, output)
   for y in 0..shape.height {
     if piece.starts_at(y) {
-      read(y * shape.row_bytes(), edit piece.pixels(y))
+      if y > 0 { read(y * shape.row_bytes(), edit piece.pixels(y)) }
       checksum = crc.crc32(checksum, piece.pixels(y))
     }
 
@@ -62,6 +66,24 @@ pub fn pack<E>(
   packed[0] = stored
   read(0, edit packed[1..])
   (crc.crc32(0, packed[1..]), packed)
+}
+
+// Sees how well each lane's part of the first row follows from the west.
+fn find_seeds(row: [u8], shape: Shape, levels: Levels) -> Seeds {
+  band = 2 * Layout(shape.width, 0).steps
+  var seeds: Seeds = [0; lane_count]
+  for lane, edit seed in seeds {
+    var bits = 0, count = 0
+    for x in max(lane * band, 2)..min((lane + 1) * band, shape.width) {
+      (rank, west) = (levels.ranks[row.load_be16(2 * x)], levels.ranks[row.load_be16(2 * x - 4)])
+      bits += coding.code_of(rank, west).bit_width()
+      count += 1
+    }
+
+    seed = odds.seed_for(bits, count)
+  }
+
+  seeds
 }
 
 // Passes the pixels to `put` in order, with their offsets in the strip, and returns their CRC-32.
@@ -85,8 +107,10 @@ pub fn unpack<E>(
   by_rank[..levels.by_rank.size].copy_from(levels.by_rank)
 
   corner = Parity.of(first) else fail Damage.malformed
-  var planes = Planes(shape, corner), piece = Piece(shape, sizes.piece)
-  var coder = Decoder(planes.codes.size, sizes.block, packed[1..])
+  var seeds: Seeds = [0; lane_count]
+  seeds.copy_from(packed.slice(1, 1 + lane_count) else fail Damage.malformed)
+  var planes = Planes(shape, corner, seeds), piece = Piece(shape, sizes.piece)
+  var coder = Decoder(planes.codes.size, sizes.block, packed[1 + lane_count..])
   planes.unpack_greens(edit coder)
   for y in 0..shape.height {
     if y + 1 < shape.height {
@@ -128,10 +152,10 @@ fn Piece.pixels(self, y: Size) -> edit [u8] {
 // Even rows have one of the other colors, and odd rows the other. `codes` is scratch space.
 type Planes { greens: Greens, colors: [Colors; 2], codes: List<u16> }
 
-fn Planes.new(shape: Shape, corner: Parity) -> Planes {
+fn Planes.new(shape: Shape, corner: Parity, seeds: Seeds) -> Planes {
   Planes {
-    greens: Greens(shape.width, corner),
-    colors: [Colors(shape.width, 1 - corner), Colors(shape.width, corner)],
+    greens: Greens(shape.width, corner, seeds),
+    colors: [Colors(shape.width, 1 - corner, seeds), Colors(shape.width, corner, seeds)],
     codes: List.filled(Layout(shape.width, 0).span(), 0),
   }
 }
