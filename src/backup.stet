@@ -21,8 +21,11 @@ pub data Sizes { raw: Size, packed: Size }
 pub fn pack(frame: Path, folder: Path) -> Sizes {
   raw = io.read(frame)
   bytes = packed.pack(raw)
-  save(folder, "{name_of(frame)}{extension}", bytes)
-  Sizes { raw: raw.size, packed: bytes.size }
+  name = "{name_of(frame)}{extension}"
+
+  // An earlier release packed the same frame into other bytes, and that backup is just as good.
+  size = save_unless(folder, name, bytes, had => (packed.unpack(had) == raw) catch _ { false })
+  Sizes { raw: raw.size, packed: size }
 }
 
 pub fn unpack(backup: Path, folder: Path) -> Sizes {
@@ -52,13 +55,22 @@ fn unpacked_name(name: Str) -> Text {
 // Never replaces a file. One that already has these bytes counts as saved, so that a run that was
 // interrupted can just be started again.
 pub fn save(folder: Path, name: Str, bytes: [u8]) {
+  _ = save_unless(folder, name, bytes, _ => false)
+}
+
+// Like `save`, but a file that `is_as_good` counts as saved too. Returns the saved file's size.
+fn save_unless(folder: Path, name: Str, bytes: [u8], is_as_good: fn([u8]) -> Bool) -> Size {
   io.make_folders(folder)
   path: Path = "{folder}/{name}"
   io.save_new(path, bytes) catch io.Error { reason: :exists, .. } {
-    if io.read(path) != bytes { fail NameTaken { name } }
+    had = io.read(path)
+    if had != bytes and not is_as_good(had) { fail NameTaken { name } }
 
     // The run that saved it may have been killed before it reached the disk.
     io.sync(path)
     io.sync_parent(path)
+    return had.size
   }
+
+  bytes.size
 }

@@ -2,6 +2,7 @@
 import server/scenarios {
   CommandResult, check_all_or_nothing, check_concurrent, read_file_bytes, run_command, write_file,
 }
+import ./earlier_release
 import ./packed
 
 const first_frame: [u8] = "P5 4 2 255\nabcdefgh"
@@ -70,6 +71,23 @@ test "a different file of the same name is left alone, and the same one counts a
 
     expect run_command("unpack safe/a.pgm.rpk --to two").exit_code == 1
     expect read_file_bytes("two/a.pgm") == second_frame
+  })
+}
+
+test "an earlier release's backup counts as done, but only if it has the same frame"
+    with scenarios {
+  with_tool(() => {
+    frame = camera.shoot(1024, 18, 1)
+    earlier = earlier_release.pack(frame)
+    expect earlier != packed.pack(frame)
+    write_file("safe/wide.rpk", earlier)
+    write_file("wide", frame)
+    result = run_command("pack wide --to safe")
+    expect result.exit_code == 0 and result.stdout.contains(" {earlier.size} packed")
+
+    write_file("wide", each(camera.shoot(1024, 18, 2), frame + [0]))
+    expect run_command("pack wide --to safe").exit_code == 1
+    expect read_file_bytes("safe/wide.rpk") == earlier
   })
 }
 

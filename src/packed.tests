@@ -6,7 +6,9 @@ import ./version1/plain
 const small = Sketch { width: 7, height: 6, depth: 2, scene: :highlights, seed: 1 }
 
 // A packed file with two strips and a trailer.
-fn small_packed() -> List<u8> { pack_frame(pgm.read_frame(concat([small.file(), "end"])), 4) }
+fn small_packed(version: Version) -> List<u8> {
+  pack_frame(pgm.read_frame(concat([small.file(), "end"])), 4, version)
+}
 
 // Mends the last checksum, as someone who forged a file would.
 fn resealed(take packed: List<u8>) -> List<u8> {
@@ -21,12 +23,22 @@ test "a file comes back byte for byte, however its strips are cut" (
   strip_rows: SmallSide,
 ) {
   file = sketch.file() + trailer
-  expect unpack(pack_frame(pgm.read_frame(file), strip_rows)) == file
+  frame = pgm.read_frame(file)
+  expect unpack(pack_frame(frame, strip_rows, :one)) == file
+  if version2.fits(frame.shape) { expect unpack(pack_frame(frame, strip_rows, :two)) == file }
 }
 
 test "the camera's frame comes back, with its masked border and blown highlights" {
-  file = camera.shoot(120, 80, 1)
-  expect unpack(pack(file)) == file
+  (width, height, version) = each((120, 80, 1), (1023, 24, 1), (1024, 15, 1), (1024, 24, 2))
+  file = camera.shoot(width, height, 1)
+  packed = pack(file)
+  expect packed[3] == version and unpack(packed) == file
+}
+
+test "in version 2, each strip knows where its greens are, even if it starts on an odd row" {
+  file = camera.shoot(700, 63, 1)
+  contents = read_contents(checked_body(pack_frame(pgm.read_frame(file), 21, :two)))
+  expect contents.strips.map(part => part.bytes[0]) == [1, 0, 1]
 }
 
 // Either diagonal gives a valid strip, so the plain packer is told which was chosen.
@@ -47,13 +59,13 @@ test "the packed file is the plain packer's, byte for byte" (
 ) {
   file = sketch.file()
   frame = pgm.read_frame(file)
-  expect pack_frame(frame, strip_rows) == pack_plainly(frame, strip_rows)
+  expect pack_frame(frame, strip_rows, :one) == pack_plainly(frame, strip_rows)
 }
 
 test "it is for the camera's frames too" {
   file = camera.shoot(each(90, 91), 60, 2)
   frame = pgm.read_frame(file)
-  expect pack_frame(frame, 41) == pack_plainly(frame, 41)
+  expect pack_frame(frame, 41, :one) == pack_plainly(frame, 41)
 }
 
 test "and for a strip that's long enough to forget its oldest tokens" {
@@ -61,7 +73,7 @@ test "and for a strip that's long enough to forget its oldest tokens" {
   shape = Shape { width: 300, height: 200, depth: 1 }
   file = frames.file_of(shape, frames.draw(shape, (x, y) => if y < 190 { 9 } else { x * y % 3 }))
   frame = pgm.read_frame(file)
-  expect pack_frame(frame, 200) == pack_plainly(frame, 200)
+  expect pack_frame(frame, 200, :one) == pack_plainly(frame, 200)
 }
 
 test "comments are kept, and so are values above the header's highest" {
@@ -77,7 +89,7 @@ test "missing levels cost nothing but their place in the bitmap" {
 }
 
 test "any changed byte is noticed" {
-  packed = small_packed()
+  packed = small_packed(each(Version.all))
   for position in 0..packed.size {
     var damaged = copy packed
     damaged[position] ^= u8(1) << (position % 8)
@@ -90,26 +102,26 @@ test "any changed byte is noticed" {
 }
 
 test "so is a file that's cut short, or has more after it" {
-  packed = small_packed()
+  packed = small_packed(each(Version.all))
   for size in 3..packed.size { expect unpack(packed[..size]) fails Damage.bad_checksum }
   expect unpack(packed + [0]) fails Damage.bad_checksum
 }
 
 test "a later version of the format is refused as such" {
-  var packed = small_packed()
-  packed[3] = 2
+  var packed = small_packed(each(Version.all))
+  packed[3] = 3
   expect unpack(resealed(packed)) fails Damage.newer_version
 }
 
 test "a forged file is refused, or has the right pixels" (changes: List<(u16, u8)>) {
-  var forged = small_packed()
+  var forged = small_packed(each(Version.all))
   for (position, byte) in changes { forged[position % forged.size] = byte }
   file = unpack(resealed(forged)) catch _ { return }
   expect pgm.read_frame(file).pixels == small.pixels()
 }
 
 test "a strip that decodes to other pixels than the original's is refused" {
-  var packed = small_packed()
+  var packed = small_packed(each(Version.all))
   checksum = crc.crc32(0, small.pixels()[..4 * 14])
   position = packed.find_bytes(checksum.le_bytes()) else panic("the first strip has a checksum")
   packed[position] ^= 1
@@ -118,13 +130,24 @@ test "a strip that decodes to other pixels than the original's is refused" {
 
 test "a tiny file can't ask for a huge frame" {
   frame = pgm.read_frame("P5 1 1 255\nx")
-  forged = pack_frame(Frame { ..frame, header: "P5 99999999999999 1 255\n" }, 1)
+  forged = pack_frame(Frame { ..frame, header: "P5 99999999999999 1 255\n" }, 1, :one)
   expect unpack(forged) fails Damage.malformed
 }
 
-// Never make this file again. It stands for the backups that people already have.
+test "version 2 can't have a frame that its strips don't take" {
+  var packed = pack_frame(pgm.read_frame(each("P5 2 1 255\nxy", "P5 1 1 256\nxy")), 1, :one)
+  packed[3] = 2
+  expect unpack(resealed(packed)) fails Damage.malformed
+}
+
+// Never make these files again. They stand for the backups that people already have.
 const first_release: [u8] = embed "golden/version-1.rpk"
+const second_release: [u8] = embed "golden/version-2.rpk"
 
 test "a backup from the first release still unpacks" {
   expect crc.crc32(0, unpack(first_release)) == 0xeebbb4b5
+}
+
+test "so does one from the second" {
+  expect second_release[3] == 2 and crc.crc32(0, unpack(second_release)) == 0xf1f68dd4
 }

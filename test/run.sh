@@ -14,11 +14,13 @@ for threads in 1 2 3 8; do
   rm -r restored
 done
 
-# It packs to 40.3%. Without either predictor, or with the gaps left open, it's well above this.
+# It packs to 40.5%. Without either predictor, or with the gaps left open, it's well above this.
 test "$(wc -c < packed-1/sample-1.pgm.rpk)" -lt 19500000
 
-# The built program's vector code reads and writes the same bytes as the first release did.
-cp "$(dirname "$0")/../src/golden/version-1.rpk" .
-"$PROGRAM" unpack version-1.rpk --to old
-"$PROGRAM" pack old/version-1 --to old
-cmp version-1.rpk old/version-1.rpk
+# The built program's vector code reads and writes the same bytes as each version's first release.
+for name in version-1 version-2; do
+  cp "$(dirname "$0")/../src/golden/$name.rpk" .
+  "$PROGRAM" unpack "$name.rpk" --to old
+  "$PROGRAM" pack "old/$name" --to old
+  cmp "$name.rpk" "old/$name.rpk"
+done

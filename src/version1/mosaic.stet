@@ -3,6 +3,7 @@
 // Greens lie on a checkerboard, so each row of pixels gives half of them to each plane. Even rows
 // of the second plane have one color and odd rows the other. Which is red doesn't matter.
 
+import ../bayer { Parity, Votes }
 import ../damage { Damage }
 import ../levels { Levels }
 import ../pgm { Depth, Shape }
@@ -10,8 +11,6 @@ import ../pgm { Depth, Shape }
 // Each row is stored with copies of its end values around it, so that predictors can look past the
 // sides without a test.
 pub const margin = 2
-
-pub type Parity = Int where 0 <= it <= 1
 
 // `width` and `height` are the strip's. `corner` is the column of the plane's first pixel in row 0.
 pub type Plane { values: List<u16>, width: Size, pub readonly height: Size, corner: Parity }
@@ -88,32 +87,13 @@ fn store_row(edit pixels: [u8], depth: Depth, first: Parity, levels: Levels, ran
   }
 }
 
-// Finds the column of the first green in row 0, from a sample of the rows. A green is nearly equal
-// to its diagonal neighbors, while a red seldom is to the blues around it. Each place gets one
-// vote, since in a sum a few sharp edges would outweigh the rest. A wrong answer only makes the
-// strip pack less well.
+// Finds the column of the first green in row 0, from a sample of the rows.
 pub fn find_green_corner(pixels: [u8], shape: Shape) -> Parity {
   step = 2 * (shape.width * shape.height).ceil_div(1 << 16)
-  var votes = 0
+  var votes = Votes()
   for y in 0..shape.height - 1 by step {
-    upper = pixels.chunk(y, shape.row_bytes())
-    lower = pixels.chunk(y + 1, shape.row_bytes())
-    for x in 0..shape.width - 2 by 2 {
-      votes += (
-        contrast(upper, lower, x, shape.depth) - contrast(lower, upper, x, shape.depth)
-      ).sign()
-    }
+    votes.add(pixels[y * shape.row_bytes()..(y + 2) * shape.row_bytes()], shape)
   }
 
-  if votes < 0 { 0 } else { 1 }
-}
-
-// How far columns x and x + 2 of one row are from the pixel between them in the other.
-inline fn contrast(outer: [u8], inner: [u8], x: Size, depth: Depth) -> Int {
-  middle = level_in(inner, x + 1, depth)
-  (level_in(outer, x, depth) - middle).abs() + (level_in(outer, x + 2, depth) - middle).abs()
-}
-
-inline fn level_in(row: [u8], x: Size, depth: Depth) -> Int {
-  if depth == 1 { row[x] } else { row.load_be16(2 * x) }
+  votes.green_corner()
 }

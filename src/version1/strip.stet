@@ -2,12 +2,13 @@
 //
 // A packed strip is one byte for the column of its first green, and then its residuals.
 
+import ../bayer { Parity }
 import ./colors
 import ../damage { Damage }
 import ./forecast { Forecast, RecentErrors }
 import ./greens
 import ../levels { Levels }
-import ./mosaic { Mosaic, Parity }
+import ./mosaic { Mosaic }
 import ../pgm { Shape }
 import ./residuals
 

@@ -6,10 +6,11 @@
 // those places to this one. Raw values aren't white balanced, and a small rise is mostly noise, so
 // how much of that rise to add is learned along the way.
 
+import ../bayer { Parity }
 import ./blending { Noise, gap, no_weight, rise }
 import ./greens { Greens }
 import ./lanes {
-  Layout, Parity, Row, Vector, Width, average, blank, lane_count, load, load_three, reach, store,
+  Layout, Row, Vector, Width, average, blank, lane_count, load, load_three, reach, store,
   vector_size, vectors_per_step,
 }
 import ./odds { Scales, Seeds }

@@ -12,9 +12,10 @@
 // the better of w and n, and then the better of those two. Changes that are no larger than the
 // noise count for little, so in a smooth area it's close to the average of all four.
 
+import ../bayer { Parity }
 import ./blending { gap, no_weight, rise }
 import ./lanes {
-  Layout, Parity, Row, Vector, Width, blank, lane_count, load, load_three, reach, vector_size,
+  Layout, Row, Vector, Width, blank, lane_count, load, load_three, reach, vector_size,
   vectors_per_step,
 }
 import ./odds { Scales, Seeds }

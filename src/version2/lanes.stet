@@ -5,6 +5,7 @@
 // every band. A value's neighbors are then in its own lane, in the steps before and after it.
 
 import masks
+import ../bayer { Parity }
 
 pub const lane_count = 64
 
@@ -23,8 +24,6 @@ pub const max_width = 1 << 16
 
 // The number of pixels across a strip.
 pub type Width = Int where 2 <= it <= max_width
-
-pub type Parity = Int where 0 <= it <= 1
 
 type StepCount = Int where margin_steps <= it <= max_width / lane_count
 

@@ -5,6 +5,7 @@
 // the encoder's blocks. If that would be larger than its pixels, it's a 2 and then those pixels.
 
 import crc
+import ../bayer { Parity }
 import ../coding
 import ../damage { Damage }
 import ../levels { Levels, level_count }
@@ -13,7 +14,7 @@ import ./colors { Colors }
 import ./decoder { Decoder }
 import ./encoder { Encoder, usual_block_size }
 import ./greens { Greens }
-import ./lanes { Layout, Parity, Row, lane_count }
+import ./lanes { Layout, lane_count }
 import ./odds { Seeds }
 
 const stored: u8 = 2
