@@ -1,0 +1,89 @@
+// A file that's read a piece at a time, in any order and from any core.
+
+import io
+
+// A file that changes while it's read is read again, this many times in all.
+const attempts = 3
+
+// Files in /proc and /sys say that they have up to this many bytes, whatever they hold.
+const max_doubtful_size = 4096
+
+// What can't be read twice, such as a pipe, is held in memory.
+type Contents = held(List<u8>) | open(io.File, io.Stat)
+
+pub type Source { contents: Contents, pub readonly size: Size }
+
+pub fn Source.of(take bytes: List<u8>) -> Source {
+  Source { size: bytes.size, contents: :held(bytes) }
+}
+
+pub fn Source.open(path: Path) -> Source {
+  // A pipe mustn't be opened just for a look, since its writer would see it close.
+  if io.stat(path) is some(seen) and seen.kind is :file and seen.size > max_doubtful_size {
+    file = io.open(path)
+    stat = file.stat()
+    return Source { size: stat.size, contents: :open(file, stat) }
+  }
+
+  Source.of(io.read(path))
+}
+
+// The file's size or contents weren't the same throughout.
+pub data Changed {}
+
+// Calls `f` with the open file, and again if it fails with `Changed`, or if the file has changed
+// by the time that it fails.
+pub fn with_open<T: Owned, E>(path: Path, f: fn(Source) -> T fails E | Changed | io.Error) -> T
+    fails E | io.Error {
+  for _ in 0..attempts {
+    return attempt(Source.open(path), f) catch Changed(_) { continue }
+  }
+
+  fail io.error(path, :changed)
+}
+
+fn attempt<T: Owned, E>(source: Source, f: fn(Source) -> T fails E | Changed | io.Error) -> T {
+  f(source) catch e {
+    source.check_unchanged()
+    fail e
+  }
+}
+
+// This goes by the file's size and the time of its last change.
+pub fn Source.check_unchanged(self) {
+  if @contents is :open(file, stat) and file.stat() != stat { fail Changed {} }
+}
+
+// Fills `into`.
+pub fn Source.read(self, at: Size, edit into: [u8]) {
+  require at + into.size <= @size
+
+  match @contents {
+    :held(bytes) => into.copy_from(bytes[at..at + into.size])
+    :open(file, _) => if file.read_at(at, edit into) < into.size { fail Changed {} }
+  }
+}
+
+pub fn Source.bytes(self, from: Size, to: Size) -> List<u8> {
+  require from <= to <= @size
+
+  match @contents {
+    :held(bytes) => bytes[from..to]
+    :open(file, _) => file.read_exact(from, to - from) else fail Changed {}
+  }
+}
+
+// A piece of this size stays in a core's own cache.
+pub const piece_size = 128 * 1024
+
+// Passes these bytes to `f` in order, in pieces of `piece_size` and then the rest.
+pub fn Source.each_piece<E>(self, from: Size, to: Size, f: fn([u8]) fails E | Changed | io.Error) {
+  require from <= to <= @size
+
+  var buffer = List.filled(min(piece_size, to - from), u8(0))
+  for at in from..to by piece_size {
+    edit piece = buffer[..min(piece_size, to - at)]
+    @read(at, edit piece)
+    f(piece)
+  }
+}

@@ -1,0 +1,51 @@
+import system { FakeDisk }
+
+with Fs, Disk, FileInfo, FileControl = FakeDisk.new()
+
+fn pattern(size: Size) -> List<u8> { List.filled_by(size, i => u8(i % 251)) }
+
+test "a file's pieces are its bytes, whether it's held or read as they're needed" {
+  bytes = pattern(each(10, 5000, 2 * piece_size + 10))
+  io.save("file", bytes)
+  file = Source.open("file")
+  expect (file.contents is :held(_)) == (bytes.size == 10)
+  expect file.size == bytes.size and file.bytes(3, 7) == bytes[3..7]
+
+  var pieces = List<u8>()
+  file.each_piece(1, file.size, piece => pieces.extend(piece))
+  expect pieces == bytes[1..]
+}
+
+fn cut(size: Size) { io.open_to_write("file").resize(size) }
+
+test "a file that's cut while it's read is read again" {
+  io.save("file", pattern(9000))
+  bytes = with_open("file", file => {
+    if file.size == 9000 { cut(8000) }
+    file.bytes(0, file.size)
+  })
+
+  expect bytes == pattern(8000)
+}
+
+data Unusable {}
+
+test "a file isn't blamed for what it held before it changed" {
+  io.save("file", pattern(9000))
+  var sizes = List<Size>()
+  expect with_open("file", file => {
+    sizes.push(file.size)
+    if file.size == 9000 { cut(9500) }
+    if file.size > 0 { fail Unusable {} }
+  }) fails Unusable {}
+
+  expect sizes == [9000, 9500]
+}
+
+test "one that keeps changing is given up on" {
+  io.save("file", pattern(9000))
+  expect with_open("file", file => {
+    cut(file.size + 1)
+    file.check_unchanged()
+  }) fails io.Error { reason: :changed, .. }
+}
