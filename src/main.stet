@@ -1,4 +1,5 @@
 import cli
+import file_changes
 import io
 import printf
 import system
@@ -6,9 +7,23 @@ import ./backup { Sizes }
 import ./camera
 import ./damage
 import ./pgm
+import ./saving
 
-// No file is replaced or removed, since the only call that writes one needs its name to be free.
-claim never uses files except [io.read, io.make_folders, io.save_new, io.sync, io.sync_parent]
+// No file is replaced or removed. The only one that's opened for writing is a new one, and it only
+// gets a name that's free.
+claim never uses files except [
+  files.read,
+  io.Folder.open_or_create,
+  io.sync,
+  io.sync_parent,
+  system.OpenFile.write_at,
+  file_changes.with_uncommitted_file_in,
+  file_changes.PendingFile.commit,
+]
+
+claim before file_changes.with_uncommitted_file_in(_, _, options, _) {
+  options.overwrite is :nothing
+}
 
 // Packs raw photos without loss. A frame is a binary PGM file that holds a Bayer mosaic.
 data Rawpack { command: Command }
@@ -59,7 +74,7 @@ fn unpack_all(backups: [cli.File], folder: Path) -> u8 {
 // One bad file mustn't cost a night's work, so this reports it and goes on. Returns the exit code.
 fn for_each(
   files: [cli.File],
-  handle: fn(Path) -> Sizes fails io.Error | pgm.Problem | damage.Damage | backup.NameTaken,
+  handle: fn(Path) -> Sizes fails io.Error | pgm.Problem | damage.Damage | saving.NameTaken,
 ) -> u8 {
   var exit_code: u8 = 0
   for file in files {
@@ -68,7 +83,7 @@ fn for_each(
         io.Error(error) => error.unquoted()
         pgm.Problem(problem) => "{file.text()}: {problem.message}"
         damage.Damage(found) => "{file.text()}: {found.message}"
-        backup.NameTaken(taken) => "{file.text()}: {taken}"
+        saving.NameTaken(taken) => "{file.text()}: {taken}"
       })
 
       continue
@@ -84,7 +99,10 @@ fn for_each(
 
 fn save_sample(sample: Sample) -> u8 {
   frame = camera.shoot(sample.width, sample.height, sample.seed)
-  backup.save(sample.to.path(), "sample-{sample.seed}.pgm", frame) catch e { return report("{e}") }
+  saving.save_bytes(sample.to.path(), "sample-{sample.seed}.pgm", frame) catch e {
+    return report("{e}")
+  }
+
   0
 }
 

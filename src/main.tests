@@ -1,4 +1,5 @@
 // These tests run the real main on a simulated machine.
+import crc
 import server/scenarios {
   CommandResult, check_all_or_nothing, check_concurrent, read_file_bytes, run_command, write_file,
 }
@@ -103,6 +104,28 @@ test "two runs at once act as if one ran after the other" (first: Concurrent, se
 
 test "whatever fails, a backup is whole or absent, and a second run finishes it" with scenarios {
   with_tool(() => check_all_or_nothing("pack one/a.pgm --to safe", reads: ["check safe/a.pgm.rpk"]))
+}
+
+test "so is a restored frame" with scenarios {
+  with_tool(() => {
+    write_file("wide.rpk", packed.pack(camera.shoot(1024, 18, 1)))
+    check_all_or_nothing("unpack wide.rpk --to back", reads: ["pack back/wide --to safe"])
+  })
+}
+
+test "a frame whose pixels turn out to be wrong is never given a name" with scenarios {
+  with_tool(() => {
+    frame = camera.shoot(1024, 18, 1)
+    var forged = packed.pack(frame)
+    checksum = crc.crc32(0, frame.last_items(2 * 1024 * 18))
+    position = forged.find_bytes(checksum.le_bytes()) else panic("the strip has a checksum")
+    forged[position] ^= 1
+    forged.store_le32(forged.size - 4, crc.crc32(0, forged[..forged.size - 4]))
+    write_file("wide.rpk", forged)
+    stderr = "rawpack: wide.rpk: it's damaged: its pixels don't match the original's checksum\n"
+    expect run_command("unpack wide.rpk --to back") == CommandResult { exit_code: 1, stderr }
+    expect read_file_bytes("back/wide") is none
+  })
 }
 
 test "sample saves a frame from the invented camera" with scenarios {

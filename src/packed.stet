@@ -12,6 +12,7 @@
 //     block     the packed strip
 //   4 bytes   the CRC-32 of everything above
 
+import cores
 import crc
 import cursor
 import leb128
@@ -20,6 +21,7 @@ import ./bayer { Parity, Votes }
 import ./damage { Damage }
 import ./levels { Levels }
 import ./pgm { Frame, Shape, Side }
+import ./source { Source }
 import ./version1/residuals
 import ./version1/strip as version1
 import ./version2/strip as version2
@@ -99,84 +101,142 @@ fn strip_shape(whole: Shape, strip_rows: Side, index: Size) -> Shape {
   Shape { ..whole, height: min(strip_rows, whole.height - index * strip_rows) }
 }
 
-// Returns the file that was packed, byte for byte.
-pub fn unpack(packed: [u8]) -> List<u8> fails Damage {
-  contents = read_contents(checked_body(packed)) catch e {
-    fail match e {
-      Damage(damage) => damage
-      cursor.Error(_) | pgm.Problem(_) => Damage.malformed
-    }
-  }
-
-  start = contents.header.size
-  end = start + contents.shape.byte_count()
-  var file = List.filled(end + contents.trailer.size, u8(0))
-  file[..start].copy_from(contents.header)
-  file[end..].copy_from(contents.trailer)
-
-  strip_bytes = contents.strips[0].shape.byte_count()
-  file[start..end].parallel_chunks(strip_bytes, (offset, edit pixels) => {
-    part = contents.strips[offset / strip_bytes]
-    checksum = match contents.version {
-      :one => {
-        version1.unpack(part.bytes, part.shape, contents.levels, edit pixels)
-        crc.crc32(0, pixels)
-      }
-      :two => version2.unpack(part.bytes, part.shape, contents.levels, put: (at, piece) => {
-        pixels[at..at + piece.size].copy_from(piece)
-      })
-    }
-
-    if checksum != part.checksum { fail Damage.wrong_pixels }
-  })
-
-  file
-}
-
-// Returns what's between "RPK" and the last checksum.
-fn checked_body(packed: [u8]) -> [u8] fails Damage {
-  if not packed.starts_with(magic) { fail :not_packed }
-  if packed.size < 8 { fail :bad_checksum }
-  end = packed.size - 4
-  if crc.crc32(0, packed[..end]) != packed.load_le32(end) { fail :bad_checksum }
-  packed[magic.size..end]
-}
-
-type PackedStrip { shape: Shape, checksum: u32, bytes: [u8] }
-
-type Contents {
+// A packed file whose checksum is right. `raw_size` is the size of the file that was packed.
+pub type Contents {
   version: Version,
-  header: [u8],
-  trailer: [u8],
-  shape: Shape,
+  header: List<u8>,
+  trailer: List<u8>,
   levels: Levels,
   strips: List<PackedStrip>,
+  pub readonly raw_size: Size,
 }
 
-fn read_contents(body: [u8]) -> Contents {
-  var input = cursor.new(body)
-  byte = input.u8()
+// Its bytes are `from..to` in the packed file, and its pixels start at `raw_start` in the other.
+type PackedStrip { shape: Shape, checksum: u32, from: Size, to: Size, raw_start: Size }
+
+// Reads the whole file, and keeps all but the strips' bytes.
+pub fn read_contents(packed: Source) -> Contents {
+  if packed.bytes(0, min(magic.size, packed.size)) != magic.bytes { fail Damage.not_packed }
+  if packed.size < 8 { fail Damage.bad_checksum }
+
+  // Whatever else is wrong, a wrong checksum is the likelier cause.
+  var input = Input { packed, end: packed.size - 4 }
+  contents = parse_contents(edit input) catch Damage(damage) {
+    input.finish()
+    fail damage
+  }
+
+  input.finish()
+  contents
+}
+
+fn parse_contents(edit input: Input) -> Contents {
+  byte = input.bytes(magic.size + 1)[magic.size]
   version = Version.all.first_where(known => known.byte == byte) else fail Damage.newer_version
-  header = input.length_prefixed()
-  trailer = input.length_prefixed()
-  found = Levels.from_bitmap(input.length_prefixed()) else fail Damage.malformed
-  strip_rows = Side.of(input.varint_size()) else fail Damage.malformed
-  (shape, header_size) = pgm.read_header(header)
+  header = input.block()
+  trailer = input.block()
+  found = Levels.from_bitmap(input.block()) else fail Damage.malformed
+  strip_rows = Side.of(input.varint()) else fail Damage.malformed
+  (shape, header_size) = pgm.read_header(header) catch _ { fail Damage.malformed }
   if header_size != header.size { fail Damage.malformed }
   if version is :two and not version2.fits(shape) { fail Damage.malformed }
 
   var strips = List<PackedStrip>()
   for index in 0..shape.height.ceil_div(strip_rows) {
     part = strip_shape(shape, strip_rows, index)
-    checksum = input.le32()
-    bytes = input.length_prefixed()
+    checksum = input.bytes(4).load_le32(0)
+    size = input.varint()
+    input.skip(size)
 
     // This comes before any memory is set aside for the pixels.
-    least = part.width * part.height / residuals.max_codes_per_byte
-    if bytes.size < least { fail Damage.malformed }
-    strips.push(PackedStrip { shape: part, checksum, bytes })
+    if size < part.width * part.height / residuals.max_codes_per_byte { fail Damage.malformed }
+    raw_start = header.size + index * strip_rows * shape.row_bytes()
+    strips.push(PackedStrip {
+      shape: part,
+      checksum,
+      from: input.at - size,
+      to: input.at,
+      raw_start,
+    })
   }
 
-  if not input.is_at_end() { fail Damage.malformed }
-  Contents { version, header, trailer, shape, levels: found, strips }
+  if input.at != input.end { fail Damage.malformed }
+  raw_size = header.size + shape.byte_count() + trailer.size
+  Contents { version, header, trailer, levels: found, strips, raw_size }
+}
+
+// Reads a packed file up to its last checksum, at `end`, and works out what that should be.
+type Input { packed: read Source, end: Size, at: Size = 0, checksum: u32 = 0 } where at <= end
+
+fn Input.bytes(edit self, count: Size) -> List<u8> {
+  if count > @end - @at { fail Damage.malformed }
+  bytes = @packed.bytes(@at, @at + count)
+  @checksum = crc.crc32(@checksum, bytes)
+  @at += count
+  bytes
+}
+
+fn Input.skip(edit self, count: Size) {
+  if count > @end - @at { fail Damage.malformed }
+  var checksum = @checksum
+  @packed.each_piece(@at, @at + count, piece => { checksum = crc.crc32(checksum, piece) })
+  @checksum = checksum
+  @at += count
+}
+
+fn Input.varint(edit self) -> Size {
+  ahead = @packed.bytes(@at, min(@at + leb128.max_size, @end))
+  var input = cursor.new(ahead)
+  number = input.varint_size() catch _ { fail Damage.malformed }
+  @checksum = crc.crc32(@checksum, ahead[..input.position()])
+  @at += input.position()
+  number
+}
+
+fn Input.block(edit self) -> List<u8> {
+  size = @varint()
+  @bytes(size)
+}
+
+fn Input.finish(edit self) {
+  @skip(@end - @at)
+  if @checksum != @packed.bytes(@end, @end + 4).load_le32(0) { fail Damage.bad_checksum }
+}
+
+// Passes `put` each piece of the file that was packed, with its offset, from any core and in any
+// order. The pieces can't be trusted until this has succeeded.
+pub fn unpack<E: Copy>(packed: Source, contents: Contents, put: concurrent fn(Size, [u8]) fails E) {
+  put(0, contents.header)
+  _ = cores.map(contents.strips, part => {
+    bytes = packed.bytes(part.from, part.to)
+    checksum = match contents.version {
+      :one => {
+        var pixels = List.filled(part.shape.byte_count(), u8(0))
+        version1.unpack(bytes, part.shape, contents.levels, edit pixels)
+        put(part.raw_start, pixels)
+        crc.crc32(0, pixels)
+      }
+      :two => version2.unpack(bytes, part.shape, contents.levels, put: (at, piece) => {
+        put(part.raw_start + at, piece)
+      })
+    }
+
+    if checksum != part.checksum { fail Damage.wrong_pixels }
+  })
+
+  put(contents.raw_size - contents.trailer.size, contents.trailer)
+}
+
+data Differs {}
+
+// Whether `raw` is the file that was packed.
+pub fn unpacks_to(packed: Source, contents: Contents, raw: Source) -> Bool {
+  if contents.raw_size != raw.size { return false }
+  unpack(packed, contents, (at, piece) => {
+    if raw.bytes(at, at + piece.size) != piece { fail Differs {} }
+  }) catch Differs(_) {
+    return false
+  }
+
+  true
 }

@@ -10,6 +10,23 @@ fn small_packed(version: Version) -> List<u8> {
   pack_frame(pgm.read_frame(concat([small.file(), "end"])), 4, version)
 }
 
+// Collects the pieces that the cores unpack.
+type Pieces { bytes: List<u8> }
+
+locked port Restored = Pieces { put, all }
+
+fn Pieces.put(edit self, at: Size, piece: [u8]) { @bytes[at..at + piece.size].copy_from(piece) }
+fn Pieces.all(self) -> List<u8> { @bytes }
+
+fn unpacked(bytes: [u8]) -> List<u8> {
+  packed = Source.of(bytes)
+  contents = read_contents(packed)
+  with Restored = Pieces { bytes: List.filled(contents.raw_size, 0) } {
+    unpack(packed, contents, (at, piece) => Restored.put(at, piece))
+    Restored.all()
+  }
+}
+
 // Mends the last checksum, as someone who forged a file would.
 fn resealed(take packed: List<u8>) -> List<u8> {
   end = packed.size - 4
@@ -24,21 +41,22 @@ test "a file comes back byte for byte, however its strips are cut" (
 ) {
   file = sketch.file() + trailer
   frame = pgm.read_frame(file)
-  expect unpack(pack_frame(frame, strip_rows, :one)) == file
-  if version2.fits(frame.shape) { expect unpack(pack_frame(frame, strip_rows, :two)) == file }
+  expect unpacked(pack_frame(frame, strip_rows, :one)) == file
+  if version2.fits(frame.shape) { expect unpacked(pack_frame(frame, strip_rows, :two)) == file }
 }
 
 test "the camera's frame comes back, with its masked border and blown highlights" {
   (width, height, version) = each((120, 80, 1), (1023, 24, 1), (1024, 15, 1), (1024, 24, 2))
   file = camera.shoot(width, height, 1)
   packed = pack(file)
-  expect packed[3] == version and unpack(packed) == file
+  expect packed[3] == version and unpacked(packed) == file
 }
 
 test "in version 2, each strip knows where its greens are, even if it starts on an odd row" {
   file = camera.shoot(700, 63, 1)
-  contents = read_contents(checked_body(pack_frame(pgm.read_frame(file), 21, :two)))
-  expect contents.strips.map(part => part.bytes[0]) == [1, 0, 1]
+  packed = pack_frame(pgm.read_frame(file), 21, :two)
+  contents = read_contents(Source.of(packed))
+  expect contents.strips.map(part => packed[part.from]) == [1, 0, 1]
 }
 
 // Either diagonal gives a valid strip, so the plain packer is told which was chosen.
@@ -78,7 +96,7 @@ test "and for a strip that's long enough to forget its oldest tokens" {
 
 test "comments are kept, and so are values above the header's highest" {
   file = concat(["P5 # ISO 800\n2\t1 1000\r", [u8(0xff), 0xff, 0, 0]])
-  expect unpack(pack(file)) == file
+  expect unpacked(pack(file)) == file
 }
 
 test "missing levels cost nothing but their place in the bitmap" {
@@ -94,29 +112,29 @@ test "any changed byte is noticed" {
     var damaged = copy packed
     damaged[position] ^= u8(1) << (position % 8)
     if position < 3 {
-      expect unpack(damaged) fails Damage.not_packed
+      expect unpacked(damaged) fails Damage.not_packed
     } else {
-      expect unpack(damaged) fails Damage.bad_checksum
+      expect unpacked(damaged) fails Damage.bad_checksum
     }
   }
 }
 
 test "so is a file that's cut short, or has more after it" {
   packed = small_packed(each(Version.all))
-  for size in 3..packed.size { expect unpack(packed[..size]) fails Damage.bad_checksum }
-  expect unpack(packed + [0]) fails Damage.bad_checksum
+  for size in 3..packed.size { expect unpacked(packed[..size]) fails Damage.bad_checksum }
+  expect unpacked(packed + [0]) fails Damage.bad_checksum
 }
 
 test "a later version of the format is refused as such" {
   var packed = small_packed(each(Version.all))
   packed[3] = 3
-  expect unpack(resealed(packed)) fails Damage.newer_version
+  expect unpacked(resealed(packed)) fails Damage.newer_version
 }
 
 test "a forged file is refused, or has the right pixels" (changes: List<(u16, u8)>) {
   var forged = small_packed(each(Version.all))
   for (position, byte) in changes { forged[position % forged.size] = byte }
-  file = unpack(resealed(forged)) catch _ { return }
+  file = unpacked(resealed(forged)) catch _ { return }
   expect pgm.read_frame(file).pixels == small.pixels()
 }
 
@@ -125,19 +143,19 @@ test "a strip that decodes to other pixels than the original's is refused" {
   checksum = crc.crc32(0, small.pixels()[..4 * 14])
   position = packed.find_bytes(checksum.le_bytes()) else panic("the first strip has a checksum")
   packed[position] ^= 1
-  expect unpack(resealed(packed)) fails Damage.wrong_pixels
+  expect unpacked(resealed(packed)) fails Damage.wrong_pixels
 }
 
 test "a tiny file can't ask for a huge frame" {
   frame = pgm.read_frame("P5 1 1 255\nx")
   forged = pack_frame(Frame { ..frame, header: "P5 99999999999999 1 255\n" }, 1, :one)
-  expect unpack(forged) fails Damage.malformed
+  expect unpacked(forged) fails Damage.malformed
 }
 
 test "version 2 can't have a frame that its strips don't take" {
   var packed = pack_frame(pgm.read_frame(each("P5 2 1 255\nxy", "P5 1 1 256\nxy")), 1, :one)
   packed[3] = 2
-  expect unpack(resealed(packed)) fails Damage.malformed
+  expect unpacked(resealed(packed)) fails Damage.malformed
 }
 
 // Never make these files again. They stand for the backups that people already have.
@@ -145,9 +163,9 @@ const first_release: [u8] = embed "golden/version-1.rpk"
 const second_release: [u8] = embed "golden/version-2.rpk"
 
 test "a backup from the first release still unpacks" {
-  expect crc.crc32(0, unpack(first_release)) == 0xeebbb4b5
+  expect crc.crc32(0, unpacked(first_release)) == 0xeebbb4b5
 }
 
 test "so does one from the second" {
-  expect second_release[3] == 2 and crc.crc32(0, unpack(second_release)) == 0xf1f68dd4
+  expect second_release[3] == 2 and crc.crc32(0, unpacked(second_release)) == 0xf1f68dd4
 }

@@ -28,21 +28,18 @@ pub fn Source.open(path: Path) -> Source {
   Source.of(io.read(path))
 }
 
-// The file's size or contents weren't the same throughout.
-pub data Changed {}
-
-// Calls `f` with the open file, and again if it fails with `Changed`, or if the file has changed
+// Calls `f` with the open file, and again if it fails with `changed`, or if the file has changed
 // by the time that it fails.
-pub fn with_open<T: Owned, E>(path: Path, f: fn(Source) -> T fails E | Changed | io.Error) -> T
+pub fn with_open<T: Owned, E>(path: Path, f: fn(Source) -> T fails E | io.Error) -> T
     fails E | io.Error {
   for _ in 0..attempts {
-    return attempt(Source.open(path), f) catch Changed(_) { continue }
+    return attempt(Source.open(path), f) catch io.Error { reason: :changed, .. } { continue }
   }
 
   fail io.error(path, :changed)
 }
 
-fn attempt<T: Owned, E>(source: Source, f: fn(Source) -> T fails E | Changed | io.Error) -> T {
+fn attempt<T: Owned, E>(source: Source, f: fn(Source) -> T fails E | io.Error) -> T {
   f(source) catch e {
     source.check_unchanged()
     fail e
@@ -51,7 +48,7 @@ fn attempt<T: Owned, E>(source: Source, f: fn(Source) -> T fails E | Changed | i
 
 // This goes by the file's size and the time of its last change.
 pub fn Source.check_unchanged(self) {
-  if @contents is :open(file, stat) and file.stat() != stat { fail Changed {} }
+  if @contents is :open(file, stat) and file.stat() != stat { fail file.error(:changed) }
 }
 
 // Fills `into`.
@@ -60,7 +57,7 @@ pub fn Source.read(self, at: Size, edit into: [u8]) {
 
   match @contents {
     :held(bytes) => into.copy_from(bytes[at..at + into.size])
-    :open(file, _) => if file.read_at(at, edit into) < into.size { fail Changed {} }
+    :open(file, _) => if file.read_at(at, edit into) < into.size { fail file.error(:changed) }
   }
 }
 
@@ -69,7 +66,7 @@ pub fn Source.bytes(self, from: Size, to: Size) -> List<u8> {
 
   match @contents {
     :held(bytes) => bytes[from..to]
-    :open(file, _) => file.read_exact(from, to - from) else fail Changed {}
+    :open(file, _) => file.read_exact(from, to - from) else fail file.error(:changed)
   }
 }
 
@@ -77,7 +74,7 @@ pub fn Source.bytes(self, from: Size, to: Size) -> List<u8> {
 pub const piece_size = 128 * 1024
 
 // Passes these bytes to `f` in order, in pieces of `piece_size` and then the rest.
-pub fn Source.each_piece<E>(self, from: Size, to: Size, f: fn([u8]) fails E | Changed | io.Error) {
+pub fn Source.each_piece<E>(self, from: Size, to: Size, f: fn([u8]) fails E | io.Error) {
   require from <= to <= @size
 
   var buffer = List.filled(min(piece_size, to - from), u8(0))

@@ -1,0 +1,78 @@
+// Saves a file that's written a piece at a time, and never replaces one.
+
+import file_changes { SaveOptions }
+import io
+import system { FileId }
+import tasks
+import ./source { Source }
+
+// Another file already has the name that a result needs.
+pub data NameTaken { name: Text }
+
+NameTaken is Shown {
+  fn text(self) -> Text {
+    "the folder already has a different {@name}, which was left alone"
+  }
+}
+
+// A file that has no name yet. Any core may write to it.
+pub type Output { file: FileId, path: Path }
+
+pub fn Output.put(self, at: Size, bytes: [u8]) {
+  @file.write_at(at, bytes) catch reason { fail io.error(@path, reason) }
+}
+
+// `fill` writes the file and returns its size. It gets its name only once it's whole and on the
+// disk. If the name is taken, a file that `is_as_good` counts as saved, so that a run that was
+// interrupted can just be started again. Returns the size of the file that has the name.
+pub fn save_new<E>(
+  folder: Path,
+  name: Str,
+  fill: fn(Output) -> Size fails E | io.Error,
+  is_as_good: fn(Source) -> Bool fails E | io.Error,
+) -> Size {
+  path: Path = "{folder}/{name}"
+  save_in_turn(folder, name, file => fill(Output {
+    file,
+    path,
+  })) catch io.Error { reason: :exists, .. } {
+    had = Source.open(path)
+    if not is_as_good(had) { fail NameTaken { name } }
+
+    // The run that saved it may have been killed before it reached the disk.
+    io.sync(path)
+    io.sync_parent(path)
+    had.size
+  }
+}
+
+// If another run is saving a file of this name, waits until it has finished.
+fn save_in_turn<E>(folder: Path, name: Str, fill: fn(FileId) -> Size fails E | io.Error) -> Size {
+  opened = io.Folder.open_or_create(folder)
+  options = SaveOptions { mode: 0o666, overwrite: :nothing }
+  loop {
+    var has_turn = false
+    return file_changes.with_uncommitted_file_in(opened, name, options, pending => {
+      has_turn = true
+      size = fill(pending.file)
+      pending.commit()
+      size
+    }) catch io.Error(error) {
+      if has_turn or error.reason is not :busy or tasks.sleep(10ms) is not :woke { fail error }
+      continue
+    }
+  }
+}
+
+// Like `save_new`, for bytes that are all at hand.
+pub fn save_bytes(folder: Path, name: Str, bytes: [u8]) {
+  _ = save_new(
+    folder,
+    name,
+    output => {
+      output.put(0, bytes)
+      bytes.size
+    },
+    had => had.size == bytes.size and had.bytes(0, had.size) == bytes,
+  )
+}
