@@ -3,9 +3,11 @@
 import io
 import system
 import ./damage { Damage }
+import ./levels
 import ./packed
 import ./saving
 import ./source { Source }
+import ./survey
 
 const extension = ".rpk"
 
@@ -13,19 +15,28 @@ const extension = ".rpk"
 pub data Sizes { raw: Size, packed: Size }
 
 pub fn pack(frame: Path, folder: Path) -> Sizes {
-  raw = io.read(frame)
-  bytes = packed.pack(raw)
-  size = saving.save_new(
-    folder,
-    "{name_of(frame)}{extension}",
-    output => {
-      output.put(0, bytes)
-      bytes.size
-    },
-    had => is_backup_of(had, Source.of(raw)),
-  )
+  source.with_open(frame, file => {
+    outline = survey.read_outline(file)
+    size = saving.save_new(
+      folder,
+      "{name_of(frame)}{extension}",
+      output => {
+        packed_size = packed.pack(
+          file,
+          outline,
+          (at, piece) => output.put(at, piece),
+        ) catch levels.Uncounted(_) {
+          fail io.error(frame, :changed)
+        }
 
-  Sizes { raw: raw.size, packed: size }
+        file.check_unchanged()
+        packed_size
+      },
+      had => is_backup_of(had, file),
+    )
+
+    Sizes { raw: file.size, packed: size }
+  })
 }
 
 // An earlier release packed the same frame into other bytes, and that backup is just as good.

@@ -1,8 +1,9 @@
 import ./pgm
+import ./frames
 
 test "a frame has a masked border, blown highlights and missing levels" {
   file = shoot(120, 80, 1)
-  frame = pgm.read_frame(file)
+  frame = frames.read(file)
   expect frame.shape == pgm.Shape { width: 120, height: 80, depth: 2 }
 
   values = frame.pixels.chunks(2).map(pair => pair.load_be16(0))

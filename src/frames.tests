@@ -1,5 +1,6 @@
 // Frames for the tests of several modules.
 import random
+import ./levels { Levels }
 import ./pgm { Depth, Shape }
 
 pub type SmallSide = Int where 1 <= it <= 24
@@ -46,4 +47,18 @@ pub fn draw(shape: Shape, level_at: fn(Int, Int) -> Int) -> List<u8> {
 pub fn file_of(shape: Shape, pixels: [u8]) -> List<u8> {
   white = if shape.depth == 1 { 255 } else { 65_535 }
   concat(["P5\n{shape.width} {shape.height}\n{white}\n", pixels])
+}
+
+pub data Frame { shape: Shape, header: [u8], pixels: [u8], trailer: [u8] }
+
+pub fn read(file: [u8]) -> Frame {
+  pgm.Outline { shape, pixels_start, pixels_end } = pgm.read_outline(file, file.size)
+  (header, trailer) = (file[..pixels_start], file[pixels_end..])
+  Frame { shape, header, pixels: file[pixels_start..pixels_end], trailer }
+}
+
+pub fn levels_of(pixels: [u8], depth: Depth) -> Levels {
+  var occurs: levels.Census = levels.empty_census()
+  levels.count(edit occurs, pixels, depth)
+  Levels(occurs)
 }

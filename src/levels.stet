@@ -4,7 +4,6 @@
 // those that do occur 0, 1, 2… gives each its *rank*. Ranks are what's predicted and coded, so no
 // bits are spent on telling a level from a neighbor that can't happen.
 
-import parallel
 import ./pgm { Depth }
 
 pub const level_count = 1 << 16
@@ -12,58 +11,39 @@ pub const level_count = 1 << 16
 // For each level, whether it occurs.
 pub type Census = List<Bool> where it.size == level_count
 
-// Pixels are counted in pieces of this many, each on a thread.
-const piece_size = 1 << 20
-
 // The level of one pixel, in the plainest words.
 spec fn level_at(pixels: [u8], depth: Int, index: Int) -> Int {
   if depth == 1 { pixels[index] } else { 256 * pixels[2 * index] + pixels[2 * index + 1] }
 }
 
-pub fn take_census(pixels: [u8], depth: Depth) -> Census {
+pub fn empty_census() -> Census { List.filled(level_count, false) }
+
+// Adds the levels of these pixels.
+pub fn count(edit occurs: Census, pixels: [u8], depth: Depth) {
   // A level is left out only if it never occurs.
-  claim every index in 0..pixels.size / depth { result[level_at(pixels, depth, index)] }
-
-  count = pixels.size / depth
-  parts = parallel.filled_by(count.ceil_div(piece_size), piece => {
-    census_of(pixels, depth, piece * piece_size, min((piece + 1) * piece_size, count))
-  })
-
-  var all: Census = List.filled(level_count, false)
-  for piece, part in parts {
-    invariant every index in 0..min(piece * piece_size, count) {
-      all[level_at(pixels, depth, index)]
-    }
-
-    all = merged(all, part)
+  claim every index in 0..pixels.size / depth { occurs[level_at(pixels, depth, index)] }
+  claim every level in 0..level_count {
+    if (old occurs)[level] { occurs[level] }
   }
 
-  all
+  if depth == 1 {
+    for index in 0..pixels.size { occurs[pixels[index]] = true }
+  } else {
+    for index in 0..pixels.size / 2 { occurs[pixels.load_be16(2 * index)] = true }
+  }
 }
 
-fn merged(take all: Census, part: Census) -> Census {
-  claim every level in 0..level_count { result[level] == ((old all)[level] or part[level]) }
+pub fn merge(edit all: Census, part: Census) {
+  claim every level in 0..level_count { all[level] == ((old all)[level] or part[level]) }
 
   for level in 0..level_count { all[level] = all[level] | part[level] }
-  all
 }
 
-fn census_of(pixels: [u8], depth: Depth, from: Size, to: Size) -> Census {
-  require to <= pixels.size / depth
-  claim every index in from..to { result[level_at(pixels, depth, index)] }
+// A pixel has a level that wasn't counted, so its file must have changed since.
+pub data Uncounted {}
 
-  var occurs: Census = List.filled(level_count, false)
-  if depth == 1 {
-    for index in from..to { occurs[pixels[index]] = true }
-  } else {
-    for index in from..to { occurs[pixels.load_be16(2 * index)] = true }
-  }
-
-  occurs
-}
-
-// `by_rank` lists the levels that occur, in rising order. `ranks` is its inverse, and has a 0 for
-// each level that doesn't occur.
+// `by_rank` lists the levels that occur, in rising order. `ranks` is its inverse, and has 65,535
+// for each level that doesn't occur, which is then above every rank.
 pub type Levels { pub readonly by_rank: List<u16>, pub readonly ranks: List<u16> }
   where by_rank.size <= level_count, ranks.size == level_count
 
@@ -79,7 +59,7 @@ pub fn Levels.new(occurs: Census) -> Levels {
   claim every level in result.by_rank { occurs[level] }
   claim every rank in 1..result.by_rank.size { result.by_rank[rank - 1] < result.by_rank[rank] }
 
-  var by_rank = List<u16>(), ranks = List.filled(level_count, u16(0))
+  var by_rank = List<u16>(), ranks = List.filled(level_count, u16.max_value())
   for level in 0..level_count {
     if occurs[level] {
       ranks[level] = u16(by_rank.size)
@@ -94,6 +74,13 @@ pub fn Levels.top_rank(self) -> u16 {
   require not @by_rank.is_empty()
 
   u16(@by_rank.size - 1)
+}
+
+// Fails unless all of these values from `ranks` stand for levels that occur.
+pub simd fn Levels.check_counted(self, ranks: [u16]) fails Uncounted {
+  var highest = u16(0)
+  for rank in ranks { highest = max(highest, rank) }
+  if highest >= @by_rank.size and not ranks.is_empty() { fail Uncounted {} }
 }
 
 // Returns a bit for each level, lowest first, up to the last byte that has one set.

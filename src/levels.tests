@@ -1,5 +1,7 @@
+import ./frames
+
 fn levels_in(values: [u16]) -> Levels {
-  Levels(take_census(values.flat_map(value => value.be_bytes().list()), 2))
+  frames.levels_of(values.flat_map(value => value.be_bytes().list()), 2)
 }
 
 test "the gaps between levels are closed" {
@@ -15,16 +17,15 @@ test "the levels are exactly those that occur" (values: List<u16>) {
 }
 
 test "pixels of one byte" {
-  expect Levels(take_census([255, 3, 3, 9], 1)).by_rank == [3, 9, 255]
+  expect frames.levels_of([255, 3, 3, 9], 1).by_rank == [3, 9, 255]
 }
 
-test "a level that occurs once is found at either end of each piece" {
-  var pixels = List.filled(2 * (piece_size + 2), u8(0))
-  for index, position in [0, piece_size - 1, piece_size, piece_size + 1] {
-    pixels.store_be16(2 * position, u16(1000 + index))
+test "a level that wasn't counted is told from any that was" (values: List<u16>, other: u16) {
+  levels = levels_in(values)
+  levels.check_counted(values.map(level => levels.ranks[level]))
+  if not values.has(other) {
+    expect levels.check_counted([levels.ranks[other]]) fails Uncounted {}
   }
-
-  expect Levels(take_census(pixels, 2)).by_rank == [0, 1000, 1001, 1002, 1003]
 }
 
 test "when every level occurs, each is its own rank" {

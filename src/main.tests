@@ -4,7 +4,7 @@ import server/scenarios {
   CommandResult, check_all_or_nothing, check_concurrent, read_file_bytes, run_command, write_file,
 }
 import ./earlier_release
-import ./packed
+import ./in_memory
 
 const first_frame: [u8] = "P5 4 2 255\nabcdefgh"
 const second_frame: [u8] = "P5 2 2 4095\n12345678"
@@ -17,7 +17,7 @@ fn with_tool(scene: fn()) {
 
 test "frames are packed, checked and restored under their own names" with scenarios {
   with_tool(() => {
-    size = packed.pack(first_frame).size
+    size = in_memory.pack(first_frame).size
     sizes = "19 bytes raw, {size} packed ({(F64(size) / 0.19).to_fixed(1)}%)\n"
     expect run_command("pack one/a.pgm --to safe") == CommandResult { stdout: "one/a.pgm: {sizes}" }
     expect run_command("check safe/a.pgm.rpk")
@@ -32,7 +32,7 @@ test "frames are packed, checked and restored under their own names" with scenar
 test "a backup that has been renamed still gets a name" with scenarios {
   with_tool(() => {
     for name in ["renamed", ".rpk", "..rpk"] {
-      write_file(name, packed.pack(first_frame))
+      write_file(name, in_memory.pack(first_frame))
       expect run_command("unpack {name} --to back").exit_code == 0
       expect read_file_bytes("back/{name}.pgm") == first_frame
     }
@@ -46,13 +46,13 @@ test "a bad file is reported, and the others are still packed" with scenarios {
     expect result.exit_code == 1 and result.stdout.lines().size == 1
     expect result.stderr.lines()
       == ["rawpack: gone: no such file or folder", "rawpack: note: it isn't a binary PGM (P5) file"]
-    expect read_file_bytes("safe/b.pgm.rpk") == packed.pack(second_frame)
+    expect read_file_bytes("safe/b.pgm.rpk") == in_memory.pack(second_frame)
   })
 }
 
 test "a damaged backup is reported, and nothing is saved" with scenarios {
   with_tool(() => {
-    write_file("a.pgm.rpk", packed.pack(first_frame)[..40])
+    write_file("a.pgm.rpk", in_memory.pack(first_frame)[..40])
     stderr = "rawpack: a.pgm.rpk: it's damaged or cut short: its checksum is wrong\n"
     expect run_command("check a.pgm.rpk") == CommandResult { exit_code: 1, stderr }
     expect run_command("unpack a.pgm.rpk --to back") == CommandResult { exit_code: 1, stderr }
@@ -67,7 +67,7 @@ test "a different file of the same name is left alone, and the same one counts a
     expect result.exit_code == 1
     expect result.stderr
       == "rawpack: two/a.pgm: the folder already has a different a.pgm.rpk, which was left alone\n"
-    expect read_file_bytes("safe/a.pgm.rpk") == packed.pack(first_frame)
+    expect read_file_bytes("safe/a.pgm.rpk") == in_memory.pack(first_frame)
     expect run_command("pack one/a.pgm --to safe").exit_code == 0
 
     expect run_command("unpack safe/a.pgm.rpk --to two").exit_code == 1
@@ -80,7 +80,7 @@ test "an earlier release's backup counts as done, but only if it has the same fr
   with_tool(() => {
     frame = camera.shoot(1024, 18, 1)
     earlier = earlier_release.pack(frame)
-    expect earlier != packed.pack(frame)
+    expect earlier != in_memory.pack(frame)
     write_file("safe/wide.rpk", earlier)
     write_file("wide", frame)
     result = run_command("pack wide --to safe")
@@ -108,7 +108,7 @@ test "whatever fails, a backup is whole or absent, and a second run finishes it"
 
 test "so is a restored frame" with scenarios {
   with_tool(() => {
-    write_file("wide.rpk", packed.pack(camera.shoot(1024, 18, 1)))
+    write_file("wide.rpk", in_memory.pack(camera.shoot(1024, 18, 1)))
     check_all_or_nothing("unpack wide.rpk --to back", reads: ["pack back/wide --to safe"])
   })
 }
@@ -116,7 +116,7 @@ test "so is a restored frame" with scenarios {
 test "a frame whose pixels turn out to be wrong is never given a name" with scenarios {
   with_tool(() => {
     frame = camera.shoot(1024, 18, 1)
-    var forged = packed.pack(frame)
+    var forged = in_memory.pack(frame)
     checksum = crc.crc32(0, frame.last_items(2 * 1024 * 18))
     position = forged.find_bytes(checksum.le_bytes()) else panic("the strip has a checksum")
     forged[position] ^= 1

@@ -16,12 +16,11 @@ import cores
 import crc
 import cursor
 import leb128
-import parallel
-import ./bayer { Parity, Votes }
 import ./damage { Damage }
 import ./levels { Levels }
-import ./pgm { Frame, Shape, Side }
+import ./pgm { Outline, Shape, Side }
 import ./source { Source }
+import ./survey
 import ./version1/residuals
 import ./version1/strip as version1
 import ./version2/strip as version2
@@ -45,56 +44,74 @@ fn version_for(shape: Shape) -> Version {
 const strip_pixels = 1 << 20
 const min_strip_rows = 16
 
-// The strips depend on the frame alone and never on the threads, so the result doesn't either.
-pub fn pack(file: [u8]) -> List<u8> fails pgm.Problem {
-  frame = pgm.read_frame(file)
-  strip_rows = max(strip_pixels.ceil_div(frame.shape.width), min_strip_rows)
-  pack_frame(frame, strip_rows, version_for(frame.shape))
+// Passes `put` each piece of the packed file in order, with its offset, and returns the file's
+// size. The strips depend on the frame alone and never on the threads, so the result doesn't
+// either.
+pub fn pack<E: Copy>(
+  raw: Source,
+  outline: Outline,
+  put: concurrent fn(Size, [u8]) fails E,
+) -> Size {
+  strip_rows = max(strip_pixels.ceil_div(outline.shape.width), min_strip_rows)
+  pack_as(raw, outline, version_for(outline.shape), strip_rows, put)
 }
 
-fn pack_frame(frame: Frame, strip_rows: Side, version: Version) -> List<u8> {
-  shape = frame.shape
-  found = Levels(levels.take_census(frame.pixels, shape.depth))
-  corner = if version is :two { find_green_corner(frame) } else { 0 }
-  strips = parallel.filled_by(shape.height.ceil_div(strip_rows), index => {
-    part = strip_shape(shape, strip_rows, index)
-    start = index * strip_rows * shape.row_bytes()
-    pixels = frame.pixels[start..start + part.byte_count()]
-    match version {
-      :one => (crc.crc32(0, pixels), version1.pack(pixels, part, found))
-      :two => version2.pack(
-        part,
-        (corner + index * strip_rows) % 2,
-        found,
-        read: (at, edit piece) => { piece.copy_from(pixels[at..at + piece.size]) },
-      )
-    }
-  })
+fn pack_as<E: Copy>(
+  raw: Source,
+  outline: Outline,
+  version: Version,
+  strip_rows: Side,
+  put: concurrent fn(Size, [u8]) fails E,
+) -> Size {
+  shape = outline.shape
+  found = survey.find_levels(raw, outline)
+  corner = if version is :two { survey.find_green_corner(raw, outline) } else { 0 }
 
-  var output = concat([magic, [version.byte]])
-  cursor.put_length_prefixed(edit output, frame.header)
-  cursor.put_length_prefixed(edit output, frame.trailer)
-  cursor.put_length_prefixed(edit output, found.bitmap())
-  leb128.put(edit output, u64(strip_rows))
-  output.reserve(strips.sum(part => part.1.size + 16))
-  for (checksum, bytes) in strips {
-    output.put_le32(checksum)
-    cursor.put_length_prefixed(edit output, bytes)
-  }
+  var front = concat([magic, [version.byte]]), written = Written {}
+  cursor.put_length_prefixed(edit front, raw.bytes(0, outline.pixels_start))
+  cursor.put_length_prefixed(edit front, raw.bytes(outline.pixels_end, raw.size))
+  cursor.put_length_prefixed(edit front, found.bitmap())
+  leb128.put(edit front, u64(strip_rows))
+  written.add(front, put)
 
-  output.put_le32(crc.crc32(0, output))
-  output
+  indexes = List.filled_by(shape.height.ceil_div(strip_rows), index => index)
+  written = cores.fold(
+    indexes,
+    :in_order,
+    written,
+    index => {
+      (part, y) = (strip_shape(shape, strip_rows, index), index * strip_rows)
+      start = outline.pixels_start + y * shape.row_bytes()
+      match version {
+        :one => {
+          pixels = raw.bytes(start, start + part.byte_count())
+          (crc.crc32(0, pixels), version1.pack(pixels, part, found))
+        }
+        :two => version2.pack(part, (corner + y) % 2, found, read: (at, edit piece) => {
+          raw.read(start + at, edit piece)
+        })
+      }
+    },
+    (edit so_far, take strip) => {
+      var lead = strip.0.le_bytes().list()
+      leb128.put(edit lead, u64(strip.1.size))
+      so_far.add(lead, put)
+      so_far.add(strip.1, put)
+    },
+  )
+
+  checksum = written.checksum
+  written.add(checksum.le_bytes(), put)
+  written.size
 }
 
-// Looks at up to 16 pairs of rows, from all over the frame.
-fn find_green_corner(frame: Frame) -> Parity {
-  shape = frame.shape
-  var votes = Votes()
-  for y in 0..shape.height - 1 by 2 * shape.height.ceil_div(32) {
-    votes.add(frame.pixels[y * shape.row_bytes()..(y + 2) * shape.row_bytes()], shape)
-  }
+// The size and the checksum of the part of a packed file that has been written.
+type Written { size: Size = 0, checksum: u32 = 0 }
 
-  votes.green_corner()
+fn Written.add<E>(edit self, bytes: [u8], put: fn(Size, [u8]) fails E) {
+  put(@size, bytes)
+  @size += bytes.size
+  @checksum = crc.crc32(@checksum, bytes)
 }
 
 fn strip_shape(whole: Shape, strip_rows: Side, index: Size) -> Shape {

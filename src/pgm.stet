@@ -18,8 +18,9 @@ pub data Shape { width: Side, height: Side, depth: Depth } where width * height 
 pub fn Shape.row_bytes(self) -> Side { @width * @depth }
 pub fn Shape.byte_count(self) -> Side { @width * @height * @depth }
 
-// A whole file in three parts. The header and trailer are kept so that it can be rebuilt exactly.
-pub data Frame { shape: Shape, header: [u8], pixels: [u8], trailer: [u8] }
+// A file has its header before `pixels_start`, and a trailer from `pixels_end` on. Those are kept
+// so that it can be rebuilt exactly.
+pub data Outline { shape: Shape, pixels_start: Size, pixels_end: Size }
 
 pub table Problem | message: Str {
   not_pgm         | "it isn't a binary PGM (P5) file"
@@ -27,15 +28,18 @@ pub table Problem | message: Str {
   cut_short       | "it has fewer pixels than its header says"
 }
 
-pub fn read_frame(file: [u8]) -> Frame fails Problem {
-  // No byte of the file is dropped.
-  claim if succeeds { result.header + result.pixels + result.trailer == file }
-  claim if succeeds { result.pixels.size == result.shape.byte_count() }
+// Takes as much of the start of a file as is at hand. If that ends inside the header, it fails with
+// `bad_header`.
+pub fn read_outline(start: [u8], file_size: Size) -> Outline fails Problem {
+  // The three parts are the whole file.
+  claim if succeeds { result.pixels_start <= result.pixels_end <= file_size }
+  claim if succeeds {
+    result.pixels_end - result.pixels_start == result.shape.byte_count()
+  }
 
-  (shape, start) = read_header(file)
-  end = start + shape.byte_count()
-  if end > file.size { fail :cut_short }
-  Frame { shape, header: file[..start], pixels: file[start..end], trailer: file[end..] }
+  (shape, pixels_start) = read_header(start)
+  if shape.byte_count() > file_size - pixels_start { fail :cut_short }
+  Outline { shape, pixels_start, pixels_end: pixels_start + shape.byte_count() }
 }
 
 // Returns the shape, and the offset of the first pixel.

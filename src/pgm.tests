@@ -1,5 +1,7 @@
+import ./frames
+
 test "a file is split into its header, pixels and trailer" {
-  frame = read_frame("P5 3 1 16383\naabbccextra")
+  frame = frames.read("P5 3 1 16383\naabbccextra")
   expect frame.shape == Shape { width: 3, height: 1, depth: 2 }
   expect frame.header == "P5 3 1 16383\n".bytes
   expect frame.pixels == "aabbcc".bytes and frame.trailer == "extra".bytes
@@ -17,13 +19,13 @@ test "comments and any white space may be between the numbers" {
 }
 
 test "pixels that look like white space or a comment are still pixels" {
-  expect read_frame("P5 3 1 255\n\n# ").pixels == "\n# ".bytes
+  expect frames.read("P5 3 1 255\n\n# ").pixels == "\n# ".bytes
 }
 
 test "what isn't a whole frame is refused" {
-  expect read_frame(each("", "P", "P2 1 1 255\n7", "P6 1 1 255\nrgb")) fails :not_pgm
-  expect read_frame("P5 2 2 255\nabc") fails :cut_short
-  expect read_frame("P5 99999999999999 99999999999999 255\n") fails :cut_short
+  expect frames.read(each("", "P", "P2 1 1 255\n7", "P6 1 1 255\nrgb")) fails :not_pgm
+  expect frames.read("P5 2 2 255\nabc") fails :cut_short
+  expect frames.read("P5 99999999999999 99999999999999 255\n") fails :cut_short
 }
 
 test "a malformed header is refused" {

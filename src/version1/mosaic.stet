@@ -5,7 +5,7 @@
 
 import ../bayer { Parity, Votes }
 import ../damage { Damage }
-import ../levels { Levels }
+import ../levels { Levels, Uncounted }
 import ../pgm { Depth, Shape }
 
 // Each row is stored with copies of its end values around it, so that predictors can look past the
@@ -50,12 +50,15 @@ pub fn Mosaic.new(shape: Shape, green_corner: Parity) -> Mosaic {
   Mosaic { greens: Plane(shape, green_corner), colors: Plane(shape, 1 - green_corner) }
 }
 
-pub fn Mosaic.load(edit self, pixels: [u8], shape: Shape, levels: Levels) {
+pub fn Mosaic.load(edit self, pixels: [u8], shape: Shape, levels: Levels) fails Uncounted {
   for y in 0..shape.height {
     row = pixels.chunk(y, shape.row_bytes())
     load_row(row, shape.depth, @greens.first_column(y), levels, edit @greens.row(y))
     load_row(row, shape.depth, @colors.first_column(y), levels, edit @colors.row(y))
   }
+
+  levels.check_counted(@greens.values)
+  levels.check_counted(@colors.values)
 }
 
 fn load_row(pixels: [u8], depth: Depth, first: Parity, levels: Levels, edit ranks: [u16]) {

@@ -1,8 +1,9 @@
 import ../camera
+import ../frames
 
 const three_by_two = Shape { width: 3, height: 2, depth: 1 }
 
-fn levels_of(pixels: [u8]) -> Levels { Levels(levels.take_census(pixels, 1)) }
+fn levels_of(pixels: [u8]) -> Levels { frames.levels_of(pixels, 1) }
 
 test "pixels are dealt to the planes as ranks, and come back" {
   pixels: List<u8> = [10, 20, 30, 40, 50, 60]
@@ -25,7 +26,7 @@ test "margins repeat the ends of a row" {
 
 test "the greens are found on either diagonal" {
   file = camera.shoot(90, 61, each(1..=4))
-  pixels = pgm.read_frame(file).pixels
+  pixels = frames.read(file).pixels
   shape = Shape { width: 90, height: 60, depth: 2 }
   expect find_green_corner(pixels[..shape.byte_count()], shape) == 1
   expect find_green_corner(pixels[shape.row_bytes()..], shape) == 0

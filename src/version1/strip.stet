@@ -7,13 +7,13 @@ import ./colors
 import ../damage { Damage }
 import ./forecast { Forecast, RecentErrors }
 import ./greens
-import ../levels { Levels }
+import ../levels { Levels, Uncounted }
 import ./mosaic { Mosaic }
 import ../pgm { Shape }
 import ./residuals
 
-// `shape` is the strip's own. Every level in the strip has to be among `levels`.
-pub fn pack(pixels: [u8], shape: Shape, levels: Levels) -> List<u8> {
+// `shape` is the strip's own. Fails if it has a level that isn't among `levels`.
+pub fn pack(pixels: [u8], shape: Shape, levels: Levels) -> List<u8> fails Uncounted {
   require pixels.size == shape.byte_count()
 
   corner = mosaic.find_green_corner(pixels, shape)

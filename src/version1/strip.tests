@@ -1,7 +1,7 @@
 import ../frames { Scene, Sketch }
 
 fn round_trip(pixels: [u8], shape: Shape) -> List<u8> {
-  found = Levels(levels.take_census(pixels, shape.depth))
+  found = frames.levels_of(pixels, shape.depth)
   var back = List.filled(pixels.size, u8(0))
   unpack(pack(pixels, shape, found), shape, found, edit back)
   back
@@ -23,6 +23,13 @@ test "so does a strip that has all 65,536 levels, in no order" {
     n * (n + 1) / 2 % 65_536
   })
 
-  expect Levels(levels.take_census(pixels, 2)).by_rank.size == 65_536
+  expect frames.levels_of(pixels, 2).by_rank.size == 65_536
   expect round_trip(pixels, shape) == pixels
+}
+
+test "a level that wasn't counted is refused" {
+  var pixels = List.filled(12, u8(7))
+  found = frames.levels_of(pixels, 1)
+  pixels[each(0..12)] = 8
+  expect pack(pixels, Shape { width: 3, height: 4, depth: 1 }, found) fails Uncounted {}
 }

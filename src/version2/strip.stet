@@ -8,7 +8,7 @@ import crc
 import ../bayer { Parity }
 import ../coding
 import ../damage { Damage }
-import ../levels { Levels, level_count }
+import ../levels { Levels, Uncounted, level_count }
 import ../pgm { Shape }
 import ./colors { Colors }
 import ./decoder { Decoder }
@@ -29,14 +29,14 @@ pub fn fits(shape: Shape) -> Bool { shape.depth == 2 and 2 <= shape.width <= lan
 pub data Sizes { block: Size = usual_block_size, piece: Size = usual_piece_size }
 
 // Returns the CRC-32 of the pixels, and the packed strip. `read` has to fill its buffer with the
-// strip's pixels from an offset. Every level in the strip has to be among `levels`.
+// strip's pixels from an offset. Fails if one has a level that isn't among `levels`.
 pub fn pack<E>(
   shape: Shape,
   corner: Parity,
   levels: Levels,
   sizes: Sizes = Sizes {},
   read: fn(Size, edit [u8]) fails E,
-) -> (u32, List<u8>) fails E {
+) -> (u32, List<u8>) fails E | Uncounted {
   require fits(shape)
 
   var piece = Piece(shape, sizes.piece)
@@ -54,12 +54,12 @@ pub fn pack<E>(
     planes.greens.next_row()
     planes.colors[y % 2].next_row()
     planes.load(y, piece.row(y), levels.ranks)
-    planes.pack_greens(edit coder)
-    if y > 0 { planes.pack_colors(y - 1, edit coder) }
+    planes.pack_greens(levels, edit coder)
+    if y > 0 { planes.pack_colors(y - 1, levels, edit coder) }
   }
 
   planes.greens.pass_last_row()
-  planes.pack_colors(shape.height - 1, edit coder)
+  planes.pack_colors(shape.height - 1, levels, edit coder)
   var packed = coder.finish()
   if packed.size <= shape.byte_count() { return (checksum, packed) }
 
@@ -161,14 +161,17 @@ fn Planes.new(shape: Shape, corner: Parity, seeds: Seeds) -> Planes {
   }
 }
 
-fn Planes.pack_greens(edit self, edit coder: Encoder) {
+fn Planes.pack_greens(edit self, levels: Levels, edit coder: Encoder) fails Uncounted {
   @greens.find_codes(edit @codes)
+  levels.check_counted(@greens.row.steps())
   coder.put_row(edit @codes, edit @greens.scales)
 }
 
-fn Planes.pack_colors(edit self, y: Size, edit coder: Encoder) {
-  @colors[y % 2].find_codes(@greens, edit @codes)
-  coder.put_row(edit @codes, edit @colors[y % 2].scales)
+fn Planes.pack_colors(edit self, y: Size, levels: Levels, edit coder: Encoder) fails Uncounted {
+  edit color = @colors[y % 2]
+  color.find_codes(@greens, edit @codes)
+  levels.check_counted(color.row.steps())
+  coder.put_row(edit @codes, edit color.scales)
 }
 
 fn Planes.unpack_greens(edit self, edit coder: Decoder) fails Damage {

@@ -12,7 +12,7 @@ fn Case.pixels(self) -> List<u8> { frames.scene_pixels(@shape(), @scene, @seed) 
 
 // Checks that the strip comes back, and that its bytes are the plain packer's. Returns them.
 fn try_strip(pixels: [u8], shape: Shape, corner: Parity, sizes: Sizes) -> List<u8> {
-  found = Levels(levels.take_census(pixels, 2))
+  found = frames.levels_of(pixels, 2)
   (checksum, packed) = pack(shape, corner, found, sizes, (at, edit piece) => {
     piece.copy_from(pixels[at..at + piece.size])
   })
@@ -39,7 +39,7 @@ test "a strip comes back exactly, and has the plain packer's bytes" (case: Case)
 
 test "so do the camera's frames, whatever is left of their last band" {
   (width, corner) = each((511, 0), (512, 1), (513, 1), (630, 1))
-  frame = pgm.read_frame(camera.shoot(width, 30, 2))
+  frame = frames.read(camera.shoot(width, 30, 2))
   packed = try_strip(frame.pixels, frame.shape, corner, Sizes { block: 8000, piece: 5000 })
   expect packed[0] == corner
 }
@@ -51,7 +51,7 @@ test "so does a strip that has all 65,536 levels, and the largest errors" {
     if y < 64 { 1024 * y + x } else { (x * x * x + 7919 * x * y) % 65_536 }
   })
 
-  expect Levels(levels.take_census(pixels, 2)).by_rank.size == 65_536
+  expect frames.levels_of(pixels, 2).by_rank.size == 65_536
   expect try_strip(pixels, shape, 0, Sizes {})[0] == 0
 }
 
@@ -63,11 +63,19 @@ test "noise is stored as it is" {
 
 test "no bytes make unpacking panic" (case: Case, changes: List<(u16, u8)>) {
   pixels = case.pixels()
-  found = Levels(levels.take_census(pixels, 2))
+  found = frames.levels_of(pixels, 2)
   var packed = pack(case.shape(), case.corner, found, read: (at, edit piece) => {
     piece.copy_from(pixels[at..at + piece.size])
   }).1
 
   for (position, byte) in changes { packed[position % packed.size] = byte }
   _ = unpack(packed, case.shape(), found, put: (_, _) => {}) catch _ { return }
+}
+
+test "a level that wasn't counted is refused" {
+  shape = Shape { width: 5, height: 3, depth: 2 }
+  var pixels = frames.draw(shape, (_, _) => 7)
+  found = frames.levels_of(pixels, 2)
+  pixels.store_be16(2 * each(0..15), 8)
+  expect pack(shape, 0, found, read: (_, edit piece) => piece.copy_from(pixels)) fails Uncounted {}
 }

@@ -1,0 +1,32 @@
+// Packs and unpacks files that are in memory.
+import ./packed
+import ./source { Source }
+import ./survey
+
+// Collects a file's pieces from any core.
+pub data Pieces { bytes: List<u8> = [] }
+
+pub locked port Output = Pieces { put, all }
+
+pub fn Pieces.put(edit self, at: Size, piece: [u8]) {
+  @bytes.grow_to(at + piece.size, 0)
+  @bytes[at..at + piece.size].copy_from(piece)
+}
+
+pub fn Pieces.all(self) -> List<u8> { @bytes }
+
+pub fn pack(file: [u8]) -> List<u8> {
+  raw = Source.of(file)
+  with Output = Pieces {} {
+    _ = packed.pack(raw, survey.read_outline(raw), (at, piece) => Output.put(at, piece))
+    Output.all()
+  }
+}
+
+pub fn unpack(bytes: [u8]) -> List<u8> {
+  file = Source.of(bytes)
+  with Output = Pieces {} {
+    packed.unpack(file, packed.read_contents(file), (at, piece) => Output.put(at, piece))
+    Output.all()
+  }
+}
