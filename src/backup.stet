@@ -1,7 +1,9 @@
-// Packs, unpacks and checks one file on the disk.
+// Packs, unpacks or checks one file on the disk.
 
 import io
+import semaphore { Semaphore }
 import system
+import tasks
 import ./damage { Damage }
 import ./levels
 import ./packed
@@ -11,32 +13,58 @@ import ./survey
 
 const extension = ".rpk"
 
+// A core codes one file at a time, so that its buffers stay in the cache. Its other tasks can still
+// open and sync their files meanwhile.
+pub shared port Turn = Semaphore
+
+fn in_turn<T: Owned, E>(code: fn() -> T fails E) -> T {
+  semaphore.with_permit(Turn, code) catch tasks.CancelReason(_) { panic("nothing cancels a file") }
+}
+
+// What to do with each file, and the folder to save in.
+pub type Action = pack(Path) | unpack(Path) | check
+
 // The sizes of a frame's two forms, in bytes.
 pub data Sizes { raw: Size, packed: Size }
 
-pub fn pack(frame: Path, folder: Path) -> Sizes {
-  source.with_open(frame, file => {
-    outline = survey.read_outline(file)
-    size = saving.save_new(
-      folder,
-      "{name_of(frame)}{extension}",
-      output => {
-        packed_size = packed.pack(
-          file,
-          outline,
-          (at, piece) => output.put(at, piece),
-        ) catch levels.Uncounted(_) {
-          fail io.error(frame, :changed)
-        }
-
-        file.check_unchanged()
-        packed_size
-      },
-      had => is_backup_of(had, file),
-    )
-
-    Sizes { raw: file.size, packed: size }
+pub fn Action.apply(self, path: Path) -> Sizes {
+  source.with_open(path, file => match self {
+    :pack(folder) => pack(file, folder, @saved_name(path)) catch levels.Uncounted(_) {
+      fail io.error(path, :changed)
+    }
+    :unpack(folder) => unpack(file, folder, @saved_name(path))
+    :check => check(file)
   })
+}
+
+// A check saves nothing, so it has the file's own name.
+pub fn Action.saved_name(self, path: Path) -> Text {
+  // Only a folder can have no name, and that can't be read.
+  name = if path.name() is some(last) { system.decode_file_name(last.bytes) } else { "" }
+  match self {
+    :pack(_) => "{name}{extension}"
+    :unpack(_) => match name.strip_suffix(extension) {
+      none | some("" | "." | "..") => "{name}.pgm"
+      some(stem) => stem
+    }
+    :check => name
+  }
+}
+
+fn pack(frame: Source, folder: Path, name: Str) -> Sizes {
+  outline = survey.read_outline(frame)
+  size = saving.save_new(
+    folder,
+    name,
+    output => {
+      written = in_turn(() => packed.pack(frame, outline, (at, piece) => output.put(at, piece)))
+      frame.check_unchanged()
+      written
+    },
+    had => in_turn(() => is_backup_of(had, frame)),
+  )
+
+  Sizes { raw: frame.size, packed: size }
 }
 
 // An earlier release packed the same frame into other bytes, and that backup is just as good.
@@ -44,39 +72,25 @@ fn is_backup_of(backup: Source, frame: Source) -> Bool {
   packed.unpacks_to(backup, packed.read_contents(backup), frame) catch Damage(_) { false }
 }
 
-pub fn unpack(backup: Path, folder: Path) -> Sizes {
-  source.with_open(backup, file => {
-    contents = packed.read_contents(file)
-    size = saving.save_new(
-      folder,
-      unpacked_name(name_of(backup)),
-      output => {
-        packed.unpack(file, contents, (at, piece) => output.put(at, piece))
-        contents.raw_size
-      },
-      had => packed.unpacks_to(file, contents, had),
-    )
+fn unpack(backup: Source, folder: Path, name: Str) -> Sizes {
+  contents = in_turn(() => packed.read_contents(backup))
+  size = saving.save_new(
+    folder,
+    name,
+    output => {
+      in_turn(() => packed.unpack(backup, contents, (at, piece) => output.put(at, piece)))
+      contents.raw_size
+    },
+    had => in_turn(() => packed.unpacks_to(backup, contents, had)),
+  )
 
-    Sizes { raw: size, packed: file.size }
+  Sizes { raw: size, packed: backup.size }
+}
+
+fn check(backup: Source) -> Sizes {
+  in_turn(() => {
+    contents = packed.read_contents(backup)
+    packed.unpack(backup, contents, (_, _) => {})
+    Sizes { raw: contents.raw_size, packed: backup.size }
   })
-}
-
-pub fn check(backup: Path) -> Sizes {
-  source.with_open(backup, file => {
-    contents = packed.read_contents(file)
-    packed.unpack(file, contents, (_, _) => {})
-    Sizes { raw: contents.raw_size, packed: file.size }
-  })
-}
-
-fn name_of(file: Path) -> Text {
-  name = file.name() else panic("a file that was read has a name")
-  system.decode_file_name(name.bytes)
-}
-
-fn unpacked_name(name: Str) -> Text {
-  match name.strip_suffix(extension) {
-    none | some("" | "." | "..") => "{name}.pgm"
-    some(stem) => stem
-  }
 }

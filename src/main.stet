@@ -1,12 +1,9 @@
 import cli
 import file_changes
 import io
-import printf
 import system
-import ./backup { Sizes }
+import ./batch
 import ./camera
-import ./damage
-import ./pgm
 import ./saving
 
 // No file is replaced or removed. The only one that's opened for writing is a new one, and it only
@@ -56,54 +53,18 @@ Sample is cli.Cli { to as "--to FOLDER" }
 fn main() -> u8 {
   rawpack = cli.read<Rawpack>("rawpack") catch e { return cli.report(e) }
   match rawpack.command {
-    :pack(frames, into) => pack_all(frames, into.to.path())
-    :unpack(backups, into) => unpack_all(backups, into.to.path())
-    :check(backups) => for_each(backups, file => backup.check(file))
+    :pack(frames, into) => batch.run(frames, :pack(into.to.path()))
+    :unpack(backups, into) => batch.run(backups, :unpack(into.to.path()))
+    :check(backups) => batch.run(backups, :check)
     :sample(sample) => save_sample(sample)
   }
-}
-
-fn pack_all(frames: [cli.File], folder: Path) -> u8 {
-  for_each(frames, frame => backup.pack(frame, folder))
-}
-
-fn unpack_all(backups: [cli.File], folder: Path) -> u8 {
-  for_each(backups, file => backup.unpack(file, folder))
-}
-
-// One bad file mustn't cost a night's work, so this reports it and goes on. Returns the exit code.
-fn for_each(
-  files: [cli.File],
-  handle: fn(Path) -> Sizes fails io.Error | pgm.Problem | damage.Damage | saving.NameTaken,
-) -> u8 {
-  var exit_code: u8 = 0
-  for file in files {
-    sizes = handle(file.path()) catch e {
-      exit_code = report(match e {
-        io.Error(error) => error.unquoted()
-        pgm.Problem(problem) => "{file.text()}: {problem.message}"
-        damage.Damage(found) => "{file.text()}: {found.message}"
-        saving.NameTaken(taken) => "{file.text()}: {taken}"
-      })
-
-      continue
-    }
-
-    percent = (100.0 * F64(sizes.packed) / F64(sizes.raw)).to_fixed(1)
-    name = printf.replace_control_chars(file.text())
-    Console.print("{name}: {sizes.raw} bytes raw, {sizes.packed} packed ({percent}%)")
-  }
-
-  exit_code
 }
 
 fn save_sample(sample: Sample) -> u8 {
   frame = camera.shoot(sample.width, sample.height, sample.seed)
   saving.save_bytes(sample.to.path(), "sample-{sample.seed}.pgm", frame) catch e {
-    return report("{e}")
+    return batch.report("{e}")
   }
 
   0
 }
-
-fn report(message: Str) -> u8 { io.report(1, "rawpack: {system.unquoted_line(message)}") }

@@ -92,6 +92,30 @@ test "an earlier release's backup counts as done, but only if it has the same fr
   })
 }
 
+test "many files are worked on at once, and still reported in order" with scenarios {
+  with_tool(() => {
+    var names = List<Text>(), stdout = ""
+    for n in 0..20 {
+      // They take different times, and every fifth is missing.
+      frame = camera.shoot(2 + n % 3 * 20, 4, n)
+      names.push("f{n}")
+      if n % 5 == 4 { continue }
+      write_file("f{n}", frame)
+      size = in_memory.pack(frame).size
+      percent = (100.0 * F64(size) / F64(frame.size)).to_fixed(1)
+      stdout.add("f{n}: {frame.size} bytes raw, {size} packed ({percent}%)\n")
+    }
+
+    stderr = [4, 9, 14, 19].map(n => "rawpack: f{n}: no such file or folder\n").join("")
+    expect run_command("pack {names.join(" ")} --to safe")
+      == CommandResult { exit_code: 1, stdout, stderr }
+    for name in names {
+      expect read_file_bytes("safe/{name}.rpk").map(bytes => in_memory.unpack(bytes))
+        == read_file_bytes("./{name}")
+    }
+  })
+}
+
 table Concurrent | arguments: Str {
   first_card     | "pack one/a.pgm --to safe"
   second_card    | "pack two/a.pgm --to safe"

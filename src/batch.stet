@@ -1,0 +1,97 @@
+// Works through the files of one command, and reports on them in the order that they were given.
+//
+// A few files are taken one after another, with each one's strips spread over the cores. Given
+// plenty, each core takes the strips of a file of its own, and so never waits for the others. While
+// a file is on its way to the disk, its core starts on the next.
+
+import cli
+import cores
+import io
+import printf
+import semaphore { Semaphore }
+import system
+import tasks
+import unicode
+import ./backup { Action, Turn }
+import ./damage
+import ./pgm
+import ./saving
+
+// The disk is fastest with several files to sync at once. One that's waiting holds no buffers.
+const files_per_core = 3
+
+// Returns the exit code. One bad file mustn't cost a night's work, so the others go ahead.
+pub fn run(files: [cli.File], action: Action) -> u8 {
+  // Files that would be saved under one name make one job, so that it's always the first that gets
+  // the name. Some disks ignore case.
+  indexes = List.filled_by(files.size, index => index)
+  jobs = indexes.group_by(index => unicode.lower(action.saved_name(files[index].path()))).values()
+  core_count = cores.count()
+  with Board = Progress { outcomes: List.filled(files.size, none) } {
+    if jobs.size < 2 * core_count {
+      with Turn = Semaphore(1) {
+        for index, file in files { Board.finish(index, outcome_of(file, action)) }
+      }
+    } else {
+      cores.each(core_count, _ => work_through(jobs, files, action))
+    }
+
+    Board.exit_code()
+  }
+}
+
+// Takes jobs on this core until none are left.
+fn work_through(jobs: [List<Int>], files: [cli.File], action: Action) {
+  with Turn = Semaphore(1) {
+    _ = tasks.map([0; files_per_core], _ => {
+      while jobs.get(Board.next_job()) is some(job) {
+        for index in job { Board.finish(index, outcome_of(files[index], action)) }
+      }
+    })
+  }
+}
+
+// A line for standard output, or one for standard error.
+type Outcome = done(Text) | failed(Text)
+
+fn outcome_of(file: cli.File, action: Action) -> Outcome {
+  sizes = action.apply(file.path()) catch e {
+    return :failed(match e {
+      io.Error(error) => error.unquoted()
+      pgm.Problem(problem) => "{file.text()}: {problem.message}"
+      damage.Damage(found) => "{file.text()}: {found.message}"
+      saving.NameTaken(taken) => "{file.text()}: {taken}"
+    })
+  }
+
+  percent = (100.0 * F64(sizes.packed) / F64(sizes.raw)).to_fixed(1)
+  name = printf.replace_control_chars(file.text())
+  :done("{name}: {sizes.raw} bytes raw, {sizes.packed} packed ({percent}%)")
+}
+
+// An outcome is kept until all those before it have been printed.
+type Progress { outcomes: List<Outcome?>, jobs_started: Size = 0, printed: Size = 0, code: u8 = 0 }
+
+locked port Board = Progress { next_job, finish, exit_code }
+
+fn Progress.next_job(edit self) -> Size {
+  @jobs_started += 1
+  @jobs_started - 1
+}
+
+fn Progress.finish(edit self, index: Size, take outcome: Outcome) {
+  @outcomes[index] = outcome
+  while @printed < @outcomes.size and @outcomes[@printed].take() is some(next) {
+    match next {
+      :done(line) => Console.print(line)
+      :failed(message) => @code = report(message)
+    }
+
+    @printed += 1
+  }
+}
+
+fn Progress.exit_code(self) -> u8 { @code }
+
+// Prints a failure, and returns the exit code for it.
+pub fn report(message: Str) -> u8 { io.report(1, "rawpack: {system.unquoted_line(message)}") }

@@ -1,0 +1,38 @@
+#!/bin/sh
+# Runs enough files through the built program, $PROGRAM, for each core to take its own.
+set -eu
+
+# The first frame is the slowest, and the second card has a quick one of the same name.
+"$PROGRAM" sample --to card --width 3000 --height 2000 --seed 10
+for seed in $(seq 11 29); do
+  "$PROGRAM" sample --to card --width $((1000 + 3 * seed)) --height 100 --seed "$seed"
+done
+"$PROGRAM" sample --to other --width 8 --height 8 --seed 10
+
+# One core takes the files in turn, and on 16 the strips of each are spread over all of them.
+for threads in 1 3 16; do
+  code=0
+  STET_CORES=$threads "$PROGRAM" pack card/* other/* --to "packed-$threads" \
+    > "out-$threads" 2> "errors-$threads" || code=$?
+  test "$code" -eq 1
+  test "$(cut -d: -f1 "out-$threads")" = "$(ls card/*)"
+  grep -q '^rawpack: other/sample-10.pgm: the folder already has a different' "errors-$threads"
+  diff -r packed-1 "packed-$threads"
+
+  STET_CORES=$threads "$PROGRAM" check packed-1/* > /dev/null
+  STET_CORES=$threads "$PROGRAM" unpack packed-1/* --to "restored-$threads" > /dev/null
+  diff -r card "restored-$threads"
+done
+
+# Two runs at once both succeed, and leave just the backups.
+STET_CORES=2 "$PROGRAM" pack card/* --to shared > first &
+first=$!
+STET_CORES=2 "$PROGRAM" pack $(ls -r card/*) --to shared > second
+wait "$first"
+diff -r packed-1 shared
+
+# A pipe can only be read once.
+mkfifo sample-10.pgm
+cat card/sample-10.pgm > sample-10.pgm &
+"$PROGRAM" pack sample-10.pgm --to piped
+cmp packed-1/sample-10.pgm.rpk piped/sample-10.pgm.rpk
