@@ -31,34 +31,40 @@ pub fn save_new<E>(
   fill: fn(Output) -> Size fails E | io.Error,
   is_as_good: fn(Source) -> Bool fails E | io.Error,
 ) -> Size {
+  opened = io.Folder.open_or_create(folder)
   path: Path = "{folder}/{name}"
-  save_in_turn(folder, name, file => fill(Output {
-    file,
-    path,
-  })) catch io.Error { reason: :exists, .. } {
-    had = Source.open(path)
-    if not is_as_good(had) { fail NameTaken { name } }
-
-    // The run that saved it may have been killed before it reached the disk.
-    io.sync(path)
-    io.sync_parent(path)
-    had.size
+  if not io.exists(path)
+      and save_in_turn(opened, name, file => fill(Output { file, path })) is some(size) {
+    return size
   }
+
+  had = Source.open(path)
+  if not is_as_good(had) { fail NameTaken { name } }
+
+  // The run that saved it may have been killed before it reached the disk.
+  io.sync(path)
+  io.sync_parent(path)
+  had.size
 }
 
-// If another run is saving a file of this name, waits until it has finished.
-fn save_in_turn<E>(folder: Path, name: Str, fill: fn(FileId) -> Size fails E | io.Error) -> Size {
-  opened = io.Folder.open_or_create(folder)
+// If another run is saving a file of this name, waits until it has finished. Returns none if the
+// name turns out to be taken.
+fn save_in_turn<E>(
+  folder: io.Folder,
+  name: Str,
+  fill: fn(FileId) -> Size fails E | io.Error,
+) -> Size? {
   options = SaveOptions { mode: 0o666, overwrite: :nothing }
   loop {
-    var has_turn = false
-    return file_changes.with_uncommitted_file_in(opened, name, options, pending => {
-      has_turn = true
+    var has_begun = false
+    return file_changes.with_uncommitted_file_in(folder, name, options, pending => {
+      has_begun = true
       size = fill(pending.file)
       pending.commit()
-      size
+      some(size)
     }) catch io.Error(error) {
-      if has_turn or error.reason is not :busy or tasks.sleep(10ms) is not :woke { fail error }
+      if error.reason is :exists { return none }
+      if has_begun or error.reason is not :busy or tasks.sleep(10ms) is not :woke { fail error }
       continue
     }
   }
