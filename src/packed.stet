@@ -39,8 +39,8 @@ fn version_for(shape: Shape) -> Version {
   if version2.fits(shape) and shape.width >= 1024 and shape.height >= 16 { :two } else { :one }
 }
 
-// Each strip has to learn its odds afresh, and has nothing above its first rows. At this size that
-// costs little, and a frame still has enough strips to share out.
+// Each strip has to learn the picture afresh, and has nothing above its first rows. At this size
+// that costs little, and a frame still has enough strips to share out.
 const strip_pixels = 1 << 20
 const min_strip_rows = 16
 
@@ -92,12 +92,7 @@ fn pack_as<E: Copy>(
         })
       }
     },
-    (edit so_far, take strip) => {
-      var lead = strip.0.le_bytes().list()
-      leb128.put(edit lead, u64(strip.1.size))
-      so_far.add(lead, put)
-      so_far.add(strip.1, put)
-    },
+    (edit so_far, take strip) => so_far.add_strip(strip.0, strip.1, put),
   )
 
   checksum = written.checksum
@@ -112,6 +107,13 @@ fn Written.add<E>(edit self, bytes: [u8], put: fn(Size, [u8]) fails E) {
   put(@size, bytes)
   @size += bytes.size
   @checksum = crc.crc32(@checksum, bytes)
+}
+
+fn Written.add_strip<E>(edit self, checksum: u32, bytes: [u8], put: fn(Size, [u8]) fails E) {
+  var lead = checksum.le_bytes().list()
+  leb128.put(edit lead, u64(bytes.size))
+  @add(lead, put)
+  @add(bytes, put)
 }
 
 fn strip_shape(whole: Shape, strip_rows: Side, index: Size) -> Shape {
