@@ -1,6 +1,12 @@
 # Notes
 
 ## Open questions
+- **May tuning change the packed bytes?** It's taken that the answers to keep are the restored
+  files, and that old backups must still open. So cameras' frames now get a faster version 2 of the
+  format, which is 0.3% larger on the invented camera and which the first release refuses. To write
+  only version 1 again, change `version_for` in src/packed.stet.
+- **Must one frame's strips always be on separate threads?** They are unless a command has two files
+  or more for each core. Then the threads code the strips of different frames, which is quicker.
 - **What file is a raw frame?** SPEC.md names no format. A frame is taken to be a binary PGM (P5)
   that holds a Bayer mosaic, at one or two bytes a pixel, which is what raw converters write when
   they're told not to develop the picture. Makers' own formats aren't read.
@@ -21,7 +27,12 @@
   have different frames of one name, the second is refused, and has to go to another folder.
 - A backup whose name isn't NAME.rpk is restored under its whole name, with .pgm added.
 - The folder that `--to` names is made if it's missing.
-- A frame is held in memory whole. A backup can stand for at most 3,080 pixels for each of its
-  bytes, and one that says it has more is refused as damaged.
-- A backup in the format's version 1 has to unpack in every later release.
+- Files are reported in the order that they were given, and of two that need one name the first
+  gets it.
+- A backup that's already there counts as done if it unpacks to the frame, in any version.
+- A file that changes while it's read is read again. It's refused if that happens three times.
+- Only a few strips are in memory at once, except that a pipe's contents are held whole.
+- A backup can stand for at most 3,080 pixels for each of its bytes, and one that says it has more
+  is refused as damaged.
+- A backup in the format's version 1 or 2 has to unpack in every later release.
 - `sample` takes sides of up to 65,535 pixels.
