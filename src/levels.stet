@@ -46,21 +46,35 @@ pub data Uncounted {}
 // for each level that doesn't occur, which is then above every rank.
 pub type Levels { pub readonly by_rank: List<u16>, pub readonly ranks: List<u16> }
   where by_rank.size <= level_count, ranks.size == level_count
-
-pub fn Levels.new(occurs: Census) -> Levels {
-  // Each level that occurs comes back from its rank.
-  claim every level in 0..level_count {
-    if occurs[level] {
-      result.by_rank.get(result.ranks[level]) is some(back) and back == level
-    }
+  claim every later in 0..@by_rank.size {
+    every rank in 0..later { @by_rank[rank] < @by_rank[later] }
+  }
+  claim every rank, level in @by_rank { @ranks[level] == rank }
+  claim every level, rank in @ranks {
+    if rank < @by_rank.size { @by_rank[rank] == level } else { rank == 65_535 }
   }
 
-  // Every gap is closed, and the ranks are in the levels' order.
-  claim every level in result.by_rank { occurs[level] }
-  claim every rank in 1..result.by_rank.size { result.by_rank[rank - 1] < result.by_rank[rank] }
+// Whether the level has a rank, from which it comes back.
+pub spec fn Levels.keeps(self, level: Int) -> Bool {
+  0 <= level < level_count and @ranks[level] < @by_rank.size and @by_rank[@ranks[level]] == level
+}
+
+pub fn Levels.new(occurs: Census) -> Levels {
+  // Each level that occurs comes back from its rank, and every gap is closed.
+  claim every level in 0..level_count { result.keeps(level) == occurs[level] }
 
   var by_rank = List<u16>(), ranks = List.filled(level_count, u16.max_value())
   for level in 0..level_count {
+    invariant by_rank.size < level or every other in 0..level { occurs[other] }
+    invariant every rank, earlier in by_rank { earlier < level and ranks[earlier] == rank }
+    invariant every other, rank in ranks {
+      if other < level and occurs[other] {
+        rank < by_rank.size and by_rank[rank] == other
+      } else {
+        rank == 65_535
+      }
+    }
+
     if occurs[level] {
       ranks[level] = u16(by_rank.size)
       by_rank.push(u16(level))
@@ -78,15 +92,27 @@ pub fn Levels.top_rank(self) -> u16 {
 
 // Fails unless all of these values from `ranks` stand for levels that occur.
 pub simd fn Levels.check_counted(self, ranks: [u16]) fails Uncounted {
+  claim succeeds == every rank in ranks { rank < @by_rank.size }
+
   var highest = u16(0)
   for rank in ranks { highest = max(highest, rank) }
   if highest >= @by_rank.size and not ranks.is_empty() { fail Uncounted {} }
 }
 
+spec fn has_level(bitmap: [u8], level: Int) -> Bool {
+  0 <= level < 8 * bitmap.size and (bitmap[level / 8] >> (level % 8)) & 1 == 1
+}
+
 // Returns a bit for each level, lowest first, up to the last byte that has one set.
 pub fn Levels.bitmap(self) -> List<u8> {
+  claim result.size <= level_count / 8
+  claim every level in 0..level_count { has_level(result, level) == @keeps(level) }
+
   var bitmap = List<u8>()
-  for level in @by_rank {
+  for rank, level in @by_rank {
+    invariant bitmap.size <= level_count / 8
+    invariant every other in 0..level_count { has_level(bitmap, other) == (@ranks[other] < rank) }
+
     bitmap.grow_to(level / 8 + 1, 0)
     bitmap[level / 8] |= u8(1) << (level % 8)
   }
@@ -96,8 +122,25 @@ pub fn Levels.bitmap(self) -> List<u8> {
 
 // Returns none if the bitmap is too long, or has no level in it.
 pub fn Levels.from_bitmap(bitmap: [u8]) -> Levels? {
+  claim if result is some(found) {
+    not found.by_rank.is_empty()
+      and every level in 0..level_count { found.keeps(level) == has_level(bitmap, level) }
+  }
+
+  claim if result is none {
+    bitmap.size > level_count / 8 or every level in 0..level_count { not has_level(bitmap, level) }
+  }
+
   if bitmap.size > level_count / 8 or bitmap.all(byte => byte == 0) { return none }
   var occurs: Census = List.filled(level_count, false)
   for level in 0..8 * bitmap.size { occurs[level] = (bitmap[level / 8] >> (level % 8)) & 1 == 1 }
   Levels(occurs)
+}
+
+// The bitmap that's saved gives back the same levels, with the same ranks.
+pub proof fn bitmap_reads_back(levels: Levels) {
+  require not levels.by_rank.is_empty()
+  claim Levels.from_bitmap(levels.bitmap()) is some(back)
+    and back.by_rank == levels.by_rank
+    and back.ranks == levels.ranks
 }
