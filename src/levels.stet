@@ -16,14 +16,37 @@ spec fn level_at(pixels: [u8], depth: Int, index: Int) -> Int {
   if depth == 1 { pixels[index] } else { 256 * pixels[2 * index] + pixels[2 * index + 1] }
 }
 
+// Whether one of these pixels has the level.
+pub spec fn occurs_in(pixels: [u8], depth: Depth, level: Int) -> Bool {
+  any index in 0..pixels.size / depth { level_at(pixels, depth, index) == level }
+}
+
+// Pixels can be searched in two parts, as long as none is cut in two.
+pub proof fn occurs_in_either(bytes: [u8], depth: Depth, from: Int, cut: Int, to: Int) {
+  require 0 <= from <= cut <= to <= bytes.size, (cut - from) % 2 == 0 or cut == to
+  claim every level in 0..level_count {
+    occurs_in(bytes[from..to], depth, level)
+      == (occurs_in(bytes[from..cut], depth, level) or occurs_in(bytes[cut..to], depth, level))
+  }
+
+  (all, first, second) = (bytes[from..to], bytes[from..cut], bytes[cut..to])
+  before = first.size / depth
+  prove every index in 0..before { level_at(first, depth, index) == level_at(all, depth, index) }
+  prove every index in 0..second.size / depth {
+    level_at(second, depth, index) == level_at(all, depth, before + index)
+  }
+
+  prove every index in before..all.size / depth {
+    level_at(all, depth, index) == level_at(second, depth, index - before)
+  }
+}
+
 pub fn empty_census() -> Census { List.filled(level_count, false) }
 
 // Adds the levels of these pixels.
 pub fn count(edit occurs: Census, pixels: [u8], depth: Depth) {
-  // A level is left out only if it never occurs.
-  claim every index in 0..pixels.size / depth { occurs[level_at(pixels, depth, index)] }
   claim every level in 0..level_count {
-    if (old occurs)[level] { occurs[level] }
+    occurs[level] == ((old occurs)[level] or occurs_in(pixels, depth, level))
   }
 
   if depth == 1 {

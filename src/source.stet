@@ -51,9 +51,20 @@ pub fn Source.check_unchanged(self) {
   if @contents is :open(file, stat) and file.stat() != stat { fail file.error(:changed) }
 }
 
+// Whether these are its bytes. For an open file, that's whether every read has agreed with them.
+pub spec fn Source.holds(self, bytes: [u8]) -> Bool {
+  bytes.size == @size and match @contents {
+    :held(held) => held == bytes
+    :open(file, _) => io.holds(file.name, bytes)
+  }
+}
+
 // Fills `into`.
 pub fn Source.read(self, at: Size, edit into: [u8]) {
   require at + into.size <= @size
+  claim every bytes: List<u8> {
+    if succeeds and @holds(bytes) { into == bytes[at..at + into.size] }
+  }
 
   match @contents {
     :held(bytes) => into.copy_from(bytes[at..at + into.size])
@@ -63,6 +74,9 @@ pub fn Source.read(self, at: Size, edit into: [u8]) {
 
 pub fn Source.bytes(self, from: Size, to: Size) -> List<u8> {
   require from <= to <= @size
+  claim every bytes: List<u8> {
+    if succeeds and @holds(bytes) { result == bytes[from..to] }
+  }
 
   match @contents {
     :held(bytes) => bytes[from..to]

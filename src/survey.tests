@@ -12,15 +12,15 @@ test "one that never ends is refused" {
 
 test "a level that occurs once is found at either end of each part and piece" {
   set_time_limit(120s)
-  count = part_size / 2 + 2
+  count = min_part_size / 2 + 2
   var pixels = List.filled(2 * count, u8(0))
   for index, at in [
     0,
     source.piece_size - 2,
     source.piece_size,
-    part_size - 2,
-    part_size,
-    part_size + 2,
+    min_part_size - 2,
+    min_part_size,
+    min_part_size + 2,
   ] {
     pixels.store_be16(at, u16(1000 + index))
   }
