@@ -3,6 +3,8 @@
 // A difference is taken modulo 65,536. Only frames with more than 15 bits have any that are large
 // enough to wrap, which costs them a poor prediction and never a wrong value.
 
+must only panic explicitly
+
 import ../coding
 import ./lanes { Layout, Vector, average, blank, load, store, vector_size }
 import ./odds
@@ -103,6 +105,8 @@ pub inline fn put_ranks(edit ranks: [u16], codes: [u16], at: Size, predicted: Ve
 
 // Predicts each value as its western neighbor, for a row that has none of its color above it.
 pub fn codes_from_west(layout: Layout, ranks: [u16], edit codes: [u16]) {
+  require ranks.size == layout.span(), codes.size == layout.span()
+
   var west = u16(0)
   layout.each_place(0, layout.size, place => {
     codes[place] = coding.code_of(ranks[place], west)
@@ -112,6 +116,8 @@ pub fn codes_from_west(layout: Layout, ranks: [u16], edit codes: [u16]) {
 
 // Undoes `codes_from_west`.
 pub fn ranks_from_west(layout: Layout, edit ranks: [u16], codes: [u16]) {
+  require ranks.size == layout.span(), codes.size == layout.span()
+
   var west = u16(0)
   layout.each_place(0, layout.size, place => {
     west = coding.rank_of(codes[place], west)

@@ -6,6 +6,8 @@
 // those places to this one. Raw values aren't white balanced, and a small rise is mostly noise, so
 // how much of that rise to add is learned along the way.
 
+must only panic explicitly
+
 import ../bayer { Parity }
 import ./blending { Noise, gap, no_weight, rise }
 import ./greens { Greens }
@@ -33,9 +35,17 @@ pub type Colors {
   weights: List<u16>,
   pub scales: Scales,
 }
+  where scales.layout.span() == layout.span(),
+    weights.size == layout.span(),
+    row.span() == layout.span(),
+    above.span() == layout.span(),
+    greens.span() == layout.span(),
+    greens_above.span() == layout.span()
 
 // It starts above the strip, so `next_row` comes first.
 pub fn Colors.new(width: Width, first_column: Parity, seeds: Seeds) -> Colors {
+  claim result.layout == Layout(width, first_column)
+
   layout = Layout(width, first_column)
   Colors {
     layout,
@@ -58,6 +68,8 @@ pub fn Colors.next_row(edit self) {
 
 // The row's ranks have to be filled in, and `known` has to have reached the row below it.
 pub simd fn Colors.find_codes(edit self, known: Greens, edit codes: [u16]) {
+  require known.span() == @layout.span(), codes.size == @layout.span()
+
   @row.fill_margins(@layout)
   @estimate_greens(known)
   if @rows_begun == 1 {
@@ -71,6 +83,8 @@ pub simd fn Colors.find_codes(edit self, known: Greens, edit codes: [u16]) {
 
 // Undoes `find_codes`.
 pub simd fn Colors.find_ranks(edit self, known: Greens, codes: [u16]) {
+  require known.span() == @layout.span(), codes.size == @layout.span()
+
   @estimate_greens(known)
   if @rows_begun == 1 {
     blending.ranks_from_west(@layout, edit @row.steps(), codes)
@@ -84,6 +98,8 @@ pub simd fn Colors.find_ranks(edit self, known: Greens, codes: [u16]) {
 }
 
 fn Colors.estimate_greens(edit self, known: Greens) {
+  require known.span() == @layout.span()
+
   beside = known.one_up.from(@first_column - 1)
   interpolate(known.two_up.steps(), beside, known.row.steps(), edit @greens.steps())
   @greens.fill_margins(@layout)
@@ -109,6 +125,8 @@ simd fn interpolate(above: [u16], beside: [u16], below: [u16], edit estimates: [
 }
 
 inline fn Colors.predict(edit self, span: Size, settle: fn(edit [u16], Size, Vector) -> Vector) {
+  require span == @layout.span()
+
   above = @above.from(-1)[..span + reach]
   greens = @greens.steps()[..span]
   greens_above = @greens_above.from(-1)[..span + reach]

@@ -1,5 +1,7 @@
 // Reads the rows of codes that the encoder wrote. encoder.stet describes the blocks.
 
+must only panic explicitly
+
 import cursor
 import leb128
 import masks
@@ -29,14 +31,23 @@ pub type Decoder {
   count: Size = 0,
   marks: List<u16>,
 }
+  claim @position <= @bytes.size
+  claim every mark in @marks { mark <= max_bits + 1 }
+
+pub fn Decoder.span(self) -> Size { @marks.size }
 
 // Every row has this span.
 pub fn Decoder.new(span: Size, block_size: Size, bytes: [u8]) -> Decoder {
+  claim result.span() == span
+
   Decoder { block_size, bytes, marks: List.filled(span, 0) }
 }
 
 // Also finds the row's scales.
 pub fn Decoder.read_row(edit self, edit codes: [u16], edit scales: Scales) fails Damage {
+  require codes.size == @span(), scales.layout.span() == @span()
+  claim @span() == old @span(), scales.layout == old scales.layout
+
   if @count == 0 {
     @start_block() catch _ { fail :malformed }
   }
@@ -49,8 +60,7 @@ pub fn Decoder.read_row(edit self, edit codes: [u16], edit scales: Scales) fails
     codes[place] = u16.of(code) else fail Damage.malformed
   })
 
-  @count += codes.size
-  if @count >= @block_size { @end_block() }
+  if @count + codes.size < @block_size { @count += codes.size } else { @end_block() }
 }
 
 // Fails unless it has read just what the encoder wrote.
@@ -84,6 +94,7 @@ fn Decoder.end_block(edit self) fails Damage {
 simd fn Decoder.decode(edit self, edit codes: [u16], north: [u16], edit scales: [u16])
     fails Damage {
   require north.size >= codes.size + reach, scales.size == codes.size, @marks.size == codes.size
+  claim @span() == old @span()
 
   edit marks = @marks[..]
   var ranges = @coders.ranges, offsets = @coders.offsets

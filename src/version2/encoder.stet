@@ -14,6 +14,8 @@
 // A code has an *excess* if its token is the escape, or if it has more noise bits than fit beside
 // the range's in `max_bits`. That's whatever its token and the noise bits that fit leave out.
 
+must only panic explicitly
+
 import cursor
 import leb128
 import masks
@@ -34,6 +36,9 @@ pub const vector_bytes = 2 * vector_size
 // What the first pass found for each code: where its token's part of the range starts, its noise
 // bits with room below them for the range's, and 4,096 × the range's bits + all of its bits.
 type Notes { starts: List<u16>, noises: List<u16>, sizes: List<u16> }
+  where noises.size == starts.size, sizes.size == starts.size
+
+fn Notes.room(self) -> Size { @starts.size }
 
 // The first `count` notes are in use. `spare_bits` has, in its low four bits, how many bits of each
 // lane's last word are unused. `marks` and `words` are scratch space.
@@ -48,12 +53,21 @@ pub type Encoder {
   words: List<u8>,
   output: List<u8>,
 }
+  claim @count <= @notes.room(), @words.size == 2 * (lane_count + @notes.room())
+
+pub fn Encoder.span(self) -> Size { @marks.size }
+
+// A block that isn't full has room for another row.
+pub spec fn Encoder.is_between_rows(self) -> Bool {
+  @count < @block_size and @block_size + @span() <= @notes.room() + 1
+}
 
 // Appends to `output`. Every row has this span.
 pub fn Encoder.new(span: Size, block_size: Size, take output: List<u8>) -> Encoder {
-  require span > 0
+  require 0 < span <= lanes.max_width, 0 < block_size <= usual_block_size
+  claim result.span() == span, result.is_between_rows()
 
-  room = block_size.round_up(span)
+  room = block_size + span - 1
   notes = Notes {
     starts: List.filled(room, 0),
     noises: List.filled(room, 0),
@@ -66,6 +80,10 @@ pub fn Encoder.new(span: Size, block_size: Size, take output: List<u8>) -> Encod
 
 // Also finds the row's scales. The codes in its padding are made zeros, which cost next to nothing.
 pub fn Encoder.put_row(edit self, edit codes: [u16], edit scales: Scales) {
+  require codes.size == @span(), scales.layout.span() == @span()
+  proved require @is_between_rows()
+  claim @span() == old @span(), scales.layout == old scales.layout, @is_between_rows()
+
   scales.layout.fill_padding(edit codes, 0)
   scales.find_row((north, edit row) => @narrow(codes, north, edit row))
   lanes.each_mark(@marks, place => leb128.put(edit @excesses, u64(@marks[place] - 1)))
@@ -83,6 +101,8 @@ pub fn Encoder.finish(take self) -> List<u8> {
 // The first pass. Marks each code that has an excess with one more than that, and the rest with 0.
 simd fn Encoder.narrow(edit self, codes: [u16], north: [u16], edit scales: [u16]) {
   require north.size >= codes.size + reach, scales.size == codes.size, @marks.size == codes.size
+  require @count + codes.size <= @notes.room()
+  claim @span() == old @span(), @notes.room() == old @notes.room()
 
   (from, to) = (@count, @count + codes.size)
   edit starts = @notes.starts[from..to]
@@ -140,13 +160,20 @@ fn Encoder.end_block(edit self) {
 
 // The second pass. Fills `words` from its end, and returns where they start.
 simd fn write_words(notes: Notes, count: Size, spare_bits: Step, edit words: [u8]) -> Size {
+  require count <= notes.room(), 2 * (lane_count + count) <= words.size
+  claim result <= words.size
+
   (starts, noises, sizes) = (notes.starts[..count], notes.noises[..count], notes.sizes[..count])
 
   // `pending` is the end of a lane's next word, and the low four bits of `filled` are its length.
   var offsets = lanes.step_of(0), pending = lanes.step_of(0), filled = copy spare_bits
   var first: Size = words.size
   for step in reverse 0..count / lane_count {
+    invariant 2 * lane_count * (step + 1) <= first <= words.size
+
     for v in reverse 0..vectors_per_step {
+      invariant 2 * lane_count * (step + 1) + v * vector_bytes <= first <= words.size
+
       at = step * lane_count + v * vector_size
       (start, noise, size) = (load(starts, at), load(noises, at), load(sizes, at))
       var word = blank()
@@ -174,6 +201,8 @@ simd fn write_words(notes: Notes, count: Size, spare_bits: Step, edit words: [u8
   }
 
   for v in reverse 0..vectors_per_step {
+    invariant v * vector_bytes <= first <= words.size
+
     first = put_before(edit words, first, offsets[v], u32.max_value())
   }
 
@@ -198,6 +227,7 @@ const shuffles = List.filled_by(256, chosen => {
 // bytes before that.
 inline fn put_before(edit words: [u8], end: Size, vector: Vector, chosen: u32) -> Size {
   require vector_bytes <= end <= words.size
+  claim end - vector_bytes <= result <= end
 
   var bytes = [u8(0); vector_bytes], first = end
   for k in 0..vector_size { bytes.store_le16(2 * k, vector[k]) }

@@ -12,6 +12,8 @@
 // the better of w and n, and then the better of those two. Changes that are no larger than the
 // noise count for little, so in a smooth area it's close to the average of all four.
 
+must only panic explicitly
+
 import ../bayer { Parity }
 import ./blending { gap, no_weight, rise }
 import ./lanes {
@@ -32,9 +34,19 @@ pub type Greens {
   weights: List<u16>,
   pub scales: Scales,
 }
+  where scales.layout.span() == lanes.span_for(width),
+    weights.size == lanes.span_for(width),
+    row.span() == weights.size,
+    one_up.span() == weights.size,
+    two_up.span() == weights.size,
+    three_up.span() == weights.size
+
+pub fn Greens.span(self) -> Size { @weights.size }
 
 // It starts above the strip, so `next_row` comes first.
 pub fn Greens.new(width: Width, corner: Parity, seeds: Seeds) -> Greens {
+  claim result.span() == lanes.span_for(width)
+
   layout = Layout(width, corner)
   Greens {
     width,
@@ -49,10 +61,12 @@ pub fn Greens.new(width: Width, corner: Parity, seeds: Seeds) -> Greens {
   }
 }
 
-pub fn Greens.first_column(self) -> Parity { (@y + @corner).floor_mod(2) }
+pub fn Greens.first_column(self) -> Parity { (@y.floor_mod(2) + @corner) % 2 }
 fn Greens.layout(self) -> Layout { Layout(@width, @first_column()) }
 
 pub fn Greens.next_row(edit self) {
+  claim @span() == old @span()
+
   swap(edit @three_up, edit @two_up)
   swap(edit @two_up, edit @one_up)
   swap(edit @one_up, edit @row)
@@ -65,12 +79,17 @@ pub fn Greens.next_row(edit self) {
 
 // Moves below the strip, where the row above its last stands in for the missing one.
 pub fn Greens.pass_last_row(edit self) {
+  claim @span() == old @span()
+
   @next_row()
   @row = @two_up
 }
 
 // The row's ranks have to be filled in.
 pub simd fn Greens.find_codes(edit self, edit codes: [u16]) {
+  require codes.size == @span()
+  claim @span() == old @span()
+
   @row.fill_margins(@layout())
   if @y == 0 {
     return blending.codes_from_west(@layout(), @row.steps(), edit codes)
@@ -83,6 +102,9 @@ pub simd fn Greens.find_codes(edit self, edit codes: [u16]) {
 
 // Undoes `find_codes`.
 pub simd fn Greens.find_ranks(edit self, codes: [u16]) {
+  require codes.size == @span()
+  claim @span() == old @span()
+
   if @y == 0 {
     blending.ranks_from_west(@layout(), edit @row.steps(), codes)
   } else {
@@ -95,6 +117,8 @@ pub simd fn Greens.find_ranks(edit self, codes: [u16]) {
 }
 
 inline fn Greens.predict(edit self, span: Size, settle: fn(edit [u16], Size, Vector) -> Vector) {
+  require span == @span()
+
   (layout, shift) = (@layout(), @first_column())
   one_up = @one_up.from(shift - 2)[..span + reach]
   two_up = @two_up.from(-1)[..span + reach]

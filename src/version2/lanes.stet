@@ -4,6 +4,8 @@
 // cut into 64 equal bands, one for each *lane* of the vectors, and each *step* holds one value from
 // every band. A value's neighbors are then in its own lane, in the steps before and after it.
 
+must only panic explicitly
+
 import masks
 import ../bayer { Parity }
 
@@ -36,16 +38,28 @@ pub fn Layout.new(width: Width, first_column: Parity) -> Layout {
   Layout { size: (width + 1 - first_column) / 2, steps }
 }
 
+// Every row of a strip of this width has this span.
+pub fn span_for(width: Width) -> Size { Layout(width, 0).span() }
+
 // The size of a row with its padding, and without its margins.
 pub fn Layout.span(self) -> Size { @steps * lane_count }
 
 // Where a row's value of this index is stored, not counting the margin.
-pub fn Layout.place(self, index: Size) -> Size { index % @steps * lane_count + index / @steps }
+pub fn Layout.place(self, index: Size) -> Size {
+  claim if index < @span() { result < @span() }
+
+  index % @steps * lane_count + index / @steps
+}
 
 // Visits the places of the values in `from..to`, from west to east.
 pub inline fn Layout.each_place(self, from: Size, to: Size, visit: fn(Size)) {
+  require from <= to <= @span()
+
   var place = @place(from)
-  for _ in from..to {
+  for index in from..to {
+    invariant place == @place(index)
+    invariant index >= @span() or place < @span()
+
     visit(place)
     place += lane_count
     if place >= @span() { place -= @span() - 1 }
@@ -53,12 +67,20 @@ pub inline fn Layout.each_place(self, from: Size, to: Size, visit: fn(Size)) {
 }
 
 pub fn Layout.fill_padding(self, edit steps: [u16], value: u16) {
+  require steps.size >= @span()
+
   @each_place(@size, @span(), place => { steps[place] = value })
 }
 
 pub type Row { values: List<u16> } where values.size >= 2 * margin
 
-pub fn Row.new(layout: Layout) -> Row { Row { values: List.filled(layout.span() + 2 * margin, 0) } }
+pub fn Row.new(layout: Layout) -> Row {
+  claim result.span() == layout.span()
+
+  Row { values: List.filled(layout.span() + 2 * margin, 0) }
+}
+
+pub fn Row.span(self) -> Size { @values.size - 2 * margin }
 
 pub fn Row.steps(self) -> edit [u16] { @values[margin..@values.size - margin] }
 
@@ -71,6 +93,9 @@ pub fn Row.from(self, step: Int) -> [u16] {
 
 // Repeats the first and last values twice beyond the row's ends. Other padding becomes zero.
 pub fn Row.fill_margins(edit self, layout: Layout) {
+  require @span() == layout.span()
+  claim @span() == old @span()
+
   span = layout.span()
   edit values = @values[..]
   (first, last) = (values[margin], values[margin + layout.place(layout.size - 1)])
@@ -105,7 +130,11 @@ pub inline fn store(edit values: [u16], at: Size, vector: Vector) {
   for k in 0..vector_size { values[at + k] = vector[k] }
 }
 
-pub inline fn first_step(values: [u16]) -> Step { [load(values, 0), load(values, vector_size)] }
+pub inline fn first_step(values: [u16]) -> Step {
+  require values.size >= lane_count
+
+  [load(values, 0), load(values, vector_size)]
+}
 
 // How far `load_three` reads beyond its first vector.
 pub const reach = 2 * lane_count
@@ -130,6 +159,10 @@ pub simd fn each_mark<E>(marks: [u16], visit: fn(Size) fails E) fails E {
     }
 
     while found != 0 {
+      invariant every lane in 0..lane_count {
+        if has_bit(found, lane) { marks[step * lane_count + lane] != 0 }
+      }
+
       visit(step * lane_count + masks.first_set_bit(found))
       found = masks.clear_first_set_bit(found)
     }

@@ -5,6 +5,8 @@
 // stored as they are, and picks one of four tables of odds for the rest of it, its *token*. The
 // tables are small enough for a vector to look up in registers.
 
+must only panic explicitly
+
 import ./lanes { Layout, Row, Vector, average, lane_count, reach, vector_size }
 
 const token_count = 16
@@ -47,10 +49,10 @@ fn array_of<n, T: Plain>(item: fn(Int) -> T) -> [T; n] {
   items
 }
 
-fn start_of(entry: Int) -> u16 { u16(shares[entry.round_down(token_count)..entry].sum()) }
+const starts =
+  array_of<entry_count, u16>(entry => u16(shares[entry.round_down(token_count)..entry].sum()))
 
-const starts = array_of<entry_count, u16>(entry => start_of(entry))
-const ends = array_of<entry_count, u16>(entry => start_of(entry) + shares[entry])
+const ends = array_of<entry_count, u16>(entry => starts[entry] + shares[entry])
 
 // A biased nudge, whose low four bits are the least that the token's range has to be shifted up.
 type Effect = u16 where it % 16 <= 10
@@ -74,7 +76,7 @@ pub inline fn noise_bits(scale: u16) -> BitCount { (scale >> 12).saturating_sub(
 
 // The scales of a plane's row, and those of the row above it.
 pub type Scales { row: Row, above: Row, pub readonly layout: Layout, first_above: Int }
-  where -1 <= first_above <= 0
+  where -1 <= first_above <= 0, row.span() == layout.span(), above.span() == layout.span()
 
 // The scale that each lane assumes above a strip's first rows, in units of 256.
 pub type Seeds = [u8; lane_count]
@@ -85,6 +87,8 @@ pub fn seed_for(bits: Size, count: Size) -> u8 {
 }
 
 pub fn Scales.new(layout: Layout, seeds: Seeds) -> Scales {
+  claim result.layout == layout
+
   var row = Row(layout)
   for place, edit scale in row.steps() { scale = u16(seeds[place % lane_count]) << 8 }
   row.fill_margins(layout)
@@ -94,7 +98,8 @@ pub fn Scales.new(layout: Layout, seeds: Seeds) -> Scales {
 // `first_above` is where in the row above the first value's nearest neighbor is, or the western one
 // of its nearest two.
 pub fn Scales.next_row(edit self, layout: Layout, first_above: Int) {
-  require -1 <= first_above <= 0
+  require -1 <= first_above <= 0, layout.steps == @layout.steps
+  claim @layout == layout
 
   swap(edit @row, edit @above)
   @layout = layout
@@ -106,7 +111,7 @@ pub fn Scales.next_row(edit self, layout: Layout, first_above: Int) {
 pub fn Scales.north(self) -> [u16] { @above.from(@first_above) }
 
 // `find` gets the scales to the north, and has to fill in this row's.
-pub fn Scales.find_row<E>(edit self, find: fn([u16], edit [u16]) fails E) fails E {
+pub inline fn Scales.find_row<E>(edit self, find: fn([u16], edit [u16]) fails E) fails E {
   find(@above.from(@first_above), edit @row.steps())
   @row.fill_margins(@layout)
 }

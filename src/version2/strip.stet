@@ -4,6 +4,8 @@
 // A packed strip is a byte for the column of its first green, a byte for each lane's seed, and then
 // the encoder's blocks. If that would be larger than its pixels, it's a 2 and then those pixels.
 
+must only panic explicitly
+
 import crc
 import ../bayer { Parity }
 import ../coding
@@ -27,6 +29,7 @@ pub fn fits(shape: Shape) -> Bool { shape.depth == 2 and 2 <= shape.width <= lan
 
 // Only tests pass other sizes than the usual ones. The size of a block is part of the format.
 pub data Sizes { block: Size = usual_block_size, piece: Size = usual_piece_size }
+  where 0 < block <= usual_block_size
 
 // Returns the CRC-32 of the pixels, and the packed strip. `read` has to fill its buffer with the
 // strip's pixels from an offset. Fails if one has a level that isn't among `levels`.
@@ -71,6 +74,8 @@ pub fn pack<E>(
 
 // Sees how well each lane's part of the first row follows from the west.
 fn find_seeds(row: [u8], shape: Shape, levels: Levels) -> Seeds {
+  require fits(shape), row.size >= shape.row_bytes()
+
   band = 2 * Layout(shape.width, 0).steps
   var seeds: Seeds = [0; lane_count]
   for lane, edit seed in seeds {
@@ -134,9 +139,15 @@ pub fn unpack<E>(
 
 // Holds `row_count` rows of a strip's pixels. A row's padding runs over into the next row, or into
 // spare bytes after the last.
-type Piece { shape: Shape, row_count: Size, bytes: List<u8> } where row_count > 0
+type Piece { shape: Shape, row_count: Size, bytes: List<u8> }
+  where fits(shape),
+    0 < row_count <= shape.height,
+    bytes.size == (row_count - 1) * shape.row_bytes() + 4 * lanes.span_for(shape.width)
 
 fn Piece.new(shape: Shape, size: Size) -> Piece {
+  require fits(shape)
+  claim result.shape == shape
+
   row_count = min(max(size / shape.row_bytes(), 1), shape.height)
   spare = 4 * Layout(shape.width, 0).span() - shape.row_bytes()
   Piece { shape, row_count, bytes: List.filled(row_count * shape.row_bytes() + spare, 0) }
@@ -147,13 +158,23 @@ fn Piece.row(self, y: Size) -> edit [u8] { @bytes[y % @row_count * @shape.row_by
 
 // All the pixels of the piece that has row y.
 fn Piece.pixels(self, y: Size) -> edit [u8] {
+  require y < @shape.height
+
   @bytes[..min(@row_count, @shape.height - y.round_down(@row_count)) * @shape.row_bytes()]
 }
 
 // Even rows have one of the other colors, and odd rows the other. `codes` is scratch space.
 type Planes { greens: Greens, colors: [Colors; 2], codes: List<u16> }
+  where greens.span() == codes.size,
+    colors[0].layout.span() == codes.size,
+    colors[1].layout.span() == codes.size
+
+fn Planes.span(self) -> Size { @codes.size }
 
 fn Planes.new(shape: Shape, corner: Parity, seeds: Seeds) -> Planes {
+  require fits(shape)
+  claim result.span() == lanes.span_for(shape.width)
+
   Planes {
     greens: Greens(shape.width, corner, seeds),
     colors: [Colors(shape.width, 1 - corner, seeds), Colors(shape.width, corner, seeds)],
@@ -162,12 +183,20 @@ fn Planes.new(shape: Shape, corner: Parity, seeds: Seeds) -> Planes {
 }
 
 fn Planes.pack_greens(edit self, levels: Levels, edit coder: Encoder) fails Uncounted {
+  require coder.span() == @span()
+  proved require coder.is_between_rows()
+  claim @span() == old @span(), coder.span() == @span(), coder.is_between_rows()
+
   @greens.find_codes(edit @codes)
   levels.check_counted(@greens.row.steps())
   coder.put_row(edit @codes, edit @greens.scales)
 }
 
 fn Planes.pack_colors(edit self, y: Size, levels: Levels, edit coder: Encoder) fails Uncounted {
+  require coder.span() == @span()
+  proved require coder.is_between_rows()
+  claim @span() == old @span(), coder.span() == @span(), coder.is_between_rows()
+
   edit color = @colors[y % 2]
   color.find_codes(@greens, edit @codes)
   levels.check_counted(color.row.steps())
@@ -175,12 +204,18 @@ fn Planes.pack_colors(edit self, y: Size, levels: Levels, edit coder: Encoder) f
 }
 
 fn Planes.unpack_greens(edit self, edit coder: Decoder) fails Damage {
+  require coder.span() == @span()
+  claim @span() == old @span(), coder.span() == @span()
+
   @greens.next_row()
   coder.read_row(edit @codes, edit @greens.scales)
   @greens.find_ranks(@codes)
 }
 
 fn Planes.unpack_colors(edit self, y: Size, edit coder: Decoder) fails Damage {
+  require coder.span() == @span()
+  claim @span() == old @span(), coder.span() == @span()
+
   edit color = @colors[y % 2]
   color.next_row()
   coder.read_row(edit @codes, edit color.scales)
@@ -189,6 +224,9 @@ fn Planes.unpack_colors(edit self, y: Size, edit coder: Decoder) fails Damage {
 
 // The greens have to be at row y.
 fn Planes.load(edit self, y: Size, pixels: [u8], ranks: [u16]) {
+  require pixels.size >= 4 * @span(), ranks.size == level_count
+  claim @span() == old @span()
+
   edit color = @colors[y % 2]
   if color.first_column == 0 {
     deal(pixels, ranks, edit color.row.steps(), edit @greens.row.steps())
@@ -199,6 +237,8 @@ fn Planes.load(edit self, y: Size, pixels: [u8], ranks: [u16]) {
 
 // The greens have to be at the row below y.
 fn Planes.store(self, y: Size, edit pixels: [u8], by_rank: [u16]) {
+  require pixels.size >= 4 * @span(), by_rank.size == level_count
+
   color = @colors[y % 2]
   if color.first_column == 0 {
     collect(edit pixels, by_rank, color.row.steps(), @greens.one_up.steps())
