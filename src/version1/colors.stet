@@ -9,6 +9,8 @@
 // colors. And a change in green that's no larger than the noise is mostly ignored, since following
 // it would only add the green's noise to this color's.
 
+must only panic explicitly
+
 import ./forecast { Forecast, RecentErrors, base_for, context_for, error_around, pull_for, trust }
 import ./mosaic { Mosaic, Plane, margin }
 import ./odds { Context }
@@ -22,8 +24,13 @@ const ratio_floor: F32 = 32.0
 // What's remembered about one color: its recent errors, and the estimated greens of its current
 // row and the one before, as padded rows.
 pub type History { pub errors: RecentErrors, greens: List<F32>, greens_above: List<F32> }
+  where errors.averages.size == greens.size, greens_above.size == greens.size
+
+pub fn History.stride(self) -> Size { @greens.size }
 
 pub fn History.new(stride: Size) -> History {
+  claim result.stride() == stride
+
   History {
     errors: RecentErrors(stride),
     greens: List.filled(stride, F32(0)),
@@ -33,6 +40,11 @@ pub fn History.new(stride: Size) -> History {
 
 // Has to be called for each row of this color in turn.
 pub fn History.forecast_row(edit self, planes: Mosaic, y: Size, edit expected: Forecast) {
+  require y < planes.colors.height,
+    @stride() == planes.colors.stride(),
+    expected.size() >= planes.colors.row_size(y)
+  claim @stride() == old @stride(), expected.size() == old expected.size()
+
   size = planes.colors.row_size(y)
   swap(edit @greens, edit @greens_above)
   estimate_row(planes.greens, y, edit @greens[margin..margin + size])
@@ -52,6 +64,8 @@ pub fn History.forecast_row(edit self, planes: Mosaic, y: Size, edit expected: F
 
 // Estimates the green at each pixel of row y that has another color.
 fn estimate_row(greens: Plane, y: Size, edit estimates: [F32]) {
+  require y < greens.height, estimates.size + 2 * margin <= greens.stride()
+
   // At the top or bottom of the strip, the row on the other side stands in for the missing one.
   last = greens.height - 1
   above = if y > 0 { y - 1 } else { min(1, last) }

@@ -1,5 +1,7 @@
 // Stores the bits that tokens leave out, lowest first and with nothing between them.
 
+must only panic explicitly
+
 import ../damage { Damage }
 import ./tokens { Token, extra_size, first_code }
 
@@ -19,6 +21,8 @@ pub fn Writer.new() -> Writer { Writer { bytes: [], bit_count: 0, fields: [], gr
 
 // Each write depends on the last, so vector code first joins the codes' bits in fours.
 pub fn Writer.put(edit self, codes: [u16], row_tokens: [Token]) {
+  require row_tokens.size == codes.size
+
   count = codes.size.ceil_div(4)
   @groups.grow_to(count, 0)
   @fields.grow_to(4 * count, 0)
@@ -31,6 +35,7 @@ pub fn Writer.put(edit self, codes: [u16], row_tokens: [Token]) {
 
 simd fn find_fields(codes: [u16], row_tokens: [Token], edit fields: [Field]) {
   require row_tokens.size == codes.size, fields.size == codes.size
+  claim every field in fields { field >> 16 <= 13 }
 
   for i, code in codes {
     size = extra_size(row_tokens[i])
@@ -41,6 +46,8 @@ simd fn find_fields(codes: [u16], row_tokens: [Token], edit fields: [Field]) {
 // No shift here loses a bit. The masks and wrapping operators only keep guards out of the loop.
 simd fn join_fields(fields: [Field], edit groups: [Group]) {
   require fields.size == 4 * groups.size
+  proved require every field in fields { field >> 16 <= 13 }
+  claim every group in groups { group >> 56 <= 52 }
 
   for i in 0..groups.size {
     var bits = u64(0), size = u64(0)
@@ -56,9 +63,14 @@ simd fn join_fields(fields: [Field], edit groups: [Group]) {
 
 // Starts at bit `from`, and returns the new number of bits.
 simd fn write_groups(groups: [Group], edit bytes: [u8], from: Size) -> Size {
+  require from / 8 + 7 * groups.size + 8 <= bytes.size
+  proved require every group in groups { group >> 56 <= 52 }
+
   var position = from / 8, pending_size = from % 8
   var pending = u64(bytes[position])
-  for group in groups {
+  for done, group in groups {
+    invariant 0 <= pending_size < 8 and 0 <= position <= from / 8 + 7 * done
+
     pending |= (group & ((1 << 56) - 1)) <<% pending_size
     pending_size += Int((group >> 56) & 63)
     bytes.store_le64(position, pending)

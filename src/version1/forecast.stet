@@ -4,6 +4,8 @@
 // there. So a forecast leaves that one term open: a value is predicted as
 // (base + pull × west) / 256. Everything else is done for a whole row at once, in vectors.
 
+must only panic explicitly
+
 import ./mosaic { margin }
 import ./odds { Context, context_count }
 import ../coding
@@ -12,8 +14,13 @@ pub const full_pull = 256
 
 // A base is within ±2^26, and a pull is at most `full_pull`. The lists may be longer than the row.
 pub data Forecast { bases: List<i32>, pulls: List<u16>, contexts: List<Context> }
+  where pulls.size == bases.size, contexts.size == bases.size
+
+pub fn Forecast.size(self) -> Size { @bases.size }
 
 pub fn Forecast.new(size: Size) -> Forecast {
+  claim result.size() == size
+
   Forecast {
     bases: List.filled(size, i32(0)),
     pulls: List.filled(size, u16(0)),
@@ -86,11 +93,15 @@ const first_error: F32 = 16.0
 pub type RecentErrors { pub readonly averages: List<F32> }
 
 pub fn RecentErrors.new(stride: Size) -> RecentErrors {
+  claim result.averages.size == stride
+
   RecentErrors { averages: List.filled(stride, first_error) }
 }
 
 // Each code counts for a quarter more than it is, so that no average ever reaches zero.
 pub simd fn RecentErrors.add_row(edit self, codes: [u16]) {
+  require codes.size + 2 * margin <= @averages.size
+
   edit averages = @averages[margin..margin + codes.size]
   for i, code in codes {
     averages[i] = 0.625 * averages[i] + 0.375 * (F32(code) + 0.25)

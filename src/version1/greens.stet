@@ -12,11 +12,18 @@
 // does. Changes that are no larger than the noise count for little, so in a smooth area the
 // prediction is close to the average of all four, which has the least noise.
 
+must only panic explicitly
+
 import ./forecast { Forecast, RecentErrors, base_for, context_for, error_around, pull_for, trust }
 import ./mosaic { Plane }
 import ./odds { Context }
 
 pub fn forecast_row(plane: Plane, y: Size, errors: RecentErrors, edit expected: Forecast) {
+  require y < plane.height,
+    errors.averages.size == plane.stride(),
+    expected.size() >= plane.row_size(y)
+  claim expected.size() == old expected.size()
+
   if y == 0 { return expected.follow_west() }
 
   // The nearest row stands in for any that's above the strip.

@@ -4,6 +4,8 @@
 // Coding a token only counts it. The slots are dealt again after a run of tokens, which keeps that
 // work out of the inner loops.
 
+must only panic explicitly
+
 import ./range_coder { Share, Slot, slot_count }
 import ./tokens { Token, token_count }
 
@@ -13,7 +15,6 @@ pub type Context = u8 where it < context_count
 
 // Each context has a row of this many in the tables.
 const row_size = 64
-const table_size = context_count * row_size
 
 // The decoder starts its search for a slot's token from a hint, which covers 32 slots.
 const slots_per_hint = 32
@@ -31,58 +32,119 @@ const max_weight = 32_768 * token_weight
 
 pub type Side = encoder | decoder
 
+// A context's weights. Only the first `token_count` of a row are in use, as in the other tables.
+type Weights = [u32; row_size]
+
+// The shares of a context's tokens. They lie side by side, and take up all the slots.
+type Shares = [Share; row_size]
+
+spec fn is_dealt(shares: Shares) -> Bool {
+  shares[0].start == 0 and every token in 0..token_count {
+    share = shares[token]
+    share.is_valid()
+      and share.start + share.size
+        == if token == token_count - 1 { slot_count } else { shares[token + 1].start }
+  }
+}
+
 // `counts` has the tokens of this run, and `weights` those of earlier ones. Only a decoder has
-// `hints`.
+// `hints`. `in_batch` tokens have been counted since the last batch ended.
 pub type Odds {
-  shares: [Share; table_size],
-  counts: [u32; table_size],
-  weights: [u32; table_size],
+  shares: [Shares; context_count],
+  counts: [[u32; row_size]; context_count],
+  weights: [Weights; context_count],
   hints: List<Token>,
   run: Size,
   pub readonly left_in_run: Size,
+  pub readonly in_batch: ProofOnly<Int> = proof_only(0),
 }
+  claim every shares in @shares { is_dealt(shares) }
+  claim @hints.size == 0 or @hints.size == context_count * hint_count
+  claim 0 <= @in_batch <= @left_in_run, 0 < @left_in_run <= @run <= longest_run
+  claim every counts in @counts {
+    every token, count in counts {
+      count <= if token < token_count { @run - @left_in_run + @in_batch } else { 0 }
+    }
+  }
+  claim every weights in @weights {
+    every weight in weights { weight <= 2 * max_weight }
+  }
+
+pub spec fn Odds.has_hints(self) -> Bool { @hints.size > 0 }
 
 pub fn Odds.new(side: Side) -> Odds {
-  var odds = Odds {
-    shares: [Share { start: 0, size: 0 }; table_size],
-    counts: [0; table_size],
-    weights: [0; table_size],
-    hints: List.filled(if side is :decoder { context_count * hint_count } else { 0 }, 0),
+  claim result.has_hints() == (side is :decoder), result.in_batch == 0
+
+  var shares = [[Share { start: 0, size: 0 }; row_size]; context_count]
+  var weights: [Weights; context_count] = [[0; row_size]; context_count]
+  var hints: List<Token> =
+    List.filled(if side is :decoder { context_count * hint_count } else { 0 }, 0)
+  for context in 0..context_count {
+    invariant every earlier in 0..context { is_dealt(shares[earlier]) }
+
+    weights[context] = first_guess(u8(context))
+    deal(u8(context), weights[context], edit shares[context], edit hints)
+  }
+
+  Odds {
+    shares,
+    counts: [[0; row_size]; context_count],
+    weights,
+    hints,
     run: first_run,
     left_in_run: first_run,
   }
-
-  for context in 0..context_count {
-    for token in 0..token_count {
-      first = Int(tokens.first_code(u8(token)))
-      next = first + (1 << tokens.extra_size(u8(token)))
-      weight = guess_from(context, first) - guess_from(context, next)
-      odds.weights[context * row_size + token] = u32(weight)
-    }
-
-    odds.deal(u8(context))
-  }
-
-  odds
 }
 
+fn first_guess(context: Context) -> Weights {
+  claim result[0] > 0, every weight in result { weight <= guess_weight }
+
+  var weights: Weights = [0; row_size]
+  for token in 0..token_count {
+    invariant token == 0 or weights[0] > 0
+
+    first = Int(tokens.first_code(u8(token)))
+    next = first + (1 << tokens.extra_size(u8(token)))
+    proof guess_falls(context, first, next)
+    weights[token] = u32(guess_from(context, first) - guess_from(context, next))
+  }
+
+  weights
+}
+
+type Code = Int where 0 <= it <= 1 << 17
+
 // The weight that the first guess gives to all the codes from this one up.
-fn guess_from(context: Int, code: Int) -> Int {
+fn guess_from(context: Context, code: Code) -> Int {
+  claim 0 <= result <= guess_weight, (result == guess_weight) == (code == 0)
+
   guess_weight * (1 << context) / ((1 << context) + 16 * code * code)
+}
+
+proof fn guess_falls(context: Context, low: Code, high: Code) {
+  require low <= high
+  claim guess_from(context, low) >= guess_from(context, high)
 }
 
 // Returns a token's share, and counts the token.
 pub inline fn Odds.note(edit self, context: Context, token: Token) -> Share {
-  index = Int(context) * row_size + token
-  @counts[index] +%= 1  // A run is too short for this to wrap.
-  @shares[index]
+  proved require @in_batch < @left_in_run
+  claim result.is_valid(), @in_batch == old @in_batch + 1
+
+  @counts[context][token] +%= 1  // A run is too short for this to wrap.
+  @in_batch = proof_only(@in_batch + 1)
+  @shares[context][token]
 }
 
 // Returns the token whose share has this slot.
 pub inline fn Odds.token_at(self, context: Context, slot: Slot) -> Token {
+  proved require @has_hints()
+
   var token = @hints[Int(context) * hint_count + slot / slots_per_hint]
   loop {
-    share = @shares[Int(context) * row_size + token]
+    invariant token < token_count
+
+    share = @shares[context][token]
     if slot < Int(share.start) + share.size { return token }
     token += 1
   }
@@ -91,42 +153,72 @@ pub inline fn Odds.token_at(self, context: Context, slot: Slot) -> Token {
 // Must be called after each batch of `note`s, and a batch mustn't go past the end of the run.
 pub fn Odds.end_batch(edit self, size: Size) {
   require size <= @left_in_run
+  proved require size == @in_batch
+  claim @in_batch == 0, @has_hints() == old @has_hints()
 
+  @in_batch = proof_only(0)
   @left_in_run -= size
   if @left_in_run > 0 { return }
-  for context in 0..context_count { @learn(u8(context)) }
+  for context in 0..context_count {
+    invariant every shares in @shares { is_dealt(shares) }
+    invariant every other, counts in @counts {
+      every count in counts {
+        count <= if other < context { 0 } else { longest_run }
+      }
+    }
+
+    if @counts[context].all(count => count == 0) { continue }
+    learn(edit @weights[context], @counts[context])
+    @counts[context] = [0; row_size]
+    deal(u8(context), @weights[context], edit @shares[context], edit @hints)
+  }
+
   @run = min(@run + @run / 4, longest_run)
   @left_in_run = @run
 }
 
-fn Odds.learn(edit self, context: Context) {
-  row = Int(context) * row_size
-  if @counts[row..row + token_count].all(count => count == 0) { return }
+fn learn(edit weights: Weights, counts: [u32; row_size]) {
+  proved require every count in counts { count <= longest_run }
+  proved require every weight in weights { weight <= 2 * max_weight }
+  claim every weight in weights { weight <= 2 * max_weight }
+  claim every token in 0..token_count { weights[token] >= counts[token] }
 
-  is_full = @total_weight(context) > max_weight
-  for index in row..row + token_count {
-    @weights[index] = (@weights[index] >> Int(is_full)) + token_weight * @counts[index]
-    @counts[index] = 0
+  is_full = total_of(weights) > max_weight
+  for token in 0..token_count {
+    weights[token] = (weights[token] >> Int(is_full)) + token_weight * counts[token]
   }
-
-  @deal(context)
 }
 
-fn Odds.total_weight(self, context: Context) -> Int {
-  @weights.chunk(context, row_size).sum(weight => Int(weight))
+fn total_of(weights: Weights) -> Int {
+  claim result == weights[..token_count].sum()
+
+  weights[..token_count].sum(weight => Int(weight))
 }
 
 // Every token gets one slot, so that any error can be coded. The other slots are shared by weight.
-fn Odds.deal(edit self, context: Context) {
-  row = Int(context) * row_size
-  total = @total_weight(context)
+fn deal(context: Context, weights: Weights, edit shares: Shares, edit all_hints: [Token]) {
+  require all_hints.size == 0 or all_hints.size == context_count * hint_count
+  proved require any token in 0..token_count { weights[token] > 0 }
+  claim is_dealt(shares)
+
+  total = total_of(weights)
   var start = 0, weight_so_far = 0
   for token in 0..token_count {
-    weight_so_far += @weights[row + token]
+    invariant weight_so_far == weights[..token].sum(), 0 <= weight_so_far <= total
+    invariant start == token + weight_so_far * (slot_count - token_count) / total
+    invariant token == 0 or shares[0].start == 0
+    invariant every earlier in 0..token {
+      shares[earlier].is_valid()
+        and shares[earlier].start + shares[earlier].size
+          == if earlier == token - 1 { start } else { shares[earlier + 1].start }
+    }
+
+    weight_so_far += weights[token]
     end = token + 1 + weight_so_far * (slot_count - token_count) / total
-    @shares[row + token] = Share { start: u16(start), size: u16(end - start) }
-    if not @hints.is_empty() {
-      edit hints = @hints.chunk(context, hint_count)
+    prove start < end <= slot_count
+    shares[token] = Share { start: u16(start), size: u16(end - start) }
+    if not all_hints.is_empty() {
+      edit hints = all_hints.chunk(context, hint_count)
       hints[start.ceil_div(slots_per_hint)..end.ceil_div(slots_per_hint)].fill(u8(token))
     }
 

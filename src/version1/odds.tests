@@ -5,9 +5,7 @@ fn Odds.see(edit self, context: Context, token: Token, times: Int) {
   }
 }
 
-fn Odds.share(self, context: Context, token: Token) -> Share {
-  @shares[Int(context) * row_size + token]
-}
+fn Odds.share(self, context: Context, token: Token) -> Share { @shares[context][token] }
 
 test "the shares fill the slots, and each slot leads back to its token" (
   context: Context,

@@ -4,6 +4,8 @@
 // move the window on by a 32-bit digit whenever the range falls under 2^24. Whether that happens
 // can't be predicted, so it's done with arithmetic and not with a branch.
 
+must only panic explicitly
+
 import ../damage { Damage }
 
 pub const slot_bits = 15
@@ -17,17 +19,30 @@ pub type Slot = Int where 0 <= it < slot_count
 // The slots that stand for one symbol. It has at least one, and ends at or before `slot_count`.
 pub data Share { start: u16, size: u16 }
 
+pub spec fn Share.is_valid(self) -> Bool { @size > 0 and @start + @size <= slot_count }
+
+type Digit = u64 where it < 1 << 40
+
 // A digit's 33rd bit is a carry into the digit before it, which `finish` adds. Only the first
 // `count` digits are in use.
-pub type Encoder { low: u64, range: u64, digits: List<u64>, count: Size }
+pub type Encoder { low: u64, range: u64, digits: List<Digit>, count: Size }
 
 pub fn Encoder.new() -> Encoder { Encoder { low: 0, range: full_range, digits: [], count: 0 } }
 
 // Must be called before that many calls of `put`.
-pub fn Encoder.make_room(edit self, symbols: Size) { @digits.grow_to(@count + symbols, 0) }
+pub fn Encoder.make_room(edit self, symbols: Size) {
+  claim @room() >= symbols
+
+  @digits.grow_to(@count + symbols, 0)
+}
+
+pub spec fn Encoder.room(self) -> Int { @digits.size - @count }
 
 // `low + range` is never above 2^57, so only the shift drops any bits.
 pub inline fn Encoder.put(edit self, share: Share) {
+  proved require @room() > 0
+  claim @room() >= old @room() - 1
+
   step = @range >> slot_bits
   low = @low +% step *% u64(share.start)
   range = step *% u64(share.size)
@@ -56,6 +71,7 @@ pub fn Encoder.finish(take self) -> List<u8> {
 
 // `offset` is how far the fraction is above the low end of the range.
 pub type Decoder { offset: u64, range: u64, bytes: [u8], position: Size }
+  claim min_range <= @range <= full_range
 
 pub fn Decoder.new(bytes: [u8]) -> Decoder fails Damage {
   first = bytes.be64(0) else fail :malformed
@@ -73,6 +89,8 @@ pub inline fn Decoder.slot(self) -> Slot fails Damage {
 
 // The share holds the slot, so `offset` stays below `range`, and nothing here wraps.
 pub inline fn Decoder.advance(edit self, share: Share) fails Damage {
+  proved require share.is_valid()
+
   step = @range >> slot_bits
   offset = @offset -% step *% u64(share.start)
   range = step *% u64(share.size)

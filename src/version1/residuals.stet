@@ -4,6 +4,8 @@
 // waits for the other. Each batch starts with the first coder, and ends where the row or the odds'
 // run does. The output is both coders' bytes and then the extra bits, each after its size.
 
+must only panic explicitly
+
 import cursor
 import ../damage { Damage }
 import ./extra_bits
@@ -21,6 +23,7 @@ pub type Writer {
   extra: extra_bits.Writer,
   row_tokens: List<Token>,
 }
+  claim @odds.in_batch == 0
 
 pub fn Writer.new() -> Writer {
   Writer {
@@ -62,10 +65,16 @@ simd fn encode(
   batch: [Token],
 ) {
   require contexts.size == batch.size
+  proved require model.in_batch == 0, batch.size <= model.left_in_run
+  claim model.in_batch == batch.size
 
   first.make_room(batch.size.ceil_div(2))
   second.make_room(batch.size / 2)
-  for i in 0..batch.size - 1 by 2 {
+  for pair in 0..batch.size / 2 {
+    invariant model.in_batch == 2 * pair
+    invariant first.room() >= batch.size.ceil_div(2) - pair, second.room() >= batch.size / 2 - pair
+
+    i = 2 * pair
     first.put(model.note(contexts[i], batch[i]))
     second.put(model.note(contexts[i + 1], batch[i + 1]))
   }
@@ -88,8 +97,14 @@ pub type Reader {
   extra: extra_bits.Reader,
   row_tokens: List<Token>,
 }
+  claim @odds.has_hints()
+
+// It can't be used again once it has failed.
+pub spec fn Reader.is_ready(self) -> Bool { @odds.in_batch == 0 }
 
 pub fn Reader.new(bytes: [u8]) -> Reader fails Damage {
+  claim if succeeds { result.is_ready() }
+
   var input = cursor.new(bytes)
   (first, second, extra) = (
     input.length_prefixed(),
@@ -112,6 +127,8 @@ pub fn Reader.new(bytes: [u8]) -> Reader fails Damage {
 
 pub fn Reader.read_row(edit self, contexts: [Context], edit codes: [u16]) fails Damage {
   require contexts.size == codes.size
+  proved require @is_ready()
+  claim if succeeds { @is_ready() }
 
   @row_tokens.grow_to(codes.size, 0)
   var done: Size = 0
@@ -133,8 +150,13 @@ simd fn decode(
   edit batch: [Token],
 ) fails Damage {
   require contexts.size == batch.size
+  proved require model.has_hints(), model.in_batch == 0, batch.size <= model.left_in_run
+  claim model.has_hints(), if succeeds { model.in_batch == batch.size }
 
-  for i in 0..batch.size - 1 by 2 {
+  for pair in 0..batch.size / 2 {
+    invariant model.has_hints(), model.in_batch == 2 * pair
+
+    i = 2 * pair
     batch[i] = decode_token(edit first, edit model, contexts[i])
     batch[i + 1] = decode_token(edit second, edit model, contexts[i + 1])
   }
@@ -147,6 +169,9 @@ simd fn decode(
 
 inline fn decode_token(edit decoder: Decoder, edit model: Odds, context: Context) -> Token
     fails Damage {
+  proved require model.has_hints(), model.in_batch < model.left_in_run
+  claim model.has_hints(), if succeeds { model.in_batch == old model.in_batch + 1 }
+
   token = model.token_at(context, decoder.slot())
   decoder.advance(model.note(context, token))
   token

@@ -2,6 +2,8 @@
 //
 // A packed strip is one byte for the column of its first green, and then its residuals.
 
+must only panic explicitly
+
 import ../bayer { Parity }
 import ./colors
 import ../damage { Damage }
@@ -14,7 +16,7 @@ import ./residuals
 
 // `shape` is the strip's own. Fails if it has a level that isn't among `levels`.
 pub fn pack(pixels: [u8], shape: Shape, levels: Levels) -> List<u8> fails Uncounted {
-  require pixels.size == shape.byte_count()
+  require pixels.size == shape.byte_count(), not levels.by_rank.is_empty()
 
   corner = mosaic.find_green_corner(pixels, shape)
   var planes = Mosaic(shape, corner), writer = residuals.Writer()
@@ -31,7 +33,7 @@ pub fn pack(pixels: [u8], shape: Shape, levels: Levels) -> List<u8> fails Uncoun
 }
 
 pub fn unpack(packed: [u8], shape: Shape, levels: Levels, edit pixels: [u8]) fails Damage {
-  require pixels.size == shape.byte_count()
+  require pixels.size == shape.byte_count(), not levels.by_rank.is_empty()
 
   first = packed.first() else fail :malformed
   corner = Parity.of(first) else fail :malformed
@@ -49,7 +51,7 @@ pub fn unpack(packed: [u8], shape: Shape, levels: Levels, edit pixels: [u8]) fai
 // Makes each row's forecast, in the order of the format. Packing and unpacking share this, so they
 // can't disagree. `code_row` gets the forecast, a stand-in for the rank before the row, and the
 // row's ranks and codes. It has to leave both of those filled in.
-fn walk<E>(edit planes: Mosaic, code_row: fn(Forecast, u16, edit [u16], edit [u16]) fails E)
+inline fn walk<E>(edit planes: Mosaic, code_row: fn(Forecast, u16, edit [u16], edit [u16]) fails E)
     fails E {
   stride = planes.greens.stride()
   var expected = Forecast(stride), codes = List.filled(stride, u16(0))
