@@ -78,7 +78,7 @@ fn unpack(backup: Source, folder: Path, name: Str) -> Sizes {
     folder,
     name,
     output => {
-      in_turn(() => packed.unpack(backup, contents, (at, piece) => output.put(at, piece)))
+      _ = in_turn(() => packed.unpack(backup, contents, (at, piece) => output.put(at, piece)))
       contents.raw_size
     },
     had => in_turn(() => packed.unpacks_to(backup, contents, had)),
@@ -90,7 +90,7 @@ fn unpack(backup: Source, folder: Path, name: Str) -> Sizes {
 fn check(backup: Source) -> Sizes {
   in_turn(() => {
     contents = packed.read_contents(backup)
-    packed.unpack(backup, contents, (_, _) => {})
+    _ = packed.unpack(backup, contents, (_, _) => {})
     Sizes { raw: contents.raw_size, packed: backup.size }
   })
 }

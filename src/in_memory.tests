@@ -3,17 +3,23 @@ import ./packed
 import ./source { Source }
 import ./survey
 
-// Collects a file's pieces from any core.
-pub data Pieces { bytes: List<u8> = [] }
+// Collects a file's pieces from any core, and panics if they overlap or leave a hole.
+pub data Pieces { bytes: List<u8> = [], is_written: List<Bool> = [] }
 
 pub locked port Output = Pieces { put, all }
 
 pub fn Pieces.put(edit self, at: Size, piece: [u8]) {
+  @is_written.grow_to(at + piece.size, false)
+  if @is_written[at..at + piece.size].has(true) { panic("a byte was written twice") }
+  @is_written[at..at + piece.size].fill(true)
   @bytes.grow_to(at + piece.size, 0)
   @bytes[at..at + piece.size].copy_from(piece)
 }
 
-pub fn Pieces.all(self) -> List<u8> { @bytes }
+pub fn Pieces.all(self) -> List<u8> {
+  if @is_written.has(false) { panic("a byte was never written") }
+  @bytes
+}
 
 pub fn pack(file: [u8]) -> List<u8> {
   raw = Source.of(file)
@@ -26,7 +32,7 @@ pub fn pack(file: [u8]) -> List<u8> {
 pub fn unpack(bytes: [u8]) -> List<u8> {
   file = Source.of(bytes)
   with Output = Pieces {} {
-    packed.unpack(file, packed.read_contents(file), (at, piece) => Output.put(at, piece))
+    _ = packed.unpack(file, packed.read_contents(file), (at, piece) => Output.put(at, piece))
     Output.all()
   }
 }

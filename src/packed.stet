@@ -12,10 +12,13 @@
 //     block     the packed strip
 //   4 bytes   the CRC-32 of everything above
 
+must only panic explicitly
+
 import cores
 import crc
 import cursor
 import leb128
+import ./bayer { Parity }
 import ./damage { Damage }
 import ./levels { Levels }
 import ./pgm { Outline, Shape, Side }
@@ -24,6 +27,7 @@ import ./survey
 import ./version1/residuals
 import ./version1/strip as version1
 import ./version2/strip as version2
+import ./written { Written, make_up }
 
 const magic = "RPK"
 
@@ -52,6 +56,8 @@ pub fn pack<E: Copy>(
   outline: Outline,
   put: concurrent fn(Size, [u8]) fails E,
 ) -> Size {
+  require outline.pixels_end <= raw.size
+
   strip_rows = max(strip_pixels.ceil_div(outline.shape.width), min_strip_rows)
   pack_as(raw, outline, version_for(outline.shape), strip_rows, put)
 }
@@ -63,61 +69,95 @@ fn pack_as<E: Copy>(
   strip_rows: Side,
   put: concurrent fn(Size, [u8]) fails E,
 ) -> Size {
-  shape = outline.shape
+  require outline.pixels_end <= raw.size, version is :one or version2.fits(outline.shape)
+
   found = survey.find_levels(raw, outline)
+  if found.by_rank.is_empty() { panic("a frame has a pixel") }
   corner = if version is :two { survey.find_green_corner(raw, outline) } else { 0 }
+  var written = Written(0)
+  written.add(front_of(raw, outline, version, found, strip_rows), put)
 
-  var front = concat([magic, [version.byte]]), written = Written {}
-  cursor.put_length_prefixed(edit front, raw.bytes(0, outline.pixels_start))
-  cursor.put_length_prefixed(edit front, raw.bytes(outline.pixels_end, raw.size))
-  cursor.put_length_prefixed(edit front, found.bitmap())
-  leb128.put(edit front, u64(strip_rows))
-  written.add(front, put)
+  strips = List.filled_by(outline.strip_count(strip_rows), index => {
+    (outline.strip(strip_rows, index), Parity((corner + index * strip_rows) % 2))
+  })
 
-  indexes = List.filled_by(shape.height.ceil_div(strip_rows), index => index)
   written = cores.fold(
-    indexes,
+    strips,
     :in_order,
     written,
-    index => {
-      (part, y) = (strip_shape(shape, strip_rows, index), index * strip_rows)
-      start = outline.pixels_start + y * shape.row_bytes()
-      match version {
-        :one => {
-          pixels = raw.bytes(start, start + part.byte_count())
-          (crc.crc32(0, pixels), version1.pack(pixels, part, found))
-        }
-        :two => version2.pack(part, (corner + y) % 2, found, read: (at, edit piece) => {
-          raw.read(start + at, edit piece)
-        })
-      }
-    },
-    (edit so_far, take strip) => so_far.add_strip(strip.0, strip.1, put),
+    ((strip, first_green)) => pack_strip(raw, strip, version, first_green, found),
+    (edit so_far, take strip) => add_strip(edit so_far, strip.0, strip.1, put),
   )
 
   checksum = written.checksum
   written.add(checksum.le_bytes(), put)
-  written.size
+  written.end
 }
 
-// The size and the checksum of the part of a packed file that has been written.
-type Written { size: Size = 0, checksum: u32 = 0 }
+spec fn block_of(bytes: [u8]) -> [u8] { leb128.encoding(bytes.size) + bytes }
 
-fn Written.add<E>(edit self, bytes: [u8], put: fn(Size, [u8]) fails E) {
-  put(@size, bytes)
-  @size += bytes.size
-  @checksum = crc.crc32(@checksum, bytes)
+// Returns all that comes before the strips.
+fn front_of(
+  raw: Source,
+  outline: Outline,
+  version: Version,
+  found: Levels,
+  strip_rows: Side,
+) -> List<u8> {
+  require outline.pixels_end <= raw.size
+
+  // Every byte that isn't a pixel is kept.
+  claim every file: List<u8> {
+    if succeeds and raw.holds(file) {
+      result
+        == magic.bytes
+          + [version.byte]
+          + block_of(file[..outline.pixels_start])
+          + block_of(file[outline.pixels_end..])
+          + block_of(found.bitmap())
+          + leb128.encoding(strip_rows)
+    }
+  }
+
+  var front = copy magic.bytes
+  front.push(version.byte)
+  cursor.put_length_prefixed(edit front, raw.bytes(0, outline.pixels_start))
+  cursor.put_length_prefixed(edit front, raw.bytes(outline.pixels_end, raw.size))
+  cursor.put_length_prefixed(edit front, found.bitmap())
+  leb128.put(edit front, u64(strip_rows))
+  front
 }
 
-fn Written.add_strip<E>(edit self, checksum: u32, bytes: [u8], put: fn(Size, [u8]) fails E) {
+// Returns the strip's checksum and its bytes. Version 1 finds its own first green.
+fn pack_strip(
+  raw: Source,
+  strip: Outline,
+  version: Version,
+  first_green: Parity,
+  found: Levels,
+) -> (u32, List<u8>) {
+  require strip.pixels_end <= raw.size, not found.by_rank.is_empty()
+  require version is :one or version2.fits(strip.shape)
+
+  // The checksum is of the pixels as they lie in the file, so `check` can tell if they come back.
+  claim if succeeds {
+    raw.has_checksum(strip.pixels_start, strip.pixels_end, result.0)
+  }
+
+  match version {
+    :one => {
+      pixels = raw.bytes(strip.pixels_start, strip.pixels_end)
+      (crc.crc32(0, pixels), version1.pack(pixels, strip.shape, found))
+    }
+    :two => version2.pack(raw, strip, first_green, found)
+  }
+}
+
+fn add_strip<E>(edit written: Written, checksum: u32, bytes: [u8], put: fn(Size, [u8]) fails E) {
   var lead = checksum.le_bytes().list()
   leb128.put(edit lead, u64(bytes.size))
-  @add(lead, put)
-  @add(bytes, put)
-}
-
-fn strip_shape(whole: Shape, strip_rows: Side, index: Size) -> Shape {
-  Shape { ..whole, height: min(strip_rows, whole.height - index * strip_rows) }
+  written.add(lead, put)
+  written.add(bytes, put)
 }
 
 // A packed file whose checksum is right. `raw_size` is the size of the file that was packed.
@@ -128,13 +168,29 @@ pub type Contents {
   levels: Levels,
   strips: List<PackedStrip>,
   pub readonly raw_size: Size,
+  pub readonly packed_size: Size,
+}
+  claim not @levels.by_rank.is_empty()
+  claim every strip in @strips {
+    strip.to <= @packed_size and (@version is :one or version2.fits(strip.raw.shape))
+  }
+
+  // The header, the strips and the trailer make up the file.
+  claim every index, strip in @strips { strip.raw.pixels_start == end_of(@header, @strips, index) }
+  claim @raw_size == end_of(@header, @strips, @strips.size) + @trailer.size
+
+// Where the header and this many of the strips end, in the file that was packed.
+spec fn end_of(header: [u8], strips: [PackedStrip], count: Int) -> Int {
+  if 0 < count <= strips.size { strips[count - 1].raw.pixels_end } else { header.size }
 }
 
-// Its bytes are `from..to` in the packed file, and its pixels start at `raw_start` in the other.
-type PackedStrip { shape: Shape, checksum: u32, from: Size, to: Size, raw_start: Size }
+// Its bytes are `from..to` in the packed file, and `raw` says where its pixels go in the other.
+type PackedStrip { raw: Outline, checksum: u32, from: Size, to: Size } where from <= to
 
 // Reads the whole file, and keeps all but the strips' bytes.
 pub fn read_contents(packed: Source) -> Contents {
+  claim if succeeds { result.packed_size == packed.size }
+
   if packed.bytes(0, min(magic.size, packed.size)) != magic.bytes { fail Damage.not_packed }
   if packed.size < 8 { fail Damage.bad_checksum }
 
@@ -150,6 +206,8 @@ pub fn read_contents(packed: Source) -> Contents {
 }
 
 fn parse_contents(edit input: Input) -> Contents {
+  claim if succeeds { result.packed_size == input.packed.size }
+
   byte = input.bytes(magic.size + 1)[magic.size]
   version = Version.all.first_where(known => known.byte == byte) else fail Damage.newer_version
   header = input.block()
@@ -160,34 +218,39 @@ fn parse_contents(edit input: Input) -> Contents {
   if header_size != header.size { fail Damage.malformed }
   if version is :two and not version2.fits(shape) { fail Damage.malformed }
 
+  pixels_end = header.size + shape.byte_count()
+  outline = Outline { shape, pixels_start: header.size, pixels_end }
   var strips = List<PackedStrip>()
-  for index in 0..shape.height.ceil_div(strip_rows) {
-    part = strip_shape(shape, strip_rows, index)
+  for index in 0..outline.strip_count(strip_rows) {
+    invariant strips.size == index
+    invariant end_of(header, strips, index) == outline.strip_start(strip_rows, index)
+
+    raw = outline.strip(strip_rows, index)
     checksum = input.bytes(4).load_le32(0)
     size = input.varint()
+    from = input.at
     input.skip(size)
 
     // This comes before any memory is set aside for the pixels.
-    if size < part.width * part.height / residuals.max_codes_per_byte { fail Damage.malformed }
-    raw_start = header.size + index * strip_rows * shape.row_bytes()
-    strips.push(PackedStrip {
-      shape: part,
-      checksum,
-      from: input.at - size,
-      to: input.at,
-      raw_start,
-    })
+    if size < raw.shape.width * raw.shape.height / residuals.max_codes_per_byte {
+      fail Damage.malformed
+    }
+
+    strips.push(PackedStrip { raw, checksum, from, to: input.at })
   }
 
   if input.at != input.end { fail Damage.malformed }
-  raw_size = header.size + shape.byte_count() + trailer.size
-  Contents { version, header, trailer, levels: found, strips, raw_size }
+  (raw_size, packed_size) = (pixels_end + trailer.size, input.packed.size)
+  Contents { version, header, trailer, levels: found, strips, raw_size, packed_size }
 }
 
 // Reads a packed file up to its last checksum, at `end`, and works out what that should be.
-type Input { packed: read Source, end: Size, at: Size = 0, checksum: u32 = 0 } where at <= end
+type Input { packed: read Source, end: Size, at: Size = 0, checksum: u32 = 0 }
+  where at <= end, end + 4 == packed.size
 
 fn Input.bytes(edit self, count: Size) -> List<u8> {
+  claim if succeeds { result.size == count }
+
   if count > @end - @at { fail Damage.malformed }
   bytes = @packed.bytes(@at, @at + count)
   @checksum = crc.crc32(@checksum, bytes)
@@ -196,6 +259,8 @@ fn Input.bytes(edit self, count: Size) -> List<u8> {
 }
 
 fn Input.skip(edit self, count: Size) {
+  claim if succeeds { @at == old @at + count }
+
   if count > @end - @at { fail Damage.malformed }
   var checksum = @checksum
   @packed.each_piece(@at, @at + count, piece => { checksum = crc.crc32(checksum, piece) })
@@ -223,36 +288,86 @@ fn Input.finish(edit self) {
 }
 
 // Passes `put` each piece of the file that was packed, with its offset, from any core and in any
-// order. The pieces can't be trusted until this has succeeded.
-pub fn unpack<E: Copy>(packed: Source, contents: Contents, put: concurrent fn(Size, [u8]) fails E) {
-  put(0, contents.header)
-  _ = cores.map(contents.strips, part => {
-    bytes = packed.bytes(part.from, part.to)
-    checksum = match contents.version {
-      :one => {
-        var pixels = List.filled(part.shape.byte_count(), u8(0))
-        version1.unpack(bytes, part.shape, contents.levels, edit pixels)
-        put(part.raw_start, pixels)
-        crc.crc32(0, pixels)
-      }
-      :two => version2.unpack(bytes, part.shape, contents.levels, put: (at, piece) => {
-        put(part.raw_start + at, piece)
-      })
+// order. The pieces can't be trusted until this has succeeded. Returns the stretches that they
+// made.
+pub fn unpack<E: Copy>(
+  packed: Source,
+  contents: Contents,
+  put: concurrent fn(Size, [u8]) fails E,
+) -> List<Written> {
+  require contents.packed_size == packed.size
+
+  // Every byte of the file is written, and none twice.
+  claim if succeeds { make_up(result, contents.raw_size) }
+
+  var header = Written(0), trailer = Written(contents.raw_size - contents.trailer.size)
+  header.add(contents.header, put)
+  strips = unpack_strips(packed, contents, put)
+  trailer.add(contents.trailer, put)
+  all = [header] + strips + [trailer]
+  prove every index in 0..all.size - 1 {
+    all[index].end == end_of(contents.header, contents.strips, index)
+      and all[index + 1].start == end_of(contents.header, contents.strips, index)
+  }
+
+  all
+}
+
+fn unpack_strips<E: Copy>(
+  packed: Source,
+  contents: Contents,
+  put: concurrent fn(Size, [u8]) fails E,
+) -> List<Written> {
+  require contents.packed_size == packed.size
+  claim if succeeds {
+    result.size == contents.strips.size
+      and every index in 0..result.size { fills(result[index], contents.strips[index].raw) }
+  }
+
+  cores.map(contents.strips, strip => unpack_strip(packed, contents, strip, put))
+}
+
+spec fn fills(written: Written, strip: Outline) -> Bool {
+  written.start == strip.pixels_start and written.end == strip.pixels_end
+}
+
+fn unpack_strip<E>(
+  packed: Source,
+  contents: Contents,
+  strip: PackedStrip,
+  put: fn(Size, [u8]) fails E,
+) -> Written {
+  require strip.to <= packed.size, contents.version is :one or version2.fits(strip.raw.shape)
+
+  // It fills just its own place, with pixels that have the original's checksum.
+  claim if succeeds {
+    fills(result, strip.raw) and crc.crc32_of(0, result.bytes) == strip.checksum
+  }
+
+  (bytes, shape) = (packed.bytes(strip.from, strip.to), strip.raw.shape)
+  var written = Written(strip.raw.pixels_start)
+  match contents.version {
+    :one => {
+      var pixels = List.filled(shape.byte_count(), u8(0))
+      version1.unpack(bytes, shape, contents.levels, edit pixels)
+      written.add(pixels, put)
     }
+    :two => version2.unpack(bytes, shape, contents.levels, edit written, put: put)
+  }
 
-    if checksum != part.checksum { fail Damage.wrong_pixels }
-  })
-
-  put(contents.raw_size - contents.trailer.size, contents.trailer)
+  if written.checksum != strip.checksum { fail Damage.wrong_pixels }
+  written
 }
 
 data Differs {}
 
 // Whether `raw` is the file that was packed.
 pub fn unpacks_to(packed: Source, contents: Contents, raw: Source) -> Bool {
+  require contents.packed_size == packed.size
+
   if contents.raw_size != raw.size { return false }
-  unpack(packed, contents, (at, piece) => {
-    if raw.bytes(at, at + piece.size) != piece { fail Differs {} }
+  _ = unpack(packed, contents, (at, piece) => {
+    if piece.size > raw.size - at or raw.bytes(at, at + piece.size) != piece { fail Differs {} }
   }) catch Differs(_) {
     return false
   }

@@ -21,6 +21,31 @@ pub fn Shape.byte_count(self) -> Side { @width * @height * @depth }
 // A file has its header before `pixels_start`, and a trailer from `pixels_end` on. Those are kept
 // so that it can be rebuilt exactly.
 pub data Outline { shape: Shape, pixels_start: Size, pixels_end: Size }
+  where pixels_end == pixels_start + shape.byte_count()
+
+// The pixels are cut into strips that have `rows` rows, apart from the last.
+pub fn Outline.strip_count(self, rows: Side) -> Side { @shape.height.ceil_div(rows) }
+
+// Says where one strip's pixels lie in the file.
+pub fn Outline.strip(self, rows: Side, index: Size) -> Outline {
+  require index < @strip_count(rows)
+  claim result.shape.width == @shape.width, result.shape.depth == @shape.depth
+  claim result.pixels_start == @strip_start(rows, index)
+  claim result.pixels_end == @strip_start(rows, index + 1)
+  claim @pixels_start <= result.pixels_start, result.pixels_end <= @pixels_end
+
+  shape = Shape { ..@shape, height: min(rows, @shape.height - index * rows) }
+  pixels_start = @pixels_start + index * rows * @shape.row_bytes()
+  Outline { shape, pixels_start, pixels_end: pixels_start + shape.byte_count() }
+}
+
+// Where a strip starts, and the one before it ends. So the strips leave no hole and don't overlap.
+pub spec fn Outline.strip_start(self, rows: Side, index: Int) -> Int {
+  claim if index == 0 { result == @pixels_start }
+  claim if index == @strip_count(rows) { result == @pixels_end }
+
+  @pixels_start + min(index * rows, @shape.height) * @shape.width * @shape.depth
+}
 
 pub table Problem | message: Str {
   not_pgm         | "it isn't a binary PGM (P5) file"
@@ -31,11 +56,7 @@ pub table Problem | message: Str {
 // Takes as much of the start of a file as is at hand. If that ends inside the header, it fails with
 // `bad_header`.
 pub fn read_outline(start: [u8], file_size: Size) -> Outline fails Problem {
-  // The three parts are the whole file.
-  claim if succeeds { result.pixels_start <= result.pixels_end <= file_size }
-  claim if succeeds {
-    result.pixels_end - result.pixels_start == result.shape.byte_count()
-  }
+  claim if succeeds { result.pixels_end <= file_size }
 
   (shape, pixels_start) = read_header(start)
   if shape.byte_count() > file_size - pixels_start { fail :cut_short }

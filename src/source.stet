@@ -1,5 +1,8 @@
 // A file that's read a piece at a time, in any order and from any core.
 
+must only panic explicitly
+
+import crc
 import io
 
 // A file that changes while it's read is read again, this many times in all.
@@ -12,6 +15,7 @@ const max_doubtful_size = 4096
 type Contents = held(List<u8>) | open(io.File, io.Stat)
 
 pub type Source { contents: Contents, pub readonly size: Size }
+  claim if @contents is :held(bytes) { bytes.size == @size }
 
 pub fn Source.of(take bytes: List<u8>) -> Source {
   Source { size: bytes.size, contents: :held(bytes) }
@@ -22,7 +26,8 @@ pub fn Source.open(path: Path) -> Source {
   if io.stat(path) is some(seen) and seen.kind is :file and seen.size > max_doubtful_size {
     file = io.open(path)
     stat = file.stat()
-    return Source { size: stat.size, contents: :open(file, stat) }
+    size = Size.of(stat.size) else fail file.error(:too_large)
+    return Source { size, contents: :open(file, stat) }
   }
 
   Source.of(io.read(path))
@@ -59,6 +64,13 @@ pub spec fn Source.holds(self, bytes: [u8]) -> Bool {
   }
 }
 
+// Whether this is the CRC-32 of its bytes at `from..to`.
+pub spec fn Source.has_checksum(self, from: Int, to: Int, checksum: u32) -> Bool {
+  0 <= from <= to <= @size and every bytes: List<u8> {
+    if @holds(bytes) { checksum == crc.crc32_of(0, bytes[from..to]) }
+  }
+}
+
 // Fills `into`.
 pub fn Source.read(self, at: Size, edit into: [u8]) {
   require at + into.size <= @size
@@ -74,6 +86,7 @@ pub fn Source.read(self, at: Size, edit into: [u8]) {
 
 pub fn Source.bytes(self, from: Size, to: Size) -> List<u8> {
   require from <= to <= @size
+  claim if succeeds { result.size == to - from }
   claim every bytes: List<u8> {
     if succeeds and @holds(bytes) { result == bytes[from..to] }
   }

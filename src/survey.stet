@@ -1,5 +1,7 @@
 // The first pass over a frame's file, which finds what has to be known before any strip is packed.
 
+must only panic explicitly
+
 import cores
 import ./bayer { Parity, Votes }
 import ./levels { Census, Levels, level_count, occurs_in }
@@ -8,6 +10,8 @@ import ./source { Source, piece_size }
 
 // Reads little more than the header, which comments can make as long as they like.
 pub fn read_outline(file: Source) -> Outline {
+  claim if succeeds { result.pixels_end <= file.size }
+
   var size = min(4096, file.size)
   loop {
     return pgm.read_outline(file.bytes(0, size), file.size) catch pgm.Problem(problem) {
@@ -24,7 +28,7 @@ const min_part_size = 4 << 20
 const max_parts = 64
 
 pub fn find_levels(file: Source, outline: Outline) -> Levels {
-  require outline.pixels_start <= outline.pixels_end <= file.size
+  require outline.pixels_end <= file.size
 
   // A level is left out if it never occurs in the frame, and only then.
   claim never uses files except [files.read]
@@ -135,6 +139,8 @@ fn count_part(file: Source, from: Size, to: Size, depth: Depth) -> Census {
 
 // Returns the column of the first green, from up to 16 pairs of rows from all over the frame.
 pub fn find_green_corner(file: Source, outline: Outline) -> Parity {
+  require outline.pixels_end <= file.size
+
   shape = outline.shape
   var votes = Votes()
   for y in 0..shape.height - 1 by 2 * shape.height.ceil_div(32) {

@@ -11,7 +11,9 @@ import ../bayer { Parity }
 import ../coding
 import ../damage { Damage }
 import ../levels { Levels, Uncounted, level_count }
-import ../pgm { Shape }
+import ../pgm { Outline, Shape }
+import ../source { Source }
+import ../written { Written }
 import ./colors { Colors }
 import ./decoder { Decoder }
 import ./encoder { Encoder, usual_block_size }
@@ -31,34 +33,65 @@ pub fn fits(shape: Shape) -> Bool { shape.depth == 2 and 2 <= shape.width <= lan
 pub data Sizes { block: Size = usual_block_size, piece: Size = usual_piece_size }
   where 0 < block <= usual_block_size
 
-// Returns the CRC-32 of the pixels, and the packed strip. `read` has to fill its buffer with the
-// strip's pixels from an offset. Fails if one has a level that isn't among `levels`.
-pub fn pack<E>(
-  shape: Shape,
+// Returns the CRC-32 of the pixels, and the packed strip. `strip` says where in the file they lie.
+// Fails if one has a level that isn't among `levels`.
+pub fn pack(
+  raw: Source,
+  strip: Outline,
   corner: Parity,
   levels: Levels,
   sizes: Sizes = Sizes {},
-  read: fn(Size, edit [u8]) fails E,
-) -> (u32, List<u8>) fails E | Uncounted {
-  require fits(shape)
+) -> (u32, List<u8>) {
+  require fits(strip.shape), strip.pixels_end <= raw.size
+  claim if succeeds {
+    raw.has_checksum(strip.pixels_start, strip.pixels_end, result.0)
+  }
 
+  shape = strip.shape
   var piece = Piece(shape, sizes.piece)
-  read(0, edit piece.pixels(0))
+  raw.read(strip.pixels_start, edit piece.rows(piece.row_count))
   seeds = find_seeds(piece.row(0), shape, levels)
   var output = concat([[u8(corner)], seeds]), checksum = u32(0)
   output.reserve(shape.byte_count())
   var planes = Planes(shape, corner, seeds), coder = Encoder(planes.codes.size, sizes.block, output)
-  for y in 0..shape.height {
-    if piece.starts_at(y) {
-      if y > 0 { read(y * shape.row_bytes(), edit piece.pixels(y)) }
-      checksum = crc.crc32(checksum, piece.pixels(y))
+  var top: Size = 0
+  proof crc.crc32_of_concatenation(0, [], [])
+  while top < shape.height {
+    invariant top <= shape.height, piece.shape == shape
+    invariant raw.has_checksum(
+      strip.pixels_start,
+      strip.pixels_start + top * shape.row_bytes(),
+      checksum,
+    )
+    invariant every bytes: List<u8> {
+      if top == 0 and raw.holds(bytes) {
+        piece.rows(piece.row_count)
+          == bytes[strip.pixels_start..][..piece.row_count * shape.row_bytes()]
+      }
     }
 
-    planes.greens.next_row()
-    planes.colors[y % 2].next_row()
-    planes.load(y, piece.row(y), levels.ranks)
-    planes.pack_greens(levels, edit coder)
-    if y > 0 { planes.pack_colors(y - 1, levels, edit coder) }
+    count = min(piece.row_count, shape.height - top)
+    at = strip.pixels_start + top * shape.row_bytes()
+    if top > 0 { raw.read(at, edit piece.rows(count)) }
+    checksum = crc.crc32(checksum, piece.rows(count))
+    spec end = at + count * shape.row_bytes()
+    prove every bytes: List<u8> {
+      if raw.holds(bytes) { checksum == crc.crc32_of(0, bytes[strip.pixels_start..end]) }
+    } by {
+      prove piece.rows(count) == bytes[at..end]
+      prove bytes[strip.pixels_start..end] == bytes[strip.pixels_start..at] + bytes[at..end]
+      crc.crc32_of_concatenation(0, bytes[strip.pixels_start..at], bytes[at..end])
+    }
+
+    for y in top..top + count {
+      planes.greens.next_row()
+      planes.colors[y % 2].next_row()
+      planes.load(y, piece.row(y - top), levels.ranks)
+      planes.pack_greens(levels, edit coder)
+      if y > 0 { planes.pack_colors(y - 1, levels, edit coder) }
+    }
+
+    top += count
   }
 
   planes.greens.pass_last_row()
@@ -68,7 +101,7 @@ pub fn pack<E>(
 
   packed.truncate(1 + shape.byte_count())
   packed[0] = stored
-  read(0, edit packed[1..])
+  raw.read(strip.pixels_start, edit packed[1..])
   (crc.crc32(0, packed[1..]), packed)
 }
 
@@ -92,24 +125,26 @@ fn find_seeds(row: [u8], shape: Shape, levels: Levels) -> Seeds {
   seeds
 }
 
-// Passes the pixels to `put` in order, with their offsets in the strip, and returns their CRC-32.
+// Adds the pixels to `output`, which passes them to `put`.
 pub fn unpack<E>(
   packed: [u8],
   shape: Shape,
   levels: Levels,
+  edit output: Written,
   sizes: Sizes = Sizes {},
   put: fn(Size, [u8]) fails E | Damage,
-) -> u32 fails E | Damage {
+) fails E | Damage {
   require fits(shape)
+  claim output.start == old output.start
+  claim if succeeds { output.end == old output.end + shape.byte_count() }
 
   first = packed.first() else fail Damage.malformed
   if first == stored and packed.size == 1 + shape.byte_count() {
-    put(0, packed[1..])
-    return crc.crc32(0, packed[1..])
+    return output.add(packed[1..], put)
   }
 
   // A rank that has no level becomes 0, which the checksum catches.
-  var by_rank = List.filled(level_count, u16(0)), checksum = u32(0)
+  var by_rank = List.filled(level_count, u16(0))
   by_rank[..levels.by_rank.size].copy_from(levels.by_rank)
 
   corner = Parity.of(first) else fail Damage.malformed
@@ -118,23 +153,27 @@ pub fn unpack<E>(
   var planes = Planes(shape, corner, seeds), piece = Piece(shape, sizes.piece)
   var coder = Decoder(planes.codes.size, sizes.block, packed[1 + lane_count..])
   planes.unpack_greens(edit coder)
-  for y in 0..shape.height {
-    if y + 1 < shape.height {
-      planes.unpack_greens(edit coder)
-    } else {
-      planes.greens.pass_last_row()
+  var top: Size = 0
+  while top < shape.height {
+    invariant top <= shape.height, output.end == old output.end + top * shape.row_bytes()
+
+    count = min(piece.row_count, shape.height - top)
+    for y in top..top + count {
+      if y + 1 < shape.height {
+        planes.unpack_greens(edit coder)
+      } else {
+        planes.greens.pass_last_row()
+      }
+
+      planes.unpack_colors(y, edit coder)
+      planes.store(y, edit piece.row(y - top), by_rank)
     }
 
-    planes.unpack_colors(y, edit coder)
-    planes.store(y, edit piece.row(y), by_rank)
-    if y + 1 == shape.height or piece.starts_at(y + 1) {
-      put(y.round_down(piece.row_count) * shape.row_bytes(), piece.pixels(y))
-      checksum = crc.crc32(checksum, piece.pixels(y))
-    }
+    output.add(piece.rows(count), put)
+    top += count
   }
 
   coder.finish()
-  checksum
 }
 
 // Holds `row_count` rows of a strip's pixels. A row's padding runs over into the next row, or into
@@ -153,14 +192,17 @@ fn Piece.new(shape: Shape, size: Size) -> Piece {
   Piece { shape, row_count, bytes: List.filled(row_count * shape.row_bytes() + spare, 0) }
 }
 
-fn Piece.starts_at(self, y: Size) -> Bool { y % @row_count == 0 }
-fn Piece.row(self, y: Size) -> edit [u8] { @bytes[y % @row_count * @shape.row_bytes()..] }
+fn Piece.row(self, index: Size) -> edit [u8] {
+  require index < @row_count
 
-// All the pixels of the piece that has row y.
-fn Piece.pixels(self, y: Size) -> edit [u8] {
-  require y < @shape.height
+  @bytes[index * @shape.row_bytes()..]
+}
 
-  @bytes[..min(@row_count, @shape.height - y.round_down(@row_count)) * @shape.row_bytes()]
+// The pixels of its first rows.
+fn Piece.rows(self, count: Size) -> edit [u8] {
+  require count <= @row_count
+
+  @bytes[..count * @shape.row_bytes()]
 }
 
 // Even rows have one of the other colors, and odd rows the other. `codes` is scratch space.

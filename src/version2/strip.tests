@@ -10,21 +10,31 @@ data Case { width: Width, height: Height, scene: Scene, seed: u16, corner: Parit
 fn Case.shape(self) -> Shape { Shape { width: @width, height: @height, depth: 2 } }
 fn Case.pixels(self) -> List<u8> { frames.scene_pixels(@shape(), @scene, @seed) }
 
+// The strip lies in a file between some other bytes.
+fn pack_pixels(
+  pixels: [u8],
+  shape: Shape,
+  corner: Parity,
+  found: Levels,
+  sizes: Sizes = Sizes {},
+) -> (u32, List<u8>) {
+  strip = Outline { shape, pixels_start: 3, pixels_end: 3 + pixels.size }
+  pack(Source.of(concat(["top", pixels, "end"])), strip, corner, found, sizes)
+}
+
 // Checks that the strip comes back, and that its bytes are the plain packer's. Returns them.
 fn try_strip(pixels: [u8], shape: Shape, corner: Parity, sizes: Sizes) -> List<u8> {
   found = frames.levels_of(pixels, 2)
-  (checksum, packed) = pack(shape, corner, found, sizes, (at, edit piece) => {
-    piece.copy_from(pixels[at..at + piece.size])
-  })
-
-  var back = List<u8>()
+  (checksum, packed) = pack_pixels(pixels, shape, corner, found, sizes)
   expect checksum == crc.crc32(0, pixels)
-  expect checksum == unpack(packed, shape, found, sizes, (at, piece) => {
+
+  var back = List<u8>(), output = Written(0)
+  unpack(packed, shape, found, edit output, sizes, (at, piece) => {
     expect at == back.size
     back.extend(piece)
   })
 
-  expect back == pixels
+  expect back == pixels and output.checksum == checksum
 
   ranks = pixels.chunks(2).map(pair => found.by_rank.partition_point(n => n < pair.load_be16(0)))
   coded = plain.Strip { width: shape.width, height: shape.height, ranks }.pack(corner, sizes.block)
@@ -64,12 +74,9 @@ test "noise is stored as it is" {
 test "no bytes make unpacking panic" (case: Case, changes: List<(u16, u8)>) {
   pixels = case.pixels()
   found = frames.levels_of(pixels, 2)
-  var packed = pack(case.shape(), case.corner, found, read: (at, edit piece) => {
-    piece.copy_from(pixels[at..at + piece.size])
-  }).1
-
+  var packed = pack_pixels(pixels, case.shape(), case.corner, found).1, output = Written(0)
   for (position, byte) in changes { packed[position % packed.size] = byte }
-  _ = unpack(packed, case.shape(), found, put: (_, _) => {}) catch _ { return }
+  unpack(packed, case.shape(), found, edit output, put: (_, _) => {}) catch _ { return }
 }
 
 test "a level that wasn't counted is refused" {
@@ -77,5 +84,5 @@ test "a level that wasn't counted is refused" {
   var pixels = frames.draw(shape, (_, _) => 7)
   found = frames.levels_of(pixels, 2)
   pixels.store_be16(2 * each(0..15), 8)
-  expect pack(shape, 0, found, read: (_, edit piece) => piece.copy_from(pixels)) fails Uncounted {}
+  expect pack_pixels(pixels, shape, 0, found) fails Uncounted {}
 }
