@@ -48,18 +48,23 @@ fn version_for(shape: Shape) -> Version {
 const strip_pixels = 1 << 20
 const min_strip_rows = 16
 
+fn strip_rows_for(shape: Shape) -> Side { max(strip_pixels.ceil_div(shape.width), min_strip_rows) }
+
 // Passes `put` each piece of the packed file in order, with its offset, and returns the file's
 // size. The strips depend on the frame alone and never on the threads, so the result doesn't
 // either.
-pub fn pack<E: Copy>(
-  raw: Source,
-  outline: Outline,
-  put: concurrent fn(Size, [u8]) fails E,
-) -> Size {
+pub fn pack<E: Copy>(raw: Source, outline: Outline, put: concurrent fn(Size, [u8]) fails E) -> Size
+    uses files.read, tasks {
   require outline.pixels_end <= raw.size
 
-  strip_rows = max(strip_pixels.ceil_div(outline.shape.width), min_strip_rows)
-  pack_as(raw, outline, version_for(outline.shape), strip_rows, put)
+  // Nothing here can ask how many threads there are, or anything else that varies between runs.
+
+  // The frame's shape alone decides how it's cut and coded.
+  claim before pack_as(_, _, version, strip_rows) {
+    version == version_for(outline.shape) and strip_rows == strip_rows_for(outline.shape)
+  }
+
+  pack_as(raw, outline, version_for(outline.shape), strip_rows_for(outline.shape), put)
 }
 
 fn pack_as<E: Copy>(
@@ -73,22 +78,10 @@ fn pack_as<E: Copy>(
 
   found = survey.find_levels(raw, outline)
   if found.by_rank.is_empty() { panic("a frame has a pixel") }
-  corner = if version is :two { survey.find_green_corner(raw, outline) } else { 0 }
   var written = Written(0)
   written.add(front_of(raw, outline, version, found, strip_rows), put)
 
-  strips = List.filled_by(outline.strip_count(strip_rows), index => {
-    (outline.strip(strip_rows, index), Parity((corner + index * strip_rows) % 2))
-  })
-
-  written = cores.fold(
-    strips,
-    :in_order,
-    written,
-    ((strip, first_green)) => pack_strip(raw, strip, version, first_green, found),
-    (edit so_far, take strip) => add_strip(edit so_far, strip.0, strip.1, put),
-  )
-
+  written = pack_strips(raw, outline, version, strip_rows, found, written, put).written
   checksum = written.checksum
   written.add(checksum.le_bytes(), put)
   written.end
@@ -103,7 +96,7 @@ fn front_of(
   version: Version,
   found: Levels,
   strip_rows: Side,
-) -> List<u8> {
+) -> List<u8> uses files.read {
   require outline.pixels_end <= raw.size
 
   // Every byte that isn't a pixel is kept.
@@ -128,14 +121,68 @@ fn front_of(
   front
 }
 
-// Returns the strip's checksum and its bytes. Version 1 finds its own first green.
+// A packed file that's being written, and where its strips so far came from.
+type Packing { written: Written, strips: ProofOnly<List<Outline>> = proof_only([]) }
+
+fn pack_strips<E: Copy>(
+  raw: Source,
+  outline: Outline,
+  version: Version,
+  strip_rows: Side,
+  found: Levels,
+  take written: Written,
+  put: concurrent fn(Size, [u8]) fails E,
+) -> Packing {
+  require outline.pixels_end <= raw.size, not found.by_rank.is_empty()
+  require version is :one or version2.fits(outline.shape)
+
+  // Each strip is written once, and in order, whichever thread finishes first.
+  claim if succeeds {
+    result.strips.size == outline.strip_count(strip_rows) and every index, strip in result.strips {
+      strip.pixels_start == outline.strip_start(strip_rows, index)
+        and strip.pixels_end == outline.strip_start(strip_rows, index + 1)
+    }
+  }
+
+  corner = if version is :two { survey.find_green_corner(raw, outline) } else { 0 }
+  strips = List.filled_by(outline.strip_count(strip_rows), index => {
+    (outline.strip(strip_rows, index), Parity((corner + index * strip_rows) % 2))
+  })
+
+  cores.fold(
+    strips,
+    :in_order,
+    Packing { written },
+    ((strip, first_green)) => (strip, pack_strip(raw, strip, version, first_green, found)),
+    (edit so_far, take made) => so_far.add_strip(made.0, made.1.0, made.1.1, put),
+  )
+}
+
+fn Packing.add_strip<E>(
+  edit self,
+  strip: Outline,
+  checksum: u32,
+  bytes: [u8],
+  put: fn(Size, [u8]) fails E,
+) {
+  claim if succeeds { @strips == old @strips + [strip] }
+
+  var lead = checksum.le_bytes().list()
+  leb128.put(edit lead, u64(bytes.size))
+  @written.add(lead, put)
+  @written.add(bytes, put)
+  @strips = proof_only(@strips + [strip])
+}
+
+// Returns the strip's checksum and its bytes. Version 1 finds its own first green. All that it may
+// do is read, so it can't learn which thread it's on, or how many there are.
 fn pack_strip(
   raw: Source,
   strip: Outline,
   version: Version,
   first_green: Parity,
   found: Levels,
-) -> (u32, List<u8>) {
+) -> (u32, List<u8>) uses files.read {
   require strip.pixels_end <= raw.size, not found.by_rank.is_empty()
   require version is :one or version2.fits(strip.shape)
 
@@ -151,13 +198,6 @@ fn pack_strip(
     }
     :two => version2.pack(raw, strip, first_green, found)
   }
-}
-
-fn add_strip<E>(edit written: Written, checksum: u32, bytes: [u8], put: fn(Size, [u8]) fails E) {
-  var lead = checksum.le_bytes().list()
-  leb128.put(edit lead, u64(bytes.size))
-  written.add(lead, put)
-  written.add(bytes, put)
 }
 
 // A packed file whose checksum is right. `raw_size` is the size of the file that was packed.

@@ -168,3 +168,13 @@ test "a backup from the first release still unpacks" {
 test "so does one from the second" {
   expect second_release[3] == 2 and crc.crc32(0, in_memory.unpack(second_release)) == 0xf1f68dd4
 }
+
+test "the packed file is the same in whatever order its strips finish" {
+  version = each(Version.all)
+  file = camera.shoot(40, 12, 1)
+  expected = pack_frame(file, 2, version)
+  simulate(only: [], () => {
+    packed = pack_frame(file, 2, version)
+    expect packed == expected and in_memory.unpack(packed) == file
+  })
+}

@@ -138,7 +138,7 @@ fn count_part(file: Source, from: Size, to: Size, depth: Depth) -> Census {
 }
 
 // Returns the column of the first green, from up to 16 pairs of rows from all over the frame.
-pub fn find_green_corner(file: Source, outline: Outline) -> Parity {
+pub fn find_green_corner(file: Source, outline: Outline) -> Parity uses files.read {
   require outline.pixels_end <= file.size
 
   shape = outline.shape
