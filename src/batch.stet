@@ -45,7 +45,10 @@ fn work_through(jobs: [List<Int>], files: [cli.File], action: Action) {
   with Turn = Semaphore(1) {
     _ = tasks.map([0; files_per_core], _ => {
       while jobs.get(Board.next_job()) is some(job) {
-        for index in job { Board.finish(index, outcome_of(files[index], action)) }
+        for index in job {
+          file = files.get(index) else panic("a job lists the command's files")
+          Board.finish(index, outcome_of(file, action))
+        }
       }
     })
   }
@@ -80,6 +83,7 @@ fn Progress.next_job(edit self) -> Size {
 }
 
 fn Progress.finish(edit self, index: Size, take outcome: Outcome) {
+  if index >= @outcomes.size { panic("each file has a place on the board") }
   @outcomes[index] = outcome
   while @printed < @outcomes.size and @outcomes[@printed].take() is some(next) {
     match next {

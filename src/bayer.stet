@@ -9,7 +9,7 @@ import ./pgm { Depth, Shape }
 // The first or the second column.
 pub type Parity = Int where 0 <= it <= 1
 
-pub type Votes { balance: Int }
+pub type Votes { balance: i128 }
 
 pub fn Votes.new() -> Votes { Votes { balance: 0 } }
 
@@ -18,11 +18,14 @@ pub fn Votes.add(edit self, rows: [u8], shape: Shape) {
   require rows.size == 2 * shape.row_bytes()
 
   (upper, lower) = (rows[..shape.row_bytes()], rows[shape.row_bytes()..])
+  var balance = 0
   for x in 0..shape.width - 2 by 2 {
-    @balance += (
+    balance += (
       contrast(upper, lower, x, shape.depth) - contrast(lower, upper, x, shape.depth)
     ).sign()
   }
+
+  @balance += balance
 }
 
 // The column of the first green in row 0.

@@ -7,6 +7,8 @@
 import math { tau }
 import random
 
+pub const max_side = 65_535
+
 const border = 16
 const black_level = 340
 const white_level = 16_383
@@ -27,7 +29,7 @@ type Disc { x: F64, y: F64, radius: F64, light: [F64; 3], wave_x: F64, wave_y: F
 
 // Returns a PGM file. The same seed gives the same frame.
 pub fn shoot(width: Size, height: Size, seed: Int) -> List<u8> {
-  require width > 0, height > 0
+  require 0 < width <= max_side, 0 < height <= max_side
 
   discs = arrange_discs(F64(width), F64(height), seed)
   var file = copy "P5\n{width} {height}\n{white_level}\n".bytes
@@ -68,6 +70,8 @@ fn arrange_discs(width: F64, height: F64, seed: Int) -> List<Disc> {
 }
 
 fn light_at(discs: [Disc], wall: F64, x: Int, y: Int, color: Int) -> F64 {
+  require 0 <= color < 3
+
   var light = wall
   for disc in discs {
     (across, down) = (F64(x) - disc.x, F64(y) - disc.y)

@@ -1,3 +1,6 @@
+// No input, however it was forged, can make a guard fail here or in the modules that this imports.
+must only panic explicitly
+
 import cli
 import file_changes
 import io
@@ -44,7 +47,7 @@ data Sample {
   seed: u32 = 1,  // which scene to shoot
 }
 
-type SampleSide = Int where 1 <= it <= 65_535
+type SampleSide = Int where 1 <= it <= camera.max_side
 
 Rawpack is cli.Cli { command as "COMMAND" }
 Destination is cli.Cli { to as "--to FOLDER" }

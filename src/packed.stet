@@ -12,8 +12,6 @@
 //     block     the packed strip
 //   4 bytes   the CRC-32 of everything above
 
-must only panic explicitly
-
 import cores
 import crc
 import cursor
@@ -208,7 +206,7 @@ pub type Contents {
   levels: Levels,
   strips: List<PackedStrip>,
   pub readonly raw_size: Size,
-  pub readonly packed_size: Size,
+  packed_size: Size,
 }
   claim not @levels.by_rank.is_empty()
   claim every strip in @strips {
@@ -229,8 +227,6 @@ type PackedStrip { raw: Outline, checksum: u32, from: Size, to: Size } where fro
 
 // Reads the whole file, and keeps all but the strips' bytes.
 pub fn read_contents(packed: Source) -> Contents {
-  claim if succeeds { result.packed_size == packed.size }
-
   if packed.bytes(0, min(magic.size, packed.size)) != magic.bytes { fail Damage.not_packed }
   if packed.size < 8 { fail Damage.bad_checksum }
 
@@ -246,8 +242,6 @@ pub fn read_contents(packed: Source) -> Contents {
 }
 
 fn parse_contents(edit input: Input) -> Contents {
-  claim if succeeds { result.packed_size == input.packed.size }
-
   byte = input.bytes(magic.size + 1)[magic.size]
   version = Version.all.first_where(known => known.byte == byte) else fail Damage.newer_version
   header = input.block()
@@ -335,11 +329,10 @@ pub fn unpack<E: Copy>(
   contents: Contents,
   put: concurrent fn(Size, [u8]) fails E,
 ) -> List<Written> {
-  require contents.packed_size == packed.size
-
   // Every byte of the file is written, and none twice.
   claim if succeeds { make_up(result, contents.raw_size) }
 
+  if contents.packed_size != packed.size { panic("the contents were read from this file") }
   var header = Written(0), trailer = Written(contents.raw_size - contents.trailer.size)
   header.add(contents.header, put)
   strips = unpack_strips(packed, contents, put)
@@ -403,8 +396,6 @@ data Differs {}
 
 // Whether `raw` is the file that was packed.
 pub fn unpacks_to(packed: Source, contents: Contents, raw: Source) -> Bool {
-  require contents.packed_size == packed.size
-
   if contents.raw_size != raw.size { return false }
   _ = unpack(packed, contents, (at, piece) => {
     if piece.size > raw.size - at or raw.bytes(at, at + piece.size) != piece { fail Differs {} }

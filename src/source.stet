@@ -1,7 +1,5 @@
 // A file that's read a piece at a time, in any order and from any core.
 
-must only panic explicitly
-
 import crc
 import io
 

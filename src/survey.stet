@@ -1,7 +1,5 @@
 // The first pass over a frame's file, which finds what has to be known before any strip is packed.
 
-must only panic explicitly
-
 import cores
 import ./bayer { Parity, Votes }
 import ./levels { Census, Levels, level_count, occurs_in }

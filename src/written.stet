@@ -1,8 +1,6 @@
 // Writes a stretch of a file in order, and keeps its checksum. A piece's offset is worked out here
 // alone, so there's no hole or overlap inside a stretch, and what's summed is what's written.
 
-must only panic explicitly
-
 import crc
 
 // The stretch is `start..end`, and has these bytes.

@@ -9,8 +9,6 @@
 // colors. And a change in green that's no larger than the noise is mostly ignored, since following
 // it would only add the green's noise to this color's.
 
-must only panic explicitly
-
 import ./forecast { Forecast, RecentErrors, base_for, context_for, error_around, pull_for, trust }
 import ./mosaic { Mosaic, Plane, margin }
 import ./odds { Context }

@@ -1,7 +1,5 @@
 // Stores the bits that tokens leave out, lowest first and with nothing between them.
 
-must only panic explicitly
-
 import ../damage { Damage }
 import ./tokens { Token, extra_size, first_code }
 

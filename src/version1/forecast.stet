@@ -4,8 +4,6 @@
 // there. So a forecast leaves that one term open: a value is predicted as
 // (base + pull × west) / 256. Everything else is done for a whole row at once, in vectors.
 
-must only panic explicitly
-
 import ./mosaic { margin }
 import ./odds { Context, context_count }
 import ../coding

@@ -12,8 +12,6 @@
 // does. Changes that are no larger than the noise count for little, so in a smooth area the
 // prediction is close to the average of all four, which has the least noise.
 
-must only panic explicitly
-
 import ./forecast { Forecast, RecentErrors, base_for, context_for, error_around, pull_for, trust }
 import ./mosaic { Plane }
 import ./odds { Context }

@@ -3,8 +3,6 @@
 // Greens lie on a checkerboard, so each row of pixels gives half of them to each plane. Even rows
 // of the second plane have one color and odd rows the other. Which is red doesn't matter.
 
-must only panic explicitly
-
 import ../bayer { Parity, Votes }
 import ../damage { Damage }
 import ../levels { Levels, Uncounted }

@@ -4,8 +4,6 @@
 // Coding a token only counts it. The slots are dealt again after a run of tokens, which keeps that
 // work out of the inner loops.
 
-must only panic explicitly
-
 import ./range_coder { Share, Slot, slot_count }
 import ./tokens { Token, token_count }
 

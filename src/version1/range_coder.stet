@@ -4,8 +4,6 @@
 // move the window on by a 32-bit digit whenever the range falls under 2^24. Whether that happens
 // can't be predicted, so it's done with arithmetic and not with a branch.
 
-must only panic explicitly
-
 import ../damage { Damage }
 
 pub const slot_bits = 15

@@ -4,8 +4,6 @@
 // waits for the other. Each batch starts with the first coder, and ends where the row or the odds'
 // run does. The output is both coders' bytes and then the extra bits, each after its size.
 
-must only panic explicitly
-
 import cursor
 import ../damage { Damage }
 import ./extra_bits

@@ -2,8 +2,6 @@
 //
 // A packed strip is one byte for the column of its first green, and then its residuals.
 
-must only panic explicitly
-
 import ../bayer { Parity }
 import ./colors
 import ../damage { Damage }

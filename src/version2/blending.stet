@@ -3,8 +3,6 @@
 // A difference is taken modulo 65,536. Only frames with more than 15 bits have any that are large
 // enough to wrap, which costs them a poor prediction and never a wrong value.
 
-must only panic explicitly
-
 import ../coding
 import ./lanes { Layout, Vector, average, blank, load, store, vector_size }
 import ./odds

@@ -6,8 +6,6 @@
 // those places to this one. Raw values aren't white balanced, and a small rise is mostly noise, so
 // how much of that rise to add is learned along the way.
 
-must only panic explicitly
-
 import ../bayer { Parity }
 import ./blending { Noise, gap, no_weight, rise }
 import ./greens { Greens }

@@ -1,7 +1,5 @@
 // Reads the rows of codes that the encoder wrote. encoder.stet describes the blocks.
 
-must only panic explicitly
-
 import cursor
 import leb128
 import masks

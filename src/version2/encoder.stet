@@ -14,8 +14,6 @@
 // A code has an *excess* if its token is the escape, or if it has more noise bits than fit beside
 // the range's in `max_bits`. That's whatever its token and the noise bits that fit leave out.
 
-must only panic explicitly
-
 import cursor
 import leb128
 import masks

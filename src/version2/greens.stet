@@ -12,8 +12,6 @@
 // the better of w and n, and then the better of those two. Changes that are no larger than the
 // noise count for little, so in a smooth area it's close to the average of all four.
 
-must only panic explicitly
-
 import ../bayer { Parity }
 import ./blending { gap, no_weight, rise }
 import ./lanes {

@@ -4,8 +4,6 @@
 // cut into 64 equal bands, one for each *lane* of the vectors, and each *step* holds one value from
 // every band. A value's neighbors are then in its own lane, in the steps before and after it.
 
-must only panic explicitly
-
 import masks
 import ../bayer { Parity }
 

@@ -5,8 +5,6 @@
 // stored as they are, and picks one of four tables of odds for the rest of it, its *token*. The
 // tables are small enough for a vector to look up in registers.
 
-must only panic explicitly
-
 import ./lanes { Layout, Row, Vector, average, lane_count, reach, vector_size }
 
 const token_count = 16

@@ -4,8 +4,6 @@
 // A packed strip is a byte for the column of its first green, a byte for each lane's seed, and then
 // the encoder's blocks. If that would be larger than its pixels, it's a 2 and then those pixels.
 
-must only panic explicitly
-
 import crc
 import ../bayer { Parity }
 import ../coding
