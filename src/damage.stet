@@ -1,3 +1,7 @@
+// No strip has more pixels than this for each of its bytes. A backup that says otherwise is
+// refused, so that a small file can't ask for a huge amount of memory.
+pub const max_pixels_per_byte = 3080
+
 // The ways that a packed file can be unusable.
 pub table Damage | message: Str {
   not_packed     | "it isn't a packed frame"

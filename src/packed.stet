@@ -17,12 +17,11 @@ import crc
 import cursor
 import leb128
 import ./bayer { Parity }
-import ./damage { Damage }
+import ./damage { Damage, max_pixels_per_byte }
 import ./levels { Levels }
 import ./pgm { Outline, Shape, Side }
 import ./source { Source }
 import ./survey
-import ./version1/residuals
 import ./version1/strip as version1
 import ./version2/strip as version2
 import ./written { Written, make_up }
@@ -47,6 +46,8 @@ const strip_pixels = 1 << 20
 const min_strip_rows = 16
 
 fn strip_rows_for(shape: Shape) -> Side { max(strip_pixels.ceil_div(shape.width), min_strip_rows) }
+
+fn min_packed_size(strip: Shape) -> Size { strip.pixel_count() / max_pixels_per_byte }
 
 // Passes `put` each piece of the packed file in order, with its offset, and returns the file's
 // size. The strips depend on the frame alone and never on the threads, so the result doesn't
@@ -185,8 +186,10 @@ fn pack_strip(
   require version is :one or version2.fits(strip.shape)
 
   // The checksum is of the pixels as they lie in the file, so `check` can tell if they come back.
+  // And the strip is never so small that it would be refused.
   claim if succeeds {
     raw.has_checksum(strip.pixels_start, strip.pixels_end, result.0)
+      and result.1.size >= min_packed_size(strip.shape)
   }
 
   match version {
@@ -266,9 +269,7 @@ fn parse_contents(edit input: Input) -> Contents {
     input.skip(size)
 
     // This comes before any memory is set aside for the pixels.
-    if size < raw.shape.width * raw.shape.height / residuals.max_codes_per_byte {
-      fail Damage.malformed
-    }
+    if size < min_packed_size(raw.shape) { fail Damage.malformed }
 
     strips.push(PackedStrip { raw, checksum, from, to: input.at })
   }

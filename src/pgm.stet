@@ -17,6 +17,7 @@ pub data Shape { width: Side, height: Side, depth: Depth } where width * height 
 
 pub fn Shape.row_bytes(self) -> Side { @width * @depth }
 pub fn Shape.byte_count(self) -> Side { @width * @height * @depth }
+pub fn Shape.pixel_count(self) -> Side { @width * @height }
 
 // A file has its header before `pixels_start`, and a trailer from `pixels_end` on. Those are kept
 // so that it can be rebuilt exactly.

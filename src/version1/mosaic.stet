@@ -35,6 +35,13 @@ pub fn Plane.stride(self) -> Size { stride_for(@width) }
 pub fn Plane.first_column(self, y: Size) -> Parity { (y + @corner) % 2 }
 pub fn Plane.row_size(self, y: Size) -> Size { (@width + 1 - @first_column(y)) / 2 }
 
+// The number of values above row y.
+pub fn Plane.size_above(self, y: Size) -> Size {
+  require y <= @height
+
+  y * (@width / 2) + if @width % 2 == 0 { 0 } else { (y + 1 - @corner) / 2 }
+}
+
 pub fn Plane.padded_row(self, y: Size) -> edit [u16] {
   require y < @height
 

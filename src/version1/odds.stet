@@ -4,7 +4,7 @@
 // Coding a token only counts it. The slots are dealt again after a run of tokens, which keeps that
 // work out of the inner loops.
 
-import ./range_coder { Share, Slot, slot_count }
+import ./range_coder { Share, Slot, max_share, slot_count }
 import ./tokens { Token, token_count }
 
 pub const context_count = 32
@@ -40,6 +40,7 @@ spec fn is_dealt(shares: Shares) -> Bool {
   shares[0].start == 0 and every token in 0..token_count {
     share = shares[token]
     share.is_valid()
+      and share.size <= max_share
       and share.start + share.size
         == if token == token_count - 1 { slot_count } else { shares[token + 1].start }
   }
@@ -127,7 +128,7 @@ proof fn guess_falls(context: Context, low: Code, high: Code) {
 // Returns a token's share, and counts the token.
 pub inline fn Odds.note(edit self, context: Context, token: Token) -> Share {
   proved require @in_batch < @left_in_run
-  claim result.is_valid(), @in_batch == old @in_batch + 1
+  claim result.is_valid(), result.size <= max_share, @in_batch == old @in_batch + 1
 
   @counts[context][token] +%= 1  // A run is too short for this to wrap.
   @in_batch = proof_only(@in_batch + 1)
@@ -207,13 +208,14 @@ fn deal(context: Context, weights: Weights, edit shares: Shares, edit all_hints:
     invariant token == 0 or shares[0].start == 0
     invariant every earlier in 0..token {
       shares[earlier].is_valid()
+        and shares[earlier].size <= max_share
         and shares[earlier].start + shares[earlier].size
           == if earlier == token - 1 { start } else { shares[earlier + 1].start }
     }
 
     weight_so_far += weights[token]
     end = token + 1 + weight_so_far * (slot_count - token_count) / total
-    prove start < end <= slot_count
+    prove start < end <= slot_count, end - start <= max_share
     shares[token] = Share { start: u16(start), size: u16(end - start) }
     if not all_hints.is_empty() {
       edit hints = all_hints.chunk(context, hint_count)

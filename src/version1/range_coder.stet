@@ -4,7 +4,7 @@
 // move the window on by a 32-bit digit whenever the range falls under 2^24. Whether that happens
 // can't be predicted, so it's done with arithmetic and not with a branch.
 
-import ../damage { Damage }
+import ../damage { Damage, max_pixels_per_byte }
 
 pub const slot_bits = 15
 pub const slot_count = 1 << slot_bits
@@ -19,13 +19,59 @@ pub data Share { start: u16, size: u16 }
 
 pub spec fn Share.is_valid(self) -> Bool { @size > 0 and @start + @size <= slot_count }
 
+// A token's share leaves a slot for each of the 59 others, so it costs over 1/385 of a bit.
+pub const max_share = slot_count - 59
+
+// So this many symbols are enough to move the window.
+const symbols_per_digit = 4 * max_pixels_per_byte
+
+// The most that's left of a full range after this many symbols, if none is above `max_share`.
+spec fn ceiling(symbols: Int) -> Int {
+  if symbols <= 0 { full_range } else { ceiling(symbols - 1) / slot_count * max_share }
+}
+
+fn find_ceiling(symbols: Size) -> Int {
+  claim result == ceiling(symbols)
+  claim never panics
+
+  var range = full_range
+  for done in 0..symbols {
+    invariant 0 <= range <= full_range, range == ceiling(done)
+
+    range = range / slot_count * max_share
+  }
+
+  range
+}
+
+const last_ceiling = find_ceiling(symbols_per_digit)
+
+proof fn window_moves() {
+  claim ceiling(symbols_per_digit) < min_range
+  prove last_ceiling == find_ceiling(symbols_per_digit)
+}
+
 type Digit = u64 where it < 1 << 40
 
 // A digit's 33rd bit is a carry into the digit before it, which `finish` adds. Only the first
 // `count` digits are in use.
-pub type Encoder { low: u64, range: u64, digits: List<Digit>, count: Size }
+pub type Encoder {
+  low: u64,
+  range: u64,
+  digits: List<Digit>,
+  count: Size,
+  pub readonly total: ProofOnly<Int> = proof_only(0),
+  since_move: ProofOnly<Int> = proof_only(0),
+}
+  claim @count <= @digits.size, min_range <= @range <= full_range
+  claim 0 <= @since_move < symbols_per_digit, @range <= ceiling(@since_move)
+  claim 0 <= @total <= symbols_per_digit * @count + @since_move
 
-pub fn Encoder.new() -> Encoder { Encoder { low: 0, range: full_range, digits: [], count: 0 } }
+pub fn Encoder.new() -> Encoder {
+  claim result.total == 0
+
+  Encoder { low: 0, range: full_range, digits: [], count: 0 }
+}
 
 // Must be called before that many calls of `put`.
 pub fn Encoder.make_room(edit self, symbols: Size) {
@@ -38,8 +84,8 @@ pub spec fn Encoder.room(self) -> Int { @digits.size - @count }
 
 // `low + range` is never above 2^57, so only the shift drops any bits.
 pub inline fn Encoder.put(edit self, share: Share) {
-  proved require @room() > 0
-  claim @room() >= old @room() - 1
+  proved require @room() > 0, share.is_valid(), share.size <= max_share
+  claim @room() >= old @room() - 1, @total == old @total + 1
 
   step = @range >> slot_bits
   low = @low +% step *% u64(share.start)
@@ -50,9 +96,16 @@ pub inline fn Encoder.put(edit self, share: Share) {
   @count += moves
   @low = (low <<% (32 * moves)) & (u64.max_value() >> (8 * moves))
   @range = range <<% (32 * moves)
+
+  proof window_moves()
+  prove range <= ceiling(@since_move + 1)
+  @total = proof_only(@total + 1)
+  @since_move = proof_only(if moves == 1 { 0 } else { @since_move + 1 })
 }
 
 pub fn Encoder.finish(take self) -> List<u8> {
+  claim max_pixels_per_byte * result.size >= @total
+
   // Two digits hold the window. The third is there because the decoder always reads one ahead.
   @digits.truncate(@count)
   @digits.extend([@low >> 24, (@low & (min_range - 1)) << 8, 0])

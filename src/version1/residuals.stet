@@ -5,14 +5,11 @@
 // run does. The output is both coders' bytes and then the extra bits, each after its size.
 
 import cursor
-import ../damage { Damage }
+import ../damage { Damage, max_pixels_per_byte }
 import ./extra_bits
 import ./odds { Context, Odds }
 import ./range_coder { Decoder, Encoder }
 import ./tokens { Token }
-
-// A token's share leaves a slot for each of the 59 others, so it costs over 1/385 of a bit.
-pub const max_codes_per_byte = 8 * 385
 
 pub type Writer {
   odds: Odds,
@@ -23,7 +20,12 @@ pub type Writer {
 }
   claim @odds.in_batch == 0
 
+// The number of codes that have been put.
+pub spec fn Writer.total(self) -> Int { @first.total + @second.total }
+
 pub fn Writer.new() -> Writer {
+  claim result.total() == 0
+
   Writer {
     odds: Odds(:encoder),
     first: Encoder(),
@@ -35,6 +37,7 @@ pub fn Writer.new() -> Writer {
 
 pub fn Writer.put_row(edit self, contexts: [Context], codes: [u16]) {
   require contexts.size == codes.size
+  claim @total() == old @total() + codes.size
 
   @row_tokens.grow_to(codes.size, 0)
   find_tokens(codes, edit @row_tokens[..codes.size])
@@ -42,6 +45,8 @@ pub fn Writer.put_row(edit self, contexts: [Context], codes: [u16]) {
 
   var done: Size = 0
   while done < codes.size {
+    invariant done <= codes.size, @total() == old @total() + done
+
     end = min(done + @odds.left_in_run, codes.size)
     encode(edit @first, edit @second, edit @odds, contexts[done..end], @row_tokens[done..end])
     @odds.end_batch(end - done)
@@ -65,11 +70,13 @@ simd fn encode(
   require contexts.size == batch.size
   proved require model.in_batch == 0, batch.size <= model.left_in_run
   claim model.in_batch == batch.size
+  claim first.total + second.total == old first.total + old second.total + batch.size
 
   first.make_room(batch.size.ceil_div(2))
   second.make_room(batch.size / 2)
   for pair in 0..batch.size / 2 {
     invariant model.in_batch == 2 * pair
+    invariant first.total == old first.total + pair, second.total == old second.total + pair
     invariant first.room() >= batch.size.ceil_div(2) - pair, second.room() >= batch.size / 2 - pair
 
     i = 2 * pair
@@ -83,6 +90,8 @@ simd fn encode(
 
 // Appends all that was written.
 pub fn Writer.finish(take self, edit bytes: List<u8>) {
+  claim max_pixels_per_byte * bytes.size >= @total()
+
   cursor.put_length_prefixed(edit bytes, @first.finish())
   cursor.put_length_prefixed(edit bytes, @second.finish())
   cursor.put_length_prefixed(edit bytes, @extra.finish())

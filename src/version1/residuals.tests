@@ -39,7 +39,7 @@ test "noise takes little more than its entropy" {
 test "perfect predictions take almost nothing, but keep to the limit that readers count on" {
   count = 400_000
   rows: List<Row> = [List.filled(count, (u8(0), u16(0)))]
-  expect count / max_codes_per_byte < write_rows(rows).size < count / 2000
+  expect count / max_pixels_per_byte < write_rows(rows).size < count / 2000
 }
 
 test "bytes that are cut short or have more after them are refused" {

@@ -17,6 +17,7 @@
 import cursor
 import leb128
 import masks
+import ../damage { max_pixels_per_byte }
 import ./lanes {
   Step, Vector, average, blank, lane_count, load, reach, store, vector_size, vectors_per_step,
 }
@@ -39,7 +40,7 @@ type Notes { starts: List<u16>, noises: List<u16>, sizes: List<u16> }
 fn Notes.room(self) -> Size { @starts.size }
 
 // The first `count` notes are in use. `spare_bits` has, in its low four bits, how many bits of each
-// lane's last word are unused. `marks` and `words` are scratch space.
+// lane's last word are unused. `marks` and `words` are scratch space. `total` codes have been put.
 pub type Encoder {
   block_size: Size,
   ranges: Step = lanes.step_of(0xffff),
@@ -50,7 +51,11 @@ pub type Encoder {
   marks: List<u16>,
   words: List<u8>,
   output: List<u8>,
+  pub readonly total: ProofOnly<Int> = proof_only(0),
 }
+  // Even a block of perfect predictions has each lane's first offset.
+  claim @count <= @total <= @count + max_pixels_per_byte * @output.size
+  claim @notes.room() <= usual_block_size + lanes.max_width
   claim @count <= @notes.room(), @words.size == 2 * (lane_count + @notes.room())
 
 pub fn Encoder.span(self) -> Size { @marks.size }
@@ -63,7 +68,7 @@ pub spec fn Encoder.is_between_rows(self) -> Bool {
 // Appends to `output`. Every row has this span.
 pub fn Encoder.new(span: Size, block_size: Size, take output: List<u8>) -> Encoder {
   require 0 < span <= lanes.max_width, 0 < block_size <= usual_block_size
-  claim result.span() == span, result.is_between_rows()
+  claim result.span() == span, result.is_between_rows(), result.total == 0
 
   room = block_size + span - 1
   notes = Notes {
@@ -81,16 +86,20 @@ pub fn Encoder.put_row(edit self, edit codes: [u16], edit scales: Scales) {
   require codes.size == @span(), scales.layout.span() == @span()
   proved require @is_between_rows()
   claim @span() == old @span(), scales.layout == old scales.layout, @is_between_rows()
+  claim @total == old @total + codes.size
 
   scales.layout.fill_padding(edit codes, 0)
   scales.find_row((north, edit row) => @narrow(codes, north, edit row))
   lanes.each_mark(@marks, place => leb128.put(edit @excesses, u64(@marks[place] - 1)))
   @count += codes.size
+  @total = proof_only(@total + codes.size)
   if @count >= @block_size { @end_block() }
 }
 
 // Returns the output. Zeros at its end let even the last words be read with a whole vector.
 pub fn Encoder.finish(take self) -> List<u8> {
+  claim max_pixels_per_byte * result.size >= @total
+
   if @count > 0 { @end_block() }
   @output.grow_by(vector_bytes, 0)
   take @output
@@ -159,7 +168,7 @@ fn Encoder.end_block(edit self) {
 // The second pass. Fills `words` from its end, and returns where they start.
 simd fn write_words(notes: Notes, count: Size, spare_bits: Step, edit words: [u8]) -> Size {
   require count <= notes.room(), 2 * (lane_count + count) <= words.size
-  claim result <= words.size
+  claim result <= words.size - 2 * lane_count
 
   (starts, noises, sizes) = (notes.starts[..count], notes.noises[..count], notes.sizes[..count])
 
@@ -199,7 +208,7 @@ simd fn write_words(notes: Notes, count: Size, spare_bits: Step, edit words: [u8
   }
 
   for v in reverse 0..vectors_per_step {
-    invariant v * vector_bytes <= first <= words.size
+    invariant v * vector_bytes <= first <= words.size - (vectors_per_step - v) * vector_bytes
 
     first = put_before(edit words, first, offsets[v], u32.max_value())
   }
@@ -226,6 +235,7 @@ const shuffles = List.filled_by(256, chosen => {
 inline fn put_before(edit words: [u8], end: Size, vector: Vector, chosen: u32) -> Size {
   require vector_bytes <= end <= words.size
   claim end - vector_bytes <= result <= end
+  claim if chosen == u32.max_value() { result == end - vector_bytes }
 
   var bytes = [u8(0); vector_bytes], first = end
   for k in 0..vector_size { bytes.store_le16(2 * k, vector[k]) }

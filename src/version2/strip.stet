@@ -7,7 +7,7 @@
 import crc
 import ../bayer { Parity }
 import ../coding
-import ../damage { Damage }
+import ../damage { Damage, max_pixels_per_byte }
 import ../levels { Levels, Uncounted, level_count }
 import ../pgm { Outline, Shape }
 import ../source { Source }
@@ -43,6 +43,7 @@ pub fn pack(
   require fits(strip.shape), strip.pixels_end <= raw.size
   claim if succeeds {
     raw.has_checksum(strip.pixels_start, strip.pixels_end, result.0)
+      and max_pixels_per_byte * result.1.size >= strip.shape.pixel_count()
   }
 
   shape = strip.shape
@@ -56,6 +57,8 @@ pub fn pack(
   proof crc.crc32_of_concatenation(0, [], [])
   while top < shape.height {
     invariant top <= shape.height, piece.shape == shape
+    invariant coder.total == max(2 * top - 1, 0) * planes.span(),
+      planes.span() == lanes.span_for(shape.width)
     invariant raw.has_checksum(
       strip.pixels_start,
       strip.pixels_start + top * shape.row_bytes(),
@@ -82,6 +85,9 @@ pub fn pack(
     }
 
     for y in top..top + count {
+      invariant coder.total == max(2 * y - 1, 0) * planes.span(),
+        planes.span() == lanes.span_for(shape.width)
+
       planes.greens.next_row()
       planes.colors[y % 2].next_row()
       planes.load(y, piece.row(y - top), levels.ranks)
@@ -94,6 +100,11 @@ pub fn pack(
 
   planes.greens.pass_last_row()
   planes.pack_colors(shape.height - 1, levels, edit coder)
+  prove coder.total == 2 * shape.height * planes.span(), 2 * planes.span() >= shape.width
+  prove coder.total >= shape.pixel_count() by {
+    mul_monotonic(shape.width, 2 * planes.span(), shape.height)
+  }
+
   var packed = coder.finish()
   if packed.size <= shape.byte_count() { return (checksum, packed) }
 
@@ -226,6 +237,7 @@ fn Planes.pack_greens(edit self, levels: Levels, edit coder: Encoder) fails Unco
   require coder.span() == @span()
   proved require coder.is_between_rows()
   claim @span() == old @span(), coder.span() == @span(), coder.is_between_rows()
+  claim if succeeds { coder.total == old coder.total + @span() }
 
   @greens.find_codes(edit @codes)
   levels.check_counted(@greens.row.steps())
@@ -236,6 +248,7 @@ fn Planes.pack_colors(edit self, y: Size, levels: Levels, edit coder: Encoder) f
   require coder.span() == @span()
   proved require coder.is_between_rows()
   claim @span() == old @span(), coder.span() == @span(), coder.is_between_rows()
+  claim if succeeds { coder.total == old coder.total + @span() }
 
   edit color = @colors[y % 2]
   color.find_codes(@greens, edit @codes)
