@@ -47,6 +47,15 @@ test "the camera's frame comes back, with its masked border and blown highlights
   expect packed[3] == version and in_memory.unpack(packed) == file
 }
 
+test "the widest frames come back, on either side of version 2's limit" {
+  set_time_limit(120s)
+  (width, version) = each((65_536, 2), (65_537, 1))
+  shape = Shape { width, height: 17, depth: 2 }
+  file = frames.file_of(shape, frames.scene_pixels(shape, :ramp, 1))
+  packed = in_memory.pack(file)
+  expect packed[3] == version and in_memory.unpack(packed) == file
+}
+
 test "in version 2, each strip knows where its greens are, even if it starts on an odd row" {
   file = camera.shoot(700, 63, 1)
   packed = pack_frame(file, 21, :two)

@@ -47,6 +47,36 @@ test "a strip comes back exactly, and has the plain packer's bytes" (case: Case)
   _ = try_strip(case.pixels(), case.shape(), case.corner, sizes)
 }
 
+fn try_in_shape(case: Case, width: Size, height: Size) {
+  shape = Shape { width, height, depth: 2 }
+  _ = try_strip(frames.scene_pixels(shape, case.scene, case.seed), shape, case.corner, Sizes {})
+}
+
+type WideWidth = Int where 1024 <= it <= lanes.max_width
+
+test "so does a strip as wide as a camera's" (width: WideWidth, case: Case) {
+  set_time_limit(120s)
+
+  // Half of the widths are at or beside a multiple of 128, where the bands get one step longer.
+  near_step = min(width.round_up(128) + case.seed % 3 - 1, lanes.max_width)
+  try_in_shape(case, if case.seed % 2 == 0 { width } else { near_step }, 3)
+}
+
+type TallHeight = Int where 16 <= it <= 1024
+
+test "so does a strip as tall as any that's packed" (height: TallHeight, case: Case) {
+  set_time_limit(120s)
+  try_in_shape(case, 250 + case.width % 10, height)
+}
+
+test "so do strips of several blocks, whose size is part of the format" {
+  set_time_limit(120s)
+  (width, height) = each((1024, 330), (6000, 56), (camera.max_side, 6))
+  frame = frames.read(camera.shoot(width, height, 3))
+  expect try_strip(frame.pixels, frame.shape, 1, Sizes {})[0] == 1
+  expect Sizes {}.block == 163_840
+}
+
 test "so do the camera's frames, whatever is left of their last band" {
   (width, corner) = each((511, 0), (512, 1), (513, 1), (630, 1))
   frame = frames.read(camera.shoot(width, 30, 2))
