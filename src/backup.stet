@@ -17,9 +17,7 @@ const extension = ".rpk"
 // open and sync their files meanwhile.
 pub shared port Turn = Semaphore
 
-fn in_turn<T: Owned, E>(code: fn() -> T fails E) -> T {
-  semaphore.with_permit(Turn, code) catch tasks.CancelReason(_) { panic("nothing cancels a file") }
-}
+fn in_turn<T: Owned, E>(code: fn() -> T fails E) -> T { semaphore.with_permit(Turn, code) }
 
 // What to do with each file, and the folder to save in.
 pub type Action = pack(Path) | unpack(Path) | check

@@ -54,12 +54,14 @@ fn work_through(jobs: [List<Int>], files: [cli.File], action: Action) {
   }
 }
 
-// A line for standard output, or one for standard error.
-type Outcome = done(Text) | failed(Text)
+// A line for standard output, or one for standard error. A file that a signal stopped has neither.
+type Outcome = done(Text) | failed(Text) | stopped
 
 fn outcome_of(file: cli.File, action: Action) -> Outcome {
+  if tasks.is_canceled() { return :stopped }
   sizes = action.apply(file.path()) catch e {
     return :failed(match e {
+      tasks.CancelReason(_) | io.Error { reason: :canceled, .. } => return :stopped
       io.Error(error) => error.unquoted()
       pgm.Problem(problem) => "{file.text()}: {problem.message}"
       damage.Damage(found) => "{file.text()}: {found.message}"
@@ -89,6 +91,7 @@ fn Progress.finish(edit self, index: Size, take outcome: Outcome) {
     match next {
       :done(line) => Console.print(line)
       :failed(message) => @code = report(message)
+      :stopped => @code = 1
     }
 
     @printed += 1

@@ -4,6 +4,7 @@ must only panic explicitly
 import cli
 import file_changes
 import io
+import sockets
 import system
 import ./batch
 import ./camera
@@ -55,7 +56,15 @@ Sample is cli.Cli { to as "--to FOLDER" }
 
 fn main() -> u8 {
   rawpack = cli.read<Rawpack>("rawpack") catch e { return cli.report(e) }
-  match rawpack.command {
+
+  // A file that's partly written is removed as its work is canceled.
+  (exit_code, received) = sockets.until_signal([:int, :term, :hup], 5s, () => run(rawpack.command))
+  if received is some(signal) { Signals.exit_with_signal(signal) }
+  exit_code
+}
+
+fn run(command: Command) -> u8 {
+  match command {
     :pack(frames, into) => batch.run(frames, :pack(into.to.path()))
     :unpack(backups, into) => batch.run(backups, :unpack(into.to.path()))
     :check(backups) => batch.run(backups, :check)

@@ -3,6 +3,7 @@ import crc
 import server/scenarios {
   CommandResult, check_all_or_nothing, check_concurrent, read_file_bytes, run_command, write_file,
 }
+import unix
 import ./earlier_release
 import ./in_memory
 
@@ -134,6 +135,37 @@ test "so is a restored frame" with scenarios {
   with_tool(() => {
     write_file("wide.rpk", in_memory.pack(camera.shoot(1024, 18, 1)))
     check_all_or_nothing("unpack wide.rpk --to back", reads: ["pack back/wide --to safe"])
+  })
+}
+
+fn files_in(folder: Str) -> List<Text> {
+  var paths = List<Text>()
+  scenarios.main_host().edit_disk(disk => { paths = disk.files.keys() })
+  paths.filter(path => path.contains("{folder}/")).sorted()
+}
+
+test "a run that's stopped by a signal leaves only whole backups, and can be started again"
+    with scenarios {
+  (signal, code) = each((unix.SignalKind.int, 130), (:term, 143), (:hup, 129))
+  (count, delay) = (each(3, 30), each(50ms, 150ms, 250ms, 350ms))
+  with_tool(() => {
+    names = List.filled_by(count, n => "f{n}")
+    for n, name in names { write_file(name, camera.shoot(20, 4, n)) }
+    scenarios.set_disk_fault(:slow(100ms))
+    process = scenarios.start_command("pack {names.join(" ")} --to safe")
+    scenarios.wait(delay)
+    process.signal(signal)
+    expect process.wait_for_exit(4s) == code and process.stderr() == ""
+
+    saved = names.filter(name => read_file_bytes("safe/{name}.rpk") is not none)
+    expect files_in("safe").size == saved.size < count
+    for name in saved {
+      expect read_file_bytes("safe/{name}.rpk").map(bytes => in_memory.unpack(bytes))
+        == read_file_bytes(name)
+    }
+
+    expect run_command("pack {names.join(" ")} --to safe").exit_code == 0
+    expect files_in("safe").size == count
   })
 }
 

@@ -15,7 +15,9 @@ NameTaken is Shown {
   }
 }
 
-// A file that has no name yet. Any core may write to it.
+// A file that's being written, under a hidden name that ends in ".saving~". Any core may write to
+// it. It's removed if the save fails or is canceled, and after a kill, by the next save of its
+// name.
 pub type Output { file: FileId, path: Path }
 
 pub fn Output.put(self, at: Size, bytes: [u8]) {

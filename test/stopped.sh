@@ -1,0 +1,52 @@
+#!/bin/sh
+# Stops the built program, $PROGRAM, while it writes, and looks at what it leaves in the folder.
+set -eu
+
+"$PROGRAM" sample --to . --width 3000 --height 2000
+"$PROGRAM" pack sample-1.pgm --to . > /dev/null
+mkdir card backups
+for n in $(seq 1 24); do
+  ln sample-1.pgm "card/$n"
+  ln sample-1.pgm.rpk "backups/$n.rpk"
+done
+
+is_writing() { ls -A "$1" 2> /dev/null | grep -q 'saving~'; }
+
+# Takes a signal, the exit code that it should give, a command, its folder, and the one to expect.
+stop() {
+  # The run is frozen while its folder is looked at. One that ends unseen is tried again.
+  for attempt in $(seq 1 20); do
+    rm -rf out
+    : > report
+    STET_CORES=$cores "$PROGRAM" "$3" "$4"/* --to out > report 2> errors &
+    run=$!
+    while kill -STOP "$run" 2> /dev/null && ! is_writing out && test "$(wc -l < report)" -lt 24; do
+      kill -CONT "$run" 2> /dev/null || break
+    done
+    is_writing out && break
+    kill -CONT "$run" 2> /dev/null || true
+    wait "$run"
+  done
+  is_writing out
+  kill "-$1" "$run"
+  kill -CONT "$run" 2> /dev/null || true
+  code=0
+  wait "$run" || code=$?
+  test "$code" -eq "$2"
+  test ! -s errors
+
+  # Whatever has its name is whole. Only a kill may leave anything else, and that's hidden.
+  for name in $(ls out); do cmp "out/$name" "$5/$name"; done
+  test "$1" = KILL || test "$(ls -A out)" = "$(ls out)"
+
+  # Running it again finishes the work, and leaves nothing hidden.
+  STET_CORES=$cores "$PROGRAM" "$3" "$4"/* --to out > /dev/null
+  diff -r out "$5"
+}
+
+# On 4 cores each takes its own files, and on 16 they share the strips of one.
+for cores in 1 4 16; do
+  stop TERM 143 pack card backups
+  stop HUP 129 unpack backups card
+  stop KILL 137 pack card backups
+done
