@@ -4,13 +4,14 @@ import cursor
 import leb128
 import masks
 import ../damage { Damage }
-import ./encoder { max_bits, vector_bytes }
+import ./encoder { vector_bytes }
+import ./lane_coder { Held, max_bits, needs_word }
 import ./lanes {
   Step, Vector, average, blank, lane_count, load, reach, store, vector_size, vectors_per_step,
 }
-import ./odds { BitCount, Scales, escape }
+import ./odds { Scales }
 
-// `held` has, from its top, the `held_sizes` bits of each lane's last word that are still unused.
+// `held` and `held_sizes` make up each lane's `Held`.
 type Coders {
   ranges: Step = lanes.step_of(0xffff),
   offsets: Step = lanes.step_of(0),
@@ -86,9 +87,6 @@ fn Decoder.end_block(edit self) fails Damage {
 
 // Leaves out the excesses. Marks each code that has one with one more than the number of bits below
 // it, and the rest with 0.
-//
-// What the encoder wrote keeps each offset below its range, and then nothing here wraps. Other
-// bytes give other codes, which the strip's checksum catches.
 simd fn Decoder.decode(edit self, edit codes: [u16], north: [u16], edit scales: [u16])
     fails Damage {
   require north.size >= codes.size + reach, scales.size == codes.size, @marks.size == codes.size
@@ -105,28 +103,17 @@ simd fn Decoder.decode(edit self, edit codes: [u16], north: [u16], edit scales: 
       above = odds.from_north(north, at)
       var code = blank(), mark = blank(), range_sizes = blank(), sizes = blank()
       for k in 0..vector_size {
-        scale = average(above[k], west[v][k])
-        noise_bits = odds.noise_bits(scale)
-        symbol = odds.symbol_at(offsets[v][k], scale, ranges[v][k])
-        (range, range_bits) = symbol.next_range()
-        ranges[v][k] = range
-        offsets[v][k] -%= symbol.start
-        west[v][k] = symbol.next_scale(scale)
-
-        size = min(range_bits + noise_bits, max_bits)
-        kept = size - range_bits
-        (range_sizes[k], sizes[k]) = (range_bits, size)
-        code[k] = symbol.token <<% Int(noise_bits)
-        mark[k] = if (symbol.token == escape) | (kept != noise_bits) { kept + 1 } else { 0 }
+        found = lane_coder.find(offsets[v][k], average(above[k], west[v][k]), ranges[v][k])
+        (ranges[v][k], offsets[v][k], west[v][k]) = (found.range, found.offset, found.scale)
+        (code[k], mark[k]) = (found.code, found.mark)
+        (range_sizes[k], sizes[k]) = (found.range_bits, found.size)
       }
 
       if position + vector_bytes > bytes.size { fail :malformed }
       bits = take_bits(bytes, edit position, sizes, edit held[v], edit held_sizes[v])
       for k in 0..vector_size {
-        range_bits = Int(range_sizes[k] & 15)
-        noise = bits[k] >> range_bits
-        offsets[v][k] = ((offsets[v][k] -% noise) <<% range_bits) +% bits[k]
-        code[k] |= noise
+        (code[k], offsets[v][k]) =
+          lane_coder.add_bits(code[k], offsets[v][k], range_sizes[k], bits[k])
       }
 
       store(edit scales, at, west[v])
@@ -151,16 +138,14 @@ inline fn take_bits(
 
   var words = blank(), needs = blank(), bits = blank()
   for k in 0..vector_size { words[k] = bytes.load_le16(position + 2 * k) }
-  for k in 0..vector_size { needs[k] = u16(sizes[k] > held_sizes[k]) }
-  position += 2 * masks.bitmask_x32(k => sizes[k] > held_sizes[k]).count_ones()
+  for k in 0..vector_size { needs[k] = u16(needs_word(held_sizes[k], sizes[k])) }
+  position += 2 * masks.bitmask_x32(k => needs_word(held_sizes[k], sizes[k])).count_ones()
   totals = running_totals(needs)
   for k in 0..vector_size {
     // A lane that needs no word gets another's, and shifts all of it away.
     word = words[Int((totals[k] -% needs[k]) & 31)]
-    (size, had) = (sizes[k], held_sizes[k])
-    bits[k] = (held[k] | (word >> Int(had & 15))) >> 1 >> Int((15 -% size) & 15)
-    held[k] = if size > had { word <<% Int((size -% had) & 15) } else { held[k] <<% Int(size & 15) }
-    held_sizes[k] = (had -% size) & 15
+    (left, taken) = Held { bits: held[k], size: held_sizes[k] }.take_bits(sizes[k], word)
+    (held[k], held_sizes[k], bits[k]) = (left.bits, left.size, taken)
   }
 
   bits

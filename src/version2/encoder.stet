@@ -13,18 +13,17 @@
 //
 // A code has an *excess* if its token is the escape, or if it has more noise bits than fit beside
 // the range's in `max_bits`. That's whatever its token and the noise bits that fit leave out.
+// lane_coder.stet has the arithmetic.
 
 import cursor
 import leb128
 import masks
 import ../damage { max_pixels_per_byte }
+import ./lane_coder { Note, Pending }
 import ./lanes {
   Step, Vector, average, blank, lane_count, load, reach, store, vector_size, vectors_per_step,
 }
-import ./odds { Scales, escape }
-
-// The most bits that a lane takes for one code.
-pub const max_bits = 15
+import ./odds { Scales }
 
 // A block ends with the first row that brings it to this many codes. What the first pass leaves
 // for the second then fits in a core's own cache, and each lane's last word still costs little.
@@ -32,8 +31,7 @@ pub const usual_block_size = 160 * 1024
 
 pub const vector_bytes = 2 * vector_size
 
-// What the first pass found for each code: where its token's part of the range starts, its noise
-// bits with room below them for the range's, and 4,096 × the range's bits + all of its bits.
+// The `Note` for each code, a field at a time.
 type Notes { starts: List<u16>, noises: List<u16>, sizes: List<u16> }
   where noises.size == starts.size, sizes.size == starts.size
 
@@ -123,23 +121,9 @@ simd fn Encoder.narrow(edit self, codes: [u16], north: [u16], edit scales: [u16]
       (code, above) = (load(codes, at), odds.from_north(north, at))
       var start = blank(), noise = blank(), size = blank(), mark = blank()
       for k in 0..vector_size {
-        scale = average(above[k], west[v][k])
-        noise_bits = odds.noise_bits(scale)
-        token = min(code[k] >> Int(noise_bits), escape)
-        symbol = odds.symbol_for(token, scale, ranges[v][k])
-        (range, range_bits) = symbol.next_range()
-        ranges[v][k] = range
-        west[v][k] = symbol.next_scale(scale)
-
-        // These only take a number apart, so none of them wraps.
-        kept = min(noise_bits, max_bits - range_bits)
-        rest = code[k] -% (token <<% Int(noise_bits))
-        excess = rest >> Int(kept)
-        noise[k] = (rest -% (excess <<% Int(kept))) <<% Int(range_bits)
-        mark[k] = if (token == escape) | (kept != noise_bits) { excess +% 1 } else { 0 }
-
-        start[k] = symbol.start
-        size[k] = (range_bits << 12) | (range_bits + kept)
+        put = lane_coder.narrow(code[k], average(above[k], west[v][k]), ranges[v][k])
+        (ranges[v][k], west[v][k], mark[k]) = (put.range, put.scale, put.mark)
+        (start[k], noise[k], size[k]) = (put.note.start, put.note.noise, put.note.size)
         spare_bits[v][k] -%= size[k]
       }
 
@@ -172,7 +156,6 @@ simd fn write_words(notes: Notes, count: Size, spare_bits: Step, edit words: [u8
 
   (starts, noises, sizes) = (notes.starts[..count], notes.noises[..count], notes.sizes[..count])
 
-  // `pending` is the end of a lane's next word, and the low four bits of `filled` are its length.
   var offsets = lanes.step_of(0), pending = lanes.step_of(0), filled = copy spare_bits
   var first: Size = words.size
   for step in reverse 0..count / lane_count {
@@ -185,24 +168,14 @@ simd fn write_words(notes: Notes, count: Size, spare_bits: Step, edit words: [u8
       (start, noise, size) = (load(starts, at), load(noises, at), load(sizes, at))
       var word = blank()
       for k in 0..vector_size {
-        // An offset is always below its range, so it doesn't wrap.
-        range_bits = Int(size[k] >> 12)
-        earlier = offsets[v][k] >> range_bits
-        bits = noise[k] | (offsets[v][k] -% (earlier <<% range_bits))
-        offsets[v][k] = earlier +% start[k]
-
-        // Bits that don't fit in this word begin the one before it.
-        length = filled[v][k] & 15
-        word[k] = pending[v][k] | (bits <<% Int(length))
-        filled[v][k] = length +% size[k]
-        pending[v][k] = if filled[v][k] & 16 != 0 {
-          bits >> Int((0 -% length) & 15)
-        } else {
-          word[k]
-        }
+        (offset, bits) =
+          Note { start: start[k], noise: noise[k], size: size[k] }.step_back(offsets[v][k])
+        (earlier, whole) = Pending { bits: pending[v][k], filled: filled[v][k] }.put(bits, size[k])
+        (offsets[v][k], word[k]) = (offset, whole)
+        (pending[v][k], filled[v][k]) = (earlier.bits, earlier.filled)
       }
 
-      full = masks.bitmask_x32(k => filled[v][k] & 16 != 0)
+      full = masks.bitmask_x32(k => lane_coder.is_full(filled[v][k]))
       first = put_before(edit words, first, word, full)
     }
   }

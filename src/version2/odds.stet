@@ -172,7 +172,7 @@ inline fn Bounds.halve(edit self, path: u16, offset: u16, middle: u16) -> u16 {
 // Returns the range that's left, shifted up until its top bit is set, and by how many bits.
 pub inline fn Symbol.next_range(self) -> (u16, BitCount) {
   // Nothing wraps here: a symbol's part is from half its share to all of it, so it needs the same
-  // shift as the share or one more. The tests try that on every range.
+  // shift as the share or one more. `has_room` proves that.
   least = @effect % 16
   range = (@end -% @start) <<% Int(least)
   is_short = range < 0x8000
@@ -181,4 +181,37 @@ pub inline fn Symbol.next_range(self) -> (u16, BitCount) {
 
 pub inline fn Symbol.next_scale(self, scale: u16) -> u16 {
   scale.saturating_add(@effect).saturating_sub(nudge_bias)
+}
+
+// In any range, each token has a part of its own, which its shift turns into a full range again.
+pub proof fn has_room(token: Token, scale: u16, range: u16) {
+  require range >= 0x8000
+
+  spec symbol = symbol_for(token, scale, range)
+  claim symbol.start < symbol.end < range
+  claim symbol.next_range().0 >= 0x8000
+  claim symbol.next_range().0 == (symbol.end - symbol.start) << Int(symbol.next_range().1)
+
+  entry_has_room(first_entries[grade_of(scale)] + token, range)
+}
+
+type Entry = Int where 0 <= it < entry_count
+
+proof fn entry_has_room(entry: Entry, range: u16) {
+  require range >= 0x8000
+
+  spec start = part_of(range, starts[entry])
+  spec end = part_of(range, ends[entry])
+  claim start < end < range, 0x4000 <= (end - start) << Int(effects[entry] % 16) <= 0xffff by {
+    cases entry
+  }
+}
+
+// The search finds a token from any offset in its part.
+pub proof fn is_found(token: Token, scale: u16, range: u16, offset: u16) {
+  spec symbol = symbol_for(token, scale, range)
+
+  require range >= 0x8000, symbol.start <= offset < symbol.end
+
+  claim symbol_at(offset, scale, range) == symbol
 }
