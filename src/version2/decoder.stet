@@ -2,14 +2,13 @@
 
 import cursor
 import leb128
-import masks
 import ../damage { Damage }
-import ./encoder { vector_bytes }
 import ./lane_coder { Held, max_bits, needs_word }
 import ./lanes {
   Step, Vector, average, blank, lane_count, load, reach, store, vector_size, vectors_per_step,
 }
 import ./odds { Scales }
+import ./words { vector_bytes }
 
 // `held` and `held_sizes` make up each lane's `Held`.
 type Coders {
@@ -136,30 +135,13 @@ inline fn take_bits(
 ) -> Vector {
   require position + vector_bytes <= bytes.size
 
-  var words = blank(), needs = blank(), bits = blank()
-  for k in 0..vector_size { words[k] = bytes.load_le16(position + 2 * k) }
+  var needs = blank(), bits = blank()
   for k in 0..vector_size { needs[k] = u16(needs_word(held_sizes[k], sizes[k])) }
-  position += 2 * masks.bitmask_x32(k => needs_word(held_sizes[k], sizes[k])).count_ones()
-  totals = running_totals(needs)
+  taken_words = words.take_next(bytes, edit position, needs)
   for k in 0..vector_size {
-    // A lane that needs no word gets another's, and shifts all of it away.
-    word = words[Int((totals[k] -% needs[k]) & 31)]
-    (left, taken) = Held { bits: held[k], size: held_sizes[k] }.take_bits(sizes[k], word)
+    (left, taken) = Held { bits: held[k], size: held_sizes[k] }.take_bits(sizes[k], taken_words[k])
     (held[k], held_sizes[k], bits[k]) = (left.bits, left.size, taken)
   }
 
   bits
-}
-
-inline fn running_totals(counts: Vector) -> Vector {
-  plus_earlier(plus_earlier(plus_earlier(plus_earlier(plus_earlier(counts, 1), 2), 4), 8), 16)
-}
-
-inline fn plus_earlier(counts: Vector, distance: Size) -> Vector {
-  var sums = blank()
-  for k in 0..vector_size {
-    sums[k] = counts[k] +% if k >= distance { counts[k - distance] } else { 0 }
-  }
-
-  sums
 }

@@ -24,12 +24,11 @@ import ./lanes {
   Step, Vector, average, blank, lane_count, load, reach, store, vector_size, vectors_per_step,
 }
 import ./odds { Scales }
+import ./words { put_before, vector_bytes }
 
 // A block ends with the first row that brings it to this many codes. What the first pass leaves
 // for the second then fits in a core's own cache, and each lane's last word still costs little.
 pub const usual_block_size = 160 * 1024
-
-pub const vector_bytes = 2 * vector_size
 
 // The `Note` for each code, a field at a time.
 type Notes { starts: List<u16>, noises: List<u16>, sizes: List<u16> }
@@ -184,41 +183,6 @@ simd fn write_words(notes: Notes, count: Size, spare_bits: Step, edit words: [u8
     invariant v * vector_bytes <= first <= words.size - (vectors_per_step - v) * vector_bytes
 
     first = put_before(edit words, first, offsets[v], u32.max_value())
-  }
-
-  first
-}
-
-// For each choice among eight words, the shuffle that moves their bytes to the end.
-const shuffles = List.filled_by(256, chosen => {
-  var order = [u8(0); 16], end = 16
-  for lane in reverse 0..8 {
-    if (chosen >> lane) & 1 == 1 {
-      end -= 2
-      order[end] = u8(2 * lane)
-      order[end + 1] = u8(2 * lane + 1)
-    }
-  }
-
-  order
-})
-
-// Puts the chosen lanes' words just before `end`, and returns where they start. It may write over
-// bytes before that.
-inline fn put_before(edit words: [u8], end: Size, vector: Vector, chosen: u32) -> Size {
-  require vector_bytes <= end <= words.size
-  claim end - vector_bytes <= result <= end
-  claim if chosen == u32.max_value() { result == end - vector_bytes }
-
-  var bytes = [u8(0); vector_bytes], first = end
-  for k in 0..vector_size { bytes.store_le16(2 * k, vector[k]) }
-  for group in reverse 0..vector_size / 8 {
-    choice = u8.wrap(chosen >> (8 * group))
-    var eight = [u8(0); 16], moved = [u8(0); 16]
-    for k in 0..16 { eight[k] = bytes[16 * group + k] }
-    for k in 0..16 { moved[k] = eight[Int(shuffles[choice][k] & 15)] }
-    for k in 0..16 { words[first - 16 + k] = moved[k] }
-    first -= 2 * choice.count_ones()
   }
 
   first
