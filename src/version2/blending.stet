@@ -106,7 +106,7 @@ pub fn codes_from_west(layout: Layout, ranks: [u16], edit codes: [u16]) {
   require ranks.size == layout.span(), codes.size == layout.span()
 
   var west = u16(0)
-  layout.each_place(0, layout.size, place => {
+  layout.each_place(0, layout.size, (_, place) => {
     codes[place] = coding.code_of(ranks[place], west)
     west = ranks[place]
   })
@@ -117,7 +117,7 @@ pub fn ranks_from_west(layout: Layout, edit ranks: [u16], codes: [u16]) {
   require ranks.size == layout.span(), codes.size == layout.span()
 
   var west = u16(0)
-  layout.each_place(0, layout.size, place => {
+  layout.each_place(0, layout.size, (_, place) => {
     west = coding.rank_of(codes[place], west)
     ranks[place] = west
   })

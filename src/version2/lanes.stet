@@ -44,13 +44,30 @@ pub fn Layout.span(self) -> Size { @steps * lane_count }
 
 // Where a row's value of this index is stored, not counting the margin.
 pub fn Layout.place(self, index: Size) -> Size {
-  claim if index < @span() { result < @span() }
+  claim if index < @span() { result < @span() and @index_at(result) == index }
 
   index % @steps * lane_count + index / @steps
 }
 
-// Visits the places of the values in `from..to`, from west to east.
-pub inline fn Layout.each_place(self, from: Size, to: Size, visit: fn(Size)) {
+// The index of the value that's stored at a place.
+pub spec fn Layout.index_at(self, place: Int) -> Int {
+  place % lane_count * @steps + place / lane_count
+}
+
+// Whether a place holds one of the row's values, and not padding.
+pub spec fn Layout.is_used(self, place: Int) -> Bool {
+  0 <= place < @span() and @index_at(place) < @size
+}
+
+// No two values share a place, and no place is left over.
+pub proof fn places_are_distinct(layout: Layout) {
+  claim every place in 0..layout.span() {
+    0 <= layout.index_at(place) < layout.span() and layout.place(layout.index_at(place)) == place
+  }
+}
+
+// Visits the index and place of each value in `from..to`, from west to east.
+pub inline fn Layout.each_place(self, from: Size, to: Size, visit: fn(Int, Size)) {
   require from <= to <= @span()
 
   var place = @place(from)
@@ -58,7 +75,7 @@ pub inline fn Layout.each_place(self, from: Size, to: Size, visit: fn(Size)) {
     invariant place == @place(index)
     invariant index >= @span() or place < @span()
 
-    visit(place)
+    visit(index, place)
     place += lane_count
     if place >= @span() { place -= @span() - 1 }
   }
@@ -66,8 +83,33 @@ pub inline fn Layout.each_place(self, from: Size, to: Size, visit: fn(Size)) {
 
 pub fn Layout.fill_padding(self, edit steps: [u16], value: u16) {
   require steps.size >= @span()
+  claim every place in 0..steps.size {
+    steps[place] == if place >= @span() or @is_used(place) { (old steps)[place] } else { value }
+  }
 
-  @each_place(@size, @span(), place => { steps[place] = value })
+  @fill(edit steps, @size, @span(), value)
+}
+
+fn Layout.fill(self, edit steps: [u16], from: Size, to: Size, value: u16) {
+  require from <= to <= @span() <= steps.size
+  claim every place in 0..steps.size {
+    steps[place]
+      == if place < @span() and from <= @index_at(place) < to { value } else { (old steps)[place] }
+  }
+
+  proof places_are_distinct(self)
+  @each_place(from, to, (index, next) => {
+    invariant every place in 0..steps.size {
+      steps[place]
+        == if place < @span() and from <= @index_at(place) < index {
+          value
+        } else {
+          (old steps)[place]
+        }
+    }
+
+    steps[next] = value
+  })
 }
 
 pub type Row { values: List<u16> } where values.size >= 2 * margin
@@ -89,18 +131,48 @@ pub fn Row.from(self, step: Int) -> [u16] {
   @values[margin + step * lane_count..]
 }
 
+// What `fill_margins` leaves at a place. It's made from the row's values alone.
+spec fn padded_at(layout: Layout, steps: [u16], place: Int) -> Int {
+  if layout.is_used(place) {
+    steps.get(place) else 0
+  } else if layout.index_at(place) < layout.size + margin_steps {
+    steps.get(layout.place(layout.size - 1)) else 0
+  } else {
+    0
+  }
+}
+
+// The same for a place that may be in a margin.
+pub spec fn filled_at(layout: Layout, steps: [u16], place: Int) -> Int {
+  if place < 0 {
+    if (place + margin) % lane_count == 0 {
+      steps.get(0) else 0
+    } else {
+      padded_at(layout, steps, layout.span() + place - 1)
+    }
+  } else if place < layout.span() {
+    padded_at(layout, steps, place)
+  } else if place % lane_count == lane_count - 1 {
+    steps.get(layout.place(layout.size - 1)) else 0
+  } else {
+    padded_at(layout, steps, place - layout.span() + 1)
+  }
+}
+
 // Repeats the first and last values twice beyond the row's ends. Other padding becomes zero.
 pub fn Row.fill_margins(edit self, layout: Layout) {
   require @span() == layout.span()
   claim @span() == old @span()
+  claim every at, value in @values { value == filled_at(layout, (old self).steps(), at - margin) }
 
   span = layout.span()
   edit values = @values[..]
   (first, last) = (values[margin], values[margin + layout.place(layout.size - 1)])
   layout.fill_padding(edit values[margin..], 0)
-  layout.each_place(layout.size, min(layout.size + margin_steps, span), place => {
-    values[margin + place] = last
-  })
+  layout.fill(edit values[margin..], layout.size, min(layout.size + margin_steps, span), last)
+  prove every place in 0..span {
+    values[margin + place] == padded_at(layout, (old self).steps(), place)
+  }
 
   // Each margin is the row's other end, moved over by one lane.
   values.copy_items(span, 1, margin - 1)

@@ -10,7 +10,7 @@ test "a row of a camera's frame is cut into bands" {
 test "every place is visited once, from west to east" (width: SmallWidth) {
   layout = Layout(width, 0)
   var places = List<Int>()
-  layout.each_place(0, layout.span(), place => places.push(place))
+  layout.each_place(0, layout.span(), (_, place) => places.push(place))
   expect places == List.filled_by(layout.span(), index => layout.place(index))
   expect places.sorted() == List.filled_by(layout.span(), place => place)
 }

@@ -300,13 +300,63 @@ fn Planes.store(self, y: Size, edit pixels: [u8], by_rank: [u16]) {
   }
 }
 
+// The level in a row's even or odd column, for the value that's stored at a place.
+spec fn level_for(pixels: [u8], span: Int, place: Int, column: Int) -> Int {
+  at = 4 * (place % lane_count * (span / lane_count) + place / lane_count) + 2 * column
+  256 * (pixels.get(at) else 0) + (pixels.get(at + 1) else 0)
+}
+
+spec fn is_dealt(pixels: [u8], ranks: [u16], even: [u16], odd: [u16], count: Int) -> Bool {
+  every place in 0..count {
+    even.get(place) == ranks.get(level_for(pixels, even.size, place, 0))
+      and odd.get(place) == ranks.get(level_for(pixels, even.size, place, 1))
+  }
+}
+
+spec fn is_collected(pixels: [u8], by_rank: [u16], even: [u16], odd: [u16], count: Int) -> Bool {
+  by_rank.size == level_count
+    and count <= even.size
+    and odd.size == even.size
+    and every place in 0..count {
+      level_for(pixels, even.size, place, 0) == by_rank[even[place]]
+        and level_for(pixels, even.size, place, 1) == by_rank[odd[place]]
+    }
+}
+
+// A pixel comes back to its own column, if its level was counted. `by_rank` starts with those of
+// `levels`.
+pub proof fn pixels_come_back(
+  pixels: [u8],
+  back: [u8],
+  levels: Levels,
+  by_rank: [u16],
+  even: [u16],
+  odd: [u16],
+) {
+  require levels.by_rank.is_prefix_of(by_rank)
+  require is_dealt(pixels, levels.ranks, even, odd, even.size),
+    is_collected(back, by_rank, even, odd, even.size)
+  claim every place in 0..even.size {
+    every column in 0..2 {
+      level = level_for(pixels, even.size, place, column)
+      if levels.keeps(level) { level_for(back, even.size, place, column) == level }
+    }
+  }
+}
+
 // Deals the ranks of a row's even and odd columns into their lanes.
 simd fn deal(pixels: [u8], ranks: [u16], edit even: [u16], edit odd: [u16]) {
   require ranks.size == level_count, odd.size == even.size, pixels.size >= 4 * even.size
+  proved require even.size % lane_count == 0
+  claim is_dealt(pixels, ranks, even, odd, even.size)
 
   steps = even.size / lane_count
   for step in 0..steps {
+    invariant is_dealt(pixels, ranks, even, odd, lane_count * step)
+
     for lane in 0..lane_count {
+      invariant is_dealt(pixels, ranks, even, odd, lane_count * step + lane)
+
       pair = pixels.load_be32(4 * (lane * steps + step))
       even[lane_count * step + lane] = ranks[pair >> 16]
       odd[lane_count * step + lane] = ranks[pair & 0xffff]
@@ -317,10 +367,16 @@ simd fn deal(pixels: [u8], ranks: [u16], edit even: [u16], edit odd: [u16]) {
 // Undoes `deal`.
 simd fn collect(edit pixels: [u8], by_rank: [u16], even: [u16], odd: [u16]) {
   require by_rank.size == level_count, odd.size == even.size, pixels.size >= 4 * even.size
+  proved require even.size % lane_count == 0
+  claim is_collected(pixels, by_rank, even, odd, even.size)
 
   steps = even.size / lane_count
   for step in 0..steps {
+    invariant is_collected(pixels, by_rank, even, odd, lane_count * step)
+
     for lane in 0..lane_count {
+      invariant is_collected(pixels, by_rank, even, odd, lane_count * step + lane)
+
       place = lane_count * step + lane
       pair = (u32(by_rank[even[place]]) << 16) | u32(by_rank[odd[place]])
       pixels.store_be32(4 * (lane * steps + step), pair)
