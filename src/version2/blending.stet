@@ -4,7 +4,7 @@
 // enough to wrap, which costs them a poor prediction and never a wrong value.
 
 import ../coding
-import ./lanes { Layout, Vector, average, blank, load, store, vector_size }
+import ./lanes { Layout, Vector, average, blank, value_at, vector_size, west_of }
 import ./odds
 
 pub inline fn rise(from: u16, to: u16) -> i16 { i16.wrap(to -% from) }
@@ -47,66 +47,148 @@ pub inline fn Lean.blend(self, first: u16, second: u16) -> u16 {
 // how much of it to add. That *weight* is from -2 to 2, and is stored as 32,768 + 16,384 × itself.
 pub const no_weight: u16 = 32_768
 
-// Adds the weighted clues to the guesses, and has `settle` turn those predictions into the ranks,
-// which it returns. Each weight starts between the one above, in `weights`, and the one to the
-// west. It then moves the way that would have made the error smaller, and replaces them both.
-pub inline fn predict(
+// What a predictor makes of a value's neighbors, and the scale of the codes above it.
+pub data Guess { value: u16, clue: u16, scale: u16 }
+
+// A value's weight starts between the one above and the one to the west.
+inline fn first_weight(above: u16, west: u16) -> i16 { i16.wrap(average(above, west) ^ no_weight) }
+
+// Adds the weighted clue.
+inline fn Guess.predict(self, weight: i16) -> u16 { @value +% times(i16.wrap(@clue) <<% 1, weight) }
+
+// Moves the weight the way that would have made the error smaller.
+inline fn Guess.learn(self, weight: i16, predicted: u16, rank: u16) -> u16 {
+  noise = noise_at(@scale)
+  (clue, error) = (noise.weigh(i16.wrap(@clue)), noise.weigh(rise(predicted, rank)))
+  nudge = i16((i32(clue) * i32(error)) >> 16) >> 1
+  u16.wrap(weight.saturating_add(nudge)) ^ no_weight
+}
+
+// Packing is given ranks and finds their codes, and unpacking does the opposite.
+pub type Direction = packing | unpacking
+
+// A rank, its code, and the weight that it leaves.
+pub data Settled { rank: u16, code: u16, weight: u16 }
+
+pub spec fn Direction.ranks(self, given: [u16], found: [u16]) -> [u16] {
+  if self is :packing { given } else { found }
+}
+
+pub spec fn Direction.coded(
+  self,
+  given: [u16],
+  found: [u16],
+  above: [u16],
+  weights: [u16],
+) -> Coded {
+  Coded { ranks: @ranks(given, found), codes: @ranks(found, given), above, weights }
+}
+
+// Both directions keep this rule, and only one rank fits each code. `above` and `west` are weights.
+pub spec fn Settled.follows(self, guess: Guess, above: u16, west: u16) -> Bool {
+  opaque
+
+  weight = first_weight(above, west)
+  predicted = guess.predict(weight)
+  @rank == coding.rank_of(@code, predicted) and @weight == guess.learn(weight, predicted, @rank)
+}
+
+// A row's ranks and codes, the weights that it started with, and those that it left.
+pub spec data Coded { ranks: [u16], codes: [u16], above: [u16], weights: [u16] }
+
+pub spec fn Coded.at(self, place: Int) -> Settled {
+  Settled {
+    rank: value_at(@ranks, place),
+    code: value_at(@codes, place),
+    weight: value_at(@weights, place),
+  }
+}
+
+pub spec fn Coded.follows(self, guess: Guess, place: Int) -> Bool {
+  @at(place).follows(guess, value_at(@above, place), west_of(@weights, @above, place))
+}
+
+pub proof fn only_one_follows(a: Coded, b: Coded, guess: Guess, place: Int) {
+  claim if a.follows(guess, place)
+      and b.follows(guess, place)
+      and a.at(place).code == b.at(place).code
+      and value_at(a.above, place) == value_at(b.above, place)
+      and west_of(a.weights, a.above, place) == west_of(b.weights, b.above, place) {
+    a.at(place) == b.at(place)
+  }
+}
+
+// Settles a vector of values. `weights` has those above, and gets their own. Returns what it finds.
+pub inline fn settle(
+  direction: Direction,
   guesses: Vector,
   clues: Vector,
   scales: Vector,
-  edit weights: [u16],
-  edit west_weights: Vector,
-  at: Size,
-  settle: fn(Vector) -> Vector,
+  given: Vector,
+  above: Vector,
+  edit weights: Vector,
 ) -> Vector {
-  require at + vector_size <= weights.size
-
-  var weight = load(weights, at), predicted = blank()
-  for k in 0..vector_size {
-    weight[k] = average(weight[k], west_weights[k]) ^ no_weight
-    predicted[k] = guesses[k] +% times(i16.wrap(clues[k]) <<% 1, i16.wrap(weight[k]))
+  claim every k in 0..vector_size {
+    guess = Guess { value: guesses[k], clue: clues[k], scale: scales[k] }
+    (rank, code) = if direction is :packing { (given[k], result[k]) } else { (result[k], given[k]) }
+    Settled { rank, code, weight: weights[k] }.follows(guess, above[k], (old weights)[k])
   }
 
-  ranks = settle(predicted)
+  var found = blank()
   for k in 0..vector_size {
-    noise = noise_at(scales[k])
-    (clue, error) = (noise.weigh(i16.wrap(clues[k])), noise.weigh(rise(predicted[k], ranks[k])))
-    nudge = i16((i32(clue) * i32(error)) >> 16) >> 1
-    west_weights[k] = u16.wrap(i16.wrap(weight[k]).saturating_add(nudge)) ^ no_weight
+    guess = Guess { value: guesses[k], clue: clues[k], scale: scales[k] }
+    weight = first_weight(above[k], weights[k])
+    predicted = guess.predict(weight)
+    (rank, other) = match direction {
+      :packing => (given[k], coding.code_of(given[k], predicted))
+      :unpacking => (coding.rank_of(given[k], predicted), coding.rank_of(given[k], predicted))
+    }
+
+    found[k] = other
+    weights[k] = guess.learn(weight, predicted, rank)
   }
 
-  store(edit weights, at, west_weights)
-  ranks
+  found
 }
 
-// Settles predictions when packing.
-pub inline fn put_codes(ranks: [u16], edit codes: [u16], at: Size, predicted: Vector) -> Vector {
-  require at + vector_size <= ranks.size, at + vector_size <= codes.size
-
-  rank = load(ranks, at)
-  var code = blank()
-  for k in 0..vector_size { code[k] = coding.code_of(rank[k], predicted[k]) }
-  store(edit codes, at, code)
-  rank
+// Whether these are the codes of the ranks, when each is predicted as its western neighbor.
+pub spec fn follow_west(layout: Layout, ranks: [u16], codes: [u16], count: Int) -> Bool {
+  ranks.size == layout.span()
+    and codes.size == layout.span()
+    and count <= layout.span()
+    and every index in 0..count {
+      west = if index == 0 { 0 } else { ranks[layout.place(index - 1)] }
+      ranks[layout.place(index)] == coding.rank_of(codes[layout.place(index)], west)
+    }
 }
 
-// Settles predictions when unpacking.
-pub inline fn put_ranks(edit ranks: [u16], codes: [u16], at: Size, predicted: Vector) -> Vector {
-  require at + vector_size <= ranks.size, at + vector_size <= codes.size
+// Only one row has these codes.
+pub proof fn only_one_follows_west(
+  layout: Layout,
+  a: [u16],
+  b: [u16],
+  a_codes: [u16],
+  b_codes: [u16],
+) {
+  require follow_west(layout, a, a_codes, layout.size), follow_west(layout, b, b_codes, layout.size)
+  require layout.agree(a_codes, b_codes)
+  claim layout.agree(a, b)
 
-  code = load(codes, at)
-  var rank = blank()
-  for k in 0..vector_size { rank[k] = coding.rank_of(code[k], predicted[k]) }
-  store(edit ranks, at, rank)
-  rank
+  prove every index in 0..layout.size { a[layout.place(index)] == b[layout.place(index)] }
+
+  lanes.places_are_distinct(layout)
 }
 
 // Predicts each value as its western neighbor, for a row that has none of its color above it.
 pub fn codes_from_west(layout: Layout, ranks: [u16], edit codes: [u16]) {
   require ranks.size == layout.span(), codes.size == layout.span()
+  claim follow_west(layout, ranks, codes, layout.size)
 
   var west = u16(0)
-  layout.each_place(0, layout.size, (_, place) => {
+  layout.each_place(0, layout.size, (index, place) => {
+    invariant follow_west(layout, ranks, codes, index)
+    invariant west == if index == 0 { 0 } else { ranks[layout.place(index - 1)] }
+
     codes[place] = coding.code_of(ranks[place], west)
     west = ranks[place]
   })
@@ -115,9 +197,13 @@ pub fn codes_from_west(layout: Layout, ranks: [u16], edit codes: [u16]) {
 // Undoes `codes_from_west`.
 pub fn ranks_from_west(layout: Layout, edit ranks: [u16], codes: [u16]) {
   require ranks.size == layout.span(), codes.size == layout.span()
+  claim follow_west(layout, ranks, codes, layout.size)
 
   var west = u16(0)
-  layout.each_place(0, layout.size, (_, place) => {
+  layout.each_place(0, layout.size, (index, place) => {
+    invariant follow_west(layout, ranks, codes, index)
+    invariant west == if index == 0 { 0 } else { ranks[layout.place(index - 1)] }
+
     west = coding.rank_of(codes[place], west)
     ranks[place] = west
   })

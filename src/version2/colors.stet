@@ -6,12 +6,14 @@
 // those places to this one. Raw values aren't white balanced, and a small rise is mostly noise, so
 // how much of that rise to add is learned along the way.
 
+part proofs/colors
+
 import ../bayer { Parity }
-import ./blending { Noise, gap, no_weight, rise }
+import ./blending { Coded, Direction, Guess, Noise, gap, no_weight, rise }
 import ./greens { Greens }
 import ./lanes {
-  Layout, Row, Vector, Width, average, blank, lane_count, load, load_three, reach, store,
-  vector_size, vectors_per_step,
+  Layout, Row, Vector, Width, average, blank, lane_count, load, load_three, reach, store, is_west,
+  three_at, value_at, west_of, vector_size, vectors_per_step,
 }
 import ./odds { Scales, Seeds }
 
@@ -67,6 +69,7 @@ pub fn Colors.next_row(edit self) {
 // The row's ranks have to be filled in, and `known` has to have reached the row below it.
 pub simd fn Colors.find_codes(edit self, known: Greens, edit codes: [u16]) {
   require known.span() == @layout.span(), codes.size == @layout.span()
+  claim @layout.agree(@row.steps(), (old self).row.steps()), @has_codes(known, codes, old @weights)
 
   @row.fill_margins(@layout)
   @estimate_greens(known)
@@ -74,29 +77,33 @@ pub simd fn Colors.find_codes(edit self, known: Greens, edit codes: [u16]) {
     return blending.codes_from_west(@layout, @row.steps(), edit codes)
   }
 
-  @predict(codes.size, (edit ranks, at, predicted) => {
-    blending.put_codes(ranks, edit codes, at, predicted)
-  })
+  around = Neighbors(@above, @greens, @greens_above, @scales)
+  predict(:packing, @layout, around, @row.steps(), edit codes, edit @weights)
 }
 
 // Undoes `find_codes`.
 pub simd fn Colors.find_ranks(edit self, known: Greens, codes: [u16]) {
   require known.span() == @layout.span(), codes.size == @layout.span()
+  claim @has_codes(known, codes, old @weights)
 
   @estimate_greens(known)
   if @rows_begun == 1 {
     blending.ranks_from_west(@layout, edit @row.steps(), codes)
   } else {
-    @predict(codes.size, (edit ranks, at, predicted) => {
-      blending.put_ranks(edit ranks, codes, at, predicted)
-    })
+    around = Neighbors(@above, @greens, @greens_above, @scales)
+    predict(:unpacking, @layout, around, codes, edit @row.steps(), edit @weights)
   }
 
+  spec found = @coded(codes, old @weights)
   @row.fill_margins(@layout)
+  proof if @rows_begun != 1 {
+    padding_is_ignored(@neighbors(), @layout, found, @row.steps())
+  }
 }
 
 fn Colors.estimate_greens(edit self, known: Greens) {
   require known.span() == @layout.span()
+  claim @has_estimates(known)
 
   beside = known.one_up.from(@first_column - 1)
   interpolate(known.two_up.steps(), beside, known.row.steps(), edit @greens.steps())
@@ -104,66 +111,136 @@ fn Colors.estimate_greens(edit self, known: Greens) {
 }
 
 // Leans toward the pair of greens that agree best, which lies along an edge and not across it.
+inline fn estimate(w: u16, e: u16, n: u16, s: u16) -> u16 {
+  Noise(grain_bits).lean(rise(gap(w, e), gap(n, s))).blend(average(w, e), average(n, s))
+}
+
 simd fn interpolate(above: [u16], beside: [u16], below: [u16], edit estimates: [u16]) {
   require above.size == estimates.size, below.size == estimates.size
   require beside.size >= estimates.size + lane_count
+  claim every place in 0..estimates.size.round_down(vector_size) {
+    estimates[place] == estimate_at(above, beside, below, place)
+  }
 
   for index in 0..estimates.size / vector_size {
+    invariant every place in 0..index * vector_size {
+      estimates[place] == estimate_at(above, beside, below, place)
+    }
+
     at = index * vector_size
     (w, e) = (load(beside, at), load(beside, at + lane_count))
     (n, s) = (load(above, at), load(below, at))
     var green = blank()
-    for k in 0..vector_size {
-      lean = Noise(grain_bits).lean(rise(gap(w[k], e[k]), gap(n[k], s[k])))
-      green[k] = lean.blend(average(w[k], e[k]), average(n[k], s[k]))
-    }
-
+    for k in 0..vector_size { green[k] = estimate(w[k], e[k], n[k], s[k]) }
     store(edit estimates, at, green)
   }
 }
 
-inline fn Colors.predict(edit self, span: Size, settle: fn(edit [u16], Size, Vector) -> Vector) {
-  require span == @layout.span()
+// The row of this color above, the greens for both rows, and the scales above.
+type Neighbors { above: [u16], greens: [u16], greens_above: [u16], north: [u16] }
+  where above.size == greens.size + reach, greens_above.size == above.size, north.size == above.size
 
-  above = @above.from(-1)[..span + reach]
-  greens = @greens.steps()[..span]
-  greens_above = @greens_above.from(-1)[..span + reach]
-  north = @scales.north()[..span + reach]
-  edit ranks = @row.steps()[..span]
-  edit weights = @weights[..span]
+inline fn Neighbors.new(above: Row, greens: Row, greens_above: Row, scales: Scales) -> Neighbors {
+  span = scales.layout.span()
+  Neighbors {
+    above: above.from(-1)[..span + reach],
+    greens: greens.steps()[..span],
+    greens_above: greens_above.from(-1)[..span + reach],
+    north: scales.north()[..span + reach],
+  }
+}
+
+// The values at the four nearest places of one color.
+data Nearest { w: u16, nw: u16, n: u16, ne: u16 }
+
+inline fn guess(own: Nearest, greens: Nearest, green: u16, scale: u16) -> Guess {
+  // A neighbor with a very different green is likely to be across an edge.
+  noise = blending.noise_at(scale)
+  straight = noise.lean(rise(gap(green, greens.w), gap(green, greens.n)) >> 1)
+  slanted = noise.lean(rise(gap(green, greens.nw), gap(green, greens.ne)) >> 1)
+  value = midway(straight.blend(own.w, own.n), slanted.blend(own.nw, own.ne))
+  green_around = midway(straight.blend(greens.w, greens.n), slanted.blend(greens.nw, greens.ne))
+  Guess { value, clue: green -% green_around, scale }
+}
+
+inline fn predict(
+  direction: Direction,
+  layout: Layout,
+  around: Neighbors,
+  given: [u16],
+  edit found: [u16],
+  edit weights: [u16],
+) {
+  require given.size == layout.span(), found.size == given.size, weights.size == given.size
+  require around.greens.size == given.size
+  claim around.explain(layout, direction.coded(given, found, old weights, weights), given.size)
 
   // The first value of a band has no western neighbor yet, so nw stands in for it.
-  var west = lanes.first_step(above), west_greens = lanes.first_step(greens_above)
+  var west = lanes.first_step(around.above), west_greens = lanes.first_step(around.greens_above)
   var west_weights = lanes.first_step(weights)
-  for step in 0..span / lane_count {
+  for step in 0..given.size / lane_count {
+    invariant around.explain(
+      layout,
+      direction.coded(given, found, old weights, weights),
+      step * lane_count,
+    )
+    invariant every place in step * lane_count..weights.size {
+      weights[place] == (old weights)[place]
+    }
+
+    invariant is_west(west, direction.ranks(given, found), around.above, step, 0)
+    invariant is_west(west_weights, weights, old weights, step, 0)
+    invariant is_west(west_greens, around.greens, around.greens_above, step, 0)
+
     for v in 0..vectors_per_step {
+      invariant around.explain(
+        layout,
+        direction.coded(given, found, old weights, weights),
+        step * lane_count + v * vector_size,
+      )
+      invariant every place in step * lane_count + v * vector_size..weights.size {
+        weights[place] == (old weights)[place]
+      }
+
+      invariant is_west(west, direction.ranks(given, found), around.above, step, v)
+      invariant is_west(west_weights, weights, old weights, step, v)
+      invariant is_west(west_greens, around.greens, around.greens_above, step, v)
+
       at = step * lane_count + v * vector_size
-      (nw, n, ne) = load_three(above, at)
-      (green_nw, green_n, green_ne) = load_three(greens_above, at)
-      (w, green_w, green) = (west[v], west_greens[v], load(greens, at))
-      scales = odds.from_north(north, at)
+      (nw, n, ne) = load_three(around.above, at)
+      (green_nw, green_n, green_ne) = load_three(around.greens_above, at)
+      (w, green_w, green) = (west[v], west_greens[v], load(around.greens, at))
+      scales = odds.from_north(around.north, at)
       var guesses = blank(), clues = blank()
       for k in 0..vector_size {
-        // A neighbor with a very different green is likely to be across an edge.
-        noise = blending.noise_at(scales[k])
-        straight = noise.lean(rise(gap(green[k], green_w[k]), gap(green[k], green_n[k])) >> 1)
-        slanted = noise.lean(rise(gap(green[k], green_nw[k]), gap(green[k], green_ne[k])) >> 1)
-        guesses[k] = midway(straight.blend(w[k], n[k]), slanted.blend(nw[k], ne[k]))
-        green_around =
-          midway(straight.blend(green_w[k], green_n[k]), slanted.blend(green_nw[k], green_ne[k]))
-        clues[k] = green[k] -% green_around
+        own = Nearest { w: w[k], nw: nw[k], n: n[k], ne: ne[k] }
+        greens = Nearest { w: green_w[k], nw: green_nw[k], n: green_n[k], ne: green_ne[k] }
+        made = guess(own, greens, green[k], scales[k])
+        (guesses[k], clues[k]) = (made.value, made.clue)
       }
 
       west_greens[v] = green
-      west[v] = blending.predict(
-        guesses,
-        clues,
-        scales,
-        edit weights,
-        edit west_weights[v],
-        at,
-        predicted => settle(edit ranks, at, predicted),
-      )
+      spec before = direction.coded(given, found, old weights, weights)
+      prove every k in 0..vector_size {
+        around.guess_at(before.ranks, at + k)
+          == Guess { value: guesses[k], clue: clues[k], scale: scales[k] }
+      }
+
+      (known, above) = (load(given, at), load(weights, at))
+      other = blending.settle(direction, guesses, clues, scales, known, above, edit west_weights[v])
+      store(edit found, at, other)
+      store(edit weights, at, west_weights[v])
+      west[v] = if direction is :packing { known } else { other }
+
+      spec after = direction.coded(given, found, old weights, weights)
+      prove every place in 0..at + vector_size {
+        around.guess_at(after.ranks, place) == around.guess_at(before.ranks, place)
+      }
+
+      prove every place in 0..at { after.at(place) == before.at(place) }
+      prove every place in at..at + vector_size {
+        after.follows(around.guess_at(before.ranks, place), place)
+      }
     }
   }
 }

@@ -12,11 +12,13 @@
 // the better of w and n, and then the better of those two. Changes that are no larger than the
 // noise count for little, so in a smooth area it's close to the average of all four.
 
+part proofs/greens
+
 import ../bayer { Parity }
-import ./blending { gap, no_weight, rise }
+import ./blending { Coded, Direction, Guess, gap, no_weight, rise }
 import ./lanes {
-  Layout, Row, Vector, Width, blank, lane_count, load, load_three, reach, vector_size,
-  vectors_per_step,
+  Layout, Row, Vector, Width, blank, lane_count, load, load_three, reach, store, is_west, three_at,
+  value_at, west_of, vector_size, vectors_per_step,
 }
 import ./odds { Scales, Seeds }
 
@@ -87,78 +89,154 @@ pub fn Greens.pass_last_row(edit self) {
 pub simd fn Greens.find_codes(edit self, edit codes: [u16]) {
   require codes.size == @span()
   claim @span() == old @span()
+  claim @layout().agree(@row.steps(), (old self).row.steps()), @has_codes(codes, old @weights)
 
   @row.fill_margins(@layout())
   if @y == 0 {
     return blending.codes_from_west(@layout(), @row.steps(), edit codes)
   }
 
-  @predict(codes.size, (edit ranks, at, predicted) => {
-    blending.put_codes(ranks, edit codes, at, predicted)
-  })
+  around = Neighbors(@one_up, @two_up, @three_up, @scales, @first_column())
+  predict(:packing, @layout(), around, @row.steps(), edit codes, edit @weights)
 }
 
 // Undoes `find_codes`.
 pub simd fn Greens.find_ranks(edit self, codes: [u16]) {
   require codes.size == @span()
   claim @span() == old @span()
+  claim @has_codes(codes, old @weights)
 
   if @y == 0 {
     blending.ranks_from_west(@layout(), edit @row.steps(), codes)
   } else {
-    @predict(codes.size, (edit ranks, at, predicted) => {
-      blending.put_ranks(edit ranks, codes, at, predicted)
-    })
+    around = Neighbors(@one_up, @two_up, @three_up, @scales, @first_column())
+    predict(:unpacking, @layout(), around, codes, edit @row.steps(), edit @weights)
   }
 
+  spec found = @coded(codes, old @weights)
   @row.fill_margins(@layout())
+  proof if @y != 0 {
+    padding_is_ignored(@neighbors(), @layout(), found, @row.steps())
+  }
 }
 
-inline fn Greens.predict(edit self, span: Size, settle: fn(edit [u16], Size, Vector) -> Vector) {
-  require span == @span()
+// The rows above, each from the first of its values that the first guess needs, and their scales.
+type Neighbors { one_up: [u16], two_up: [u16], three_up: [u16], north: [u16] }
+  where one_up.size == three_up.size + reach, two_up.size == one_up.size, north.size == one_up.size
 
-  (layout, shift) = (@layout(), @first_column())
-  one_up = @one_up.from(shift - 2)[..span + reach]
-  two_up = @two_up.from(-1)[..span + reach]
-  three_up = @three_up.from(shift)[..span]
-  north = @scales.north()[..span + reach]
-  edit ranks = @row.steps()[..span]
-  edit weights = @weights[..span]
+inline fn Neighbors.new(
+  one_up: Row,
+  two_up: Row,
+  three_up: Row,
+  scales: Scales,
+  shift: Parity,
+) -> Neighbors {
+  span = scales.layout.span()
+  Neighbors {
+    one_up: one_up.from(shift - 2)[..span + reach],
+    two_up: two_up.from(-1)[..span + reach],
+    three_up: three_up.from(shift)[..span],
+    north: scales.north()[..span + reach],
+  }
+}
+
+inline fn guess(
+  w: u16,
+  wnw: u16,
+  nw: u16,
+  ne: u16,
+  nnw: u16,
+  n: u16,
+  nne: u16,
+  far_ne: u16,
+  scale: u16,
+) -> Guess {
+  change_w = gap(nw, wnw) +% gap(ne, nw)
+  change_n = gap(w, nnw) +% gap(ne, far_ne)
+  change_nw = gap(nw, nnw) +% gap(ne, n)
+  change_ne = gap(ne, nne) +% gap(nw, n)
+
+  noise = blending.noise_at(scale)
+  slanted = noise.lean(rise(change_nw, change_ne) >> 1).blend(nw, ne)
+  straight = noise.lean(rise(change_w, change_n)).blend(w, n)
+  evidence = rise(min(change_nw, change_ne), min(change_w, change_n)) >> 1
+
+  // The slanted pair is the nearer, so the clue shows how the picture curves.
+  Guess { value: noise.lean(evidence).blend(slanted, straight), clue: slanted -% straight, scale }
+}
+
+inline fn predict(
+  direction: Direction,
+  layout: Layout,
+  around: Neighbors,
+  given: [u16],
+  edit found: [u16],
+  edit weights: [u16],
+) {
+  require given.size == layout.span(), found.size == given.size, weights.size == given.size
+  require around.three_up.size == given.size
+  claim around.explain(layout, direction.coded(given, found, old weights, weights), given.size)
+  claim every place in 0..weights.size { layout.is_used(place) or weights[place] == no_weight }
 
   // The first value of a band has no western neighbor yet, so nw stands in for it.
-  var west = lanes.first_step(one_up[lane_count..]), west_weights = lanes.first_step(weights)
-  for step in 0..span / lane_count {
+  var west = lanes.first_step(around.one_up[lane_count..]), west_weights = lanes.first_step(weights)
+  for step in 0..given.size / lane_count {
+    invariant around.explain(
+      layout,
+      direction.coded(given, found, old weights, weights),
+      step * lane_count,
+    )
+    invariant every place in step * lane_count..weights.size {
+      weights[place] == (old weights)[place]
+    }
+
+    invariant is_west(west, direction.ranks(given, found), around.one_up[lane_count..], step, 0)
+    invariant is_west(west_weights, weights, old weights, step, 0)
+
     for v in 0..vectors_per_step {
-      at = step * lane_count + v * vector_size
-      (wnw, nw, ne) = load_three(one_up, at)
-      (nnw, n, nne) = load_three(two_up, at)
-      (w, far_ne, scales) = (west[v], load(three_up, at), odds.from_north(north, at))
-      var guesses = blank(), clues = blank()
-      for k in 0..vector_size {
-        change_w = gap(nw[k], wnw[k]) +% gap(ne[k], nw[k])
-        change_n = gap(w[k], nnw[k]) +% gap(ne[k], far_ne[k])
-        change_nw = gap(nw[k], nnw[k]) +% gap(ne[k], n[k])
-        change_ne = gap(ne[k], nne[k]) +% gap(nw[k], n[k])
-
-        noise = blending.noise_at(scales[k])
-        slanted = noise.lean(rise(change_nw, change_ne) >> 1).blend(nw[k], ne[k])
-        straight = noise.lean(rise(change_w, change_n)).blend(w[k], n[k])
-        evidence = rise(min(change_nw, change_ne), min(change_w, change_n)) >> 1
-        guesses[k] = noise.lean(evidence).blend(slanted, straight)
-
-        // The slanted pair is the nearer, so this shows how the picture curves.
-        clues[k] = slanted -% straight
+      invariant around.explain(
+        layout,
+        direction.coded(given, found, old weights, weights),
+        step * lane_count + v * vector_size,
+      )
+      invariant every place in step * lane_count + v * vector_size..weights.size {
+        weights[place] == (old weights)[place]
       }
 
-      west[v] = blending.predict(
-        guesses,
-        clues,
-        scales,
-        edit weights,
-        edit west_weights[v],
-        at,
-        predicted => settle(edit ranks, at, predicted),
-      )
+      invariant is_west(west, direction.ranks(given, found), around.one_up[lane_count..], step, v)
+      invariant is_west(west_weights, weights, old weights, step, v)
+
+      at = step * lane_count + v * vector_size
+      (wnw, nw, ne) = load_three(around.one_up, at)
+      (nnw, n, nne) = load_three(around.two_up, at)
+      (w, far_ne, scales) = (west[v], load(around.three_up, at), odds.from_north(around.north, at))
+      var guesses = blank(), clues = blank()
+      for k in 0..vector_size {
+        made = guess(w[k], wnw[k], nw[k], ne[k], nnw[k], n[k], nne[k], far_ne[k], scales[k])
+        (guesses[k], clues[k]) = (made.value, made.clue)
+      }
+
+      spec before = direction.coded(given, found, old weights, weights)
+      prove every k in 0..vector_size {
+        around.guess_at(before.ranks, at + k)
+          == Guess { value: guesses[k], clue: clues[k], scale: scales[k] }
+      }
+
+      (known, above) = (load(given, at), load(weights, at))
+      other = blending.settle(direction, guesses, clues, scales, known, above, edit west_weights[v])
+      store(edit found, at, other)
+      store(edit weights, at, west_weights[v])
+      west[v] = if direction is :packing { known } else { other }
+
+      spec after = direction.coded(given, found, old weights, weights)
+      prove every place in 0..at + vector_size {
+        around.guess_at(after.ranks, place) == around.guess_at(before.ranks, place)
+      }
+
+      prove every place in 0..at { after.at(place) == before.at(place) }
+      prove every place in at..at + vector_size {
+        after.follows(around.guess_at(before.ranks, place), place)
+      }
     }
   }
 

@@ -143,7 +143,7 @@ spec fn padded_at(layout: Layout, steps: [u16], place: Int) -> Int {
 }
 
 // The same for a place that may be in a margin.
-pub spec fn filled_at(layout: Layout, steps: [u16], place: Int) -> Int {
+spec fn filled_at(layout: Layout, steps: [u16], place: Int) -> Int {
   if place < 0 {
     if (place + margin) % lane_count == 0 {
       steps.get(0) else 0
@@ -159,11 +159,48 @@ pub spec fn filled_at(layout: Layout, steps: [u16], place: Int) -> Int {
   }
 }
 
+// Whether two rows have the same values, whatever is in their padding.
+pub spec fn Layout.agree(self, a: [u16], b: [u16]) -> Bool {
+  a.size == @span() and b.size == @span() and every place in 0..@span() {
+    if @is_used(place) { a[place] == b[place] }
+  }
+}
+
+pub spec fn Row.is_filled(self, layout: Layout) -> Bool {
+  opaque
+
+  every at, value in @values { value == filled_at(layout, @steps(), at - margin) }
+}
+
+proof fn fills_alike(layout: Layout, a: [u16], b: [u16]) {
+  require layout.agree(a, b)
+  claim every place in -margin..layout.span() + margin {
+    filled_at(layout, a, place) == filled_at(layout, b, place)
+  }
+
+  prove layout.is_used(0), layout.is_used(layout.place(layout.size - 1))
+}
+
+// Once their margins are filled, rows with the same values are the same all through.
+pub proof fn filled_rows_match(layout: Layout, a: Row, b: Row) {
+  require layout.agree(a.steps(), b.steps()), a.is_filled(layout), b.is_filled(layout)
+  claim identical(a, b)
+
+  fills_alike(layout, a.steps(), b.steps())
+}
+
+// A band's padding comes after its values, so no value has padding to its west.
+pub proof fn west_is_used(layout: Layout) {
+  claim every place in lane_count..layout.span() {
+    if layout.is_used(place) { layout.is_used(place - lane_count) }
+  }
+}
+
 // Repeats the first and last values twice beyond the row's ends. Other padding becomes zero.
 pub fn Row.fill_margins(edit self, layout: Layout) {
   require @span() == layout.span()
   claim @span() == old @span()
-  claim every at, value in @values { value == filled_at(layout, (old self).steps(), at - margin) }
+  claim layout.agree(@steps(), (old self).steps()), @is_filled(layout)
 
   span = layout.span()
   edit values = @values[..]
@@ -181,6 +218,9 @@ pub fn Row.fill_margins(edit self, layout: Layout) {
     values[step * lane_count] = first
     values[margin + span + (step + 1) * lane_count - 1] = last
   }
+
+  prove every at, value in @values { value == filled_at(layout, (old self).steps(), at - margin) }
+  proof fills_alike(layout, @steps(), (old self).steps())
 }
 
 pub inline fn blank() -> Vector { [0; vector_size] }
@@ -214,6 +254,29 @@ pub inline fn load_three(values: [u16], at: Size) -> (Vector, Vector, Vector) {
   require at + reach + vector_size <= values.size
 
   (load(values, at), load(values, at + lane_count), load(values, at + reach))
+}
+
+// One lane of `load` and of `load_three`.
+pub spec fn value_at(values: [u16], place: Int) -> u16 { values.get(place) else 0 }
+
+pub spec fn three_at(values: [u16], place: Int) -> (u16, u16, u16) {
+  (value_at(values, place), value_at(values, place + lane_count), value_at(values, place + reach))
+}
+
+// The value to the west of a place. In the first step, one from `stand_ins` is taken instead.
+pub spec fn west_of(values: [u16], stand_ins: [u16], place: Int) -> u16 {
+  if place < lane_count { value_at(stand_ins, place) } else { value_at(values, place - lane_count) }
+}
+
+// Whether `west` has the values to the west of each lane's next place, after `done` vectors of a
+// step.
+pub spec fn is_west(west: Step, values: [u16], stand_ins: [u16], step: Int, done: Int) -> Bool {
+  every v in 0..vectors_per_step {
+    every k in 0..vector_size {
+      west[v][k]
+        == west_of(values, stand_ins, (step + Int(v < done)) * lane_count + v * vector_size + k)
+    }
+  }
 }
 
 // Rounds up.

@@ -114,9 +114,15 @@ pub inline fn Scales.find_row<E>(edit self, find: fn([u16], edit [u16]) fails E)
   @row.fill_margins(@layout)
 }
 
+pub spec fn north_of(north: [u16], place: Int) -> u16 {
+  (near, next, far) = lanes.three_at(north, place)
+  average(average(near, next), far)
+}
+
 // Blends three scales from the row above. It leans east, since the west has a say of its own.
 pub inline fn from_north(north: [u16], at: Size) -> Vector {
   require at + reach + vector_size <= north.size
+  claim every k in 0..vector_size { result[k] == north_of(north, at + k) }
 
   (near, next, far) = lanes.load_three(north, at)
   var blend = lanes.blank()

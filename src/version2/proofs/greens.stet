@@ -1,0 +1,129 @@
+// Shows that unpacking a row of greens undoes packing it.
+
+part of greens
+
+// Any ranks come back from their codes, whatever was in the unpacker's row and in the padding. The
+// two are then just alike, so the same holds for the next row.
+pub fn row_comes_back(edit packing: Greens, edit unpacking: Greens) {
+  require unpacking.span() == packing.span()
+  proved require packing.is_in_step(unpacking)
+  claim packing.layout().agree(unpacking.row.steps(), (old packing).row.steps())
+  claim identical(unpacking, packing)
+
+  var codes = List.filled(packing.span(), u16(0))
+  packing.find_codes(edit codes)
+  spec made = codes
+  layout = packing.layout()
+  layout.fill_padding(edit codes, 0)
+  unpacking.find_ranks(codes)
+
+  proof if packing.y == 0 {
+    blending.only_one_follows_west(layout, packing.row.steps(), unpacking.row.steps(), made, codes)
+  } else {
+    above = old packing.weights
+    only_one_is_explained(
+      packing.neighbors(),
+      layout,
+      packing.coded(made, above),
+      unpacking.coded(codes, above),
+    )
+  }
+
+  proof lanes.filled_rows_match(layout, packing.row, unpacking.row)
+}
+
+// Whether they're alike in all but the current row.
+spec fn Greens.is_in_step(self, other: Greens) -> Bool {
+  identical(
+    (@width, @corner, @y, @one_up, @two_up, @three_up, @weights, @scales),
+    (
+      other.width,
+      other.corner,
+      other.y,
+      other.one_up,
+      other.two_up,
+      other.three_up,
+      other.weights,
+      other.scales,
+    ),
+  )
+}
+
+spec fn Greens.neighbors(self) -> Neighbors {
+  Neighbors(@one_up, @two_up, @three_up, @scales, @first_column())
+}
+
+spec fn Greens.coded(self, codes: [u16], above: [u16]) -> Coded {
+  Coded { ranks: @row.steps(), codes, above, weights: @weights }
+}
+
+// What packing and unpacking a row both leave true. `above` is the weights that it started with.
+pub spec fn Greens.has_codes(self, codes: [u16], above: [u16]) -> Bool {
+  @row.is_filled(@layout())
+    and if @y == 0 {
+      blending.follow_west(@layout(), @row.steps(), codes, @layout().size) and @weights == above
+    } else {
+      @neighbors().explain(@layout(), @coded(codes, above), @span())
+        and every place in 0..@span() { @layout().is_used(place) or @weights[place] == no_weight }
+    }
+}
+
+spec fn Neighbors.guess_at(self, ranks: [u16], place: Int) -> Guess {
+  (wnw, nw, ne) = three_at(@one_up, place)
+  (nnw, n, nne) = three_at(@two_up, place)
+  w = west_of(ranks, @one_up[lane_count..], place)
+  guess_of(w, wnw, nw, ne, nnw, n, nne, value_at(@three_up, place), odds.north_of(@north, place))
+}
+
+spec fn guess_of(
+  w: u16,
+  wnw: u16,
+  nw: u16,
+  ne: u16,
+  nnw: u16,
+  n: u16,
+  nne: u16,
+  far_ne: u16,
+  scale: u16,
+) -> Guess {
+  opaque
+
+  guess(w, wnw, nw, ne, nnw, n, nne, far_ne, scale)
+}
+
+// Whether each of the row's values before a place is coded against the guess for it.
+spec fn Neighbors.explain(self, layout: Layout, row: Coded, end: Int) -> Bool {
+  every place in 0..end {
+    if layout.is_used(place) { row.follows(@guess_at(row.ranks, place), place) }
+  }
+}
+
+// Only one row has these codes, and it leaves the same weights. Padding has no say in that.
+proof fn only_one_is_explained(around: Neighbors, layout: Layout, a: Coded, b: Coded) {
+  require around.explain(layout, a, layout.span()), around.explain(layout, b, layout.span())
+  require layout.agree(a.codes, b.codes), layout.agree(a.above, b.above)
+  claim every place in 0..layout.span() {
+    if layout.is_used(place) { a.at(place) == b.at(place) }
+  }
+
+  lanes.west_is_used(layout)
+  prove every place in 0..layout.span() {
+    if layout.is_used(place) { a.at(place) == b.at(place) }
+  } by {
+    prove place < lane_count or a.at(place - lane_count) == b.at(place - lane_count)
+    prove around.guess_at(a.ranks, place) == around.guess_at(b.ranks, place)
+    blending.only_one_follows(a, b, around.guess_at(a.ranks, place), place)
+  }
+}
+
+proof fn padding_is_ignored(around: Neighbors, layout: Layout, a: Coded, ranks: [u16]) {
+  require around.explain(layout, a, layout.span()), layout.agree(a.ranks, ranks)
+  claim around.explain(layout, Coded { ..a, ranks }, layout.span())
+
+  lanes.west_is_used(layout)
+  prove every place in 0..layout.span() {
+    if layout.is_used(place) {
+      around.guess_at(ranks, place) == around.guess_at(a.ranks, place)
+    }
+  }
+}
