@@ -59,10 +59,13 @@ inline fn predict(base: i32, pull: u16, west: u16, top_rank: u16) -> u16 {
 // `before` stands in for the western neighbor of the first value.
 pub simd fn Forecast.find_codes(self, ranks: [u16], before: u16, top_rank: u16, edit codes: [u16]) {
   require codes.size == ranks.size, ranks.size <= @bases.size, ranks.size <= @pulls.size
+  claim @explains(ranks, codes, before, top_rank, ranks.size)
 
   if ranks.is_empty() { return }
   codes[0] = coding.code_of(ranks[0], predict(@bases[0], @pulls[0], before, top_rank))
   for i in 1..ranks.size {
+    invariant @explains(ranks, codes, before, top_rank, i)
+
     codes[i] = coding.code_of(ranks[i], predict(@bases[i], @pulls[i], ranks[i - 1], top_rank))
   }
 }
@@ -70,12 +73,47 @@ pub simd fn Forecast.find_codes(self, ranks: [u16], before: u16, top_rank: u16, 
 // Undoes `find_codes`.
 pub simd fn Forecast.find_ranks(self, codes: [u16], before: u16, top_rank: u16, edit ranks: [u16]) {
   require codes.size == ranks.size, ranks.size <= @bases.size, ranks.size <= @pulls.size
+  claim @explains(ranks, codes, before, top_rank, ranks.size)
 
   var west = before
   for i, code in codes {
+    invariant @explains(ranks, codes, before, top_rank, i)
+    invariant west == if i == 0 { before } else { ranks[i - 1] }
+
     west = coding.rank_of(code, predict(@bases[i], @pulls[i], west, top_rank))
     ranks[i] = west
   }
+}
+
+// Whether the first of these codes are those of the ranks.
+pub spec fn Forecast.explains(
+  self,
+  ranks: [u16],
+  codes: [u16],
+  before: u16,
+  top_rank: u16,
+  count: Int,
+) -> Bool {
+  count <= min(min(ranks.size, codes.size), @size()) and every i in 0..count {
+    west = if i == 0 { before } else { ranks[i - 1] }
+    ranks[i] == coding.rank_of(codes[i], predict(@bases[i], @pulls[i], west, top_rank))
+  }
+}
+
+// Only one row has these codes. So whatever the forecast is, the ranks come back.
+pub proof fn ranks_come_back(
+  expected: Forecast,
+  ranks: [u16],
+  codes: [u16],
+  back: [u16],
+  before: u16,
+  top_rank: u16,
+) {
+  require expected.explains(ranks, codes, before, top_rank, ranks.size)
+  require expected.explains(back, codes, before, top_rank, ranks.size), back.size == ranks.size
+  claim back == ranks
+
+  prove every i in 0..ranks.size { back[i] == ranks[i] }
 }
 
 // Returns the context for codes of about this size. There are two for each doubling, which are

@@ -58,6 +58,7 @@ pub type Odds {
   pub readonly in_batch: ProofOnly<Int> = proof_only(0),
 }
   claim every shares in @shares { is_dealt(shares) }
+  claim every context, shares in @shares { are_hints_safe(@hints, context, shares, hint_count) }
   claim @hints.size == 0 or @hints.size == context_count * hint_count
   claim 0 <= @in_batch <= @left_in_run, 0 < @left_in_run <= @run <= longest_run
   claim every counts in @counts {
@@ -69,6 +70,17 @@ pub type Odds {
     every weight in weights { weight <= 2 * max_weight }
   }
 
+// Whether no hint for this context is past the token of a slot that it covers.
+spec fn are_hints_safe(hints: [Token], context: Int, shares: Shares, count: Int) -> Bool {
+  every hint in 0..count {
+    if hints.get(context * hint_count + hint) is some(token) {
+      shares[token].start <= hint * slots_per_hint
+    }
+  }
+}
+
+pub spec fn Odds.share_of(self, context: Context, token: Token) -> Share { @shares[context][token] }
+
 pub spec fn Odds.has_hints(self) -> Bool { @hints.size > 0 }
 
 pub fn Odds.new(side: Side) -> Odds {
@@ -79,7 +91,9 @@ pub fn Odds.new(side: Side) -> Odds {
   var hints: List<Token> =
     List.filled(if side is :decoder { context_count * hint_count } else { 0 }, 0)
   for context in 0..context_count {
-    invariant every earlier in 0..context { is_dealt(shares[earlier]) }
+    invariant every earlier in 0..context {
+      is_dealt(shares[earlier]) and are_hints_safe(hints, earlier, shares[earlier], hint_count)
+    }
 
     weights[context] = first_guess(u8(context))
     deal(u8(context), weights[context], edit shares[context], edit hints)
@@ -128,6 +142,7 @@ proof fn guess_falls(context: Context, low: Code, high: Code) {
 // Returns a token's share, and counts the token.
 pub inline fn Odds.note(edit self, context: Context, token: Token) -> Share {
   proved require @in_batch < @left_in_run
+  claim result == @share_of(context, token)
   claim result.is_valid(), result.size <= max_share, @in_batch == old @in_batch + 1
 
   @counts[context][token] +%= 1  // A run is too short for this to wrap.
@@ -139,9 +154,11 @@ pub inline fn Odds.note(edit self, context: Context, token: Token) -> Share {
 pub inline fn Odds.token_at(self, context: Context, slot: Slot) -> Token {
   proved require @has_hints()
 
+  claim 0 <= slot - @share_of(context, result).start < @share_of(context, result).size
+
   var token = @hints[Int(context) * hint_count + slot / slots_per_hint]
   loop {
-    invariant token < token_count
+    invariant token < token_count, @shares[context][token].start <= slot
 
     share = @shares[context][token]
     if slot < Int(share.start) + share.size { return token }
@@ -159,7 +176,10 @@ pub fn Odds.end_batch(edit self, size: Size) {
   @left_in_run -= size
   if @left_in_run > 0 { return }
   for context in 0..context_count {
-    invariant every shares in @shares { is_dealt(shares) }
+    invariant every other, shares in @shares {
+      is_dealt(shares) and are_hints_safe(@hints, other, shares, hint_count)
+    }
+
     invariant every other, counts in @counts {
       every count in counts {
         count <= if other < context { 0 } else { longest_run }
@@ -198,7 +218,8 @@ fn total_of(weights: Weights) -> Int {
 fn deal(context: Context, weights: Weights, edit shares: Shares, edit all_hints: [Token]) {
   require all_hints.size == 0 or all_hints.size == context_count * hint_count
   proved require any token in 0..token_count { weights[token] > 0 }
-  claim is_dealt(shares)
+  claim is_dealt(shares), are_hints_safe(all_hints, context, shares, hint_count)
+  claim every at, hint in all_hints { at / hint_count == context or hint == (old all_hints)[at] }
 
   total = total_of(weights)
   var start = 0, weight_so_far = 0
@@ -206,6 +227,15 @@ fn deal(context: Context, weights: Weights, edit shares: Shares, edit all_hints:
     invariant weight_so_far == weights[..token].sum(), 0 <= weight_so_far <= total
     invariant start == token + weight_so_far * (slot_count - token_count) / total
     invariant token == 0 or shares[0].start == 0
+    invariant are_hints_safe(all_hints, context, shares, start.ceil_div(slots_per_hint))
+    invariant every at, hint in all_hints {
+      if at / hint_count != context {
+        hint == (old all_hints)[at]
+      } else {
+        at % hint_count * slots_per_hint >= start or hint < token
+      }
+    }
+
     invariant every earlier in 0..token {
       shares[earlier].is_valid()
         and shares[earlier].size <= max_share

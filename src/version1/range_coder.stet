@@ -4,6 +4,8 @@
 // move the window on by a 32-bit digit whenever the range falls under 2^24. Whether that happens
 // can't be predicted, so it's done with arithmetic and not with a branch.
 
+part proofs/range_coder
+
 import ../damage { Damage, max_pixels_per_byte }
 
 pub const slot_bits = 15
@@ -63,19 +65,19 @@ pub type Encoder {
   pub readonly total: ProofOnly<Int> = proof_only(0),
   since_move: ProofOnly<Int> = proof_only(0),
 }
-  claim @count <= @digits.size, min_range <= @range <= full_range
+  claim @count <= @digits.size, min_range <= @range <= full_range, @low + @range <= 2 * full_range
   claim 0 <= @since_move < symbols_per_digit, @range <= ceiling(@since_move)
   claim 0 <= @total <= symbols_per_digit * @count + @since_move
 
 pub fn Encoder.new() -> Encoder {
-  claim result.total == 0
+  claim result.total == 0, result.state() == State { low: 0, range: full_range, digits: [] }
 
   Encoder { low: 0, range: full_range, digits: [], count: 0 }
 }
 
 // Must be called before that many calls of `put`.
 pub fn Encoder.make_room(edit self, symbols: Size) {
-  claim @room() >= symbols
+  claim @room() >= symbols, @state() == old @state()
 
   @digits.grow_to(@count + symbols, 0)
 }
@@ -86,7 +88,9 @@ pub spec fn Encoder.room(self) -> Int { @digits.size - @count }
 pub inline fn Encoder.put(edit self, share: Share) {
   proved require @room() > 0, share.is_valid(), share.size <= max_share
   claim @room() >= old @room() - 1, @total == old @total + 1
+  claim @state() == (old self).state().put(share)
 
+  proof narrows(@range, share)
   step = @range >> slot_bits
   low = @low +% step *% u64(share.start)
   range = step *% u64(share.size)
@@ -105,6 +109,7 @@ pub inline fn Encoder.put(edit self, share: Share) {
 
 pub fn Encoder.finish(take self) -> List<u8> {
   claim max_pixels_per_byte * result.size >= @total
+  claim spells(result, @state().closed(), 0)
 
   // Two digits hold the window. The third is there because the decoder always reads one ahead.
   @digits.truncate(@count)
@@ -112,6 +117,10 @@ pub fn Encoder.finish(take self) -> List<u8> {
 
   var bytes = List.filled(4 * @digits.size, u8(0)), carry = u64(0)
   for index, digit in reverse @digits {
+    invariant carry == carried(@digits, index) / (1 << 32),
+      carry < 1 << 32,
+      spells(bytes, @digits, index)
+
     sum = digit + carry
     bytes.store_be32(4 * index, u32.wrap(sum))
     carry = sum >> 32
@@ -125,12 +134,24 @@ pub type Decoder { offset: u64, range: u64, bytes: [u8], position: Size }
   claim min_range <= @range <= full_range
 
 pub fn Decoder.new(bytes: [u8]) -> Decoder fails Damage {
+  claim succeeds == (bytes.size >= 8)
+  claim if succeeds {
+    result.bytes == bytes
+      and result.range == full_range
+      and result.position == 7
+      and result.offset == word_at(bytes, 0) * min_range + word_at(bytes, 4) / 256
+  }
+
   first = bytes.be64(0) else fail :malformed
   Decoder { offset: first >> 8, range: full_range, bytes, position: 7 }
 }
 
 // Returns a slot of the next symbol, whose share must then be passed to `advance`.
 pub inline fn Decoder.slot(self) -> Slot fails Damage {
+  claim if @offset < @range and @offset / (@range / slot_count) < slot_count {
+    succeeds and result == @offset / (@range / slot_count)
+  }
+
   // The compiler has a shortcut for dividing 32-bit numbers, and its test would often be
   // mispredicted. Scaling up both sides keeps the quotient, and makes the shortcut rare.
   slot = (@offset <<% 8) / ((@range >> slot_bits) << 8)
@@ -141,7 +162,10 @@ pub inline fn Decoder.slot(self) -> Slot fails Damage {
 // The share holds the slot, so `offset` stays below `range`, and nothing here wraps.
 pub inline fn Decoder.advance(edit self, share: Share) fails Damage {
   proved require share.is_valid()
+  claim succeeds == (old @position + 4 <= @bytes.size)
+  claim if succeeds { @is_after(old self, share) }
 
+  proof narrows(@range, share)
   step = @range >> slot_bits
   offset = @offset -% step *% u64(share.start)
   range = step *% u64(share.size)
