@@ -44,3 +44,22 @@ test "a malformed header is refused" {
 
   expect read_header(header) fails :bad_header
 }
+
+type Gap = space | tab | line | comment | odd_comment
+
+fn text_of(gaps: [Gap]) -> Text {
+  gaps.map(gap => [" ", "\t", "\r\n", "# 12 34\n", "##P5\r"][Int(gap)]).join("")
+}
+
+// Packing reads the header from some of the file, and unpacking reads it by itself.
+test "a header reads the same whatever follows it, and no part of one is taken for the whole" (
+  gaps: [List<Gap>; 3],
+  has_last_comment: Bool,
+  after: List<u8>,
+) {
+  last = if has_last_comment { "# 5\n" } else { " " }
+  header = "P5{text_of(gaps[0])} 120{text_of(gaps[1])} 34{text_of(gaps[2])} 2550{last}"
+  expected = (Shape { width: 120, height: 34, depth: 2 }, header.size)
+  expect read_header(header) == expected and read_header(concat([header, after])) == expected
+  for size in 2..header.size { expect read_header(header.bytes[..size]) fails :bad_header }
+}
