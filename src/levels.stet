@@ -28,17 +28,6 @@ pub proof fn occurs_in_either(bytes: [u8], depth: Depth, from: Int, cut: Int, to
     occurs_in(bytes[from..to], depth, level)
       == (occurs_in(bytes[from..cut], depth, level) or occurs_in(bytes[cut..to], depth, level))
   }
-
-  (all, first, second) = (bytes[from..to], bytes[from..cut], bytes[cut..to])
-  before = first.size / depth
-  prove every index in 0..before { level_at(first, depth, index) == level_at(all, depth, index) }
-  prove every index in 0..second.size / depth {
-    level_at(second, depth, index) == level_at(all, depth, before + index)
-  }
-
-  prove every index in before..all.size / depth {
-    level_at(all, depth, index) == level_at(second, depth, index - before)
-  }
 }
 
 pub fn empty_census() -> Census { List.filled(level_count, false) }
@@ -89,14 +78,6 @@ pub fn Levels.new(occurs: Census) -> Levels {
   var by_rank = List<u16>(), ranks = List.filled(level_count, u16.max_value())
   for level in 0..level_count {
     invariant by_rank.size < level or every other in 0..level { occurs[other] }
-    invariant every rank, earlier in by_rank { earlier < level and ranks[earlier] == rank }
-    invariant every other, rank in ranks {
-      if other < level and occurs[other] {
-        rank < by_rank.size and by_rank[rank] == other
-      } else {
-        rank == 65_535
-      }
-    }
 
     if occurs[level] {
       ranks[level] = u16(by_rank.size)
@@ -133,7 +114,6 @@ pub fn Levels.bitmap(self) -> List<u8> {
 
   var bitmap = List<u8>()
   for rank, level in @by_rank {
-    invariant bitmap.size <= level_count / 8
     invariant every other in 0..level_count { has_level(bitmap, other) == (@ranks[other] < rank) }
 
     bitmap.grow_to(level / 8 + 1, 0)

@@ -87,9 +87,6 @@ fn cut(from: Size, to: Size, size: Size) -> List<Span> {
 
   var spans = List<Span>(), at = from
   while at < to {
-    invariant from <= at <= to and (at == to or (at - from) % 2 == 0)
-    invariant at == if spans.last() is some(last) { last.to } else { from }
-
     end = min(at + size, to)
     spans.push(Span { from: at, to: end })
     at = end
@@ -117,6 +114,7 @@ fn count_part(file: Source, from: Size, to: Size, depth: Depth) -> Census {
   var occurs: Census = levels.empty_census()
   var buffer = List.filled(min(piece_size, to - from), u8(0)), at = from
   while at < to {
+    // The pixels before `at` have been counted, and it's never in the middle of one.
     invariant from <= at <= to and (at == to or (at - from) % 2 == 0)
     invariant is_census(occurs, file, from, at, depth)
 

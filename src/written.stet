@@ -15,7 +15,6 @@ pub type Written {
 pub fn Written.new(start: Size) -> Written {
   claim result.start == start, result.end == start
 
-  proof crc.crc32_of_concatenation(0, [], [])
   Written { start, end: start }
 }
 
@@ -24,7 +23,6 @@ pub fn Written.add<E>(edit self, piece: [u8], put: fn(Size, [u8]) fails E) fails
   claim if succeeds { @bytes == old @bytes + piece }
 
   put(@end, piece)
-  proof crc.crc32_of_concatenation(0, @bytes, piece)
   @end = Size.of(@end + piece.size) else panic("no file has 2^56 bytes")
   @checksum = crc.crc32(@checksum, piece)
   @bytes = proof_only(@bytes + piece)

@@ -77,7 +77,6 @@ pub simd fn Forecast.find_ranks(self, codes: [u16], before: u16, top_rank: u16, 
 
   var west = before
   for i, code in codes {
-    invariant @explains(ranks, codes, before, top_rank, i)
     invariant west == if i == 0 { before } else { ranks[i - 1] }
 
     west = coding.rank_of(code, predict(@bases[i], @pulls[i], west, top_rank))

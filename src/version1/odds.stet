@@ -91,10 +91,6 @@ pub fn Odds.new(side: Side) -> Odds {
   var hints: List<Token> =
     List.filled(if side is :decoder { context_count * hint_count } else { 0 }, 0)
   for context in 0..context_count {
-    invariant every earlier in 0..context {
-      is_dealt(shares[earlier]) and are_hints_safe(hints, earlier, shares[earlier], hint_count)
-    }
-
     weights[context] = first_guess(u8(context))
     deal(u8(context), weights[context], edit shares[context], edit hints)
   }
@@ -114,11 +110,8 @@ fn first_guess(context: Context) -> Weights {
 
   var weights: Weights = [0; row_size]
   for token in 0..token_count {
-    invariant token == 0 or weights[0] > 0
-
     first = Int(tokens.first_code(u8(token)))
     next = first + (1 << tokens.extra_size(u8(token)))
-    proof guess_falls(context, first, next)
     weights[token] = u32(guess_from(context, first) - guess_from(context, next))
   }
 
@@ -132,11 +125,6 @@ fn guess_from(context: Context, code: Code) -> Int {
   claim 0 <= result <= guess_weight, (result == guess_weight) == (code == 0)
 
   guess_weight * (1 << context) / ((1 << context) + 16 * code * code)
-}
-
-proof fn guess_falls(context: Context, low: Code, high: Code) {
-  require low <= high
-  claim guess_from(context, low) >= guess_from(context, high)
 }
 
 // Returns a token's share, and counts the token.
@@ -176,16 +164,6 @@ pub fn Odds.end_batch(edit self, size: Size) {
   @left_in_run -= size
   if @left_in_run > 0 { return }
   for context in 0..context_count {
-    invariant every other, shares in @shares {
-      is_dealt(shares) and are_hints_safe(@hints, other, shares, hint_count)
-    }
-
-    invariant every other, counts in @counts {
-      every count in counts {
-        count <= if other < context { 0 } else { longest_run }
-      }
-    }
-
     if @counts[context].all(count => count == 0) { continue }
     learn(edit @weights[context], @counts[context])
     @counts[context] = [0; row_size]
@@ -245,7 +223,6 @@ fn deal(context: Context, weights: Weights, edit shares: Shares, edit all_hints:
 
     weight_so_far += weights[token]
     end = token + 1 + weight_so_far * (slot_count - token_count) / total
-    prove start < end <= slot_count, end - start <= max_share
     shares[token] = Share { start: u16(start), size: u16(end - start) }
     if not all_hints.is_empty() {
       edit hints = all_hints.chunk(context, hint_count)

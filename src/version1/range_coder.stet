@@ -165,7 +165,6 @@ pub inline fn Decoder.advance(edit self, share: Share) fails Damage {
   claim succeeds == (old @position + 4 <= @bytes.size)
   claim if succeeds { @is_after(old self, share) }
 
-  proof narrows(@range, share)
   step = @range >> slot_bits
   offset = @offset -% step *% u64(share.start)
   range = step *% u64(share.size)

@@ -45,8 +45,6 @@ pub fn Writer.put_row(edit self, contexts: [Context], codes: [u16]) {
 
   var done: Size = 0
   while done < codes.size {
-    invariant done <= codes.size, @total() == old @total() + done
-
     end = min(done + @odds.left_in_run, codes.size)
     encode(edit @first, edit @second, edit @odds, contexts[done..end], @row_tokens[done..end])
     @odds.end_batch(end - done)
@@ -76,7 +74,6 @@ simd fn encode(
   second.make_room(batch.size / 2)
   for pair in 0..batch.size / 2 {
     invariant model.in_batch == 2 * pair
-    invariant first.total == old first.total + pair, second.total == old second.total + pair
     invariant first.room() >= batch.size.ceil_div(2) - pair, second.room() >= batch.size / 2 - pair
 
     i = 2 * pair

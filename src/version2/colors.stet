@@ -123,10 +123,6 @@ simd fn interpolate(above: [u16], beside: [u16], below: [u16], edit estimates: [
   }
 
   for index in 0..estimates.size / vector_size {
-    invariant every place in 0..index * vector_size {
-      estimates[place] == estimate_at(above, beside, below, place)
-    }
-
     at = index * vector_size
     (w, e) = (load(beside, at), load(beside, at + lane_count))
     (n, s) = (load(above, at), load(below, at))
@@ -179,18 +175,11 @@ inline fn predict(
   var west = lanes.first_step(around.above), west_greens = lanes.first_step(around.greens_above)
   var west_weights = lanes.first_step(weights)
   for step in 0..given.size / lane_count {
-    invariant around.explain(
-      layout,
-      direction.coded(given, found, old weights, weights),
-      step * lane_count,
-    )
     invariant every place in step * lane_count..weights.size {
       weights[place] == (old weights)[place]
     }
 
-    invariant is_west(west, direction.ranks(given, found), around.above, step, 0)
     invariant is_west(west_weights, weights, old weights, step, 0)
-    invariant is_west(west_greens, around.greens, around.greens_above, step, 0)
 
     for v in 0..vectors_per_step {
       invariant around.explain(

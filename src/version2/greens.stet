@@ -186,11 +186,7 @@ inline fn predict(
       direction.coded(given, found, old weights, weights),
       step * lane_count,
     )
-    invariant every place in step * lane_count..weights.size {
-      weights[place] == (old weights)[place]
-    }
 
-    invariant is_west(west, direction.ranks(given, found), around.one_up[lane_count..], step, 0)
     invariant is_west(west_weights, weights, old weights, step, 0)
 
     for v in 0..vectors_per_step {
@@ -229,9 +225,6 @@ inline fn predict(
       west[v] = if direction is :packing { known } else { other }
 
       spec after = direction.coded(given, found, old weights, weights)
-      prove every place in 0..at + vector_size {
-        around.guess_at(after.ranks, place) == around.guess_at(before.ranks, place)
-      }
 
       prove every place in 0..at { after.at(place) == before.at(place) }
       prove every place in at..at + vector_size {

@@ -131,7 +131,6 @@ pub proof fn code_comes_back(code: u16, scale: u16, range: u16, later: u16) {
   token = min(code >> Int(odds.noise_bits(scale)), escape)
   odds.has_room(token, scale, range)
   symbol = odds.symbol_for(token, scale, range)
-  prove symbol.start <= back.0 < symbol.end
   odds.is_found(token, scale, range, back.0)
   noise_comes_back(code, odds.noise_bits(scale), symbol.next_range().1, later)
 }

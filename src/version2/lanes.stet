@@ -177,16 +177,12 @@ proof fn fills_alike(layout: Layout, a: [u16], b: [u16]) {
   claim every place in -margin..layout.span() + margin {
     filled_at(layout, a, place) == filled_at(layout, b, place)
   }
-
-  prove layout.is_used(0), layout.is_used(layout.place(layout.size - 1))
 }
 
 // Once their margins are filled, rows with the same values are the same all through.
 pub proof fn filled_rows_match(layout: Layout, a: Row, b: Row) {
   require layout.agree(a.steps(), b.steps()), a.is_filled(layout), b.is_filled(layout)
   claim identical(a, b)
-
-  fills_alike(layout, a.steps(), b.steps())
 }
 
 // A band's padding comes after its values, so no value has padding to its west.
@@ -219,7 +215,6 @@ pub fn Row.fill_margins(edit self, layout: Layout) {
     values[margin + span + (step + 1) * lane_count - 1] = last
   }
 
-  prove every at, value in @values { value == filled_at(layout, (old self).steps(), at - margin) }
   proof fills_alike(layout, @steps(), (old self).steps())
 }
 

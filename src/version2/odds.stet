@@ -208,9 +208,7 @@ proof fn entry_has_room(entry: Entry, range: u16) {
 
   spec start = part_of(range, starts[entry])
   spec end = part_of(range, ends[entry])
-  claim start < end < range, 0x4000 <= (end - start) << Int(effects[entry] % 16) <= 0xffff by {
-    cases entry
-  }
+  claim start < end < range, 0x4000 <= (end - start) << Int(effects[entry] % 16) <= 0xffff
 }
 
 // The search finds a token from any offset in its part.

@@ -352,11 +352,7 @@ simd fn deal(pixels: [u8], ranks: [u16], edit even: [u16], edit odd: [u16]) {
 
   steps = even.size / lane_count
   for step in 0..steps {
-    invariant is_dealt(pixels, ranks, even, odd, lane_count * step)
-
     for lane in 0..lane_count {
-      invariant is_dealt(pixels, ranks, even, odd, lane_count * step + lane)
-
       pair = pixels.load_be32(4 * (lane * steps + step))
       even[lane_count * step + lane] = ranks[pair >> 16]
       odd[lane_count * step + lane] = ranks[pair & 0xffff]
@@ -372,8 +368,6 @@ simd fn collect(edit pixels: [u8], by_rank: [u16], even: [u16], odd: [u16]) {
 
   steps = even.size / lane_count
   for step in 0..steps {
-    invariant is_collected(pixels, by_rank, even, odd, lane_count * step)
-
     for lane in 0..lane_count {
       invariant is_collected(pixels, by_rank, even, odd, lane_count * step + lane)
 

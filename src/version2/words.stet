@@ -46,8 +46,6 @@ pub inline fn put_before(edit words: [u8], end: Size, vector: Vector, chosen: u3
   prove every k in 0..vector_size { word_at(bytes, 2 * k) == vector[k] }
   for group in reverse 0..vector_size / 8 {
     invariant first == end - 2 * (chosen.count_ones() - count_below(chosen, 8 * group))
-    invariant end - vector_bytes + 16 * group <= first <= end
-    invariant every at in end..words.size { words[at] == (old words)[at] }
     invariant every k in 8 * group..vector_size {
       at = end - 2 * (chosen.count_ones() - count_below(chosen, k))
       if has_bit32(chosen, k) { at >= first and word_at(words, at) == vector[k] }
@@ -66,16 +64,11 @@ proof fn counts_by_groups(chosen: u32, group: Int) {
   require 0 <= group < 4
 
   spec choice = u8.wrap(chosen >> (8 * group))
-  claim count_below(chosen, 8 * group + 8)
-      == count_below(chosen, 8 * group) + choice.count_ones() by {
-    cases group
-  }
+  claim count_below(chosen, 8 * group + 8) == count_below(chosen, 8 * group) + choice.count_ones()
 
   claim every k in 8 * group..8 * group + 8 {
     count_below(chosen, k) == count_below(chosen, 8 * group) + count_below(choice, k - 8 * group)
       and has_bit32(chosen, k) == has_bit32(choice, k - 8 * group)
-  } by {
-    cases group
   }
 }
 
@@ -122,7 +115,6 @@ pub inline fn take_next(bytes: [u8], edit position: Size, needs: Vector) -> Vect
   for k in 0..vector_size { next[k] = bytes.load_le16(position + 2 * k) }
   position += 2 * masks.bitmask_x32(k => needs[k] != 0).count_ones()
   proof counts_by_lanes(chosen)
-  prove is_counted(needs, chosen, 1)
   totals = running_totals(needs, proof_only(chosen))
   prove every k in 0..vector_size { totals[k] -% needs[k] == count_below(chosen, k) }
   for k in 0..vector_size { taken[k] = next[Int((totals[k] -% needs[k]) & 31)] }

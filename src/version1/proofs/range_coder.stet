@@ -21,6 +21,7 @@ pub fn shares_come_back(shares: [Share]) -> Bool {
   var decoder = Decoder(bytes)
   proof starts_in_step(decoder, digits)
   for done, share in shares {
+    // The decoder's offset is how far the finished fraction is above the encoder's low end.
     invariant decoder.bytes == bytes, decoder.follows(after(shares, done), digits)
 
     proof all_fit(shares, done + 1)
@@ -108,10 +109,7 @@ proof fn stays_sound(shares: [Share], count: Int) {
   require are_valid(shares), 0 <= count <= shares.size
   claim after(shares, count).is_sound()
 
-  if count > 0 {
-    stays_sound(shares, count - 1)
-    narrows(after(shares, count - 1).range, shares[count - 1])
-  }
+  if count > 0 { stays_sound(shares, count - 1) }
 }
 
 proof fn narrows(range: Int, share: Share) {
@@ -130,8 +128,6 @@ proof fn fits_before(state: State, share: Share, digits: [u64]) {
   spec offset = window(digits, state.digits.size) - state.low
   claim step * share.start <= offset < step * share.start + step * share.size
   claim state.fits(digits), share.start <= offset / step < share.start + share.size
-
-  narrows(state.range, share)
 }
 
 proof fn all_fit(shares: [Share], count: Int) {
@@ -140,16 +136,9 @@ proof fn all_fit(shares: [Share], count: Int) {
   claim after(shares, count).fits(after(shares, shares.size).closed())
   claim every done in 0..=count { after(shares, done).is_sound() }
 
-  spec digits = after(shares, shares.size).closed()
   prove every done in 0..=count { after(shares, done).is_sound() } by { stays_sound(shares, done) }
-  if count < shares.size {
-    all_fit(shares, count + 1)
-    fits_before(after(shares, count), shares[count], digits)
-  } else {
-    prove carried(digits, digits.size - 1) == 0
-    prove carried(digits, digits.size - 2) == digits[digits.size - 2]
-    prove carried(digits, digits.size - 3) == digits[digits.size - 3]
-  }
+
+  if count < shares.size { all_fit(shares, count + 1) }
 }
 
 spec fn Decoder.follows(self, state: State, digits: [u64]) -> Bool {
@@ -190,11 +179,4 @@ proof fn stays_in_step(
     before.follows(state, digits),
     decoder.is_after(before, share)
   claim decoder.follows(state.put(share), digits)
-
-  fits_before(state, share, digits)
-  narrows(state.range, share)
-  moves = state.digits.size
-  prove word_at(before.bytes, 4 * (moves + 1)) == carried(digits, moves + 1) % (1 << 32)
-  prove word_at(before.bytes, 4 * (moves + 2)) == carried(digits, moves + 2) % (1 << 32)
-  prove word_at(before.bytes, before.position) == window(digits, moves + 1) % (1 << 32)
 }

@@ -110,7 +110,6 @@ proof fn only_one_is_explained(around: Neighbors, layout: Layout, a: Coded, b: C
     if layout.is_used(place) { a.at(place) == b.at(place) }
   }
 
-  lanes.west_is_used(layout)
   prove every place in 0..layout.span() {
     if layout.is_used(place) { a.at(place) == b.at(place) }
   } by {
@@ -125,9 +124,4 @@ proof fn padding_is_ignored(around: Neighbors, layout: Layout, a: Coded, ranks: 
   claim around.explain(layout, Coded { ..a, ranks }, layout.span())
 
   lanes.west_is_used(layout)
-  prove every place in 0..layout.span() {
-    if layout.is_used(place) {
-      around.guess_at(ranks, place) == around.guess_at(a.ranks, place)
-    }
-  }
 }
