@@ -1,6 +1,14 @@
 # Notes
 
 ## Open questions
+- **Does a hidden file that's left by `kill -9` or a power cut break rule 5?** It's taken not to,
+  since it never has a photo's or a backup's name, and the same command removes it when it's run
+  again. Stet can't give a name to a file that was written without one, so this can't be avoided.
+- **Should a frame's width have a limit?** SPEC.md gives none, and a strip is at least a whole row.
+  So a backup that's forged, checksum and all, to hold one huge row can take 35,000 times its size
+  in memory before it's refused, and running out would end the run, against rule 4. Accidental
+  damage is refused before that. Limits on a strip's width and height would close this, but could
+  refuse old backups.
 - **May tuning change the packed bytes?** It's taken that the answers to keep are the restored
   files, and that old backups must still open. So cameras' frames now get a faster version 2 of the
   format, which is 0.3% larger on the invented camera and which the first release refuses. To write
@@ -35,4 +43,6 @@
 - A backup can stand for at most 3,080 pixels for each of its bytes, and one that says it has more
   is refused as damaged.
 - A backup in the format's version 1 or 2 has to unpack in every later release.
+- At Ctrl-C, SIGTERM or SIGHUP, the files that aren't finished get no report, and the run ends by
+  that signal. If it can't clean up in 5 seconds, or gets a second Ctrl-C, it ends as if killed.
 - `sample` takes sides of up to 65,535 pixels.

@@ -16,6 +16,10 @@ wrong command line. No file is ever replaced, and one that already holds the sam
 done, so an interrupted run can just be started again. `pack` doesn't unpack what it wrote, so run
 `check` before you erase the card. It uses every core, or as many as `STET_CORES` says.
 
+A file is written under a hidden name that ends in `.saving~`, and gets its own once it's whole and
+on the disk. Ctrl-C, SIGTERM and SIGHUP remove the hidden files. `kill -9` or a power cut can leave
+up to three for each core, which are removed when the same command is run again.
+
 On four cores of a 2.1 GHz Xeon with AVX-512, with the frames in the page cache:
 
 | | pack | check | unpack |
@@ -46,28 +50,63 @@ Steps 3 and 4 come in two versions of the format, and the frame's shape decides 
 - **Version 1** (src/version1) is for any other frame, and is what the first release wrote for all
   of them. It takes several times as long. Its predictors use IEEE floats in a fixed order.
 
-Every processor gets the same answers from both. Their arithmetic and tables are part of the format:
-changing them needs a new version number.
+Both are written to give the same answers on every processor. Their arithmetic and tables are part
+of the format: changing them needs a new version number.
 
 ## What's proved
-- Reading a PGM header never crashes. The pixels that it finds lie inside the file, and are as many
-  as the header says.
-- The search for levels misses none in any piece of a frame that it's given, and loses none when it
-  joins what the threads found. Each level that it finds comes back from its number. Cutting the
-  frame into those pieces is only tested.
-- However wrong a prediction is, the value can be recovered from the prediction and its error. In
-  version 1, the error can be recovered from its token and extra bits.
-- The only file that's opened for writing is a new one, which only gets a name that's free, and no
-  call removes one.
+A claim about what's read from a file holds as long as the file doesn't change meanwhile. The claims
+of Stet's libraries are taken as given.
+
+**Levels.** A level is left out if it occurs nowhere in the frame, and only then. Each that's kept
+comes back from its number, and the saved bitmap gives back the same levels with the same numbers.
+
+**The parts of a file.**
+- `pack` saves every byte before and after the pixels. Its strips cover the pixels once each, in
+  order, and the checksum that it finds for a strip is that of its pixels as they lie in the file.
+- `unpack` and `check` only accept a strip whose pixels have the checksum that was saved for it. The
+  header, the strips and the trailer fill the restored file, with no hole or overlap.
+- In both versions, `pack` never makes a strip that would be refused as too small.
+- The proofs stop at the calls that write, and at the packed file's layout: that each field is read
+  back from where it was put is only tested.
+
+**The stages of the round trip.** Each is proved by itself, for any values:
+
+| | Proved | Only tested |
+|-|-|-|
+| Version 2's lanes | Each pixel comes back to its own column. | |
+| Version 2's predictors | A row of greens, reds or blues comes back from its codes, and the two sides end it in step. | Moving on to the next row, and the order of the rows. |
+| Version 2's range coder | One lane's decoder undoes its encoder for one code, at any scale and in any range. A vector's words go back to the lanes that stored them. | The loops that chain those steps into blocks, and the list of excesses. |
+| Version 1's predictors | A row comes back from its codes, whatever its forecast is. | Splitting the pixels into planes, and that both sides make the same forecast. |
+| Version 1's range coder | Any list of symbols is decoded, however far a carry runs. A slot leads to the token that has it, and a token and its extra bits give back the code. | Storing the extra bits, and that both sides learn the same odds. |
+
+**So the whole round trip is tested, not proved.** `check` tries it on your own frames.
+
+**Threads.** The frame alone decides its levels, its version and its strips, and those are written
+in order. The code that packs a strip can only read files, so it can't tell which thread it's on.
+That the packed files are then equal is only tested.
+
+**Forged input.** No frame or backup can make an index, a shift, a division or a contract fail in
+this program's code, or make a number overflow, apart from four counts of rows, votes and jobs. Five
+`panic` calls state assumptions that no file's bytes affect (`stet check -v` lists them). This doesn't
+cover running out of memory (see NOTES.md), or the code of Stet's libraries.
+
+**Other files.** The only file that's opened for writing is a new one, which only gets a name that's
+free, and no call removes any other.
 
 ## What's only checked or tested
-- **Checked on every pack:** that each pixel's level is among those that were found.
+- **Checked on every pack:** that each pixel's level is among those that were found, in case the
+  file has changed.
 - **Checked on every unpack:** a CRC-32 of the packed file, and one of each strip's original pixels.
-- **The whole round trip is tested, not proved.** That includes the predictors, the range coders,
-  the header, the trailer and the saved list of levels. The tests have generated frames, masked
-  borders, blown highlights, noise and frames one pixel wide. Each version's bytes are also compared
-  with those of a plain packer (plain.tests in its folder), and with a saved backup (src/golden).
+  The header and the trailer only have the first.
+- The round trip's tests have generated frames, masked borders, blown highlights, noise and frames
+  one pixel wide. Version 2's drawn strips are up to 65,536 wide or 1,024 tall. Each version's bytes
+  are also compared with those of a plain packer (plain.tests in its folder), and with a saved
+  backup (src/golden).
 - The packed file is tested to be the same on 1, 2, 3 and 8 threads, and a batch on 1, 3 and 16.
-- Damaged and forged backups are tested to be refused without a crash, unless their pixels are still
-  right. Kills, power cuts and failing disks are simulated while packing and unpacking, and two runs
-  at once while packing.
+- Builds with AVX-512, without it and with no vector code are tested to write and read the same
+  bytes, which are also the last release's (test/processors.sh). That only tries the code that the
+  testing machine can run, and nothing but x86-64 has been tried.
+- Damaged and forged backups are tested to be refused, unless their pixels are still right.
+- That a file only gets its name once it's whole is tested. Kills, power cuts and failing disks are
+  simulated while packing and unpacking, and Ctrl-C and two runs at once while packing. The built
+  program is also stopped and killed while it writes (test/stopped.sh).

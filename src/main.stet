@@ -1,4 +1,4 @@
-// No input, however it was forged, can make a guard fail here or in the modules that this imports.
+// Every guard has to be proved, here and in the modules that this imports, apart from a few counts.
 must only panic explicitly
 
 import cli

@@ -52,7 +52,7 @@ pub fn unpack(packed: [u8], shape: Shape, levels: Levels, edit pixels: [u8]) fai
 // Makes each row's forecast, in the order of the format. Packing and unpacking share this, so they
 // can't disagree. `code_row` gets the forecast, a stand-in for the rank before the row, and the
 // row's ranks and codes. It has to leave both of those filled in. Last comes the number of codes
-// before the row.
+// before the row, which only `pack`'s proof uses.
 inline fn walk<E>(
   edit planes: Mosaic,
   code_row: fn(Forecast, u16, edit [u16], edit [u16], Int) fails E,
