@@ -282,8 +282,12 @@ pub simd fn each_mark<E>(marks: [u16], visit: fn(Size) fails E) fails E {
   for step in 0..marks.size / lane_count {
     var found = u64(0)
     for v in 0..vectors_per_step {
+      invariant every lane in 0..lane_count {
+        if has_bit(found, lane) { marks[step * lane_count + lane] != 0 }
+      }
+
       vector = load(marks, step * lane_count + v * vector_size)
-      found |= u64(masks.bitmask_x32(k => vector[k] != 0)) << (v * vector_size)
+      found = with_marks(found, vector, v)
     }
 
     while found != 0 {
@@ -291,8 +295,24 @@ pub simd fn each_mark<E>(marks: [u16], visit: fn(Size) fails E) fails E {
         if has_bit(found, lane) { marks[step * lane_count + lane] != 0 }
       }
 
-      visit(step * lane_count + masks.first_set_bit(found))
+      place = step * lane_count + masks.first_set_bit(found)
+
+      // The visitors count on this, and their guards are proved sooner for it.
+      prove 0 <= place < marks.size and marks[place] != 0
+      visit(place)
       found = masks.clear_first_set_bit(found)
     }
   }
+}
+
+// Adds a bit for each mark that isn't zero, in vector v of a step.
+inline fn with_marks(found: u64, marks: Vector, v: Size) -> u64 {
+  require v < vectors_per_step
+  claim every lane in 0..lane_count {
+    if has_bit(result, lane) {
+      has_bit(found, lane) or (lane / vector_size == v and marks[lane % vector_size] != 0)
+    }
+  }
+
+  found | (u64(masks.bitmask_x32(k => marks[k] != 0)) << (v * vector_size))
 }
