@@ -169,6 +169,19 @@ test "a run that's stopped by a signal leaves only whole backups, and can be sta
   })
 }
 
+test "a signal that comes before a save has begun stops it quietly" with scenarios {
+  with_tool(() => {
+    scenarios.set_disk_fault(:stalled("one/a.pgm"))
+    process = scenarios.start_command("pack one/a.pgm --to safe")
+    scenarios.wait(50ms)
+    process.signal(:int)
+    scenarios.wait(50ms)
+    scenarios.set_disk_fault(:ok)
+    expect process.wait_for_exit(4s) == 130 and process.stderr() == ""
+    expect files_in("safe").is_empty()
+  })
+}
+
 test "a frame whose pixels turn out to be wrong is never given a name" with scenarios {
   with_tool(() => {
     frame = camera.shoot(1024, 18, 1)

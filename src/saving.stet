@@ -58,6 +58,8 @@ fn save_in_turn<E>(
 ) -> Size? {
   options = SaveOptions { mode: 0o666, overwrite: :nothing }
   loop {
+    // A save that's begun after a signal would be refused too, but with a stack trace in the log.
+    if tasks.is_canceled() { fail folder.error(name, :canceled) }
     var has_begun = false
     return file_changes.with_uncommitted_file_in(folder, name, options, pending => {
       has_begun = true

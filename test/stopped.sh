@@ -2,10 +2,10 @@
 # Stops the built program, $PROGRAM, while it writes, and looks at what it leaves in the folder.
 set -eu
 
-"$PROGRAM" sample --to . --width 3000 --height 2000
+"$PROGRAM" sample --to . --width 3000 --height 1400
 "$PROGRAM" pack sample-1.pgm --to . > /dev/null
 mkdir card backups
-for n in $(seq 1 24); do
+for n in $(seq 1 16); do
   ln sample-1.pgm "card/$n"
   ln sample-1.pgm.rpk "backups/$n.rpk"
 done
@@ -14,16 +14,13 @@ is_writing() { ls -A "$1" 2> /dev/null | grep -q 'saving~'; }
 
 # Takes a signal, the exit code that it should give, a command, its folder, and the one to expect.
 stop() {
-  # The run is frozen while its folder is looked at. One that ends unseen is tried again.
+  # The run is frozen once it's seen writing. If it has finished its files by then, it's tried again.
   for attempt in $(seq 1 20); do
     rm -rf out
-    : > report
-    STET_CORES=$cores "$PROGRAM" "$3" "$4"/* --to out > report 2> errors &
+    STET_CORES=$cores "$PROGRAM" "$3" "$4"/* --to out > /dev/null 2> errors &
     run=$!
-    while kill -STOP "$run" 2> /dev/null && ! is_writing out && test "$(wc -l < report)" -lt 24; do
-      kill -CONT "$run" 2> /dev/null || break
-    done
-    is_writing out && break
+    while kill -0 "$run" 2> /dev/null && ! is_writing out; do :; done
+    kill -STOP "$run" 2> /dev/null && is_writing out && break
     kill -CONT "$run" 2> /dev/null || true
     wait "$run"
   done
