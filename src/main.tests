@@ -169,6 +169,21 @@ test "a run that's stopped by a signal leaves only whole backups, and can be sta
   })
 }
 
+test "a killed run's hidden file is removed, even if another run has saved the backup"
+    with scenarios {
+  with_tool(() => {
+    scenarios.set_disk_fault(:slow(100ms))
+    process = scenarios.start_command("pack one/a.pgm --to safe")
+    while files_in("safe").is_empty() { scenarios.wait(10ms) }
+    process.signal(:kill)
+    expect process.wait_for_exit(4s) == 137 and files_in("safe")[0].ends_with(".saving~")
+
+    write_file("safe/a.pgm.rpk", in_memory.pack(first_frame))
+    expect run_command("pack one/a.pgm --to safe").exit_code == 0
+    expect files_in("safe") == ["safe/a.pgm.rpk"]
+  })
+}
+
 test "a signal that comes before a save has begun stops it quietly" with scenarios {
   with_tool(() => {
     scenarios.set_disk_fault(:stalled("one/a.pgm"))
