@@ -184,6 +184,32 @@ test "a killed run's hidden file is removed, even if another run has saved the b
   })
 }
 
+table Saving | arguments: Str                          | saved: Str {
+  pack       | "pack one/a.pgm --to safe"              | "safe/a.pgm.rpk"
+  unpack     | "unpack a.pgm.rpk --to safe"            | "safe/a.pgm"
+  sample     | "sample --to safe --width 4 --height 2" | "safe/sample-1.pgm"
+}
+
+test "however runs overlap and are killed, one more leaves just its result" (
+  command: Saving,
+  gaps: [u8; 3],
+) with scenarios {
+  with_tool(() => {
+    write_file("a.pgm.rpk", in_memory.pack(first_frame))
+    scenarios.set_disk_fault(:slow(100ms))
+    runs = gaps.map(gap => {
+      process = scenarios.start_command(command.arguments)
+      scenarios.wait(Duration.from_ms(gap))
+      process
+    })
+
+    for process in runs { process.signal(:kill) }
+    for process in runs { _ = process.wait_for_exit(4s) }
+    expect run_command(command.arguments).exit_code == 0
+    expect files_in("safe") == [command.saved]
+  })
+}
+
 test "a signal that comes before a save has begun stops it quietly" with scenarios {
   with_tool(() => {
     scenarios.set_disk_fault(:stalled("one/a.pgm"))
