@@ -76,6 +76,14 @@ test "a different file of the same name is left alone, and the same one counts a
   })
 }
 
+test "a backup that's already there counts as done on a full disk too" with scenarios {
+  with_tool(() => {
+    first = run_command("pack one/a.pgm --to safe")
+    scenarios.set_disk_fault(:full, optional: true)
+    expect run_command("pack one/a.pgm --to safe") == first and first.exit_code == 0
+  })
+}
+
 test "an earlier release's backup counts as done, but only if it has the same frame"
     with scenarios {
   with_tool(() => {

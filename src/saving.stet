@@ -6,6 +6,8 @@ import system { FileId }
 import tasks
 import ./source { Source }
 
+const options = SaveOptions { mode: 0o666, overwrite: :nothing }
+
 // Another file already has the name that a result needs.
 pub data NameTaken { name: Text }
 
@@ -40,6 +42,7 @@ pub fn save_new<E>(
     return size
   }
 
+  remove_leftover(opened, name)
   had = Source.open(path)
   if not is_as_good(had) { fail NameTaken { name } }
 
@@ -56,7 +59,6 @@ fn save_in_turn<E>(
   name: Str,
   fill: fn(FileId) -> Size fails E | io.Error,
 ) -> Size? {
-  options = SaveOptions { mode: 0o666, overwrite: :nothing }
   loop {
     // A save that's begun after a signal would be refused too, but with a stack trace in the log.
     if tasks.is_canceled() { fail folder.error(name, :canceled) }
@@ -72,6 +74,16 @@ fn save_in_turn<E>(
       continue
     }
   }
+}
+
+// A run that lost the race for a name may have been killed as it wrote. A save that's begun and
+// dropped removes its hidden file.
+fn remove_leftover(folder: io.Folder, name: Str) {
+  if tasks.is_canceled() { return }
+
+  // The folder may be full or read-only, or that run may still be going. The file that has the name
+  // is no worse for that.
+  file_changes.with_uncommitted_file_in(folder, name, options, _ => {}) catch _ {}
 }
 
 // Like `save_new`, for bytes that are all at hand.
