@@ -40,6 +40,16 @@ test "a backup that has been renamed still gets a name" with scenarios {
   })
 }
 
+test "a restored frame isn't mistaken for another's hidden file, and removed" with scenarios {
+  with_tool(() => {
+    lookalike = ".a.pgm.rpk.f865067c1022d643.saving~.rpk"
+    write_file(lookalike, in_memory.pack(second_frame))
+    expect run_command("unpack {lookalike} --to safe").exit_code == 0
+    expect run_command("pack one/a.pgm --to safe").exit_code == 0
+    expect files_in("safe").map(path => read_file_bytes(path)).has(some(copy second_frame))
+  })
+}
+
 test "a bad file is reported, and the others are still packed" with scenarios {
   with_tool(() => {
     write_file("note", "hello")
