@@ -50,6 +50,8 @@ pub fn Action.saved_name(self, path: Path) -> Text {
 }
 
 fn pack(frame: Source, folder: Path, name: Str) -> Sizes {
+  proved require not saving.is_reserved(name)
+
   outline = survey.read_outline(frame)
   size = saving.save_new(
     folder,
@@ -71,6 +73,8 @@ fn is_backup_of(backup: Source, frame: Source) -> Bool {
 }
 
 fn unpack(backup: Source, folder: Path, name: Str) -> Sizes {
+  proved require not saving.is_reserved(name)
+
   contents = in_turn(() => packed.read_contents(backup))
   size = saving.save_new(
     folder,

@@ -26,6 +26,9 @@ pub fn Output.put(self, at: Size, bytes: [u8]) {
   @file.write_at(at, bytes) catch reason { fail io.error(@path, reason) }
 }
 
+// Whether a later save could take a file of this name for its own leftover, and remove it.
+pub fn is_reserved(name: Str) -> Bool { name.ends_with(".saving~") }
+
 // `fill` writes the file and returns its size. It gets its name only once it's whole and on the
 // disk. If the name is taken, a file that `is_as_good` counts as saved, so that a run that was
 // interrupted can just be started again. Returns the size of the file that has the name.
@@ -35,6 +38,8 @@ pub fn save_new<E>(
   fill: fn(Output) -> Size fails E | io.Error,
   is_as_good: fn(Source) -> Bool fails E | io.Error,
 ) -> Size {
+  proved require not is_reserved(name)
+
   opened = io.Folder.open_or_create(folder)
   path: Path = "{folder}/{name}"
   if not io.exists(path)
@@ -88,6 +93,8 @@ fn remove_leftover(folder: io.Folder, name: Str) {
 
 // Like `save_new`, for bytes that are all at hand.
 pub fn save_bytes(folder: Path, name: Str, bytes: [u8]) {
+  proved require not is_reserved(name)
+
   _ = save_new(
     folder,
     name,
