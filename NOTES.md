@@ -33,7 +33,8 @@
   gives are all kept. A file with too few pixels, or a side of 0, is refused.
 - Only the file's bytes and name are kept, and not its dates, permissions or folder. So if two cards
   have different frames of one name, the second is refused, and has to go to another folder.
-- A backup whose name isn't NAME.rpk is restored under its whole name, with .pgm added.
+- A backup whose name isn't NAME.rpk is restored under its whole name, with .pgm added. So is one
+  whose NAME ends in `.saving~`, which is kept for files that are being written.
 - The folder that `--to` names is made if it's missing.
 - Files are reported in the order that they were given, and of two that need one name the first
   gets it.

@@ -42,8 +42,8 @@ pub fn Action.saved_name(self, path: Path) -> Text {
   match self {
     :pack(_) => "{name}{extension}"
     :unpack(_) => match name.strip_suffix(extension) {
-      none | some("" | "." | "..") => "{name}.pgm"
-      some(stem) => stem
+      some(stem) if stem is not "" | "." | ".." and not saving.is_reserved(stem) => stem
+      else => "{name}.pgm"
     }
     :check => name
   }
