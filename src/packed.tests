@@ -1,6 +1,8 @@
+import tasks
 import ./camera
 import ./frames { Frame, Sketch, SmallSide }
 import ./in_memory { Output, Pieces }
+import ./memory { Room }
 import ./version1/mosaic
 import ./version1/plain
 
@@ -158,6 +160,68 @@ test "a tiny file can't ask for a huge frame" {
   packed = pack_frame("P5 00000000000001 1 255\nx", 1, :one)
   forged = resealed(packed.replace("00000000000001", "99999999999999"))
   expect in_memory.unpack(forged) fails Damage.malformed
+}
+
+// The limit also has space for what any file takes, such as its tables of levels.
+const tight_room = Room(1 << 20, 1 << 20)
+const tight_limits = tasks.Limits { memory: 6 << 20 }
+
+type Doublings = Int where 0 <= it <= 23
+
+// The ways for a file to be large.
+type Growth = width | strip_rows | strip_count | header | trailer
+
+// A frame is two pixels, until one of these has been doubled some times.
+data Grown { growth: Growth, doublings: Doublings }
+
+fn Grown.factor(self, growth: Growth) -> Size {
+  if growth == @growth { 1 << @doublings } else { 1 }
+}
+
+fn Grown.strip_count(self) -> Size { @factor(:strip_count).ceil_div(64) }
+
+fn Grown.strip(self) -> Shape {
+  Shape { width: 1 + @factor(:width), height: @factor(:strip_rows), depth: 2 }
+}
+
+fn Grown.header(self) -> Text {
+  "P5{" ".repeat(@factor(:header))}{@strip().width} {@strip().height * @strip_count()} 65535\n"
+}
+
+fn zeros(count: Size) -> List<u8> { List.filled(count, 0) }
+
+test "a forged backup is refused within its room, whatever in it is large" (doublings: Doublings) {
+  set_time_limit(120s)
+  grown = Grown { growth: each(Growth.all), doublings }
+  var forged = concat([magic, [each(Version.all).byte]])
+  for block in [copy grown.header().bytes, zeros(grown.factor(:trailer)), [1]] {
+    cursor.put_length_prefixed(edit forged, block)
+  }
+
+  leb128.put(edit forged, u64(grown.strip().height))
+  for _ in 0..grown.strip_count() {
+    forged.put_le32(0)
+    cursor.put_length_prefixed(edit forged, zeros(1 + min_packed_size(grown.strip())))
+  }
+
+  file = Source.of(resealed(forged + zeros(4)), tight_room)
+  expect tasks.isolated(limits: tight_limits, () => {
+    _ = unpack(file, read_contents(file), (_, _) => {}) catch _ { return true }
+    false
+  })
+}
+
+test "a frame is packed within its room, or refused if it's large" (doublings: Doublings) {
+  set_time_limit(120s)
+  grown = Grown { growth: each(Growth.all), doublings }
+  rest = zeros(grown.strip().byte_count() * grown.strip_count() + grown.factor(:trailer))
+  file = Source.of(concat([grown.header(), rest]), tight_room)
+  is_packed = tasks.isolated(limits: tight_limits, () => {
+    _ = pack(file, survey.read_outline(file), (_, _) => {}) catch _ { return false }
+    true
+  })
+
+  expect is_packed or file.size > 30_000
 }
 
 test "version 2 can't have a frame that its strips don't take" {

@@ -2,6 +2,7 @@
 
 import crc
 import io
+import ./memory { Room }
 
 // A file that changes while it's read is read again, this many times in all.
 const attempts = 3
@@ -12,23 +13,25 @@ const max_doubtful_size = 4096
 // What can't be read twice, such as a pipe, is held in memory.
 type Contents = held(List<u8>) | open(io.File, io.Stat)
 
-pub type Source { contents: Contents, pub readonly size: Size }
+pub type Source { contents: Contents, pub readonly size: Size, pub readonly room: Room }
   claim if @contents is :held(bytes) { bytes.size == @size }
 
-pub fn Source.of(take bytes: List<u8>) -> Source {
-  Source { size: bytes.size, contents: :held(bytes) }
+pub fn Source.of(take bytes: List<u8>, room: Room = memory.unlimited) -> Source {
+  Source { size: bytes.size, contents: :held(bytes), room }
 }
 
 pub fn Source.open(path: Path) -> Source {
+  room = Room.on_this_machine()
+
   // A pipe mustn't be opened just for a look, since its writer would see it close.
   if io.stat(path) is some(seen) and seen.kind is :file and seen.size > max_doubtful_size {
     file = io.open(path)
     stat = file.stat()
     size = Size.of(stat.size) else fail file.error(:too_large)
-    return Source { size, contents: :open(file, stat) }
+    return Source { size, contents: :open(file, stat), room }
   }
 
-  Source.of(io.read(path))
+  Source.of(io.read(path), room)
 }
 
 // Calls `f` with the open file, and again if it fails with `changed`, or if the file has changed
