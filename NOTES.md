@@ -4,11 +4,13 @@
 - **Does a hidden file that's left by `kill -9` or a power cut break rule 5?** It's taken not to,
   since it never has a photo's or a backup's name, and the same command removes it when it's run
   again. Stet can't give a name to a file that was written without one, so this can't be avoided.
-- **Should a frame's width have a limit?** SPEC.md gives none, and a strip is at least a whole row.
-  So a backup that's forged, checksum and all, to hold one huge row can take 35,000 times its size
-  in memory before it's refused, and running out would end the run, against rule 4. Accidental
-  damage is refused before that. Limits on a strip's width and height would close this, but could
-  refuse old backups.
+- **May a file be refused for the memory that it would take?** SPEC.md gives no limits, and running
+  out would end the run, against rule 4. So there are some that follow the machine's memory (below).
+  They can refuse a sound frame or backup that's millions of pixels wide, which then needs
+  `STET_CORES=1` or a larger machine. A fixed limit on the width would be the same everywhere, but
+  would lock such a backup away for good.
+- **Should pipes and trailers go through the disk?** They're held in memory, and the limit is for
+  each file. So several in one command that each come near half of the memory can still exhaust it.
 - **May tuning change the packed bytes?** It's taken that the answers to keep are the restored
   files, and that old backups must still open. So cameras' frames now get a faster version 2 of the
   format, which is 0.3% larger on the invented camera and which the first release refuses. To write
@@ -40,7 +42,11 @@
   gets it.
 - A backup that's already there counts as done if it unpacks to the frame, in any version.
 - A file that changes while it's read is read again. It's refused if that happens three times.
-- Only a few strips are in memory at once, except that a pipe's contents are held whole.
+- Only a few strips are in memory at once. A pipe's contents, a header, the bytes after the pixels
+  and the list of strips are held whole, and a file is refused if that would take over half of the
+  memory. That's the machine's or the container's, or `STET_MEMORY` (such as 2G) if it's less.
+- A file is also refused if one strip would take more than a core's share of that half, and more
+  than 64 MB. No strip of a frame that's up to 65,536 wide does.
 - A backup can stand for at most 3,080 pixels for each of its bytes, and one that says it has more
   is refused as damaged.
 - A backup in the format's version 1 or 2 has to unpack in every later release.

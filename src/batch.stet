@@ -14,6 +14,7 @@ import tasks
 import unicode
 import ./backup { Action, Turn }
 import ./damage
+import ./memory
 import ./pgm
 import ./saving
 
@@ -65,6 +66,7 @@ fn outcome_of(file: cli.File, action: Action) -> Outcome {
       io.Error(error) => error.unquoted()
       pgm.Problem(problem) => "{file.text()}: {problem.message}"
       damage.Damage(found) => "{file.text()}: {found.message}"
+      memory.TooLarge(problem) => "{file.text()}: {problem}"
       saving.NameTaken(taken) => "{file.text()}: {taken}"
     })
   }

@@ -31,3 +31,11 @@ pub fn Room.on_this_machine() -> Room {
   limit = runtime.read(:memory_limit) else return unlimited
   Room.within(Size.of(limit) else return unlimited, cores.count())
 }
+
+pub fn Room.check_held(self, bytes: Int) {
+  if bytes > @for_file { fail TooLarge {} }
+}
+
+pub fn Room.check_strip(self, bytes: Int) {
+  if bytes > @for_strip { fail TooLarge {} }
+}

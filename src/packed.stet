@@ -111,6 +111,8 @@ fn front_of(
     }
   }
 
+  // They're held as they're read, and again in the result.
+  raw.room.check_held(2 * (raw.size - outline.shape.byte_count()))
   var front = copy magic.bytes
   front.push(version.byte)
   cursor.put_length_prefixed(edit front, raw.bytes(0, outline.pixels_start))
@@ -194,6 +196,7 @@ fn pack_strip(
 
   match version {
     :one => {
+      raw.room.check_strip(version1.memory_for(strip.shape))
       pixels = raw.bytes(strip.pixels_start, strip.pixels_end)
       (crc.crc32(0, pixels), version1.pack(pixels, strip.shape, found))
     }
@@ -228,6 +231,9 @@ spec fn end_of(header: [u8], strips: [PackedStrip], count: Int) -> Int {
 // Its bytes are `from..to` in the packed file, and `raw` says where its pixels go in the other.
 type PackedStrip { raw: Outline, checksum: u32, from: Size, to: Size } where from <= to
 
+// About how many bytes are held for each strip, until its file has been unpacked.
+const strip_overhead = 256
+
 // Reads the whole file, and keeps all but the strips' bytes.
 pub fn read_contents(packed: Source) -> Contents {
   if packed.bytes(0, min(magic.size, packed.size)) != magic.bytes { fail Damage.not_packed }
@@ -241,6 +247,13 @@ pub fn read_contents(packed: Source) -> Contents {
   }
 
   input.finish()
+  for strip in contents.strips {
+    packed.room.check_strip(strip.to - strip.from)
+    if contents.version is :one {
+      packed.room.check_strip(version1.memory_for(strip.raw.shape))
+    }
+  }
+
   contents
 }
 
@@ -271,6 +284,7 @@ fn parse_contents(edit input: Input) -> Contents {
     // This comes before any memory is set aside for the pixels.
     if size < min_packed_size(raw.shape) { fail Damage.malformed }
 
+    input.packed.room.check_held(header.size + trailer.size + strip_overhead * index)
     strips.push(PackedStrip { raw, checksum, from, to: input.at })
   }
 
@@ -314,6 +328,10 @@ fn Input.varint(edit self) -> Size {
 
 fn Input.block(edit self) -> List<u8> {
   size = @varint()
+  if size > @end - @at { fail Damage.malformed }
+
+  // The blocks before it are still held.
+  @packed.room.check_held(@at + size)
   @bytes(size)
 }
 
@@ -358,7 +376,11 @@ fn unpack_strips<E: Copy>(
       and every index in 0..result.size { fills(result[index], contents.strips[index].raw) }
   }
 
-  cores.map(contents.strips, strip => unpack_strip(packed, contents, strip, put))
+  cores.map(contents.strips, strip => {
+    written = unpack_strip(packed, contents, strip, put)
+    prove fills(written, strip.raw)
+    written
+  })
 }
 
 spec fn fills(written: Written, strip: Outline) -> Bool {

@@ -2,7 +2,7 @@ import tasks
 import ./camera
 import ./frames { Frame, Sketch, SmallSide }
 import ./in_memory { Output, Pieces }
-import ./memory { Room }
+import ./memory { Room, TooLarge }
 import ./version1/mosaic
 import ./version1/plain
 
@@ -217,11 +217,19 @@ test "a frame is packed within its room, or refused if it's large" (doublings: D
   rest = zeros(grown.strip().byte_count() * grown.strip_count() + grown.factor(:trailer))
   file = Source.of(concat([grown.header(), rest]), tight_room)
   is_packed = tasks.isolated(limits: tight_limits, () => {
-    _ = pack(file, survey.read_outline(file), (_, _) => {}) catch _ { return false }
+    _ = pack(file, survey.read_outline(file), (_, _) => {}) catch TooLarge(_) { return false }
     true
   })
 
   expect is_packed or file.size > 30_000
+}
+
+test "a camera's strips have room on any machine" {
+  room = Room.within(64 << 20, 256)
+  for width in 1..=65_536 {
+    height = strip_rows_for(Shape { width, height: 1, depth: 2 })
+    expect room.check_strip(version1.memory_for(Shape { width, height, depth: 2 })) succeeds
+  }
 }
 
 test "version 2 can't have a frame that its strips don't take" {

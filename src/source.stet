@@ -31,13 +31,17 @@ pub fn Source.open(path: Path) -> Source {
     return Source { size, contents: :open(file, stat), room }
   }
 
-  Source.of(io.read(path), room)
+  bytes = io.read(path, room.for_file) catch io.Error { reason: :too_large, .. } {
+    fail memory.TooLarge {}
+  }
+
+  Source.of(bytes, room)
 }
 
 // Calls `f` with the open file, and again if it fails with `changed`, or if the file has changed
 // by the time that it fails.
 pub fn with_open<T: Owned, E>(path: Path, f: fn(Source) -> T fails E | io.Error) -> T
-    fails E | io.Error {
+    fails E | io.Error | memory.TooLarge {
   for _ in 0..attempts {
     return attempt(Source.open(path), f) catch io.Error { reason: :changed, .. } { continue }
   }
@@ -92,6 +96,7 @@ pub fn Source.bytes(self, from: Size, to: Size) -> List<u8> {
     if succeeds and @holds(bytes) { result == bytes[from..to] }
   }
 
+  @room.check_held(to - from)
   match @contents {
     :held(bytes) => bytes[from..to]
     :open(file, _) => file.read_exact(from, to - from) else fail file.error(:changed)

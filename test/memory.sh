@@ -23,3 +23,15 @@ refuses() {
 } > unsealed
 { cat unsealed; gzip -1 < unsealed | tail -c 8 | head -c 4; } > forged.rpk
 refuses unpack forged.rpk sample-1.pgm.rpk
+
+# A pipe is held whole, and so is a header whose end can't be found.
+head -c 200000000 /dev/zero | refuses pack /dev/stdin sample-1.pgm
+printf 'P5 #' > endless
+dd of=endless bs=1000000 seek=200 count=0 2> /dev/null
+refuses pack endless sample-1.pgm
+
+# A frame of the usual shape is never held whole, so it can be larger than the memory.
+printf 'P5 15000 10000 65535\n' > large
+dd of=large bs=1 seek=300000021 count=0 2> /dev/null
+"$PROGRAM" pack large --to out
+"$PROGRAM" check out/large.rpk

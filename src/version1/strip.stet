@@ -12,6 +12,12 @@ import ./mosaic { Mosaic }
 import ../pgm { Shape }
 import ./residuals
 
+// About the most bytes that packing or unpacking takes. The whole strip is held, with margins for
+// each row and a forecast for each column.
+pub fn memory_for(shape: Shape) -> Size {
+  20 * shape.pixel_count() + 20 * shape.height + 40 * shape.width
+}
+
 // `shape` is the strip's own. Fails if it has a level that isn't among `levels`.
 pub fn pack(pixels: [u8], shape: Shape, levels: Levels) -> List<u8> fails Uncounted {
   require pixels.size == shape.byte_count(), not levels.by_rank.is_empty()
