@@ -90,6 +90,9 @@ fn unpack(backup: Source, folder: Path, name: Str) -> Sizes {
 }
 
 fn check(backup: Source) -> Sizes {
+  // A card may be erased on the strength of this, so the file's own checksum isn't enough.
+  claim if succeeds { packed.unpack returned _ }
+
   in_turn(() => {
     contents = packed.read_contents(backup)
     _ = packed.unpack(backup, contents, (_, _) => {})

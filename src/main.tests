@@ -241,6 +241,21 @@ test "a signal that comes before a save has begun stops it quietly" with scenari
   })
 }
 
+test "a frame that changes while it's packed is packed again" with scenarios {
+  with_tool(() => {
+    write_file("frame", camera.shoot(60, 40, 1))
+    write_file("safe/note", "")
+    scenarios.set_disk_fault(:stalled("safe"))
+    process = scenarios.start_command("pack frame --to safe")
+    scenarios.wait(50ms)
+    longer = camera.shoot(60, 50, 2)
+    write_file("frame", longer)
+    scenarios.set_disk_fault(:ok)
+    expect process.wait_for_exit(4s) == 0
+    expect read_file_bytes("safe/frame.rpk") == in_memory.pack(longer)
+  })
+}
+
 test "a frame whose pixels turn out to be wrong is never given a name" with scenarios {
   with_tool(() => {
     frame = camera.shoot(1024, 18, 1)
@@ -251,6 +266,7 @@ test "a frame whose pixels turn out to be wrong is never given a name" with scen
     forged.store_le32(forged.size - 4, crc.crc32(0, forged[..forged.size - 4]))
     write_file("wide.rpk", forged)
     stderr = "rawpack: wide.rpk: it's damaged: its pixels don't match the original's checksum\n"
+    expect run_command("check wide.rpk") == CommandResult { exit_code: 1, stderr }
     expect run_command("unpack wide.rpk --to back") == CommandResult { exit_code: 1, stderr }
     expect read_file_bytes("back/wide") is none
   })
@@ -259,6 +275,8 @@ test "a frame whose pixels turn out to be wrong is never given a name" with scen
 test "sample saves a frame from the invented camera" with scenarios {
   with_tool(() => {
     expect run_command("sample --to card --width 30 --height 20 --seed 7") == CommandResult {}
+    expect run_command("sample --to card --width 30 --height 20 --seed 7") == CommandResult {}
+    expect run_command("sample --to card --width 20 --height 30 --seed 7").exit_code == 1
     expect read_file_bytes("card/sample-7.pgm") == camera.shoot(30, 20, 7)
   })
 }

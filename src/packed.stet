@@ -57,6 +57,7 @@ pub fn pack<E: Copy>(raw: Source, outline: Outline, put: concurrent fn(Size, [u8
   require outline.pixels_end <= raw.size
 
   // Nothing here can ask how many threads there are, or anything else that varies between runs.
+  claim never uses tasks except [cores.map, cores.fold]
 
   // The frame's shape alone decides how it's cut and coded.
   claim before pack_as(_, _, version, strip_rows) {

@@ -135,6 +135,19 @@ test "so is a file that's cut short, or has more after it" {
   expect in_memory.unpack(packed + [0]) fails Damage.bad_checksum
 }
 
+test "a backup stands for its own file, and not for one that differs in any byte" {
+  file = concat([small.file(), "end"])
+  packed = Source.of(small_packed(each(Version.all)))
+  contents = read_contents(packed)
+  expect unpacks_to(packed, contents, Source.of(file))
+  for position in 0..file.size {
+    var other = copy file
+    other[position] ^= 1
+    expect not unpacks_to(packed, contents, Source.of(other))
+    expect not unpacks_to(packed, contents, Source.of(file[..position]))
+  }
+}
+
 test "a later version of the format is refused as such" {
   var packed = small_packed(each(Version.all))
   packed[3] = 3
