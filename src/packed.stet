@@ -374,18 +374,21 @@ fn unpack_strips<E: Copy>(
   require contents.packed_size == packed.size
   claim if succeeds {
     result.size == contents.strips.size
-      and every index in 0..result.size { fills(result[index], contents.strips[index].raw) }
+      and every index in 0..result.size { fills(result[index], contents.strips[index]) }
   }
 
   cores.map(contents.strips, strip => {
     written = unpack_strip(packed, contents, strip, put)
-    prove fills(written, strip.raw)
+    prove fills(written, strip)
     written
   })
 }
 
-spec fn fills(written: Written, strip: Outline) -> Bool {
-  written.start == strip.pixels_start and written.end == strip.pixels_end
+// Whether it fills just the strip's own place, with pixels that have the original's checksum.
+spec fn fills(written: Written, strip: PackedStrip) -> Bool {
+  written.start == strip.raw.pixels_start
+    and written.end == strip.raw.pixels_end
+    and crc.crc32_of(0, written.bytes) == strip.checksum
 }
 
 fn unpack_strip<E>(
@@ -395,11 +398,7 @@ fn unpack_strip<E>(
   put: fn(Size, [u8]) fails E,
 ) -> Written {
   require strip.to <= packed.size, contents.version is :one or version2.fits(strip.raw.shape)
-
-  // It fills just its own place, with pixels that have the original's checksum.
-  claim if succeeds {
-    fills(result, strip.raw) and crc.crc32_of(0, result.bytes) == strip.checksum
-  }
+  claim if succeeds { fills(result, strip) }
 
   (bytes, shape) = (packed.bytes(strip.from, strip.to), strip.raw.shape)
   var written = Written(strip.raw.pixels_start)
