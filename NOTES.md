@@ -6,7 +6,7 @@
   again. Stet can't give a name to a file that was written without one, so this can't be avoided.
 - **May a file be refused for the memory that it would take?** SPEC.md gives no limits, and running
   out would end the run, against rule 4. So there are some that follow the machine's memory (below).
-  They can refuse a sound frame or backup that's millions of pixels wide, which then needs
+  They can refuse a sound frame or backup that's far wider than any camera's, which then needs
   `STET_CORES=1` or a larger machine. A fixed limit on the width would be the same everywhere, but
   would lock such a backup away for good.
 - **Should pipes and trailers go through the disk?** They're held in memory, and the limit is for
@@ -41,7 +41,9 @@
 - Files are reported in the order that they were given, and of two that need one name the first
   gets it.
 - A backup that's already there counts as done if it unpacks to the frame, in any version.
-- A file that changes while it's read is read again. It's refused if that happens three times.
+- A frame that changes while it's packed is read again, and so is any file that fails and turns out
+  to have changed. It's refused if that happens three times. A change that keeps both the file's
+  size and its time can be missed.
 - Only a few strips are in memory at once. A pipe's contents, a header, the bytes after the pixels
   and the list of strips are held whole, and a file is refused if that would take over half of the
   memory. That's the machine's or the container's, or `STET_MEMORY` (such as 2G) if it's less.

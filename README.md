@@ -14,7 +14,9 @@ Build it with `stet build -o rawpack`, and try it on a frame from its invented c
 A file that fails is reported and the others go ahead. The exit code is then 1, and it's 2 for a
 wrong command line. No file is ever replaced, and one that already holds the same frame counts as
 done, so an interrupted run can just be started again. `pack` doesn't unpack what it wrote, so run
-`check` before you erase the card. It uses every core, or as many as `STET_CORES` says.
+`check` before you erase the card. It uses every core, or as many as `STET_CORES` says. A closed
+pipe, as with `| head`, stops the work with 141. If the report can't be written for any other
+reason, the work is done and the code is 101.
 
 A file is written under a hidden name that ends in `.saving~`, and gets its own once it's whole and
 on the disk. Ctrl-C, SIGTERM and SIGHUP remove the hidden files. `kill -9` or a power cut can leave
@@ -59,12 +61,14 @@ of Stet's libraries are taken as given.
 
 **Levels.** A level is left out if it occurs nowhere in the frame, and only then. Each that's kept
 comes back from its number, and the saved bitmap gives back the same levels with the same numbers.
+That `pack` hands those levels on to the strips is only tested.
 
 **The parts of a file.**
 - `pack` saves every byte before and after the pixels. Its strips cover the pixels once each, in
   order, and the checksum that it finds for a strip is that of its pixels as they lie in the file.
 - `unpack` and `check` only accept a strip whose pixels have the checksum that was saved for it. The
   header, the strips and the trailer fill the restored file, with no hole or overlap.
+- `check` only passes a backup that it has unpacked.
 - In both versions, `pack` never makes a strip that would be refused as too small.
 - The proofs stop at the calls that write, and at the packed file's layout: that each field is read
   back from where it was put is only tested.
@@ -83,15 +87,17 @@ comes back from its number, and the saved bitmap gives back the same levels with
 
 **Threads.** The frame alone decides its levels, its version and its strips, and those are written
 in order. The code that packs a strip can only read files, so it can't tell which thread it's on.
-That the packed files are then equal is only tested.
+Nor can the code that shares out the strips ask how many threads there are. That the packed files
+are then equal is only tested.
 
 **Forged input.** No frame or backup can make an index, a shift, a division or a contract fail in
 this program's code, or make a number overflow, apart from four counts of rows, votes and jobs. Five
 `panic` calls state assumptions that no file's bytes affect (`stet check -v` lists them). This doesn't
-cover running out of memory (see NOTES.md), or the code of Stet's libraries.
+cover running out of memory, which is only tested, or the code of Stet's libraries.
 
 **Other files.** The only file that's opened for writing is a new one, which only gets a name that's
-free, and no call removes any other.
+free. The only other that's removed is the `.saving~` file of an earlier save of that name, and no
+result is ever given such a name.
 
 ## What's only checked or tested
 - **Checked on every pack:** that each pixel's level is among those that were found, in case the
@@ -107,6 +113,9 @@ free, and no call removes any other.
   bytes, which are also the last release's (test/processors.sh). That only tries the code that the
   testing machine can run, and nothing but x86-64 has been tried.
 - Damaged and forged backups are tested to be refused, unless their pixels are still right.
+- A file that would take too much memory is tested to be refused first, whichever part of it is
+  large (src/packed.tests, test/memory.sh). NOTES.md has the limits.
+- That a file only counts as done if it holds the same frame is tested.
 - That a file only gets its name once it's whole is tested. Kills, power cuts and failing disks are
-  simulated while packing and unpacking, and Ctrl-C and two runs at once while packing. The built
-  program is also stopped and killed while it writes (test/stopped.sh).
+  simulated while packing and unpacking, as are kills of overlapping runs, and Ctrl-C while packing.
+  The built program is also stopped and killed while it writes (test/stopped.sh).

@@ -10,8 +10,8 @@ import ./batch
 import ./camera
 import ./saving
 
-// No file is replaced or removed. The only one that's opened for writing is a new one, and it only
-// gets a name that's free.
+// No file is replaced, and none is removed but a save's hidden one. The only file that's opened for
+// writing is a new one, and it only gets a name that's free.
 claim never uses files except [
   files.read,
   io.Folder.open_or_create,
