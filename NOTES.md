@@ -1,27 +1,13 @@
 # Notes
 
 ## Open questions
-- **Does a hidden file that's left by `kill -9` or a power cut break rule 5?** It's taken not to,
-  since it never has a photo's or a backup's name, and the same command removes it when it's run
-  again. Stet can't give a name to a file that was written without one, so this can't be avoided.
-- **May a file be refused for the memory that it would take?** SPEC.md gives no limits, and running
-  out would end the run, against rule 4. So there are some that follow the machine's memory (below).
-  They can refuse a sound frame or backup that's far wider than any camera's, which then needs
-  `STET_CORES=1` or a larger machine. A fixed limit on the width would be the same everywhere, but
-  would lock such a backup away for good.
-- **Should pipes and trailers go through the disk?** They're held in memory, and the limit is for
-  each file. So several in one command that each come near half of the memory can still exhaust it.
-- **May tuning change the packed bytes?** It's taken that the answers to keep are the restored
-  files, and that old backups must still open. So cameras' frames now get a faster version 2 of the
-  format, which is 0.3% larger on the invented camera and which the first release refuses. To write
-  only version 1 again, change `version_for` in src/packed.stet.
-- **Must one frame's strips always be on separate threads?** They are unless a command has two files
-  or more for each core. Then the threads code the strips of different frames, which is quicker.
-- **What file is a raw frame?** SPEC.md names no format. A frame is taken to be a binary PGM (P5)
-  that holds a Bayer mosaic, at one or two bytes a pixel, which is what raw converters write when
-  they're told not to develop the picture. Makers' own formats aren't read.
-- **Are levels left out for each color, or for the whole frame?** "Only if it never occurs in that
-  frame" is taken at its word: there's one set of levels, shared by the three colors.
+- **May one card's backups be saved on another that's given in the same command?** The ticket only
+  refuses a folder whose backups would lie inside itself, and leaves named files as they were. But
+  rule 8 comes first, so `pack` refuses any folder or named file whose backups would lie inside any
+  given folder. `verify` still compares those, and reports a failure (rule 6).
+- **May the way to a backup go through a link inside FOLDER?** It's taken that it may not, since the
+  link could lead to the card, and `unpack` wouldn't follow it. The given folder is refused whole,
+  as "inside". FOLDER itself may be a link, and so may a given folder.
 
 ## Rules that must always hold
 1. Every sensor value comes back exactly, including blown highlights and the masked border.
@@ -29,12 +15,31 @@
 3. The packed file is the same for any number of threads.
 4. A damaged backup is refused. It's never unpacked into a wrong picture, and never crashes the run.
 5. No photo or backup that's already there is overwritten, and none is left half written.
+6. "Safe to erase" is said only if every file on the card can be restored from the backup, byte for
+   byte.
+7. No file in a folder that's packed is left out without a word: it's backed up, or a failure is
+   reported.
+8. Packing and verifying a card never change anything on it.
 
 ## Other rules
+- A frame is a binary PGM (P5) file. Makers' own formats count as other files.
+- There's one set of levels for a frame, shared by its three colors.
 - A PGM file's comments, any bytes after its pixels, and values above the highest that its header
-  gives are all kept. A file with too few pixels, or a side of 0, is refused.
-- Only the file's bytes and name are kept, and not its dates, permissions or folder. So if two cards
-  have different frames of one name, the second is refused, and has to go to another folder.
+  gives are all kept. A file with too few pixels, or a side of 0, isn't a frame.
+- A folder stands for its files at any depth, hidden ones too, in byte order of their whole paths.
+  `unpack` and `check` take only the names that end in `.rpk`. A link, pipe or device that would be
+  taken is a failure, as are a file or subfolder that can't be read and a folder with "no files".
+- A file in a folder that isn't a frame is stored as it is, whatever its size, with at most 100 bytes
+  plus 0.1% added. So is one whose PGM header doesn't end within the memory that a file may take.
+- A file's bytes and name are kept, and not its dates or permissions. One from a folder also keeps
+  that folder's name, unless it's given as `.` or `..`, and its path below it. If two different
+  files still need one name, the second is refused, and has to go to another folder.
+- `pack` and `verify` refuse a folder whole if any of its backups would lie inside it, or if they
+  can't find out.
+- `verify` calls a backup damaged if it's a link, a folder or anything else but a plain file, or is
+  in a version that it doesn't know. One that can't be read is a failure. M counts a named pipe too.
+- `pack` and `verify` list each folder again when they've finished. A file that has appeared is a
+  failure, and for `verify` so is one whose size or time has changed.
 - A backup whose name isn't NAME.rpk is restored under its whole name, with .pgm added. So is one
   whose NAME ends in `.saving~`, which is kept for files that are being written.
 - The folder that `--to` names is made if it's missing.
@@ -51,7 +56,8 @@
   than 64 MB. No strip of a frame that's up to 65,536 wide does.
 - A backup can stand for at most 3,080 pixels for each of its bytes, and one that says it has more
   is refused as damaged.
-- A backup in the format's version 1 or 2 has to unpack in every later release.
+- A backup in the format's version 1 or 2, or of a stored file, has to unpack in every later release.
 - At Ctrl-C, SIGTERM or SIGHUP, the files that aren't finished get no report, and the run ends by
   that signal. If it can't clean up in 5 seconds, or gets a second Ctrl-C, it ends as if killed.
+  `verify` then gives no verdict.
 - `sample` takes sides of up to 65,535 pixels.
