@@ -4,6 +4,7 @@ import io
 import semaphore { Semaphore }
 import system
 import tasks
+import ./contents { Contents }
 import ./damage { Damage }
 import ./levels
 import ./packed
@@ -22,8 +23,15 @@ fn in_turn<T: Owned, E>(code: fn() -> T fails E) -> T { semaphore.with_permit(Tu
 // What to do with each file, and the folder to save in.
 pub type Action = pack(Path) | unpack(Path) | check
 
-// The sizes of a frame's two forms, in bytes.
-pub data Sizes { raw: Size, packed: Size }
+// The sizes of a frame's two forms, or of another file, in bytes.
+pub type Sizes = frame(raw: Size, packed: Size) | stored(Size)
+
+fn sizes_of(backup: Source, contents: Contents) -> Sizes {
+  match contents {
+    :frame(frame) => :frame(frame.raw_size, backup.size)
+    :other(file) => :stored(file.raw_size)
+  }
+}
 
 pub fn Action.apply(self, path: Path) -> Sizes {
   source.with_open(path, file => match self {
@@ -64,38 +72,38 @@ fn pack(frame: Source, folder: Path, name: Str) -> Sizes {
     had => in_turn(() => is_backup_of(had, frame)),
   )
 
-  Sizes { raw: frame.size, packed: size }
+  :frame(frame.size, size)
 }
 
 // An earlier release packed the same frame into other bytes, and that backup is just as good.
 fn is_backup_of(backup: Source, frame: Source) -> Bool {
-  packed.unpacks_to(backup, packed.read_contents(backup), frame) catch Damage(_) { false }
+  Contents.read(backup).unpacks_to(backup, frame) catch Damage(_) { false }
 }
 
 fn unpack(backup: Source, folder: Path, name: Str) -> Sizes {
   proved require not saving.is_reserved(name)
 
-  contents = in_turn(() => packed.read_contents(backup))
-  size = saving.save_new(
+  contents = in_turn(() => Contents.read(backup))
+  _ = saving.save_new(
     folder,
     name,
     output => {
-      _ = in_turn(() => packed.unpack(backup, contents, (at, piece) => output.put(at, piece)))
-      contents.raw_size
+      in_turn(() => contents.unpack(backup, (at, piece) => output.put(at, piece)))
+      contents.raw_size()
     },
-    had => in_turn(() => packed.unpacks_to(backup, contents, had)),
+    had => in_turn(() => contents.unpacks_to(backup, had)),
   )
 
-  Sizes { raw: size, packed: backup.size }
+  sizes_of(backup, contents)
 }
 
 fn check(backup: Source) -> Sizes {
   // A card may be erased on the strength of this, so the file's own checksum isn't enough.
-  claim if succeeds { packed.unpack returned _ }
+  claim if succeeds { Contents.unpack returned _ }
 
   in_turn(() => {
-    contents = packed.read_contents(backup)
-    _ = packed.unpack(backup, contents, (_, _) => {})
-    Sizes { raw: contents.raw_size, packed: backup.size }
+    contents = Contents.read(backup)
+    contents.unpack(backup, (_, _) => {})
+    sizes_of(backup, contents)
   })
 }

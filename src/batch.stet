@@ -71,9 +71,14 @@ fn outcome_of(file: cli.File, action: Action) -> Outcome {
     })
   }
 
-  percent = (100.0 * F64(sizes.packed) / F64(sizes.raw)).to_fixed(1)
   name = printf.replace_control_chars(file.text())
-  :done("{name}: {sizes.raw} bytes raw, {sizes.packed} packed ({percent}%)")
+  match sizes {
+    :frame(raw, packed) => {
+      percent = (100.0 * F64(packed) / F64(raw)).to_fixed(1)
+      :done("{name}: {raw} bytes raw, {packed} packed ({percent}%)")
+    }
+    :stored(size) => :done("{name}: {size} bytes stored")
+  }
 }
 
 // An outcome is kept until all those before it have been printed.

@@ -1,6 +1,8 @@
 // Packs and unpacks files that are in memory.
+import ./contents { Contents }
 import ./packed
 import ./source { Source }
+import ./stored
 import ./survey
 
 // Collects a file's pieces from any core, and panics if they overlap or leave a hole.
@@ -29,10 +31,16 @@ pub fn pack(file: [u8]) -> List<u8> {
   }
 }
 
+pub fn store(file: [u8]) -> List<u8> {
+  var output = Pieces {}
+  _ = stored.pack(Source.of(file), (at, piece) => output.put(at, piece))
+  output.all()
+}
+
 pub fn unpack(bytes: [u8]) -> List<u8> {
   file = Source.of(bytes)
   with Output = Pieces {} {
-    _ = packed.unpack(file, packed.read_contents(file), (at, piece) => Output.put(at, piece))
+    Contents.read(file).unpack(file, (at, piece) => Output.put(at, piece))
     Output.all()
   }
 }

@@ -30,6 +30,25 @@ test "frames are packed, checked and restored under their own names" with scenar
   })
 }
 
+test "a stored file is checked and restored, unless it's damaged" with scenarios {
+  with_tool(() => {
+    var stored = in_memory.store("hello")
+    write_file("note.rpk", stored)
+    done = CommandResult { stdout: "note.rpk: 5 bytes stored\n" }
+    expect run_command("check note.rpk") == done
+    expect run_command("unpack note.rpk --to back") == done
+    expect run_command("unpack note.rpk --to back") == done
+    expect read_file_bytes("back/note") == "hello".bytes
+
+    stored[12] = 'j'
+    write_file("bad.rpk", stored)
+    stderr = "rawpack: bad.rpk: it's damaged or cut short: its checksum is wrong\n"
+    expect run_command("check bad.rpk") == CommandResult { exit_code: 1, stderr }
+    expect run_command("unpack bad.rpk --to back") == CommandResult { exit_code: 1, stderr }
+    expect files_in("back") == ["back/note"]
+  })
+}
+
 test "a backup that has been renamed still gets a name" with scenarios {
   with_tool(() => {
     for name in ["renamed", ".rpk", "..rpk"] {

@@ -28,7 +28,7 @@ import ./written { Written, make_up }
 
 const magic = "RPK"
 
-// The versions differ only in how a strip is packed.
+// The versions differ only in how a strip is packed. 0 is taken by stored.stet.
 table Version | byte: u8 {
   one         | 1
   two         | 2
@@ -413,18 +413,4 @@ fn unpack_strip<E>(
 
   if written.checksum != strip.checksum { fail Damage.wrong_pixels }
   written
-}
-
-data Differs {}
-
-// Whether `raw` is the file that was packed.
-pub fn unpacks_to(packed: Source, contents: Contents, raw: Source) -> Bool {
-  if contents.raw_size != raw.size { return false }
-  _ = unpack(packed, contents, (at, piece) => {
-    if piece.size > raw.size - at or raw.bytes(at, at + piece.size) != piece { fail Differs {} }
-  }) catch Differs(_) {
-    return false
-  }
-
-  true
 }

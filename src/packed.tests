@@ -1,5 +1,6 @@
 import tasks
 import ./camera
+import ./contents as any_kind
 import ./frames { Frame, Sketch, SmallSide }
 import ./in_memory { Output, Pieces }
 import ./memory { Room, TooLarge }
@@ -138,13 +139,13 @@ test "so is a file that's cut short, or has more after it" {
 test "a backup stands for its own file, and not for one that differs in any byte" {
   file = concat([small.file(), "end"])
   packed = Source.of(small_packed(each(Version.all)))
-  contents = read_contents(packed)
-  expect unpacks_to(packed, contents, Source.of(file))
+  contents = any_kind.Contents.read(packed)
+  expect contents.unpacks_to(packed, Source.of(file))
   for position in 0..file.size {
     var other = copy file
     other[position] ^= 1
-    expect not unpacks_to(packed, contents, Source.of(other))
-    expect not unpacks_to(packed, contents, Source.of(file[..position]))
+    expect not contents.unpacks_to(packed, Source.of(other))
+    expect not contents.unpacks_to(packed, Source.of(file[..position]))
   }
 }
 

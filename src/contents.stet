@@ -1,0 +1,46 @@
+// Reads a backup of either kind.
+
+import ./packed
+import ./source { Source }
+import ./stored
+
+pub type Contents = frame(packed.Contents) | other(stored.Contents)
+
+pub fn Contents.read(backup: Source) -> Contents {
+  if stored.read_contents(backup) is some(file) { return :other(file) }
+  :frame(packed.read_contents(backup))
+}
+
+pub fn Contents.raw_size(self) -> Size {
+  match self {
+    :frame(frame) => frame.raw_size
+    :other(file) => file.raw_size
+  }
+}
+
+// Passes `put` each piece of the original, with its offset, from any core and in any order. The
+// pieces can't be trusted until this has succeeded.
+pub fn Contents.unpack<E: Copy>(self, backup: Source, put: concurrent fn(Size, [u8]) fails E) {
+  claim if succeeds { packed.unpack returned _ or stored.unpack returned _ }
+
+  match self {
+    :frame(frame) => _ = packed.unpack(backup, frame, put)
+    :other(file) => _ = stored.unpack(backup, file, put)
+  }
+}
+
+data Differs {}
+
+// Whether `raw` is the original. It stops at the first difference, so it can miss damage then.
+pub fn Contents.unpacks_to(self, backup: Source, raw: Source) -> Bool {
+  claim if succeeds and result { @raw_size() == raw.size and Contents.unpack returned _ }
+
+  if @raw_size() != raw.size { return false }
+  @unpack(backup, (at, piece) => {
+    if piece.size > raw.size - at or raw.bytes(at, at + piece.size) != piece { fail Differs {} }
+  }) catch Differs(_) {
+    return false
+  }
+
+  true
+}
