@@ -1,12 +1,11 @@
 // Packs, unpacks or checks one file on the disk.
 
-import io
 import semaphore { Semaphore }
-import system
 import tasks
 import ./contents { Contents }
 import ./damage { Damage }
 import ./levels
+import ./listing { File }
 import ./packed
 import ./saving
 import ./source { Source }
@@ -33,20 +32,31 @@ fn sizes_of(backup: Source, contents: Contents) -> Sizes {
   }
 }
 
-pub fn Action.apply(self, path: Path) -> Sizes {
-  source.with_open(path, file => match self {
-    :pack(folder) => pack(file, folder, @saved_name(path)) catch levels.Uncounted(_) {
-      fail io.error(path, :changed)
+pub fn Action.apply(self, file: File) -> Sizes {
+  name = @saved_name(file.name)
+  source.with_open(file.place, opened => match self {
+    :pack(folder) => pack(
+      opened,
+      saving.path_of(folder, file.subfolder),
+      name,
+    ) catch levels.Uncounted(_) {
+      fail file.place.error(:changed)
     }
-    :unpack(folder) => unpack(file, folder, @saved_name(path))
-    :check => check(file)
+    :unpack(folder) => unpack(opened, saving.path_of(folder, file.subfolder), name)
+    :check => check(opened)
   })
 }
 
+// What the name of a file in a folder has to end in, for it to be taken.
+pub fn Action.suffix(self) -> Str {
+  match self {
+    :pack(_) => ""
+    :unpack(_) | :check => extension
+  }
+}
+
 // A check saves nothing, so it has the file's own name.
-pub fn Action.saved_name(self, path: Path) -> Text {
-  // Only a folder can have no name, and that can't be read.
-  name = if path.name() is some(last) { system.decode_file_name(last.bytes) } else { "" }
+pub fn Action.saved_name(self, name: Str) -> Text {
   match self {
     :pack(_) => "{name}{extension}"
     :unpack(_) => match name.strip_suffix(extension) {

@@ -14,6 +14,7 @@ import tasks
 import unicode
 import ./backup { Action, Turn }
 import ./damage
+import ./listing { Entry }
 import ./memory
 import ./pgm
 import ./saving
@@ -22,33 +23,59 @@ import ./saving
 const files_per_core = 3
 
 // Returns the exit code. One bad file mustn't cost a night's work, so the others go ahead.
-pub fn run(files: [cli.File], action: Action) -> u8 {
-  // Files that would be saved under one name make one job, so that it's always the first that gets
-  // the name. Some disks ignore case.
-  indexes = List.filled_by(files.size, index => index)
-  jobs = indexes.group_by(index => unicode.lower(action.saved_name(files[index].path()))).values()
+pub fn run(paths: [cli.File], action: Action) -> u8 {
+  entries = paths.flat_map(path => listing.list(path, action.suffix()))
+  code = run_entries(entries, action)
+  if action is :pack(folder) | :unpack(folder) {
+    saving.sync_names(folder, listing.subfolders_for(entries)) catch e {
+      return if tasks.is_canceled() { 1 } else { report(e.unquoted()) }
+    }
+  }
+
+  code
+}
+
+fn run_entries(entries: [Entry], action: Action) -> u8 {
+  jobs = jobs_for(entries, action)
   core_count = cores.count()
-  with Board = Progress { outcomes: List.filled(files.size, none) } {
+  with Board = Progress { outcomes: List.filled(entries.size, none) } {
     if jobs.size < 2 * core_count {
       with Turn = Semaphore(1) {
-        for index, file in files { Board.finish(index, outcome_of(file, action)) }
+        for index, entry in entries { Board.finish(index, outcome_of(entry, action)) }
       }
     } else {
-      cores.each(core_count, _ => work_through(jobs, files, action))
+      cores.each(core_count, _ => work_through(jobs, entries, action))
     }
 
     Board.exit_code()
   }
 }
 
+// Files that need one name make one job, so that it's always the first that gets the name. One of
+// them may need it for a folder. Some disks ignore case.
+fn jobs_for(entries: [Entry], action: Action) -> List<List<Int>> {
+  results = entries.map(entry => match entry {
+    :file(file) => unicode.lower(listing.join(file.subfolder, action.saved_name(file.name)))
+    :failure(_) => ""
+  })
+
+  names = Set.of(results)
+  indexes = List.filled_by(results.size, index => index)
+  jobs = indexes.group_by(index => {
+    listing.paths_down_to(results[index]).first_where(path => names.has(path)) else results[index]
+  })
+
+  jobs.values()
+}
+
 // Takes jobs on this core until none are left.
-fn work_through(jobs: [List<Int>], files: [cli.File], action: Action) {
+fn work_through(jobs: [List<Int>], entries: [Entry], action: Action) {
   with Turn = Semaphore(1) {
     _ = tasks.map([0; files_per_core], _ => {
       while jobs.get(Board.next_job()) is some(job) {
         for index in job {
-          file = files.get(index) else panic("a job lists the command's files")
-          Board.finish(index, outcome_of(file, action))
+          entry = entries.get(index) else panic("a job lists the command's files")
+          Board.finish(index, outcome_of(entry, action))
         }
       }
     })
@@ -58,20 +85,26 @@ fn work_through(jobs: [List<Int>], files: [cli.File], action: Action) {
 // A line for standard output, or one for standard error. A file that a signal stopped has neither.
 type Outcome = done(Text) | failed(Text) | stopped
 
-fn outcome_of(file: cli.File, action: Action) -> Outcome {
+fn outcome_of(entry: Entry, action: Action) -> Outcome {
   if tasks.is_canceled() { return :stopped }
-  sizes = action.apply(file.path()) catch e {
+  file = match entry {
+    :file(found) => found
+    :failure(message) => return :failed(message)
+  }
+
+  sizes = action.apply(file) catch e {
     return :failed(match e {
       tasks.CancelReason(_) | io.Error { reason: :canceled, .. } => return :stopped
-      io.Error(error) => error.unquoted()
-      pgm.Problem(problem) => "{file.text()}: {problem.message}"
-      damage.Damage(found) => "{file.text()}: {found.message}"
-      memory.TooLarge(problem) => "{file.text()}: {problem}"
-      saving.NameTaken(taken) => "{file.text()}: {taken}"
+      io.Error(error) if file.place is :named(_) or error.path == file.label => error.unquoted()
+      io.Error(error) => "{file.label}: {error.unquoted()}"
+      pgm.Problem(problem) => "{file.label}: {problem.message}"
+      damage.Damage(found) => "{file.label}: {found.message}"
+      memory.TooLarge(problem) => "{file.label}: {problem}"
+      saving.NameTaken(taken) => "{file.label}: {taken}"
     })
   }
 
-  name = printf.replace_control_chars(file.text())
+  name = printf.replace_control_chars(file.label)
   match sizes {
     :frame(raw, packed) => {
       percent = (100.0 * F64(packed) / F64(raw)).to_fixed(1)

@@ -26,13 +26,14 @@ claim before file_changes.with_uncommitted_file_in(_, _, options, _) {
   options.overwrite is :nothing
 }
 
-// Packs raw photos without loss. A frame is a binary PGM file that holds a Bayer mosaic.
+// Packs raw photos without loss. A frame is a binary PGM file that holds a Bayer mosaic. A folder
+// stands for all the files in it.
 data Rawpack { command: Command }
 
 type Command =
-  | pack(frames: Files, Destination)  // save each frame as FOLDER/NAME.rpk
-  | unpack(backups: Files, Destination)  // restore each NAME.rpk as FOLDER/NAME
-  | check(backups: Files)  // make sure that each backup unpacks, and save nothing
+  | pack(paths: Files, Destination)  // save each frame as FOLDER/NAME.rpk
+  | unpack(paths: Files, Destination)  // restore each NAME.rpk as FOLDER/NAME
+  | check(paths: Files)  // make sure that each backup unpacks, and save nothing
   | sample(Sample)  // save a frame from an invented camera, as FOLDER/sample-SEED.pgm
 
 type Files = List<cli.File> where it.size > 0
@@ -65,9 +66,9 @@ fn main() -> u8 {
 
 fn run(command: Command) -> u8 {
   match command {
-    :pack(frames, into) => batch.run(frames, :pack(into.to.path()))
-    :unpack(backups, into) => batch.run(backups, :unpack(into.to.path()))
-    :check(backups) => batch.run(backups, :check)
+    :pack(paths, into) => batch.run(paths, :pack(into.to.path()))
+    :unpack(paths, into) => batch.run(paths, :unpack(into.to.path()))
+    :check(paths) => batch.run(paths, :check)
     :sample(sample) => save_sample(sample)
   }
 }

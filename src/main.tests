@@ -6,6 +6,7 @@ import server/scenarios {
 import unix
 import ./earlier_release
 import ./in_memory
+import ./machine
 
 const first_frame: [u8] = "P5 4 2 255\nabcdefgh"
 const second_frame: [u8] = "P5 2 2 4095\n12345678"
@@ -305,5 +306,92 @@ test "a wrong command line exits with 2" with scenarios {
     for arguments in ["", "check", "pack one/a.pgm", "sample --to card --width 0"] {
       expect run_command(arguments).exit_code == 2
     }
+  })
+}
+
+// The paths that a report's lines begin with.
+fn paths_in(report: Str) -> List<Text> { report.lines().map(line => "{line.cut(':').0}") }
+
+test "a folder's files are taken in byte order of their whole paths, and keep their places"
+    with scenarios {
+  with_tool(() => {
+    paths = [".id", "B", "a b", "a.x", "a/b/c", "a/c", "a0", "é"]
+    for path in paths { write_file("shoot/card/{path}", first_frame) }
+    packed = run_command("pack shoot/card// --to safe")
+    expect packed.exit_code == 0
+    expect paths_in(packed.stdout) == paths.map(path => "shoot/card/{path}")
+    expect files_in("safe") == paths.map(path => "safe/card/{path}.rpk").sorted()
+
+    write_file("safe/card/a/Thumbs.db", "")
+    machine.make_link("a", "safe/card/latest")
+    restored = run_command("unpack safe/card --to back")
+    expect restored.exit_code == 0 and restored == run_command("check safe/card")
+    expect files_in("back") == paths.map(path => "back/card/{path}")
+    for path in files_in("back") { expect read_file_bytes(path) == first_frame }
+  })
+}
+
+test "a folder that's given as . or .. adds no name" with scenarios {
+  given = each("one/.", "one/./", "one/sub/..")
+  with_tool(() => {
+    write_file("one/sub/b", first_frame)
+    result = run_command("pack {given} --to safe")
+    label = given.trim_suffix("/")
+    expect paths_in(result.stdout) == ["{label}/a.pgm", "{label}/sub/b"]
+    expect files_in("safe") == ["safe/a.pgm.rpk", "safe/sub/b.rpk"]
+  })
+}
+
+test "what can't be taken from a folder is reported, and the rest goes ahead" with scenarios {
+  with_tool(() => {
+    write_file("two/locked/c.pgm", first_frame)
+    machine.make_link("../one", "two/folder")
+    machine.make_link("b.pgm", "two/link.rpk")
+    machine.make_pipe("two/pipe")
+    machine.deny("two/a.pgm")
+    machine.deny("two/locked")
+    result = run_command("pack two --to safe")
+    expect result.exit_code == 1 and files_in("safe") == ["safe/two/b.pgm.rpk"]
+    expect result.stderr.lines() == [
+      "rawpack: two/a.pgm: access is denied",
+      "rawpack: two/folder: it's a link, not a plain file",
+      "rawpack: two/link.rpk: it's a link, not a plain file",
+      "rawpack: two/locked: access is denied",
+      "rawpack: two/pipe: it's a pipe, not a plain file",
+    ]
+
+    expect run_command("check two").stderr.lines() == [
+      "rawpack: two/a.pgm: access is denied",
+      "rawpack: two/link.rpk: it's a link, not a plain file",
+      "rawpack: two/locked: access is denied",
+    ]
+  })
+}
+
+test "a folder with nothing to take is a failure" with scenarios {
+  with_tool(() => {
+    scenarios.main_host().edit_disk(disk => { disk.folders["card/DCIM"] = true })
+    expect run_command("pack card --to safe")
+      == CommandResult { exit_code: 1, stderr: "rawpack: card: it has no files to take\n" }
+    expect run_command("check one")
+      == CommandResult { exit_code: 1, stderr: "rawpack: one: it has no files to take\n" }
+  })
+}
+
+test "of a file and a folder that need one name, the first gets it" with scenarios {
+  with_tool(() => {
+    write_file("card/a", camera.shoot(60, 40, 1))
+    write_file("card/a.rpk/b", first_frame)
+    for n in 0..20 { write_file("card/f{n}", first_frame) }
+    result = run_command("pack card --to safe")
+    expect result.exit_code == 1 and result.stdout.lines().size == 21
+    expect result.stderr.starts_with("rawpack: card/a.rpk/b: ")
+  })
+}
+
+test "whatever fails, a backup in new folders is whole or absent too" with scenarios {
+  with_tool(() => {
+    write_file("card/DCIM/a", first_frame)
+    check_all_or_nothing("pack card --to safe", reads: ["check safe/card/DCIM/a.rpk"])
   })
 }

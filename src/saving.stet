@@ -48,7 +48,7 @@ pub fn save_new<E>(
   }
 
   remove_leftover(opened, name)
-  had = Source.open(path)
+  had = Source.open(:named(path))
   if not is_as_good(had) { fail NameTaken { name } }
 
   // The run that saved it may have been killed before it reached the disk.
@@ -104,4 +104,20 @@ pub fn save_bytes(folder: Path, name: Str, bytes: [u8]) {
     },
     had => had.size == bytes.size and had.bytes(0, had.size) == bytes,
   )
+}
+
+// A subfolder of "" is the folder itself.
+pub fn path_of(folder: Path, subfolder: Str) -> Path {
+  if subfolder.is_empty() { return folder }
+  folder.inside(subfolder) else fail io.error(folder, :invalid)
+}
+
+// A save only syncs the deepest folder that it finds already made. The name of one above that may
+// never have reached the disk, if its sync failed at the time.
+pub fn sync_names(folder: Path, subfolders: Set<Text>) {
+  if subfolders.all(subfolder => subfolder.is_empty()) { return }
+  for subfolder in subfolders {
+    path = path_of(folder, subfolder)
+    if io.exists(path) { io.sync_parent(path) }
+  }
 }

@@ -2,6 +2,7 @@
 
 import crc
 import io
+import system
 import ./memory { Room }
 
 // A file that changes while it's read is read again, this many times in all.
@@ -20,33 +21,55 @@ pub fn Source.of(take bytes: List<u8>, room: Room = memory.unlimited) -> Source 
   Source { size: bytes.size, contents: :held(bytes), room }
 }
 
-pub fn Source.open(path: Path) -> Source {
-  room = Room.on_this_machine()
+// A path that's named may lead to anything. Below a folder, only a plain file is opened, and no
+// link is followed.
+pub type Place = named(Path) | below(folder: Path, path: Text)
 
-  // A pipe mustn't be opened just for a look, since its writer would see it close.
-  if io.stat(path) is some(seen) and seen.kind is :file and seen.size > max_doubtful_size {
-    file = io.open(path)
-    stat = file.stat()
-    size = Size.of(stat.size) else fail file.error(:too_large)
-    return Source { size, contents: :open(file, stat), room }
+pub fn Place.error(self, reason: system.FsError) -> io.Error {
+  match self {
+    :named(path) => io.error(path, reason)
+    :below(folder, path) => io.error(folder.inside(path) else folder, reason)
   }
+}
 
-  bytes = io.read(path, room.for_file) catch io.Error { reason: :too_large, .. } {
+pub fn Source.open(place: Place) -> Source {
+  room = Room.on_this_machine()
+  bytes = match place {
+    :named(path) => {
+      // A pipe mustn't be opened just for a look, since its writer would see it close.
+      if io.stat(path) is some(seen) and seen.kind is :file and seen.size > max_doubtful_size {
+        return Source.of_open(io.open(path), room)
+      }
+
+      io.read(path, room.for_file)
+    }
+    :below(folder, path) => {
+      file = io.Folder.open_to_read(folder).open(path)
+      if file.stat().size > max_doubtful_size { return Source.of_open(file, room) }
+      file.read_all(room.for_file)
+    }
+  } catch io.Error { reason: :too_large, .. } {
     fail memory.TooLarge {}
   }
 
   Source.of(bytes, room)
 }
 
+fn Source.of_open(take file: io.File, room: Room) -> Source {
+  stat = file.stat()
+  size = Size.of(stat.size) else fail file.error(:too_large)
+  Source { size, contents: :open(file, stat), room }
+}
+
 // Calls `f` with the open file, and again if it fails with `changed`, or if the file has changed
 // by the time that it fails.
-pub fn with_open<T: Owned, E>(path: Path, f: fn(Source) -> T fails E | io.Error) -> T
+pub fn with_open<T: Owned, E>(place: Place, f: fn(Source) -> T fails E | io.Error) -> T
     fails E | io.Error | memory.TooLarge {
   for _ in 0..attempts {
-    return attempt(Source.open(path), f) catch io.Error { reason: :changed, .. } { continue }
+    return attempt(Source.open(place), f) catch io.Error { reason: :changed, .. } { continue }
   }
 
-  fail io.error(path, :changed)
+  fail place.error(:changed)
 }
 
 fn attempt<T: Owned, E>(source: Source, f: fn(Source) -> T fails E | io.Error) -> T {

@@ -1,0 +1,20 @@
+// Sets up and looks at the simulated machine's disk.
+import file_details
+import system
+import server/scenarios
+
+pub fn make_link(target: Str, at: Str) {
+  scenarios.main_host().run_function(() => {
+    file_details.make_symlink(system.any_path(target), system.any_path(at)) catch e { panic("{e}") }
+  })
+}
+
+pub fn make_pipe(at: Str) {
+  scenarios.main_host().run_function(() => {
+    file_details.make_pipe(system.any_path(at), 0o644) catch e { panic("{e}") }
+  })
+}
+
+pub fn deny(path: Str) {
+  scenarios.main_host().edit_disk(disk => disk.denied.push(path))
+}
