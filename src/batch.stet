@@ -14,8 +14,9 @@ import tasks
 import unicode
 import ./backup { Action, Turn }
 import ./damage
-import ./listing { Entry }
+import ./listing { Entry, Listing }
 import ./memory
+import ./overlap
 import ./pgm
 import ./saving
 
@@ -24,7 +25,7 @@ const files_per_core = 3
 
 // Returns the exit code. One bad file mustn't cost a night's work, so the others go ahead.
 pub fn run(paths: [cli.File], action: Action) -> u8 {
-  entries = paths.flat_map(path => listing.list(path, action.suffix()))
+  entries = plan(paths.map(path => listing.list(path, action.suffix())), action)
   code = run_entries(entries, action)
   if action is :pack(folder) | :unpack(folder) {
     saving.sync_names(folder, listing.subfolders_for(entries)) catch e {
@@ -33,6 +34,24 @@ pub fn run(paths: [cli.File], action: Action) -> u8 {
   }
 
   code
+}
+
+// Puts a failure in place of each path whose backups would lie on a card.
+fn plan(given: [Listing], action: Action) -> List<Entry> {
+  overlaps: List<overlap.Overlap?> = match action {
+    :pack(folder) => overlap.find(given, folder)
+    :unpack(_) | :check => List.filled(given.size, none)
+  }
+
+  var entries = List<Entry>()
+  for index, one in given {
+    match overlaps[index] {
+      none => entries.extend(one.entries)
+      some(found) => entries.push(:failure("{one.label}: {found.message()}"))
+    }
+  }
+
+  entries
 }
 
 fn run_entries(entries: [Entry], action: Action) -> u8 {

@@ -15,6 +15,17 @@ pub data File { label: Text, place: Place, subfolder: Text, name: Text, stat: io
 // A failure is a line for standard error.
 pub type Entry = file(File) | failure(Text)
 
+// A folder's device and inode.
+pub type FolderId = (Int, Int)
+
+pub fn id_of(stat: io.Stat) -> FolderId { (stat.device, stat.inode) }
+
+// What one path stands for. If it's a folder, `folders` has that one and those below it.
+pub data Listing { label: Text, path: Path, entries: List<Entry>, folders: Set<FolderId> }
+
+pub fn Listing.is_folder(self) -> Bool { not @folders.is_empty() }
+pub fn Listing.has_files(self) -> Bool { @entries.any(entry => entry is :file(_)) }
+
 // The subfolders that these files' results go in or below, including "".
 pub fn subfolders_for(entries: [Entry]) -> Set<Text> {
   var all = Set<Text>()
@@ -32,26 +43,30 @@ data Found { below: Text, seen: Seen }
 type Seen = stat(io.Stat) | unreadable(system.FsError)
 
 // Of a folder, this takes the names that end in `suffix`, in byte order of their whole paths.
-pub fn list(given: cli.File, suffix: Str) -> List<Entry> uses files.read, tasks {
+pub fn list(given: cli.File, suffix: Str) -> Listing uses files.read, tasks {
   // Even a card that isn't mounted gets a word.
-  claim not result.is_empty()
+  claim not result.entries.is_empty()
 
-  path = given.path()
+  (label, path) = (given.text(), given.path())
 
   // If it can't be looked at, it can't be opened either, and is reported then.
   stat = io.stat(path) catch _ { none }
-  if stat?.kind != some(:folder) {
-    name = if path.name() is some(last) { system.decode_file_name(last.bytes) } else { "" }
-    return [:file(File { label: given.text(), place: :named(path), subfolder: "", name, stat })]
+  if stat is some(top) and top.kind is :folder {
+    all = walk(io.Folder.open_to_read(path)) catch e {
+      [Found { below: "", seen: :unreadable(e.reason) }]
+    }
+
+    var taken = all.filter(found => found.is_taken(suffix))
+    taken.sort_by(found => system.raw_name_bytes(found.below))
+    var entries = taken.map(found => found.entry(path, without_final_slashes(label)))
+    if entries.is_empty() { entries.push(:failure("{label}: it has no files to take")) }
+    folders = Set.of([id_of(top)] + all.filter_map(found => found.folder_id()))
+    return Listing { label, path, entries, folders }
   }
 
-  folder = io.Folder.open_to_read(path) catch e { return [:failure(e.unquoted())] }
-  label = without_final_slashes(given.text())
-  taken = walk(folder).filter(found => found.is_taken(suffix))
-  if taken.is_empty() { return [:failure("{given.text()}: it has no files to take")] }
-  taken
-    .sorted_by(found => system.raw_name_bytes(found.below))
-    .map(found => found.entry(path, label))
+  name = if path.name() is some(last) { system.decode_file_name(last.bytes) } else { "" }
+  file = File { label, place: :named(path), subfolder: "", name, stat }
+  Listing { label, path, entries: [:file(file)], folders: Set() }
 }
 
 // Returns all that's in the folder at any depth, and the folder itself.
@@ -75,6 +90,10 @@ fn look_into(folder: io.Folder, below: Str, edit waiting: List<Text>) -> Seen {
   }
 
   :stat(stat)
+}
+
+fn Found.folder_id(self) -> FolderId? {
+  if @seen is :stat(stat) and stat.kind is :folder { id_of(stat) } else { none }
 }
 
 fn Found.is_taken(self, suffix: Str) -> Bool {

@@ -18,3 +18,12 @@ pub fn make_pipe(at: Str) {
 pub fn deny(path: Str) {
   scenarios.main_host().edit_disk(disk => disk.denied.push(path))
 }
+
+pub fn chmod(path: Str, mode: Int) {
+  scenarios.main_host().run_function(() => {
+    file_details.chmod(system.any_path(path), mode) catch e { panic("{e}") }
+  })
+}
+
+// Counts each write, sync, rename and the like that has been tried so far.
+pub fn changes() -> Int { scenarios.main_host().edit_disk(disk => disk.changes_tried) }

@@ -395,3 +395,74 @@ test "whatever fails, a backup in new folders is whole or absent too" with scena
     check_all_or_nothing("pack card --to safe", reads: ["check safe/card/DCIM/a.rpk"])
   })
 }
+
+test "a folder whose backups would lie inside it is refused whole, however that's spelled"
+    with scenarios {
+  (given, to) = each(
+    ("one", "one"),
+    ("one", "."),
+    ("one/", "one/new/deeper"),
+    ("one/sub/..", "one/sub"),
+    (".", "safe"),
+    ("one/.", "."),
+    ("one", "/here/two/../one/safe"),
+    ("one", "gone/../one"),
+    ("one", "link/safe"),
+    ("link", "one/sub/safe"),
+    ("one", "linked"),
+    ("one", "deeply_linked"),
+    ("ONE", "one/sub"),
+    ("one", "ONE/safe"),
+  )
+
+  with_tool(() => {
+    scenarios.main_host().edit_disk(disk => { disk.ignores_case = true })
+    for path in ["one/sub/b", "one/one/c", "linked/note", "deeply_linked/one/note"] {
+      write_file(path, first_frame)
+    }
+
+    machine.make_link("one/sub", "link")
+    machine.make_link("../one", "linked/one")
+    machine.make_link("../../one/one", "deeply_linked/one/sub")
+    changes = machine.changes()
+    result = run_command("pack {given} --to {to}")
+    expect result.exit_code == 1 and result.stdout == "" and result.stderr.contains("inside")
+    expect machine.changes() == changes
+  })
+}
+
+test "nothing else is saved on a card that's being packed either" with scenarios {
+  with_tool(() => {
+    changes = machine.changes()
+    expect run_command("pack two two/b.pgm one --to one/safe").stderr.lines() == [
+      "rawpack: two: it would be backed up inside one",
+      "rawpack: two/b.pgm: it would be backed up inside one",
+      "rawpack: one: its backups would lie inside it",
+    ]
+
+    expect machine.changes() == changes
+  })
+}
+
+test "backups may lie beside their folder, or above it" with scenarios {
+  (given, to, saved) = each(
+    ("one", "one2", "one2/one/a.pgm.rpk"),
+    ("one/.", ".", "a.pgm.rpk"),
+    ("one", "one/..//two", "two/one/a.pgm.rpk"),
+  )
+
+  with_tool(() => {
+    expect run_command("pack {given} --to {to}").exit_code == 0
+    expect read_file_bytes(saved) == in_memory.pack(first_frame)
+  })
+}
+
+test "a given folder that can't be read doesn't hold up the others" with scenarios {
+  mode = each(0, 0o300, 0o600)
+  with_tool(() => {
+    machine.chmod("one", mode)
+    result = run_command("pack one two --to safe")
+    expect result.exit_code == 1 and result.stderr.contains("denied")
+    expect paths_in(result.stdout) == ["two/a.pgm", "two/b.pgm"]
+  })
+}
