@@ -6,9 +6,12 @@ import ./contents { Contents }
 import ./damage { Damage }
 import ./levels
 import ./listing { File }
+import ./memory
 import ./packed
+import ./pgm { Outline }
 import ./saving
-import ./source { Source }
+import ./source { Place, Source }
+import ./stored
 import ./survey
 
 const extension = ".rpk"
@@ -37,6 +40,7 @@ pub fn Action.apply(self, file: File) -> Sizes {
   source.with_open(file.place, opened => match self {
     :pack(folder) => pack(
       opened,
+      file.place,
       saving.path_of(folder, file.subfolder),
       name,
     ) catch levels.Uncounted(_) {
@@ -67,27 +71,42 @@ pub fn Action.saved_name(self, name: Str) -> Text {
   }
 }
 
-fn pack(frame: Source, folder: Path, name: Str) -> Sizes {
+// Returns none for a file in a folder that isn't a frame. One that's named by itself has to be one.
+fn outline_of(file: Source, place: Place) -> Outline? {
+  claim if succeeds and result is some(outline) { outline.pixels_end <= file.size }
+  claim if succeeds and place is :named(_) { result is not none }
+
+  if place is :named(_) { return survey.read_outline(file) }
+  some(survey.read_outline(file)) catch e {
+    if e is pgm.Problem(_) | memory.TooLarge(_) { none } else { fail e }
+  }
+}
+
+fn pack(file: Source, place: Place, folder: Path, name: Str) -> Sizes {
   proved require not saving.is_reserved(name)
 
-  outline = survey.read_outline(frame)
+  outline = outline_of(file, place)
   size = saving.save_new(
     folder,
     name,
     output => {
-      written = in_turn(() => packed.pack(frame, outline, (at, piece) => output.put(at, piece)))
-      frame.check_unchanged()
+      written = in_turn(() => match outline {
+        some(frame) => packed.pack(file, frame, (at, piece) => output.put(at, piece))
+        none => stored.pack(file, (at, piece) => output.put(at, piece))
+      })
+
+      file.check_unchanged()
       written
     },
-    had => in_turn(() => is_backup_of(had, frame)),
+    had => in_turn(() => is_backup_of(had, file)),
   )
 
-  :frame(frame.size, size)
+  if outline is none { :stored(file.size) } else { :frame(file.size, size) }
 }
 
 // An earlier release packed the same frame into other bytes, and that backup is just as good.
-fn is_backup_of(backup: Source, frame: Source) -> Bool {
-  Contents.read(backup).unpacks_to(backup, frame) catch Damage(_) { false }
+fn is_backup_of(backup: Source, file: Source) -> Bool {
+  Contents.read(backup).unpacks_to(backup, file) catch Damage(_) { false }
 }
 
 fn unpack(backup: Source, folder: Path, name: Str) -> Sizes {

@@ -31,7 +31,7 @@ claim before file_changes.with_uncommitted_file_in(_, _, options, _) {
 data Rawpack { command: Command }
 
 type Command =
-  | pack(paths: Files, Destination)  // save each frame as FOLDER/NAME.rpk
+  | pack(paths: Files, Destination)  // save each file as FOLDER/NAME.rpk
   | unpack(paths: Files, Destination)  // restore each NAME.rpk as FOLDER/NAME
   | check(paths: Files)  // make sure that each backup unpacks, and save nothing
   | sample(Sample)  // save a frame from an invented camera, as FOLDER/sample-SEED.pgm

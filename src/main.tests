@@ -389,9 +389,9 @@ test "of a file and a folder that need one name, the first gets it" with scenari
   })
 }
 
-test "whatever fails, a backup in new folders is whole or absent too" with scenarios {
+test "whatever fails, a card's backup is whole or absent too" with scenarios {
   with_tool(() => {
-    write_file("card/DCIM/a", first_frame)
+    write_file("card/DCIM/a", each(first_frame, "a note".bytes))
     check_all_or_nothing("pack card --to safe", reads: ["check safe/card/DCIM/a.rpk"])
   })
 }
@@ -464,5 +464,33 @@ test "a given folder that can't be read doesn't hold up the others" with scenari
     result = run_command("pack one two --to safe")
     expect result.exit_code == 1 and result.stderr.contains("denied")
     expect paths_in(result.stdout) == ["two/a.pgm", "two/b.pgm"]
+  })
+}
+
+test "a file in a folder that isn't a frame is stored, but not one that's named" with scenarios {
+  contents = each("", "hello", "P5 4 4 255\nabc", "P5 0 0 0\n", "RPK", "v".repeat(5000))
+  with_tool(() => {
+    write_file("card/a", contents)
+    stored = CommandResult { stdout: "card/a: {contents.size} bytes stored\n" }
+    expect run_command("pack card --to safe") == stored
+    expect run_command("pack card --to safe") == stored
+    expect run_command("pack card/a --to safe/card").exit_code == 1
+
+    write_file("card/a", "{contents}!")
+    expect run_command("pack card --to safe").stderr.contains("a different a.rpk")
+    expect run_command("unpack safe/card --to back").exit_code == 0
+    expect read_file_bytes("back/card/a") == contents.bytes
+  })
+}
+
+test "a video that changes while it's stored is stored again" with scenarios {
+  with_tool(() => {
+    write_file("card/video", "v".repeat(5000))
+    scenarios.set_disk_fault(:slow(100ms))
+    process = scenarios.start_command("pack card --to out")
+    scenarios.wait(50ms)
+    write_file("card/video", "w".repeat(6000))
+    expect process.wait_for_exit(4s) == 0
+    expect read_file_bytes("out/card/video.rpk") == in_memory.store("w".repeat(6000))
   })
 }

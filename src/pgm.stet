@@ -82,6 +82,17 @@ pub fn read_header(file: [u8]) -> (Shape, Size) fails Problem {
   (Shape { width, height, depth }, last + 1)
 }
 
+// Whether these bytes could be the start of a longer header. A video that happens to begin with
+// "P5" needn't be read any further.
+pub fn may_go_on(start: [u8]) -> Bool {
+  var at = min(2, start.size)
+  loop {
+    next = start.skip(start.skip(skip_comment(start, at), blank), digits)
+    if next == at { return at == start.size }
+    at = next
+  }
+}
+
 const blank = ascii_set(" \t\n\r\u{b}\u{c}")
 const line_end = ascii_set("\n\r")
 const digits = ascii_set("0123456789")

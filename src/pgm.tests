@@ -61,5 +61,8 @@ test "a header reads the same whatever follows it, and no part of one is taken f
   header = "P5{text_of(gaps[0])} 120{text_of(gaps[1])} 34{text_of(gaps[2])} 2550{last}"
   expected = (Shape { width: 120, height: 34, depth: 2 }, header.size)
   expect read_header(header) == expected and read_header(concat([header, after])) == expected
-  for size in 2..header.size { expect read_header(header.bytes[..size]) fails :bad_header }
+  for size in 2..header.size {
+    expect read_header(header.bytes[..size]) fails :bad_header
+    expect may_go_on(header.bytes[..size])
+  }
 }

@@ -12,8 +12,12 @@ pub fn read_outline(file: Source) -> Outline {
 
   var size = min(4096, file.size)
   loop {
-    return pgm.read_outline(file.bytes(0, size), file.size) catch pgm.Problem(problem) {
-      if problem is not :bad_header or size == file.size { fail problem }
+    start = file.bytes(0, size)
+    return pgm.read_outline(start, file.size) catch pgm.Problem(problem) {
+      if problem is not :bad_header or size == file.size or not pgm.may_go_on(start) {
+        fail problem
+      }
+
       size = min(16 * size, file.size)
       continue
     }

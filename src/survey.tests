@@ -1,4 +1,5 @@
 import ./camera
+import ./memory
 
 test "a header is read whole, however long it is" {
   header = "P5 #{"x".repeat(each(0, 4083, 4084, 4085, 4090, 100_000))}\n2 1 255\n"
@@ -8,6 +9,11 @@ test "a header is read whole, however long it is" {
 
 test "one that never ends is refused" {
   expect read_outline(Source.of(concat(["P5 #", "x".repeat(100_000)]))) fails pgm.Problem.bad_header
+}
+
+test "a large file that only begins like a frame isn't held in memory" {
+  file = Source.of(concat(["P5 is a", "x".repeat(100_000)]), memory.Room(4096, 4096))
+  expect read_outline(file) fails pgm.Problem.bad_header
 }
 
 test "a level that occurs once is found at either end of each part and piece" {
