@@ -1,4 +1,4 @@
-// Packs, unpacks or checks one file on the disk.
+// Packs, unpacks, checks or verifies one file on the disk.
 
 import semaphore { Semaphore }
 import tasks
@@ -13,6 +13,7 @@ import ./saving
 import ./source { Place, Source }
 import ./stored
 import ./survey
+import ./verifying { Finding }
 
 const extension = ".rpk"
 
@@ -22,20 +23,23 @@ pub shared port Turn = Semaphore
 
 fn in_turn<T: Owned, E>(code: fn() -> T fails E) -> T { semaphore.with_permit(Turn, code) }
 
-// What to do with each file, and the folder to save in.
-pub type Action = pack(Path) | unpack(Path) | check
+// What to do with each file, and the folder to save in or to look in.
+pub type Action = pack(Path) | unpack(Path) | check | verify(Path)
 
-// The sizes of a frame's two forms, or of another file, in bytes.
-pub type Sizes = frame(raw: Size, packed: Size) | stored(Size)
+// The sizes in bytes of a frame's two forms or of another file, or how a file compares with its
+// backup.
+pub type Report = frame(raw: Size, packed: Size) | stored(Size) | compared(Finding)
 
-fn sizes_of(backup: Source, contents: Contents) -> Sizes {
+fn sizes_of(backup: Source, contents: Contents) -> Report {
   match contents {
     :frame(frame) => :frame(frame.raw_size, backup.size)
     :other(file) => :stored(file.raw_size)
   }
 }
 
-pub fn Action.apply(self, file: File) -> Sizes {
+pub fn Action.apply(self, file: File) -> Report {
+  claim if self is :verify(_) | :check { saving.save_new never called }
+
   name = @saved_name(file.name)
   source.with_open(file.place, opened => match self {
     :pack(folder) => pack(
@@ -48,13 +52,18 @@ pub fn Action.apply(self, file: File) -> Sizes {
     }
     :unpack(folder) => unpack(opened, saving.path_of(folder, file.subfolder), name)
     :check => check(opened)
+    :verify(folder) => {
+      :compared(
+        in_turn(() => verifying.compare(opened, folder, listing.join(file.subfolder, name)))
+      )
+    }
   })
 }
 
 // What the name of a file in a folder has to end in, for it to be taken.
 pub fn Action.suffix(self) -> Str {
   match self {
-    :pack(_) => ""
+    :pack(_) | :verify(_) => ""
     :unpack(_) | :check => extension
   }
 }
@@ -62,7 +71,7 @@ pub fn Action.suffix(self) -> Str {
 // A check saves nothing, so it has the file's own name.
 pub fn Action.saved_name(self, name: Str) -> Text {
   match self {
-    :pack(_) => "{name}{extension}"
+    :pack(_) | :verify(_) => "{name}{extension}"
     :unpack(_) => match name.strip_suffix(extension) {
       some(stem) if stem is not "" | "." | ".." and not saving.is_reserved(stem) => stem
       else => "{name}.pgm"
@@ -82,7 +91,7 @@ fn outline_of(file: Source, place: Place) -> Outline? {
   }
 }
 
-fn pack(file: Source, place: Place, folder: Path, name: Str) -> Sizes {
+fn pack(file: Source, place: Place, folder: Path, name: Str) -> Report {
   proved require not saving.is_reserved(name)
 
   outline = outline_of(file, place)
@@ -109,7 +118,7 @@ fn is_backup_of(backup: Source, file: Source) -> Bool {
   Contents.read(backup).unpacks_to(backup, file) catch Damage(_) { false }
 }
 
-fn unpack(backup: Source, folder: Path, name: Str) -> Sizes {
+fn unpack(backup: Source, folder: Path, name: Str) -> Report {
   proved require not saving.is_reserved(name)
 
   contents = in_turn(() => Contents.read(backup))
@@ -126,7 +135,7 @@ fn unpack(backup: Source, folder: Path, name: Str) -> Sizes {
   sizes_of(backup, contents)
 }
 
-fn check(backup: Source) -> Sizes {
+fn check(backup: Source) -> Report {
   // A card may be erased on the strength of this, so the file's own checksum isn't enough.
   claim if succeeds { Contents.unpack returned _ }
 

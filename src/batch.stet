@@ -19,27 +19,29 @@ import ./memory
 import ./overlap
 import ./pgm
 import ./saving
+import ./verifying { Tally }
 
 // The disk is fastest with several files to sync at once. One that's waiting holds no buffers.
 const files_per_core = 3
 
-// Returns the exit code. One bad file mustn't cost a night's work, so the others go ahead.
-pub fn run(paths: [cli.File], action: Action) -> u8 {
+// One bad file mustn't cost a night's work, so the others go ahead.
+pub fn run(paths: [cli.File], action: Action) -> Tally {
   entries = plan(paths.map(path => listing.list(path, action.suffix())), action)
-  code = run_entries(entries, action)
+  var tally = run_entries(entries, action)
   if action is :pack(folder) | :unpack(folder) {
     saving.sync_names(folder, listing.subfolders_for(entries)) catch e {
-      return if tasks.is_canceled() { 1 } else { report(e.unquoted()) }
+      if not tasks.is_canceled() { _ = report(e.unquoted()) }
+      tally.has_failed = true
     }
   }
 
-  code
+  tally
 }
 
 // Puts a failure in place of each path whose backups would lie on a card.
 fn plan(given: [Listing], action: Action) -> List<Entry> {
   overlaps: List<overlap.Overlap?> = match action {
-    :pack(folder) => overlap.find(given, folder)
+    :pack(folder) | :verify(folder) => overlap.find(given, folder)
     :unpack(_) | :check => List.filled(given.size, none)
   }
 
@@ -47,14 +49,21 @@ fn plan(given: [Listing], action: Action) -> List<Entry> {
   for index, one in given {
     match overlaps[index] {
       none => entries.extend(one.entries)
-      some(found) => entries.push(:failure("{one.label}: {found.message()}"))
+      some(found) => {
+        entries.push(:failure("{one.label}: {found.message()}"))
+
+        // Comparing does the other card no harm, so these files still count.
+        if action is :verify(_) and (found is :other(_) or not one.is_folder()) {
+          entries.extend(one.entries)
+        }
+      }
     }
   }
 
   entries
 }
 
-fn run_entries(entries: [Entry], action: Action) -> u8 {
+fn run_entries(entries: [Entry], action: Action) -> Tally {
   jobs = jobs_for(entries, action)
   core_count = cores.count()
   with Board = Progress { outcomes: List.filled(entries.size, none) } {
@@ -66,7 +75,7 @@ fn run_entries(entries: [Entry], action: Action) -> u8 {
       cores.each(core_count, _ => work_through(jobs, entries, action))
     }
 
-    Board.exit_code()
+    Board.tally(entries.count(entry => entry is :file(file) and file.stat is not none))
   }
 }
 
@@ -101,8 +110,9 @@ fn work_through(jobs: [List<Int>], entries: [Entry], action: Action) {
   }
 }
 
-// A line for standard output, or one for standard error. A file that a signal stopped has neither.
-type Outcome = done(Text) | failed(Text) | stopped
+// A line for standard output, or one for standard error. A file that matches its backup has
+// neither, and nor has one that a signal stopped.
+type Outcome = done(Text) | unmatched(Text) | failed(Text) | matched | stopped
 
 fn outcome_of(entry: Entry, action: Action) -> Outcome {
   if tasks.is_canceled() { return :stopped }
@@ -111,7 +121,7 @@ fn outcome_of(entry: Entry, action: Action) -> Outcome {
     :failure(message) => return :failed(message)
   }
 
-  sizes = action.apply(file) catch e {
+  made = action.apply(file) catch e {
     return :failed(match e {
       tasks.CancelReason(_) | io.Error { reason: :canceled, .. } => return :stopped
       io.Error(error) if file.place is :named(_) or error.path == file.label => error.unquoted()
@@ -124,19 +134,27 @@ fn outcome_of(entry: Entry, action: Action) -> Outcome {
   }
 
   name = printf.replace_control_chars(file.label)
-  match sizes {
+  match made {
     :frame(raw, packed) => {
       percent = (100.0 * F64(packed) / F64(raw)).to_fixed(1)
       :done("{name}: {raw} bytes raw, {packed} packed ({percent}%)")
     }
     :stored(size) => :done("{name}: {size} bytes stored")
+    :compared(:matches) => :matched
+    :compared(finding) => :unmatched("{name}: {finding.name}")
   }
 }
 
 // An outcome is kept until all those before it have been printed.
-type Progress { outcomes: List<Outcome?>, jobs_started: Size = 0, printed: Size = 0, code: u8 = 0 }
+type Progress {
+  outcomes: List<Outcome?>,
+  jobs_started: Size = 0,
+  printed: Size = 0,
+  matched: Size = 0,
+  has_failed: Bool = false,
+}
 
-locked port Board = Progress { next_job, finish, exit_code }
+locked port Board = Progress { next_job, finish, tally }
 
 fn Progress.next_job(edit self) -> Size {
   @jobs_started += 1
@@ -148,16 +166,21 @@ fn Progress.finish(edit self, index: Size, take outcome: Outcome) {
   @outcomes[index] = outcome
   while @printed < @outcomes.size and @outcomes[@printed].take() is some(next) {
     match next {
-      :done(line) => Console.print(line)
-      :failed(message) => @code = report(message)
-      :stopped => @code = 1
+      :done(line) | :unmatched(line) => Console.print(line)
+      :failed(message) => _ = report(message)
+      :matched => @matched += 1
+      :stopped => {}
     }
+
+    if next is not :done(_) | :matched { @has_failed = true }
 
     @printed += 1
   }
 }
 
-fn Progress.exit_code(self) -> u8 { @code }
+fn Progress.tally(self, found: Size) -> Tally {
+  Tally { found, matched: @matched, has_failed: @has_failed }
+}
 
 // Prints a failure, and returns the exit code for it.
 pub fn report(message: Str) -> u8 { io.report(1, "rawpack: {system.unquoted_line(message)}") }

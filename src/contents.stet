@@ -36,11 +36,17 @@ pub fn Contents.unpacks_to(self, backup: Source, raw: Source) -> Bool {
   claim if succeeds and result { @raw_size() == raw.size and Contents.unpack returned _ }
 
   if @raw_size() != raw.size { return false }
-  @unpack(backup, (at, piece) => {
-    if piece.size > raw.size - at or raw.bytes(at, at + piece.size) != piece { fail Differs {} }
-  }) catch Differs(_) {
-    return false
-  }
+  @unpack(backup, (at, piece) => check_piece(raw, at, piece)) catch Differs(_) { return false }
 
   true
+}
+
+fn check_piece(raw: Source, at: Size, piece: [u8]) {
+  claim every bytes: List<u8> {
+    if succeeds and raw.holds(bytes) {
+      at + piece.size <= bytes.size and bytes[at..at + piece.size] == piece
+    }
+  }
+
+  if piece.size > raw.size - at or raw.bytes(at, at + piece.size) != piece { fail Differs {} }
 }

@@ -31,15 +31,21 @@ claim before file_changes.with_uncommitted_file_in(_, _, options, _) {
 data Rawpack { command: Command }
 
 type Command =
-  | pack(paths: Files, Destination)  // save each file as FOLDER/NAME.rpk
+  | pack(paths: Files, Destination)    // save each file as FOLDER/NAME.rpk
   | unpack(paths: Files, Destination)  // restore each NAME.rpk as FOLDER/NAME
-  | check(paths: Files)  // make sure that each backup unpacks, and save nothing
+  | check(paths: Files)                // make sure that each backup unpacks, and save nothing
+  // compare each file with its backup, and say if it's safe to erase
+  | verify(paths: Files, Backups)
   | sample(Sample)  // save a frame from an invented camera, as FOLDER/sample-SEED.pgm
 
 type Files = List<cli.File> where it.size > 0
 
 data Destination {
   to: cli.File,  // the folder to save in
+}
+
+data Backups {
+  folder: cli.File,  // the folder that they were packed to
 }
 
 data Sample {
@@ -53,24 +59,37 @@ type SampleSide = Int where 1 <= it <= camera.max_side
 
 Rawpack is cli.Cli { command as "COMMAND" }
 Destination is cli.Cli { to as "--to FOLDER" }
+Backups is cli.Cli { folder as "--in FOLDER" }
 Sample is cli.Cli { to as "--to FOLDER" }
 
 fn main() -> u8 {
   rawpack = cli.read<Rawpack>("rawpack") catch e { return cli.report(e) }
 
   // A file that's partly written is removed as its work is canceled.
-  (exit_code, received) = sockets.until_signal([:int, :term, :hup], 5s, () => run(rawpack.command))
-  if received is some(signal) { Signals.exit_with_signal(signal) }
+  ((exit_code, verdict), received) =
+    sockets.until_signal([:int, :term, :hup], 5s, () => run(rawpack.command))
+  match received {
+    some(signal) => Signals.exit_with_signal(signal)
+    none => if verdict is some(line) { Console.print(line) }
+  }
+
   exit_code
 }
 
-fn run(command: Command) -> u8 {
-  match command {
+// Returns the exit code, and any last line that only a run that wasn't stopped may print.
+fn run(command: Command) -> (u8, Text?) {
+  tally = match command {
     :pack(paths, into) => batch.run(paths, :pack(into.to.path()))
     :unpack(paths, into) => batch.run(paths, :unpack(into.to.path()))
     :check(paths) => batch.run(paths, :check)
-    :sample(sample) => save_sample(sample)
+    :verify(paths, backups) => {
+      (exit_code, line) = batch.run(paths, :verify(backups.folder.path())).verdict()
+      return (exit_code, line)
+    }
+    :sample(sample) => return (save_sample(sample), none)
   }
+
+  (if tally.has_failed { 1 } else { 0 }, none)
 }
 
 fn save_sample(sample: Sample) -> u8 {

@@ -46,9 +46,22 @@ pub fn find(given: [Listing], to: Path) -> List<Overlap?> uses files.read {
 fn holds(given: Listing, to: Path) -> Bool {
   if not given.is_folder() { return false }
   io.is_within(to, given.path) catch e {
-    // A folder that can't be read mustn't hold up the others.
-    if e.reason is :not_folder or not given.has_files() { false } else { fail e }
+    // The limits deny a look at a missing folder that's outside all of the given ones, but `..`
+    // could lead back from there. And a given folder that can't be read mustn't hold up the others.
+    is_outside = is_dead_end(e) and not turns_back(to.display())
+    if is_outside or not given.has_files() { false } else { fail e }
   }
+}
+
+// Whether a `..` follows a name.
+fn turns_back(path: Str) -> Bool {
+  var has_name = false
+  for name in path.split('/') {
+    if name == ".." and has_name { return true }
+    if name is not "" | "." | ".." { has_name = true }
+  }
+
+  false
 }
 
 // Returns those of the subfolders that are there already. They're told by what they are and not by
