@@ -26,15 +26,25 @@ const files_per_core = 3
 
 // One bad file mustn't cost a night's work, so the others go ahead.
 pub fn run(paths: [cli.File], action: Action) -> Tally {
-  entries = plan(paths.map(path => listing.list(path, action.suffix())), action)
-  var tally = run_entries(entries, action)
+  given = paths.map(path => listing.list(path, action.suffix()))
+  entries = plan(given, action)
+  var tally = run_entries(entries, action), late = List<Text>()
   if action is :pack(folder) | :unpack(folder) {
-    saving.sync_names(folder, listing.subfolders_for(entries)) catch e {
-      if not tasks.is_canceled() { _ = report(e.unquoted()) }
-      tally.has_failed = true
+    saving.sync_names(folder, listing.subfolders_for(entries)) catch e { late.push(e.unquoted()) }
+  }
+
+  // A run can take hours, and a card may still be filling up.
+  if action is :pack(_) | :verify(_) {
+    for index, path in paths {
+      late.append(given[index].news_in(listing.list(path, action.suffix()), action is :verify(_)))
     }
   }
 
+  if not tasks.is_canceled() {
+    for message in late { _ = report(message) }
+  }
+
+  if not late.is_empty() { tally.has_failed = true }
   tally
 }
 

@@ -69,6 +69,35 @@ pub fn list(given: cli.File, suffix: Str) -> Listing uses files.read, tasks {
   Listing { label, path, entries: [:file(file)], folders: Set() }
 }
 
+// Takes a later listing of the same path, and returns a failure for each entry that this one lacks.
+// If `counts_changes`, so is a plain file whose size or time is different now. Its inode isn't
+// compared, since on a FAT card that can change by itself.
+pub fn Listing.news_in(self, later: Listing, counts_changes: Bool) -> List<Text> {
+  var known = Map<Text, io.Stat?>()
+  for entry in @entries {
+    match entry {
+      :file(file) => known[file.label] = file.stat
+      :failure(message) => known[message] = none
+    }
+  }
+
+  later.entries.filter_map(entry => match entry {
+    :failure(message) => if known.has(message) { none } else { some(message) }
+    :file(file) => match known.get(file.label) {
+      none => some("{file.label}: it appeared during the run")
+      some(stat) if counts_changes and has_changed(stat, file.stat) =>
+        some("{file.label}: it changed during the run")
+      some(_) => none
+    }
+  })
+}
+
+fn has_changed(before: io.Stat?, after: io.Stat?) -> Bool {
+  after is some(now)
+    and now.kind is :file
+    and (before?.size != now.size or before?.modified != now.modified)
+}
+
 // Returns all that's in the folder at any depth, and the folder itself.
 //
 // `io.walk` won't do, since it leaves out a name that a damaged card lists and then can't find.

@@ -611,3 +611,34 @@ test "a verify that's stopped by a signal gives no verdict" with scenarios {
     expect process.wait_for_exit(4s) == code and process.stdout() == "" and process.stderr() == ""
   })
 }
+
+table Change | path: Str   | message: Str {
+  added      | "two/A/new" | "it appeared during the run"
+  edited     | "two/a.pgm" | "it changed during the run"
+}
+
+test "a card that changes behind verify's back isn't safe to erase" with scenarios {
+  change = each(Change.all)
+  with_tool(() => {
+    expect run_command("pack two --to safe").exit_code == 0
+    scenarios.set_disk_fault(:stalled("safe/two/b.pgm.rpk"))
+    process = scenarios.start_command("verify two --in safe")
+    scenarios.wait(50ms)
+    write_file(change.path, "P5 2 2 4095\n87654321")
+    scenarios.set_disk_fault(:ok)
+    expect process.wait_for_exit(4s) == 1
+    expect process.stdout() == "2 of 2 files are backed up: do not erase\n"
+    expect process.stderr() == "rawpack: {change.path}: {change.message}\n"
+  })
+}
+
+test "a file that appears while its card is packed isn't left out without a word" with scenarios {
+  with_tool(() => {
+    scenarios.set_disk_fault(:slow(100ms))
+    process = scenarios.start_command("pack one --to safe")
+    scenarios.wait(50ms)
+    write_file("one/late", "")
+    expect process.wait_for_exit(4s) == 1
+    expect process.stderr() == "rawpack: one/late: it appeared during the run\n"
+  })
+}
