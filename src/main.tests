@@ -642,3 +642,169 @@ test "a file that appears while its card is packed isn't left out without a word
     expect process.stderr() == "rawpack: one/late: it appeared during the run\n"
   })
 }
+
+fn expect_run(arguments: Str, lines: [Text], exit_code: Int, error_has: Str = "") {
+  result = run_command(arguments)
+  expect result.stdout == lines.map(line => "{line}\n").join("") and result.exit_code == exit_code
+  expect result.stderr.contains(error_has) and result.stderr.is_empty() == error_has.is_empty()
+}
+
+test "two cards are packed, restored and verified, until one of them changes" with scenarios {
+  with_tool(() => {
+    write_file("shoot/cardA/.id", "")
+    write_file("shoot/cardA/DCIM.txt", "Church, first camera\n")
+    write_file("shoot/cardA/DCIM/100/a.pgm", "P5 4 2 255\nABCDEFGH")
+    write_file("shoot/cardA/DCIM/100/a.xmp", "<rating>5</rating>\n")
+    write_file("shoot/cardA/DCIM/101/a.pgm", "P5 4 4 255\naceeaceebdffbdff")
+    write_file("cardB/DCIM/100/a.pgm", "P5\n# second camera\n2 2\n255\nzyxw")
+    write_file("cardB/DCIM/100/cut.pgm", "P5 4 4 255\nabc")
+    expect_run(
+      "pack shoot/cardA cardB/ --to backup",
+      [
+        "shoot/cardA/.id: 0 bytes stored",
+        "shoot/cardA/DCIM.txt: 21 bytes stored",
+        "shoot/cardA/DCIM/100/a.pgm: 19 bytes raw, 73 packed (384.2%)",
+        "shoot/cardA/DCIM/100/a.xmp: 19 bytes stored",
+        "shoot/cardA/DCIM/101/a.pgm: 27 bytes raw, 84 packed (311.1%)",
+        "cardB/DCIM/100/a.pgm: 31 bytes raw, 94 packed (303.2%)",
+        "cardB/DCIM/100/cut.pgm: 14 bytes stored",
+      ],
+      0,
+    )
+
+    write_file("backup/cardA/DCIM/Thumbs.db", "not a backup")
+    expect_run(
+      "unpack backup/cardA --to restored",
+      [
+        "backup/cardA/.id.rpk: 0 bytes stored",
+        "backup/cardA/DCIM.txt.rpk: 21 bytes stored",
+        "backup/cardA/DCIM/100/a.pgm.rpk: 19 bytes raw, 73 packed (384.2%)",
+        "backup/cardA/DCIM/100/a.xmp.rpk: 19 bytes stored",
+        "backup/cardA/DCIM/101/a.pgm.rpk: 27 bytes raw, 84 packed (311.1%)",
+      ],
+      0,
+    )
+
+    expect_run(
+      "verify shoot/cardA cardB restored/cardA --in backup",
+      ["12 of 12 files are backed up: safe to erase"],
+      0,
+    )
+
+    write_file("shoot/cardA/DCIM/101/a.pgm", "P5 4 4 255\naceeaceebdffbdfg")
+    write_file("shoot/cardA/DCIM/101/b.pgm", "P5 4 2 255\nABCDEFGH")
+    write_file("shoot/cardA/DCIM/100/a.xmp", "<rating>4</rating>\n")
+    write_file("backup/cardB/DCIM/100/a.pgm.rpk", "RPK but not a backup")
+    expect_run(
+      "verify shoot/cardA cardB --in backup",
+      [
+        "shoot/cardA/DCIM/100/a.xmp: differs",
+        "shoot/cardA/DCIM/101/a.pgm: differs",
+        "shoot/cardA/DCIM/101/b.pgm: missing",
+        "cardB/DCIM/100/a.pgm: damaged",
+        "4 of 8 files are backed up: do not erase",
+      ],
+      1,
+    )
+
+    expect_run(
+      "pack shoot/cardA/DCIM/101/. shoot/cardA/DCIM.txt --to backup/cardA/DCIM/101",
+      ["shoot/cardA/DCIM/101/./b.pgm: 19 bytes raw, 73 packed (384.2%)"],
+      1,
+      "different",
+    )
+
+    expect_run(
+      "check shoot backup/cardA/DCIM/101",
+      [
+        "backup/cardA/DCIM/101/a.pgm.rpk: 27 bytes raw, 84 packed (311.1%)",
+        "backup/cardA/DCIM/101/b.pgm.rpk: 19 bytes raw, 73 packed (384.2%)",
+      ],
+      1,
+      "no files",
+    )
+  })
+}
+
+test "a card can't be its own backup" with scenarios {
+  with_tool(() => {
+    write_file("card/DCIM/a.pgm", "P5 4 2 255\nABCDEFGH")
+    write_file("loose/c.pgm", "P5\n# second camera\n2 2\n255\nzyxw")
+    expect_run(
+      "pack card loose/c.pgm --to .",
+      ["loose/c.pgm: 31 bytes raw, 94 packed (303.2%)"],
+      1,
+      "inside",
+    )
+
+    expect_run(
+      "verify card loose/c.pgm --in .",
+      ["1 of 1 files are backed up: do not erase"],
+      1,
+      "inside",
+    )
+  })
+}
+
+// These sort on either side of a slash, and look like the program's own names.
+table Name | text: Str {
+  plain    | "a"
+  dashed   | "a-"
+  numbered | "a0"
+  backup   | "a.rpk"
+  hidden   | ".rpk"
+}
+
+data CardFile { folders: [Name?; 2], name: Name, is_frame: Bool, bytes: List<u8> }
+
+// Writes those that don't clash with an earlier one, and returns them by their paths on the card.
+fn fill_card(files: [CardFile]) -> Map<Text, List<u8>> {
+  var card = Map<Text, List<u8>>()
+  for file in files {
+    path = (file.folders.filter_map(name => name) + [file.name]).map(name => name.text).join("/")
+    if card.keys().any(had => had.starts_with("{path}/") or path.starts_with("{had}/")) { continue }
+    card[path] = if file.is_frame { first_frame + file.bytes } else { file.bytes }
+  }
+
+  for path, bytes in card { write_file("card/{path}", bytes) }
+  card
+}
+
+test "every file is restored or reported, and a card is only safe to erase if all are restored" (
+  files: [CardFile; 10],
+  damaged: (u8, u8)?,
+) with scenarios {
+  with_tool(() => {
+    card = fill_card(files)
+    packed = run_command("pack card --to safe")
+    saved = paths_in(packed.stdout)
+    failed = paths_in(packed.stderr.replace("rawpack: ", ""))
+    expect saved.is_sorted()
+      and (saved + failed).sorted() == files_in("card").filter(path => path.starts_with("card/"))
+    expect (packed.exit_code == 0) == failed.is_empty()
+
+    var intact = copy saved
+    if damaged is some((which, position)) {
+      backup = "safe/{intact.remove(which % saved.size)}.rpk"
+      var bytes = read_file_bytes(backup) else panic("it was saved")
+      bytes[position % bytes.size] ^= 1
+      write_file(backup, bytes)
+    }
+
+    _ = run_command("unpack safe/card --to back")
+    restored = card.keys().filter(path => read_file_bytes("back/card/{path}") == card[path])
+    expect restored.map(path => "card/{path}").sorted() == intact
+
+    verdict = if restored.size == card.size { "safe to erase" } else { "do not erase" }
+    expect run_command("verify card --in safe").stdout.lines().last()
+      == "{restored.size} of {card.size} files are backed up: {verdict}"
+    for path, bytes in card { expect read_file_bytes("card/{path}") == bytes }
+  })
+}
+
+test "two runs on one card at once act as if one ran after the other" with scenarios {
+  with_tool(() => {
+    write_file("card/DCIM/note", "hello")
+    check_concurrent("pack card --to safe", "pack card --to safe")
+  })
+}
