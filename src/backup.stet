@@ -40,22 +40,21 @@ fn sizes_of(backup: Source, contents: Contents) -> Report {
 pub fn Action.apply(self, file: File) -> Report {
   claim if self is :verify(_) | :check { saving.save_new never called }
 
-  name = @saved_name(file.name)
-  source.with_open(file.place, opened => match self {
-    :pack(folder) => pack(
-      opened,
-      file.place,
-      saving.path_of(folder, file.subfolder),
-      name,
-    ) catch levels.Uncounted(_) {
-      fail file.place.error(:changed)
-    }
-    :unpack(folder) => unpack(opened, saving.path_of(folder, file.subfolder), name)
-    :check => check(opened)
-    :verify(folder) => {
-      :compared(
-        in_turn(() => verifying.compare(opened, folder, listing.join(file.subfolder, name)))
-      )
+  source.with_open(file.place, opened => {
+    name = @saved_name(file.name)
+    match self {
+      :pack(to) => {
+        folder = saving.path_of(to, file.subfolder)
+        pack(opened, file.place, folder, name) catch levels.Uncounted(_) {
+          fail file.place.error(:changed)
+        }
+      }
+      :unpack(to) => unpack(opened, saving.path_of(to, file.subfolder), name)
+      :check => check(opened)
+      :verify(folder) => {
+        path = listing.join(file.subfolder, name)
+        :compared(in_turn(() => verifying.compare(opened, folder, path)))
+      }
     }
   })
 }
