@@ -20,7 +20,8 @@ pub fn Overlap.message(self) -> Text {
 pub fn find(given: [Listing], to: Path) -> List<Overlap?> uses files.read {
   claim result.size == given.size
 
-  if not given.any(one => one.is_folder()) { return List.filled(given.size, none) }
+  cards = List.filled_by(given.size, index => index).filter(index => given[index].is_folder())
+  if cards.is_empty() { return List.filled(given.size, none) }
   holds_all = given.map(one => holds(one, to)) catch e {
     return given.map(one => if one.has_files() { some(Overlap.unknown(e)) } else { none })
   }
@@ -32,7 +33,8 @@ pub fn find(given: [Listing], to: Path) -> List<Overlap?> uses files.read {
     }
 
     var found: Overlap? = none
-    for position, one in given {
+    for position in cards {
+      one = given[position]
       if not holds_all[position] and not one.folders.has_any(passed) { continue }
       if position == index { return some(Overlap.own) }
       found = :other(one.label)
