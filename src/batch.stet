@@ -24,6 +24,9 @@ import ./verifying { Tally }
 // The disk is fastest with several files to sync at once. One that's waiting holds no buffers.
 const files_per_core = 3
 
+// A smaller frame has too few strips to share out.
+const large_size = 4 << 20
+
 // One bad file mustn't cost a night's work, so the others go ahead.
 pub fn run(paths: [cli.File], action: Action) -> Tally {
   given = paths.map(path => listing.list(path, action.suffix()))
@@ -76,17 +79,33 @@ fn plan(given: [Listing], action: Action) -> List<Entry> {
 fn run_entries(entries: [Entry], action: Action) -> Tally {
   jobs = jobs_for(entries, action)
   core_count = cores.count()
-  with Board = Progress { outcomes: List.filled(entries.size, none) } {
-    if jobs.size < 2 * core_count {
-      with Turn = Semaphore(1) {
-        for index, entry in entries { Board.finish(index, outcome_of(entry, action)) }
-      }
+  plenty = 2 * core_count
+
+  // A few frames still get all the cores if they come with many small files.
+  has_few_large = jobs.count(job => is_large(job, entries)) < plenty
+  var whole = List<List<Int>>(), spread = List<Int>()
+  for job in jobs {
+    if jobs.size < plenty or (has_few_large and is_large(job, entries)) {
+      spread.extend(job)
     } else {
-      cores.each(core_count, _ => work_through(jobs, entries, action))
+      whole.push(job)
+    }
+  }
+
+  with Board = Progress { outcomes: List.filled(entries.size, none) } {
+    if not whole.is_empty() {
+      cores.each(core_count, _ => work_through(whole, entries, action))
     }
 
+    with Turn = Semaphore(1) { work_on(spread.sorted(), entries, action) }
     Board.tally(entries.count(entry => entry is :file(file) and file.stat is not none))
   }
+}
+
+fn is_large(job: [Int], entries: [Entry]) -> Bool {
+  job.any(index => {
+    entries.get(index) is some(:file(file)) and file.stat is some(stat) and stat.size > large_size
+  })
 }
 
 // Files that need one name make one job, so that it's always the first that gets the name. One of
@@ -110,13 +129,15 @@ fn jobs_for(entries: [Entry], action: Action) -> List<List<Int>> {
 fn work_through(jobs: [List<Int>], entries: [Entry], action: Action) {
   with Turn = Semaphore(1) {
     _ = tasks.map([0; files_per_core], _ => {
-      while jobs.get(Board.next_job()) is some(job) {
-        for index in job {
-          entry = entries.get(index) else panic("a job lists the command's files")
-          Board.finish(index, outcome_of(entry, action))
-        }
-      }
+      while jobs.get(Board.next_job()) is some(job) { work_on(job, entries, action) }
     })
+  }
+}
+
+fn work_on(job: [Int], entries: [Entry], action: Action) {
+  for index in job {
+    entry = entries.get(index) else panic("a job lists the command's files")
+    Board.finish(index, outcome_of(entry, action))
   }
 }
 
