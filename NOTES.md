@@ -8,6 +8,9 @@
 - **May the way to a backup go through a link inside FOLDER?** It's taken that it may not, since the
   link could lead to the card, and `unpack` wouldn't follow it. The given folder is refused whole,
   as "inside". FOLDER itself may be a link, and so may a given folder.
+- **Must a card's file whose name ends in `.saving~` come back under that name?** It's taken not to,
+  since a later save could remove it (rule 5). Its bytes come back as NAME.rpk.pgm, and `verify`
+  counts it as backed up.
 
 ## Rules that must always hold
 1. Every sensor value comes back exactly, including blown highlights and the masked border.
@@ -29,8 +32,9 @@
 - A folder stands for its files at any depth, hidden ones too, in byte order of their whole paths.
   `unpack` and `check` take only the names that end in `.rpk`. A link, pipe or device that would be
   taken is a failure, as are a file or subfolder that can't be read and a folder with "no files".
-- A file in a folder that isn't a frame is stored as it is, whatever its size, with at most 100 bytes
-  plus 0.1% added. So is one whose PGM header doesn't end within the memory that a file may take.
+- A file in a folder that isn't a frame is stored as it is, whatever its size, with at most 100
+  bytes plus 0.1% added. So is one whose PGM header doesn't end within the memory that a file may
+  take.
 - A file's bytes and name are kept, and not its dates or permissions. One from a folder also keeps
   that folder's name, unless it's given as `.` or `..`, and its path below it. If two different
   files still need one name, the second is refused, and has to go to another folder.
@@ -56,7 +60,8 @@
   than 64 MB. No strip of a frame that's up to 65,536 wide does.
 - A backup can stand for at most 3,080 pixels for each of its bytes, and one that says it has more
   is refused as damaged.
-- A backup in the format's version 1 or 2, or of a stored file, has to unpack in every later release.
+- A backup in the format's version 1 or 2, or of a stored file, has to unpack in every later
+  release.
 - At Ctrl-C, SIGTERM or SIGHUP, the files that aren't finished get no report, and the run ends by
   that signal. If it can't clean up in 5 seconds, or gets a second Ctrl-C, it ends as if killed.
   `verify` then gives no verdict.

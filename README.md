@@ -1,20 +1,33 @@
 # rawpack
 
 Packs raw photos for backup, and gives them back byte for byte. A frame is a binary PGM file (P5)
-that holds a camera's Bayer mosaic, in any of the four color orders and at up to 16 bits.
+that holds a camera's Bayer mosaic, in any of the four color orders and at up to 16 bits. The other
+files on a card are stored as they are.
 
 Build it with `stet build -o rawpack`, and try it on a frame from its invented camera:
 
     ./rawpack sample --to card                         # saves card/sample-1.pgm, 24 megapixels
-    ./rawpack pack card/*.pgm --to backup              # saves backup/sample-1.pgm.rpk
-    ./rawpack check backup/*.rpk                       # unpacks in memory, and saves nothing
-    ./rawpack unpack backup/*.rpk --to restored        # saves restored/sample-1.pgm
-    cmp card/sample-1.pgm restored/sample-1.pgm
+    ./rawpack pack card --to backup                    # saves backup/card/sample-1.pgm.rpk
+    ./rawpack verify card --in backup                  # says whether the card is safe to erase
+    ./rawpack check backup/card                        # unpacks in memory, and saves nothing
+    ./rawpack unpack backup/card --to restored         # saves restored/card/sample-1.pgm
+    diff -r card restored/card
+
+Each of those four takes files and folders. A folder stands for its files at any depth, and for
+`unpack` and `check`, just those that end in `.rpk`. Their results keep the folder's name and the
+path below it. Empty folders aren't kept, and links, pipes and devices in a folder are failures. A
+file that's named by itself is saved straight in the `--to` folder, and `pack` refuses it unless
+it's a frame. A folder whose backups would lie inside it is refused.
+
+`verify` takes what `pack` was given, unpacks each file's backup and compares every byte. It prints
+`PATH: missing`, `PATH: damaged` or `PATH: differs` for each that doesn't match. Its last line is
+`N of M files are backed up: safe to erase` if all of them match and nothing failed. Otherwise that
+ends in `do not erase`, and the exit code is 1.
 
 A file that fails is reported and the others go ahead. The exit code is then 1, and it's 2 for a
-wrong command line. No file is ever replaced, and one that already holds the same frame counts as
+wrong command line. No file is ever replaced, and one that already holds the same bytes counts as
 done, so an interrupted run can just be started again. `pack` doesn't unpack what it wrote, so run
-`check` before you erase the card. It uses every core, or as many as `STET_CORES` says. A closed
+`verify` before you erase the card. It uses every core, or as many as `STET_CORES` says. A closed
 pipe, as with `| head`, stops the work with 141. If the report can't be written for any other
 reason, the work is done and the code is 101.
 
@@ -55,6 +68,11 @@ Steps 3 and 4 come in two versions of the format, and the frame's shape decides 
 Both are written to give the same answers on every processor. Their arithmetic and tables are part
 of the format: changing them needs a new version number.
 
+A file that isn't a frame gets 16 bytes added, for its size and its checksum (src/stored.stet), and
+is copied a piece at a time: a video of 32 GB took 13 MB of memory. Earlier releases call such a
+backup damaged. src/listing.stet finds a folder's files, src/overlap.stet keeps backups off the
+card, and src/verifying.stet compares.
+
 ## What's proved
 A claim about what's read from a file holds as long as the file doesn't change meanwhile. The claims
 of Stet's libraries are taken as given.
@@ -72,6 +90,20 @@ That `pack` hands those levels on to the strips is only tested.
 - In both versions, `pack` never makes a strip that would be refused as too small.
 - The proofs stop at the calls that write, and at the packed file's layout: that each field is read
   back from where it was put is only tested.
+
+**Cards.**
+- Every path that's given leads to at least one file or failure. Of what's found in a folder, `pack`
+  and `verify` pass over nothing but the folders that could be read, and only take plain files. That
+  the search finds everything, and that each file then gets its report, is only tested.
+- The loop that copies a stored file hands on just that file's bytes, in order, and its backup is at
+  most 100 bytes larger. `unpack` and `check` only accept it if they have the saved checksum.
+- `verify` only finds that a file matches if a backup has been unpacked whole and has the file's
+  size. A piece only passes if it equals the file's bytes at its place. That every piece is put to
+  that test is only tested.
+- The verdict has the exit code 0 just if all the files that were counted matched and nothing
+  failed. The counting and the wording are only tested.
+- The code that lists folders and compares files can only read them, and `verify` never begins a
+  save. That `pack` saves nothing on a card is only tested.
 
 **The stages of the round trip.** Each is proved by itself, for any values:
 
@@ -91,9 +123,9 @@ Nor can the code that shares out the strips ask how many threads there are. That
 are then equal is only tested.
 
 **Forged input.** No frame or backup can make an index, a shift, a division or a contract fail in
-this program's code, or make a number overflow, apart from four counts of rows, votes and jobs. Five
-`panic` calls state assumptions that no file's bytes affect (`stet check -v` lists them). This doesn't
-cover running out of memory, which is only tested, or the code of Stet's libraries.
+this program's code, or make a number overflow, apart from five counts of rows, votes, jobs and
+files. Six `panic` calls state assumptions that no file's bytes affect (`stet check -v` lists them).
+This doesn't cover running out of memory, which is only tested, or the code of Stet's libraries.
 
 **Other files.** The only file that's opened for writing is a new one, which only gets a name that's
 free. The only other that's removed is the `.saving~` file of an earlier save of that name, and no
@@ -103,7 +135,12 @@ result is ever given such a name.
 - **Checked on every pack:** that each pixel's level is among those that were found, in case the
   file has changed.
 - **Checked on every unpack:** a CRC-32 of the packed file, and one of each strip's original pixels.
-  The header and the trailer only have the first.
+  The header and the trailer only have the first. A stored file has its size and one CRC-32.
+- Generated cards are tested to have each file restored or reported, and to be called safe to erase
+  just if all of them are restored. test/cards.sh has videos that are larger than the memory.
+- Backups are tested to be kept off the card through `..`, links and names in another case. A card
+  that's mounted in two places hasn't been tried. `pack` wouldn't notice that if the `--to` folder
+  is new, though `verify` should.
 - The round trip's tests have generated frames, masked borders, blown highlights, noise and frames
   one pixel wide. Version 2's drawn strips are up to 65,536 wide or 1,024 tall. Each version's bytes
   are also compared with those of a plain packer (plain.tests in its folder), and with a saved
@@ -115,7 +152,7 @@ result is ever given such a name.
 - Damaged and forged backups are tested to be refused, unless their pixels are still right.
 - A file that would take too much memory is tested to be refused first, whichever part of it is
   large (src/packed.tests, test/memory.sh). NOTES.md has the limits.
-- That a file only counts as done if it holds the same frame is tested.
+- That a file only counts as done if it holds the same bytes is tested.
 - That a file only gets its name once it's whole is tested. Kills, power cuts and failing disks are
   simulated while packing and unpacking, as are kills of overlapping runs, and Ctrl-C while packing.
   The built program is also stopped and killed while it writes (test/stopped.sh).
