@@ -97,9 +97,9 @@ That `pack` hands those levels on to the strips is only tested.
   the search finds everything, and that each file then gets its report, is only tested.
 - The loop that copies a stored file hands on just that file's bytes, in order, and its backup is at
   most 100 bytes larger. `unpack` and `check` only accept it if they have the saved checksum.
-- `verify` only finds that a file matches if a backup has been unpacked whole and has the file's
-  size. A piece only passes if it equals the file's bytes at its place. That every piece is put to
-  that test is only tested.
+- `verify` only finds a match after a comparison that unpacked a backup whole and found the sizes
+  equal. A piece only passes if it equals the file's bytes at its place. That the right two files
+  are compared, and every piece of them, is only tested.
 - The verdict has the exit code 0 just if all the files that were counted matched and nothing
   failed. The counting and the wording are only tested.
 - The code that lists folders and compares files can only read them, and `verify` never begins a

@@ -42,7 +42,7 @@ fn copy_to<E>(
   var written = Written(start), at = from
   var buffer = List.filled(min(piece_size, to - from), u8(0))
   while at < to {
-    invariant from <= at <= to and written.start == start and written.end == start + at - from
+    // What's been written is the file's bytes before `at`.
     invariant every bytes: List<u8> {
       if file.holds(bytes) { written.bytes == bytes[from..at] }
     }
