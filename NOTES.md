@@ -1,16 +1,12 @@
 # Notes
 
 ## Open questions
-- **May one card's backups be saved on another that's given in the same command?** The ticket only
-  refuses a folder whose backups would lie inside itself, and leaves named files as they were. But
-  rule 8 comes first, so `pack` refuses any folder or named file whose backups would lie inside any
-  given folder. `verify` still compares those, and reports a failure (rule 6).
-- **May the way to a backup go through a link inside FOLDER?** It's taken that it may not, since the
-  link could lead to the card, and `unpack` wouldn't follow it. The given folder is refused whole,
-  as "inside". FOLDER itself may be a link, and so may a given folder.
-- **Must a card's file whose name ends in `.saving~` come back under that name?** It's taken not to,
-  since a later save could remove it (rule 5). Its bytes come back as NAME.rpk.pgm, and `verify`
-  counts it as backed up.
+- **May `--repair` destroy the damaged backup?** The ticket doesn't say, so rule 5 stands. It could
+  be all that's left of another card's photo, or a later release's sound backup. It's renamed to
+  NAME.rpk.damaged, and it's for the user to delete.
+- **Does `--repair` take a named file that isn't a frame?** The ticket has stored files repaired
+  "whether they're named or found in a folder", so it does, if the backup is damaged. Otherwise such
+  a file is refused as before, even once it has been repaired.
 
 ## Rules that must always hold
 1. Every sensor value comes back exactly, including blown highlights and the masked border.
@@ -23,6 +19,9 @@
 7. No file in a folder that's packed is left out without a word: it's backed up, or a failure is
    reported.
 8. Packing and verifying a card never change anything on it.
+9. A file that's reported as repaired can be restored from its backup, byte for byte.
+10. Once every damaged backup in a folder has been repaired, `check` and `unpack` of that folder
+    find no damage.
 
 ## Other rules
 - A frame is a binary PGM (P5) file. Makers' own formats count as other files.
@@ -39,13 +38,25 @@
   that folder's name, unless it's given as `.` or `..`, and its path below it. If two different
   files still need one name, the second is refused, and has to go to another folder.
 - `pack` and `verify` refuse a folder whole if any of its backups would lie inside it, or if they
-  can't find out.
-- `verify` calls a backup damaged if it's a link, a folder or anything else but a plain file, or is
-  in a version that it doesn't know. One that can't be read is a failure. M counts a named pipe too.
+  can't find out. So they do if the way to a backup goes through a link inside FOLDER. FOLDER itself
+  may be a link, and so may a given folder.
+- `pack` also refuses a folder or a named file whose backups would lie inside another given folder.
+  `verify` still compares those, and reports a failure.
+- `verify` and `pack` call a backup damaged if it's a link, a folder or anything else but a plain
+  file, or is in a version that they don't know. One that can't be read is a failure, and isn't
+  repaired. `verify`'s M counts a named pipe too.
+- `pack --repair` backs a file up afresh if its backup is damaged, and ends its line with
+  `, repaired`. Without `--repair` the file is refused as "damaged", and the message mentions
+  `--repair` unless the next rule would refuse it anyway. No other command takes the option.
+- A backup can't be repaired if it's a folder that holds other backups, or if it is or holds a file
+  or folder that the command was given. Moving those would break rule 7, 8 or 9.
+- If NAME.rpk.damaged is taken, the damaged backup becomes NAME.rpk.2.damaged, and so on. NAME.rpk
+  is cut short if the whole would have over 255 bytes. A link is moved, and not what it leads to.
 - `pack` and `verify` list each folder again when they've finished. A file that has appeared is a
   failure, and for `verify` so is one whose size or time has changed.
 - A backup whose name isn't NAME.rpk is restored under its whole name, with .pgm added. So is one
-  whose NAME ends in `.saving~`, which is kept for files that are being written.
+  whose NAME ends in `.saving~`, which is kept for files that are being written. `verify` still
+  counts a card's file of such a name as backed up.
 - The folder that `--to` names is made if it's missing.
 - Files are reported in the order that they were given, and of two that need one name the first
   gets it.
