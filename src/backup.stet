@@ -1,14 +1,15 @@
 // Packs, unpacks, checks or verifies one file on the disk.
 
+import io
 import semaphore { Semaphore }
 import tasks
 import ./contents { Contents }
-import ./damage { Damage }
 import ./levels
 import ./listing { File }
 import ./memory
 import ./packed
 import ./pgm { Outline }
+import ./repair
 import ./saving
 import ./source { Place, Source }
 import ./stored
@@ -16,6 +17,10 @@ import ./survey
 import ./verifying { Finding }
 
 const extension = ".rpk"
+
+// If a backup's name changes hands while `pack` looks at it, it looks again, this many times in
+// all.
+const max_looks = 3
 
 // A core codes one file at a time, so that its buffers stay in the cache. Its other tasks can still
 // open and sync their files meanwhile.
@@ -38,7 +43,7 @@ fn sizes_of(backup: Source, contents: Contents) -> Report {
 }
 
 pub fn Action.apply(self, file: File) -> Report {
-  claim if self is :verify(_) | :check { saving.save_new never called }
+  claim if self is :verify(_) | :check { saving.save_in_turn never called }
 
   source.with_open(file.place, opened => {
     name = @saved_name(file.name)
@@ -94,34 +99,45 @@ fn pack(file: Source, place: Place, folder: Path, name: Str) -> Report {
   proved require not saving.is_reserved(name)
 
   outline = outline_of(file, place)
-  size = saving.save_new(
-    folder,
-    name,
-    output => {
-      written = in_turn(() => match outline {
-        some(frame) => packed.pack(file, frame, (at, piece) => output.put(at, piece))
-        none => stored.pack(file, (at, piece) => output.put(at, piece))
-      })
+  for _ in 0..max_looks {
+    if saving.save_if_free(folder, name, output => write(file, outline, output)) is some(size) {
+      return report_for(file, outline, size)
+    }
 
-      file.check_unchanged()
-      written
-    },
-    had => in_turn(() => is_backup_of(had, file)),
-  )
+    // An earlier release packed the same frame into other bytes, and that backup matches too.
+    match in_turn(() => verifying.compare(file, folder, name)) {
+      :matches => return report_for(file, outline, saving.keep(folder, name))
+      :differs => fail saving.NameTaken { name }
+      :damaged => fail repair.Refusal { name }
+      :missing => {}
+    }
+  }
 
-  if outline is none { :stored(file.size) } else { :frame(file.size, size) }
+  fail io.error("{folder}/{name}", :busy)
 }
 
-// An earlier release packed the same frame into other bytes, and that backup is just as good.
-fn is_backup_of(backup: Source, file: Source) -> Bool {
-  Contents.read(backup).unpacks_to(backup, file) catch Damage(_) { false }
+// Returns the backup's size.
+fn write(file: Source, outline: Outline?, output: saving.Output) -> Size {
+  require if outline is some(frame) { frame.pixels_end <= file.size }
+
+  size = in_turn(() => match outline {
+    some(frame) => packed.pack(file, frame, (at, piece) => output.put(at, piece))
+    none => stored.pack(file, (at, piece) => output.put(at, piece))
+  })
+
+  file.check_unchanged()
+  size
+}
+
+fn report_for(file: Source, outline: Outline?, backup_size: Size) -> Report {
+  if outline is none { :stored(file.size) } else { :frame(file.size, backup_size) }
 }
 
 fn unpack(backup: Source, folder: Path, name: Str) -> Report {
   proved require not saving.is_reserved(name)
 
   contents = in_turn(() => Contents.read(backup))
-  _ = saving.save_new(
+  saving.save_new(
     folder,
     name,
     output => {

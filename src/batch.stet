@@ -18,6 +18,7 @@ import ./listing { Entry, Listing }
 import ./memory
 import ./overlap
 import ./pgm
+import ./repair
 import ./saving
 import ./verifying { Tally }
 
@@ -161,6 +162,7 @@ fn outcome_of(entry: Entry, action: Action) -> Outcome {
       damage.Damage(found) => "{file.label}: {found.message}"
       memory.TooLarge(problem) => "{file.label}: {problem}"
       saving.NameTaken(taken) => "{file.label}: {taken}"
+      repair.Refusal(refusal) => "{file.label}: {refusal}"
     })
   }
 

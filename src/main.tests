@@ -808,3 +808,63 @@ test "two runs on one card at once act as if one ran after the other" with scena
     check_concurrent("pack card --to safe", "pack card --to safe")
   })
 }
+
+// What can be wrong with the backup of card/a.
+type Harm =
+  | emptied
+  | cut_short
+  | flipped
+  | wrong_pixels
+  | newer_version
+  | other_flipped  // It was another file's.
+  | photo
+  | link  // It leads to a sound one.
+  | dangling_link
+  | pipe
+  | folder
+
+// Puts that in safe/card/a.rpk's place, and returns the bytes if it's a plain file.
+fn Harm.inflict(self, sound: [u8]) -> List<u8>? {
+  path = "safe/card/a.rpk"
+  write_file("safe/card/sound", sound)
+  var bytes = if self is :other_flipped { in_memory.pack(second_frame) } else { copy sound }
+  match self {
+    :emptied => bytes.clear()
+    :cut_short => bytes.truncate(bytes.size - 1)
+    :flipped | :other_flipped => bytes[bytes.size - 5] ^= 1
+    :wrong_pixels => bytes = with_wrong_pixels(camera.shoot(1024, 18, 1))
+    :newer_version => {
+      bytes[3] = 3
+      bytes.store_le32(bytes.size - 4, crc.crc32(0, bytes[..bytes.size - 4]))
+    }
+    :photo => bytes = copy second_frame
+    :link => machine.make_link("sound", path)
+    :dangling_link => machine.make_link("gone", path)
+    :pipe => machine.make_pipe(path)
+    :folder => write_file("{path}/note", "hello")
+  }
+
+  if self is :link | :dangling_link | :pipe | :folder { return none }
+  write_file(path, bytes)
+  bytes
+}
+
+// Writes card/a, and returns the backup that it should get.
+fn write_original(is_frame: Bool) -> List<u8> {
+  file = if is_frame { camera.shoot(1024, 18, 1) } else { copy "hello".bytes }
+  write_file("card/a", file)
+  if is_frame { in_memory.pack(file) } else { in_memory.store(file) }
+}
+
+test "pack refuses a file as damaged wherever verify calls it that" with scenarios {
+  (harm, is_frame) = (each(Harm.all), each(true, false))
+  with_tool(() => {
+    damaged = harm.inflict(write_original(is_frame))
+    files = files_in("safe")
+    stderr = "rawpack: card/a: its backup a.rpk is damaged, and was left alone\n"
+    expect run_command("pack card --to safe") == CommandResult { exit_code: 1, stderr }
+    expect run_command("verify card --in safe").stdout.starts_with("card/a: damaged\n")
+    expect files_in("safe") == files
+    if damaged is some(bytes) { expect read_file_bytes("safe/card/a.rpk") == bytes }
+  })
+}

@@ -29,15 +29,28 @@ pub fn Output.put(self, at: Size, bytes: [u8]) {
 // Whether a later save could take a file of this name for its own leftover, and remove it.
 pub fn is_reserved(name: Str) -> Bool { name.ends_with(".saving~") }
 
-// `fill` writes the file and returns its size. It gets its name only once it's whole and on the
-// disk. If the name is taken, a file that `is_as_good` counts as saved, so that a run that was
-// interrupted can just be started again. Returns the size of the file that has the name.
+// Like `save_if_free`. If the name is taken, a file that `is_as_good` counts as saved, so that a
+// run that was interrupted can just be started again.
 pub fn save_new<E>(
   folder: Path,
   name: Str,
   fill: fn(Output) -> Size fails E | io.Error,
   is_as_good: fn(Source) -> Bool fails E | io.Error,
-) -> Size {
+) {
+  proved require not is_reserved(name)
+
+  if save_if_free(folder, name, fill) is not none { return }
+  if not is_as_good(Source.open(:named("{folder}/{name}"))) { fail NameTaken { name } }
+  _ = keep(folder, name)
+}
+
+// `fill` writes the file and returns its size. It gets its name only once it's whole and on the
+// disk. Returns that size, or none if the name is taken.
+pub fn save_if_free<E>(
+  folder: Path,
+  name: Str,
+  fill: fn(Output) -> Size fails E | io.Error,
+) -> Size? {
   proved require not is_reserved(name)
 
   opened = io.Folder.open_or_create(folder)
@@ -48,13 +61,18 @@ pub fn save_new<E>(
   }
 
   remove_leftover(opened, name)
-  had = Source.open(:named(path))
-  if not is_as_good(had) { fail NameTaken { name } }
+  none
+}
+
+// Counts the file that has this name as saved, and returns its size.
+pub fn keep(folder: Path, name: Str) -> Size {
+  path: Path = "{folder}/{name}"
 
   // The run that saved it may have been killed before it reached the disk.
   io.sync(path)
   io.sync_parent(path)
-  had.size
+  stat = io.stat(path) else fail io.error(path, :missing)
+  Size.of(stat.size) else fail io.error(path, :too_large)
 }
 
 // If another run is saving a file of this name, waits until it has finished. Returns none if the
@@ -95,7 +113,7 @@ fn remove_leftover(folder: io.Folder, name: Str) {
 pub fn save_bytes(folder: Path, name: Str, bytes: [u8]) {
   proved require not is_reserved(name)
 
-  _ = save_new(
+  save_new(
     folder,
     name,
     output => {
