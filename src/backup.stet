@@ -5,7 +5,7 @@ import semaphore { Semaphore }
 import tasks
 import ./contents { Contents }
 import ./levels
-import ./listing { File }
+import ./listing { File, Identity }
 import ./memory
 import ./packed
 import ./pgm { Outline }
@@ -16,7 +16,7 @@ import ./stored
 import ./survey
 import ./verifying { Finding }
 
-const extension = ".rpk"
+pub const extension = ".rpk"
 
 // If a backup's name changes hands while `pack` looks at it, it looks again, this many times in
 // all.
@@ -29,33 +29,35 @@ pub shared port Turn = Semaphore
 fn in_turn<T: Owned, E>(code: fn() -> T fails E) -> T { semaphore.with_permit(Turn, code) }
 
 // What to do with each file, and the folder to save in or to look in.
-pub type Action = pack(Path) | unpack(Path) | check | verify(Path)
+pub type Action = pack(Path, repairs: Bool) | unpack(Path) | check | verify(Path)
 
-// The sizes in bytes of a frame's two forms or of another file, or how a file compares with its
-// backup.
-pub type Report = frame(raw: Size, packed: Size) | stored(Size) | compared(Finding)
+// The sizes in bytes of a frame's two forms, or of another file.
+pub type Sizes = frame(raw: Size, packed: Size) | stored(Size)
 
-fn sizes_of(backup: Source, contents: Contents) -> Report {
+pub type Report = done(Sizes) | repaired(Sizes) | compared(Finding)
+
+fn sizes_of(backup: Source, contents: Contents) -> Sizes {
   match contents {
     :frame(frame) => :frame(frame.raw_size, backup.size)
     :other(file) => :stored(file.raw_size)
   }
 }
 
-pub fn Action.apply(self, file: File) -> Report {
+// `inputs` are all the files and folders that the command was given.
+pub fn Action.apply(self, file: File, inputs: Set<Identity>) -> Report {
   claim if self is :verify(_) | :check { saving.save_in_turn never called }
 
   source.with_open(file.place, opened => {
     name = @saved_name(file.name)
     match self {
-      :pack(to) => {
+      :pack(to, repairs) => {
         folder = saving.path_of(to, file.subfolder)
-        pack(opened, file.place, folder, name) catch levels.Uncounted(_) {
+        pack(opened, file.place, folder, name, repairs, inputs) catch levels.Uncounted(_) {
           fail file.place.error(:changed)
         }
       }
-      :unpack(to) => unpack(opened, saving.path_of(to, file.subfolder), name)
-      :check => check(opened)
+      :unpack(to) => :done(unpack(opened, saving.path_of(to, file.subfolder), name))
+      :check => :done(check(opened))
       :verify(folder) => {
         path = listing.join(file.subfolder, name)
         :compared(in_turn(() => verifying.compare(opened, folder, path)))
@@ -67,7 +69,7 @@ pub fn Action.apply(self, file: File) -> Report {
 // What the name of a file in a folder has to end in, for it to be taken.
 pub fn Action.suffix(self) -> Str {
   match self {
-    :pack(_) | :verify(_) => ""
+    :pack(_, _) | :verify(_) => ""
     :unpack(_) | :check => extension
   }
 }
@@ -75,7 +77,7 @@ pub fn Action.suffix(self) -> Str {
 // A check saves nothing, so it has the file's own name.
 pub fn Action.saved_name(self, name: Str) -> Text {
   match self {
-    :pack(_) | :verify(_) => "{name}{extension}"
+    :pack(_, _) | :verify(_) => "{name}{extension}"
     :unpack(_) => match name.strip_suffix(extension) {
       some(stem) if stem is not "" | "." | ".." and not saving.is_reserved(stem) => stem
       else => "{name}.pgm"
@@ -95,25 +97,56 @@ fn outline_of(file: Source, place: Place) -> Outline? {
   }
 }
 
-fn pack(file: Source, place: Place, folder: Path, name: Str) -> Report {
+fn pack(
+  file: Source,
+  place: Place,
+  folder: Path,
+  name: Str,
+  repairs: Bool,
+  inputs: Set<Identity>,
+) -> Report {
   proved require not saving.is_reserved(name)
 
   outline = outline_of(file, place)
   for _ in 0..max_looks {
     if saving.save_if_free(folder, name, output => write(file, outline, output)) is some(size) {
-      return report_for(file, outline, size)
+      return :done(sizes_for(file, outline, size))
     }
+
+    seen = io.Folder.open_to_read(folder).stat(name) else continue
 
     // An earlier release packed the same frame into other bytes, and that backup matches too.
     match in_turn(() => verifying.compare(file, folder, name)) {
-      :matches => return report_for(file, outline, saving.keep(folder, name))
+      :matches => return :done(sizes_for(file, outline, saving.keep(folder, name)))
       :differs => fail saving.NameTaken { name }
-      :damaged => fail repair.Refusal { name }
+      :damaged => {
+        if repair.obstacle_to_moving(folder, name, seen, inputs) is some(reason) {
+          fail repair.Refusal { name, reason }
+        }
+
+        if not repairs { fail repair.Refusal { name, reason: :not_asked } }
+        if mend(file, outline, folder, name, seen) is some(size) {
+          return :repaired(sizes_for(file, outline, size))
+        }
+      }
       :missing => {}
     }
   }
 
   fail io.error("{folder}/{name}", :busy)
+}
+
+// Returns the new backup's size, or none if the damaged one is no longer as it was `seen`.
+fn mend(file: Source, outline: Outline?, folder: Path, name: Str, seen: io.Stat) -> Size? {
+  require if outline is some(frame) { frame.pixels_end <= file.size }
+  proved require not saving.is_reserved(name)
+
+  size = try saving.save_instead(folder, name, seen, output => write(file, outline, output))
+  if in_turn(() => verifying.compare(file, folder, name)) is not :matches {
+    fail repair.Refusal { name, reason: :still_wrong }
+  }
+
+  size
 }
 
 // Returns the backup's size.
@@ -129,11 +162,11 @@ fn write(file: Source, outline: Outline?, output: saving.Output) -> Size {
   size
 }
 
-fn report_for(file: Source, outline: Outline?, backup_size: Size) -> Report {
+fn sizes_for(file: Source, outline: Outline?, backup_size: Size) -> Sizes {
   if outline is none { :stored(file.size) } else { :frame(file.size, backup_size) }
 }
 
-fn unpack(backup: Source, folder: Path, name: Str) -> Report {
+fn unpack(backup: Source, folder: Path, name: Str) -> Sizes {
   proved require not saving.is_reserved(name)
 
   contents = in_turn(() => Contents.read(backup))
@@ -150,7 +183,7 @@ fn unpack(backup: Source, folder: Path, name: Str) -> Report {
   sizes_of(backup, contents)
 }
 
-fn check(backup: Source) -> Report {
+fn check(backup: Source) -> Sizes {
   // A card may be erased on the strength of this, so the file's own checksum isn't enough.
   claim if succeeds { Contents.unpack returned _ }
 

@@ -12,9 +12,9 @@ import semaphore { Semaphore }
 import system
 import tasks
 import unicode
-import ./backup { Action, Turn }
+import ./backup { Action, Sizes, Turn }
 import ./damage
-import ./listing { Entry, Listing }
+import ./listing { Entry, Identity, Listing }
 import ./memory
 import ./overlap
 import ./pgm
@@ -32,13 +32,13 @@ const large_size = 4 << 20
 pub fn run(paths: [cli.File], action: Action) -> Tally {
   given = paths.map(path => listing.list(path, action.suffix()))
   entries = plan(given, action)
-  var tally = run_entries(entries, action), late = List<Text>()
-  if action is :pack(folder) | :unpack(folder) {
+  var tally = run_entries(entries, action, listing.identities_in(given)), late = List<Text>()
+  if action is :pack(folder, _) | :unpack(folder) {
     saving.sync_names(folder, listing.subfolders_for(entries)) catch e { late.push(e.unquoted()) }
   }
 
   // A run can take hours, and a card may still be filling up.
-  if action is :pack(_) | :verify(_) {
+  if action is :pack(_, _) | :verify(_) {
     for index, path in paths {
       late.append(given[index].news_in(listing.list(path, action.suffix()), action is :verify(_)))
     }
@@ -55,7 +55,7 @@ pub fn run(paths: [cli.File], action: Action) -> Tally {
 // Puts a failure in place of each path whose backups would lie on a card.
 fn plan(given: [Listing], action: Action) -> List<Entry> {
   overlaps: List<overlap.Overlap?> = match action {
-    :pack(folder) | :verify(folder) => overlap.find(given, folder)
+    :pack(folder, _) | :verify(folder) => overlap.find(given, folder)
     :unpack(_) | :check => List.filled(given.size, none)
   }
 
@@ -77,7 +77,7 @@ fn plan(given: [Listing], action: Action) -> List<Entry> {
   entries
 }
 
-fn run_entries(entries: [Entry], action: Action) -> Tally {
+fn run_entries(entries: [Entry], action: Action, inputs: Set<Identity>) -> Tally {
   jobs = jobs_for(entries, action)
   core_count = cores.count()
   plenty = 2 * core_count
@@ -95,10 +95,10 @@ fn run_entries(entries: [Entry], action: Action) -> Tally {
 
   with Board = Progress { outcomes: List.filled(entries.size, none) } {
     if not whole.is_empty() {
-      cores.each(core_count, _ => work_through(whole, entries, action))
+      cores.each(core_count, _ => work_through(whole, entries, action, inputs))
     }
 
-    with Turn = Semaphore(1) { work_on(spread.sorted(), entries, action) }
+    with Turn = Semaphore(1) { work_on(spread.sorted(), entries, action, inputs) }
     Board.tally(entries.count(entry => entry is :file(file) and file.stat is not none))
   }
 }
@@ -127,18 +127,18 @@ fn jobs_for(entries: [Entry], action: Action) -> List<List<Int>> {
 }
 
 // Takes jobs on this core until none are left.
-fn work_through(jobs: [List<Int>], entries: [Entry], action: Action) {
+fn work_through(jobs: [List<Int>], entries: [Entry], action: Action, inputs: Set<Identity>) {
   with Turn = Semaphore(1) {
     _ = tasks.map([0; files_per_core], _ => {
-      while jobs.get(Board.next_job()) is some(job) { work_on(job, entries, action) }
+      while jobs.get(Board.next_job()) is some(job) { work_on(job, entries, action, inputs) }
     })
   }
 }
 
-fn work_on(job: [Int], entries: [Entry], action: Action) {
+fn work_on(job: [Int], entries: [Entry], action: Action, inputs: Set<Identity>) {
   for index in job {
     entry = entries.get(index) else panic("a job lists the command's files")
-    Board.finish(index, outcome_of(entry, action))
+    Board.finish(index, outcome_of(entry, action, inputs))
   }
 }
 
@@ -146,14 +146,14 @@ fn work_on(job: [Int], entries: [Entry], action: Action) {
 // neither, and nor has one that a signal stopped.
 type Outcome = done(Text) | unmatched(Text) | failed(Text) | matched | stopped
 
-fn outcome_of(entry: Entry, action: Action) -> Outcome {
+fn outcome_of(entry: Entry, action: Action, inputs: Set<Identity>) -> Outcome {
   if tasks.is_canceled() { return :stopped }
   file = match entry {
     :file(found) => found
     :failure(message) => return :failed(message)
   }
 
-  made = action.apply(file) catch e {
+  made = action.apply(file, inputs) catch e {
     return :failed(match e {
       tasks.CancelReason(_) | io.Error { reason: :canceled, .. } => return :stopped
       io.Error(error) if file.place is :named(_) or error.path == file.label => error.unquoted()
@@ -168,13 +168,20 @@ fn outcome_of(entry: Entry, action: Action) -> Outcome {
 
   name = printf.replace_control_chars(file.label)
   match made {
-    :frame(raw, packed) => {
-      percent = (100.0 * F64(packed) / F64(raw)).to_fixed(1)
-      :done("{name}: {raw} bytes raw, {packed} packed ({percent}%)")
-    }
-    :stored(size) => :done("{name}: {size} bytes stored")
+    :done(sizes) => :done("{name}: {describe(sizes)}")
+    :repaired(sizes) => :done("{name}: {describe(sizes)}, repaired")
     :compared(:matches) => :matched
     :compared(finding) => :unmatched("{name}: {finding.name}")
+  }
+}
+
+fn describe(sizes: Sizes) -> Text {
+  match sizes {
+    :frame(raw, packed) => {
+      percent = (100.0 * F64(packed) / F64(raw)).to_fixed(1)
+      "{raw} bytes raw, {packed} packed ({percent}%)"
+    }
+    :stored(size) => "{size} bytes stored"
   }
 }
 

@@ -15,16 +15,29 @@ pub data File { label: Text, place: Place, subfolder: Text, name: Text, stat: io
 // A failure is a line for standard error.
 pub type Entry = file(File) | failure(Text)
 
-// A folder's device and inode.
-pub type FolderId = (Int, Int)
+// A file's or a folder's device and inode.
+pub type Identity = (Int, Int)
 
-pub fn id_of(stat: io.Stat) -> FolderId { (stat.device, stat.inode) }
+pub fn id_of(stat: io.Stat) -> Identity { (stat.device, stat.inode) }
 
 // What one path stands for. If it's a folder, `folders` has that one and those below it.
-pub data Listing { label: Text, path: Path, entries: List<Entry>, folders: Set<FolderId> }
+pub data Listing { label: Text, path: Path, entries: List<Entry>, folders: Set<Identity> }
 
 pub fn Listing.is_folder(self) -> Bool { not @folders.is_empty() }
 pub fn Listing.has_files(self) -> Bool { @entries.any(entry => entry is :file(_)) }
+
+// The files and folders that these paths stand for.
+pub fn identities_in(given: [Listing]) -> Set<Identity> {
+  var all = Set<Identity>()
+  for one in given {
+    all.add_all(one.folders)
+    for entry in one.entries {
+      if entry is :file(file) and file.stat is some(stat) { all.add(id_of(stat)) }
+    }
+  }
+
+  all
+}
 
 // The subfolders that these files' results go in or below, including "".
 pub fn subfolders_for(entries: [Entry]) -> Set<Text> {
@@ -121,7 +134,7 @@ fn look_into(folder: io.Folder, below: Str, edit waiting: List<Text>) -> Seen {
   :stat(stat)
 }
 
-fn Found.folder_id(self) -> FolderId? {
+fn Found.folder_id(self) -> Identity? {
   if @seen is :stat(stat) and stat.kind is :folder { id_of(stat) } else { none }
 }
 

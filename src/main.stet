@@ -11,13 +11,15 @@ import ./camera
 import ./saving
 
 // No file is replaced, and none is removed but a save's hidden one. The only file that's opened for
-// writing is a new one, and it only gets a name that's free.
+// writing is a new one, and it only gets a name that's free. So does a file that's renamed.
 claim never uses files except [
   files.read,
   io.Folder.open_or_create,
+  io.Folder.rename_new,
   io.sync,
   io.sync_parent,
   system.OpenFile.write_at,
+  Disk.sync_yielding,
   file_changes.with_uncommitted_file_in,
   file_changes.PendingFile.commit,
 ]
@@ -31,7 +33,7 @@ claim before file_changes.with_uncommitted_file_in(_, _, options, _) {
 data Rawpack { command: Command }
 
 type Command =
-  | pack(paths: Files, Destination)    // save each file as FOLDER/NAME.rpk
+  | pack(paths: Files, Packing)        // save each file as FOLDER/NAME.rpk
   | unpack(paths: Files, Destination)  // restore each NAME.rpk as FOLDER/NAME
   | check(paths: Files)                // make sure that each backup unpacks, and save nothing
   // compare each file with its backup, and say if it's safe to erase
@@ -39,6 +41,11 @@ type Command =
   | sample(Sample)  // save a frame from an invented camera, as FOLDER/sample-SEED.pgm
 
 type Files = List<cli.File> where it.size > 0
+
+data Packing {
+  to: cli.File,  // the folder to save in
+  repair: Bool,  // make damaged backups afresh, and keep the old ones as NAME.rpk.damaged
+}
 
 data Destination {
   to: cli.File,  // the folder to save in
@@ -58,6 +65,7 @@ data Sample {
 type SampleSide = Int where 1 <= it <= camera.max_side
 
 Rawpack is cli.Cli { command as "COMMAND" }
+Packing is cli.Cli { to as "--to FOLDER" }
 Destination is cli.Cli { to as "--to FOLDER" }
 Backups is cli.Cli { folder as "--in FOLDER" }
 Sample is cli.Cli { to as "--to FOLDER" }
@@ -79,7 +87,7 @@ fn main() -> u8 {
 // Returns the exit code, and any last line that only a run that wasn't stopped may print.
 fn run(command: Command) -> (u8, Text?) {
   tally = match command {
-    :pack(paths, into) => batch.run(paths, :pack(into.to.path()))
+    :pack(paths, packing) => batch.run(paths, :pack(packing.to.path(), packing.repair))
     :unpack(paths, into) => batch.run(paths, :unpack(into.to.path()))
     :check(paths) => batch.run(paths, :check)
     :verify(paths, backups) => {

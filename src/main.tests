@@ -861,10 +861,81 @@ test "pack refuses a file as damaged wherever verify calls it that" with scenari
   with_tool(() => {
     damaged = harm.inflict(write_original(is_frame))
     files = files_in("safe")
-    stderr = "rawpack: card/a: its backup a.rpk is damaged, and was left alone\n"
+    advice = "pack it again with --repair to make a new one"
+    stderr = "rawpack: card/a: its backup a.rpk is damaged: {advice}\n"
     expect run_command("pack card --to safe") == CommandResult { exit_code: 1, stderr }
     expect run_command("verify card --in safe").stdout.starts_with("card/a: damaged\n")
     expect files_in("safe") == files
     if damaged is some(bytes) { expect read_file_bytes("safe/card/a.rpk") == bytes }
   })
+}
+
+test "a damaged backup is made afresh, and what had its name is kept out of the way"
+    with scenarios {
+  (harm, is_frame) = (each(Harm.all), each(true, false))
+  with_tool(() => {
+    sound = write_original(is_frame)
+    damaged = harm.inflict(sound)
+    [line] = run_command("pack card --to fresh").stdout.lines() else panic("there's one file")
+    expect_run("pack card --to safe --repair", ["{line}, repaired"], 0)
+    expect read_file_bytes("safe/card/a.rpk") == sound
+    expect read_file_bytes("safe/card/sound") == sound
+    if damaged is some(bytes) { expect read_file_bytes("safe/card/a.rpk.damaged") == bytes }
+    if harm is :folder {
+      expect read_file_bytes("safe/card/a.rpk.damaged/note") == "hello".bytes
+    }
+
+    expect_run("pack card --to safe --repair", [line], 0)
+    checked = [line.replace("card/a", "safe/card/a.rpk")]
+    expect_run("check safe", checked, 0)
+    expect_run("unpack safe/card --to back", checked, 0)
+    expect read_file_bytes("back/card/a") == read_file_bytes("card/a")
+  })
+}
+
+test "a backup that's damaged again is kept too, however long its name is" with scenarios {
+  name = each("a", "é".repeat(125))
+  with_tool(() => {
+    write_file("card/{name}", "hello")
+    remains: List<Text> = ["first", "second", "third"]
+    for text in remains {
+      write_file("safe/card/{name}.rpk", text)
+      expect_run("pack card --to safe --repair", ["card/{name}: 5 bytes stored, repaired"], 0)
+    }
+
+    kept = files_in("safe").filter(path => path.ends_with(".damaged"))
+    expect kept.map(path => scenarios.read_file(path) else "").sorted() == remains
+    expect files_in("safe").size == 4
+  })
+}
+
+test "a repair never moves what's being packed, or other backups" with scenarios {
+  (paths, to, reason) = each(
+    ("a a.rpk", ".", "being packed"),
+    ("a.rpk a", ".", "being packed"),
+    ("a", "safe", "other backups"),
+    ("a shoot/a.rpk", "shoot", "being packed"),
+    ("a shoot/a.rpk/card", "shoot", "being packed"),
+    ("a shoot/a.rpk/card/b", "shoot", "being packed"),
+  )
+
+  option = each("", " --repair")
+  with_tool(() => {
+    photos = ["a", "a.rpk", "shoot/a.rpk/card/b"]
+    for path in photos { write_file(path, first_frame) }
+    write_file("safe/a.rpk/deep/b.rpk", in_memory.store("hello"))
+    result = run_command("pack {paths} --to {to}{option}")
+    expect result.exit_code == 1 and not paths_in(result.stdout).has("a")
+    expect result.stderr.starts_with(
+      "rawpack: a: its backup a.rpk is damaged: it can't be repaired"
+    )
+    expect result.stderr.contains(reason) and not result.stderr.contains("--repair")
+    for path in photos { expect read_file_bytes(path) == first_frame }
+    expect files_in("safe") == ["safe/a.rpk/deep/b.rpk"]
+  })
+}
+
+test "only pack takes --repair" with scenarios {
+  command = each("unpack one --to safe", "check one", "verify one --in safe", "sample --to safe")
+  with_tool(() => expect_run("{command} --repair", [], 2, "--repair"))
 }

@@ -1,7 +1,7 @@
 // Finds the given paths whose backups would lie inside a given folder, and be erased with it.
 
 import io
-import ./listing { FolderId, Listing }
+import ./listing { Identity, Listing }
 
 // The backups would lie inside the folder that they're of, or inside another one, or it can't be
 // told.
@@ -68,8 +68,8 @@ fn turns_back(path: Str) -> Bool {
 
 // Returns those of the subfolders that are there already. They're told by what they are and not by
 // their names, so case and mounts don't matter. A link could lead anywhere, so that fails.
-fn folders_passed(to: Path, subfolders: Set<Text>) -> Set<FolderId> {
-  var passed = Set<FolderId>()
+fn folders_passed(to: Path, subfolders: Set<Text>) -> Set<Identity> {
+  var passed = Set<Identity>()
   folder = io.Folder.open_to_read(to) catch e {
     if is_dead_end(e) { return passed }
     fail e

@@ -1,12 +1,16 @@
-// Saves a file that's written a piece at a time, and never replaces one.
+// Saves a file that's written a piece at a time, and never replaces one. A damaged backup that's in
+// the way is renamed.
 
-import file_changes { SaveOptions }
+import file_changes { PendingFile, SaveOptions }
 import io
 import system { FileId }
 import tasks
 import ./source { Source }
 
 const options = SaveOptions { mode: 0o666, overwrite: :nothing }
+
+// Most disks allow no more bytes in a name.
+const max_name_size = 255
 
 // Another file already has the name that a result needs.
 pub data NameTaken { name: Text }
@@ -56,12 +60,26 @@ pub fn save_if_free<E>(
   opened = io.Folder.open_or_create(folder)
   path: Path = "{folder}/{name}"
   if not io.exists(path)
-      and save_in_turn(opened, name, file => fill(Output { file, path })) is some(size) {
+      and save_in_turn(opened, name, none, file => fill(Output { file, path })) is some(size) {
     return size
   }
 
   remove_leftover(opened, name)
   none
+}
+
+// Like `save_if_free`, but what has the name is set aside, once the new file is on the disk.
+// Returns none if that's no longer as it was `seen`.
+pub fn save_instead<E>(
+  folder: Path,
+  name: Str,
+  seen: io.Stat,
+  fill: fn(Output) -> Size fails E | io.Error,
+) -> Size? {
+  proved require not is_reserved(name)
+
+  path: Path = "{folder}/{name}"
+  save_in_turn(io.Folder.open_or_create(folder), name, seen, file => fill(Output { file, path }))
 }
 
 // Counts the file that has this name as saved, and returns its size.
@@ -76,10 +94,11 @@ pub fn keep(folder: Path, name: Str) -> Size {
 }
 
 // If another run is saving a file of this name, waits until it has finished. Returns none if the
-// name turns out to be taken.
+// name turns out to be taken, other than by the `damaged` file.
 fn save_in_turn<E>(
   folder: io.Folder,
   name: Str,
+  damaged: io.Stat?,
   fill: fn(FileId) -> Size fails E | io.Error,
 ) -> Size? {
   loop {
@@ -89,7 +108,11 @@ fn save_in_turn<E>(
     return file_changes.with_uncommitted_file_in(folder, name, options, pending => {
       has_begun = true
       size = fill(pending.file)
-      pending.commit()
+      match damaged {
+        none => pending.commit()
+        some(seen) => commit_instead(pending, folder, name, seen)
+      }
+
       some(size)
     }) catch io.Error(error) {
       if error.reason is :exists { return none }
@@ -97,6 +120,42 @@ fn save_in_turn<E>(
       continue
     }
   }
+}
+
+// No other run can save this name while `pending` has its turn, but one may have repaired it
+// before.
+fn commit_instead(pending: PendingFile, folder: io.Folder, name: Str, seen: io.Stat) {
+  // The name is free between the two renames, so the slow part comes first.
+  match Disk.sync_yielding(pending.file, true) {
+    :done => {}
+    :failed(reason) => fail folder.error(name, reason)
+    :canceled => fail folder.error(name, :canceled)
+    :timed_out | :malformed => fail folder.error(name, :other)
+  }
+
+  if folder.stat(name) != seen { fail folder.error(name, :exists) }
+  aside = set_aside(folder, name)
+  pending.commit() catch e {
+    // If this fails too, the old file is safe where it is, and the next run finishes the work.
+    folder.rename_new(aside, name) catch _ {}
+    fail e
+  }
+}
+
+// Returns the new name.
+fn set_aside(folder: io.Folder, name: Str) -> Text {
+  var count = 0
+  loop {
+    count += 1
+    aside = aside_name(name, count)
+    folder.rename_new(name, aside) catch io.Error { reason: :exists, .. } { continue }
+    return aside
+  }
+}
+
+fn aside_name(name: Str, count: Int) -> Text {
+  ending = if count == 1 { ".damaged" } else { ".{count}.damaged" }
+  "{name.first_bytes(max_name_size - ending.size)}{ending}"
 }
 
 // A run that lost the race for a name may have been killed as it wrote. A save that's begun and
