@@ -60,7 +60,7 @@ pub fn Action.apply(self, file: File, inputs: Set<Identity>) -> Report {
       :check => :done(check(opened))
       :verify(folder) => {
         path = listing.join(file.subfolder, name)
-        :compared(in_turn(() => verifying.compare(opened, folder, path)))
+        :compared(compare(opened, folder, path))
       }
     }
   })
@@ -86,15 +86,23 @@ pub fn Action.saved_name(self, name: Str) -> Text {
   }
 }
 
-// Returns none for a file in a folder that isn't a frame. One that's named by itself has to be one.
-fn outline_of(file: Source, place: Place) -> Outline? {
+// Returns none for a file that isn't a frame. One that's named by itself has to be one, unless its
+// backup, `name` in `folder`, needs repair.
+fn outline_of(file: Source, place: Place, folder: Path, name: Str) -> Outline? {
   claim if succeeds and result is some(outline) { outline.pixels_end <= file.size }
-  claim if succeeds and place is :named(_) { result is not none }
-
-  if place is :named(_) { return survey.read_outline(file) }
-  some(survey.read_outline(file)) catch e {
-    if e is pgm.Problem(_) | memory.TooLarge(_) { none } else { fail e }
+  claim if succeeds and place is :named(_) and result is none {
+    verifying.compare returned :damaged
   }
+
+  some(survey.read_outline(file)) catch e {
+    if e is not pgm.Problem(_) | memory.TooLarge(_) { fail e }
+    if place is :named(_) and compare(file, folder, name) is not :damaged { fail e }
+    none
+  }
+}
+
+fn compare(file: Source, folder: Path, path: Str) -> Finding {
+  in_turn(() => verifying.compare(file, folder, path))
 }
 
 fn pack(
@@ -107,7 +115,7 @@ fn pack(
 ) -> Report {
   proved require not saving.is_reserved(name)
 
-  outline = outline_of(file, place)
+  outline = outline_of(file, place, folder, name)
   for _ in 0..max_looks {
     if saving.save_if_free(folder, name, output => write(file, outline, output)) is some(size) {
       return :done(sizes_for(file, outline, size))
@@ -116,7 +124,7 @@ fn pack(
     seen = io.Folder.open_to_read(folder).stat(name) else continue
 
     // An earlier release packed the same frame into other bytes, and that backup matches too.
-    match in_turn(() => verifying.compare(file, folder, name)) {
+    match compare(file, folder, name) {
       :matches => return :done(sizes_for(file, outline, saving.keep(folder, name)))
       :differs => fail saving.NameTaken { name }
       :damaged => {
@@ -142,7 +150,7 @@ fn mend(file: Source, outline: Outline?, folder: Path, name: Str, seen: io.Stat)
   proved require not saving.is_reserved(name)
 
   size = try saving.save_instead(folder, name, seen, output => write(file, outline, output))
-  if in_turn(() => verifying.compare(file, folder, name)) is not :matches {
+  if compare(file, folder, name) is not :matches {
     fail repair.Refusal { name, reason: :still_wrong }
   }
 

@@ -939,3 +939,25 @@ test "only pack takes --repair" with scenarios {
   command = each("unpack one --to safe", "check one", "verify one --in safe", "sample --to safe")
   with_tool(() => expect_run("{command} --repair", [], 2, "--repair"))
 }
+
+test "a named file that isn't a frame is stored only to repair its backup" with scenarios {
+  with_tool(() => {
+    write_file("note", "hello")
+    stderr = "rawpack: note: it isn't a binary PGM (P5) file\n"
+    refused = CommandResult { exit_code: 1, stderr }
+    changes = machine.changes()
+    for to in ["safe", "gone/too", "../gone/too", "one/a.pgm"] {
+      expect run_command("pack note --to {to} --repair") == refused
+    }
+
+    expect machine.changes() == changes
+
+    write_file("safe/note.rpk", "RPK")
+    expect_run("pack note --to safe", [], 1, "damaged: pack it again with --repair")
+    expect_run("pack note --to safe --repair", ["note: 5 bytes stored, repaired"], 0)
+    expect read_file_bytes("safe/note.rpk") == in_memory.store("hello")
+
+    write_file("note", each("hello", "jello"))
+    expect run_command("pack note --to safe --repair") == refused
+  })
+}
