@@ -961,3 +961,154 @@ test "a named file that isn't a frame is stored only to repair its backup" with 
     expect run_command("pack note --to safe --repair") == refused
   })
 }
+
+test "a card's damaged backups are repaired, but not one that differs" with scenarios {
+  with_tool(() => {
+    write_file("card/DCIM/a.pgm", "P5 4 2 255\nABCDEFGH")
+    write_file("card/DCIM/a.xmp", "<rating>5</rating>\n")
+    write_file("card/DCIM/b.pgm", "P5 4 4 255\naceeaceebdffbdff")
+    write_file("card/notes.txt", "Church, first camera\n")
+    write_file("backup/card/DCIM/a.pgm.rpk", "")
+    write_file("backup/card/DCIM/a.xmp.rpk", "x".repeat(35))
+    a = "card/DCIM/a.pgm: 19 bytes raw, 73 packed (384.2%), repaired"
+    b = "card/DCIM/b.pgm: 27 bytes raw, 84 packed (311.1%)"
+    c = "card/DCIM/c.pgm: 31 bytes raw, 94 packed (303.2%)"
+    notes = "card/notes.txt: 21 bytes stored"
+    expect_run("pack card --to backup", [b, notes], 1, "--repair")
+
+    write_file("card/DCIM/c.pgm", "P5\n# second camera\n2 2\n255\nzyxw")
+    expect_run(
+      "pack card --to backup --repair",
+      [a, "card/DCIM/a.xmp: 19 bytes stored, repaired", b, c, notes],
+      0,
+    )
+
+    expect_run(
+      "unpack backup/card --to restored",
+      [
+        "backup/card/DCIM/a.pgm.rpk: 19 bytes raw, 73 packed (384.2%)",
+        "backup/card/DCIM/a.xmp.rpk: 19 bytes stored",
+        "backup/card/DCIM/b.pgm.rpk: 27 bytes raw, 84 packed (311.1%)",
+        "backup/card/DCIM/c.pgm.rpk: 31 bytes raw, 94 packed (303.2%)",
+        "backup/card/notes.txt.rpk: 21 bytes stored",
+      ],
+      0,
+    )
+
+    write_file("card/DCIM/a.xmp", "<rating>4</rating>\n")
+    write_file("backup/card/DCIM/a.pgm.rpk", "x")
+    expect_run("pack --repair card --to backup", [a, b, c, notes], 1, "different")
+    expect_run(
+      "verify card restored/card --in backup",
+      ["card/DCIM/a.xmp: differs", "9 of 10 files are backed up: do not erase"],
+      1,
+    )
+  })
+}
+
+test "of two files that need a damaged backup's name, the first gets it" with scenarios {
+  with_tool(() => {
+    write_file("one/a.pgm", "P5 4 2 255\nABCDEFGH")
+    write_file("two/a.pgm", "P5 4 4 255\naceeaceebdffbdff")
+    write_file("three/a.pgm", "P5 4 2 255\nABCDEFGH")
+    write_file("backup/a.pgm.rpk", "")
+    sizes = "19 bytes raw, 73 packed (384.2%)"
+    expect_run(
+      "pack one/a.pgm two/a.pgm three/a.pgm --to backup --repair",
+      ["one/a.pgm: {sizes}, repaired", "three/a.pgm: {sizes}"],
+      1,
+      "different",
+    )
+
+    verify = "verify one/a.pgm three/a.pgm --in backup"
+    expect_run(verify, ["2 of 2 files are backed up: safe to erase"], 0)
+    expect_run("verify one/a.pgm --in backup --repair", [], 2, "--repair")
+  })
+}
+
+test "whichever of a card's backups are damaged, just those are repaired, and none is lost" (
+  files: [CardFile; 10],
+  flips: [u8?; 10],
+) with scenarios {
+  with_tool(() => {
+    card = fill_card(files)
+    first = run_command("pack card --to safe")
+    var expected = Map.of(files_in("safe"), path => (path, read_file_bytes(path))), stdout = ""
+    for n, line in first.stdout.lines() {
+      stdout.add(if flips[n] is none { "{line}\n" } else { "{line}, repaired\n" })
+      position = flips[n] else continue
+      backup = "safe/{line.cut(':').0}.rpk"
+      var bytes = read_file_bytes(backup) else panic("it was saved")
+      bytes[position % bytes.size] ^= 1
+      write_file(backup, bytes)
+      expected["{backup}.damaged"] = bytes
+    }
+
+    expect run_command("pack card --to safe --repair") == CommandResult { ..first, stdout }
+    expect Map.of(files_in("safe"), path => (path, read_file_bytes(path))) == expected
+    expect run_command("check safe").exit_code == 0
+    expect run_command("unpack safe/card --to back").exit_code == 0
+    for path in paths_in(stdout) {
+      expect read_file_bytes("back/{path}") == read_file_bytes(path)
+    }
+
+    for path, bytes in card { expect read_file_bytes("card/{path}") == bytes }
+  })
+}
+
+// The bytes of each file in safe, in order of their names.
+fn saved_files() -> List<List<u8>> { files_in("safe").filter_map(path => read_file_bytes(path)) }
+
+test "whatever fails in a repair, the damaged backup is kept, and a second run finishes it"
+    with scenarios {
+  with_tool(() => {
+    (sound, damaged) = (in_memory.pack(first_frame), copy "RPK".bytes)
+    write_file("safe/a.pgm.rpk", damaged)
+    scenarios.main_host().power_loss()
+    result = simulate(() => run_command("pack one/a.pgm --to safe --repair"))
+    scenarios.main_host().power_loss()
+    backup = read_file_bytes("safe/a.pgm.rpk")
+    expect saved_files().has(damaged) and [none, some(damaged), some(sound)].has(backup)
+    if result.stdout.contains("repaired") { expect backup == sound }
+
+    expect run_command("pack one/a.pgm --to safe --repair").exit_code == 0
+    expect saved_files() == [sound, damaged]
+  })
+}
+
+test "a backup that can't be read or made is left in its place, and the rest go ahead"
+    with scenarios {
+  (path, mode) = each(("safe/two/a.pgm.rpk", 0), ("safe/two", 0o555))
+  with_tool(() => {
+    expect run_command("pack two --to safe").exit_code == 0
+    write_file("safe/two/a.pgm.rpk", "RPK")
+    machine.chmod(path, mode)
+    result = run_command("pack two --to safe --repair")
+    expect result.exit_code == 1 and paths_in(result.stdout) == ["two/b.pgm"]
+    expect result.stderr == "rawpack: two/a.pgm: safe/two/a.pgm.rpk: access is denied\n"
+    expect files_in("safe") == ["safe/two/a.pgm.rpk", "safe/two/b.pgm.rpk"]
+  })
+}
+
+test "a repair that's stopped by a signal leaves the old backup or the new one" with scenarios {
+  delay = each(50ms, 150ms, 250ms, 350ms, 450ms)
+  with_tool(() => {
+    (sound, damaged) = (in_memory.pack(first_frame), copy "RPK".bytes)
+    write_file("safe/a.pgm.rpk", damaged)
+    scenarios.set_disk_fault(:slow(100ms))
+    process = scenarios.start_command("pack one/a.pgm --to safe --repair")
+    scenarios.wait(delay)
+    process.signal(:int)
+    expect process.wait_for_exit(4s) == 130 and process.stderr() == ""
+    expect files_in("safe")[0] == "safe/a.pgm.rpk"
+    expect saved_files() == [damaged] or saved_files() == [sound, damaged]
+  })
+}
+
+test "two repairs at once act as if one ran after the other" with scenarios {
+  second = each("one/a.pgm", "two/a.pgm")
+  with_tool(() => {
+    write_file("safe/a.pgm.rpk", "RPK")
+    check_concurrent("pack one/a.pgm --to safe --repair", "pack {second} --to safe --repair")
+  })
+}
