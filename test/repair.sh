@@ -1,0 +1,45 @@
+#!/bin/sh
+# Repairs a card's backups with the built program, $PROGRAM, on a real disk.
+set -eu
+export LC_ALL=C STET_MEMORY=256M
+
+# The video is larger than the memory, and two names leave no room for an ending.
+mkdir card
+"$PROGRAM" sample --to card --width 3000 --height 2000
+dd of=card/video bs=1000000 seek=300 count=0 2> /dev/null
+for n in $(seq 1 40); do echo "$n" > "card/$n.xmp"; done
+for name in link pipe "$(printf '\377')" "$(printf '%0251d' 1)" "$(printf '%0251d' 2)"; do
+  echo "$name" > "card/$name"
+done
+find card -printf '%p %s %T@ %C@\n' | sort > before
+"$PROGRAM" pack card --to fresh > packed
+
+cp -R fresh backup
+for backup in backup/card/*; do
+  printf '!' | dd of="$backup" bs=1 seek=$(($(wc -c < "$backup") - 5)) conv=notrunc 2> /dev/null
+done
+ln -sf ../../card/link backup/card/link.rpk
+rm backup/card/pipe.rpk
+mkfifo backup/card/pipe.rpk
+remains=$(ls -i backup/card | awk '{ print $1 }' | sort)
+
+code=0
+"$PROGRAM" pack card --to backup > out 2> errors || code=$?
+test "$code" -eq 1
+test "$(grep -c 'damaged.*--repair' errors)" -eq 47
+
+# Of three runs at once, just one repairs each file.
+runs=
+for n in 1 2 3; do
+  "$PROGRAM" pack card --to backup --repair > "out-$n" &
+  runs="$runs $!"
+done
+for run in $runs; do wait "$run"; done
+for n in 1 2 3; do sed 's/, repaired$//' "out-$n" | cmp - packed; done
+test "$(cat out-* | sed -n 's/, repaired$//p' | sort)" = "$(sort packed)"
+
+diff -r -x '*.damaged' fresh backup
+test "$(ls -di backup/card/*.damaged | awk '{ print $1 }' | sort)" = "$remains"
+"$PROGRAM" check backup > /dev/null
+test "$("$PROGRAM" verify card --in backup)" = "47 of 47 files are backed up: safe to erase"
+find card -printf '%p %s %T@ %C@\n' | sort | cmp - before
