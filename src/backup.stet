@@ -46,6 +46,7 @@ fn sizes_of(backup: Source, contents: Contents) -> Sizes {
 // `inputs` are all the files and folders that the command was given.
 pub fn Action.apply(self, file: File, inputs: Set<Identity>) -> Report {
   claim if self is :verify(_) | :check { saving.save_in_turn never called }
+  claim if self is not :pack(_, true) { io.Folder.rename_new never called }
 
   source.with_open(file.place, opened => {
     name = @saved_name(file.name)
@@ -115,6 +116,16 @@ fn pack(
 ) -> Report {
   proved require not saving.is_reserved(name)
 
+  // Nothing is moved but a damaged backup, and only when that's asked for.
+  claim before io.Folder.rename_new(_, _, _) {
+    repairs
+      and last verifying.compare returned :damaged
+      and last repair.obstacle_to_moving returned none
+  }
+
+  // A card may be erased on the strength of this, so the new backup is unpacked first.
+  claim if succeeds and result is :repaired(_) { last verifying.compare returned :matches }
+
   outline = outline_of(file, place, folder, name)
   for _ in 0..max_looks {
     if saving.save_if_free(folder, name, output => write(file, outline, output)) is some(size) {
@@ -148,6 +159,7 @@ fn pack(
 fn mend(file: Source, outline: Outline?, folder: Path, name: Str, seen: io.Stat) -> Size? {
   require if outline is some(frame) { frame.pixels_end <= file.size }
   proved require not saving.is_reserved(name)
+  claim if succeeds and result is not none { last verifying.compare returned :matches }
 
   size = try saving.save_instead(folder, name, seen, output => write(file, outline, output))
   if compare(file, folder, name) is not :matches {

@@ -126,6 +126,8 @@ fn save_in_turn<E>(
 // before.
 fn commit_instead(pending: PendingFile, folder: io.Folder, name: Str, seen: io.Stat) {
   // The name is free between the two renames, so the slow part comes first.
+  claim before io.Folder.rename_new(_, _, _) { Disk.sync_yielding returned :done }
+
   match Disk.sync_yielding(pending.file, true) {
     :done => {}
     :failed(reason) => fail folder.error(name, reason)
@@ -154,6 +156,9 @@ fn set_aside(folder: io.Folder, name: Str) -> Text {
 }
 
 fn aside_name(name: Str, count: Int) -> Text {
+  // `check` and `unpack` pass over it in a folder, and no later save removes it.
+  claim not result.ends_with(".rpk"), not is_reserved(result)
+
   ending = if count == 1 { ".damaged" } else { ".{count}.damaged" }
   "{name.first_bytes(max_name_size - ending.size)}{ending}"
 }
