@@ -52,6 +52,7 @@
   or folder that the command was given. Moving those would break rule 7, 8 or 9.
 - If NAME.rpk.damaged is taken, the damaged backup becomes NAME.rpk.2.damaged, and so on. NAME.rpk
   is cut short if the whole would have over 255 bytes. A link is moved, and not what it leads to.
+  Until it's deleted, it stands in the way of a card's folder that has that very name.
 - `pack` and `verify` list each folder again when they've finished. A file that has appeared is a
   failure, and for `verify` so is one whose size or time has changed.
 - A backup whose name isn't NAME.rpk is restored under its whole name, with .pgm added. So is one

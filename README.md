@@ -17,23 +17,30 @@ Each of those four takes files and folders. A folder stands for its files at any
 `unpack` and `check`, just those that end in `.rpk`. Their results keep the folder's name and the
 path below it. Empty folders aren't kept, and links, pipes and devices in a folder are failures. A
 file that's named by itself is saved straight in the `--to` folder, and `pack` refuses it unless
-it's a frame. A folder whose backups would lie inside it is refused.
+it's a frame or is being repaired. A folder whose backups would lie inside it is refused.
 
 `verify` takes what `pack` was given, unpacks each file's backup and compares every byte. It prints
 `PATH: missing`, `PATH: damaged` or `PATH: differs` for each that doesn't match. Its last line is
 `N of M files are backed up: safe to erase` if all of them match and nothing failed. Otherwise that
 ends in `do not erase`, and the exit code is 1.
 
+`pack card --to backup --repair` backs a file up afresh where `verify` would say `damaged`, and ends
+its line with `, repaired`. A backup that differs is still refused. The damaged one is kept as
+NAME.rpk.damaged, in case it's all that's left of another photo, so a repair needs room for both.
+`check` and `unpack` pass over those in a folder, and you can delete them when you like. A repair is
+refused if it would move what's being packed, or a folder of other backups.
+
 A file that fails is reported and the others go ahead. The exit code is then 1, and it's 2 for a
 wrong command line. No file is ever replaced, and one that already holds the same bytes counts as
-done, so an interrupted run can just be started again. `pack` doesn't unpack what it wrote, so run
-`verify` before you erase the card. It uses every core, or as many as `STET_CORES` says. A closed
-pipe, as with `| head`, stops the work with 141. If the report can't be written for any other
-reason, the work is done and the code is 101.
+done, so an interrupted run can just be started again. Except in a repair, `pack` doesn't unpack
+what it wrote, so run `verify` before you erase the card. It uses every core, or as many as
+`STET_CORES` says. A closed pipe, as with `| head`, stops the work with 141. If the report can't be
+written for any other reason, the work is done and the code is 101.
 
 A file is written under a hidden name that ends in `.saving~`, and gets its own once it's whole and
 on the disk. Ctrl-C, SIGTERM and SIGHUP remove the hidden files. `kill -9` or a power cut can leave
-up to three for each core, which are removed when the same command is run again.
+up to three for each core, which are removed when the same command is run again. One in the midst of
+a repair can also leave the damaged backup renamed, and the new one still to be made.
 
 On four cores of a 2.1 GHz Xeon with AVX-512, with the frames in the page cache:
 
@@ -71,7 +78,7 @@ of the format: changing them needs a new version number.
 A file that isn't a frame gets 16 bytes added, for its size and its checksum (src/stored.stet), and
 is copied a piece at a time: a video of 32 GB took 13 MB of memory. Earlier releases call such a
 backup damaged. src/listing.stet finds a folder's files, src/overlap.stet keeps backups off the
-card, and src/verifying.stet compares.
+card, src/verifying.stet compares, and src/repair.stet says what a repair mustn't move.
 
 ## What's proved
 A claim about what's read from a file holds as long as the file doesn't change meanwhile. The claims
@@ -105,6 +112,15 @@ That `pack` hands those levels on to the strips is only tested.
 - The code that lists folders and compares files can only read them, and `verify` never begins a
   save. That `pack` saves nothing on a card is only tested.
 
+**Repairs.**
+- Only `pack` renames a file that was already there, and only when it's asked to repair, after
+  `verify`'s comparison has found damage and a new file has been synced. That it's the damaged file
+  that's renamed, and never what's being packed or a folder of backups, is only tested.
+- A file is only reported as repaired after that comparison has found a match. So that it can be
+  restored is checked on every repair.
+- The name that's made for a damaged backup never ends in `.rpk` or `.saving~`. That `check` and
+  `unpack` then find no damage in the folder is only tested.
+
 **The stages of the round trip.** Each is proved by itself, for any values:
 
 | | Proved | Only tested |
@@ -123,13 +139,14 @@ Nor can the code that shares out the strips ask how many threads there are. That
 are then equal is only tested.
 
 **Forged input.** No frame or backup can make an index, a shift, a division or a contract fail in
-this program's code, or make a number overflow, apart from five counts of rows, votes, jobs and
-files. Six `panic` calls state assumptions that no file's bytes affect (`stet check -v` lists them).
-This doesn't cover running out of memory, which is only tested, or the code of Stet's libraries.
+this program's code, or make a number overflow, apart from six counts of rows, votes, jobs, files
+and names. Six `panic` calls state assumptions that no file's bytes affect (`stet check -v` lists
+them). This doesn't cover running out of memory, which is only tested, or the code of Stet's
+libraries.
 
 **Other files.** The only file that's opened for writing is a new one, which only gets a name that's
-free. The only other that's removed is the `.saving~` file of an earlier save of that name, and no
-result is ever given such a name.
+free, as does one that's renamed. The only other that's removed is the `.saving~` file of an earlier
+save of that name, and no result is ever given such a name.
 
 ## What's only checked or tested
 - **Checked on every pack:** that each pixel's level is among those that were found, in case the
@@ -138,6 +155,8 @@ result is ever given such a name.
   The header and the trailer only have the first. A stored file has its size and one CRC-32.
 - Generated cards are tested to have each file restored or reported, and to be called safe to erase
   just if all of them are restored. test/cards.sh has videos that are larger than the memory.
+- Repairs are tested on each kind of damage and on generated cards, with kills, power cuts, failing
+  disks and Ctrl-C, and from several runs at once, on a real disk too (test/repair.sh).
 - Backups are tested to be kept off the card through `..`, links and names in another case. A card
   that's mounted in two places hasn't been tried. `pack` wouldn't notice that if the `--to` folder
   is new, though `verify` should.
