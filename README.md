@@ -116,8 +116,8 @@ That `pack` hands those levels on to the strips is only tested.
 - Only `pack` renames a file that was already there, and only when it's asked to repair, after
   `verify`'s comparison has found damage and a new file has been synced. That it's the damaged file
   that's renamed, and never what's being packed or a folder of backups, is only tested.
-- A file is only reported as repaired after that comparison has found a match. So that it can be
-  restored is checked on every repair.
+- A file is only reported as repaired after that comparison has found a match. So the round trip
+  is checked on every repair.
 - The name that's made for a damaged backup never ends in `.rpk` or `.saving~`. That `check` and
   `unpack` then find no damage in the folder is only tested.
 

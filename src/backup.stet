@@ -116,11 +116,12 @@ fn pack(
 ) -> Report {
   proved require not saving.is_reserved(name)
 
-  // Nothing is moved but a damaged backup, and only when that's asked for.
+  // Nothing is moved but a damaged backup, only when that's asked for, and after a sync.
   claim before io.Folder.rename_new(_, _, _) {
     repairs
       and last verifying.compare returned :damaged
       and last repair.obstacle_to_moving returned none
+      and Disk.sync_yielding returned :done
   }
 
   // A card may be erased on the strength of this, so the new backup is unpacked first.

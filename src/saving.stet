@@ -176,6 +176,7 @@ fn remove_leftover(folder: io.Folder, name: Str) {
 // Like `save_new`, for bytes that are all at hand.
 pub fn save_bytes(folder: Path, name: Str, bytes: [u8]) {
   proved require not is_reserved(name)
+  claim io.Folder.rename_new never called
 
   save_new(
     folder,
