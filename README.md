@@ -81,8 +81,9 @@ backup damaged. src/listing.stet finds a folder's files, src/overlap.stet keeps 
 card, src/verifying.stet compares, and src/repair.stet says what a repair mustn't move.
 
 ## What's proved
-A claim about what's read from a file holds as long as the file doesn't change meanwhile. The claims
-of Stet's libraries are taken as given.
+Each proof is about one step, such as finding the levels or comparing two files. That the commands
+run those steps on the right files, and write and print their results, is only tested. The proofs
+assume that a file doesn't change while it's read, and that Stet's libraries keep their own claims.
 
 **Levels.** A level is left out if it occurs nowhere in the frame, and only then. Each that's kept
 comes back from its number, and the saved bitmap gives back the same levels with the same numbers.
@@ -95,37 +96,35 @@ That `pack` hands those levels on to the strips is only tested.
   header, the strips and the trailer fill the restored file, with no hole or overlap.
 - `check` only passes a backup that it has unpacked.
 - In both versions, `pack` never makes a strip that would be refused as too small.
-- The proofs stop at the calls that write, and at the packed file's layout: that each field is read
-  back from where it was put is only tested.
+- That each part of a packed file is read back from where it was put is only tested.
 
 **Cards.**
-- Every path that's given leads to at least one file or failure. Of what's found in a folder, `pack`
-  and `verify` pass over nothing but the folders that could be read, and only take plain files. That
-  the search finds everything, and that each file then gets its report, is only tested.
-- The loop that copies a stored file hands on just that file's bytes, in order, and its backup is at
-  most 100 bytes larger. `unpack` and `check` only accept it if they have the saved checksum.
-- `verify` only finds a match after a comparison that unpacked a backup whole and found the sizes
-  equal. A piece only passes if it equals the file's bytes at its place. That the right two files
-  are compared, and every piece of them, is only tested.
-- The verdict has the exit code 0 just if all the files that were counted matched and nothing
-  failed. The counting and the wording are only tested.
-- The code that lists folders and compares files can only read them, and `verify` never begins a
-  save. That `pack` saves nothing on a card is only tested.
+- Every path that's given leads to at least one file or failure. `pack` and `verify` take each plain
+  file that they find in a folder, and anything else there but a readable folder is a failure. That
+  the search finds everything is only tested.
+- The loop that copies a stored file keeps its bytes exact and in order, and the backup is at most
+  100 bytes larger. `unpack` and `check` only accept that backup if its checksum is right.
+- `verify` only finds a match if the backup unpacks whole, to the file's size. Each piece that it
+  compares has to equal the file's bytes at that place. That it compares every piece is only tested.
+- `verify`'s verdict has the exit code 0 if every file matched and nothing failed, and only then.
+  Counting the files is only tested, and so is that "safe to erase" goes with that code.
+- Listing a folder and comparing a file can change nothing. That the rest of `pack` and `verify`
+  leaves a card alone is only tested.
 
 **Repairs.**
-- Only `pack` renames a file that was already there, and only when it's asked to repair, after
-  `verify`'s comparison has found damage and a new file has been synced. That it's the damaged file
-  that's renamed, and never what's being packed or a folder of backups, is only tested.
+- A file that was already there is only renamed by `pack --repair`, after `verify`'s comparison has
+  found damage. That the new backup is on the disk by then is only tested. So is that it never moves
+  what's being packed, or a folder of other backups.
 - A file is only reported as repaired after that comparison has found a match. So the round trip
   is checked on every repair.
-- The name that's made for a damaged backup never ends in `.rpk` or `.saving~`. That `check` and
-  `unpack` then find no damage in the folder is only tested.
+- A damaged backup's new name never ends in `.rpk` or `.saving~`. That `check` and `unpack` then
+  find no damage in the folder is only tested.
 
 **The stages of the round trip.** Each is proved by itself, for any values:
 
 | | Proved | Only tested |
 |-|-|-|
-| Version 2's lanes | Each pixel comes back to its own column. | |
+| Version 2's lanes | Each pixel comes back to its own column. | That both sides take the same columns for green. |
 | Version 2's predictors | A row of greens, reds or blues comes back from its codes, and the two sides end it in step. | Moving on to the next row, and the order of the rows. |
 | Version 2's range coder | One lane's decoder undoes its encoder for one code, at any scale and in any range. A vector's words go back to the lanes that stored them. | The loops that chain those steps into blocks, and the list of excesses. |
 | Version 1's predictors | A row comes back from its codes, whatever its forecast is. | Splitting the pixels into planes, and that both sides make the same forecast. |
@@ -134,19 +133,19 @@ That `pack` hands those levels on to the strips is only tested.
 **So the whole round trip is tested, not proved.** `check` tries it on your own frames.
 
 **Threads.** The frame alone decides its levels, its version and its strips, and those are written
-in order. The code that packs a strip can only read files, so it can't tell which thread it's on.
-Nor can the code that shares out the strips ask how many threads there are. That the packed files
-are then equal is only tested.
+in order. The code that packs a strip can't tell which thread it's on. That the packed file is the
+same for any number of threads is only tested. The cores do share the memory, so a frame that's over
+65,536 wide can be refused on many cores and accepted on few.
 
 **Forged input.** No frame or backup can make an index, a shift, a division or a contract fail in
 this program's code, or make a number overflow, apart from six counts of rows, votes, jobs, files
 and names. Six `panic` calls state assumptions that no file's bytes affect (`stet check -v` lists
-them). This doesn't cover running out of memory, which is only tested, or the code of Stet's
-libraries.
+them). This doesn't cover running out of memory, which is only tested, a run that never ends, or the
+code of Stet's libraries.
 
-**Other files.** The only file that's opened for writing is a new one, which only gets a name that's
-free, as does one that's renamed. The only other that's removed is the `.saving~` file of an earlier
-save of that name, and no result is ever given such a name.
+**Files that are already there.** None is written to or replaced: a new or renamed file only gets a
+name that's free. None is removed, except the hidden `.saving~` file that an earlier save of the
+same name left behind. No backup or restored file is given a name with that ending.
 
 ## What's only checked or tested
 - **Checked on every pack:** that each pixel's level is among those that were found, in case the
