@@ -74,3 +74,97 @@ These follow README.md or NOTES.md, but could hurt a user. Each was seen.
 - 8,000 files or folders on one command line, which took under two seconds.
 
 Not tried: a card that's mounted twice, real FAT or network disks, and a user other than root.
+
+## 2027-01-09, a second review, of 2c8bd29
+The code is as it was for the review above, whose bugs still stand. Five more were found. In the
+first two, `pack` exits with 0 though it hasn't backed the photo up. `verify` catches both.
+
+### Bugs
+**1. A frame that's copied over while it's packed gets an empty backup, and counts as done.**
+
+    for n in 1 2 3 4 5 6; do rawpack sample --to card --seed $n; done
+    rawpack sample --to new --seed 9
+    rawpack pack card --to backup &
+    until ls -A backup/card 2> /dev/null | grep -q 'sample-1.*saving'; do :; done
+    cp new/sample-9.pgm card/sample-1.pgm; wait $!
+
+- Right: the new frame is backed up, or a failure is reported. NOTES.md says that a frame that
+  changes while it's packed is read again, and that only a change that keeps its size and time can
+  be missed.
+- Seen, in 19 of 20 tries: `card/sample-1.pgm: 0 bytes stored` and exit code 0, though `cp` ended
+  before the run did. The backup holds neither the old photo nor the new one. `verify` says
+  `differs`, and `pack --repair` refuses the frame as "different" until that's cleared away by hand.
+- With its first write held up by `strace`, a frame of 111 bytes that grew meanwhile wasn't read
+  again either, where one of 5,011 bytes was.
+
+**2. A frame that's replaced while it's packed isn't read again.** Take the steps above, with `mv`
+in place of `cp`. That's how `rsync` and many editors save a file.
+
+- Right: as above. The file at that path has another time, and may have another size.
+- Seen, in 20 of 20 tries: the old frame's line and exit code 0. The frame that's now on the card is
+  left out without a word, and is then refused as "different".
+
+**3. A killed repair of a named file that isn't a frame can't be finished by running it again.** The
+`strace` line kills it between its two renames.
+
+    mkdir card backup && echo hi > card/a.xmp && echo x > backup/a.xmp.rpk
+    strace -f -o /dev/null -e inject=renameat2:error=EIO:signal=KILL:when=2 \
+      rawpack pack card/a.xmp --to backup --repair
+    rawpack pack card/a.xmp --to backup --repair
+
+- Right: the second run makes the backup and removes the hidden file, as it does for a named frame.
+  README.md says that an interrupted run can just be started again, and names this very state.
+- Seen: `rawpack: card/a.xmp: it isn't a binary PGM (P5) file` and exit code 1. There's no
+  a.xmp.rpk, and the `.saving~` file stays. Packing the file's folder does finish the work.
+
+**4. One flipped bit can leave a large video's backup beyond repair.** It's rare, since it depends
+on the video's size and first bytes.
+
+    mkdir card && truncate -s 277905536 card/clip.mov && export STET_MEMORY=64M
+    rawpack pack card --to backup
+    printf '\1' | dd of=backup/card/clip.mov.rpk bs=1 seek=3 conv=notrunc
+    rawpack verify card --in backup; rawpack pack card --to backup --repair
+
+- Right: `card/clip.mov: damaged`, and then a repair. A stored file needs little memory whatever its
+  size, and with more memory `verify` does say `damaged`.
+- Seen: both fail with `it would take too much memory on this machine`, and never mention damage. So
+  they did with 24 GB and no `STET_MEMORY`, for a file of 14,000,000,000 bytes that began with
+  `abcdef\200\200\200\200\062`.
+
+**5. Ctrl-C reports a failure for a file that's waiting for another run.**
+
+    mkdir card && truncate -s 2G card/v
+    rawpack pack card --to b & sleep 0.3; kill -STOP $!
+    timeout -s INT 2 rawpack pack card --to b; kill -CONT $!
+
+- Right: no line. NOTES.md says that the files that aren't finished get no report.
+- Seen, every time: `rawpack: card/v: b/card/v.rpk: it's busy`. It does no other harm.
+
+### For the owner to decide
+Each was seen.
+- **The memory limit is for each file, and not for the run.** With `STET_MEMORY=128M`, eight sample
+  frames from pipes took 282 MB, and unpacking ten files of two frames each took 283 MB. None was
+  refused. A container of that size would probably kill the run, but that wasn't tried.
+- **A named sidecar's repair fails if it's run twice,** with "it isn't a binary PGM (P5) file".
+  NOTES.md has this as an open question, but the ticket says that a matching backup counts as done.
+- **`pack` says nothing of a file that's edited after its turn,** though it lists the card again at
+  the end, and does report a new file.
+- **A run waits without a word for one that's suspended,** as by Ctrl-Z, if both need one name.
+- **`unpack` won't restore into a subfolder that's a link to another disk.** It says "access is
+  denied", and tells the user to edit package.stet. NOTES.md only has such a rule for `pack` and
+  `verify`.
+
+### Tried, with nothing wrong
+- 4,700 runs of `pack`, `--repair`, `unpack` and `verify`, with each call of 13 system calls failed
+  in turn. None gave a false "safe to erase", a false success or a half-written file, or lost a
+  damaged backup. A pipe and a sync that stalled for 130 seconds were waited for.
+- 4,000 generated cards with odd, long and clashing names, in the given folder and `--to` too. Those
+  without a clash were damaged and repaired twice, and came back exactly.
+- Read-only, write-only and unreadable files and folders, as root without its right to ignore
+  permissions. Closed standard streams, a limit on file size, and dates far from today.
+- A frame of 65,535 by 65,535, frames of 48 million pixels in one row or one column, and a folder of
+  100,000 files, which took 11 seconds. All four color orders pack to within 0.1% of one size.
+- Ctrl-C while reading a pipe, storing a video or printing to a pipe that nobody reads.
+
+Still not tried: a card that's mounted twice, real FAT or network disks, and a disk that ignores
+case.
