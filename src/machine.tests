@@ -1,5 +1,6 @@
 // Sets up and looks at the simulated machine's disk.
 import file_details
+import io
 import system
 import server/scenarios
 
@@ -12,6 +13,12 @@ pub fn make_link(target: Str, at: Str) {
 pub fn make_pipe(at: Str) {
   scenarios.main_host().run_function(() => {
     file_details.make_pipe(system.any_path(at), 0o644) catch e { panic("{e}") }
+  })
+}
+
+pub fn move(from: Str, to: Str) {
+  scenarios.main_host().run_function(() => {
+    io.rename(system.any_path(from), system.any_path(to), durable: false) catch e { panic("{e}") }
   })
 }
 

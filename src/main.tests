@@ -643,6 +643,37 @@ test "a file that appears while its card is packed isn't left out without a word
   })
 }
 
+// Starts a run on a slow disk, and waits until it's saving a file in safe.
+fn start_saving(arguments: Str) -> scenarios.HostProcess {
+  scenarios.set_disk_fault(:slow(100ms))
+  process = scenarios.start_command(arguments)
+  while not files_in("safe").any(path => path.ends_with(".saving~")) { scenarios.wait(10ms) }
+  process
+}
+
+test "a frame that's being copied onto the card doesn't get an empty backup" with scenarios {
+  with_tool(() => {
+    frame = camera.shoot(60, 40, 1)
+    write_file("card/a.pgm", "")  // cp empties the file first.
+    process = start_saving("pack card --to safe")
+    write_file("card/a.pgm", frame)
+    expect process.wait_for_exit(4s) == 0
+    expect read_file_bytes("safe/card/a.pgm.rpk") == in_memory.pack(frame)
+  })
+}
+
+test "a frame that's replaced while it's packed isn't left out" with scenarios {
+  with_tool(() => {
+    frame = camera.shoot(60, 50, 2)
+    write_file("card/a.pgm", camera.shoot(60, 40, 1))
+    write_file("new.pgm", frame)
+    process = start_saving("pack card --to safe")
+    machine.move("new.pgm", "card/a.pgm")
+    expect process.wait_for_exit(4s) == 0
+    expect read_file_bytes("safe/card/a.pgm.rpk") == in_memory.pack(frame)
+  })
+}
+
 fn expect_run(arguments: Str, lines: [Text], exit_code: Int, error_has: Str = "") {
   result = run_command(arguments)
   expect result.stdout == lines.map(line => "{line}\n").join("") and result.exit_code == exit_code
