@@ -3,6 +3,7 @@ import crc
 import server/scenarios {
   CommandResult, check_all_or_nothing, check_concurrent, read_file_bytes, run_command, write_file,
 }
+import sim
 import unix
 import ./earlier_release
 import ./in_memory
@@ -671,6 +672,98 @@ test "a frame that's replaced while it's packed isn't left out" with scenarios {
     machine.move("new.pgm", "card/a.pgm")
     expect process.wait_for_exit(4s) == 0
     expect read_file_bytes("safe/card/a.pgm.rpk") == in_memory.pack(frame)
+  })
+}
+
+// Runs a command again and again, and calls `meddle` before its first file operation, then before
+// its second, and so on. Each run has a folder of its own, which the functions are given.
+// `prepare` fills that, and returns the command.
+fn at_each_moment(
+  prepare: fn(Str) -> Text,
+  meddle: concurrent fn(Str, Int),
+  judge: fn(Str, CommandResult),
+) {
+  var moment = 0
+  loop {
+    moment += 1
+    here = "try{moment}"
+    command = prepare(here)
+    scenarios.wait(1s)  // A file that's written from now on has another time.
+    (result, meddled) = sim.pause_at_file_operation(
+      moment,
+      1m,
+      () => run_command(command),
+      process => meddle(here, process),
+    )
+
+    if meddled is none { return }
+    judge(here, result)
+  }
+}
+
+// What another program can do to a file.
+type Edit = rewritten | grown | replaced
+
+fn Edit.apply(self, path: Str) {
+  var bytes = read_file_bytes(path) else panic("it's there")
+  if self is :grown { bytes.push('!') } else { bytes[bytes.size - 1] ^= 1 }
+  write_file(if self is :replaced { "new" } else { path }, bytes)
+  if self is :replaced { machine.move("new", path) }
+}
+
+// What has a backup's name before a run.
+type Backup = missing | sound | damaged
+
+// What a run made of an edit.
+type Response = backed_up | refused_as_different | reported_at_the_end | missed
+
+test "whenever a file changes, pack backs up the new one or fails, until its last look"
+    with scenarios {
+  set_time_limit(120s)
+  (change, backup) = (each(Edit.all), each(Backup.all))
+  (given, to, original) = each(
+    ("card", "safe", copy "hello".bytes),
+    ("card", "safe", copy "v".repeat(5000).bytes),
+    ("card/a", "safe/card", copy first_frame),
+    ("card/a", "safe/card", first_frame + "v".repeat(5000).bytes),
+  )
+
+  with_tool(() => {
+    var responses = List<Response>()
+    at_each_moment(
+      here => {
+        write_file("{here}/card/a", original)
+        if backup is :sound {
+          write_file("{here}/safe/card/a.rpk", in_memory.store(original))
+        }
+
+        if backup is :damaged { write_file("{here}/safe/card/a.rpk", "x") }
+        "pack {here}/{given} --to {here}/{to}{if backup is :damaged { " --repair" } else { "" }}"
+      },
+      (here, _) => change.apply("{here}/card/a"),
+      (here, result) => {
+        held = read_file_bytes("{here}/safe/card/a.rpk").map(bytes => in_memory.unpack(bytes))
+        if result.exit_code == 0 and held == read_file_bytes("{here}/card/a") {
+          responses.push(:backed_up)
+          return
+        }
+
+        expect held == original and result.exit_code == result.stderr.lines().size
+        responses.push(match result.stderr.trim_prefix("rawpack: {here}/card/a: ") {
+          "" => :missed
+          "it changed during the run\n" => :reported_at_the_end
+          "the folder already has a different a.rpk, which was left alone\n" =>
+            :refused_as_different
+          else => panic("{result.stderr}")
+        })
+      },
+    )
+
+    // Nothing follows the last look, but closing the folder that it was taken in.
+    expect responses.count(response => response is :missed) <= 1
+    responses.dedup()
+    early: Response = if backup is :sound { :refused_as_different } else { :backed_up }
+    expect responses.filter(response => response is not :missed) == [early, :reported_at_the_end]
   })
 }
 
