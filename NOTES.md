@@ -62,9 +62,9 @@
 - Files are reported in the order that they were given, and of two that need one name the first
   gets it.
 - A backup that's already there counts as done if it unpacks to the frame, in any version.
-- A frame that changes while it's packed is read again, and so is any file that fails and turns out
-  to have changed. It's refused if that happens three times. A change that keeps both the file's
-  size and its time can be missed.
+- A plain file of any size is read again if the one at its path has another size or time when its
+  backup is on the disk and about to get its name, or has been found to match. So is any file that
+  fails and turns out to have changed. It's refused if that happens three times.
 - Only a few strips are in memory at once. A pipe's contents, a header, the bytes after the pixels
   and the list of strips are held whole, and a file is refused if that would take over half of the
   memory. That's the machine's or the container's, or `STET_MEMORY` (such as 2G) if it's less.

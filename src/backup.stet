@@ -137,7 +137,11 @@ fn pack(
 
     // An earlier release packed the same frame into other bytes, and that backup matches too.
     match compare(file, folder, name) {
-      :matches => return :done(sizes_for(file, outline, saving.keep(folder, name)))
+      :matches => {
+        size = saving.keep(folder, name)
+        file.check_current()
+        return :done(sizes_for(file, outline, size))
+      }
       :differs => fail saving.NameTaken { name }
       :damaged => {
         if repair.obstacle_to_moving(folder, name, seen, inputs) is some(reason) {
@@ -179,7 +183,9 @@ fn write(file: Source, outline: Outline?, output: saving.Output) -> Size {
     none => stored.pack(file, (at, piece) => output.put(at, piece))
   })
 
-  file.check_unchanged()
+  // The sync can take longer than the writing, and a backup that has its name is there to stay.
+  output.sync()
+  file.check_current()
   size
 }
 

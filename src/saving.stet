@@ -30,6 +30,22 @@ pub fn Output.put(self, at: Size, bytes: [u8]) {
   @file.write_at(at, bytes) catch reason { fail io.error(@path, reason) }
 }
 
+// Waits until what has been written is on the disk.
+pub fn Output.sync(self) {
+  sync(@file) catch reason { fail io.error(@path, reason) }
+}
+
+fn sync(file: FileId) fails system.FsError {
+  claim if succeeds { Disk.sync_yielding returned :done }
+
+  match Disk.sync_yielding(file, true) {
+    :done => {}
+    :failed(reason) => fail reason
+    :canceled => fail :canceled
+    :timed_out | :malformed => fail :other
+  }
+}
+
 // Whether a later save could take a file of this name for its own leftover, and remove it.
 pub fn is_reserved(name: Str) -> Bool { name.ends_with(".saving~") }
 
@@ -128,13 +144,7 @@ fn commit_instead(pending: PendingFile, folder: io.Folder, name: Str, seen: io.S
   // The name is free between the two renames, so the slow part comes first.
   claim before io.Folder.rename_new(_, _, _) { Disk.sync_yielding returned :done }
 
-  match Disk.sync_yielding(pending.file, true) {
-    :done => {}
-    :failed(reason) => fail folder.error(name, reason)
-    :canceled => fail folder.error(name, :canceled)
-    :timed_out | :malformed => fail folder.error(name, :other)
-  }
-
+  sync(pending.file) catch reason { fail folder.error(name, reason) }
   if folder.stat(name) != seen { fail folder.error(name, :exists) }
   aside = set_aside(folder, name)
   pending.commit() catch e {

@@ -14,7 +14,14 @@ const max_doubtful_size = 4096
 // What can't be read twice, such as a pipe, is held in memory.
 type Contents = held(List<u8>) | open(io.File, io.Stat)
 
-pub type Source { contents: Contents, pub readonly size: Size, pub readonly room: Room }
+// `stamp` is what `place` had before anything was read.
+pub type Source {
+  contents: Contents,
+  pub readonly size: Size,
+  pub readonly room: Room,
+  place: Place? = none,
+  pub readonly stamp: Stamp? = none,
+}
   claim if @contents is :held(bytes) { bytes.size == @size }
 
 pub fn Source.of(take bytes: List<u8>, room: Room = memory.unlimited) -> Source {
@@ -32,33 +39,55 @@ pub fn Place.error(self, reason: system.FsError) -> io.Error {
   }
 }
 
+// A plain file's size and time, by which a change is told. Its inode is left out, since on a FAT
+// card that can change by itself.
+pub data Stamp { size: Int, modified: system.FileTime }
+
+fn stamp_of(stat: io.Stat?) -> Stamp? {
+  if stat is some(seen) and seen.kind is :file {
+    Stamp { size: seen.size, modified: seen.modified }
+  } else {
+    none
+  }
+}
+
+// Returns none if no plain file is there now.
+pub fn Place.stamp(self) -> Stamp? {
+  stamp_of(match self {
+    :named(path) => io.stat(path)
+    :below(folder, path) => io.Folder.open_to_read(folder).stat(path)
+  })
+}
+
 pub fn Source.open(place: Place) -> Source {
   room = Room.on_this_machine()
-  bytes = match place {
+  (stamp, bytes) = match place {
     :named(path) => {
       // A pipe mustn't be opened just for a look, since its writer would see it close.
-      if io.stat(path) is some(seen) and seen.kind is :file and seen.size > max_doubtful_size {
-        return Source.of_open(io.open(path), room)
+      seen = place.stamp()
+      if seen is some(plain) and plain.size > max_doubtful_size {
+        return Source.of_open(io.open(path), place, room)
       }
 
-      io.read(path, room.for_file)
+      (seen, io.read(path, room.for_file))
     }
     :below(folder, path) => {
       file = io.Folder.open_to_read(folder).open(path)
-      if file.stat().size > max_doubtful_size { return Source.of_open(file, room) }
-      file.read_all(room.for_file)
+      stat = file.stat()
+      if stat.size > max_doubtful_size { return Source.of_open(file, place, room) }
+      (stamp_of(stat), file.read_all(room.for_file))
     }
   } catch io.Error { reason: :too_large, .. } {
     fail memory.TooLarge {}
   }
 
-  Source.of(bytes, room)
+  Source { size: bytes.size, contents: :held(bytes), room, place, stamp }
 }
 
-fn Source.of_open(take file: io.File, room: Room) -> Source {
+fn Source.of_open(take file: io.File, place: Place, room: Room) -> Source {
   stat = file.stat()
   size = Size.of(stat.size) else fail file.error(:too_large)
-  Source { size, contents: :open(file, stat), room }
+  Source { size, contents: :open(file, stat), room, place, stamp: stamp_of(stat) }
 }
 
 // Calls `f` with the open file, and again if it fails with `changed`, or if the file has changed
@@ -74,14 +103,21 @@ pub fn with_open<T: Owned, E>(place: Place, f: fn(Source) -> T fails E | io.Erro
 
 fn attempt<T: Owned, E>(source: Source, f: fn(Source) -> T fails E | io.Error) -> T {
   f(source) catch e {
-    source.check_unchanged()
+    source.check_current()
     fail e
   }
 }
 
-// This goes by the file's size and the time of its last change.
+// Fails if the bytes that were read may not belong together. This goes by the open file's size and
+// the time of its last change.
 pub fn Source.check_unchanged(self) {
   if @contents is :open(file, stat) and file.stat() != stat { fail file.error(:changed) }
+}
+
+// Also fails if they're no longer what's at the file's path, whether they're held or not.
+pub fn Source.check_current(self) {
+  @check_unchanged()
+  if @place is some(place) and place.stamp() != @stamp { fail place.error(:changed) }
 }
 
 // Whether these are its bytes. For an open file, that's whether every read has agreed with them.
