@@ -1,6 +1,9 @@
 # Notes
 
 ## Open questions
+- **Is a file that's removed while `pack` runs a failure?** The ticket only speaks of another size
+  or time. It counts as one, since rule 11 isn't true of it and it may have been moved. If its backup
+  is already made, that stays, and the message is "it changed during the run".
 - **May `--repair` destroy the damaged backup?** The ticket doesn't say, so rule 5 stands. It could
   be all that's left of another card's photo, or a later release's sound backup. It's renamed to
   NAME.rpk.damaged, and it's for the user to delete.
@@ -22,6 +25,8 @@
 9. A file that's reported as repaired can be restored from its backup, byte for byte.
 10. Once every damaged backup in a folder has been repaired, `check` and `unpack` of that folder
     find no damage.
+11. If `pack` exits with 0, each plain file's backup holds what's at its path when the run ends,
+    apart from a change that keeps both size and time, or comes after the last look.
 
 ## Other rules
 - A frame is a binary PGM (P5) file. Makers' own formats count as other files.
@@ -54,7 +59,9 @@
   is cut short if the whole would have over 255 bytes. A link is moved, and not what it leads to.
   Until it's deleted, it stands in the way of a card's folder that has that very name.
 - `pack` and `verify` list each folder again when they've finished. A file that has appeared is a
-  failure, and for `verify` so is one whose size or time has changed.
+  failure. So is one whose size or time has changed: for `verify` since it was first listed, and for
+  `pack` since it was last read. `pack` still prints that file's line, unless the change kept it
+  from reading a repair back.
 - A backup whose name isn't NAME.rpk is restored under its whole name, with .pgm added. So is one
   whose NAME ends in `.saving~`, which is kept for files that are being written. `verify` still
   counts a card's file of such a name as backed up.

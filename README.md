@@ -37,6 +37,11 @@ what it wrote, so run `verify` before you erase the card. It uses every core, or
 `STET_CORES` says. A closed pipe, as with `| head`, stops the work with 141. If the report can't be
 written for any other reason, the work is done and the code is 101.
 
+If a file has another size or time when its backup is ready, `pack` reads it again, and refuses it
+after three tries. It looks at each file once more as the run ends. One that has changed by then is
+a failure, with "it changed during the run", and its backup is left alone. **A change that keeps
+both size and time, or comes after that last look, can be missed.**
+
 A file is written under a hidden name that ends in `.saving~`, and gets its own once it's whole and
 on the disk. Ctrl-C, SIGTERM and SIGHUP remove the hidden files. `kill -9` or a power cut can leave
 up to three for each core, which are removed when the same command is run again. One in the midst of
@@ -154,6 +159,8 @@ same name left behind. No backup or restored file is given a name with that endi
   The header and the trailer only have the first. A stored file has its size and one CRC-32.
 - Generated cards are tested to have each file restored or reported, and to be called safe to erase
   just if all of them are restored. test/cards.sh has videos that are larger than the memory.
+- That `pack` notices a file that's changed or replaced is tested, with the change made before each
+  of its file operations in turn, and with `cp` and `mv` on a real disk (test/changing.sh).
 - Repairs are tested on each kind of damage and on generated cards, with kills, power cuts, failing
   disks and Ctrl-C, and from several runs at once, on a real disk too (test/repair.sh).
 - Backups are tested to be kept off the card through `..`, links and names in another case. A card

@@ -11,7 +11,7 @@ import ./packed
 import ./pgm { Outline }
 import ./repair
 import ./saving
-import ./source { Place, Source }
+import ./source { Place, Source, Stamp }
 import ./stored
 import ./survey
 import ./verifying { Finding }
@@ -34,7 +34,8 @@ pub type Action = pack(Path, repairs: Bool) | unpack(Path) | check | verify(Path
 // The sizes in bytes of a frame's two forms, or of another file.
 pub type Sizes = frame(raw: Size, packed: Size) | stored(Size)
 
-pub type Report = done(Sizes) | repaired(Sizes) | compared(Finding)
+// A new backup is `outdated` if its file changed before the two could be compared.
+pub type Report = done(Sizes) | repaired(Sizes) | outdated | compared(Finding)
 
 fn sizes_of(backup: Source, contents: Contents) -> Sizes {
   match contents {
@@ -43,14 +44,15 @@ fn sizes_of(backup: Source, contents: Contents) -> Sizes {
   }
 }
 
-// `inputs` are all the files and folders that the command was given.
-pub fn Action.apply(self, file: File, inputs: Set<Identity>) -> Report {
+// `inputs` are all the files and folders that the command was given. Also returns the stamp of the
+// file that the report is about, if that's a plain one.
+pub fn Action.apply(self, file: File, inputs: Set<Identity>) -> (Report, Stamp?) {
   claim if self is :verify(_) | :check { saving.save_in_turn never called }
   claim if self is not :pack(_, true) { io.Folder.rename_new never called }
 
   source.with_open(file.place, opened => {
     name = @saved_name(file.name)
-    match self {
+    report: Report = match self {
       :pack(to, repairs) => {
         folder = saving.path_of(to, file.subfolder)
         pack(opened, file.place, folder, name, repairs, inputs) catch levels.Uncounted(_) {
@@ -64,6 +66,8 @@ pub fn Action.apply(self, file: File, inputs: Set<Identity>) -> Report {
         :compared(compare(opened, folder, path))
       }
     }
+
+    (report, opened.stamp)
   })
 }
 
@@ -149,9 +153,7 @@ fn pack(
         }
 
         if not repairs { fail repair.Refusal { name, reason: :not_asked } }
-        if mend(file, outline, folder, name, seen) is some(size) {
-          return :repaired(sizes_for(file, outline, size))
-        }
+        if mend(file, outline, folder, name, seen) is some(report) { return report }
       }
       :missing => {}
     }
@@ -160,18 +162,18 @@ fn pack(
   fail io.error("{folder}/{name}", :busy)
 }
 
-// Returns the new backup's size, or none if the damaged one is no longer as it was `seen`.
-fn mend(file: Source, outline: Outline?, folder: Path, name: Str, seen: io.Stat) -> Size? {
+// Returns none if the damaged backup is no longer as it was `seen`.
+fn mend(file: Source, outline: Outline?, folder: Path, name: Str, seen: io.Stat) -> Report? {
   require if outline is some(frame) { frame.pixels_end <= file.size }
   proved require not saving.is_reserved(name)
-  claim if succeeds and result is not none { last verifying.compare returned :matches }
+  claim if succeeds and result is some(:repaired(_)) { last verifying.compare returned :matches }
 
   size = try saving.save_instead(folder, name, seen, output => write(file, outline, output))
-  if compare(file, folder, name) is not :matches {
-    fail repair.Refusal { name, reason: :still_wrong }
-  }
 
-  size
+  // The backup has its name now, so it's too late to read the file again.
+  finding = compare(file, folder, name) catch io.Error { reason: :changed, .. } { return :outdated }
+  if finding is not :matches { fail repair.Refusal { name, reason: :still_wrong } }
+  :repaired(sizes_for(file, outline, size))
 }
 
 // Returns the backup's size.

@@ -14,12 +14,13 @@ import tasks
 import unicode
 import ./backup { Action, Sizes, Turn }
 import ./damage
-import ./listing { Entry, Identity, Listing }
+import ./listing { Entry, File, Identity, Listing }
 import ./memory
 import ./overlap
 import ./pgm
 import ./repair
 import ./saving
+import ./source { Stamp }
 import ./verifying { Tally }
 
 // The disk is fastest with several files to sync at once. One that's waiting holds no buffers.
@@ -32,7 +33,8 @@ const large_size = 4 << 20
 pub fn run(paths: [cli.File], action: Action) -> Tally {
   given = paths.map(path => listing.list(path, action.suffix()))
   entries = plan(given, action)
-  var tally = run_entries(entries, action, listing.identities_in(given)), late = List<Text>()
+  (tally, stamps) = run_entries(entries, action, listing.identities_in(given))
+  var late = List<Text>()
   if action is :pack(folder, _) | :unpack(folder) {
     saving.sync_names(folder, listing.subfolders_for(entries)) catch e { late.push(e.unquoted()) }
   }
@@ -44,12 +46,32 @@ pub fn run(paths: [cli.File], action: Action) -> Tally {
     }
   }
 
+  if action is :pack(_, _) {
+    for (index, stamp) in stamps {
+      some(:file(file)) = entries.get(index) else panic("a stamp is a listed file's")
+      if change_since(stamp, file) is some(message) { late.push(message) }
+    }
+  }
+
   if not tasks.is_canceled() {
     for message in late { _ = report(message) }
   }
 
-  if not late.is_empty() { tally.has_failed = true }
-  tally
+  Tally { ..tally, has_failed: tally.has_failed or not late.is_empty() }
+}
+
+// Returns a failure, unless what's at the file's path is seen to have this stamp still.
+fn change_since(stamp: Stamp, file: File) -> Text? {
+  now = file.place.stamp() catch e { return message_for(file, e) }
+  if now == stamp { none } else { file.change_message() }
+}
+
+fn message_for(file: File, error: io.Error) -> Text {
+  if file.place is :named(_) or error.path == file.label {
+    error.unquoted()
+  } else {
+    "{file.label}: {error.unquoted()}"
+  }
 }
 
 // Puts a failure in place of each path whose backups would lie on a card.
@@ -77,7 +99,10 @@ fn plan(given: [Listing], action: Action) -> List<Entry> {
   entries
 }
 
-fn run_entries(entries: [Entry], action: Action, inputs: Set<Identity>) -> Tally {
+// The position of each plain file that's done, and the stamp that it had when it was read.
+type Stamps = List<(Size, Stamp)>
+
+fn run_entries(entries: [Entry], action: Action, inputs: Set<Identity>) -> (Tally, Stamps) {
   jobs = jobs_for(entries, action)
   core_count = cores.count()
   plenty = 2 * core_count
@@ -99,7 +124,8 @@ fn run_entries(entries: [Entry], action: Action, inputs: Set<Identity>) -> Tally
     }
 
     with Turn = Semaphore(1) { work_on(spread.sorted(), entries, action, inputs) }
-    Board.tally(entries.count(entry => entry is :file(file) and file.stat is not none))
+    found = entries.count(entry => entry is :file(file) and file.stat is not none)
+    (Board.tally(found), Board.take_stamps())
   }
 }
 
@@ -144,7 +170,7 @@ fn work_on(job: [Int], entries: [Entry], action: Action, inputs: Set<Identity>) 
 
 // A line for standard output, or one for standard error. A file that matches its backup has
 // neither, and nor has one that a signal stopped.
-type Outcome = done(Text) | unmatched(Text) | failed(Text) | matched | stopped
+type Outcome = done(Text, Stamp?) | unmatched(Text) | failed(Text) | matched | stopped
 
 fn outcome_of(entry: Entry, action: Action, inputs: Set<Identity>) -> Outcome {
   if tasks.is_canceled() { return :stopped }
@@ -153,11 +179,10 @@ fn outcome_of(entry: Entry, action: Action, inputs: Set<Identity>) -> Outcome {
     :failure(message) => return :failed(message)
   }
 
-  made = action.apply(file, inputs) catch e {
+  (made, stamp) = action.apply(file, inputs) catch e {
     return :failed(match e {
       tasks.CancelReason(_) | io.Error { reason: :canceled, .. } => return :stopped
-      io.Error(error) if file.place is :named(_) or error.path == file.label => error.unquoted()
-      io.Error(error) => "{file.label}: {error.unquoted()}"
+      io.Error(error) => message_for(file, error)
       pgm.Problem(problem) => "{file.label}: {problem.message}"
       damage.Damage(found) => "{file.label}: {found.message}"
       memory.TooLarge(problem) => "{file.label}: {problem}"
@@ -168,8 +193,9 @@ fn outcome_of(entry: Entry, action: Action, inputs: Set<Identity>) -> Outcome {
 
   name = printf.replace_control_chars(file.label)
   match made {
-    :done(sizes) => :done("{name}: {describe(sizes)}")
-    :repaired(sizes) => :done("{name}: {describe(sizes)}, repaired")
+    :done(sizes) => :done("{name}: {describe(sizes)}", stamp)
+    :repaired(sizes) => :done("{name}: {describe(sizes)}, repaired", stamp)
+    :outdated => :failed(file.change_message())
     :compared(:matches) => :matched
     :compared(finding) => :unmatched("{name}: {finding.name}")
   }
@@ -192,9 +218,10 @@ type Progress {
   printed: Size = 0,
   matched: Size = 0,
   has_failed: Bool = false,
+  stamps: Stamps = [],
 }
 
-locked port Board = Progress { next_job, finish, tally }
+locked port Board = Progress { next_job, finish, tally, take_stamps }
 
 fn Progress.next_job(edit self) -> Size {
   @jobs_started += 1
@@ -206,13 +233,14 @@ fn Progress.finish(edit self, index: Size, take outcome: Outcome) {
   @outcomes[index] = outcome
   while @printed < @outcomes.size and @outcomes[@printed].take() is some(next) {
     match next {
-      :done(line) | :unmatched(line) => Console.print(line)
+      :done(line, _) | :unmatched(line) => Console.print(line)
       :failed(message) => _ = report(message)
       :matched => @matched += 1
       :stopped => {}
     }
 
-    if next is not :done(_) | :matched { @has_failed = true }
+    if next is :done(_, some(stamp)) { @stamps.push((@printed, stamp)) }
+    if next is not :done(_, _) | :matched { @has_failed = true }
 
     @printed += 1
   }
@@ -221,6 +249,8 @@ fn Progress.finish(edit self, index: Size, take outcome: Outcome) {
 fn Progress.tally(self, found: Size) -> Tally {
   Tally { found, matched: @matched, has_failed: @has_failed }
 }
+
+fn Progress.take_stamps(edit self) -> Stamps { replace(edit @stamps, []) }
 
 // Prints a failure, and returns the exit code for it.
 pub fn report(message: Str) -> u8 { io.report(1, "rawpack: {system.unquoted_line(message)}") }

@@ -12,6 +12,8 @@ import ./source { Place }
 // found.
 pub data File { label: Text, place: Place, subfolder: Text, name: Text, stat: io.Stat? }
 
+pub fn File.change_message(self) -> Text { "{@label}: it changed during the run" }
+
 // A failure is a line for standard error.
 pub type Entry = file(File) | failure(Text)
 
@@ -98,8 +100,7 @@ pub fn Listing.news_in(self, later: Listing, counts_changes: Bool) -> List<Text>
     :failure(message) => if known.has(message) { none } else { some(message) }
     :file(file) => match known.get(file.label) {
       none => some("{file.label}: it appeared during the run")
-      some(stat) if counts_changes and has_changed(stat, file.stat) =>
-        some("{file.label}: it changed during the run")
+      some(stat) if counts_changes and has_changed(stat, file.stat) => some(file.change_message())
       some(_) => none
     }
   })

@@ -22,6 +22,12 @@ pub fn move(from: Str, to: Str) {
   })
 }
 
+pub fn remove(path: Str) {
+  scenarios.main_host().run_function(() => {
+    io.remove(system.any_path(path), durable: false) catch e { panic("{e}") }
+  })
+}
+
 pub fn deny(path: Str) {
   scenarios.main_host().edit_disk(disk => disk.denied.push(path))
 }

@@ -675,6 +675,38 @@ test "a frame that's replaced while it's packed isn't left out" with scenarios {
   })
 }
 
+test "a file that keeps changing is read three times, and then refused" with scenarios {
+  changes = each(2, 3)
+  with_tool(() => {
+    write_file("card/a", "")
+    process = start_saving("pack card --to safe")
+    for size in 1..=changes {
+      // The hidden file has what was last written, and is being synced.
+      while saved_files() != [in_memory.store("v".repeat(size - 1))] { scenarios.wait(10ms) }
+      write_file("card/a", "v".repeat(size))
+    }
+
+    if changes == 2 {
+      expect process.wait_for_exit(4s) == 0 and saved_files() == [in_memory.store("vv")]
+    } else {
+      expect process.wait_for_exit(4s) == 1 and saved_files().is_empty()
+      expect process.stderr() == "rawpack: card/a: it has changed since it was read\n"
+    }
+  })
+}
+
+test "a file that's removed after its turn is a failure too, and keeps its backup" with scenarios {
+  (given, saved) = each(("two", "safe/two/a.pgm.rpk"), ("two/a.pgm two/b.pgm", "safe/a.pgm.rpk"))
+  with_tool(() => {
+    process = start_saving("pack {given} --to safe")
+    while read_file_bytes(saved) is none { scenarios.wait(10ms) }
+    machine.remove("two/a.pgm")
+    expect process.wait_for_exit(4s) == 1
+    expect process.stderr() == "rawpack: two/a.pgm: it changed during the run\n"
+    expect read_file_bytes(saved) == in_memory.pack(second_frame)
+  })
+}
+
 // Runs a command again and again, and calls `meddle` before its first file operation, then before
 // its second, and so on. Each run has a folder of its own, which the functions are given.
 // `prepare` fills that, and returns the command.
