@@ -20,3 +20,48 @@ test "$(cat ../out)" = "card/a.pgm: missing
 rm -r card
 "$PROGRAM" unpack backup/card --to .
 cmp ../a.pgm card/a.pgm
+
+# However a given path leads to its files, each command does just what it does by the plain path.
+# They're run in home, which is the folder that's saved in.
+cd ..
+mkdir -p else/card/sub
+cp a.pgm else/card
+echo note > else/card/sub/b
+"$PROGRAM" pack else/card --to else/packed > /dev/null
+outside() { find disk else -printf '%p %s %T@\n' | sort; }
+outside > before
+
+# Takes the way from home to else, and prints what's said and saved.
+try_by() (
+  rm -rf home
+  mkdir -p home/in
+  cd home
+  ln -s ../else link
+  ln -s link chain
+  ln -s "$PWD/../else" absolute
+  ln -s ../../else/card ../../else/packed in
+  for command in "pack $1/card --to ." "pack $1/card/a.pgm --to ." "verify $1/card --in ." \
+    "check $1/packed" "unpack $1/packed/card --to ." "unpack $1/packed/card/sub/b.rpk --to ."; do
+    "$PROGRAM" $command > ../out 2>&1
+    sed "s|^$1/||" ../out
+  done
+  find . -type f -exec cksum {} + | sort
+)
+
+try_by ../else > plain
+for way in link chain absolute in link/../else ../home/link; do
+  try_by "$way" > linked
+  cmp plain linked
+done
+
+# Nothing is written through a link that leaves the folder.
+cd home
+rm -r card
+ln -s ../disk card
+for command in "pack link/card" "unpack link/packed/card"; do
+  code=0
+  "$PROGRAM" $command --to . > /dev/null 2>&1 || code=$?
+  test "$code" -eq 1
+done
+cd ..
+outside | cmp - before
