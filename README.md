@@ -19,6 +19,9 @@ path below it. Empty folders aren't kept, and links, pipes and devices in a fold
 file that's named by itself is saved straight in the `--to` folder, and `pack` refuses it unless
 it's a frame or is being repaired. A folder whose backups would lie inside it is refused.
 
+A path that you give may go through links, wherever they lead, so the program has leave to read
+anywhere. It can only write in the `--to` folder, and not through a link that leads out of it.
+
 `verify` takes what `pack` was given, unpacks each file's backup and compares every byte. It prints
 `PATH: missing`, `PATH: damaged` or `PATH: differs` for each that doesn't match. Its last line is
 `N of M files are backed up: safe to erase` if all of them match and nothing failed. Otherwise that

@@ -48,8 +48,8 @@ pub fn find(given: [Listing], to: Path) -> List<Overlap?> uses files.read {
 fn holds(given: Listing, to: Path) -> Bool {
   if not given.is_folder() { return false }
   io.is_within(to, given.path) catch e {
-    // The limits deny a look at a missing folder that's outside all of the given ones, but `..`
-    // could lead back from there. And a given folder that can't be read mustn't hold up the others.
+    // No backup can lie below a dead end, but `..` could lead back from there. And a given folder
+    // that can't be read mustn't hold up the others.
     is_outside = is_dead_end(e) and not turns_back(to.display())
     if is_outside or not given.has_files() { false } else { fail e }
   }
