@@ -1268,3 +1268,26 @@ test "two repairs at once act as if one ran after the other" with scenarios {
     check_concurrent("pack one/a.pgm --to safe --repair", "pack {second} --to safe --repair")
   })
 }
+
+test "a named sidecar's repair can be run again, even if it was killed between its renames"
+    with scenarios {
+  was_killed = each(false, true)
+  with_tool(() => {
+    write_file("card/a.xmp", "<rating>5</rating>\n")
+    write_file("backup/a.xmp.rpk", "x")
+    command = "pack card/a.xmp --to backup --repair"
+    if was_killed {
+      scenarios.set_disk_fault(:slow(100ms))
+      process = scenarios.start_command(command)
+      while read_file_bytes("backup/a.xmp.rpk") is not none { scenarios.wait(10ms) }
+      process.signal(:kill)
+      expect process.wait_for_exit(4s) == 137 and files_in("backup")[0].ends_with(".saving~")
+    } else {
+      expect_run(command, ["card/a.xmp: 19 bytes stored, repaired"], 0)
+    }
+
+    expect_run(command, ["card/a.xmp: 19 bytes stored"], 0)
+    expect files_in("backup") == ["backup/a.xmp.rpk", "backup/a.xmp.rpk.damaged"]
+    expect read_file_bytes("backup/a.xmp.rpk") == in_memory.store("<rating>5</rating>\n")
+  })
+}
