@@ -1291,3 +1291,66 @@ test "a named sidecar's repair can be run again, even if it was killed between i
     expect read_file_bytes("backup/a.xmp.rpk") == in_memory.store("<rating>5</rating>\n")
   })
 }
+
+test "wherever any repair is killed, the same command finishes it" with scenarios {
+  set_time_limit(120s)
+  (given, to) = each(("card", "safe"), ("card/a", "safe/card"))
+  original = each(first_frame, first_frame[..15], "hello".bytes, "".bytes)
+  with_tool(() => {
+    at_each_moment(
+      here => {
+        write_file("{here}/card/a", original)
+        write_file("{here}/safe/card/a.rpk", "x")
+        "pack {here}/{given} --to {here}/{to} --repair"
+      },
+      (_, process) => sim.kill(process),
+      (here, _) => {
+        expect run_command("pack {here}/{given} --to {here}/{to} --repair").exit_code == 0
+        expect_repaired(here, original)
+      },
+    )
+  })
+}
+
+// The folder `here` has a sound backup of card/a, the damaged one "x", and nothing else in safe.
+fn expect_repaired(here: Str, original: [u8]) {
+  saved = "{here}/safe/card/a.rpk"
+  expect files_in("{here}/safe") == [saved, "{saved}.damaged"]
+  expect read_file_bytes(saved).map(bytes => in_memory.unpack(bytes)) == original
+  expect read_file_bytes("{saved}.damaged") == "x".bytes
+}
+
+// How many of first_frame's bytes a file begins with.
+type FrameStart = Int where 0 <= it <= 19
+
+test "with --repair, a named file fares just as it does in a folder" (
+  start: FrameStart,
+  rest: List<u8>,
+  backup: Backup,
+  has_changed: Bool,
+) with scenarios {
+  with_tool(() => {
+    original = first_frame[..start] + rest
+    write_file("card/a", if has_changed { original + [0] } else { original })
+    for to in ["whole", "named"] {
+      if backup is :sound { write_file("{to}/card/a.rpk", in_memory.store(original)) }
+      if backup is :damaged { write_file("{to}/card/a.rpk", "x") }
+    }
+
+    expect run_command("pack card/a --to named/card --repair")
+      == run_command("pack card --to whole --repair")
+    expect files_in("named").map(path => read_file_bytes(path))
+      == files_in("whole").map(path => read_file_bytes(path))
+  })
+}
+
+test "a device that isn't a frame is always refused, and its backup is left alone" with scenarios {
+  (backup, option) = (each(Backup.all), each("", " --repair"))
+  with_tool(() => {
+    if backup is :sound { write_file("safe/null.rpk", in_memory.store("")) }
+    if backup is :damaged { write_file("safe/null.rpk", "x") }
+    changes = machine.changes()
+    expect_run("pack /dev/null --to safe{option}", [], 1, "it isn't a binary PGM (P5) file")
+    expect machine.changes() == changes
+  })
+}
