@@ -4,12 +4,6 @@
 - **Is a file that's removed while `pack` runs a failure?** The ticket only speaks of another size
   or time. It counts as one, since rule 11 isn't true of it and it may have been moved. If its backup
   is already made, that stays, and the message is "it changed during the run".
-- **May `--repair` destroy the damaged backup?** The ticket doesn't say, so rule 5 stands. It could
-  be all that's left of another card's photo, or a later release's sound backup. It's renamed to
-  NAME.rpk.damaged, and it's for the user to delete.
-- **Does `--repair` take a named file that isn't a frame?** The ticket has stored files repaired
-  "whether they're named or found in a folder", so it does, if the backup is damaged. Otherwise such
-  a file is refused as before, even once it has been repaired.
 
 ## Rules that must always hold
 1. Every sensor value comes back exactly, including blown highlights and the masked border.
@@ -27,6 +21,8 @@
     find no damage.
 11. If `pack` exits with 0, each plain file's backup holds what's at its path when the run ends,
     apart from a change that keeps both size and time, or comes after the last look.
+12. `--repair` never destroys a damaged backup.
+13. A pipe or a device that isn't a frame never gets a backup.
 
 ## Other rules
 - A frame is a binary PGM (P5) file. Makers' own formats count as other files.
@@ -55,6 +51,8 @@
   `--repair` unless the next rule would refuse it anyway. No other command takes the option.
 - A backup can't be repaired if it's a folder that holds other backups, or if it is or holds a file
   or folder that the command was given. Moving those would break rule 7, 8 or 9.
+- Without `--repair`, a named plain file that isn't a frame is refused for that, unless its backup
+  is damaged. Then it's refused as "damaged".
 - If NAME.rpk.damaged is taken, the damaged backup becomes NAME.rpk.2.damaged, and so on. NAME.rpk
   is cut short if the whole would have over 255 bytes. A link is moved, and not what it leads to.
   Until it's deleted, it stands in the way of a card's folder that has that very name.

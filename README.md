@@ -17,7 +17,8 @@ Each of those four takes files and folders. A folder stands for its files at any
 `unpack` and `check`, just those that end in `.rpk`. Their results keep the folder's name and the
 path below it. Empty folders aren't kept, and links, pipes and devices in a folder are failures. A
 file that's named by itself is saved straight in the `--to` folder, and `pack` refuses it unless
-it's a frame or is being repaired. A folder whose backups would lie inside it is refused.
+it's a frame. With `--repair`, a named plain file is taken just like one in a folder, but a pipe or
+a device still has to be a frame. A folder whose backups would lie inside it is refused.
 
 A path that you give may go through links, wherever they lead, so the program has leave to read
 anywhere. It can only write in the `--to` folder, and not through a link that leads out of it.

@@ -91,17 +91,20 @@ pub fn Action.saved_name(self, name: Str) -> Text {
   }
 }
 
-// Returns none for a file that isn't a frame. One that's named by itself has to be one, unless its
-// backup, `name` in `folder`, needs repair.
-fn outline_of(file: Source, place: Place, folder: Path, name: Str) -> Outline? {
+// Returns none for a plain file that isn't a frame. Unless the run `repairs`, one that's named by
+// itself fails here, or else is left to be refused for its damaged backup, `name` in `folder`.
+fn outline_of(file: Source, place: Place, folder: Path, name: Str, repairs: Bool) -> Outline? {
   claim if succeeds and result is some(outline) { outline.pixels_end <= file.size }
-  claim if succeeds and place is :named(_) and result is none {
+  claim if succeeds and place is :named(_) and not repairs and result is none {
     verifying.compare returned :damaged
   }
 
+  // A pipe looks finished even if its writer failed, so only a whole frame is trusted.
+  claim if succeeds and result is none { file.is_plain() }
+
   some(survey.read_outline(file)) catch e {
-    if e is not pgm.Problem(_) | memory.TooLarge(_) { fail e }
-    if place is :named(_) and compare(file, folder, name) is not :damaged { fail e }
+    if e is not pgm.Problem(_) | memory.TooLarge(_) or not file.is_plain() { fail e }
+    if place is :named(_) and not repairs and compare(file, folder, name) is not :damaged { fail e }
     none
   }
 }
@@ -131,7 +134,7 @@ fn pack(
   // A card may be erased on the strength of this, so the new backup is unpacked first.
   claim if succeeds and result is :repaired(_) { last verifying.compare returned :matches }
 
-  outline = outline_of(file, place, folder, name)
+  outline = outline_of(file, place, folder, name, repairs)
   for _ in 0..max_looks {
     if saving.save_if_free(folder, name, output => write(file, outline, output)) is some(size) {
       return :done(sizes_for(file, outline, size))

@@ -663,6 +663,18 @@ test "a frame that's being copied onto the card doesn't get an empty backup" wit
   })
 }
 
+test "a file that stays empty is stored" with scenarios {
+  with_tool(() => {
+    write_file("card/a.pgm", "P5 4 2 255\nABCDEFGH")
+    write_file("card/empty.pgm", "")
+    lines: List<Text> = [
+      "card/a.pgm: 19 bytes raw, 73 packed (384.2%)",
+      "card/empty.pgm: 0 bytes stored",
+    ]
+    expect_run("pack card --to backup", lines, 0)
+  })
+}
+
 test "a frame that's replaced while it's packed isn't left out" with scenarios {
   with_tool(() => {
     frame = camera.shoot(60, 50, 2)
@@ -1096,14 +1108,14 @@ test "only pack takes --repair" with scenarios {
   with_tool(() => expect_run("{command} --repair", [], 2, "--repair"))
 }
 
-test "a named file that isn't a frame is stored only to repair its backup" with scenarios {
+test "a named file that isn't a frame is stored only with --repair" with scenarios {
   with_tool(() => {
     write_file("note", "hello")
     stderr = "rawpack: note: it isn't a binary PGM (P5) file\n"
     refused = CommandResult { exit_code: 1, stderr }
     changes = machine.changes()
     for to in ["safe", "gone/too", "../gone/too", "one/a.pgm"] {
-      expect run_command("pack note --to {to} --repair") == refused
+      expect run_command("pack note --to {to}") == refused
     }
 
     expect machine.changes() == changes
@@ -1114,7 +1126,50 @@ test "a named file that isn't a frame is stored only to repair its backup" with 
     expect read_file_bytes("safe/note.rpk") == in_memory.store("hello")
 
     write_file("note", each("hello", "jello"))
-    expect run_command("pack note --to safe --repair") == refused
+    expect run_command("pack note --to safe") == refused
+  })
+}
+
+test "named sidecars are repaired, made and counted as done, but not one that differs"
+    with scenarios {
+  with_tool(() => {
+    write_file("card/a.xmp", "<rating>5</rating>\n")
+    write_file("backup/a.xmp.rpk", "x")
+    expect_run("pack card/a.xmp --to backup --repair", ["card/a.xmp: 19 bytes stored, repaired"], 0)
+    expect_run("pack card/a.xmp --to backup --repair", ["card/a.xmp: 19 bytes stored"], 0)
+
+    write_file("card/a.pgm", "P5 4 2 255\nABCDEFGH")
+    frame = "card/a.pgm: 19 bytes raw, 73 packed (384.2%)"
+    expect_run("pack card/a.xmp card/a.pgm --to backup", [frame], 1, "PGM")
+
+    write_file("card/b.xmp", "<label>red</label>\n\n")
+    write_file("backup/b.xmp.rpk.damaged", "x")
+    write_file("card/cut.pgm", "P5 4 4 255\nabc")
+    label = "card/b.xmp: 20 bytes stored"
+    expect_run(
+      "pack card/b.xmp card/cut.pgm card/a.pgm --to backup --repair",
+      [label, "card/cut.pgm: 14 bytes stored", frame],
+      0,
+    )
+
+    write_file("card/a.xmp", "<rating>4</rating>\n")
+    expect_run("pack card/a.xmp card/b.xmp --to backup --repair", [label], 1, "different")
+    expect_run(
+      "verify card/. --in backup",
+      ["card/./a.xmp: differs", "3 of 4 files are backed up: do not erase"],
+      1,
+    )
+
+    expect_run(
+      "check backup",
+      [
+        "backup/a.pgm.rpk: 19 bytes raw, 73 packed (384.2%)",
+        "backup/a.xmp.rpk: 19 bytes stored",
+        "backup/b.xmp.rpk: 20 bytes stored",
+        "backup/cut.pgm.rpk: 14 bytes stored",
+      ],
+      0,
+    )
   })
 }
 

@@ -90,6 +90,9 @@ fn Source.of_open(take file: io.File, place: Place, room: Room) -> Source {
   Source { size, contents: :open(file, stat), room, place, stamp: stamp_of(stat) }
 }
 
+// Whether it was read from a plain file, and not a pipe or a device.
+pub fn Source.is_plain(self) -> Bool { @stamp is not none }
+
 // Calls `f` with the open file, and again if it fails with `changed`, or if the file has changed
 // by the time that it fails.
 pub fn with_open<T: Owned, E>(place: Place, f: fn(Source) -> T fails E | io.Error) -> T

@@ -43,3 +43,11 @@ test "$(ls -di backup/card/*.damaged | awk '{ print $1 }' | sort)" = "$remains"
 "$PROGRAM" check backup > /dev/null
 test "$("$PROGRAM" verify card --in backup)" = "47 of 47 files are backed up: safe to erase"
 find card -printf '%p %s %T@ %C@\n' | sort | cmp - before
+
+# A failed command's empty output never becomes a backup.
+echo x > backup/stdin.rpk
+code=0
+false | "$PROGRAM" pack /dev/stdin --to backup --repair 2> errors || code=$?
+test "$code" -eq 1
+test "$(cat errors)" = "rawpack: /dev/stdin: it isn't a binary PGM (P5) file"
+test "$(cat backup/stdin.rpk*)" = x
