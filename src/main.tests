@@ -1409,3 +1409,34 @@ test "a device that isn't a frame is always refused, and its backup is left alon
     expect machine.changes() == changes
   })
 }
+
+// Starts a repair of the folder `here`, and lets it get between its two renames. It can't if a run
+// that's paused has the turn.
+fn start_other_repair(here: Str) -> scenarios.HostProcess {
+  process = scenarios.start_command("pack {here}/card --to {here}/safe --repair")
+  for _ in 0..40 {
+    if files_in("{here}/safe").any(path => path.contains(".damaged")) { break }
+    scenarios.wait(50ms)
+  }
+
+  process
+}
+
+test "a backup that another repair has just set aside doesn't fail its file" with scenarios {
+  with_tool(() => {
+    scenarios.set_disk_fault(:slow(100ms))
+    at_each_moment(
+      here => {
+        write_file("{here}/card/a", "hello")
+        write_file("{here}/safe/card/a.rpk", "x")
+        "pack {here}/card --to {here}/safe --repair"
+      },
+      (here, _) => { _ = start_other_repair(here) },
+      (here, result) => {
+        expect result.stderr == "" and result.exit_code == 0
+        scenarios.wait(4s)
+        expect_repaired(here, "hello")
+      },
+    )
+  })
+}
