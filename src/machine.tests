@@ -28,6 +28,13 @@ pub fn remove(path: Str) {
   })
 }
 
+// Unlike the disk's `files`, this has links, pipes and folders too.
+pub fn names_in(folder: Str) -> List<Text> {
+  scenarios.main_host().run_function(() => {
+    io.list_names(system.any_path(folder)) catch e { panic("{e}") }
+  })
+}
+
 pub fn deny(path: Str) {
   scenarios.main_host().edit_disk(disk => disk.denied.push(path))
 }

@@ -4,6 +4,7 @@ import server/scenarios {
   CommandResult, check_all_or_nothing, check_concurrent, read_file_bytes, run_command, write_file,
 }
 import sim
+import tasks
 import unix
 import ./earlier_release
 import ./in_memory
@@ -722,10 +723,10 @@ test "a file that's removed after its turn is a failure too, and keeps its backu
 // Runs a command again and again, and calls `meddle` before its first file operation, then before
 // its second, and so on. Each run has a folder of its own, which the functions are given.
 // `prepare` fills that, and returns the command.
-fn at_each_moment(
+fn at_each_moment<T>(
   prepare: fn(Str) -> Text,
-  meddle: concurrent fn(Str, Int),
-  judge: fn(Str, CommandResult),
+  meddle: concurrent fn(Str, Int) -> T,
+  judge: fn(Str, CommandResult, T),
 ) {
   var moment = 0
   loop {
@@ -740,8 +741,7 @@ fn at_each_moment(
       process => meddle(here, process),
     )
 
-    if meddled is none { return }
-    judge(here, result)
+    judge(here, result, meddled else return)
   }
 }
 
@@ -785,7 +785,7 @@ test "whenever a file changes, pack backs up the new one or fails, until its las
         "pack {here}/{given} --to {here}/{to}{if backup is :damaged { " --repair" } else { "" }}"
       },
       (here, _) => change.apply("{here}/card/a"),
-      (here, result) => {
+      (here, result, _) => {
         held = read_file_bytes("{here}/safe/card/a.rpk").map(bytes => in_memory.unpack(bytes))
         if result.exit_code == 0 and held == read_file_bytes("{here}/card/a") {
           responses.push(:backed_up)
@@ -991,10 +991,10 @@ type Harm =
   | pipe
   | folder
 
-// Puts that in safe/card/a.rpk's place, and returns the bytes if it's a plain file.
-fn Harm.inflict(self, sound: [u8]) -> List<u8>? {
-  path = "safe/card/a.rpk"
-  write_file("safe/card/sound", sound)
+// Puts that in a.rpk's place, and returns the bytes if it's a plain file.
+fn Harm.inflict(self, sound: [u8], folder: Str = "safe/card") -> List<u8>? {
+  path = "{folder}/a.rpk"
+  write_file("{folder}/sound", sound)
   var bytes = if self is :other_flipped { in_memory.pack(second_frame) } else { copy sound }
   match self {
     :emptied => bytes.clear()
@@ -1359,7 +1359,7 @@ test "wherever any repair is killed, the same command finishes it" with scenario
         "pack {here}/{given} --to {here}/{to} --repair"
       },
       (_, process) => sim.kill(process),
-      (here, _) => {
+      (here, _, _) => {
         expect run_command("pack {here}/{given} --to {here}/{to} --repair").exit_code == 0
         expect_repaired(here, original)
       },
@@ -1415,7 +1415,7 @@ test "a device that isn't a frame is always refused, and its backup is left alon
 fn start_other_repair(here: Str) -> scenarios.HostProcess {
   process = scenarios.start_command("pack {here}/card --to {here}/safe --repair")
   for _ in 0..40 {
-    if files_in("{here}/safe").any(path => path.contains(".damaged")) { break }
+    if machine.names_in("{here}/safe/card").has("a.rpk.damaged") { break }
     scenarios.wait(50ms)
   }
 
@@ -1431,12 +1431,64 @@ test "a backup that another repair has just set aside doesn't fail its file" wit
         write_file("{here}/safe/card/a.rpk", "x")
         "pack {here}/card --to {here}/safe --repair"
       },
-      (here, _) => { _ = start_other_repair(here) },
-      (here, result) => {
-        expect result.stderr == "" and result.exit_code == 0
-        scenarios.wait(4s)
+      (here, _) => start_other_repair(here),
+      (here, result, other) => {
+        expect result.stderr == "" and result.exit_code == 0 and other.wait_for_exit(4s) == 0
         expect_repaired(here, "hello")
       },
     )
+  })
+}
+
+// What becomes of a repair that has set the damaged backup aside, before a paused one goes on.
+type Fate = still_going | finished | killed
+
+test "whatever the damage, and whenever another repair gets to it, just one of them repairs it"
+    with scenarios {
+  set_time_limit(120s)
+  (harm, fate) = (each(Harm.flipped, :link, :pipe, :folder), each(Fate.all))
+  with_tool(() => {
+    sound = in_memory.store("hello")
+    scenarios.set_disk_fault(:slow(100ms))
+    at_each_moment(
+      here => {
+        write_file("{here}/card/a", "hello")
+        _ = harm.inflict(sound, "{here}/safe/card")
+        "pack {here}/card --to {here}/safe --repair"
+      },
+      (here, _) => {
+        other = start_other_repair(here)
+        if fate is :finished { scenarios.wait(2s) }
+        if fate is :killed { other.signal(:kill) }
+        other
+      },
+      (here, result, other) => {
+        expect result.stderr == "" and result.exit_code == 0
+        code = other.wait_for_exit(4s)
+        if fate is not :killed {
+          line = "{here}/card/a: 5 bytes stored"
+          expect code == 0
+          expect [result.stdout, other.stdout()].sorted() == ["{line}\n", "{line}, repaired\n"]
+        }
+
+        expect read_file_bytes("{here}/safe/card/a.rpk") == sound
+        expect machine.names_in("{here}/safe/card") == ["a.rpk", "a.rpk.damaged", "sound"]
+      },
+    )
+  })
+}
+
+test "in any order of four repairs' steps, one repairs the file and the rest count it as done"
+    with scenarios {
+  with_tool(() => {
+    write_file("try/card/a", "hello")
+    write_file("try/safe/card/a.rpk", "x")
+    results = simulate(only: [], () => {
+      tasks.map_index(4, _ => run_command("pack try/card --to try/safe --repair"))
+    })
+
+    expect results.all(result => result.stderr == "" and result.exit_code == 0)
+    expect results.count(result => result.stdout.ends_with(", repaired\n")) == 1
+    expect_repaired("try", "hello")
   })
 }
