@@ -21,7 +21,8 @@
     find no damage.
 11. If `pack` exits with 0, each plain file's backup holds what's at its path when the run ends,
     apart from a change that keeps both size and time, or comes after the last look.
-12. `--repair` never destroys a damaged backup.
+12. `--repair` never destroys a damaged backup. A repair that's run again, or beside any number of
+    others, finishes the work: one run repairs each file, and the rest count it as done.
 13. A pipe or a device that isn't a frame never gets a backup.
 
 ## Other rules

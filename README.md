@@ -166,7 +166,10 @@ same name left behind. No backup or restored file is given a name with that endi
 - That `pack` notices a file that's changed or replaced is tested, with the change made before each
   of its file operations in turn, and with `cp` and `mv` on a real disk (test/changing.sh).
 - Repairs are tested on each kind of damage and on generated cards, with kills, power cuts, failing
-  disks and Ctrl-C, and from several runs at once, on a real disk too (test/repair.sh).
+  disks and Ctrl-C, and from several runs at once, on a real disk too (test/repair.sh). One is also
+  killed, or overtaken by another, before each of its file operations in turn.
+- A pipe or a device that isn't a frame is tested to be refused, even with `--repair`.
+- Each command is tested to do the same by a path through links (test/links.sh).
 - Backups are tested to be kept off the card through `..`, links and names in another case. A card
   that's mounted in two places hasn't been tried. `pack` wouldn't notice that if the `--to` folder
   is new, though `verify` should.

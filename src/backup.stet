@@ -151,10 +151,13 @@ fn pack(
       }
       :differs => fail saving.NameTaken { name }
       :damaged => {
-        if repair.obstacle_to_moving(folder, name, seen, inputs) is some(reason) {
-          fail repair.Refusal { name, reason }
+        obstacle = repair.obstacle_to_moving(folder, name, seen, inputs) catch e {
+          // It was a folder, and another repair has set it aside.
+          if e.reason is :missing | :not_folder { continue }
+          fail e
         }
 
+        if obstacle is some(reason) { fail repair.Refusal { name, reason } }
         if not repairs { fail repair.Refusal { name, reason: :not_asked } }
         if mend(file, outline, folder, name, seen) is some(report) { return report }
       }

@@ -95,8 +95,10 @@ pub fn Source.is_plain(self) -> Bool { @stamp is not none }
 
 // Calls `f` with the open file, and again if it fails with `changed`, or if the file has changed
 // by the time that it fails.
-pub fn with_open<T: Owned, E>(place: Place, f: fn(Source) -> T fails E | io.Error) -> T
-    fails E | io.Error | memory.TooLarge {
+pub fn with_open<T: Owned, E>(
+  place: Place,
+  f: fn(Source) -> T fails E | io.Error | memory.TooLarge,
+) -> T fails E | io.Error | memory.TooLarge {
   for _ in 0..attempts {
     return attempt(Source.open(place), f) catch io.Error { reason: :changed, .. } { continue }
   }

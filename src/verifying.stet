@@ -21,11 +21,12 @@ pub fn compare(file: Source, folder: Path, path: Str) -> Finding uses files.read
 
   stat = found else return :missing
   if stat.kind is not :file { return :damaged }
-  finding = source.with_open(
-    :below(folder, path),
-    backup => compare_with(backup, file),
-  ) catch Damage(_) {
-    Finding.damaged
+  finding = source.with_open(:below(folder, path), backup => compare_with(backup, file)) catch e {
+    match e {
+      Damage(_) => Finding.damaged
+      io.Error { reason: :missing, .. } => Finding.missing  // A repair has just set it aside.
+      else => fail e
+    }
   }
 
   file.check_unchanged()

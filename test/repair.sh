@@ -44,6 +44,24 @@ test "$(ls -di backup/card/*.damaged | awk '{ print $1 }' | sort)" = "$remains"
 test "$("$PROGRAM" verify card --in backup)" = "47 of 47 files are backed up: safe to erase"
 find card -printf '%p %s %T@ %C@\n' | sort | cmp - before
 
+# Many small files give runs many chances to meet between a repair's two renames.
+mkdir sidecars
+for n in $(seq 1 200); do echo "$n" > "sidecars/$n.xmp"; done
+for count in 2 2 3 8; do
+  rm -rf many out-*
+  mkdir -p many/sidecars
+  for n in $(seq 1 200); do echo x > "many/sidecars/$n.xmp.rpk"; done
+  runs=
+  for n in $(seq 1 "$count"); do
+    "$PROGRAM" pack sidecars --to many --repair > "out-$n" &
+    runs="$runs $!"
+  done
+  for run in $runs; do wait "$run"; done
+  test "$(cat out-* | grep -c ', repaired$')" -eq 200
+  test "$(ls -A many/sidecars | wc -l)" -eq 400
+  "$PROGRAM" verify sidecars --in many > /dev/null
+done
+
 # A failed command's empty output never becomes a backup.
 echo x > backup/stdin.rpk
 code=0
