@@ -47,8 +47,8 @@ pub fn run(paths: [cli.File], action: Action) -> Tally {
   }
 
   if action is :pack(_, _) {
-    for (index, stamp) in stamps {
-      some(:file(file)) = entries.get(index) else panic("a stamp is a listed file's")
+    for index, entry in entries {
+      (:file(file), some(stamp)) = (entry, stamps.get(index)) else continue
       if change_since(stamp, file) is some(message) { late.push(message) }
     }
   }
@@ -99,8 +99,8 @@ fn plan(given: [Listing], action: Action) -> List<Entry> {
   entries
 }
 
-// The position of each plain file that's done, and the stamp that it had when it was read.
-type Stamps = List<(Size, Stamp)>
+// The stamp that each plain file that's done had when it was read, by its position in the entries.
+type Stamps = Map<Int, Stamp>
 
 fn run_entries(entries: [Entry], action: Action, inputs: Set<Identity>) -> (Tally, Stamps) {
   jobs = jobs_for(entries, action)
@@ -218,7 +218,7 @@ type Progress {
   printed: Size = 0,
   matched: Size = 0,
   has_failed: Bool = false,
-  stamps: Stamps = [],
+  stamps: Stamps = Map(),
 }
 
 locked port Board = Progress { next_job, finish, tally, take_stamps }
@@ -239,7 +239,7 @@ fn Progress.finish(edit self, index: Size, take outcome: Outcome) {
       :stopped => {}
     }
 
-    if next is :done(_, some(stamp)) { @stamps.push((@printed, stamp)) }
+    if next is :done(_, some(stamp)) { @stamps[@printed] = stamp }
     if next is not :done(_, _) | :matched { @has_failed = true }
 
     @printed += 1
@@ -250,7 +250,7 @@ fn Progress.tally(self, found: Size) -> Tally {
   Tally { found, matched: @matched, has_failed: @has_failed }
 }
 
-fn Progress.take_stamps(edit self) -> Stamps { replace(edit @stamps, []) }
+fn Progress.take_stamps(edit self) -> Stamps { replace(edit @stamps, Map()) }
 
 // Prints a failure, and returns the exit code for it.
 pub fn report(message: Str) -> u8 { io.report(1, "rawpack: {system.unquoted_line(message)}") }
