@@ -70,7 +70,8 @@
 - A backup that's already there counts as done if it unpacks to the frame, in any version.
 - A plain file of any size is read again if the one at its path has another size or time when its
   backup is on the disk and about to get its name, or has been found to match. So is any file that
-  fails and turns out to have changed. It's refused if that happens three times.
+  fails and turns out to have changed. Its writer gets 250 ms to finish first. It's refused if that
+  happens three times.
 - Only a few strips are in memory at once. A pipe's contents, a header, the bytes after the pixels
   and the list of strips are held whole, and a file is refused if that would take over half of the
   memory. That's the machine's or the container's, or `STET_MEMORY` (such as 2G) if it's less.

@@ -664,6 +664,20 @@ test "a frame that's being copied onto the card doesn't get an empty backup" wit
   })
 }
 
+test "nor does one that's copied over while it's packed, and is empty for a moment" with scenarios {
+  with_tool(() => {
+    frame = camera.shoot(60, 50, 2)
+    write_file("card/a.pgm", camera.shoot(60, 40, 1))
+    process = start_saving("pack card --to safe")
+    write_file("card/a.pgm", "")
+    scenarios.set_disk_fault(:ok)
+    scenarios.wait(200ms)
+    write_file("card/a.pgm", frame)
+    expect process.wait_for_exit(4s) == 0
+    expect read_file_bytes("safe/card/a.pgm.rpk") == in_memory.pack(frame)
+  })
+}
+
 test "a file that stays empty is stored" with scenarios {
   with_tool(() => {
     write_file("card/a.pgm", "P5 4 2 255\nABCDEFGH")

@@ -3,10 +3,15 @@
 import crc
 import io
 import system
+import tasks
 import ./memory { Room }
 
 // A file that changes while it's read is read again, this many times in all.
 const attempts = 3
+
+// Its writer gets this long to finish first. `cp` leaves a frame empty for longer than it takes to
+// back up an empty file.
+const settling_time = 250ms
 
 // Files in /proc and /sys say that they have up to this many bytes, whatever they hold.
 const max_doubtful_size = 4096
@@ -99,7 +104,8 @@ pub fn with_open<T: Owned, E>(
   place: Place,
   f: fn(Source) -> T fails E | io.Error | memory.TooLarge,
 ) -> T fails E | io.Error | memory.TooLarge {
-  for _ in 0..attempts {
+  for earlier in 0..attempts {
+    if earlier > 0 and tasks.sleep(settling_time) is not :woke { fail place.error(:canceled) }
     return attempt(Source.open(place), f) catch io.Error { reason: :changed, .. } { continue }
   }
 
