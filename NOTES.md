@@ -2,8 +2,8 @@
 
 ## Open questions
 - **Is a file that's removed while `pack` runs a failure?** The ticket only speaks of another size
-  or time. It counts as one, since rule 11 isn't true of it and it may have been moved. If its backup
-  is already made, that stays, and the message is "it changed during the run".
+  or time. It counts as one, since rule 11 isn't true of it and it may have been moved. If its
+  backup is already made, that stays, and the message is "it changed during the run".
 
 ## Rules that must always hold
 1. Every sensor value comes back exactly, including blown highlights and the masked border.
