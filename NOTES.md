@@ -1,10 +1,5 @@
 # Notes
 
-## Open questions
-- **Is a file that's removed while `pack` runs a failure?** The ticket only speaks of another size
-  or time. It counts as one, since rule 11 isn't true of it and it may have been moved. If its
-  backup is already made, that stays, and the message is "it changed during the run".
-
 ## Rules that must always hold
 1. Every sensor value comes back exactly, including blown highlights and the masked border.
 2. A level is left out only if it never occurs in that frame.
@@ -61,6 +56,8 @@
   failure. So is one whose size or time has changed: for `verify` since it was first listed, and for
   `pack` since it was last read. `pack` still prints that file's line, unless the change kept it
   from reading a repair back.
+- A file that's removed while `pack` runs is a failure. If its backup is already made, that stays,
+  and the message is "it changed during the run".
 - A backup whose name isn't NAME.rpk is restored under its whole name, with .pgm added. So is one
   whose NAME ends in `.saving~`, which is kept for files that are being written. `verify` still
   counts a card's file of such a name as backed up.
