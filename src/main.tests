@@ -1,23 +1,17 @@
 // These tests run the real main on a simulated machine.
-import crc
-import server/scenarios {
-  CommandResult, check_all_or_nothing, check_concurrent, read_file_bytes, run_command, write_file,
-}
 import sim
 import tasks
 import unix
+import server/scenarios {
+  CommandResult, check_all_or_nothing, check_concurrent, read_file_bytes, run_command, write_file,
+}
 import ./earlier_release
 import ./in_memory
-import ./machine
-
-const first_frame: [u8] = "P5 4 2 255\nabcdefgh"
-const second_frame: [u8] = "P5 2 2 4095\n12345678"
-
-// Two cards each have a frame called a.pgm.
-fn with_tool(scene: fn()) {
-  files = [("one/a.pgm", first_frame), ("two/a.pgm", second_frame), ("two/b.pgm", second_frame)]
-  scenarios.run(main, autostart: false, files: files, scene)
+import ./commands/helpers {
+  Backup, CardFile, Harm, at_each_moment, expect_run, files_in, fill_card, first_frame, paths_in,
+  saved_files, second_frame, with_tool, with_wrong_pixels,
 }
+import ./commands/machine
 
 test "frames are packed, checked and restored under their own names" with scenarios {
   with_tool(() => {
@@ -178,12 +172,6 @@ test "so is a restored frame" with scenarios {
   })
 }
 
-fn files_in(folder: Str) -> List<Text> {
-  var paths = List<Text>()
-  scenarios.main_host().edit_disk(disk => { paths = disk.files.keys() })
-  paths.filter(path => path.contains("{folder}/")).sorted()
-}
-
 test "a run that's stopped by a signal leaves only whole backups, and can be started again"
     with scenarios {
   (signal, code) = each((unix.SignalKind.int, 130), (:term, 143), (:hup, 129))
@@ -278,16 +266,6 @@ test "a frame that changes while it's packed is packed again" with scenarios {
   })
 }
 
-// Packs a frame of 1,024 by 18, and forges its strip's checksum.
-fn with_wrong_pixels(frame: [u8]) -> List<u8> {
-  var forged = in_memory.pack(frame)
-  checksum = crc.crc32(0, frame.last_items(2 * 1024 * 18))
-  position = forged.find_bytes(checksum.le_bytes()) else panic("the strip has a checksum")
-  forged[position] ^= 1
-  forged.store_le32(forged.size - 4, crc.crc32(0, forged[..forged.size - 4]))
-  forged
-}
-
 test "a frame whose pixels turn out to be wrong is never given a name" with scenarios {
   with_tool(() => {
     write_file("wide.rpk", with_wrong_pixels(camera.shoot(1024, 18, 1)))
@@ -314,9 +292,6 @@ test "a wrong command line exits with 2" with scenarios {
     }
   })
 }
-
-// The paths that a report's lines begin with.
-fn paths_in(report: Str) -> List<Text> { report.lines().map(line => "{line.cut(':').0}") }
 
 test "a folder's files are taken in byte order of their whole paths, and keep their places"
     with scenarios {
@@ -734,31 +709,6 @@ test "a file that's removed after its turn is a failure too, and keeps its backu
   })
 }
 
-// Runs a command again and again, and calls `meddle` before its first file operation, then before
-// its second, and so on. Each run has a folder of its own, which the functions are given.
-// `prepare` fills that, and returns the command.
-fn at_each_moment<T>(
-  prepare: fn(Str) -> Text,
-  meddle: concurrent fn(Str, Int) -> T,
-  judge: fn(Str, CommandResult, T),
-) {
-  var moment = 0
-  loop {
-    moment += 1
-    here = "try{moment}"
-    command = prepare(here)
-    scenarios.wait(1s)  // A file that's written from now on has another time.
-    (result, meddled) = sim.pause_at_file_operation(
-      moment,
-      1m,
-      () => run_command(command),
-      process => meddle(here, process),
-    )
-
-    judge(here, result, meddled else return)
-  }
-}
-
 // What another program can do to a file.
 type Edit = rewritten | grown | replaced
 
@@ -768,9 +718,6 @@ fn Edit.apply(self, path: Str) {
   write_file(if self is :replaced { "new" } else { path }, bytes)
   if self is :replaced { machine.move("new", path) }
 }
-
-// What has a backup's name before a run.
-type Backup = missing | sound | damaged
 
 // What a run made of an edit.
 type Response = backed_up | refused_as_different | reported_at_the_end | missed
@@ -823,12 +770,6 @@ test "whenever a file changes, pack backs up the new one or fails, until its las
     early: Response = if backup is :sound { :refused_as_different } else { :backed_up }
     expect responses.filter(response => response is not :missed) == [early, :reported_at_the_end]
   })
-}
-
-fn expect_run(arguments: Str, lines: [Text], exit_code: Int, error_has: Str = "") {
-  result = run_command(arguments)
-  expect result.stdout == lines.map(line => "{line}\n").join("") and result.exit_code == exit_code
-  expect result.stderr.contains(error_has) and result.stderr.is_empty() == error_has.is_empty()
 }
 
 test "two cards are packed, restored and verified, until one of them changes" with scenarios {
@@ -928,30 +869,6 @@ test "a card can't be its own backup" with scenarios {
   })
 }
 
-// These sort on either side of a slash, and look like the program's own names.
-table Name | text: Str {
-  plain    | "a"
-  dashed   | "a-"
-  numbered | "a0"
-  backup   | "a.rpk"
-  hidden   | ".rpk"
-}
-
-data CardFile { folders: [Name?; 2], name: Name, is_frame: Bool, bytes: List<u8> }
-
-// Writes those that don't clash with an earlier one, and returns them by their paths on the card.
-fn fill_card(files: [CardFile]) -> Map<Text, List<u8>> {
-  var card = Map<Text, List<u8>>()
-  for file in files {
-    path = (file.folders.filter_map(name => name) + [file.name]).map(name => name.text).join("/")
-    if card.keys().any(had => had.starts_with("{path}/") or path.starts_with("{had}/")) { continue }
-    card[path] = if file.is_frame { first_frame + file.bytes } else { file.bytes }
-  }
-
-  for path, bytes in card { write_file("card/{path}", bytes) }
-  card
-}
-
 test "every file is restored or reported, and a card is only safe to erase if all are restored" (
   files: [CardFile; 10],
   damaged: (u8, u8)?,
@@ -989,46 +906,6 @@ test "two runs on one card at once act as if one ran after the other" with scena
     write_file("card/DCIM/note", "hello")
     check_concurrent("pack card --to safe", "pack card --to safe")
   })
-}
-
-// What can be wrong with the backup of card/a.
-type Harm =
-  | emptied
-  | cut_short
-  | flipped
-  | wrong_pixels
-  | newer_version
-  | other_flipped  // It was another file's.
-  | photo
-  | link  // It leads to a sound one.
-  | dangling_link
-  | pipe
-  | folder
-
-// Puts that in a.rpk's place, and returns the bytes if it's a plain file.
-fn Harm.inflict(self, sound: [u8], folder: Str = "safe/card") -> List<u8>? {
-  path = "{folder}/a.rpk"
-  write_file("{folder}/sound", sound)
-  var bytes = if self is :other_flipped { in_memory.pack(second_frame) } else { copy sound }
-  match self {
-    :emptied => bytes.clear()
-    :cut_short => bytes.truncate(bytes.size - 1)
-    :flipped | :other_flipped => bytes[bytes.size - 5] ^= 1
-    :wrong_pixels => bytes = with_wrong_pixels(camera.shoot(1024, 18, 1))
-    :newer_version => {
-      bytes[3] = 3
-      bytes.store_le32(bytes.size - 4, crc.crc32(0, bytes[..bytes.size - 4]))
-    }
-    :photo => bytes = copy second_frame
-    :link => machine.make_link("sound", path)
-    :dangling_link => machine.make_link("gone", path)
-    :pipe => machine.make_pipe(path)
-    :folder => write_file("{path}/note", "hello")
-  }
-
-  if self is :link | :dangling_link | :pipe | :folder { return none }
-  write_file(path, bytes)
-  bytes
 }
 
 // Writes card/a, and returns the backup that it should get.
@@ -1280,9 +1157,6 @@ test "whichever of a card's backups are damaged, just those are repaired, and no
     for path, bytes in card { expect read_file_bytes("card/{path}") == bytes }
   })
 }
-
-// The bytes of each file in safe, in order of their names.
-fn saved_files() -> List<List<u8>> { files_in("safe").filter_map(path => read_file_bytes(path)) }
 
 test "whatever fails in a repair, the damaged backup is kept, and a second run finishes it"
     with scenarios {
