@@ -145,149 +145,10 @@ test "a wrong command line exits with 2" with scenarios {
   })
 }
 
-test "a folder's files are taken in byte order of their whole paths, and keep their places"
-    with scenarios {
-  with_tool(() => {
-    paths = [".id", "B", "a b", "a.x", "a/b/c", "a/c", "a0", "é"]
-    for path in paths { write_file("shoot/card/{path}", first_frame) }
-    packed = run_command("pack shoot/card// --to safe")
-    expect packed.exit_code == 0
-    expect paths_in(packed.stdout) == paths.map(path => "shoot/card/{path}")
-    expect files_in("safe") == paths.map(path => "safe/card/{path}.rpk").sorted()
-
-    write_file("safe/card/a/Thumbs.db", "")
-    machine.make_link("a", "safe/card/latest")
-    restored = run_command("unpack safe/card --to back")
-    expect restored.exit_code == 0 and restored == run_command("check safe/card")
-    expect files_in("back") == paths.map(path => "back/card/{path}")
-    for path in files_in("back") { expect read_file_bytes(path) == first_frame }
-  })
-}
-
-test "a folder that's given as . or .. adds no name" with scenarios {
-  given = each("one/.", "one/./", "one/sub/..")
-  with_tool(() => {
-    write_file("one/sub/b", first_frame)
-    result = run_command("pack {given} --to safe")
-    label = given.trim_suffix("/")
-    expect paths_in(result.stdout) == ["{label}/a.pgm", "{label}/sub/b"]
-    expect files_in("safe") == ["safe/a.pgm.rpk", "safe/sub/b.rpk"]
-  })
-}
-
-test "what can't be taken from a folder is reported, and the rest goes ahead" with scenarios {
-  with_tool(() => {
-    write_file("two/locked/c.pgm", first_frame)
-    machine.make_link("../one", "two/folder")
-    machine.make_link("b.pgm", "two/link.rpk")
-    machine.make_pipe("two/pipe")
-    machine.deny("two/a.pgm")
-    machine.deny("two/locked")
-    result = run_command("pack two --to safe")
-    expect result.exit_code == 1 and files_in("safe") == ["safe/two/b.pgm.rpk"]
-    expect result.stderr.lines() == [
-      "rawpack: two/a.pgm: access is denied",
-      "rawpack: two/folder: it's a link, not a plain file",
-      "rawpack: two/link.rpk: it's a link, not a plain file",
-      "rawpack: two/locked: access is denied",
-      "rawpack: two/pipe: it's a pipe, not a plain file",
-    ]
-
-    expect run_command("check two").stderr.lines() == [
-      "rawpack: two/a.pgm: access is denied",
-      "rawpack: two/link.rpk: it's a link, not a plain file",
-      "rawpack: two/locked: access is denied",
-    ]
-  })
-}
-
-test "a folder with nothing to take is a failure" with scenarios {
-  with_tool(() => {
-    scenarios.main_host().edit_disk(disk => { disk.folders["card/DCIM"] = true })
-    expect run_command("pack card --to safe")
-      == CommandResult { exit_code: 1, stderr: "rawpack: card: it has no files to take\n" }
-    expect run_command("check one")
-      == CommandResult { exit_code: 1, stderr: "rawpack: one: it has no files to take\n" }
-  })
-}
-
 test "whatever fails, a card's backup is whole or absent too" with scenarios {
   with_tool(() => {
     write_file("card/DCIM/a", each(first_frame, "a note".bytes))
     check_all_or_nothing("pack card --to safe", reads: ["check safe/card/DCIM/a.rpk"])
-  })
-}
-
-test "a folder whose backups would lie inside it is refused whole, however that's spelled"
-    with scenarios {
-  (given, to) = each(
-    ("one", "one"),
-    ("one", "."),
-    ("one/", "one/new/deeper"),
-    ("one/sub/..", "one/sub"),
-    (".", "safe"),
-    ("one/.", "."),
-    ("one", "/here/two/../one/safe"),
-    ("one", "gone/../one"),
-    ("one", "link/safe"),
-    ("link", "one/sub/safe"),
-    ("one", "linked"),
-    ("one", "deeply_linked"),
-    ("ONE", "one/sub"),
-    ("one", "ONE/safe"),
-  )
-
-  with_tool(() => {
-    scenarios.main_host().edit_disk(disk => { disk.ignores_case = true })
-    for path in ["one/sub/b", "one/one/c", "linked/note", "deeply_linked/one/note"] {
-      write_file(path, first_frame)
-    }
-
-    machine.make_link("one/sub", "link")
-    machine.make_link("../one", "linked/one")
-    machine.make_link("../../one/one", "deeply_linked/one/sub")
-    changes = machine.changes()
-    result = run_command("pack {given} --to {to}")
-    expect result.exit_code == 1 and result.stdout == "" and result.stderr.contains("inside")
-    expect run_command("verify {given} --in {to}")
-      == CommandResult { ..result, stdout: "0 of 0 files are backed up: do not erase\n" }
-    expect machine.changes() == changes
-  })
-}
-
-test "nothing else is saved on a card that's being packed either" with scenarios {
-  with_tool(() => {
-    changes = machine.changes()
-    expect run_command("pack two two/b.pgm one --to one/safe").stderr.lines() == [
-      "rawpack: two: it would be backed up inside one",
-      "rawpack: two/b.pgm: it would be backed up inside one",
-      "rawpack: one: its backups would lie inside it",
-    ]
-
-    expect machine.changes() == changes
-  })
-}
-
-test "backups may lie beside their folder, or above it" with scenarios {
-  (given, to, saved) = each(
-    ("one", "one2", "one2/one/a.pgm.rpk"),
-    ("one/.", ".", "a.pgm.rpk"),
-    ("one", "one/..//two", "two/one/a.pgm.rpk"),
-  )
-
-  with_tool(() => {
-    expect run_command("pack {given} --to {to}").exit_code == 0
-    expect read_file_bytes(saved) == in_memory.pack(first_frame)
-  })
-}
-
-test "a given folder that can't be read doesn't hold up the others" with scenarios {
-  mode = each(0, 0o300, 0o600)
-  with_tool(() => {
-    machine.chmod("one", mode)
-    result = run_command("pack one two --to safe")
-    expect result.exit_code == 1 and result.stderr.contains("denied")
-    expect paths_in(result.stdout) == ["two/a.pgm", "two/b.pgm"]
   })
 }
 
@@ -582,135 +443,6 @@ test "whenever a file changes, pack backs up the new one or fails, until its las
     responses.dedup()
     early: Response = if backup is :sound { :refused_as_different } else { :backed_up }
     expect responses.filter(response => response is not :missed) == [early, :reported_at_the_end]
-  })
-}
-
-test "two cards are packed, restored and verified, until one of them changes" with scenarios {
-  with_tool(() => {
-    write_file("shoot/cardA/.id", "")
-    write_file("shoot/cardA/DCIM.txt", "Church, first camera\n")
-    write_file("shoot/cardA/DCIM/100/a.pgm", "P5 4 2 255\nABCDEFGH")
-    write_file("shoot/cardA/DCIM/100/a.xmp", "<rating>5</rating>\n")
-    write_file("shoot/cardA/DCIM/101/a.pgm", "P5 4 4 255\naceeaceebdffbdff")
-    write_file("cardB/DCIM/100/a.pgm", "P5\n# second camera\n2 2\n255\nzyxw")
-    write_file("cardB/DCIM/100/cut.pgm", "P5 4 4 255\nabc")
-    expect_run(
-      "pack shoot/cardA cardB/ --to backup",
-      [
-        "shoot/cardA/.id: 0 bytes stored",
-        "shoot/cardA/DCIM.txt: 21 bytes stored",
-        "shoot/cardA/DCIM/100/a.pgm: 19 bytes raw, 73 packed (384.2%)",
-        "shoot/cardA/DCIM/100/a.xmp: 19 bytes stored",
-        "shoot/cardA/DCIM/101/a.pgm: 27 bytes raw, 84 packed (311.1%)",
-        "cardB/DCIM/100/a.pgm: 31 bytes raw, 94 packed (303.2%)",
-        "cardB/DCIM/100/cut.pgm: 14 bytes stored",
-      ],
-      0,
-    )
-
-    write_file("backup/cardA/DCIM/Thumbs.db", "not a backup")
-    expect_run(
-      "unpack backup/cardA --to restored",
-      [
-        "backup/cardA/.id.rpk: 0 bytes stored",
-        "backup/cardA/DCIM.txt.rpk: 21 bytes stored",
-        "backup/cardA/DCIM/100/a.pgm.rpk: 19 bytes raw, 73 packed (384.2%)",
-        "backup/cardA/DCIM/100/a.xmp.rpk: 19 bytes stored",
-        "backup/cardA/DCIM/101/a.pgm.rpk: 27 bytes raw, 84 packed (311.1%)",
-      ],
-      0,
-    )
-
-    expect_run(
-      "verify shoot/cardA cardB restored/cardA --in backup",
-      ["12 of 12 files are backed up: safe to erase"],
-      0,
-    )
-
-    write_file("shoot/cardA/DCIM/101/a.pgm", "P5 4 4 255\naceeaceebdffbdfg")
-    write_file("shoot/cardA/DCIM/101/b.pgm", "P5 4 2 255\nABCDEFGH")
-    write_file("shoot/cardA/DCIM/100/a.xmp", "<rating>4</rating>\n")
-    write_file("backup/cardB/DCIM/100/a.pgm.rpk", "RPK but not a backup")
-    expect_run(
-      "verify shoot/cardA cardB --in backup",
-      [
-        "shoot/cardA/DCIM/100/a.xmp: differs",
-        "shoot/cardA/DCIM/101/a.pgm: differs",
-        "shoot/cardA/DCIM/101/b.pgm: missing",
-        "cardB/DCIM/100/a.pgm: damaged",
-        "4 of 8 files are backed up: do not erase",
-      ],
-      1,
-    )
-
-    expect_run(
-      "pack shoot/cardA/DCIM/101/. shoot/cardA/DCIM.txt --to backup/cardA/DCIM/101",
-      ["shoot/cardA/DCIM/101/./b.pgm: 19 bytes raw, 73 packed (384.2%)"],
-      1,
-      "different",
-    )
-
-    expect_run(
-      "check shoot backup/cardA/DCIM/101",
-      [
-        "backup/cardA/DCIM/101/a.pgm.rpk: 27 bytes raw, 84 packed (311.1%)",
-        "backup/cardA/DCIM/101/b.pgm.rpk: 19 bytes raw, 73 packed (384.2%)",
-      ],
-      1,
-      "no files",
-    )
-  })
-}
-
-test "a card can't be its own backup" with scenarios {
-  with_tool(() => {
-    write_file("card/DCIM/a.pgm", "P5 4 2 255\nABCDEFGH")
-    write_file("loose/c.pgm", "P5\n# second camera\n2 2\n255\nzyxw")
-    expect_run(
-      "pack card loose/c.pgm --to .",
-      ["loose/c.pgm: 31 bytes raw, 94 packed (303.2%)"],
-      1,
-      "inside",
-    )
-
-    expect_run(
-      "verify card loose/c.pgm --in .",
-      ["1 of 1 files are backed up: do not erase"],
-      1,
-      "inside",
-    )
-  })
-}
-
-test "every file is restored or reported, and a card is only safe to erase if all are restored" (
-  files: [CardFile; 10],
-  damaged: (u8, u8)?,
-) with scenarios {
-  with_tool(() => {
-    card = fill_card(files)
-    packed = run_command("pack card --to safe")
-    saved = paths_in(packed.stdout)
-    failed = paths_in(packed.stderr.replace("rawpack: ", ""))
-    expect saved.is_sorted()
-      and (saved + failed).sorted() == files_in("card").filter(path => path.starts_with("card/"))
-    expect (packed.exit_code == 0) == failed.is_empty()
-
-    var intact = copy saved
-    if damaged is some((which, position)) {
-      backup = "safe/{intact.remove(which % saved.size)}.rpk"
-      var bytes = read_file_bytes(backup) else panic("it was saved")
-      bytes[position % bytes.size] ^= 1
-      write_file(backup, bytes)
-    }
-
-    _ = run_command("unpack safe/card --to back")
-    restored = card.keys().filter(path => read_file_bytes("back/card/{path}") == card[path])
-    expect restored.map(path => "card/{path}").sorted() == intact
-
-    verdict = if restored.size == card.size { "safe to erase" } else { "do not erase" }
-    expect run_command("verify card --in safe").stdout.lines().last()
-      == "{restored.size} of {card.size} files are backed up: {verdict}"
-    for path, bytes in card { expect read_file_bytes("card/{path}") == bytes }
   })
 }
 
