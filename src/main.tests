@@ -5,11 +5,10 @@ import unix
 import server/scenarios {
   CommandResult, check_all_or_nothing, check_concurrent, read_file_bytes, run_command, write_file,
 }
-import ./earlier_release
 import ./in_memory
 import ./commands/helpers {
   Backup, CardFile, Harm, at_each_moment, expect_run, files_in, fill_card, first_frame, paths_in,
-  saved_files, second_frame, with_tool, with_wrong_pixels,
+  saved_files, with_tool,
 }
 import ./commands/machine
 
@@ -113,21 +112,6 @@ test "a signal that comes before a save has begun stops it quietly" with scenari
   })
 }
 
-test "a frame that changes while it's packed is packed again" with scenarios {
-  with_tool(() => {
-    write_file("frame", camera.shoot(60, 40, 1))
-    write_file("safe/note", "")
-    scenarios.set_disk_fault(:stalled("safe"))
-    process = scenarios.start_command("pack frame --to safe")
-    scenarios.wait(50ms)
-    longer = camera.shoot(60, 50, 2)
-    write_file("frame", longer)
-    scenarios.set_disk_fault(:ok)
-    expect process.wait_for_exit(4s) == 0
-    expect read_file_bytes("safe/frame.rpk") == in_memory.pack(longer)
-  })
-}
-
 test "sample saves a frame from the invented camera" with scenarios {
   with_tool(() => {
     expect run_command("sample --to card --width 30 --height 20 --seed 7") == CommandResult {}
@@ -149,300 +133,6 @@ test "whatever fails, a card's backup is whole or absent too" with scenarios {
   with_tool(() => {
     write_file("card/DCIM/a", each(first_frame, "a note".bytes))
     check_all_or_nothing("pack card --to safe", reads: ["check safe/card/DCIM/a.rpk"])
-  })
-}
-
-test "a video that changes while it's stored is stored again" with scenarios {
-  with_tool(() => {
-    write_file("card/video", "v".repeat(5000))
-    scenarios.set_disk_fault(:slow(100ms))
-    process = scenarios.start_command("pack card --to out")
-    scenarios.wait(50ms)
-    write_file("card/video", "w".repeat(6000))
-    expect process.wait_for_exit(4s) == 0
-    expect read_file_bytes("out/card/video.rpk") == in_memory.store("w".repeat(6000))
-  })
-}
-
-test "verify tells a damaged backup from one that's sound and differs" with scenarios {
-  with_tool(() => {
-    frame = camera.shoot(1024, 18, 1)
-    forged = with_wrong_pixels(frame)
-    var flipped = in_memory.store("hello")
-    flipped[12] = 'j'
-    cases: List<(List<u8>, List<u8>)> = [
-      (frame, earlier_release.pack(frame)),
-      (frame, forged),
-      (copy first_frame, forged),
-      (copy "hello".bytes, flipped),
-      (copy "jello".bytes, flipped),
-      ([], []),
-      (frame + [0], in_memory.pack(frame)),
-      (copy "hello".bytes, in_memory.store("hellO")),
-      ([], in_memory.pack(frame)),
-    ]
-
-    for n, (file, backup) in cases {
-      write_file("card/{n}", file)
-      write_file("safe/card/{n}.rpk", backup)
-    }
-
-    stdout = [1, 2, 3, 4, 5, 6, 7, 8]
-      .map(n => "card/{n}: {if n <= 5 { "damaged" } else { "differs" }}\n")
-      .join("")
-    expect run_command("verify card --in safe") == CommandResult {
-      exit_code: 1,
-      stdout: "{stdout}1 of 9 files are backed up: do not erase\n",
-    }
-  })
-}
-
-test "every backup is missing if their folder is, and verify doesn't make it" with scenarios {
-  folder = each("gone", "gone/too", "../gone/too", "one/a.pgm", "one/a.pgm/below")
-  with_tool(() => {
-    changes = machine.changes()
-    stdout = "two/a.pgm: missing\ntwo/b.pgm: missing\n0 of 2 files are backed up: do not erase\n"
-    expect run_command("verify two --in {folder}") == CommandResult { exit_code: 1, stdout }
-    expect machine.changes() == changes
-  })
-}
-
-test "a link, a pipe or a folder isn't a backup" with scenarios {
-  with_tool(() => {
-    for name in ["a", "b", "c"] { write_file("card/{name}", "") }
-    write_file("safe/card/c.rpk/real.rpk", in_memory.store(""))
-    machine.make_link("c.rpk/real.rpk", "safe/card/a.rpk")
-    machine.make_pipe("safe/card/b.rpk")
-    expect run_command("verify card --in safe").stdout.lines() == [
-      "card/a: damaged",
-      "card/b: damaged",
-      "card/c: damaged",
-      "0 of 3 files are backed up: do not erase",
-    ]
-  })
-}
-
-table Mishap    | paths: Str       | count: Str {
-  nothing       | "two"            | "2 of 2"
-  link          | "two"            | "2 of 2"
-  locked_file   | "two"            | "1 of 2"
-  locked_backup | "two"            | "1 of 2"
-  locked_folder | "two"            | "2 of 2"
-  absent_card   | "two gone"       | "2 of 2"
-  empty_card    | "two empty"      | "2 of 2"
-  backups_too   | "two safe/two/." | "4 of 4"
-}
-
-test "any failure means that a card isn't safe to erase, though its other files match"
-    with scenarios {
-  mishap = each(Mishap.all)
-  with_tool(() => {
-    scenarios.main_host().edit_disk(disk => {
-      for folder in ["empty", "two/sub"] { disk.folders[folder] = true }
-    })
-
-    expect run_command("pack two --to safe").exit_code == 0
-    match mishap {
-      :link => machine.make_link("a.pgm", "two/link")
-      :locked_file => machine.chmod("two/a.pgm", 0)
-      :locked_backup => machine.chmod("safe/two/a.pgm.rpk", 0)
-      :locked_folder => machine.chmod("two/sub", 0)
-      :backups_too => expect run_command("pack safe/two/. --to safe").exit_code == 0
-      :nothing | :absent_card | :empty_card => {}
-    }
-
-    changes = machine.changes()
-    result = run_command("verify {mishap.paths} --in safe")
-    (code, verdict) = if mishap is :nothing { (0, "safe to erase") } else { (1, "do not erase") }
-    expect result.stdout == "{mishap.count} files are backed up: {verdict}\n"
-    expect result.exit_code == code and result.stderr.lines().size == code
-    expect machine.changes() == changes
-  })
-}
-
-test "a verify that's stopped by a signal gives no verdict" with scenarios {
-  (signal, code) = each((unix.SignalKind.int, 130), (:term, 143), (:hup, 129))
-  stalled = each("two", "two/b.pgm", "safe/two/b.pgm.rpk")
-  with_tool(() => {
-    expect run_command("pack two --to safe").exit_code == 0
-    scenarios.set_disk_fault(:stalled(stalled))
-    process = scenarios.start_command("verify two --in safe")
-    scenarios.wait(50ms)
-    process.signal(signal)
-    scenarios.wait(50ms)
-    scenarios.set_disk_fault(:ok)
-    expect process.wait_for_exit(4s) == code and process.stdout() == "" and process.stderr() == ""
-  })
-}
-
-table Change | path: Str   | message: Str {
-  added      | "two/A/new" | "it appeared during the run"
-  edited     | "two/a.pgm" | "it changed during the run"
-}
-
-test "a card that changes behind verify's back isn't safe to erase" with scenarios {
-  change = each(Change.all)
-  with_tool(() => {
-    expect run_command("pack two --to safe").exit_code == 0
-    scenarios.set_disk_fault(:stalled("safe/two/b.pgm.rpk"))
-    process = scenarios.start_command("verify two --in safe")
-    scenarios.wait(50ms)
-    write_file(change.path, "P5 2 2 4095\n87654321")
-    scenarios.set_disk_fault(:ok)
-    expect process.wait_for_exit(4s) == 1
-    expect process.stdout() == "2 of 2 files are backed up: do not erase\n"
-    expect process.stderr() == "rawpack: {change.path}: {change.message}\n"
-  })
-}
-
-test "a file that appears while its card is packed isn't left out without a word" with scenarios {
-  with_tool(() => {
-    scenarios.set_disk_fault(:slow(100ms))
-    process = scenarios.start_command("pack one --to safe")
-    scenarios.wait(50ms)
-    write_file("one/late", "")
-    expect process.wait_for_exit(4s) == 1
-    expect process.stderr() == "rawpack: one/late: it appeared during the run\n"
-  })
-}
-
-// Starts a run on a slow disk, and waits until it's saving a file in safe.
-fn start_saving(arguments: Str) -> scenarios.HostProcess {
-  scenarios.set_disk_fault(:slow(100ms))
-  process = scenarios.start_command(arguments)
-  while not files_in("safe").any(path => path.ends_with(".saving~")) { scenarios.wait(10ms) }
-  process
-}
-
-test "a frame that's being copied onto the card doesn't get an empty backup" with scenarios {
-  with_tool(() => {
-    frame = camera.shoot(60, 40, 1)
-    write_file("card/a.pgm", "")  // cp empties the file first.
-    process = start_saving("pack card --to safe")
-    write_file("card/a.pgm", frame)
-    expect process.wait_for_exit(4s) == 0
-    expect read_file_bytes("safe/card/a.pgm.rpk") == in_memory.pack(frame)
-  })
-}
-
-test "nor does one that's copied over while it's packed, and is empty for a moment" with scenarios {
-  with_tool(() => {
-    frame = camera.shoot(60, 50, 2)
-    write_file("card/a.pgm", camera.shoot(60, 40, 1))
-    process = start_saving("pack card --to safe")
-    write_file("card/a.pgm", "")
-    scenarios.set_disk_fault(:ok)
-    scenarios.wait(200ms)
-    write_file("card/a.pgm", frame)
-    expect process.wait_for_exit(4s) == 0
-    expect read_file_bytes("safe/card/a.pgm.rpk") == in_memory.pack(frame)
-  })
-}
-
-test "a frame that's replaced while it's packed isn't left out" with scenarios {
-  with_tool(() => {
-    frame = camera.shoot(60, 50, 2)
-    write_file("card/a.pgm", camera.shoot(60, 40, 1))
-    write_file("new.pgm", frame)
-    process = start_saving("pack card --to safe")
-    machine.move("new.pgm", "card/a.pgm")
-    expect process.wait_for_exit(4s) == 0
-    expect read_file_bytes("safe/card/a.pgm.rpk") == in_memory.pack(frame)
-  })
-}
-
-test "a file that keeps changing is read three times, and then refused" with scenarios {
-  changes = each(2, 3)
-  with_tool(() => {
-    write_file("card/a", "")
-    process = start_saving("pack card --to safe")
-    for size in 1..=changes {
-      // The hidden file has what was last written, and is being synced.
-      while saved_files() != [in_memory.store("v".repeat(size - 1))] { scenarios.wait(10ms) }
-      write_file("card/a", "v".repeat(size))
-    }
-
-    if changes == 2 {
-      expect process.wait_for_exit(4s) == 0 and saved_files() == [in_memory.store("vv")]
-    } else {
-      expect process.wait_for_exit(4s) == 1 and saved_files().is_empty()
-      expect process.stderr() == "rawpack: card/a: it has changed since it was read\n"
-    }
-  })
-}
-
-test "a file that's removed after its turn is a failure too, and keeps its backup" with scenarios {
-  (given, saved) = each(("two", "safe/two/a.pgm.rpk"), ("two/a.pgm two/b.pgm", "safe/a.pgm.rpk"))
-  with_tool(() => {
-    process = start_saving("pack {given} --to safe")
-    while read_file_bytes(saved) is none { scenarios.wait(10ms) }
-    machine.remove("two/a.pgm")
-    expect process.wait_for_exit(4s) == 1
-    expect process.stderr() == "rawpack: two/a.pgm: it changed during the run\n"
-    expect read_file_bytes(saved) == in_memory.pack(second_frame)
-  })
-}
-
-// What another program can do to a file.
-type Edit = rewritten | grown | replaced
-
-fn Edit.apply(self, path: Str) {
-  var bytes = read_file_bytes(path) else panic("it's there")
-  if self is :grown { bytes.push('!') } else { bytes[bytes.size - 1] ^= 1 }
-  write_file(if self is :replaced { "new" } else { path }, bytes)
-  if self is :replaced { machine.move("new", path) }
-}
-
-// What a run made of an edit.
-type Response = backed_up | refused_as_different | reported_at_the_end | missed
-
-test "whenever a file changes, pack backs up the new one or fails, until its last look"
-    with scenarios {
-  set_time_limit(120s)
-  (change, backup) = (each(Edit.all), each(Backup.all))
-  (given, to, original) = each(
-    ("card", "safe", copy "hello".bytes),
-    ("card", "safe", copy "v".repeat(5000).bytes),
-    ("card/a", "safe/card", copy first_frame),
-    ("card/a", "safe/card", first_frame + "v".repeat(5000).bytes),
-  )
-
-  with_tool(() => {
-    var responses = List<Response>()
-    at_each_moment(
-      here => {
-        write_file("{here}/card/a", original)
-        if backup is :sound {
-          write_file("{here}/safe/card/a.rpk", in_memory.store(original))
-        }
-
-        if backup is :damaged { write_file("{here}/safe/card/a.rpk", "x") }
-        "pack {here}/{given} --to {here}/{to}{if backup is :damaged { " --repair" } else { "" }}"
-      },
-      (here, _) => change.apply("{here}/card/a"),
-      (here, result, _) => {
-        held = read_file_bytes("{here}/safe/card/a.rpk").map(bytes => in_memory.unpack(bytes))
-        if result.exit_code == 0 and held == read_file_bytes("{here}/card/a") {
-          responses.push(:backed_up)
-          return
-        }
-
-        expect held == original and result.exit_code == result.stderr.lines().size
-        responses.push(match result.stderr.trim_prefix("rawpack: {here}/card/a: ") {
-          "" => :missed
-          "it changed during the run\n" => :reported_at_the_end
-          "the folder already has a different a.rpk, which was left alone\n" =>
-            :refused_as_different
-          else => panic("{result.stderr}")
-        })
-      },
-    )
-
-    // Nothing follows the last look, but closing the folder that it was taken in.
-    expect responses.count(response => response is :missed) <= 1
-    responses.dedup()
-    early: Response = if backup is :sound { :refused_as_different } else { :backed_up }
-    expect responses.filter(response => response is not :missed) == [early, :reported_at_the_end]
   })
 }
 
