@@ -87,13 +87,13 @@ test "the packed file is the plain packer's, byte for byte" (
   expect pack_frame(file, strip_rows, :one) == pack_plainly(frame, strip_rows)
 }
 
-test "it is for the camera's frames too" {
+test "the camera's frames are packed to the plain packer's bytes" {
   file = camera.shoot(each(90, 91), 60, 2)
   frame = frames.read(file)
   expect pack_frame(file, 41, :one) == pack_plainly(frame, 41)
 }
 
-test "and for a strip that's long enough to forget its oldest tokens" {
+test "a strip that's long enough to forget its oldest tokens has the plain packer's bytes" {
   set_time_limit(120s)
   shape = Shape { width: 300, height: 200, depth: 1 }
   file = frames.file_of(shape, frames.draw(shape, (x, y) => if y < 190 { 9 } else { x * y % 3 }))
@@ -127,7 +127,7 @@ test "any changed byte is noticed" {
   }
 }
 
-test "so is a file that's cut short, or has more after it" {
+test "a packed file that's cut short, or has more after it, is refused" {
   packed = small_packed(each(Version.all))
   for size in 3..packed.size {
     expect in_memory.unpack(packed[..size]) fails Damage.bad_checksum

@@ -47,7 +47,7 @@ test "a file isn't blamed for what it held before it changed" {
   expect sizes == [9000, 9500]
 }
 
-test "one that keeps changing is given up on" {
+test "a file that keeps changing is given up on" {
   io.save("file", pattern(9000))
   expect with_open(the_file(), file => {
     cut(file.size + 1)

@@ -10,7 +10,7 @@ test "any file comes back" (file: List<u8>) {
   expect in_memory.unpack(in_memory.store(file)) == file
 }
 
-test "so does one that ends at or beside the edge of a piece" {
+test "a file that ends at or beside the edge of a piece comes back" {
   file = List.filled_by(each(1, 2) * piece_size + each(-1, 0, 1), i => u8(i % 251))
   expect in_memory.unpack(in_memory.store(file)) == file
 }
@@ -26,7 +26,7 @@ test "any changed bit is noticed" {
   }
 }
 
-test "so is a backup that's cut short, or has more after it" {
+test "a backup that's cut short, or has more after it, is refused" {
   // Zeros look like an empty file's checksum.
   backup = in_memory.store([0; 9])
   for size in 3..backup.size {

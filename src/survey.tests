@@ -7,7 +7,7 @@ test "a header is read whole, however long it is" {
   expect outline.pixels_start == header.size and outline.pixels_end == header.size + 2
 }
 
-test "one that never ends is refused" {
+test "a header that never ends is refused" {
   expect read_outline(Source.of(concat(["P5 #", "x".repeat(100_000)]))) fails pgm.Problem.bad_header
 }
 

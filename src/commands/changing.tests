@@ -71,7 +71,8 @@ test "a frame that's being copied onto the card doesn't get an empty backup" wit
   })
 }
 
-test "nor does one that's copied over while it's packed, and is empty for a moment" with scenarios {
+test "a frame that's emptied and copied over while it's packed doesn't get an empty backup"
+    with scenarios {
   with_tool(() => {
     frame = camera.shoot(60, 50, 2)
     write_file("card/a.pgm", camera.shoot(60, 40, 1))
@@ -117,7 +118,7 @@ test "a file that keeps changing is read three times, and then refused" with sce
   })
 }
 
-test "a file that's removed after its turn is a failure too, and keeps its backup" with scenarios {
+test "a file that's removed after its turn is a failure, and keeps its backup" with scenarios {
   (given, saved) = each(("two", "safe/two/a.pgm.rpk"), ("two/a.pgm two/b.pgm", "safe/a.pgm.rpk"))
   with_tool(() => {
     process = start_saving("pack {given} --to safe")

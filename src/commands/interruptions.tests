@@ -22,14 +22,15 @@ test "whatever fails, a backup is whole or absent, and a second run finishes it"
   with_tool(() => check_all_or_nothing("pack one/a.pgm --to safe", reads: ["check safe/a.pgm.rpk"]))
 }
 
-test "so is a restored frame" with scenarios {
+test "whatever fails, a restored frame is whole or absent, and a second run finishes it"
+    with scenarios {
   with_tool(() => {
     write_file("wide.rpk", in_memory.pack(camera.shoot(1024, 18, 1)))
     check_all_or_nothing("unpack wide.rpk --to back", reads: ["pack back/wide --to safe"])
   })
 }
 
-test "whatever fails, a card's backup is whole or absent too" with scenarios {
+test "whatever fails, the backup of a file in a folder is whole or absent" with scenarios {
   with_tool(() => {
     write_file("card/DCIM/a", each(first_frame, "a note".bytes))
     check_all_or_nothing("pack card --to safe", reads: ["check safe/card/DCIM/a.rpk"])

@@ -40,7 +40,7 @@ test "a different file of the same name is left alone, and the same one counts a
   })
 }
 
-test "a backup that's already there counts as done on a full disk too" with scenarios {
+test "a backup that's already there counts as done, even on a full disk" with scenarios {
   with_tool(() => {
     first = run_command("pack one/a.pgm --to safe")
     scenarios.set_disk_fault(:full, optional: true)

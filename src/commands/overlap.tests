@@ -61,7 +61,7 @@ test "a folder whose backups would lie inside it is refused whole, however that'
   })
 }
 
-test "nothing else is saved on a card that's being packed either" with scenarios {
+test "no other path's backups are saved on a card that's being packed" with scenarios {
   with_tool(() => {
     changes = machine.changes()
     expect run_command("pack two two/b.pgm one --to one/safe").stderr.lines() == [

@@ -54,7 +54,8 @@ test "a damaged backup is made afresh, and what had its name is kept out of the 
   })
 }
 
-test "a backup that's damaged again is kept too, however long its name is" with scenarios {
+test "a backup that's damaged again is kept beside the earlier ones, however long its name is"
+    with scenarios {
   name = each("a", "é".repeat(125))
   with_tool(() => {
     write_file("card/{name}", "hello")

@@ -35,7 +35,7 @@ test "an edge that no red has reached yet is foreseen from the greens" {
   ) < 20
 }
 
-test "so is detail that's random from one column to the next" {
+test "detail that's random from one column to the next is foreseen from the greens" {
   var rng = random.new(1)
   light = List.filled_by(41, _ => 2000 + 2 * rng.below(4000))
   expect worst_code((x, _) => light[x], (x, _) => light[x] / 2) < 200

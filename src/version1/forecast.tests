@@ -18,7 +18,7 @@ test "ranks come back whatever the forecast" (
   expect back == ranks
 }
 
-test "they do where the prediction overflows" {
+test "ranks come back where the prediction overflows" {
   forecast = Forecast { bases: [2_147_483_535], pulls: [113], contexts: [0] }
   var back = [u16(9)]
   forecast.find_ranks(codes_for(forecast, [0], 1, 1), 1, 1, edit back)

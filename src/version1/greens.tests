@@ -30,4 +30,4 @@ test "a sharp edge is followed exactly, upright or on either diagonal" {
   expect last_row_error((x, y) => dark_or_bright(x > column + slope * (y - 8))) == 0
 }
 
-test "so are level stripes" { expect last_row_error((_, y) => 100 * y * y) == 0 }
+test "level stripes are followed exactly" { expect last_row_error((_, y) => 100 * y * y) == 0 }

@@ -11,12 +11,12 @@ test "a strip comes back exactly" (sketch: Sketch) {
   expect round_trip(sketch.pixels(), sketch.shape()) == sketch.pixels()
 }
 
-test "so does each of the smallest shapes" {
+test "a strip of each of the smallest shapes comes back" {
   sketch = Sketch { width: each(1..=5), height: each(1..=5), depth: 2, scene: :noise, seed: 1 }
   expect round_trip(sketch.pixels(), sketch.shape()) == sketch.pixels()
 }
 
-test "so does a strip that has all 65,536 levels, in no order" {
+test "a strip that has all 65,536 levels, in no order, comes back" {
   shape = Shape { width: 256, height: 256, depth: 2 }
   pixels = frames.draw(shape, (x, y) => {
     n = 256 * y + x

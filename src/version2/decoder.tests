@@ -27,7 +27,7 @@ test "codes come back" (sample: Sample) {
   expect decoded(sample.encoded(), sample) == sample.rows()
 }
 
-test "so do codes of every size, in long bands" {
+test "codes of every size come back, in long bands" {
   sample = Sample { ..usual, usual_bits: each(0..=16) }
   expect decoded(sample.encoded(), sample) == sample.rows()
 }

@@ -12,7 +12,7 @@ test "the bytes are the plain coder's" (sample: Sample) {
   expect sample.encoded() == encoded_plainly(sample)
 }
 
-test "they are for codes of every size, in long bands" {
+test "codes of every size, in long bands, get the plain coder's bytes" {
   sample = Sample {
     width: 699,
     row_count: 6,

@@ -35,7 +35,7 @@ test "any ranks come back from their codes" (width: SmallWidth, highest: u16, se
   _ = codes_of(width, 6, (_, _) => rng.below(Int(highest) + 1))
 }
 
-test "they do when every other row is one value shorter" {
+test "ranks come back when every other row is one value shorter" {
   var rng = random.new(1)
   _ = codes_of(each(255, 257, 301), 12, (_, _) => rng.below(40))
 }

@@ -54,7 +54,7 @@ fn try_in_shape(case: Case, width: Size, height: Size) {
 
 type WideWidth = Int where 1024 <= it <= lanes.max_width
 
-test "so does a strip as wide as a camera's" (width: WideWidth, case: Case) {
+test "a strip as wide as a camera's comes back" (width: WideWidth, case: Case) {
   set_time_limit(120s)
 
   // Half of the widths are at or beside a multiple of 128, where the bands get one step longer.
@@ -64,12 +64,12 @@ test "so does a strip as wide as a camera's" (width: WideWidth, case: Case) {
 
 type TallHeight = Int where 16 <= it <= 1024
 
-test "so does a strip as tall as any that's packed" (height: TallHeight, case: Case) {
+test "a strip as tall as any that's packed comes back" (height: TallHeight, case: Case) {
   set_time_limit(120s)
   try_in_shape(case, 250 + case.width % 10, height)
 }
 
-test "so do strips of several blocks, whose size is part of the format" {
+test "a strip of several blocks comes back, and their size is part of the format" {
   set_time_limit(120s)
   (width, height) = each((1024, 330), (6000, 56), (camera.max_side, 6))
   frame = frames.read(camera.shoot(width, height, 3))
@@ -77,14 +77,14 @@ test "so do strips of several blocks, whose size is part of the format" {
   expect Sizes {}.block == 163_840
 }
 
-test "so do the camera's frames, whatever is left of their last band" {
+test "the camera's frames come back, whatever is left of their last band" {
   (width, corner) = each((511, 0), (512, 1), (513, 1), (630, 1))
   frame = frames.read(camera.shoot(width, 30, 2))
   packed = try_strip(frame.pixels, frame.shape, corner, Sizes { block: 8000, piece: 5000 })
   expect packed[0] == corner
 }
 
-test "so does a strip that has all 65,536 levels, and the largest errors" {
+test "a strip that has all 65,536 levels, and the largest errors, comes back" {
   set_time_limit(120s)
   shape = Shape { width: 1024, height: 72, depth: 2 }
   pixels = frames.draw(shape, (x, y) => {
