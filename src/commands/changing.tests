@@ -3,7 +3,7 @@ import server/scenarios { read_file_bytes, run_command, write_file }
 import ../camera
 import ../in_memory
 import ./helpers {
-  Backup, at_each_moment, files_in, first_frame, saved_files, second_frame, with_tool,
+  StartingPoint, at_each_moment, files_in, first_frame, saved_files, second_frame, with_tool,
 }
 import ./machine
 
@@ -15,15 +15,16 @@ fn start_saving(arguments: Str) -> scenarios.HostProcess {
   process
 }
 
-table Change | path: Str   | message: Str {
-  added      | "two/A/new" | "it appeared during the run"
-  edited     | "two/a.pgm" | "it changed during the run"
+// What verify can find when it lists the card again.
+table LateFinding | path: Str   | message: Str {
+  added           | "two/A/new" | "it appeared during the run"
+  edited          | "two/a.pgm" | "it changed during the run"
 }
 
-// What another program can do to a file.
-type Edit = rewritten | grown | replaced
+// How another program can write to a file.
+type WriteMethod = rewritten | grown | replaced
 
-fn Edit.apply(self, path: Str) {
+fn WriteMethod.apply(self, path: Str) {
   var bytes = read_file_bytes(path) else panic("it's there")
   if self is :grown { bytes.push('!') } else { bytes[bytes.size - 1] ^= 1 }
   write_file(if self is :replaced { "new" } else { path }, bytes)
@@ -144,7 +145,7 @@ test "a file that appears while its card is packed isn't left out without a word
 test "whenever a file changes, pack backs up the new one or fails, until its last look"
     with scenarios {
   set_time_limit(120s)
-  (change, backup) = (each(Edit.all), each(Backup.all))
+  (method, backup) = (each(WriteMethod.all), each(StartingPoint.all))
   (given, to, original) = each(
     ("card", "safe", copy "hello".bytes),
     ("card", "safe", copy "v".repeat(5000).bytes),
@@ -164,7 +165,7 @@ test "whenever a file changes, pack backs up the new one or fails, until its las
         if backup is :damaged { write_file("{here}/safe/card/a.rpk", "x") }
         "pack {here}/{given} --to {here}/{to}{if backup is :damaged { " --repair" } else { "" }}"
       },
-      (here, _) => change.apply("{here}/card/a"),
+      (here, _) => method.apply("{here}/card/a"),
       (here, result, _) => {
         held = read_file_bytes("{here}/safe/card/a.rpk").map(bytes => in_memory.unpack(bytes))
         if result.exit_code == 0 and held == read_file_bytes("{here}/card/a") {
@@ -192,16 +193,16 @@ test "whenever a file changes, pack backs up the new one or fails, until its las
 }
 
 test "a card that changes behind verify's back isn't safe to erase" with scenarios {
-  change = each(Change.all)
+  finding = each(LateFinding.all)
   with_tool(() => {
     expect run_command("pack two --to safe").exit_code == 0
     scenarios.set_disk_fault(:stalled("safe/two/b.pgm.rpk"))
     process = scenarios.start_command("verify two --in safe")
     scenarios.wait(50ms)
-    write_file(change.path, "P5 2 2 4095\n87654321")
+    write_file(finding.path, "P5 2 2 4095\n87654321")
     scenarios.set_disk_fault(:ok)
     expect process.wait_for_exit(4s) == 1
     expect process.stdout() == "2 of 2 files are backed up: do not erase\n"
-    expect process.stderr() == "rawpack: {change.path}: {change.message}\n"
+    expect process.stderr() == "rawpack: {finding.path}: {finding.message}\n"
   })
 }

@@ -73,10 +73,10 @@ pub fn at_each_moment<T>(
 }
 
 // What has a backup's name before a run.
-pub type Backup = missing | sound | damaged
+pub type StartingPoint = missing | sound | damaged
 
 // What can be wrong with the backup of card/a.
-pub type Harm =
+pub type DamageKind =
   | emptied
   | cut_short
   | flipped
@@ -90,7 +90,7 @@ pub type Harm =
   | folder
 
 // Puts that in a.rpk's place, and returns the bytes if it's a plain file.
-pub fn Harm.inflict(self, sound: [u8], folder: Str = "safe/card") -> List<u8>? {
+pub fn DamageKind.inflict(self, sound: [u8], folder: Str = "safe/card") -> List<u8>? {
   path = "{folder}/a.rpk"
   write_file("{folder}/sound", sound)
   var bytes = if self is :other_flipped { in_memory.pack(second_frame) } else { copy sound }

@@ -3,7 +3,9 @@ import sim
 import tasks
 import server/scenarios { check_concurrent, read_file_bytes, run_command, write_file }
 import ../in_memory
-import ./helpers { Harm, at_each_moment, expect_run, files_in, first_frame, saved_files, with_tool }
+import ./helpers {
+  DamageKind, at_each_moment, expect_run, files_in, first_frame, saved_files, with_tool,
+}
 import ./machine
 
 // The folder `here` has a sound backup of card/a, the damaged one "x", and nothing else in safe.
@@ -133,14 +135,14 @@ test "a backup that another repair has just set aside doesn't fail its file" wit
 test "whatever the damage, and whenever another repair gets to it, just one of them repairs it"
     with scenarios {
   set_time_limit(120s)
-  (harm, fate) = (each(Harm.flipped, :link, :pipe, :folder), each(Fate.all))
+  (kind, fate) = (each(DamageKind.flipped, :link, :pipe, :folder), each(Fate.all))
   with_tool(() => {
     sound = in_memory.store("hello")
     scenarios.set_disk_fault(:slow(100ms))
     at_each_moment(
       here => {
         write_file("{here}/card/a", "hello")
-        _ = harm.inflict(sound, "{here}/safe/card")
+        _ = kind.inflict(sound, "{here}/safe/card")
         "pack {here}/card --to {here}/safe --repair"
       },
       (here, _) => {

@@ -3,7 +3,7 @@ import server/scenarios { CommandResult, read_file_bytes, run_command, write_fil
 import ../camera
 import ../in_memory
 import ./helpers {
-  Backup, expect_run, files_in, first_frame, second_frame, with_tool, with_wrong_pixels,
+  StartingPoint, expect_run, files_in, first_frame, second_frame, with_tool, with_wrong_pixels,
 }
 import ./machine
 
@@ -126,7 +126,7 @@ test "a named file that isn't a frame is stored only with --repair" with scenari
 }
 
 test "a device that isn't a frame is always refused, and its backup is left alone" with scenarios {
-  (backup, option) = (each(Backup.all), each("", " --repair"))
+  (backup, option) = (each(StartingPoint.all), each("", " --repair"))
   with_tool(() => {
     if backup is :sound { write_file("safe/null.rpk", in_memory.store("")) }
     if backup is :damaged { write_file("safe/null.rpk", "x") }

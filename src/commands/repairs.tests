@@ -3,7 +3,8 @@ import server/scenarios { CommandResult, read_file_bytes, run_command, write_fil
 import ../camera
 import ../in_memory
 import ./helpers {
-  Backup, CardFile, Harm, expect_run, files_in, fill_card, first_frame, paths_in, with_tool,
+  CardFile, DamageKind, StartingPoint, expect_run, files_in, fill_card, first_frame, paths_in,
+  with_tool,
 }
 import ./machine
 
@@ -18,9 +19,9 @@ fn write_original(is_frame: Bool) -> List<u8> {
 type FrameStart = Int where 0 <= it <= 19
 
 test "pack refuses a file as damaged wherever verify calls it that" with scenarios {
-  (harm, is_frame) = (each(Harm.all), each(true, false))
+  (kind, is_frame) = (each(DamageKind.all), each(true, false))
   with_tool(() => {
-    damaged = harm.inflict(write_original(is_frame))
+    damaged = kind.inflict(write_original(is_frame))
     files = files_in("safe")
     advice = "pack it again with --repair to make a new one"
     stderr = "rawpack: card/a: its backup a.rpk is damaged: {advice}\n"
@@ -33,16 +34,16 @@ test "pack refuses a file as damaged wherever verify calls it that" with scenari
 
 test "a damaged backup is made afresh, and what had its name is kept out of the way"
     with scenarios {
-  (harm, is_frame) = (each(Harm.all), each(true, false))
+  (kind, is_frame) = (each(DamageKind.all), each(true, false))
   with_tool(() => {
     sound = write_original(is_frame)
-    damaged = harm.inflict(sound)
+    damaged = kind.inflict(sound)
     [line] = run_command("pack card --to fresh").stdout.lines() else panic("there's one file")
     expect_run("pack card --to safe --repair", ["{line}, repaired"], 0)
     expect read_file_bytes("safe/card/a.rpk") == sound
     expect read_file_bytes("safe/card/sound") == sound
     if damaged is some(bytes) { expect read_file_bytes("safe/card/a.rpk.damaged") == bytes }
-    if harm is :folder {
+    if kind is :folder {
       expect read_file_bytes("safe/card/a.rpk.damaged/note") == "hello".bytes
     }
 
@@ -251,7 +252,7 @@ test "named sidecars are repaired, made and counted as done, but not one that di
 test "with --repair, a named file fares just as it does in a folder" (
   start: FrameStart,
   rest: List<u8>,
-  backup: Backup,
+  backup: StartingPoint,
   has_changed: Bool,
 ) with scenarios {
   with_tool(() => {
