@@ -142,7 +142,7 @@ fn pack(
 
     seen = io.Folder.open_to_read(folder).stat(name) else continue
 
-    // An earlier release packed the same frame into other bytes, and that backup matches too.
+    // A backup in the format's other version has other bytes, and may match too.
     match compare(file, folder, name) {
       :matches => {
         size = saving.keep(folder, name)

@@ -253,15 +253,15 @@ test "version 2 can't have a frame that its strips don't take" {
 }
 
 // Never make these files again. They stand for the backups that people already have.
-const first_release: [u8] = embed "golden/version-1.rpk"
-const second_release: [u8] = embed "golden/version-2.rpk"
+const golden_version1: [u8] = embed "golden/version-1.rpk"
+const golden_version2: [u8] = embed "golden/version-2.rpk"
 
-test "a backup from the first release still unpacks" {
-  expect crc.crc32(0, in_memory.unpack(first_release)) == 0xeebbb4b5
+test "a saved backup in the format's version 1 still unpacks" {
+  expect crc.crc32(0, in_memory.unpack(golden_version1)) == 0xeebbb4b5
 }
 
-test "so does one from the second" {
-  expect second_release[3] == 2 and crc.crc32(0, in_memory.unpack(second_release)) == 0xf1f68dd4
+test "a saved backup in the format's version 2 still unpacks" {
+  expect golden_version2[3] == 2 and crc.crc32(0, in_memory.unpack(golden_version2)) == 0xf1f68dd4
 }
 
 test "the packed file is the same in whatever order its strips finish" {

@@ -32,6 +32,6 @@ for build in scalar narrow usual; do
   diff -r card "restored-$build"
 done
 
-# The last release wrote these same bytes. If they change, old backups may no longer unpack.
+# These bytes are part of the format. If they change, old backups may no longer unpack.
 test "$(cat card/* | cksum)" = "2207814281 42634735"
 test "$(cat packed-usual/* | cksum)" = "1180963207 22246703"

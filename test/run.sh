@@ -17,7 +17,7 @@ done
 # It packs to 40.5%. Without either predictor, or with the gaps left open, it's well above this.
 test "$(wc -c < packed-1/sample-1.pgm.rpk)" -lt 19500000
 
-# The built program's vector code reads and writes the same bytes as each version's first release.
+# The built program's vector code reads and writes the same bytes as the backups in src/golden.
 for name in version-1 version-2; do
   cp "$(dirname "$0")/../src/golden/$name.rpk" .
   "$PROGRAM" unpack "$name.rpk" --to old

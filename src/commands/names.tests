@@ -1,7 +1,7 @@
 // The names that results get, and what happens if one is taken.
 import server/scenarios { read_file_bytes, run_command, write_file }
 import ../camera
-import ../earlier_release
+import ../in_version1
 import ../in_memory
 import ./helpers { files_in, first_frame, second_frame, with_tool }
 
@@ -48,20 +48,20 @@ test "a backup that's already there counts as done, even on a full disk" with sc
   })
 }
 
-test "an earlier release's backup counts as done, but only if it has the same frame"
+test "a backup in the format's other version counts as done, but only if it has the same frame"
     with scenarios {
   with_tool(() => {
     frame = camera.shoot(1024, 18, 1)
-    earlier = earlier_release.pack(frame)
-    expect earlier != in_memory.pack(frame)
-    write_file("safe/wide.rpk", earlier)
+    older = in_version1.pack(frame)
+    expect older != in_memory.pack(frame)
+    write_file("safe/wide.rpk", older)
     write_file("wide", frame)
     result = run_command("pack wide --to safe")
-    expect result.exit_code == 0 and result.stdout.contains(" {earlier.size} packed")
+    expect result.exit_code == 0 and result.stdout.contains(" {older.size} packed")
 
     write_file("wide", each(camera.shoot(1024, 18, 2), frame + [0]))
     expect run_command("pack wide --to safe").exit_code == 1
-    expect read_file_bytes("safe/wide.rpk") == earlier
+    expect read_file_bytes("safe/wide.rpk") == older
   })
 }
 

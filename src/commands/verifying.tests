@@ -2,7 +2,7 @@
 import unix
 import server/scenarios { CommandResult, run_command, write_file }
 import ../camera
-import ../earlier_release
+import ../in_version1
 import ../in_memory
 import ./helpers { first_frame, with_tool, with_wrong_pixels }
 import ./machine
@@ -25,7 +25,7 @@ test "verify tells a damaged backup from one that's sound and differs" with scen
     var flipped = in_memory.store("hello")
     flipped[12] = 'j'
     cases: List<(List<u8>, List<u8>)> = [
-      (frame, earlier_release.pack(frame)),
+      (frame, in_version1.pack(frame)),
       (frame, forged),
       (copy first_frame, forged),
       (copy "hello".bytes, flipped),

@@ -1,4 +1,5 @@
-// Makes backups as the first release did, when every frame was packed in version 1.
+// Packs a frame in the format's version 1, even if `pack` would choose version 2 for it. People
+// have such backups from before version 2 was added.
 import ./version1/plain
 import ./frames
 
