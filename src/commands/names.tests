@@ -3,7 +3,7 @@ import server/scenarios { read_file_bytes, run_command, write_file }
 import ../camera
 import ../in_version1
 import ../in_memory
-import ./helpers { files_in, first_frame, second_frame, with_tool }
+import ./helpers { expect_run, files_in, first_frame, second_frame, with_tool }
 
 test "a backup that has been renamed still gets a name" with scenarios {
   with_tool(() => {
@@ -73,5 +73,26 @@ test "of a file and a folder that need one name, the first gets it" with scenari
     result = run_command("pack card --to safe")
     expect result.exit_code == 1 and result.stdout.lines().size == 21
     expect result.stderr.starts_with("rawpack: card/a.rpk/b: ")
+  })
+}
+
+test "a renamed backup is restored as a .pgm, even if it holds no frame" with scenarios {
+  with_tool(() => {
+    empty = concat(["RPK", [u8(0); 13]])
+    write_file("cut.rpk", empty[..15])
+    write_file("renamed", empty)
+    write_file("note.rpk", empty)
+    expect_run(
+      "unpack cut.rpk renamed note.rpk --to out",
+      ["renamed: 0 bytes stored", "note.rpk: 0 bytes stored"],
+      1,
+      "damaged",
+    )
+
+    expect_run(
+      "pack out --to again",
+      ["out/note: 0 bytes stored", "out/renamed.pgm: 0 bytes stored"],
+      0,
+    )
   })
 }

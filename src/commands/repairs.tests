@@ -269,3 +269,30 @@ test "with --repair, a named file fares just as it does in a folder" (
       == files_in("whole").map(path => read_file_bytes(path))
   })
 }
+
+test "a repair keeps an older damaged backup, and leaves a folder of backups alone" with scenarios {
+  with_tool(() => {
+    write_file("card/a.xmp", "<rating>5</rating>\n")
+    write_file("card/b.xmp", "<rating>4</rating>\n")
+    write_file("backup/card/a.xmp.rpk", "x")
+    write_file("backup/card/a.xmp.rpk.damaged", "older")
+    write_file("backup/card/b.xmp.rpk/c.rpk", concat(["RPK", [u8(0); 13]]))
+    expect_run(
+      "pack card --to backup --repair",
+      ["card/a.xmp: 19 bytes stored, repaired"],
+      1,
+      "other backups",
+    )
+
+    expect_run(
+      "pack backup/card --to copy",
+      [
+        "backup/card/a.xmp.rpk: 35 bytes stored",
+        "backup/card/a.xmp.rpk.2.damaged: 1 bytes stored",
+        "backup/card/a.xmp.rpk.damaged: 5 bytes stored",
+        "backup/card/b.xmp.rpk/c.rpk: 16 bytes stored",
+      ],
+      0,
+    )
+  })
+}

@@ -4,7 +4,7 @@ import server/scenarios { CommandResult, run_command, write_file }
 import ../camera
 import ../in_version1
 import ../in_memory
-import ./helpers { first_frame, with_tool, with_wrong_pixels }
+import ./helpers { expect_run, first_frame, with_tool, with_wrong_pixels }
 import ./machine
 
 table Mishap    | paths: Str       | count: Str {
@@ -115,5 +115,16 @@ test "a verify that's stopped by a signal gives no verdict" with scenarios {
     scenarios.wait(50ms)
     scenarios.set_disk_fault(:ok)
     expect process.wait_for_exit(4s) == code and process.stdout() == "" and process.stderr() == ""
+  })
+}
+
+test "a card that was never packed isn't safe to erase" with scenarios {
+  with_tool(() => {
+    expect_run("sample --to card --width 4 --height 2 --seed 7", [], 0)
+    expect_run(
+      "verify card --in backup",
+      ["card/sample-7.pgm: missing", "0 of 1 files are backed up: do not erase"],
+      1,
+    )
   })
 }
