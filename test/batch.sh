@@ -1,6 +1,7 @@
 #!/bin/sh
 # Runs enough files through the built program, $PROGRAM, for each core to take its own.
 set -eu
+. "$(dirname "$0")/helpers.sh"
 
 # The first frame is the slowest, and the second card has a quick one of the same name.
 "$PROGRAM" sample --to card --width 3000 --height 2000 --seed 10
@@ -11,10 +12,8 @@ done
 
 # One core takes the files in turn, and on 16 the strips of each are spread over all of them.
 for threads in 1 3 16; do
-  code=0
-  STET_CORES=$threads "$PROGRAM" pack card/* other/* --to "packed-$threads" \
-    > "out-$threads" 2> "errors-$threads" || code=$?
-  test "$code" -eq 1
+  exits_with 1 env STET_CORES=$threads "$PROGRAM" pack card/* other/* --to "packed-$threads" \
+    > "out-$threads" 2> "errors-$threads"
   test "$(cut -d: -f1 "out-$threads")" = "$(ls card/*)"
   grep -q '^rawpack: other/sample-10.pgm: the folder already has a different' "errors-$threads"
   diff -r packed-1 "packed-$threads"

@@ -1,6 +1,7 @@
 #!/bin/sh
 # Backs up a card with the built program, $PROGRAM, for what a simulated disk can't show.
 set -eu
+. "$(dirname "$0")/helpers.sh"
 export LC_ALL=C STET_MEMORY=256M
 
 # The videos are larger than the memory, and two of them begin like frames.
@@ -37,20 +38,16 @@ mkdir endless
 dd of=endless/video bs=1000000 seek=4000 count=0 2> /dev/null
 "$PROGRAM" pack endless --to stopped > out 2>&1 &
 run=$!
-until ls -A stopped/endless 2> /dev/null | grep -q 'saving~'; do kill -0 "$run"; done
+until is_writing stopped/endless; do kill -0 "$run"; done
 kill -TERM "$run"
-code=0
-wait "$run" || code=$?
-test "$code" -eq 143
+exits_with 143 wait "$run"
 test ! -s out
 test -z "$(ls -A stopped/endless)"
 
 # The last byte of a video counts, and a pipe is never opened.
 printf x | dd of=card/a.mov bs=1 seek=299999999 conv=notrunc 2> /dev/null
 mkfifo card/pipe
-code=0
-"$PROGRAM" verify card --in backup > out 2> errors || code=$?
-test "$code" -eq 1
+exits_with 1 "$PROGRAM" verify card --in backup > out 2> errors
 test "$(cat out)" = "card/a.mov: differs
 306 of 307 files are backed up: do not erase"
 test "$(cat errors)" = "rawpack: card/pipe: it's a pipe, not a plain file"

@@ -1,6 +1,7 @@
 #!/bin/sh
 # Gives the built program, $PROGRAM, paths through links. Only it is held to package.stet's limits.
 set -eu
+. "$(dirname "$0")/helpers.sh"
 
 mkdir -p home/card disk
 cd home
@@ -10,9 +11,7 @@ cp ../a.pgm card
 "$PROGRAM" pack card --to backup > /dev/null
 
 # The backups are missing, and there's nothing more to say.
-code=0
-"$PROGRAM" verify card --in no/such/disk > ../out 2>&1 || code=$?
-test "$code" -eq 1
+exits_with 1 "$PROGRAM" verify card --in no/such/disk > ../out 2>&1
 test "$(cat ../out)" = "card/a.pgm: missing
 0 of 1 files are backed up: do not erase"
 
@@ -59,9 +58,7 @@ cd home
 rm -r card
 ln -s ../disk card
 for command in "pack link/card" "unpack link/packed/card"; do
-  code=0
-  "$PROGRAM" $command --to . > /dev/null 2>&1 || code=$?
-  test "$code" -eq 1
+  exits_with 1 "$PROGRAM" $command --to . > /dev/null 2>&1
 done
 cd ..
 outside | cmp - before

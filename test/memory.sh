@@ -1,6 +1,7 @@
 #!/bin/sh
 # Gives the built program, $PROGRAM, files that would take more memory than it has.
 set -eu
+. "$(dirname "$0")/helpers.sh"
 export STET_MEMORY=256M STET_CORES=2
 
 "$PROGRAM" sample --to . --width 3000 --height 2000
@@ -9,9 +10,7 @@ export STET_MEMORY=256M STET_CORES=2
 # Takes a command, a file that it has to refuse, and one that it still has to save.
 refuses() {
   rm -rf out
-  code=0
-  "$PROGRAM" "$1" "$2" "$3" --to out > /dev/null 2> errors || code=$?
-  test "$code" -eq 1
+  exits_with 1 "$PROGRAM" "$1" "$2" "$3" --to out > /dev/null 2> errors
   grep -q "^rawpack: $2: it would take too much memory" errors
   test "$(ls -A out | wc -l)" -eq 1
 }

@@ -1,6 +1,7 @@
 #!/bin/sh
 # Repairs a card's backups with the built program, $PROGRAM, on a real disk.
 set -eu
+. "$(dirname "$0")/helpers.sh"
 export LC_ALL=C STET_MEMORY=256M
 
 # The video is larger than the memory, and two names leave no room for an ending.
@@ -23,9 +24,7 @@ rm backup/card/pipe.rpk
 mkfifo backup/card/pipe.rpk
 remains=$(ls -i backup/card | awk '{ print $1 }' | sort)
 
-code=0
-"$PROGRAM" pack card --to backup > out 2> errors || code=$?
-test "$code" -eq 1
+exits_with 1 "$PROGRAM" pack card --to backup > out 2> errors
 test "$(grep -c 'damaged.*--repair' errors)" -eq 47
 
 # Of three runs at once, just one repairs each file.
@@ -64,8 +63,6 @@ done
 
 # A failed command's empty output never becomes a backup.
 echo x > backup/stdin.rpk
-code=0
-false | "$PROGRAM" pack /dev/stdin --to backup --repair 2> errors || code=$?
-test "$code" -eq 1
+false | exits_with 1 "$PROGRAM" pack /dev/stdin --to backup --repair 2> errors
 test "$(cat errors)" = "rawpack: /dev/stdin: it isn't a binary PGM (P5) file"
 test "$(cat backup/stdin.rpk*)" = x

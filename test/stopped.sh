@@ -1,6 +1,7 @@
 #!/bin/sh
 # Stops the built program, $PROGRAM, while it writes, and looks at what it leaves in the folder.
 set -eu
+. "$(dirname "$0")/helpers.sh"
 
 "$PROGRAM" sample --to . --width 3000 --height 1400
 "$PROGRAM" pack sample-1.pgm --to . > /dev/null
@@ -10,26 +11,18 @@ for n in $(seq 1 16); do
   ln sample-1.pgm.rpk "backups/$n.rpk"
 done
 
-is_writing() { ls -A "$1" 2> /dev/null | grep -q 'saving~'; }
+# Takes a command and its folder.
+start() {
+  rm -rf out
+  STET_CORES=$cores "$PROGRAM" "$1" "$2"/* --to out > /dev/null 2> errors &
+}
 
 # Takes a signal, the exit code that it should give, a command, its folder, and the one to expect.
 stop() {
-  # The run is frozen once it's seen writing. If it has finished its files by then, it's tried again.
-  for attempt in $(seq 1 20); do
-    rm -rf out
-    STET_CORES=$cores "$PROGRAM" "$3" "$4"/* --to out > /dev/null 2> errors &
-    run=$!
-    while kill -0 "$run" 2> /dev/null && ! is_writing out; do :; done
-    kill -STOP "$run" 2> /dev/null && is_writing out && break
-    kill -CONT "$run" 2> /dev/null || true
-    wait "$run"
-  done
-  is_writing out
+  freeze_while_writing out "start $3 $4"
   kill "-$1" "$run"
   kill -CONT "$run" 2> /dev/null || true
-  code=0
-  wait "$run" || code=$?
-  test "$code" -eq "$2"
+  exits_with "$2" wait "$run"
   test ! -s errors
 
   # Whatever has its name is whole. Only a kill may leave anything else, and that's hidden.
