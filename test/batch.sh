@@ -35,3 +35,14 @@ mkfifo sample-10.pgm
 cat card/sample-10.pgm > sample-10.pgm &
 "$PROGRAM" pack sample-10.pgm --to piped
 cmp packed-1/sample-10.pgm.rpk piped/sample-10.pgm.rpk
+
+# A frame can come from standard input, which the simulated machine has no path for.
+printf 'P5 4 2 255\nABCDEFGH' \
+  | exits_with 1 "$PROGRAM" pack gone.pgm /dev/stdin --to piped > out 2> errors
+test "$(cat out)" = "/dev/stdin: 19 bytes raw, 73 packed (384.2%)"
+grep -q 'no such file' errors
+mkdir taken
+printf 'P5 4 2 255\nABCDEFGX' > taken/stdin
+exits_with 1 "$PROGRAM" unpack piped/stdin.rpk --to taken > out 2> errors
+test ! -s out
+grep -q different errors
