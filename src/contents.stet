@@ -1,14 +1,14 @@
 // Reads a backup of either kind.
 
-import ./packed
+import ./packed { PackedFrame }
 import ./source { Source }
-import ./stored
+import ./stored { StoredFile }
 
-pub type Contents = frame(packed.Contents) | other(stored.Contents)
+pub type Contents = frame(PackedFrame) | other(StoredFile)
 
 pub fn Contents.read(backup: Source) -> Contents {
-  if stored.read_contents(backup) is some(file) { return :other(file) }
-  :frame(packed.read_contents(backup))
+  if StoredFile.read(backup) is some(file) { return :other(file) }
+  :frame(PackedFrame.read(backup))
 }
 
 pub fn Contents.raw_size(self) -> Size {

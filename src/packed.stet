@@ -206,7 +206,7 @@ fn pack_strip(
 }
 
 // A packed file whose checksum is right. `raw_size` is the size of the file that was packed.
-pub type Contents {
+pub type PackedFrame {
   version: Version,
   header: List<u8>,
   trailer: List<u8>,
@@ -236,29 +236,29 @@ type PackedStrip { raw: Outline, checksum: u32, from: Size, to: Size } where fro
 const strip_overhead = 256
 
 // Reads the whole file, and keeps all but the strips' bytes.
-pub fn read_contents(packed: Source) -> Contents {
+pub fn PackedFrame.read(packed: Source) -> PackedFrame {
   if packed.bytes(0, min(magic.size, packed.size)) != magic.bytes { fail Damage.not_packed }
   if packed.size < 8 { fail Damage.bad_checksum }
 
   // Whatever else is wrong, a wrong checksum is the likelier cause.
   var input = Input { packed, end: packed.size - 4 }
-  contents = parse_contents(edit input) catch Damage(damage) {
+  frame = parse_frame(edit input) catch Damage(damage) {
     input.finish()
     fail damage
   }
 
   input.finish()
-  for strip in contents.strips {
+  for strip in frame.strips {
     packed.room.check_strip(strip.to - strip.from)
-    if contents.version is :one {
+    if frame.version is :one {
       packed.room.check_strip(version1.memory_for(strip.raw.shape))
     }
   }
 
-  contents
+  frame
 }
 
-fn parse_contents(edit input: Input) -> Contents {
+fn parse_frame(edit input: Input) -> PackedFrame {
   byte = input.bytes(magic.size + 1)[magic.size]
   version = Version.all.first_where(known => known.byte == byte) else fail Damage.newer_version
   header = input.block()
@@ -291,7 +291,7 @@ fn parse_contents(edit input: Input) -> Contents {
 
   if input.at != input.end { fail Damage.malformed }
   (raw_size, packed_size) = (pixels_end + trailer.size, input.packed.size)
-  Contents { version, header, trailer, levels: found, strips, raw_size, packed_size }
+  PackedFrame { version, header, trailer, levels: found, strips, raw_size, packed_size }
 }
 
 // Reads a packed file up to its last checksum, at `end`, and works out what that should be.
@@ -346,21 +346,21 @@ fn Input.finish(edit self) {
 // made.
 pub fn unpack<E: Copy>(
   packed: Source,
-  contents: Contents,
+  frame: PackedFrame,
   put: concurrent fn(Size, [u8]) fails E,
 ) -> List<Written> {
   // Every byte of the file is written, and none twice.
-  claim if succeeds { make_up(result, contents.raw_size) }
+  claim if succeeds { make_up(result, frame.raw_size) }
 
-  if contents.packed_size != packed.size { panic("the contents were read from this file") }
-  var header = Written(0), trailer = Written(contents.raw_size - contents.trailer.size)
-  header.add(contents.header, put)
-  strips = unpack_strips(packed, contents, put)
-  trailer.add(contents.trailer, put)
+  if frame.packed_size != packed.size { panic("the frame was read from this file") }
+  var header = Written(0), trailer = Written(frame.raw_size - frame.trailer.size)
+  header.add(frame.header, put)
+  strips = unpack_strips(packed, frame, put)
+  trailer.add(frame.trailer, put)
   all = [header] + strips + [trailer]
   prove every index in 0..all.size - 1 {
-    all[index].end == end_of(contents.header, contents.strips, index)
-      and all[index + 1].start == end_of(contents.header, contents.strips, index)
+    all[index].end == end_of(frame.header, frame.strips, index)
+      and all[index + 1].start == end_of(frame.header, frame.strips, index)
   }
 
   all
@@ -368,17 +368,17 @@ pub fn unpack<E: Copy>(
 
 fn unpack_strips<E: Copy>(
   packed: Source,
-  contents: Contents,
+  frame: PackedFrame,
   put: concurrent fn(Size, [u8]) fails E,
 ) -> List<Written> {
-  require contents.packed_size == packed.size
+  require frame.packed_size == packed.size
   claim if succeeds {
-    result.size == contents.strips.size
-      and every index in 0..result.size { fills(result[index], contents.strips[index]) }
+    result.size == frame.strips.size
+      and every index in 0..result.size { fills(result[index], frame.strips[index]) }
   }
 
-  cores.map(contents.strips, strip => {
-    written = unpack_strip(packed, contents, strip, put)
+  cores.map(frame.strips, strip => {
+    written = unpack_strip(packed, frame, strip, put)
     prove fills(written, strip)
     written
   })
@@ -393,22 +393,22 @@ spec fn fills(written: Written, strip: PackedStrip) -> Bool {
 
 fn unpack_strip<E>(
   packed: Source,
-  contents: Contents,
+  frame: PackedFrame,
   strip: PackedStrip,
   put: fn(Size, [u8]) fails E,
 ) -> Written {
-  require strip.to <= packed.size, contents.version is :one or version2.fits(strip.raw.shape)
+  require strip.to <= packed.size, frame.version is :one or version2.fits(strip.raw.shape)
   claim if succeeds { fills(result, strip) }
 
   (bytes, shape) = (packed.bytes(strip.from, strip.to), strip.raw.shape)
   var written = Written(strip.raw.pixels_start)
-  match contents.version {
+  match frame.version {
     :one => {
       var pixels = List.filled(shape.byte_count(), u8(0))
-      version1.unpack(bytes, shape, contents.levels, edit pixels)
+      version1.unpack(bytes, shape, frame.levels, edit pixels)
       written.add(pixels, put)
     }
-    :two => version2.unpack(bytes, shape, contents.levels, edit written, put: put)
+    :two => version2.unpack(bytes, shape, frame.levels, edit written, put: put)
   }
 
   if written.checksum != strip.checksum { fail Damage.wrong_pixels }

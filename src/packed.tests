@@ -1,6 +1,6 @@
 import tasks
 import ./camera
-import ./contents as any_kind
+import ./contents { Contents }
 import ./frames { Frame, Sketch, SmallSide }
 import ./in_memory { Output, Pieces }
 import ./memory { Room, TooLarge }
@@ -62,8 +62,8 @@ test "the widest frames come back, on either side of version 2's limit" {
 test "in version 2, each strip knows where its greens are, even if it starts on an odd row" {
   file = camera.shoot(700, 63, 1)
   packed = pack_frame(file, 21, :two)
-  contents = read_contents(Source.of(packed))
-  expect contents.strips.map(part => packed[part.from]) == [1, 0, 1]
+  strips = PackedFrame.read(Source.of(packed)).strips
+  expect strips.map(part => packed[part.from]) == [1, 0, 1]
 }
 
 // Either diagonal gives a valid strip, so the plain packer is told which was chosen.
@@ -139,7 +139,7 @@ test "a packed file that's cut short, or has more after it, is refused" {
 test "a backup stands for its own file, and not for one that differs in any byte" {
   file = concat([small.file(), "end"])
   packed = Source.of(small_packed(each(Version.all)))
-  contents = any_kind.Contents.read(packed)
+  contents = Contents.read(packed)
   expect contents.unpacks_to(packed, Source.of(file))
   for position in 0..file.size {
     var other = copy file
@@ -220,7 +220,7 @@ test "a forged backup is refused within its room, whatever in it is large" (doub
 
   file = Source.of(resealed(forged + zeros(4)), tight_room)
   expect tasks.isolated(limits: tight_limits, () => {
-    _ = unpack(file, read_contents(file), (_, _) => {}) catch _ { return true }
+    _ = unpack(file, PackedFrame.read(file), (_, _) => {}) catch _ { return true }
     false
   })
 }

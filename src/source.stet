@@ -17,20 +17,20 @@ const settling_time = 250ms
 const max_doubtful_size = 4096
 
 // What can't be read twice, such as a pipe, is held in memory.
-type Contents = held(List<u8>) | open(io.File, io.Stat)
+type Backing = held(List<u8>) | open(io.File, io.Stat)
 
 // `stamp` is what `place` had before anything was read.
 pub type Source {
-  contents: Contents,
+  backing: Backing,
   pub readonly size: Size,
   pub readonly room: Room,
   place: Place? = none,
   pub readonly stamp: Stamp? = none,
 }
-  claim if @contents is :held(bytes) { bytes.size == @size }
+  claim if @backing is :held(bytes) { bytes.size == @size }
 
 pub fn Source.of(take bytes: List<u8>, room: Room = memory.unlimited) -> Source {
-  Source { size: bytes.size, contents: :held(bytes), room }
+  Source { size: bytes.size, backing: :held(bytes), room }
 }
 
 // A path that's named may lead to anything. Below a folder, only a plain file is opened, and no
@@ -86,13 +86,13 @@ pub fn Source.open(place: Place) -> Source {
     fail memory.TooLarge {}
   }
 
-  Source { size: bytes.size, contents: :held(bytes), room, place, stamp }
+  Source { size: bytes.size, backing: :held(bytes), room, place, stamp }
 }
 
 fn Source.of_open(take file: io.File, place: Place, room: Room) -> Source {
   stat = file.stat()
   size = Size.of(stat.size) else fail file.error(:too_large)
-  Source { size, contents: :open(file, stat), room, place, stamp: stamp_of(stat) }
+  Source { size, backing: :open(file, stat), room, place, stamp: stamp_of(stat) }
 }
 
 // Whether it was read from a plain file, and not a pipe or a device.
@@ -122,7 +122,7 @@ fn attempt<T: Owned, E>(source: Source, f: fn(Source) -> T fails E | io.Error) -
 // Fails if the bytes that were read may not belong together. This goes by the open file's size and
 // the time of its last change.
 pub fn Source.check_unchanged(self) {
-  if @contents is :open(file, stat) and file.stat() != stat { fail file.error(:changed) }
+  if @backing is :open(file, stat) and file.stat() != stat { fail file.error(:changed) }
 }
 
 // Also fails if they're no longer what's at the file's path, whether they're held or not.
@@ -133,7 +133,7 @@ pub fn Source.check_current(self) {
 
 // Whether these are its bytes. For an open file, that's whether every read has agreed with them.
 pub spec fn Source.holds(self, bytes: [u8]) -> Bool {
-  bytes.size == @size and match @contents {
+  bytes.size == @size and match @backing {
     :held(held) => held == bytes
     :open(file, _) => io.holds(file.name, bytes)
   }
@@ -153,7 +153,7 @@ pub fn Source.read(self, at: Size, edit into: [u8]) {
     if succeeds and @holds(bytes) { into == bytes[at..at + into.size] }
   }
 
-  match @contents {
+  match @backing {
     :held(bytes) => into.copy_from(bytes[at..at + into.size])
     :open(file, _) => if file.read_at(at, edit into) < into.size { fail file.error(:changed) }
   }
@@ -167,7 +167,7 @@ pub fn Source.bytes(self, from: Size, to: Size) -> List<u8> {
   }
 
   @room.check_held(to - from)
-  match @contents {
+  match @backing {
     :held(bytes) => bytes[from..to]
     :open(file, _) => file.read_exact(from, to - from) else fail file.error(:changed)
   }

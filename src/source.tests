@@ -13,7 +13,7 @@ test "a file's pieces are its bytes, whether it's held or read as they're needed
   bytes = pattern(each(10, 5000, 2 * piece_size + 10))
   io.save("file", bytes)
   file = Source.open(the_file())
-  expect (file.contents is :held(_)) == (bytes.size == 10)
+  expect (file.backing is :held(_)) == (bytes.size == 10)
   expect file.size == bytes.size and file.bytes(3, 7) == bytes[3..7]
 
   var pieces = List<u8>()

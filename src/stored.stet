@@ -57,32 +57,30 @@ fn copy_to<E>(
 }
 
 // What a backup says of the file in it. Only `unpack` finds out whether that's so.
-pub type Contents { pub readonly raw_size: Size, checksum: u32 }
+pub type StoredFile { pub readonly raw_size: Size, checksum: u32 }
 
 // Returns none if the backup isn't of this kind.
-pub fn read_contents(backup: Source) -> Contents? {
+pub fn StoredFile.read(backup: Source) -> StoredFile? {
   if backup.size < magic.size or backup.bytes(0, magic.size) != magic[..] { return none }
   raw_size = Size.of(backup.size - header_size - checksum_size) else fail Damage.bad_checksum
   if backup.bytes(magic.size, header_size).load_le64(0) != raw_size { fail Damage.bad_checksum }
   checksum = backup.bytes(header_size + raw_size, backup.size).load_le32(0)
-  Contents { raw_size, checksum }
+  StoredFile { raw_size, checksum }
 }
 
 // Passes `put` each piece of the file in order, with its offset. The pieces can't be trusted until
 // this has succeeded. Returns the stretch that they made.
-pub fn unpack<E>(backup: Source, contents: Contents, put: fn(Size, [u8]) fails E) -> Written {
+pub fn unpack<E>(backup: Source, file: StoredFile, put: fn(Size, [u8]) fails E) -> Written {
   // The whole file is written, and it has the checksum that was saved for it.
   claim if succeeds {
     result.start == 0
-      and result.end == contents.raw_size
-      and crc.crc32_of(0, result.bytes) == contents.checksum
+      and result.end == file.raw_size
+      and crc.crc32_of(0, result.bytes) == file.checksum
   }
 
-  if contents.raw_size > backup.size - header_size {
-    panic("the contents were read from this file")
-  }
+  if file.raw_size > backup.size - header_size { panic("the size was read from this backup") }
 
-  written = copy_to(0, backup, header_size, header_size + contents.raw_size, put)
-  if written.checksum != contents.checksum { fail Damage.bad_checksum }
+  written = copy_to(0, backup, header_size, header_size + file.raw_size, put)
+  if written.checksum != file.checksum { fail Damage.bad_checksum }
   written
 }
