@@ -118,7 +118,8 @@ pub proof fn only_one_follows(a: Coded, b: Coded, guess: Guess, place: Int) {
   }
 }
 
-// Settles a vector of values. `weights` has those above, and gets their own. Returns what it finds.
+// Settles a vector of values, and returns what it finds. `above` has the weights above them.
+// `weights` has those to the west, and is left with their own.
 pub inline fn settle(
   direction: Direction,
   guesses: Vector,

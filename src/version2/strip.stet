@@ -19,7 +19,8 @@ import ./greens { Greens }
 import ./lanes { Layout, lane_count }
 import ./odds { Seeds }
 
-const stored: u8 = 2
+// The first byte of a strip whose pixels aren't coded.
+const uncoded_mark: u8 = 2
 
 // Pixels come and go in pieces of about this many bytes, which stay in a core's own cache.
 const usual_piece_size = 128 * 1024
@@ -28,7 +29,7 @@ const usual_piece_size = 128 * 1024
 pub fn fits(shape: Shape) -> Bool { shape.depth == 2 and 2 <= shape.width <= lanes.max_width }
 
 // Only tests pass other sizes than the usual ones. The size of a block is part of the format.
-pub data Sizes { block: Size = usual_block_size, piece: Size = usual_piece_size }
+pub data Chunking { block: Size = usual_block_size, piece: Size = usual_piece_size }
   where 0 < block <= usual_block_size
 
 // Returns the CRC-32 of the pixels, and the packed strip. `strip` says where in the file they lie.
@@ -38,7 +39,7 @@ pub fn pack(
   strip: Outline,
   corner: Parity,
   levels: Levels,
-  sizes: Sizes = Sizes {},
+  chunking: Chunking = Chunking {},
 ) -> (u32, List<u8>) {
   require fits(strip.shape), strip.pixels_end <= raw.size
   claim if succeeds {
@@ -47,12 +48,13 @@ pub fn pack(
   }
 
   shape = strip.shape
-  var piece = Piece(shape, sizes.piece)
+  var piece = Piece(shape, chunking.piece)
   raw.read(strip.pixels_start, edit piece.rows(piece.row_count))
   seeds = find_seeds(piece.row(0), shape, levels)
   var output = concat([[u8(corner)], seeds]), checksum = u32(0)
   output.reserve(shape.byte_count())
-  var planes = Planes(shape, corner, seeds), coder = Encoder(planes.codes.size, sizes.block, output)
+  var planes = Planes(shape, corner, seeds)
+  var coder = Encoder(planes.codes.size, chunking.block, output)
   var top: Size = 0
   proof crc.crc32_of_concatenation(0, [], [])
   while top < shape.height {
@@ -109,7 +111,7 @@ pub fn pack(
   if packed.size <= shape.byte_count() { return (checksum, packed) }
 
   packed.truncate(1 + shape.byte_count())
-  packed[0] = stored
+  packed[0] = uncoded_mark
   raw.read(strip.pixels_start, edit packed[1..])
   (crc.crc32(0, packed[1..]), packed)
 }
@@ -140,7 +142,7 @@ pub fn unpack<E>(
   shape: Shape,
   levels: Levels,
   edit output: Written,
-  sizes: Sizes = Sizes {},
+  chunking: Chunking = Chunking {},
   put: fn(Size, [u8]) fails E | Damage,
 ) fails E | Damage {
   require fits(shape)
@@ -148,7 +150,7 @@ pub fn unpack<E>(
   claim if succeeds { output.end == old output.end + shape.byte_count() }
 
   first = packed.first() else fail Damage.malformed
-  if first == stored and packed.size == 1 + shape.byte_count() {
+  if first == uncoded_mark and packed.size == 1 + shape.byte_count() {
     return output.add(packed[1..], put)
   }
 
@@ -159,8 +161,8 @@ pub fn unpack<E>(
   corner = Parity.of(first) else fail Damage.malformed
   var seeds: Seeds = [0; lane_count]
   seeds.copy_from(packed.slice(1, 1 + lane_count) else fail Damage.malformed)
-  var planes = Planes(shape, corner, seeds), piece = Piece(shape, sizes.piece)
-  var coder = Decoder(planes.codes.size, sizes.block, packed[1 + lane_count..])
+  var planes = Planes(shape, corner, seeds), piece = Piece(shape, chunking.piece)
+  var coder = Decoder(planes.codes.size, chunking.block, packed[1 + lane_count..])
   planes.unpack_greens(edit coder)
   var top: Size = 0
   while top < shape.height {

@@ -16,20 +16,20 @@ fn pack_pixels(
   shape: Shape,
   corner: Parity,
   found: Levels,
-  sizes: Sizes = Sizes {},
+  chunking: Chunking = Chunking {},
 ) -> (u32, List<u8>) {
   strip = Outline { shape, pixels_start: 3, pixels_end: 3 + pixels.size }
-  pack(Source.of(concat(["top", pixels, "end"])), strip, corner, found, sizes)
+  pack(Source.of(concat(["top", pixels, "end"])), strip, corner, found, chunking)
 }
 
 // Checks that the strip comes back, and that its bytes are the plain packer's. Returns them.
-fn try_strip(pixels: [u8], shape: Shape, corner: Parity, sizes: Sizes) -> List<u8> {
+fn try_strip(pixels: [u8], shape: Shape, corner: Parity, chunking: Chunking) -> List<u8> {
   found = frames.levels_of(pixels, 2)
-  (checksum, packed) = pack_pixels(pixels, shape, corner, found, sizes)
+  (checksum, packed) = pack_pixels(pixels, shape, corner, found, chunking)
   expect checksum == crc.crc32(0, pixels)
 
   var back = List<u8>(), output = Written(0)
-  unpack(packed, shape, found, edit output, sizes, (at, piece) => {
+  unpack(packed, shape, found, edit output, chunking, (at, piece) => {
     expect at == back.size
     back.extend(piece)
   })
@@ -37,19 +37,20 @@ fn try_strip(pixels: [u8], shape: Shape, corner: Parity, sizes: Sizes) -> List<u
   expect back == pixels and output.checksum == checksum
 
   ranks = pixels.chunks(2).map(pair => found.by_rank.partition_point(n => n < pair.load_be16(0)))
-  coded = plain.Strip { width: shape.width, height: shape.height, ranks }.pack(corner, sizes.block)
+  coded =
+    plain.Strip { width: shape.width, height: shape.height, ranks }.pack(corner, chunking.block)
   expect packed == if coded.size <= pixels.size { coded } else { concat([[u8(2)], pixels]) }
   packed
 }
 
 test "a strip comes back exactly, and has the plain packer's bytes" (case: Case) {
-  sizes = Sizes { block: 1 + case.sizes[0] % 4096, piece: case.sizes[1] % 4096 }
-  _ = try_strip(case.pixels(), case.shape(), case.corner, sizes)
+  chunking = Chunking { block: 1 + case.sizes[0] % 4096, piece: case.sizes[1] % 4096 }
+  _ = try_strip(case.pixels(), case.shape(), case.corner, chunking)
 }
 
 fn try_in_shape(case: Case, width: Size, height: Size) {
   shape = Shape { width, height, depth: 2 }
-  _ = try_strip(frames.scene_pixels(shape, case.scene, case.seed), shape, case.corner, Sizes {})
+  _ = try_strip(frames.scene_pixels(shape, case.scene, case.seed), shape, case.corner, Chunking {})
 }
 
 type WideWidth = Int where 1024 <= it <= lanes.max_width
@@ -73,14 +74,14 @@ test "a strip of several blocks comes back, and their size is part of the format
   set_time_limit(120s)
   (width, height) = each((1024, 330), (6000, 56), (camera.max_side, 6))
   frame = frames.read(camera.shoot(width, height, 3))
-  expect try_strip(frame.pixels, frame.shape, 1, Sizes {})[0] == 1
-  expect Sizes {}.block == 163_840
+  expect try_strip(frame.pixels, frame.shape, 1, Chunking {})[0] == 1
+  expect Chunking {}.block == 163_840
 }
 
 test "the camera's frames come back, whatever is left of their last band" {
   (width, corner) = each((511, 0), (512, 1), (513, 1), (630, 1))
   frame = frames.read(camera.shoot(width, 30, 2))
-  packed = try_strip(frame.pixels, frame.shape, corner, Sizes { block: 8000, piece: 5000 })
+  packed = try_strip(frame.pixels, frame.shape, corner, Chunking { block: 8000, piece: 5000 })
   expect packed[0] == corner
 }
 
@@ -92,13 +93,13 @@ test "a strip that has all 65,536 levels, and the largest errors, comes back" {
   })
 
   expect frames.levels_of(pixels, 2).by_rank.size == 65_536
-  expect try_strip(pixels, shape, 0, Sizes {})[0] == 0
+  expect try_strip(pixels, shape, 0, Chunking {})[0] == 0
 }
 
-test "noise is stored as it is" {
+test "noise is left uncoded" {
   shape = Shape { width: 40, height: 9, depth: 2 }
   pixels = frames.scene_pixels(shape, :noise, 1)
-  expect try_strip(pixels, shape, 0, Sizes {}) == concat([[stored], pixels])
+  expect try_strip(pixels, shape, 0, Chunking {}) == concat([[uncoded_mark], pixels])
 }
 
 test "no bytes make unpacking panic" (case: Case, changes: List<(u16, u8)>) {
