@@ -3,15 +3,17 @@
 import io
 import semaphore { Semaphore }
 import tasks
+import ./changes { Stamp }
 import ./contents { Contents }
 import ./levels
 import ./listing { File, Identity }
 import ./memory
 import ./packed
 import ./pgm { Outline }
+import ./place { Place }
 import ./repair
 import ./saving
-import ./source { Place, Source, Stamp }
+import ./source { Source }
 import ./stored
 import ./survey
 import ./verifying { Finding }
@@ -146,7 +148,7 @@ fn pack(
     match compare(file, folder, name) {
       :matches => {
         size = saving.keep(folder, name)
-        file.check_current()
+        file.check_still_at_path()
         return :done(sizes_for(file, outline, size))
       }
       :differs => fail saving.NameTaken { name }
@@ -193,7 +195,7 @@ fn write(file: Source, outline: Outline?, output: saving.Output) -> Size {
 
   // The sync can take longer than the writing, and a backup that has its name is there to stay.
   output.sync()
-  file.check_current()
+  file.check_still_at_path()
   size
 }
 

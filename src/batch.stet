@@ -13,6 +13,7 @@ import system
 import tasks
 import unicode
 import ./backup { Action, Sizes, Turn }
+import ./changes { Stamp }
 import ./damage
 import ./listing { Entry, File, Identity, Listing }
 import ./memory
@@ -20,7 +21,6 @@ import ./overlap
 import ./pgm
 import ./repair
 import ./saving
-import ./source { Stamp }
 import ./verifying { Tally }
 
 // The disk is fastest with several files to sync at once. One that's waiting holds no buffers.
@@ -62,8 +62,11 @@ pub fn run(paths: [cli.File], action: Action) -> Tally {
 
 // Returns a failure, unless what's at the file's path is seen to have this stamp still.
 fn change_since(stamp: Stamp, file: File) -> Text? {
-  now = file.place.stamp() catch e { return message_for(file, e) }
-  if now == stamp { none } else { file.change_message() }
+  has_changed = changes.has_changed_since_read(file.place, stamp) catch e {
+    return message_for(file, e)
+  }
+
+  if has_changed { file.change_message() } else { none }
 }
 
 fn message_for(file: File, error: io.Error) -> Text {

@@ -4,8 +4,9 @@ import cli
 import io
 import system { FileKind }
 import tasks
+import ./changes
+import ./place { Place }
 import ./saving
-import ./source { Place }
 
 // It's reported as `label`, and its result goes in `subfolder` of the folder that's saved in.
 // That's "" for the folder itself. A file that's named by itself has no `stat` if it can't be
@@ -85,8 +86,7 @@ pub fn list(given: cli.File, suffix: Str) -> Listing uses files.read, tasks {
 }
 
 // Takes a later listing of the same path, and returns a failure for each entry that this one lacks.
-// If `counts_changes`, so is a plain file whose size or time is different now. Its inode isn't
-// compared, since on a FAT card that can change by itself.
+// If `counts_changes`, so is a plain file that has changed.
 pub fn Listing.news_in(self, later: Listing, counts_changes: Bool) -> List<Text> {
   var known = Map<Text, io.Stat?>()
   for entry in @entries {
@@ -100,16 +100,11 @@ pub fn Listing.news_in(self, later: Listing, counts_changes: Bool) -> List<Text>
     :failure(message) => if known.has(message) { none } else { some(message) }
     :file(file) => match known.get(file.label) {
       none => some("{file.label}: it appeared during the run")
-      some(stat) if counts_changes and has_changed(stat, file.stat) => some(file.change_message())
+      some(stat) if counts_changes and changes.has_changed_since_listed(stat, file.stat) =>
+        some(file.change_message())
       some(_) => none
     }
   })
-}
-
-fn has_changed(before: io.Stat?, after: io.Stat?) -> Bool {
-  after is some(now)
-    and now.kind is :file
-    and (before?.size != now.size or before?.modified != now.modified)
 }
 
 // Returns all that's in the folder at any depth, and the folder itself.

@@ -2,9 +2,10 @@
 
 import crc
 import io
-import system
 import tasks
+import ./changes { Stamp, stamp_of }
 import ./memory { Room }
+import ./place { Place }
 
 // A file that changes while it's read is read again, this many times in all.
 const attempts = 3
@@ -33,48 +34,17 @@ pub fn Source.of(take bytes: List<u8>, room: Room = memory.unlimited) -> Source 
   Source { size: bytes.size, backing: :held(bytes), room }
 }
 
-// A path that's named may lead to anything. Below a folder, only a plain file is opened, and no
-// link is followed.
-pub type Place = named(Path) | below(folder: Path, path: Text)
-
-pub fn Place.error(self, reason: system.FsError) -> io.Error {
-  match self {
-    :named(path) => io.error(path, reason)
-    :below(folder, path) => io.error(folder.inside(path) else folder, reason)
-  }
-}
-
-// A plain file's size and time, by which a change is told. Its inode is left out, since on a FAT
-// card that can change by itself.
-pub data Stamp { size: Int, modified: system.FileTime }
-
-fn stamp_of(stat: io.Stat?) -> Stamp? {
-  if stat is some(seen) and seen.kind is :file {
-    Stamp { size: seen.size, modified: seen.modified }
-  } else {
-    none
-  }
-}
-
-// Returns none if no plain file is there now.
-pub fn Place.stamp(self) -> Stamp? {
-  stamp_of(match self {
-    :named(path) => io.stat(path)
-    :below(folder, path) => io.Folder.open_to_read(folder).stat(path)
-  })
-}
-
 pub fn Source.open(place: Place) -> Source {
   room = Room.on_this_machine()
   (stamp, bytes) = match place {
     :named(path) => {
       // A pipe mustn't be opened just for a look, since its writer would see it close.
-      seen = place.stamp()
-      if seen is some(plain) and plain.size > max_doubtful_size {
+      seen = place.stat()
+      if seen is some(stat) and stat.kind is :file and stat.size > max_doubtful_size {
         return Source.of_open(io.open(path), place, room)
       }
 
-      (seen, io.read(path, room.for_file))
+      (stamp_of(seen), io.read(path, room.for_file))
     }
     :below(folder, path) => {
       file = io.Folder.open_to_read(folder).open(path)
@@ -114,21 +84,24 @@ pub fn with_open<T: Owned, E>(
 
 fn attempt<T: Owned, E>(source: Source, f: fn(Source) -> T fails E | io.Error) -> T {
   f(source) catch e {
-    source.check_current()
+    source.check_still_at_path()
     fail e
   }
 }
 
-// Fails if the bytes that were read may not belong together. This goes by the open file's size and
-// the time of its last change.
-pub fn Source.check_unchanged(self) {
-  if @backing is :open(file, stat) and file.stat() != stat { fail file.error(:changed) }
+// Fails if the bytes that were read may not belong together.
+pub fn Source.check_reads_agree(self) {
+  if @backing is :open(file, stat) and changes.has_changed_since_opened(file, stat) {
+    fail file.error(:changed)
+  }
 }
 
 // Also fails if they're no longer what's at the file's path, whether they're held or not.
-pub fn Source.check_current(self) {
-  @check_unchanged()
-  if @place is some(place) and place.stamp() != @stamp { fail place.error(:changed) }
+pub fn Source.check_still_at_path(self) {
+  @check_reads_agree()
+  if @place is some(place) and changes.has_changed_since_read(place, @stamp) {
+    fail place.error(:changed)
+  }
 }
 
 // Whether these are its bytes. For an open file, that's whether every read has agreed with them.

@@ -51,7 +51,7 @@ test "a file that keeps changing is given up on" {
   io.save("file", pattern(9000))
   expect with_open(the_file(), file => {
     cut(file.size + 1)
-    file.check_unchanged()
+    file.check_reads_agree()
   }) fails io.Error { reason: :changed, .. }
 }
 

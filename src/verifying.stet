@@ -29,7 +29,7 @@ pub fn compare(file: Source, folder: Path, path: Str) -> Finding uses files.read
     }
   }
 
-  file.check_unchanged()
+  file.check_reads_agree()
   finding
 }
 
@@ -44,7 +44,7 @@ fn compare_with(backup: Source, file: Source) -> Finding {
     contents.unpack(backup, (_, _) => {})
   }
 
-  backup.check_unchanged()
+  backup.check_reads_agree()
   if is_same { :matches } else { :differs }
 }
 
