@@ -1,97 +1,24 @@
-// Packs, unpacks, checks or verifies one file on the disk.
+// Makes one file's backup, or decides what to do about the one that's already there.
 
 import io
-import semaphore { Semaphore }
-import tasks
-import ./changes { Stamp }
-import ./contents { Contents }
-import ./levels
-import ./listing { File, Identity }
+import ./contents { Sizes }
+import ./listing { Identity }
 import ./memory
 import ./packed
 import ./pgm { Outline }
 import ./place { Place }
 import ./repair
+import ./report { Report }
 import ./saving
 import ./source { Source }
 import ./stored
 import ./survey
+import ./turn { in_turn }
 import ./verifying { Finding }
-
-pub const extension = ".rpk"
 
 // If a backup's name changes hands while `pack` looks at it, it looks again, this many times in
 // all.
 const max_looks = 3
-
-// A core codes one file at a time, so that its buffers stay in the cache. Its other tasks can still
-// open and sync their files meanwhile.
-pub shared port Turn = Semaphore
-
-fn in_turn<T: Owned, E>(code: fn() -> T fails E) -> T { semaphore.with_permit(Turn, code) }
-
-// What to do with each file, and the folder to save in or to look in.
-pub type Action = pack(Path, repairs: Bool) | unpack(Path) | check | verify(Path)
-
-// The sizes in bytes of a frame's two forms, or of another file.
-pub type Sizes = frame(raw: Size, packed: Size) | stored(Size)
-
-// A new backup is `outdated` if its file changed before the two could be compared.
-pub type Report = done(Sizes) | repaired(Sizes) | outdated | compared(Finding)
-
-fn sizes_of(backup: Source, contents: Contents) -> Sizes {
-  match contents {
-    :frame(frame) => :frame(frame.raw_size, backup.size)
-    :other(file) => :stored(file.raw_size)
-  }
-}
-
-// `inputs` are all the files and folders that the command was given. Also returns the stamp of the
-// file that the report is about, if that's a plain one.
-pub fn Action.apply(self, file: File, inputs: Set<Identity>) -> (Report, Stamp?) {
-  claim if self is :verify(_) | :check { saving.save_in_turn never called }
-  claim if self is not :pack(_, true) { io.Folder.rename_new never called }
-
-  source.with_open(file.place, opened => {
-    name = @saved_name(file.name)
-    report: Report = match self {
-      :pack(to, repairs) => {
-        folder = saving.path_of(to, file.subfolder)
-        pack(opened, file.place, folder, name, repairs, inputs) catch levels.Uncounted(_) {
-          fail file.place.error(:changed)
-        }
-      }
-      :unpack(to) => :done(unpack(opened, saving.path_of(to, file.subfolder), name))
-      :check => :done(check(opened))
-      :verify(folder) => {
-        path = listing.join(file.subfolder, name)
-        :compared(compare(opened, folder, path))
-      }
-    }
-
-    (report, opened.stamp)
-  })
-}
-
-// What the name of a file in a folder has to end in, for it to be taken.
-pub fn Action.suffix(self) -> Str {
-  match self {
-    :pack(_, _) | :verify(_) => ""
-    :unpack(_) | :check => extension
-  }
-}
-
-// A check saves nothing, so it has the file's own name.
-pub fn Action.saved_name(self, name: Str) -> Text {
-  match self {
-    :pack(_, _) | :verify(_) => "{name}{extension}"
-    :unpack(_) => match name.strip_suffix(extension) {
-      some(stem) if stem is not "" | "." | ".." and not saving.is_reserved(stem) => stem
-      else => "{name}.pgm"
-    }
-    :check => name
-  }
-}
 
 // Returns none for a plain file that isn't a frame. Unless the run `repairs`, one that's named by
 // itself fails here, or else is left to be refused for its damaged backup, `name` in `folder`.
@@ -115,7 +42,7 @@ fn compare(file: Source, folder: Path, path: Str) -> Finding {
   in_turn(() => verifying.compare(file, folder, path))
 }
 
-fn pack(
+pub fn pack(
   file: Source,
   place: Place,
   folder: Path,
@@ -201,32 +128,4 @@ fn write(file: Source, outline: Outline?, output: saving.Output) -> Size {
 
 fn sizes_for(file: Source, outline: Outline?, backup_size: Size) -> Sizes {
   if outline is none { :stored(file.size) } else { :frame(file.size, backup_size) }
-}
-
-fn unpack(backup: Source, folder: Path, name: Str) -> Sizes {
-  proved require not saving.is_reserved(name)
-
-  contents = in_turn(() => Contents.read(backup))
-  saving.save_new(
-    folder,
-    name,
-    output => {
-      in_turn(() => contents.unpack(backup, (at, piece) => output.put(at, piece)))
-      contents.raw_size()
-    },
-    had => in_turn(() => contents.unpacks_to(backup, had)),
-  )
-
-  sizes_of(backup, contents)
-}
-
-fn check(backup: Source) -> Sizes {
-  // A card may be erased on the strength of this, so the file's own checksum isn't enough.
-  claim if succeeds { Contents.unpack returned _ }
-
-  in_turn(() => {
-    contents = Contents.read(backup)
-    contents.unpack(backup, (_, _) => {})
-    sizes_of(backup, contents)
-  })
 }

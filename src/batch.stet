@@ -12,8 +12,9 @@ import semaphore { Semaphore }
 import system
 import tasks
 import unicode
-import ./backup { Action, Sizes, Turn }
+import ./action { Action }
 import ./changes { Stamp }
+import ./contents { Sizes }
 import ./damage
 import ./listing { Entry, File, Identity, Listing }
 import ./memory
@@ -21,6 +22,7 @@ import ./overlap
 import ./pgm
 import ./repair
 import ./saving
+import ./turn { Turn }
 import ./verifying { Tally }
 
 // The disk is fastest with several files to sync at once. One that's waiting holds no buffers.

@@ -18,6 +18,16 @@ pub fn Contents.raw_size(self) -> Size {
   }
 }
 
+// The sizes in bytes of a frame's two forms, or of another file.
+pub type Sizes = frame(raw: Size, packed: Size) | stored(Size)
+
+pub fn Contents.sizes(self, backup_size: Size) -> Sizes {
+  match self {
+    :frame(frame) => :frame(frame.raw_size, backup_size)
+    :other(file) => :stored(file.raw_size)
+  }
+}
+
 // Passes `put` each piece of the original, with its offset, from any core and in any order. The
 // pieces can't be trusted until this has succeeded.
 pub fn Contents.unpack<E: Copy>(self, backup: Source, put: concurrent fn(Size, [u8]) fails E) {

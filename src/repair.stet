@@ -1,7 +1,6 @@
 // Says whether a damaged backup may be moved aside for a new one, and why a file wasn't repaired.
 
 import io
-import ./backup
 import ./listing { Identity }
 import ./saving
 
@@ -26,7 +25,7 @@ pub fn obstacle_to_moving(folder: Path, name: Str, seen: io.Stat, inputs: Set<Id
   if seen.kind is not :folder { return none }
   for entry in io.Folder.open_to_read(folder).walk(name, _ => true) {
     if inputs.has(listing.id_of(entry.stat)) { return :is_input }
-    if entry.name.ends_with(backup.extension) or saving.is_reserved(entry.name) {
+    if entry.name.ends_with(saving.backup_extension) or saving.is_reserved(entry.name) {
       return :holds_backups
     }
   }

@@ -7,6 +7,8 @@ import system { FileId }
 import tasks
 import ./source { Source }
 
+pub const backup_extension = ".rpk"
+
 const options = SaveOptions { mode: 0o666, overwrite: :nothing }
 
 // Most disks allow no more bytes in a name.
