@@ -6,9 +6,11 @@ import ./changes { Stamp }
 import ./contents { Contents, Sizes }
 import ./levels
 import ./listing { File, Identity }
+import ./repair
 import ./report { Report }
 import ./saving { backup_extension }
 import ./source { Source }
+import ./target { Target }
 import ./turn { in_turn }
 import ./verifying
 
@@ -25,8 +27,9 @@ pub fn Action.apply(self, file: File, inputs: Set<Identity>) -> (Report, Stamp?)
     name = @saved_name(file.name)
     report: Report = match self {
       :pack(to, repairs) => {
-        folder = saving.path_of(to, file.subfolder)
-        backup.pack(opened, file.place, folder, name, repairs, inputs) catch levels.Uncounted(_) {
+        target = Target(saving.path_of(to, file.subfolder), name)
+        policy = repair.Policy { is_asked: repairs, inputs }
+        backup.pack(opened, file.place, target, policy) catch levels.Uncounted(_) {
           fail file.place.error(:changed)
         }
       }
