@@ -11,15 +11,14 @@ import printf
 import semaphore { Semaphore }
 import system
 import tasks
-import unicode
 import ./action { Action }
 import ./changes { Stamp }
 import ./contents { Sizes }
 import ./damage
-import ./listing { Entry, File, Identity, Listing }
+import ./listing { Entry, File }
 import ./memory
-import ./overlap
 import ./pgm
+import ./plan { Job, Plan }
 import ./repair
 import ./saving
 import ./turn { Turn }
@@ -33,9 +32,9 @@ const large_size = 4 << 20
 
 // One bad file mustn't cost a night's work, so the others go ahead.
 pub fn run(paths: [cli.File], action: Action) -> Tally {
-  given = paths.map(path => listing.list(path, action.suffix()))
-  entries = plan(given, action)
-  (tally, stamps) = run_entries(entries, action, listing.identities_in(given))
+  plan = Plan(paths, action)
+  (given, entries) = (plan.given, plan.entries)
+  (tally, stamps) = run_entries(plan)
   var late = List<Text>()
   if action is :pack(folder, _) | :unpack(folder) {
     saving.sync_names(folder, listing.subfolders_for(entries)) catch e { late.push(e.unquoted()) }
@@ -79,42 +78,17 @@ fn message_for(file: File, error: io.Error) -> Text {
   }
 }
 
-// Puts a failure in place of each path whose backups would lie on a card.
-fn plan(given: [Listing], action: Action) -> List<Entry> {
-  overlaps: List<overlap.Overlap?> = match action {
-    :pack(folder, _) | :verify(folder) => overlap.find(given, folder)
-    :unpack(_) | :check => List.filled(given.size, none)
-  }
-
-  var entries = List<Entry>()
-  for index, one in given {
-    match overlaps[index] {
-      none => entries.extend(one.entries)
-      some(found) => {
-        entries.push(:failure("{one.label}: {found.message()}"))
-
-        // Comparing does the other card no harm, so these files still count.
-        if action is :verify(_) and (found is :other(_) or not one.is_folder()) {
-          entries.extend(one.entries)
-        }
-      }
-    }
-  }
-
-  entries
-}
-
 // The stamp that each plain file that's done had when it was read, by its position in the entries.
 type Stamps = Map<Int, Stamp>
 
-fn run_entries(entries: [Entry], action: Action, inputs: Set<Identity>) -> (Tally, Stamps) {
-  jobs = jobs_for(entries, action)
+fn run_entries(plan: Plan) -> (Tally, Stamps) {
+  (entries, jobs) = (plan.entries, plan.jobs())
   core_count = cores.count()
   plenty = 2 * core_count
 
   // A few frames still get all the cores if they come with many small files.
   has_few_large = jobs.count(job => is_large(job, entries)) < plenty
-  var whole = List<List<Int>>(), spread = List<Int>()
+  var whole = List<Job>(), spread = List<Int>()
   for job in jobs {
     if jobs.size < plenty or (has_few_large and is_large(job, entries)) {
       spread.extend(job)
@@ -124,13 +98,10 @@ fn run_entries(entries: [Entry], action: Action, inputs: Set<Identity>) -> (Tall
   }
 
   with Board = Progress { outcomes: List.filled(entries.size, none) } {
-    if not whole.is_empty() {
-      cores.each(core_count, _ => work_through(whole, entries, action, inputs))
-    }
+    if not whole.is_empty() { cores.each(core_count, _ => work_through(whole, plan)) }
 
-    with Turn = Semaphore(1) { work_on(spread.sorted(), entries, action, inputs) }
-    found = entries.count(entry => entry is :file(file) and file.stat is not none)
-    (Board.tally(found), Board.take_stamps())
+    with Turn = Semaphore(1) { work_on(spread.sorted(), plan) }
+    (Board.tally(plan.files_found()), Board.take_stamps())
   }
 }
 
@@ -140,36 +111,19 @@ fn is_large(job: [Int], entries: [Entry]) -> Bool {
   })
 }
 
-// Files that need one name make one job, so that it's always the first that gets the name. One of
-// them may need it for a folder. Some disks ignore case.
-fn jobs_for(entries: [Entry], action: Action) -> List<List<Int>> {
-  results = entries.map(entry => match entry {
-    :file(file) => unicode.lower(listing.join(file.subfolder, action.saved_name(file.name)))
-    :failure(_) => ""
-  })
-
-  names = Set.of(results)
-  indexes = List.filled_by(results.size, index => index)
-  jobs = indexes.group_by(index => {
-    listing.paths_down_to(results[index]).first_where(path => names.has(path)) else results[index]
-  })
-
-  jobs.values()
-}
-
 // Takes jobs on this core until none are left.
-fn work_through(jobs: [List<Int>], entries: [Entry], action: Action, inputs: Set<Identity>) {
+fn work_through(jobs: [Job], plan: Plan) {
   with Turn = Semaphore(1) {
     _ = tasks.map([0; files_per_core], _ => {
-      while jobs.get(Board.next_job()) is some(job) { work_on(job, entries, action, inputs) }
+      while jobs.get(Board.next_job()) is some(job) { work_on(job, plan) }
     })
   }
 }
 
-fn work_on(job: [Int], entries: [Entry], action: Action, inputs: Set<Identity>) {
+fn work_on(job: [Int], plan: Plan) {
   for index in job {
-    entry = entries.get(index) else panic("a job lists the command's files")
-    Board.finish(index, outcome_of(entry, action, inputs))
+    entry = plan.entries.get(index) else panic("a job lists the command's files")
+    Board.finish(index, outcome_of(entry, plan))
   }
 }
 
@@ -177,14 +131,14 @@ fn work_on(job: [Int], entries: [Entry], action: Action, inputs: Set<Identity>) 
 // neither, and nor has one that a signal stopped.
 type Outcome = done(Text, Stamp?) | unmatched(Text) | failed(Text) | matched | stopped
 
-fn outcome_of(entry: Entry, action: Action, inputs: Set<Identity>) -> Outcome {
+fn outcome_of(entry: Entry, plan: Plan) -> Outcome {
   if tasks.is_canceled() { return :stopped }
   file = match entry {
     :file(found) => found
     :failure(message) => return :failed(message)
   }
 
-  (made, stamp) = action.apply(file, inputs) catch e {
+  (made, stamp) = plan.action.apply(file, plan.inputs) catch e {
     return :failed(match e {
       tasks.CancelReason(_) | io.Error { reason: :canceled, .. } => return :stopped
       io.Error(error) => message_for(file, error)
