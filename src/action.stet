@@ -2,7 +2,6 @@
 
 import io
 import ./backup
-import ./changes { Stamp }
 import ./contents { Contents, Sizes }
 import ./levels
 import ./listing { File, Identity }
@@ -17,15 +16,14 @@ import ./verifying
 // What to do with each file, and the folder to save in or to look in.
 pub type Action = pack(Path, repairs: Bool) | unpack(Path) | check | verify(Path)
 
-// `inputs` are all the files and folders that the command was given. Also returns the stamp of the
-// file that the report is about, if that's a plain one.
-pub fn Action.apply(self, file: File, inputs: Set<Identity>) -> (Report, Stamp?) {
+// `inputs` are all the files and folders that the command was given.
+pub fn Action.apply(self, file: File, inputs: Set<Identity>) -> Report {
   claim if self is :verify(_) | :check { saving.save_in_turn never called }
   claim if self is not :pack(_, true) { io.Folder.rename_new never called }
 
   source.with_open(file.place, opened => {
     name = @saved_name(file.name)
-    report: Report = match self {
+    match self {
       :pack(to, repairs) => {
         target = Target(saving.path_of(to, file.subfolder), name)
         policy = repair.Policy { is_asked: repairs, inputs }
@@ -33,15 +31,13 @@ pub fn Action.apply(self, file: File, inputs: Set<Identity>) -> (Report, Stamp?)
           fail file.place.error(:changed)
         }
       }
-      :unpack(to) => :done(unpack(opened, saving.path_of(to, file.subfolder), name))
-      :check => :done(check(opened))
+      :unpack(to) => :unpacked(unpack(opened, saving.path_of(to, file.subfolder), name))
+      :check => :unpacked(check(opened))
       :verify(folder) => {
         path = listing.join(file.subfolder, name)
         :compared(in_turn(() => verifying.compare(opened, folder, path)))
       }
     }
-
-    (report, opened.stamp)
   })
 }
 

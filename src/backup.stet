@@ -27,12 +27,12 @@ pub fn pack(file: Source, place: Place, target: Target, policy: repair.Policy) -
   }
 
   // A card may be erased on the strength of this, so the new backup is unpacked first.
-  claim if succeeds and result is :repaired(_) { last verifying.compare returned :matches }
+  claim if succeeds and result is :repaired(_, _) { last verifying.compare returned :matches }
 
   original = admit(file, place, target, policy.is_asked)
   for _ in 0..max_looks {
     saved = saving.save_if_free(target.folder, target.name, output => original.write_backup(output))
-    if saved is some(size) { return :done(original.sizes(size)) }
+    if saved is some(size) { return :packed(original.sizes(size), original.file.stamp) }
     if resolve_taken_name(original, target, policy) is some(report) { return report }
   }
 
@@ -75,7 +75,7 @@ fn resolve_taken_name(original: Original, target: Target, policy: repair.Policy)
     :matches => {
       size = saving.keep(target.folder, target.name)
       original.file.check_still_at_path()
-      :done(original.sizes(size))
+      :packed(original.sizes(size), original.file.stamp)
     }
     :differs => fail saving.NameTaken { name: target.name }
     :damaged => repair.attempt(original, target, seen, policy)

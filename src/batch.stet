@@ -12,10 +12,10 @@ import semaphore { Semaphore }
 import system
 import tasks
 import ./action { Action }
-import ./changes { Stamp }
 import ./contents { Sizes }
 import ./damage
-import ./listing { Entry, File }
+import ./last_look { ReadStamps, Stamps }
+import ./listing { Entry }
 import ./memory
 import ./pgm
 import ./plan { Job, Plan }
@@ -33,55 +33,34 @@ const large_size = 4 << 20
 // One bad file mustn't cost a night's work, so the others go ahead.
 pub fn run(paths: [cli.File], action: Action) -> Tally {
   plan = Plan(paths, action)
-  (given, entries) = (plan.given, plan.entries)
-  (tally, stamps) = run_entries(plan)
-  var late = List<Text>()
-  if action is :pack(folder, _) | :unpack(folder) {
-    saving.sync_names(folder, listing.subfolders_for(entries)) catch e { late.push(e.unquoted()) }
-  }
-
-  // A run can take hours, and a card may still be filling up.
-  if action is :pack(_, _) | :verify(_) {
-    for index, path in paths {
-      late.append(given[index].news_in(listing.list(path, action.suffix()), action is :verify(_)))
+  with Stamps = ReadStamps {} {
+    tally = run_entries(plan)
+    late = finish(plan)
+    if not tasks.is_canceled() {
+      for message in late { _ = report(message) }
     }
-  }
 
-  if action is :pack(_, _) {
-    for index, entry in entries {
-      (:file(file), some(stamp)) = (entry, stamps.get(index)) else continue
-      if change_since(stamp, file) is some(message) { late.push(message) }
-    }
-  }
-
-  if not tasks.is_canceled() {
-    for message in late { _ = report(message) }
-  }
-
-  Tally { ..tally, has_failed: tally.has_failed or not late.is_empty() }
-}
-
-// Returns a failure, unless what's at the file's path is seen to have this stamp still.
-fn change_since(stamp: Stamp, file: File) -> Text? {
-  has_changed = changes.has_changed_since_read(file.place, stamp) catch e {
-    return message_for(file, e)
-  }
-
-  if has_changed { file.change_message() } else { none }
-}
-
-fn message_for(file: File, error: io.Error) -> Text {
-  if file.place is :named(_) or error.path == file.label {
-    error.unquoted()
-  } else {
-    "{file.label}: {error.unquoted()}"
+    Tally { ..tally, has_failed: tally.has_failed or not late.is_empty() }
   }
 }
 
-// The stamp that each plain file that's done had when it was read, by its position in the entries.
-type Stamps = Map<Int, Stamp>
+// Does what's left once each file has had its turn, and returns the failures.
+fn finish(plan: Plan) -> List<Text> {
+  match plan.action {
+    :pack(folder, _) => sync_names(folder, plan) + last_look.after_pack(plan)
+    :unpack(folder) => sync_names(folder, plan)
+    :verify(_) => last_look.after_verify(plan)
+    :check => []
+  }
+}
 
-fn run_entries(plan: Plan) -> (Tally, Stamps) {
+fn sync_names(folder: Path, plan: Plan) -> List<Text> {
+  saving.sync_names(folder, listing.subfolders_for(plan.entries)) catch e { return [e.unquoted()] }
+
+  []
+}
+
+fn run_entries(plan: Plan) -> Tally {
   (entries, jobs) = (plan.entries, plan.jobs())
   core_count = cores.count()
   plenty = 2 * core_count
@@ -101,7 +80,7 @@ fn run_entries(plan: Plan) -> (Tally, Stamps) {
     if not whole.is_empty() { cores.each(core_count, _ => work_through(whole, plan)) }
 
     with Turn = Semaphore(1) { work_on(spread.sorted(), plan) }
-    (Board.tally(plan.files_found()), Board.take_stamps())
+    Board.tally(plan.files_found())
   }
 }
 
@@ -121,27 +100,25 @@ fn work_through(jobs: [Job], plan: Plan) {
 }
 
 fn work_on(job: [Int], plan: Plan) {
-  for index in job {
-    entry = plan.entries.get(index) else panic("a job lists the command's files")
-    Board.finish(index, outcome_of(entry, plan))
-  }
+  for index in job { Board.finish(index, outcome_of(plan, index)) }
 }
 
 // A line for standard output, or one for standard error. A file that matches its backup has
 // neither, and nor has one that a signal stopped.
-type Outcome = done(Text, Stamp?) | unmatched(Text) | failed(Text) | matched | stopped
+type Outcome = done(Text) | unmatched(Text) | failed(Text) | matched | stopped
 
-fn outcome_of(entry: Entry, plan: Plan) -> Outcome {
+fn outcome_of(plan: Plan, index: Int) -> Outcome {
   if tasks.is_canceled() { return :stopped }
+  entry = plan.entries.get(index) else panic("a job lists the command's files")
   file = match entry {
     :file(found) => found
     :failure(message) => return :failed(message)
   }
 
-  (made, stamp) = plan.action.apply(file, plan.inputs) catch e {
+  made = plan.action.apply(file, plan.inputs) catch e {
     return :failed(match e {
       tasks.CancelReason(_) | io.Error { reason: :canceled, .. } => return :stopped
-      io.Error(error) => message_for(file, error)
+      io.Error(error) => file.failure_message(error)
       pgm.Problem(problem) => "{file.label}: {problem.message}"
       damage.Damage(found) => "{file.label}: {found.message}"
       memory.TooLarge(problem) => "{file.label}: {problem}"
@@ -150,10 +127,11 @@ fn outcome_of(entry: Entry, plan: Plan) -> Outcome {
     })
   }
 
+  if made.stamp() is some(stamp) { Stamps.note(index, stamp) }
   name = printf.replace_control_chars(file.label)
   match made {
-    :done(sizes) => :done("{name}: {describe(sizes)}", stamp)
-    :repaired(sizes) => :done("{name}: {describe(sizes)}, repaired", stamp)
+    :packed(sizes, _) | :unpacked(sizes) => :done("{name}: {describe(sizes)}")
+    :repaired(sizes, _) => :done("{name}: {describe(sizes)}, repaired")
     :outdated => :failed(file.change_message())
     :compared(:matches) => :matched
     :compared(finding) => :unmatched("{name}: {finding.name}")
@@ -177,10 +155,9 @@ type Progress {
   printed: Size = 0,
   matched: Size = 0,
   has_failed: Bool = false,
-  stamps: Stamps = Map(),
 }
 
-locked port Board = Progress { next_job, finish, tally, take_stamps }
+locked port Board = Progress { next_job, finish, tally }
 
 fn Progress.next_job(edit self) -> Size {
   @jobs_started += 1
@@ -192,14 +169,13 @@ fn Progress.finish(edit self, index: Size, take outcome: Outcome) {
   @outcomes[index] = outcome
   while @printed < @outcomes.size and @outcomes[@printed].take() is some(next) {
     match next {
-      :done(line, _) | :unmatched(line) => Console.print(line)
+      :done(line) | :unmatched(line) => Console.print(line)
       :failed(message) => _ = report(message)
       :matched => @matched += 1
       :stopped => {}
     }
 
-    if next is :done(_, some(stamp)) { @stamps[@printed] = stamp }
-    if next is not :done(_, _) | :matched { @has_failed = true }
+    if next is not :done(_) | :matched { @has_failed = true }
 
     @printed += 1
   }
@@ -208,8 +184,6 @@ fn Progress.finish(edit self, index: Size, take outcome: Outcome) {
 fn Progress.tally(self, found: Size) -> Tally {
   Tally { found, matched: @matched, has_failed: @has_failed }
 }
-
-fn Progress.take_stamps(edit self) -> Stamps { replace(edit @stamps, Map()) }
 
 // Prints a failure, and returns the exit code for it.
 pub fn report(message: Str) -> u8 { io.report(1, "rawpack: {system.unquoted_line(message)}") }

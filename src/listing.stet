@@ -4,7 +4,6 @@ import cli
 import io
 import system { FileKind }
 import tasks
-import ./changes
 import ./place { Place }
 import ./saving
 
@@ -14,6 +13,14 @@ import ./saving
 pub data File { label: Text, place: Place, subfolder: Text, name: Text, stat: io.Stat? }
 
 pub fn File.change_message(self) -> Text { "{@label}: it changed during the run" }
+
+pub fn File.failure_message(self, error: io.Error) -> Text {
+  if @place is :named(_) or error.path == @label {
+    error.unquoted()
+  } else {
+    "{@label}: {error.unquoted()}"
+  }
+}
 
 // A failure is a line for standard error.
 pub type Entry = file(File) | failure(Text)
@@ -83,28 +90,6 @@ pub fn list(given: cli.File, suffix: Str) -> Listing uses files.read, tasks {
   name = if path.name() is some(last) { system.decode_file_name(last.bytes) } else { "" }
   file = File { label, place: :named(path), subfolder: "", name, stat }
   Listing { label, path, entries: [:file(file)], folders: Set() }
-}
-
-// Takes a later listing of the same path, and returns a failure for each entry that this one lacks.
-// If `counts_changes`, so is a plain file that has changed.
-pub fn Listing.news_in(self, later: Listing, counts_changes: Bool) -> List<Text> {
-  var known = Map<Text, io.Stat?>()
-  for entry in @entries {
-    match entry {
-      :file(file) => known[file.label] = file.stat
-      :failure(message) => known[message] = none
-    }
-  }
-
-  later.entries.filter_map(entry => match entry {
-    :failure(message) => if known.has(message) { none } else { some(message) }
-    :file(file) => match known.get(file.label) {
-      none => some("{file.label}: it appeared during the run")
-      some(stat) if counts_changes and changes.has_changed_since_listed(stat, file.stat) =>
-        some(file.change_message())
-      some(_) => none
-    }
-  })
 }
 
 // Returns all that's in the folder at any depth, and the folder itself.

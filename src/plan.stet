@@ -8,11 +8,18 @@ import ./overlap
 
 // `given` has a listing for each path on the command line, and `inputs` has all the files and
 // folders in those. The `entries` are reported in order, and are known by their positions.
-pub data Plan { action: Action, given: List<Listing>, entries: List<Entry>, inputs: Set<Identity> }
+pub data Plan {
+  action: Action,
+  paths: [cli.File],
+  given: List<Listing>,
+  entries: List<Entry>,
+  inputs: Set<Identity>,
+} where given.size == paths.size
 
 pub fn Plan.new(paths: [cli.File], action: Action) -> Plan {
   given = paths.map(path => listing.list(path, action.suffix()))
-  Plan { action, entries: entries_of(given, action), inputs: listing.identities_in(given), given }
+  (entries, inputs) = (entries_of(given, action), listing.identities_in(given))
+  Plan { action, paths, given, entries, inputs }
 }
 
 // Puts a failure in place of each path whose backups would lie on a card.

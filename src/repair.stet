@@ -41,7 +41,7 @@ pub fn attempt(original: Original, target: Target, seen: io.Stat, policy: Policy
 }
 
 fn make_afresh(original: Original, target: Target, seen: io.Stat) -> Report? {
-  claim if succeeds and result is some(:repaired(_)) { last verifying.compare returned :matches }
+  claim if succeeds and result is some(:repaired(_, _)) { last verifying.compare returned :matches }
 
   (folder, name) = (target.folder, target.name)
   size = try saving.save_instead(folder, name, seen, output => original.write_backup(output))
@@ -52,7 +52,7 @@ fn make_afresh(original: Original, target: Target, seen: io.Stat) -> Report? {
   }
 
   if finding is not :matches { fail Refusal { name, reason: :still_wrong } }
-  :repaired(original.sizes(size))
+  :repaired(original.sizes(size), original.file.stamp)
 }
 
 // `seen` is what has the backup's name. It may be anything, even a card or one of the `inputs`.
