@@ -7,6 +7,7 @@ import io
 import sockets
 import system
 import ./batch
+import ./board
 import ./camera
 import ./saving
 
@@ -103,7 +104,7 @@ fn run(command: Command) -> (u8, Text?) {
 fn save_sample(sample: Sample) -> u8 {
   frame = camera.shoot(sample.width, sample.height, sample.seed)
   saving.save_bytes(sample.to.path(), "sample-{sample.seed}.pgm", frame) catch e {
-    return batch.report("{e}")
+    return board.print_failure("{e}")
   }
 
   0
