@@ -16,7 +16,7 @@ import ./saving
 // neither, and nor has one that a signal stopped.
 pub type Outcome = done(Text) | unmatched(Text) | failed(Text) | matched | stopped
 
-pub fn outcome_of(plan: Plan, index: Int) -> Outcome {
+pub fn outcome_of(plan: Plan, index: Size) -> Outcome {
   if tasks.is_canceled() { return :stopped }
   entry = plan.entries.get(index) else panic("a job lists the command's files")
   file = match entry {

@@ -52,7 +52,7 @@ pub fn Plan.files_found(self) -> Size {
 }
 
 // The positions of some entries that have to be taken one after another.
-pub type Job = List<Int>
+pub type Job = List<Size>
 
 // Files that need one name make one job, so that it's always the first that gets the name. One of
 // them may need it for a folder. Some disks ignore case.
@@ -63,7 +63,7 @@ pub fn Plan.jobs(self) -> List<Job> {
   })
 
   names = Set.of(results)
-  indexes = List.filled_by(results.size, index => index)
+  indexes = List.filled_by(results.size, index => Size(index))
   jobs = indexes.group_by(index => {
     listing.paths_down_to(results[index]).first_where(path => names.has(path)) else results[index]
   })

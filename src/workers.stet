@@ -27,7 +27,7 @@ pub fn run(plan: Plan) {
 
   // A few frames still get all the cores if they come with many small files.
   has_few_large = jobs.count(job => is_large(job, entries)) < plenty
-  var whole = List<Job>(), spread = List<Int>()
+  var whole = List<Job>(), spread = List<Size>()
   for job in jobs {
     if jobs.size < plenty or (has_few_large and is_large(job, entries)) {
       spread.extend(job)
@@ -43,7 +43,7 @@ pub fn run(plan: Plan) {
   with Turn = Semaphore(1) { work_on(spread.sorted(), plan) }
 }
 
-fn is_large(job: [Int], entries: [Entry]) -> Bool {
+fn is_large(job: [Size], entries: [Entry]) -> Bool {
   job.any(index => {
     entries.get(index) is some(:file(file)) and file.stat is some(stat) and stat.size > large_size
   })
@@ -67,6 +67,6 @@ fn work_through(jobs: [Job], plan: Plan) {
   }
 }
 
-fn work_on(job: [Int], plan: Plan) {
+fn work_on(job: [Size], plan: Plan) {
   for index in job { Board.finish(index, outcome_of(plan, index)) }
 }
