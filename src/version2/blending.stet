@@ -3,8 +3,10 @@
 // A difference is taken modulo 65,536. Only frames with more than 15 bits have any that are large
 // enough to wrap, which costs them a poor prediction and never a wrong value.
 
+part proofs/blending
+
 import ../coding
-import ./lanes { Layout, Vector, average, blank, value_at, vector_size, west_of }
+import ./lanes { Layout, Vector, average, blank, lane_count, value_at, vector_size, west_of }
 import ./odds
 
 pub inline fn rise(from: u16, to: u16) -> i16 { i16.wrap(to -% from) }
@@ -108,7 +110,7 @@ pub spec fn Coded.follows(self, guess: Guess, place: Int) -> Bool {
   @at(place).follows(guess, value_at(@above, place), west_of(@weights, @above, place))
 }
 
-pub proof fn only_one_follows(a: Coded, b: Coded, guess: Guess, place: Int) {
+proof fn only_one_follows(a: Coded, b: Coded, guess: Guess, place: Int) {
   claim if a.follows(guess, place)
       and b.follows(guess, place)
       and a.at(place).code == b.at(place).code

@@ -97,7 +97,7 @@ pub simd fn Colors.find_ranks(edit self, known: Greens, codes: [u16]) {
   spec found = @coded(codes, old @weights)
   @row.fill_margins(@layout)
   proof if @rows_begun != 1 {
-    padding_is_ignored(@neighbors(), @layout, found, @row.steps())
+    blending.padding_is_ignored(@neighbors(), @layout, found, @row.steps())
   }
 }
 

@@ -116,7 +116,7 @@ pub simd fn Greens.find_ranks(edit self, codes: [u16]) {
   spec found = @coded(codes, old @weights)
   @row.fill_margins(@layout())
   proof if @y != 0 {
-    padding_is_ignored(@neighbors(), @layout(), found, @row.steps())
+    blending.padding_is_ignored(@neighbors(), @layout(), found, @row.steps())
   }
 }
 

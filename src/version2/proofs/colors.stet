@@ -24,7 +24,7 @@ pub fn row_comes_back(edit packing: Colors, edit unpacking: Colors, known: Green
   } else {
     (a, b) =
       (packing.coded(made, old packing.weights), unpacking.coded(codes, old unpacking.weights))
-    only_one_is_explained(packing.neighbors(), layout, a, b)
+    blending.only_one_is_explained(packing.neighbors(), layout, a, b)
   }
 
   proof lanes.filled_rows_match(layout, packing.row, unpacking.row)
@@ -79,49 +79,23 @@ spec fn estimate_at(above: [u16], beside: [u16], below: [u16], place: Int) -> u1
   estimate(w, e, value_at(above, place), value_at(below, place))
 }
 
-spec fn nearest(row: [u16], above: [u16], place: Int) -> Nearest {
+spec fn nearest(w: u16, above: [u16], place: Int) -> Nearest {
   (nw, n, ne) = three_at(above, place)
-  Nearest { w: west_of(row, above, place), nw, n, ne }
+  Nearest { w, nw, n, ne }
 }
 
-spec fn Neighbors.guess_at(self, ranks: [u16], place: Int) -> Guess {
-  (own, greens) = (nearest(ranks, @above, place), nearest(@greens, @greens_above, place))
-  guess_of(own, greens, value_at(@greens, place), odds.north_of(@north, place))
+Neighbors is blending.Surroundings {
+  spec fn stand_ins(self) -> [u16] { @above }
+
+  spec fn guess_from(self, w: u16, place: Int) -> Guess {
+    greens = nearest(west_of(@greens, @greens_above, place), @greens_above, place)
+    own = nearest(w, @above, place)
+    guess_of(own, greens, value_at(@greens, place), odds.north_of(@north, place))
+  }
 }
 
 spec fn guess_of(own: Nearest, greens: Nearest, green: u16, scale: u16) -> Guess {
   opaque
 
   guess(own, greens, green, scale)
-}
-
-// Whether each of the row's values before a place is coded against the guess for it.
-spec fn Neighbors.explain(self, layout: Layout, row: Coded, end: Int) -> Bool {
-  every place in 0..end {
-    if layout.is_used(place) { row.follows(@guess_at(row.ranks, place), place) }
-  }
-}
-
-// Only one row has these codes, and it leaves the same weights. Padding has no say in that.
-proof fn only_one_is_explained(around: Neighbors, layout: Layout, a: Coded, b: Coded) {
-  require around.explain(layout, a, layout.span()), around.explain(layout, b, layout.span())
-  require layout.agree(a.codes, b.codes), layout.agree(a.above, b.above)
-  claim every place in 0..layout.span() {
-    if layout.is_used(place) { a.at(place) == b.at(place) }
-  }
-
-  prove every place in 0..layout.span() {
-    if layout.is_used(place) { a.at(place) == b.at(place) }
-  } by {
-    prove place < lane_count or a.at(place - lane_count) == b.at(place - lane_count)
-    prove around.guess_at(a.ranks, place) == around.guess_at(b.ranks, place)
-    blending.only_one_follows(a, b, around.guess_at(a.ranks, place), place)
-  }
-}
-
-proof fn padding_is_ignored(around: Neighbors, layout: Layout, a: Coded, ranks: [u16]) {
-  require around.explain(layout, a, layout.span()), layout.agree(a.ranks, ranks)
-  claim around.explain(layout, Coded { ..a, ranks }, layout.span())
-
-  lanes.west_is_used(layout)
 }

@@ -21,7 +21,7 @@ pub fn row_comes_back(edit packing: Greens, edit unpacking: Greens) {
     blending.only_one_follows_west(layout, packing.row.steps(), unpacking.row.steps(), made, codes)
   } else {
     above = old packing.weights
-    only_one_is_explained(
+    blending.only_one_is_explained(
       packing.neighbors(),
       layout,
       packing.coded(made, above),
@@ -68,11 +68,14 @@ pub spec fn Greens.has_codes(self, codes: [u16], above: [u16]) -> Bool {
     }
 }
 
-spec fn Neighbors.guess_at(self, ranks: [u16], place: Int) -> Guess {
-  (wnw, nw, ne) = three_at(@one_up, place)
-  (nnw, n, nne) = three_at(@two_up, place)
-  w = west_of(ranks, @one_up[lane_count..], place)
-  guess_of(w, wnw, nw, ne, nnw, n, nne, value_at(@three_up, place), odds.north_of(@north, place))
+Neighbors is blending.Surroundings {
+  spec fn stand_ins(self) -> [u16] { @one_up[lane_count..] }
+
+  spec fn guess_from(self, w: u16, place: Int) -> Guess {
+    (wnw, nw, ne) = three_at(@one_up, place)
+    (nnw, n, nne) = three_at(@two_up, place)
+    guess_of(w, wnw, nw, ne, nnw, n, nne, value_at(@three_up, place), odds.north_of(@north, place))
+  }
 }
 
 spec fn guess_of(
@@ -89,33 +92,4 @@ spec fn guess_of(
   opaque
 
   guess(w, wnw, nw, ne, nnw, n, nne, far_ne, scale)
-}
-
-// Whether each of the row's values before a place is coded against the guess for it.
-spec fn Neighbors.explain(self, layout: Layout, row: Coded, end: Int) -> Bool {
-  every place in 0..end {
-    if layout.is_used(place) { row.follows(@guess_at(row.ranks, place), place) }
-  }
-}
-
-// Only one row has these codes, and it leaves the same weights. Padding has no say in that.
-proof fn only_one_is_explained(around: Neighbors, layout: Layout, a: Coded, b: Coded) {
-  require around.explain(layout, a, layout.span()), around.explain(layout, b, layout.span())
-  require layout.agree(a.codes, b.codes), layout.agree(a.above, b.above)
-  claim every place in 0..layout.span() {
-    if layout.is_used(place) { a.at(place) == b.at(place) }
-  }
-
-  prove every place in 0..layout.span() {
-    if layout.is_used(place) { a.at(place) == b.at(place) }
-  } by {
-    prove place < lane_count or a.at(place - lane_count) == b.at(place - lane_count)
-    prove around.guess_at(a.ranks, place) == around.guess_at(b.ranks, place)
-    blending.only_one_follows(a, b, around.guess_at(a.ranks, place), place)
-  }
-}
-
-proof fn padding_is_ignored(around: Neighbors, layout: Layout, a: Coded, ranks: [u16]) {
-  require around.explain(layout, a, layout.span()), layout.agree(a.ranks, ranks)
-  claim around.explain(layout, Coded { ..a, ranks }, layout.span())
 }
