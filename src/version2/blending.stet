@@ -6,7 +6,9 @@
 part proofs/blending
 
 import ../coding
-import ./lanes { Layout, Vector, average, blank, lane_count, value_at, vector_size, west_of }
+import ./lanes {
+  Layout, Vector, average, blank, lane_count, load, store, value_at, vector_size, west_of,
+}
 import ./odds
 
 pub inline fn rise(from: u16, to: u16) -> i16 { i16.wrap(to -% from) }
@@ -120,9 +122,31 @@ proof fn only_one_follows(a: Coded, b: Coded, guess: Guess, place: Int) {
   }
 }
 
+// Settles the vector that's at a place in a row, and returns its ranks. `west_weights` is left with
+// its weights, which are to the west of the next step's.
+pub inline fn settle_at(
+  direction: Direction,
+  guesses: Vector,
+  clues: Vector,
+  scales: Vector,
+  given: [u16],
+  at: Size,
+  edit found: [u16],
+  edit weights: [u16],
+  edit west_weights: Vector,
+) -> Vector {
+  require at + vector_size <= given.size, found.size == given.size, weights.size == given.size
+
+  (known, above) = (load(given, at), load(weights, at))
+  other = settle(direction, guesses, clues, scales, known, above, edit west_weights)
+  store(edit found, at, other)
+  store(edit weights, at, west_weights)
+  if direction is :packing { known } else { other }
+}
+
 // Settles a vector of values, and returns what it finds. `above` has the weights above them.
 // `weights` has those to the west, and is left with their own.
-pub inline fn settle(
+inline fn settle(
   direction: Direction,
   guesses: Vector,
   clues: Vector,

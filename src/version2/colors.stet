@@ -159,6 +159,7 @@ inline fn guess(own: Nearest, greens: Nearest, green: u16, scale: u16) -> Guess 
   Guess { value, clue: green -% green_around, scale }
 }
 
+// `predict` in greens.stet says why the two loops aren't one.
 inline fn predict(
   direction: Direction,
   layout: Layout,
@@ -215,11 +216,17 @@ inline fn predict(
           == Guess { value: guesses[k], clue: clues[k], scale: scales[k] }
       }
 
-      (known, above) = (load(given, at), load(weights, at))
-      other = blending.settle(direction, guesses, clues, scales, known, above, edit west_weights[v])
-      store(edit found, at, other)
-      store(edit weights, at, west_weights[v])
-      west[v] = if direction is :packing { known } else { other }
+      west[v] = blending.settle_at(
+        direction,
+        guesses,
+        clues,
+        scales,
+        given,
+        at,
+        edit found,
+        edit weights,
+        edit west_weights[v],
+      )
 
       spec after = direction.coded(given, found, old weights, weights)
       prove every place in 0..at + vector_size {

@@ -165,6 +165,9 @@ inline fn guess(
   Guess { value: noise.lean(evidence).blend(slanted, straight), clue: slanted -% straight, scale }
 }
 
+// This loop and the one in colors.stet share `settle_at`. The rest is kept apart, since they load
+// different neighbors, and that one also keeps the greens to the west in registers from one step to
+// the next. Their invariants and steps are about those variables, so each has its own too.
 inline fn predict(
   direction: Direction,
   layout: Layout,
@@ -218,11 +221,17 @@ inline fn predict(
           == Guess { value: guesses[k], clue: clues[k], scale: scales[k] }
       }
 
-      (known, above) = (load(given, at), load(weights, at))
-      other = blending.settle(direction, guesses, clues, scales, known, above, edit west_weights[v])
-      store(edit found, at, other)
-      store(edit weights, at, west_weights[v])
-      west[v] = if direction is :packing { known } else { other }
+      west[v] = blending.settle_at(
+        direction,
+        guesses,
+        clues,
+        scales,
+        given,
+        at,
+        edit found,
+        edit weights,
+        edit west_weights[v],
+      )
 
       spec after = direction.coded(given, found, old weights, weights)
 

@@ -1,4 +1,7 @@
 // Shows that unpacking a row of reds or blues undoes packing it.
+//
+// proofs/blending.stet has the argument that both predictors use. Unlike the greens' proof, this
+// one also covers the estimated greens, and leaves out the weights of the padding.
 
 part of colors
 

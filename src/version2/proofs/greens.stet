@@ -1,4 +1,8 @@
 // Shows that unpacking a row of greens undoes packing it.
+//
+// proofs/blending.stet has the argument that both predictors use. What's left here looks like
+// proofs/colors.stet, but claims more: the weights of the padding match too, since the next row of
+// greens can have a value there.
 
 part of greens
 
