@@ -34,6 +34,8 @@ pub proof fn only_one_is_explained(around: any Surroundings, layout: Layout, a: 
     if layout.is_used(place) { a.at(place) == b.at(place) }
   } by {
     prove place < lane_count or a.at(place - lane_count) == b.at(place - lane_count)
+
+    // The rows agree to the west of this place, so they make the same guess for it.
     prove around.guess_at(a.ranks, place) == around.guess_at(b.ranks, place)
     only_one_follows(a, b, around.guess_at(a.ranks, place), place)
   }
@@ -43,5 +45,6 @@ pub proof fn padding_is_ignored(around: any Surroundings, layout: Layout, a: Cod
   require around.explain(layout, a, layout.span()), layout.agree(a.ranks, ranks)
   claim around.explain(layout, Coded { ..a, ranks }, layout.span())
 
+  // No guess for a used place looks at padding.
   lanes.west_is_used(layout)
 }
