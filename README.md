@@ -54,10 +54,11 @@ both. You can delete it once you're sure that you don't need it.
 Some rules are *proved*, which means that Stet's prover has shown them to hold for every input.
 Others are only tested, on examples and on generated inputs.
 
-- It's proved that no file that's already there is written to or replaced, and that a backup is only
-  accepted if what comes out of it has the checksums that were saved for it.
-- It's proved that a brightness level is left out only if it occurs nowhere in the frame, and that
-  the main steps of the packing can each be undone.
+- It's proved that no file that's already there is written to or replaced.
+- It's proved that a frame's pixels, or a stored file, are only accepted from a backup if they have
+  the checksum that was saved for them.
+- It's proved that the search for a frame's brightness levels leaves out only those that never occur
+  in it, and that the main steps of the packing can each be undone.
 - That a whole frame comes back exactly is tested, not proved. `verify` tries it on your own frames.
 - That every file on a card is found, that `verify` compares all of it, and that the packed file is
   the same for any number of threads, are only tested too.
@@ -81,8 +82,8 @@ have the details.
   `differs`.
 
 **Repairs**
-- `--repair` can't mend a backup that can't be read, such as one on a bad sector. You have to move
-  that away by hand.
+- `--repair` can't mend a backup that can't be read, such as one on a bad sector. That's reported
+  as a failure, and you have to move it away by hand.
 - `--repair` takes a sound backup in a version of the format that it doesn't know for a damaged one,
   and so does `verify`. `check` tells the two apart, so try it before you delete a `.damaged` file.
 - `check` and `unpack` pass over `.damaged` files in a folder, but fail on one that's named, as by
@@ -124,9 +125,9 @@ folder, but a pipe or a device still has to be a frame. A repair is refused if i
 being packed, or a folder of other backups.
 
 **Exit codes.** A file that fails is reported and the others go ahead. The exit code is then 1, as
-it is for "do not erase", and it's 2 for a wrong command line. A closed pipe, as with `| head`, stops
-the work with 141. If the report can't be written for any other reason, the work is done and the
-code is 101.
+it is for "do not erase", and it's 2 for a wrong command line. A closed pipe, as with `| head`,
+stops the work with 141. If the report can't be written for any other reason, the work is done and
+the code is 101.
 
 **Files that change.** If a file has another size or time when its backup is ready, `pack` reads it
 again, and refuses it after three tries. It looks at each file once more as the run ends. One that
